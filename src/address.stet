@@ -1,0 +1,29 @@
+// A file's address, which is the part of its link after /files/.
+
+pub const max_address_bytes = 255
+
+pub type Address = Text
+  where is_address(it),
+    "must be 1 to 255 bytes, as in guides/setup.pdf, with no empty, . or .. part, \\ or control character"
+
+// Refuses what browsers and proxies rewrite, since no link could then be exactly right.
+fn is_address(text: Str) -> Bool {
+  text.size <= max_address_bytes
+    and text.bytes.all(byte => byte >= ' ' and byte != 0x7f and byte != '\\')
+    and text.split('/').all(part => part != "" and part != "." and part != "..")
+}
+
+test is_address {
+  "setup.pdf"                 => true
+  "guides/Café 100% (v2).pdf" => true
+  "a".repeat(255)             => true
+  "a".repeat(256)             => false
+  ""                          => false
+  "/setup.pdf"                => false
+  "guides/"                   => false
+  "guides//setup.pdf"         => false
+  "guides/../setup.pdf"       => false
+  "./setup.pdf"               => false
+  "guides\\setup.pdf"         => false
+  "setup\n.pdf"               => false
+}

@@ -1,0 +1,27 @@
+import server/scenarios { anonymous }
+import ./scenes { admin_settings, log_in, sign_up, try_upload }
+
+with scenarios
+
+fn with_server(scene: fn()) { scenarios.run(main, settings: admin_settings, scene) }
+
+test "an upload is described in its reply" {
+  with_server(() => {
+    reply = try_upload(log_in("admin"), "guides/setup.txt")
+    expect reply.status() == 201
+    expect reply.text_at("address") == "guides/setup.txt"
+    expect reply.text_at("media_type") == "text/plain"
+    expect reply.int_at("size") == "content of guides/setup.txt".size
+  })
+}
+
+test "an upload needs a writer, a valid address and an audience" {
+  with_server(() => {
+    admin = log_in("admin")
+    expect try_upload(anonymous(), "a.txt").status() == 401
+    expect try_upload(sign_up("ann"), "a.txt").status() == 403
+    expect try_upload(admin, "../a.txt").status() == 400
+    expect try_upload(admin, "a.txt", audience: "friends").status() == 400
+    expect admin.post("/attachments?address=a.txt", "a", :text).status() == 400
+  })
+}

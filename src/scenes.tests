@@ -1,0 +1,18 @@
+// Steps for the tests that run the whole server on a simulated network, disk and clock.
+import server/scenarios { Reply, TestClient, anonymous, as_user }
+
+pub const admin_settings: List<Str> = ["ADMIN_NAME=admin", "ADMIN_PASSWORD=admin password"]
+
+fn enter(route: Str, name: Str) -> TestClient {
+  as_user(name).with_login(anonymous().post(route, "name={name}&password={name}+password", :form))
+}
+
+pub fn sign_up(name: Str) -> TestClient { enter("/join", name) }
+
+pub fn log_in(name: Str) -> TestClient { enter("/login", name) }
+
+// Uploads a file whose content names its first address.
+pub fn try_upload(writer: TestClient, address: Str, audience: Str = "public") -> Reply {
+  path = "/attachments?address={address.percent_encode()}&audience={audience}"
+  writer.post(path, "content of {address}", :text)
+}
