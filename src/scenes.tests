@@ -1,4 +1,5 @@
 // Steps for the tests that run the whole server on a simulated network, disk and clock.
+import json
 import server/scenarios { Reply, TestClient, anonymous, as_user }
 
 pub const admin_settings: List<Str> = ["ADMIN_NAME=admin", "ADMIN_PASSWORD=admin password"]
@@ -10,6 +11,17 @@ fn enter(route: Str, name: Str) -> TestClient {
 pub fn sign_up(name: Str) -> TestClient { enter("/join", name) }
 
 pub fn log_in(name: Str) -> TestClient { enter("/login", name) }
+
+pub fn set_role(admin: TestClient, name: Str, role: Str) -> Reply {
+  admin.put("/members/{name}/role", json.object().put("role", role).finish())
+}
+
+// Returns a new member who has this role, and is named after it.
+pub fn member(role: Str) -> TestClient {
+  client = sign_up(role)
+  expect set_role(log_in("admin"), role, role).status() == 204
+  client
+}
 
 // Uploads a file whose content names its first address.
 pub fn try_upload(writer: TestClient, address: Str, audience: Str = "public") -> Reply {

@@ -27,7 +27,7 @@ pub State is saved_state.Stored {
     // A new table won't compile until it's listed here.
     State { attachments: files } = after
 
-    by_writer = files.all_changes(before.attachments, (_, _, _) => tx.role >= access.writer_role)
+    by_writer = files.all_changes(before.attachments, (_, _, _) => tx.role >= access.writer_level)
     tx.guard_rule("only a writer changes a file", by_writer)
   }
 }
