@@ -1,4 +1,5 @@
 // Who may do what.
+import server/http
 import server/verbs
 
 // Each role includes the ones below it. Levels are saved with the members, so keep them as they
@@ -20,3 +21,28 @@ pub type Writer = verbs.HasRole<Text, writer_level>
 
 // Who a file is for.
 pub type Audience = public | customers | staff
+
+// Returns the narrowest audience that the caller belongs to, which the code calls their clearance.
+pub fn clearance_of(visitor: http.IfSignedIn<Text>) -> Audience {
+  clearance_at(visitor.caller?.role else Role.newcomer.level)
+}
+
+fn clearance_at(level: Int) -> Audience {
+  if level >= writer_level {
+    :staff
+  } else if level >= Role.customer.level {
+    :customers
+  } else {
+    :public
+  }
+}
+
+expect Role.all.map(role => clearance_at(role.level))
+  == [:public, :customers, :staff, :staff, :staff]
+
+pub table may_read(clearance: Audience, audience: Audience) -> Bool {
+  _          | :public    => true
+  :customers | :customers => true
+  :staff     | _          => true
+  _          | _          => false
+}

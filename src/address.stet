@@ -10,8 +10,14 @@ pub type Address = Text
 fn is_address(text: Str) -> Bool {
   text.size <= max_address_bytes
     and text.bytes.all(byte => byte >= ' ' and byte != 0x7f and byte != '\\')
-    and text.split('/').all(part => part != "" and part != "." and part != "..")
+    and text.split('/').all(part => part != "" and not is_dot_part(part))
 }
+
+// Some servers drop what follows a semicolon, so the router takes `..;a` for `..` too.
+fn is_dot_part(part: Str) -> Bool { part.cut(';').0 is "." | ".." }
+
+// Returns the part after the last slash.
+pub fn file_name(path: Str) -> Str { path.cut_last('/').1 else path }
 
 test is_address {
   "setup.pdf"                 => true
@@ -23,6 +29,7 @@ test is_address {
   "guides/"                   => false
   "guides//setup.pdf"         => false
   "guides/../setup.pdf"       => false
+  "..;a/setup.pdf"            => false
   "./setup.pdf"               => false
   "guides\\setup.pdf"         => false
   "setup\n.pdf"               => false

@@ -11,11 +11,13 @@ import server/members
 import server/saved_state
 import ./access
 import ./accounts
+import ./downloads
 import ./publishing
 import ./state { database }
 
 fn add_routes(edit router: http.Router<Text>) {
   accounts.add_routes(edit router)
+  downloads.add_routes(edit router)
   publishing.add_routes(edit router)
   router.health("/healthz", () => true)
 }

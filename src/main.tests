@@ -1,5 +1,6 @@
-import server/scenarios { anonymous }
-import ./scenes { admin_settings, log_in, member, set_role, sign_up, try_upload }
+import tasks
+import server/scenarios { anonymous, power_loss, start }
+import ./scenes { admin_settings, link_to, log_in, member, set_role, sign_up, try_upload, upload }
 
 with scenarios
 
@@ -43,5 +44,89 @@ test "only an admin gives roles, and can't lower an admin's" {
     expect set_role(admin, "admin", "newcomer").status() == 403
     expect set_role(admin, "nobody", "writer").status() == 404
     expect set_role(admin, "editor", "owner").status() == 400
+  })
+}
+
+test "a file is downloaded from its exact address, even after a power loss" {
+  with_server(() => {
+    admin = log_in("admin")
+    addresses = ["setup.txt", "Setup.txt", "a b.txt", "a%20b.txt", "é/100% #1?;.txt", "%2e%2e/a"]
+    for address in addresses { _ = upload(admin, address) }
+
+    power_loss()
+    start([])
+    for address in addresses {
+      expect anonymous().get(link_to(address)).body == "content of {address}"
+    }
+
+    expect anonymous().get("/files/setup.txt").header("content-disposition").contains("setup.txt")
+    expect anonymous().get("/files/nothing.zip").status() == 404
+  })
+}
+
+test "whatever address is accepted can be downloaded" {
+  with_server(() => {
+    admin = log_in("admin")
+    for head in [
+      ".",
+      "..",
+      "...",
+      " ",
+      ". ",
+      ".. ",
+      " .",
+      "%2e",
+      "%2f",
+      "%5c",
+      "%00",
+      "\u{85}",
+      "\u{ff0f}",
+    ] {
+      for end in ["", ";", ";a", "/a", "?", "#"] {
+        address = "{head}{end}"
+        match try_upload(admin, address).status() {
+          201 => expect anonymous().get(link_to(address)).body == "content of {address}"
+          status => expect status == 400 and head is "." | ".."
+        }
+      }
+    }
+  })
+}
+
+test "a file is only sent to its audience" {
+  with_server(() => {
+    writer = member("writer")
+    audiences = ["public", "customers", "staff"]
+    for audience in audiences { _ = upload(writer, audience, audience) }
+
+    for (client, statuses) in [
+      (anonymous(), [200, 404, 404]),
+      (sign_up("ann"), [200, 404, 404]),
+      (member("customer"), [200, 200, 404]),
+      (writer, [200, 200, 200]),
+    ] {
+      expect audiences.map(audience => client.get("/files/{audience}").status()) == statuses
+    }
+  })
+}
+
+test "of several uploads to one address at once, only one succeeds" {
+  with_server(() => {
+    admin = log_in("admin")
+    statuses = simulate(only: [], () => tasks.map_index(3, _ => try_upload(admin, "a").status()))
+    expect statuses.sorted() == [201, 409, 409]
+  })
+}
+
+test "whatever fails, an acknowledged upload is kept, and none is kept in part" {
+  with_server(() => {
+    admin = log_in("admin")
+    replies = simulate(() => tasks.map_index(2, i => try_upload(admin, "{i}.txt")))
+    for i, reply in replies {
+      download = anonymous().get("/files/{i}.txt")
+      if reply.end is :status(201) or download.status() != 404 {
+        expect download.body == "content of {i}.txt"
+      }
+    }
   })
 }

@@ -48,11 +48,14 @@ fn upload(writer: Writer, edit out: http.Stream, request: Request, new: NewAttac
     max_file_bytes,
     edit out,
     database,
-    (_, tx) => tx.user_id,
+    (state, tx) => {
+      state.check_address(none, new.address)  // so that a long upload isn't sent in vain
+      tx.user_id
+    },
     (state, tx, content) => {
       id = tx.new_id()
       attachment = Attachment { address: new.address, audience: new.audience, media_type, content }
-      state.attachments.insert(id, attachment)
+      state.save(id, attachment)
       Created(view(id, attachment)).respond()
     },
   )

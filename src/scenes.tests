@@ -28,3 +28,12 @@ pub fn try_upload(writer: TestClient, address: Str, audience: Str = "public") ->
   path = "/attachments?address={address.percent_encode()}&audience={audience}"
   writer.post(path, "content of {address}", :text)
 }
+
+// Returns the new attachment's id.
+pub fn upload(writer: TestClient, address: Str, audience: Str = "public") -> Text {
+  try_upload(writer, address, audience).text_at("id")
+}
+
+pub fn link_to(address: Str) -> Text {
+  "/files/{address.split('/').map(part => part.percent_encode()).join("/")}"
+}

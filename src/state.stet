@@ -1,4 +1,5 @@
 // The stored data, and the rules that every change to it has to pass.
+import error
 import server/attachments
 import server/saved_state { Tx }
 import server/store
@@ -14,10 +15,36 @@ pub data Attachment {
   content: attachments.File,
 }
 
-pub type State { pub attachments: store.Table<Text, Attachment> = store.Table() }
+// What an address leads to.
+pub data Listing { attachment_id: Text }
+
+pub type State {
+  pub readonly attachments: store.Table<Text, Attachment> = store.Table(),
+  pub readonly addresses: store.Table<Text, Listing> = store.Table(),
+}
+
 pub State is store.Tables
 
 pub const database = saved_state.Database<State>.new()
+
+pub fn State.attachment_at(self, address: Str) -> Attachment? {
+  listing = try @addresses.get(address)
+  some(@attachments.get(listing.attachment_id) else panic("attachments are never removed"))
+}
+
+// Adds or updates an attachment. Fails with 409 if its address is another one's.
+pub fn State.save(edit self, id: Str, take attachment: Attachment) {
+  @check_address(id, attachment.address)
+  @addresses.put(attachment.address, Listing { attachment_id: id })
+  @attachments.put(id, attachment)
+}
+
+// `id` is none for an attachment that doesn't exist yet.
+pub fn State.check_address(self, id: Str?, address: Str) {
+  if @addresses.get(address) is some(listing) and some(listing.attachment_id[..]) != id {
+    fail error.conflict("that address belongs to another file", code: "address_taken")
+  }
+}
 
 pub State is saved_state.Stored {
   keeps_members = true
@@ -25,9 +52,15 @@ pub State is saved_state.Stored {
 
   fn rules(before: State, after: State, edit tx: Tx) {
     // A new table won't compile until it's listed here.
-    State { attachments: files } = after
+    State { attachments: files, addresses } = after
 
     by_writer = files.all_changes(before.attachments, (_, _, _) => tx.role >= access.writer_level)
     tx.guard_rule("only a writer changes a file", by_writer)
+
+    is_kept = addresses.all_changes(before.addresses, (_, earlier, later) => {
+      earlier is none or earlier?.attachment_id == later?.attachment_id
+    })
+
+    tx.guard_rule("an address leads to the same file forever", is_kept)
   }
 }

@@ -1,0 +1,22 @@
+// The route that download links lead to.
+import error
+import server/attachments
+import server/http { IfSignedIn, Request }
+import server/verbs { Verbs }
+import ./access
+import ./address { file_name }
+import ./lookup
+import ./state { database }
+
+pub fn add_routes(edit router: http.Router<Text>) { router.stream("GET /files/*", download) }
+
+fn download(visitor: IfSignedIn<Text>, edit out: http.Stream, link: http.Rest, request: Request) {
+  clearance = access.clearance_of(visitor)
+  match database.read(request, state => lookup.resolve(state, clearance, link.text)) {
+    :file(found) => {
+      (folder, name) = (database.upload_folder(), file_name(found.address))
+      attachments.send(request, folder, found.content, found.media_type, name, edit out)
+    }
+    :not_found => fail error.not_found()
+  }
+}
