@@ -17,6 +17,9 @@ fn download(visitor: IfSignedIn<Text>, edit out: http.Stream, link: http.Rest, r
       (folder, name) = (database.upload_folder(), file_name(found.address))
       attachments.send(request, folder, found.content, found.media_type, name, edit out)
     }
+    :renamed(address) => out.send(http.redirect(link_to(address), 301))
     :not_found => fail error.not_found()
   }
 }
+
+fn link_to(address: Str) -> Href { Href.append_path("/files", address) }

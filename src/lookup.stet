@@ -1,11 +1,13 @@
 // Works out what a link leads to, for one caller.
 import ./access { Audience, may_read }
+import ./address { Address }
 import ./state { Attachment, State }
 
-pub type Answer = file(Attachment) | not_found
+pub type Answer = file(Attachment) | renamed(Address) | not_found
 
 // `link` is the path after /files/, decoded once.
 pub fn resolve(state: State, clearance: Audience, link: Str) -> Answer {
   attachment = state.attachment_at(link) else return :not_found
-  if may_read(clearance, attachment.audience) { :file(attachment) } else { :not_found }
+  if not may_read(clearance, attachment.audience) { return :not_found }
+  if attachment.address == link { :file(attachment) } else { :renamed(attachment.address) }
 }

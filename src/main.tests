@@ -1,6 +1,9 @@
 import tasks
 import server/scenarios { anonymous, power_loss, start }
-import ./scenes { admin_settings, link_to, log_in, member, set_role, sign_up, try_upload, upload }
+import ./scenes {
+  admin_settings, link_to, log_in, member, redirection, rename, set_role, sign_up, try_upload,
+  upload,
+}
 
 with scenarios
 
@@ -128,5 +131,63 @@ test "whatever fails, an acknowledged upload is kept, and none is kept in part" 
         expect download.body == "content of {i}.txt"
       }
     }
+  })
+}
+
+test "every former address leads straight to the current one" {
+  with_server(() => {
+    admin = log_in("admin")
+    id = upload(admin, "a.txt")
+    for address in ["b.txt", "new/c d.txt"] { expect rename(admin, id, address).status() == 200 }
+    for link in ["/files/a.txt", "/files/b.txt"] {
+      expect redirection(anonymous().get(link)) == "301 /files/new/c%20d.txt"
+    }
+
+    expect admin.get("/attachments/{id}").json_at("former_addresses") == `["a.txt","b.txt"]`
+    expect rename(admin, id, "a.txt").status() == 200
+    expect anonymous().get("/files/a.txt").body == "content of a.txt"
+    expect redirection(anonymous().get("/files/new/c%20d.txt")) == "301 /files/a.txt"
+  })
+}
+
+test "a former address is never given to another file" {
+  with_server(() => {
+    admin = log_in("admin")
+    (first, second) = (upload(admin, "a.txt"), upload(admin, "b.txt"))
+    expect rename(admin, first, "c.txt").status() == 200
+    expect try_upload(admin, "a.txt").text_at("error") == "address_taken"
+    expect rename(admin, second, "a.txt").text_at("error") == "address_taken"
+    expect rename(admin, "no-such-id", "d.txt").status() == 404
+  })
+}
+
+test "when two files are renamed to one address at once, only one gets it" {
+  with_server(() => {
+    admin = log_in("admin")
+    ids = [upload(admin, "a.txt"), upload(admin, "b.txt")]
+    statuses = simulate(only: [], () => tasks.map(ids, id => rename(admin, id, "c.txt").status()))
+    expect statuses.sorted() == [200, 409]
+  })
+}
+
+test "a former address doesn't give away the new name of a file that has been restricted" {
+  with_server(() => {
+    admin = log_in("admin")
+    id = upload(admin, "a.txt")
+    _ = admin.patch("/attachments/{id}", `{"address":"secret.txt","audience":"staff"}`)
+    expect anonymous().get("/files/a.txt").body == anonymous().get("/files/nothing").body
+    expect redirection(admin.get("/files/a.txt")) == "301 /files/secret.txt"
+  })
+}
+
+test "writers list the attachments in pages" {
+  with_server(() => {
+    admin = log_in("admin")
+    for address in ["a", "b", "c"] { _ = upload(admin, address) }
+    first = admin.get("/attachments?limit=2")
+    expect first.int_at("attachments.size") == 2
+    rest = admin.get("/attachments?from={first.text_at("next").percent_encode()}")
+    expect rest.int_at("attachments.size") == 1 and rest.text_at("attachments.0.address") == "c"
+    expect member("customer").get("/attachments").status() == 403
   })
 }

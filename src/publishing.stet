@@ -2,16 +2,20 @@
 import error
 import json { Json }
 import server/attachments
-import server/http { Created, Reply, Request }
+import server/http { Created, Reply, Request, Response }
 import server/rules
 import server/verbs { Verbs }
 import ./access { Audience, Writer }
 import ./address { Address }
-import ./state { Attachment, database, MediaType }
+import ./state { Attachment, database, MediaType, State }
 
 const max_file_bytes = 256 << 20
 
 pub fn add_routes(edit router: http.Router<Text>) {
+  router.read("GET /attachments", list)
+  router.read("GET /attachments/:id", show)
+  router.write("PATCH /attachments/:id", update)
+
   uploading = http.Options { max_body: max_file_bytes, stream_body: true, time_limit: 2h }
   router.with(uploading, group => { group.write_stream("POST /attachments", upload) })
 }
@@ -19,16 +23,34 @@ pub fn add_routes(edit router: http.Router<Text>) {
 data AttachmentView is Json {
   id: Text,
   address: Text,
+  former_addresses: List<Text>,
   audience: Audience,
   media_type: Text,
   size: Int,
   sha256: Text,
 }
 
-fn view(id: Str, attachment: Attachment) -> AttachmentView {
-  Attachment { address, audience, media_type, content } = attachment
-  size = content.blob.size
-  AttachmentView { id, address, audience, media_type, size, sha256: content.sha256 }
+// Fails with 404 if there's no such attachment.
+fn view(state: State, id: Str) -> AttachmentView {
+  Attachment { address, audience, media_type, content } = error.found(state.attachments.get(id))
+  former_addresses = state.addresses_of(id).filter(other => other != address)
+  (size, sha256) = (content.blob.size, content.sha256)
+  AttachmentView { id, address, former_addresses, audience, media_type, size, sha256 }
+}
+
+type PageSize = Int where 1 <= it <= 200
+data WantedPage is http.Query { from: Text = "", limit: PageSize = 50 }
+data AttachmentPage is Json { attachments: List<AttachmentView>, next: Text? }
+
+fn list(_: Writer, request: Request, wanted: WantedPage) -> AttachmentPage {
+  database.read(request, state => {
+    page = state.attachments.all().page(wanted.from, wanted.limit, (id, _) => view(state, id))
+    AttachmentPage { attachments: page.items, next: page.next }
+  })
+}
+
+fn show(_: Writer, request: Request, id: Str) -> AttachmentView {
+  database.read(request, state => view(state, id))
 }
 
 fn media_type_of(request: Request) -> MediaType {
@@ -56,7 +78,19 @@ fn upload(writer: Writer, edit out: http.Stream, request: Request, new: NewAttac
       id = tx.new_id()
       attachment = Attachment { address: new.address, audience: new.audience, media_type, content }
       state.save(id, attachment)
-      Created(view(id, attachment)).respond()
+      Created(view(state, id)).respond()
     },
   )
+}
+
+data Changes is Json { address: Address?, audience: Audience? }
+
+fn update(writer: Writer, request: Request, id: Str, changes: Changes) -> Response {
+  database.write(request, writer.caller, (state, _) => {
+    var attachment = error.found(state.attachments.get(id))
+    if changes.address is some(address) { attachment.address = address }
+    if changes.audience is some(audience) { attachment.audience = audience }
+    state.save(id, attachment)
+    http.json_of(200, view(state, id))
+  })
 }

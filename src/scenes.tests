@@ -37,3 +37,10 @@ pub fn upload(writer: TestClient, address: Str, audience: Str = "public") -> Tex
 pub fn link_to(address: Str) -> Text {
   "/files/{address.split('/').map(part => part.percent_encode()).join("/")}"
 }
+
+pub fn rename(writer: TestClient, id: Str, address: Str) -> Reply {
+  writer.patch("/attachments/{id}", json.object().put("address", address).finish())
+}
+
+// Returns a reply's status and where it leads, as in "301 /files/a.txt".
+pub fn redirection(reply: Reply) -> Text { "{reply.status()} {reply.header("location")}" }

@@ -6,6 +6,8 @@ import server/store
 import ./access { Audience }
 import ./address { Address }
 
+pub const max_addresses_per_file = 1_000
+
 pub type MediaType = Text where it.size <= 255
 
 pub data Attachment {
@@ -15,12 +17,21 @@ pub data Attachment {
   content: attachments.File,
 }
 
-// What an address leads to.
+// What an address leads to. An attachment has one for each address that it has ever had.
 pub data Listing { attachment_id: Text }
+
+pub data ListingIndexes { attachment: store.Index<Text> }
+
+pub ListingIndexes is store.Indexes<Text, Listing> {
+  fn add_keys(edit self, _address: Text, listing: Listing) {
+    @attachment.add(listing.attachment_id)
+  }
+}
 
 pub type State {
   pub readonly attachments: store.Table<Text, Attachment> = store.Table(),
-  pub readonly addresses: store.Table<Text, Listing> = store.Table(),
+  pub readonly addresses: store.Table<Text, Listing, store.InMemory, ListingIndexes> =
+    store.Table(),
 }
 
 pub State is store.Tables
@@ -30,6 +41,11 @@ pub const database = saved_state.Database<State>.new()
 pub fn State.attachment_at(self, address: Str) -> Attachment? {
   listing = try @addresses.get(address)
   some(@attachments.get(listing.attachment_id) else panic("attachments are never removed"))
+}
+
+// Returns the attachment's address and all of its former ones.
+pub fn State.addresses_of(self, id: Str) -> List<Text> {
+  @addresses.all_with_key(it => it.attachment, id).keys()
 }
 
 // Adds or updates an attachment. Fails with 409 if its address is another one's.
@@ -62,5 +78,19 @@ pub State is saved_state.Stored {
     })
 
     tx.guard_rule("an address leads to the same file forever", is_kept)
+
+    within_quota = addresses.all_new_values(
+      before.addresses,
+      it => it.attachment_id,
+      id => {
+        addresses.count_by(it => it.attachment, id) <= max_addresses_per_file
+      },
+    )
+
+    tx.guard_rule(
+      "a file has at most 1,000 addresses",
+      within_quota,
+      message: "That file has been renamed too often.",
+    )
   }
 }
