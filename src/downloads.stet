@@ -6,6 +6,7 @@ import server/verbs { Verbs }
 import ./access
 import ./address { file_name }
 import ./lookup
+import ./replies
 import ./state { database }
 
 pub fn add_routes(edit router: http.Router<Text>) { router.stream("GET /files/*", download) }
@@ -18,6 +19,7 @@ fn download(visitor: IfSignedIn<Text>, edit out: http.Stream, link: http.Rest, r
       attachments.send(request, folder, found.content, found.media_type, name, edit out)
     }
     :renamed(address) => out.send(http.redirect(link_to(address), 301))
+    :withdrawn(withdrawal) => out.send(replies.withdrawn(withdrawal))
     :not_found => fail error.not_found()
   }
 }

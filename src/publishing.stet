@@ -7,7 +7,7 @@ import server/rules
 import server/verbs { Verbs }
 import ./access { Audience, Writer }
 import ./address { Address }
-import ./state { Attachment, database, MediaType, State }
+import ./state { Attachment, database, MediaType, Reason, State, Withdrawal }
 
 const max_file_bytes = 256 << 20
 
@@ -15,9 +15,14 @@ pub fn add_routes(edit router: http.Router<Text>) {
   router.read("GET /attachments", list)
   router.read("GET /attachments/:id", show)
   router.write("PATCH /attachments/:id", update)
+  router.write("PUT /attachments/:id/withdrawal", withdraw)
+  router.write("DELETE /attachments/:id/withdrawal", restore)
 
   uploading = http.Options { max_body: max_file_bytes, stream_body: true, time_limit: 2h }
-  router.with(uploading, group => { group.write_stream("POST /attachments", upload) })
+  router.with(uploading, group => {
+    group.write_stream("POST /attachments", upload)
+    group.write_stream("PUT /attachments/:id/content", replace_content)
+  })
 }
 
 data AttachmentView is Json {
@@ -28,14 +33,27 @@ data AttachmentView is Json {
   media_type: Text,
   size: Int,
   sha256: Text,
+  withdrawal: WithdrawalView?,
 }
+
+data WithdrawalView { reason: Text, at: Moment }
 
 // Fails with 404 if there's no such attachment.
 fn view(state: State, id: Str) -> AttachmentView {
-  Attachment { address, audience, media_type, content } = error.found(state.attachments.get(id))
+  Attachment { address, audience, media_type, content, withdrawal } =
+    error.found(state.attachments.get(id))
   former_addresses = state.addresses_of(id).filter(other => other != address)
   (size, sha256) = (content.blob.size, content.sha256)
-  AttachmentView { id, address, former_addresses, audience, media_type, size, sha256 }
+  AttachmentView {
+    id,
+    address,
+    former_addresses,
+    audience,
+    media_type,
+    size,
+    sha256,
+    withdrawal: withdrawal.map(it => WithdrawalView { reason: it.reason, at: it.at }),
+  }
 }
 
 type PageSize = Int where 1 <= it <= 200
@@ -83,14 +101,54 @@ fn upload(writer: Writer, edit out: http.Stream, request: Request, new: NewAttac
   )
 }
 
+// Edits an attachment, and returns the response that shows it as it now is.
+fn change(edit state: State, id: Str, make_edit: fn(edit Attachment)) -> Response {
+  var attachment = error.found(state.attachments.get(id))
+  make_edit(edit attachment)
+  state.save(id, attachment)
+  http.json_of(200, view(state, id))
+}
+
+fn replace_content(writer: Writer, edit out: http.Stream, request: Request, id: Str) {
+  media_type = media_type_of(request)
+  attachments.receive(
+    request,
+    rules.caller(writer.caller),
+    database.upload_folder(),
+    max_file_bytes,
+    edit out,
+    database,
+    (state, tx) => if state.attachments.has(id) { tx.user_id } else { fail error.not_found() },
+    (state, _, content) => change(edit state, id, attachment => {
+      attachment.content = content
+      attachment.media_type = media_type
+    }),
+  )
+}
+
 data Changes is Json { address: Address?, audience: Audience? }
 
 fn update(writer: Writer, request: Request, id: Str, changes: Changes) -> Response {
-  database.write(request, writer.caller, (state, _) => {
-    var attachment = error.found(state.attachments.get(id))
+  database.write(request, writer.caller, (state, _) => change(edit state, id, attachment => {
     if changes.address is some(address) { attachment.address = address }
     if changes.audience is some(audience) { attachment.audience = audience }
-    state.save(id, attachment)
-    http.json_of(200, view(state, id))
+  }))
+}
+
+data NewWithdrawal is Json { reason: Reason }
+
+// Withdrawing a file again rewords the reason, and keeps the date.
+fn withdraw(writer: Writer, request: Request, id: Str, new: NewWithdrawal) -> Response {
+  database.write(request, writer.caller, (state, tx) => change(edit state, id, attachment => {
+    attachment.withdrawal = Withdrawal {
+      reason: new.reason,
+      at: attachment.withdrawal?.at else tx.now,
+    }
+  }))
+}
+
+fn restore(writer: Writer, request: Request, id: Str) -> Response {
+  database.write(request, writer.caller, (state, _) => {
+    change(edit state, id, attachment => { attachment.withdrawal = none })
   })
 }

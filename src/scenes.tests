@@ -42,5 +42,10 @@ pub fn rename(writer: TestClient, id: Str, address: Str) -> Reply {
   writer.patch("/attachments/{id}", json.object().put("address", address).finish())
 }
 
+pub fn withdraw(writer: TestClient, id: Str, reason: Str = "recalled") {
+  body = json.object().put("reason", reason).finish()
+  expect writer.put("/attachments/{id}/withdrawal", body).status() == 200
+}
+
 // Returns a reply's status and where it leads, as in "301 /files/a.txt".
 pub fn redirection(reply: Reply) -> Text { "{reply.status()} {reply.header("location")}" }

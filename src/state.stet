@@ -10,11 +10,16 @@ pub const max_addresses_per_file = 1_000
 
 pub type MediaType = Text where it.size <= 255
 
+pub type Reason = Text where it.size <= 1_000
+
+pub data Withdrawal { reason: Reason, at: Moment }
+
 pub data Attachment {
   address: Address,
   audience: Audience,
   media_type: MediaType,
   content: attachments.File,
+  withdrawal: Withdrawal? = none,
 }
 
 // What an address leads to. An attachment has one for each address that it has ever had.
