@@ -1,0 +1,96 @@
+// Undoes the damage that software does to a link on its way. Nothing here knows which files exist.
+import unicode
+
+// Each forwarding service may encode a link once more.
+const max_extra_encodings = 4
+
+// Returns the link, and then what's left after each kind of damage is undone in turn. A real
+// address may look damaged, as "100%25.pdf" does, so each of these is worth looking up.
+pub fn readings(link: Str) -> List<Text> {
+  var steps: List<Text> = [link]
+  for _ in 0..max_extra_encodings { undo(edit steps, decode_escapes) }
+  undo(edit steps, decode_entities)
+  undo(edit steps, decode_mojibake)
+  undo(edit steps, drop_glued_tail)
+  undo(edit steps, tidy_slashes)
+  undo(edit steps, trim_punctuation)
+  steps
+}
+
+fn undo(edit steps: List<Text>, repair: fn(Str) -> Text) {
+  latest = steps.last() else panic("the link itself is the first step")
+  repaired = repair(latest)
+  if repaired != latest { steps.push(repaired) }
+}
+
+// Decodes one layer of %XX escapes, which old software writes in Latin-1. An escape or a character
+// that was cut in two is dropped.
+fn decode_escapes(link: Str) -> Text {
+  whole = match link.cut_last('%') {
+    (before, some(digits)) if digits.size < 2 and digits.bytes.all(is_hex_digit) => before
+    else => link
+  }
+
+  bytes = whole.percent_decode_lenient()
+  bytes.trim_partial_char().utf8() else Text.from_latin1(bytes)
+}
+
+fn is_hex_digit(byte: u8) -> Bool { byte.to_digit(16) is not none }
+
+// Undoes HTML's escaping. A full HTML decoder would also turn "cut&copy" into "cut©".
+fn decode_entities(link: Str) -> Text {
+  link
+    .replace("&amp;", "&")
+    .replace("&quot;", `"`)
+    .replace("&#39;", "'")
+    .replace("&lt;", "<")
+    .replace("&gt;", ">")
+    .replace("&nbsp;", " ")
+}
+
+// What Windows-1252 makes of the bytes 0x80 to 0x9f. It reads the others as Latin-1 does.
+const windows_extras: List<Char> =
+  "€\u{81}‚ƒ„…†‡ˆ‰Š‹Œ\u{8d}Ž\u{8f}\u{90}‘’“”•–—˜™š›œ\u{9d}žŸ".char_list()
+
+// Undoes reading UTF-8 as Windows-1252, which turns "é" into "Ã©".
+fn decode_mojibake(link: Str) -> Text {
+  var bytes = List<u8>()
+  for c in link.chars {
+    code = if windows_extras.find(c) is some(at) { 0x80 + at } else { Int(c) }
+    bytes.push(u8.of(code) else return link)
+  }
+
+  bytes.into_text() else link
+}
+
+// Drops markup that ran into the link, or a parameter such as "?utm_source=mail" that became part
+// of its path.
+fn drop_glued_tail(link: Str) -> Text {
+  for at in 0..link.size {
+    if begins_tail(link.bytes[at..]) { return link[..at] }
+  }
+
+  link
+}
+
+const parameter_name = ascii_set_where(c => c.is_letter() or c == '_')
+
+fn begins_tail(rest: [u8]) -> Bool {
+  if rest[0] is '?' | '&' | '#' {
+    name_end = rest.skip(1, parameter_name)
+    name_end > 1 and rest.get(name_end) == '='
+  } else {
+    [`">`, "</", "<br", "]("].any(markup => rest.starts_with(markup))
+  }
+}
+
+fn tidy_slashes(link: Str) -> Text {
+  link.replace("\\", "/").split('/').filter(part => part != "").join("/")
+}
+
+const closing_punctuation: List<Char> = `.,;:!?)]}>"'*|…”’»。`.char_list()
+
+// Drops the end of the sentence that the link stood in.
+fn trim_punctuation(link: Str) -> Text {
+  unicode.split_suffix_where(link, c => c.is_space() or closing_punctuation.has(c)).0
+}
