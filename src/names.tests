@@ -1,0 +1,60 @@
+test "the forms of a name" {
+  name = Name("Guides/Café Menu_v2.1.PDF")
+  expect name.words == ["guides", "/", "cafe", "menu", "v2.1", "pdf"]
+  expect name.key == "guides/cafemenuv2.1pdf"
+  expect name.shape == "gu1des/cafemenuv2.1pdf"
+  expect name.numbers == ["2.1"]
+  expect name.folder_key() == "guides/" and name.file_key() == "cafemenuv2.1pdf"
+  expect Name("a.pdf").folder_key() == "" and Name("a/").file_key() == ""
+}
+
+fn has_same_key(a: Str, b: Str) -> Bool { Name(a).key == Name(b).key }
+
+test has_same_key {
+  "Quick Start.PDF", "quick-start.pdf"        => true
+  "quick+start.pdf", "quick_start.pdf"        => true
+  "quick–start.pdf", "quickstart.pdf"         => true
+  "instal-\nlation.pdf", "installation.pdf"   => true
+  "pro\u{fb01}le\u{200b}.pdf", "profile.pdf"  => true
+  "writer’s (draft).pdf", "writers-draft.pdf" => true
+  "v1_2.pdf", "v1-2.pdf"                      => true
+  "v1.2.pdf", "v12.pdf"                       => false
+  "v1 (2).pdf", "v1.2.pdf"                    => false
+  "c++.pdf", "c.pdf"                          => false
+  "c#.pdf", "c.pdf"                           => false
+  "a/b.pdf", "ab.pdf"                         => false
+}
+
+fn has_same_shape(a: Str, b: Str) -> Bool { Name(a).shape == Name(b).shape }
+
+test has_same_shape {
+  "lnstall.pdf", "Install.pdf" => true
+  "rnanual.pdf", "manual.pdf"  => true
+  "2O24.pdf", "2024.pdf"       => true
+  "vl.O.pdf", "v1.0.pdf"       => true
+  "v1-2.pdf", "v1.2.pdf"       => true
+  "vl2.pdf", "v1.2.pdf"        => false
+  "v1.10.pdf", "v11.0.pdf"     => false
+  "v3.pdf", "v8.pdf"           => false
+}
+
+fn numbers_of(text: Str) -> Text { Name(text).numbers.join(" ") }
+
+test numbers_of {
+  "setup.pdf"           => ""
+  "v2/setup-2.10.3.pdf" => "2 2.10.3"
+  "report 2024_03.pdf"  => "2024-03"
+  "setup-2b.pdf"        => "2b"
+  "setup-2.1rc3.pdf"    => "2.1 3"
+  "2024report.pdf"      => "2024"
+  "v1/2.pdf"            => "1 2"
+  "v٢.pdf"              => "2"
+  "v２².pdf"            => "22"
+}
+
+test "every text has its forms, and they agree on its digits" (text: Text) {
+  name = Name(text)
+  expect name.folder_key() + name.file_key() == name.key
+  expect name.key.bytes.filter(b => b.is_digit())
+    == name.numbers.join("").bytes.filter(b => b.is_digit())
+}
