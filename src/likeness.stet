@@ -1,0 +1,94 @@
+// How one link resembles one address.
+import ./address { file_name }
+import ./names { Name }
+
+// From the strongest to the weakest.
+pub type Likeness =
+  | repaired   // It's the address, once the link's damage is undone.
+  | respelled  // Only case, accents or separators differ.
+  | misread    // Characters that look alike in print were mixed up.
+  | cut_off    // The link is the start of the address.
+  | one_typo
+  | two_typos
+  | moved  // The same file name is in another folder.
+
+pub const max_typos = 2
+
+// In anything shorter, two typos make a different name.
+const min_chars_for_two_typos = 10
+
+// In anything shorter, a letter is likely to matter, as in "guide-en" and "guide-es".
+const min_letters_for_clear_typo = 5
+
+pub fn compare(link: Name, name: Name) -> Likeness? {
+  if link.text == name.text { return :repaired }
+  if link.key == "" { return none }
+  if link.key == name.key { return :respelled }
+  if link.shape == name.shape { return :misread }
+  if name.key.starts_with(link.key) { return :cut_off }
+  if link.numbers != name.numbers { return none }
+
+  has_same_file = link.file_key() == name.file_key()
+  if has_same_file or link.folder_key() == name.folder_key() {
+    if typos_between(link.key, name.key) is some(typos) { return typos }
+  }
+
+  if has_same_file { :moved } else { none }
+}
+
+pub fn typos_between(link_key: Str, name_key: Str) -> Likeness? {
+  (typed, meant) = (link_key.char_list(), name_key.char_list())
+  if not is_within(typed, meant, max_typos) { return none }
+  if is_within(typed, meant, 1) { return :one_typo }
+  if typed.size >= min_chars_for_two_typos { :two_typos } else { none }
+}
+
+// A typo is a character that's added, left out or changed, or two neighbors that are swapped.
+fn is_within(typed: [Char], meant: [Char], typos: Int) -> Bool {
+  var same = 0
+  while same < typed.size and same < meant.size and typed[same] == meant[same] { same += 1 }
+
+  (a, b) = (typed[same..], meant[same..])
+  if a.is_empty() or b.is_empty() { return a.size + b.size <= typos }
+  if typos == 0 { return false }
+
+  is_swap = a.size >= 2 and b.size >= 2 and a[0] == b[1] and a[1] == b[0]
+  is_within(a[1..], b, typos - 1)
+    or is_within(a, b[1..], typos - 1)
+    or is_within(a[1..], b[1..], typos - 1)
+    or (is_swap and is_within(a[2..], b[2..], typos - 1))
+}
+
+// Returns whether this likeness is enough to act on, if no other file competes.
+pub fn is_convincing(likeness: Likeness, link: Name, name: Name) -> Bool {
+  match likeness {
+    :repaired | :respelled | :misread => true
+    :cut_off => keeps_half_of_file_name(link, name) and not ends_with_whole_extension(link, name)
+    :one_typo => is_slip_in_long_word(link, name)
+    :two_typos | :moved => false
+  }
+}
+
+fn keeps_half_of_file_name(link: Name, name: Name) -> Bool {
+  link.folder_key() == name.folder_key() and 2 * link.file_key().size >= name.file_key().size
+}
+
+// "setup.zip" is more likely a file of its own than the start of "setup.zip.sig".
+fn ends_with_whole_extension(link: Name, name: Name) -> Bool {
+  extension = file_name(link.text).cut_last('.').1 else return false
+  extension.get(0)?.is_letter() == true and name.words.first_items(link.words.size) == link.words
+}
+
+// A word's last letter often marks a variant, as in "manualB", and in some scripts every character
+// is a word.
+fn is_slip_in_long_word(link: Name, name: Name) -> Bool {
+  if link.words.size != name.words.size { return false }
+  for at, meant in name.words {
+    typed = link.words[at]
+    if typed == meant { continue }
+    is_long = meant.size >= min_letters_for_clear_typo and meant.bytes.all(byte => byte.is_letter())
+    if not is_long or typed.bytes.last() != meant.bytes.last() { return false }
+  }
+
+  true
+}

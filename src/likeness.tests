@@ -1,0 +1,67 @@
+fn describe(link_text: Str, address: Str) -> Text {
+  (link, name) = (Name(link_text), Name(address))
+  likeness = compare(link, name) else return "unlike"
+  if is_convincing(likeness, link, name) { likeness.name } else { "perhaps {likeness.name}" }
+}
+
+test describe {
+  "a/setup.pdf", "a/setup.pdf"             => "repaired"
+  "A/Set Up.PDF", "a/setup.pdf"            => "respelled"
+  "a/lnstall.pdf", "a/install.pdf"         => "misread"
+
+  "a/install.p", "a/install.pdf"           => "cut_off"
+  "a/insta", "a/install.pdf"               => "cut_off"
+  "a/inst", "a/install.pdf"                => "perhaps cut_off"
+  "guides", "guides/a.pdf"                 => "perhaps cut_off"
+  "setup.zip", "setup.zip.sig"             => "perhaps cut_off"
+  "setup.doc", "setup.docx"                => "cut_off"
+  "setup-2.1", "setup-2.1.zip"             => "cut_off"
+
+  "a/instal.pdf", "a/install.pdf"          => "one_typo"
+  "a/insatll.pdf", "a/install.pdf"         => "one_typo"
+  "guids/a.pdf", "guides/a.pdf"            => "one_typo"
+  "setp.pdf", "setup.pdf"                  => "one_typo"
+  "mnu.pdf", "menu.pdf"                    => "perhaps one_typo"
+  "guide-en.pdf", "guide-es.pdf"           => "perhaps one_typo"
+  "manualA.pdf", "manualB.pdf"             => "perhaps one_typo"
+  "取扱説明書.pdf", "取扱証明書.pdf"       => "perhaps one_typo"
+  "a/nistal.pdf", "a/install.pdf"          => "perhaps two_typos"
+  "old/install.pdf", "guides/install.pdf"  => "perhaps moved"
+
+  "ab.pdf", "cd.pdf"                       => "unlike"
+  "guids/instal.pdf", "guides/install.pdf" => "unlike"
+  "setup-v1.pdf", "setup-v2.pdf"           => "unlike"
+  "v1/setup.pdf", "v2/setup.pdf"           => "unlike"
+  "...", "setup.pdf"                       => "unlike"
+}
+
+// The textbook table for the distance with swaps of neighbors.
+fn distance(a: [Char], b: [Char]) -> Int {
+  var cost = List.filled_by(a.size + 1, i => List.filled_by(b.size + 1, j => i + j))
+  for i in 1..=a.size {
+    for j in 1..=b.size {
+      changed = cost[i - 1][j - 1] + if a[i - 1] == b[j - 1] { 0 } else { 1 }
+      cost[i][j] = min(changed, min(cost[i - 1][j], cost[i][j - 1]) + 1)
+      if i > 1 and j > 1 and a[i - 1] == b[j - 2] and a[i - 2] == b[j - 1] {
+        cost[i][j] = min(cost[i][j], cost[i - 2][j - 2] + 1)
+      }
+    }
+  }
+
+  cost[a.size][b.size]
+}
+
+test "typos are counted as the textbook does, for all words of up to four letters" {
+  var words: List<Text> = [""], at = 0
+  while words[at].size < 4 {
+    for letter in ["a", "b", "c"] { words.push(words[at] + letter) }
+    at += 1
+  }
+
+  for first in words {
+    for second in words {
+      (a, b) = (first.char_list(), second.char_list())
+      for typos in 0..=max_typos { expect is_within(a, b, typos) == (distance(a, b) <= typos) }
+    }
+  }
+}
