@@ -1,0 +1,88 @@
+// Decides whether the files that resemble a link make a clear case or a doubtful one.
+import ./likeness { Likeness }
+import ./names { Name }
+
+const max_choices = 10
+
+// A file that resembles the link. One file can have several, through its former addresses.
+pub data Match {
+  attachment_id: Text,
+  target: Name,  // The address to send the visitor to.
+  likeness: Likeness,
+  is_convincing: Bool,
+  is_withdrawn: Bool,
+}
+
+// Returns the match that the link clearly meant, if there is one. It may be a withdrawn file.
+pub fn clear_match(link: Name, matches: [Match]) -> Match? {
+  claim if result is some(chosen) {
+    matches.has(chosen) and chosen.is_convincing and chosen.target.numbers == link.numbers
+  }
+
+  // Another file that fits as well makes it doubtful.
+  claim if result is some(chosen) {
+    every other in matches {
+      other.attachment_id == chosen.attachment_id or Int(other.likeness) > Int(chosen.likeness)
+    }
+  }
+
+  // So does a withdrawn one that fits less well, unless all that it shares is its file name.
+  claim if result is some(chosen) and not chosen.is_withdrawn {
+    every other in matches {
+      if other.is_withdrawn and other.likeness is not :moved {
+        other.attachment_id == chosen.attachment_id
+      }
+    }
+  }
+
+  // A convincing match that stands alone is never doubted.
+  claim if matches.size == 1
+      and matches[0].is_convincing
+      and matches[0].target.numbers == link.numbers {
+    result is not none
+  }
+
+  best = try matches.min_by(it => rank(it))
+  if not best.is_convincing or best.target.numbers != link.numbers { return none }
+  if matches.any(other => is_rival(link, best, other)) { return none }
+  best
+}
+
+fn rank(candidate: Match) -> Int {
+  2 * Int(candidate.likeness) + if candidate.is_convincing { 0 } else { 1 }
+}
+
+fn is_rival(link: Name, best: Match, other: Match) -> Bool {
+  if other.attachment_id == best.attachment_id { return false }
+  Int(other.likeness) <= Int(best.likeness)
+    or best.likeness is :one_typo
+    or (other.is_withdrawn and other.likeness is not :moved and not best.is_withdrawn)
+    // "setup-2" may be what's left of "setup-2.1".
+    or not keeps_version(link, other)
+}
+
+// A choice has the link's numbers. It may have more after the point where the link was cut off, or
+// a digit where the link has a letter that looks like it.
+pub fn keeps_version(link: Name, candidate: Match) -> Bool {
+  numbers = candidate.target.numbers
+  numbers == link.numbers
+    or (candidate.likeness is :cut_off and numbers.first_items(link.numbers.size) == link.numbers)
+    or candidate.target.shape == link.shape
+}
+
+// Returns the matches to offer, the likeliest first, and one for each file.
+pub fn choices(link: Name, matches: [Match]) -> List<Match> {
+  claim every choice in result { matches.has(choice) and keeps_version(link, choice) }
+  claim result.is_empty() == not matches.any(it => keeps_version(link, it))
+
+  eligible = matches.filter(it => keeps_version(link, it))
+  var offered = List<Match>()
+  for at, candidate in eligible.sorted_by(it => (rank(it), it.target.text)) {
+    invariant offered.is_empty() == (at == 0)
+
+    is_offered = offered.any(it => it.attachment_id == candidate.attachment_id)
+    if not is_offered and offered.size < max_choices { offered.push(candidate) }
+  }
+
+  offered
+}
