@@ -1,5 +1,5 @@
 // Works out what a link leads to, for one caller.
-import ./access { Audience, may_read }
+import ./access { Audience }
 import ./address { Address }
 import ./state { Attachment, State, Withdrawal }
 
@@ -7,8 +7,7 @@ pub type Answer = file(Attachment) | renamed(Address) | withdrawn(Withdrawal) | 
 
 // `link` is the path after /files/, decoded once.
 pub fn resolve(state: State, clearance: Audience, link: Str) -> Answer {
-  attachment = state.attachment_at(link) else return :not_found
-  if not may_read(clearance, attachment.audience) { return :not_found }
+  (_, attachment) = state.readable_at(clearance, link) else return :not_found
   if attachment.withdrawal is some(withdrawal) { return :withdrawn(withdrawal) }
   if attachment.address == link { :file(attachment) } else { :renamed(attachment.address) }
 }

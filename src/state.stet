@@ -3,8 +3,9 @@ import error
 import server/attachments
 import server/saved_state { Tx }
 import server/store
-import ./access { Audience }
+import ./access { Audience, may_read }
 import ./address { Address }
+import ./listings { Listing, Listings, Shelf }
 
 pub const max_addresses_per_file = 1_000
 
@@ -22,30 +23,26 @@ pub data Attachment {
   withdrawal: Withdrawal? = none,
 }
 
-// What an address leads to. An attachment has one for each address that it has ever had.
-pub data Listing { attachment_id: Text }
-
-pub data ListingIndexes { attachment: store.Index<Text> }
-
-pub ListingIndexes is store.Indexes<Text, Listing> {
-  fn add_keys(edit self, _address: Text, listing: Listing) {
-    @attachment.add(listing.attachment_id)
-  }
+fn Attachment.shelf(self) -> Shelf {
+  Shelf { audience: @audience, is_withdrawn: @withdrawal is not none }
 }
 
 pub type State {
   pub readonly attachments: store.Table<Text, Attachment> = store.Table(),
-  pub readonly addresses: store.Table<Text, Listing, store.InMemory, ListingIndexes> =
-    store.Table(),
+  pub readonly addresses: Listings = store.Table(),
 }
 
 pub State is store.Tables
 
+pub fn State.new() -> State { State {} }
+
 pub const database = saved_state.Database<State>.new()
 
-pub fn State.attachment_at(self, address: Str) -> Attachment? {
-  listing = try @addresses.get(address)
-  some(@attachments.get(listing.attachment_id) else panic("attachments are never removed"))
+// Returns the attachment that has or had this address, with its id, if this clearance may read it.
+pub fn State.readable_at(self, clearance: Audience, address: Str) -> (Text, Attachment)? {
+  id = (try @addresses.get(address)).attachment_id
+  attachment = @attachments.get(id) else panic("attachments are never removed")
+  if may_read(clearance, attachment.audience) { (id, attachment) } else { none }
 }
 
 // Returns the attachment's address and all of its former ones.
@@ -56,7 +53,12 @@ pub fn State.addresses_of(self, id: Str) -> List<Text> {
 // Adds or updates an attachment. Fails with 409 if its address is another one's.
 pub fn State.save(edit self, id: Str, take attachment: Attachment) {
   @check_address(id, attachment.address)
-  @addresses.put(attachment.address, Listing { attachment_id: id })
+  shelf = attachment.shelf()
+  @addresses.put(attachment.address, Listing { attachment_id: id, shelf })
+  for address in @addresses_of(id) {
+    _ = @addresses.update(address, listing => { listing.shelf = shelf })
+  }
+
   @attachments.put(id, attachment)
 }
 

@@ -1,0 +1,108 @@
+// Builds stored data for the tests that need no server.
+import error
+import server/attachments
+import ./access { Audience }
+import ./address { Address }
+import ./state { Attachment, State, Withdrawal }
+
+pub fn put_file(
+  edit state: State,
+  id: Str,
+  address: Str,
+  audience: Audience = :public,
+  is_withdrawn: Bool = false,
+) {
+  state.save(id, Attachment {
+    address: Address.of(address) else panic("not an address"),
+    audience,
+    media_type: "text/plain",
+    content: attachments.fake_file(id),
+    withdrawal: if is_withdrawn { Withdrawal { reason: id, at: Moment.epoch() } } else { none },
+  })
+}
+
+// Each word describes a file, and is its id: "a.pdf" is public, "staff:a.pdf" has that audience,
+// "!a.pdf" is withdrawn, and "a.pdf>b.pdf" was renamed.
+pub fn state_of(files: Str) -> State {
+  var state = State()
+  for file in files.words() {
+    (audience, addresses) = match file.trim_prefix("!").cut(':') {
+      (name, some(rest)) => (Audience.from_name(name) else panic("not an audience"), rest)
+      (whole, none) => (Audience.public, whole)
+    }
+
+    for address in addresses.split('>') {
+      put_file(edit state, file, address, audience, file.starts_with("!"))
+    }
+  }
+
+  state
+}
+
+// The parts of generated addresses are few and alike, so that they often resemble each other.
+pub table Folder | text: Str {
+  top            | ""
+  guides         | "guides/"
+  guids          | "guids/"
+  old            | "old/guides/"
+}
+
+pub table Stem | text: Str {
+  install      | "install"
+  capital      | "Install"
+  instal       | "instal"
+  insatl       | "insatl"
+  lnstall      | "lnstall"
+  installer    | "installer"
+  menu         | "menü"
+}
+
+pub table Version | text: Str {
+  unnumbered      | ""
+  v1              | "-1"
+  v2              | "-2"
+  v2_1            | "-2.1"
+  v21             | "-21"
+  v2b             | "-2b"
+}
+
+pub data SampleName { folder: Folder, stem: Stem, version: Version, has_extension: Bool }
+
+pub fn SampleName.text(self) -> Text {
+  "{@folder.text}{@stem.text}{@version.text}{if @has_extension { ".pdf" } else { "" }}"
+}
+
+// Saving an id again renames that file, and may change its audience or withdraw it.
+pub type SampleId = Int where 0 <= it < 12
+pub data SampleSave { id: SampleId, name: SampleName, audience: Audience, is_withdrawn: Bool }
+
+// Leaves out each save that the server would refuse, because another file has the address.
+pub fn state_after(saves: [SampleSave]) -> State {
+  var state = State()
+  for save in saves {
+    put_file(
+      edit state,
+      "{save.id}",
+      save.name.text(),
+      save.audience,
+      save.is_withdrawn,
+    ) catch error.Error { status: 409, .. } {}
+  }
+
+  state
+}
+
+pub fn every_sample_name() -> List<SampleName> {
+  var names = List<SampleName>()
+  for folder in Folder.all {
+    for stem in Stem.all {
+      for version in Version.all {
+        for has_extension in [false, true] {
+          names.push(SampleName { folder, stem, version, has_extension })
+        }
+      }
+    }
+  }
+
+  names
+}

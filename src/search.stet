@@ -1,0 +1,113 @@
+// Finds the files that resemble a link, among those that the caller may read.
+import server/store
+import ./access { Audience, may_read }
+import ./damage
+import ./likeness { Likeness, max_typos }
+import ./listings { Listings, Shelf }
+import ./names { Name }
+import ./state { State }
+import ./verdict { Match }
+
+// A link that's four times as long as any address, even once it's repaired, resembles none.
+const max_link_bytes = 1_024
+
+// Each walk of an index stops at this many files. Two already make a case doubtful, so the rest
+// could only be further choices.
+const max_files_per_walk = 20
+
+// The link without its damage, and the files that resemble that.
+pub data Findings { link: Name, matches: List<Match> }
+
+pub fn find(state: State, clearance: Audience, sent: Str) -> Findings {
+  readings = damage.readings(sent)
+  exact = readings.find_where(reading => state.readable_at(clearance, reading) is not none)
+  reading = readings[exact else readings.size - 1]
+  if reading.size > max_link_bytes { return Findings { link: Name(""), matches: [] } }
+
+  link = Name(reading)
+  matches = close_addresses(state.addresses, shelves_for(clearance), link).filter_map(address => {
+    name = Name(address)
+    match_for(state, clearance, link, name, try likeness.compare(link, name))
+  })
+
+  Findings { link, matches }
+}
+
+// This asks the attachment itself who may read it, so a mistake in an index can't reveal one.
+fn match_for(state: State, clearance: Audience, link: Name, name: Name, found: Likeness) -> Match? {
+  (attachment_id, attachment) = try state.readable_at(clearance, name.text)
+  current = Name(attachment.address)
+
+  // A writer may rename a file to another version, but a guess may not. It then stops at the former
+  // address, and the writer's own redirect does the rest.
+  is_same_version = name.numbers == link.numbers and current.numbers == link.numbers
+  Match {
+    attachment_id,
+    target: if is_same_version { current } else { name },
+    likeness: found,
+    is_convincing: likeness.is_convincing(found, link, name),
+    is_withdrawn: attachment.withdrawal is not none,
+  }
+}
+
+fn shelves_for(clearance: Audience) -> List<Int> {
+  Audience.all.filter(audience => may_read(clearance, audience)).flat_map(audience => {
+    [false, true].map(is_withdrawn => Shelf { audience, is_withdrawn }.number())
+  })
+}
+
+fn close_addresses(table: Listings, shelves: [Int], link: Name) -> List<Text> {
+  var found = Set.of([link.text])
+  if link.key == "" { return found.keys() }
+  for shelf in shelves {
+    found.extend(first_files(table.all_by(it => it.key).with_prefix((shelf, link.key)), _ => true))
+    found.extend(first_files(table.all_by(it => it.shape).under((shelf, link.shape)), _ => true))
+    (same_folder, same_file) = listings.typo_groups(link)
+    for group in [same_folder, same_file] { found.extend(mistyped(table, shelf, group, link)) }
+  }
+
+  found.extend(ending_alike(table, shelves, link))
+  found.keys()
+}
+
+fn mistyped(table: Listings, shelf: Int, group: Str, link: Name) -> List<Text> {
+  length = link.key.char_count()
+  walk = table
+    .all_by(it => it.typo_group)
+    .from((shelf, group, length - max_typos))
+    .through((shelf, group, length + max_typos))
+  first_files(walk, ((_, _, _, key)) => likeness.typos_between(link.key, key) is not none)
+}
+
+// Every product may have a manual.pdf, so this keeps those that share the most folders before it
+// too.
+fn ending_alike(table: Listings, shelves: [Int], link: Name) -> List<Text> {
+  var found = List<Text>()
+  for part_count in 1..=link.key.count("/") + 1 {
+    ending = listings.ending(link, part_count)
+    closer = shelves.flat_map(shelf => {
+      first_files(table.all_by(it => it.ending).with_prefix((shelf, ending)), _ => true)
+    })
+
+    if closer.is_empty() { break }
+    found = closer
+  }
+
+  found
+}
+
+// Returns the addresses whose index keys are wanted, for the first few files that have one.
+fn first_files<I: store.SavedKey>(
+  take walk: store.Iter<Text, listings.Listing, store.InMemory, store.ByIndex<I>>,
+  is_wanted: fn(I) -> Bool,
+) -> List<Text> {
+  var addresses = List<Text>(), files = Set<Text>()
+  for row in take walk {
+    if not is_wanted(row.walk_key()) { continue }
+    addresses.push(row.key())
+    _ = files.add(row.value().attachment_id)
+    if files.size == max_files_per_walk { break }
+  }
+
+  addresses
+}
