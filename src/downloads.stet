@@ -1,5 +1,4 @@
 // The route that download links lead to.
-import error
 import server/attachments
 import server/http { IfSignedIn, Request }
 import server/verbs { Verbs }
@@ -18,10 +17,9 @@ fn download(visitor: IfSignedIn<Text>, edit out: http.Stream, link: http.Rest, r
       (folder, name) = (database.upload_folder(), file_name(found.address))
       attachments.send(request, folder, found.content, found.media_type, name, edit out)
     }
-    :renamed(address) => out.send(http.redirect(link_to(address), 301))
-    :withdrawn(withdrawal) => out.send(replies.withdrawn(withdrawal))
-    :not_found => fail error.not_found()
+    :renamed(address) => out.send(replies.renamed(address))
+    :withdrawn(address, withdrawal) => out.send(replies.withdrawn(address, withdrawal))
+    :guessed(chosen) => out.send(replies.guessed(chosen.target.text))
+    :not_found(choices) => out.send(replies.not_found(choices))
   }
 }
-
-fn link_to(address: Str) -> Href { Href.append_path("/files", address) }

@@ -1,5 +1,6 @@
 import tasks
 import server/scenarios { anonymous, day, power_loss, start, wait }
+import server/two_worlds
 import ./scenes {
   admin_settings, link_to, log_in, member, redirection, rename, set_role, sign_up, try_upload,
   upload, withdraw,
@@ -244,5 +245,56 @@ test "new content keeps a file's address, and doesn't end its withdrawal" {
     expect admin.put("/attachments/{id}/content", "third", :text).status() == 200
     expect anonymous().get("/files/a.txt").status() == 410
     expect admin.put("/attachments/no-such-id/content", "a", :text).status() == 404
+  })
+}
+
+test "a clear case is redirected, a doubtful one gets choices, and a withdrawn one is reported" {
+  with_server(() => {
+    admin = log_in("admin")
+    for address in ["guides/quick start.pdf", "guide-en.pdf", "guide-es.pdf"] {
+      _ = upload(admin, address)
+    }
+
+    withdraw(admin, upload(admin, "wiring.pdf"))
+    guest = anonymous()
+    for link in ["guides/quick%2520start.pdf", "Guides/QuickStart.pdf).", "guides/quick%20sta"] {
+      expect redirection(guest.get("/files/{link}")) == "302 /files/guides/quick%20start.pdf"
+    }
+
+    doubtful = guest.get("/files/guide-e")
+    expect doubtful.status() == 404 and doubtful.int_at("choices.size") == 2
+    expect doubtful.json_at("choices.0")
+      == `{"address":"guide-en.pdf","url":"/files/guide-en.pdf","likeness":"cut_off","withdrawn":false}`
+
+    gone = guest.get("/files/Wiring.pdf")
+    expect gone.status() == 410 and gone.text_at("address") == "wiring.pdf"
+  })
+}
+
+test "a file is no longer suggested once it's restricted, under any of its addresses" {
+  with_server(() => {
+    (admin, customer) = (log_in("admin"), member("customer"))
+    id = upload(admin, "old.pdf")
+    _ = rename(admin, id, "new.pdf")
+    _ = admin.patch("/attachments/{id}", `{"audience":"customers"}`)
+    for link in ["/files/OLD.pdf", "/files/NEW.pdf"] {
+      expect anonymous().get(link).body == anonymous().get("/files/nothing").body
+      expect redirection(customer.get(link)) == "302 /files/new.pdf"
+    }
+  })
+}
+
+test "outsiders can't tell that there's a file for staff" {
+  two_worlds.run(with_server, worlds => {
+    (writer, customer) = (member("writer"), member("customer"))
+    _ = upload(writer, "guides/roadmap.png")
+    _ = worlds.secretly(owner: writer, outsiders: [customer, anonymous()], () => {
+      try_upload(writer, "guides/roadmap.pdf", "staff")
+    })
+
+    worlds.also_get([
+      "/files/guides/roadmap.p", "/files/Guides/roadmap.pdf", "/files/roadmap.pdf",
+      "/files/guides/",
+    ])
   })
 }

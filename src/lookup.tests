@@ -1,0 +1,105 @@
+import ./samples {
+  SampleName, SampleSave, Version, every_sample_name, put_file, state_after, state_of,
+}
+
+fn summary(answer: Answer) -> Text {
+  match answer {
+    :file(attachment) => "file {attachment.address}"
+    :renamed(address) => "renamed {address}"
+    :withdrawn(address, _) => "withdrawn {address}"
+    :guessed(chosen) => "guessed {chosen.target.text}"
+    :not_found(choices) => {
+      "ask [{choices.map(it => if it.is_withdrawn { "!{it.target.text}" } else { it.target.text }).join(" ")}]"
+    }
+  }
+}
+
+fn public_answer(files: Str, link: Str) -> Text { summary(resolve(state_of(files), :public, link)) }
+
+test public_answer {
+  // An exact address wins, even a former, a withdrawn or a hidden one.
+  "a.pdf A.pdf", "A.pdf"                    => "file A.pdf"
+  "a.pdf a.pdf.", "a.pdf."                  => "file a.pdf."
+  "a.pdf A.pdf>b.pdf", "A.pdf"              => "renamed b.pdf"
+  "a.pdf !A.pdf", "A.pdf"                   => "withdrawn A.pdf"
+  "a.pdf staff:A.pdf", "A.pdf"              => "ask [a.pdf]"
+  "a.pdf !staff:A.pdf", "A.pdf"             => "ask [a.pdf]"
+
+  // A damaged link to a withdrawn file doesn't lead to its twin.
+  "a_b.pdf !a-b.pdf", "a%2Db.pdf"           => "withdrawn a-b.pdf"
+  "a_b.pdf !a-b.pdf", "A-B.pdf"             => "ask [!a-b.pdf a_b.pdf]"
+  "setup-2.pdf !setup-1.pdf", "Setup-1.pdf" => "withdrawn setup-1.pdf"
+  "setup-2.pdf !setup-1.pdf", "Setup-2.pdf" => "guessed setup-2.pdf"
+  "!old.pdf>new.pdf", "old.pd"              => "withdrawn new.pdf"
+
+  // A hidden file doesn't make a case doubtful.
+  "setup.pdf staff:setup.png", "setup.p"    => "guessed setup.pdf"
+  "setup-1.pdf>setup-2.pdf", "setup-1.pd"   => "guessed setup-1.pdf"
+}
+
+// Returns the addresses that the answer names, if it's a guess or has choices.
+fn suggested(answer: Answer) -> List<Text> {
+  match answer {
+    :guessed(chosen) => [chosen.target.text]
+    :not_found(choices) => choices.map(it => it.target.text)
+    else => []
+  }
+}
+
+// This goes by how the names were generated, and not by how the code reads their numbers.
+test "no link with one version is led to a file with another" (
+  saves: [SampleSave],
+  typed: SampleName,
+) {
+  (state, names) = (state_after(saves), every_sample_name())
+  text = typed.text()
+  for link in [text[..], text.upper_ascii(), text.percent_encode(), "{text}).", "wrong/{text}"] {
+    answer = resolve(state, :staff, link)
+    for address in suggested(answer) {
+      version = (names.first_where(it => it.text() == address) else panic("it was saved")).version
+      may_have_lost_its_version = typed.version is :unnumbered and answer is :not_found(_)
+      expect version == typed.version or may_have_lost_its_version
+    }
+  }
+}
+
+test "hidden files change no answer, except to stop a guess at their own address" (
+  saves: [SampleSave],
+  typed: SampleName,
+) {
+  state = state_after(saves)
+  var without_hidden = State()
+  for (id, attachment) in state.attachments.all().to_list() {
+    if attachment.audience is not :public { continue }
+    for address in state.addresses_of(id) { put_file(edit without_hidden, id, address) }
+    without_hidden.save(id, attachment)
+  }
+
+  link = typed.text()
+  (answer, unaware) = (resolve(state, :public, link), resolve(without_hidden, :public, link))
+  is_hidden_address = state.addresses.has(link) and not without_hidden.addresses.has(link)
+  if is_hidden_address and unaware is :guessed(_) | :withdrawn(_, _) {
+    expect answer is :not_found(_)
+  } else {
+    expect summary(answer) == summary(unaware)
+  }
+}
+
+test "a link to a withdrawn file leads to no other, however it's damaged" (saves: [SampleSave]) {
+  state = state_after(saves)
+  for address in state.addresses.all().keys() {
+    if state.readable_at(:staff, address)?.1.withdrawal is none { continue }
+    var links: List<Text> = [
+      address.upper_ascii(),
+      address.percent_encode(),
+      "{address}.",
+      address.replace("l", "I"),
+    ]
+    for size in 1..address.size { links.push(address.first_bytes(size)) }
+    for link in links { expect resolve(state, :staff, link) is not :guessed(_) }
+  }
+}
+
+test "any text at all gets an answer" (link: Text) {
+  expect resolve(state_of("a.pdf b/1.pdf"), :public, link) is not :withdrawn(_, _)
+}
