@@ -18,8 +18,8 @@ fn download(visitor: IfSignedIn<Text>, edit out: http.Stream, link: http.Rest, r
       attachments.send(request, folder, found.content, found.media_type, name, edit out)
     }
     :renamed(address) => out.send(replies.renamed(address))
-    :withdrawn(address, withdrawal) => out.send(replies.withdrawn(address, withdrawal))
+    :withdrawn(address, withdrawal) => out.send(replies.withdrawn(request, address, withdrawal))
     :guessed(chosen) => out.send(replies.guessed(chosen.target.text))
-    :not_found(choices) => out.send(replies.not_found(choices))
+    :not_found(choices) => out.send(replies.not_found(request, choices))
   }
 }

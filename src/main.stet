@@ -14,6 +14,7 @@ import ./accounts
 import ./downloads
 import ./publishing
 import ./state { database }
+import ./unreadable
 
 fn add_routes(edit router: http.Router<Text>) {
   accounts.add_routes(edit router)
@@ -55,6 +56,7 @@ fn main() {
         http.coded_errors,
         add_routes,
         store: database.upkeep(),
+        order: unreadable.Escaping {},
       )
     })
   }

@@ -2,8 +2,8 @@ import tasks
 import server/scenarios { anonymous, day, power_loss, start, wait }
 import server/two_worlds
 import ./scenes {
-  admin_settings, link_to, log_in, member, redirection, rename, set_role, sign_up, try_upload,
-  upload, withdraw,
+  admin_settings, follow, link_to, log_in, member, redirection, rename, set_role, sign_up,
+  try_upload, upload, withdraw,
 }
 
 with scenarios
@@ -296,5 +296,53 @@ test "outsiders can't tell that there's a file for staff" {
       "/files/guides/roadmap.p", "/files/Guides/roadmap.pdf", "/files/roadmap.pdf",
       "/files/guides/",
     ])
+  })
+}
+
+test "a file is reached even by a link that the router can't read" {
+  with_server(() => {
+    admin = log_in("admin")
+    for address in ["guides/café menu.pdf", "100% cotton.pdf"] { _ = upload(admin, address) }
+    for link in [
+      "guides%2Fcaf%C3%A9%20menu.pdf",
+      "guides/caf%E9%20menu.pdf?from=mail",
+      "guides/caf%C3%A9%20menu%2",
+      "guides/caf%C3%A9%20menu%",
+      "guides/caf%C3%A9%0D%0Amenu.pdf",
+      "guides\\caf%C3%A9%20menu.pdf",
+      "guides//caf%C3%A9%20menu.pdf",
+    ] {
+      expect follow("/files/{link}").body == "content of guides/café menu.pdf"
+    }
+
+    expect follow("/files/100%%20cotton.pdf").body == "content of 100% cotton.pdf"
+  })
+}
+
+test "other unreadable requests are refused as usual" {
+  with_server(() => {
+    expect anonymous().get("/files/../healthz").status() == 400
+    expect anonymous().get("/attachments/a%2Fb").status() == 400
+    expect anonymous().post("/files/a%2Fb", "").status() == 400
+    expect anonymous().post("/files/a", "").status() == 405
+    expect anonymous().get("/elsewhere").status() == 404
+  })
+}
+
+test "a browser gets pages, in which names and reasons are escaped" {
+  with_server(() => {
+    admin = log_in("admin")
+    _ = upload(admin, "setup <i>.pdf")
+    withdraw(admin, upload(admin, "setup.png"), "<script>")
+    browser = anonymous().with_header("accept", "text/html,*/*;q=0.8")
+
+    choices = browser.get("/files/setu")
+    expect choices.status() == 404 and choices.header("content-type").starts_with("text/html")
+    expect choices.body.contains("/files/setup%20%3Ci%3E.pdf'>setup &lt;i&gt;.pdf</a></li>")
+    expect choices.body.contains("setup.png</a> (withdrawn)")
+
+    gone = browser.get("/files/setup.png")
+    expect gone.status() == 410 and gone.body.contains("&lt;script&gt;")
+    expect browser.get("/files/nothing").body.contains("Check that you have the whole link")
   })
 }

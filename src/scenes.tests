@@ -49,3 +49,13 @@ pub fn withdraw(writer: TestClient, id: Str, reason: Str = "recalled") {
 
 // Returns a reply's status and where it leads, as in "301 /files/a.txt".
 pub fn redirection(reply: Reply) -> Text { "{reply.status()} {reply.header("location")}" }
+
+// Follows redirects as curl does. The simulated browser stops at a link that has a raw backslash.
+pub fn follow(link: Str) -> Reply {
+  var reply = anonymous().get(link)
+  for _ in 0..3 {
+    if reply.status() is 301 | 302 | 308 { reply = anonymous().get(reply.header("location")) }
+  }
+
+  reply
+}
