@@ -18,6 +18,7 @@ pub table Role | level: Int {
 }
 
 pub type Writer = verbs.HasRole<Text, writer_level>
+pub type Editor = verbs.HasRole<Text, editor_level>
 
 // Who a file is for.
 pub type Audience = public | customers | staff

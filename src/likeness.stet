@@ -6,6 +6,7 @@ import ./names { Name }
 pub type Likeness =
   | repaired   // It's the address, once the link's damage is undone.
   | respelled  // Only case, accents or separators differ.
+  | corrected  // One of the editors' prefix corrections leads there. `compare` doesn't know those.
   | misread    // Characters that look alike in print were mixed up.
   | cut_off    // The link is the start of the address.
   | one_typo
@@ -62,7 +63,7 @@ fn is_within(typed: [Char], meant: [Char], typos: Int) -> Bool {
 // Returns whether this likeness is enough to act on, if no other file competes.
 pub fn is_convincing(likeness: Likeness, link: Name, name: Name) -> Bool {
   match likeness {
-    :repaired | :respelled | :misread => true
+    :repaired | :respelled | :corrected | :misread => true
     :cut_off => keeps_half_of_file_name(link, name) and not ends_with_whole_extension(link, name)
     :one_typo => is_slip_in_long_word(link, name)
     :two_typos | :moved => false

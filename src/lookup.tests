@@ -1,5 +1,6 @@
 import ./samples {
-  SampleName, SampleSave, Version, every_sample_name, put_file, state_after, state_of,
+  SampleName, SampleSave, Version, add_correction, every_sample_name, put_file, state_after,
+  state_of,
 }
 
 fn summary(answer: Answer) -> Text {
@@ -35,6 +36,40 @@ test public_answer {
   // A hidden file doesn't make a case doubtful.
   "setup.pdf staff:setup.png", "setup.p"    => "guessed setup.pdf"
   "setup-1.pdf>setup-2.pdf", "setup-1.pd"   => "guessed setup-1.pdf"
+}
+
+fn corrected_answer(files: Str, link: Str) -> Text {
+  var state = state_of(files)
+  for (from, to) in [
+    ("old/", "new/"),
+    ("old/", "tv/"),
+    ("new/", "old/"),
+    ("", "top/"),
+    ("v1/", "v2/"),
+  ] {
+    add_correction(edit state, from, to)
+  }
+
+  summary(resolve(state, :public, link))
+}
+
+test corrected_answer {
+  "new/a/b.pdf", "old/a/b.pdf"        => "guessed new/a/b.pdf"
+  "new/a.pdf", "OLD%2FA.pdf."         => "guessed new/a.pdf"
+  "tv/a.pdf fax/a.pdf", "old/a.pdf"   => "guessed tv/a.pdf"
+  "top/a.pdf", "a.pdf"                => "guessed top/a.pdf"
+  "new/a.pdf tv/a.pdf", "old/a.pdf"   => "ask [new/a.pdf tv/a.pdf]"
+  "tv/a.pdf", "new/a.pdf"             => "ask [tv/a.pdf]"
+  "new/er/a.pdf", "older/a.pdf"       => "ask [new/er/a.pdf]"
+
+  // A correction is held to the same rules as any guess.
+  "old/a.pdf new/a.pdf", "old/a.pdf"  => "file old/a.pdf"
+  "old/a.pdf new/a.pdf", "old/A.pdf"  => "guessed old/a.pdf"
+  "!old/a.pdf new/a.pdf", "old/a.pdf" => "withdrawn old/a.pdf"
+  "!old/a.pdf new/a.pd", "old/a.pd"   => "ask [new/a.pd !old/a.pdf]"
+  "!new/a.pdf", "old/a.pdf"           => "withdrawn new/a.pdf"
+  "staff:new/a.pdf", "old/a.pdf"      => "ask []"
+  "v2/a.pdf", "v1/a.pdf"              => "ask []"
 }
 
 // Returns the addresses that the answer names, if it's a guess or has choices.

@@ -12,6 +12,7 @@ import server/saved_state
 import ./access
 import ./accounts
 import ./downloads
+import ./editing
 import ./publishing
 import ./state { database }
 import ./unreadable
@@ -19,6 +20,7 @@ import ./unreadable
 fn add_routes(edit router: http.Router<Text>) {
   accounts.add_routes(edit router)
   downloads.add_routes(edit router)
+  editing.add_routes(edit router)
   publishing.add_routes(edit router)
   router.health("/healthz", () => true)
 }

@@ -2,7 +2,7 @@ import tasks
 import server/scenarios { anonymous, day, power_loss, start, wait }
 import server/two_worlds
 import ./scenes {
-  admin_settings, follow, link_to, log_in, member, redirection, rename, set_role, sign_up,
+  admin_settings, correct, follow, link_to, log_in, member, redirection, rename, set_role, sign_up,
   try_upload, upload, withdraw,
 }
 
@@ -344,5 +344,40 @@ test "a browser gets pages, in which names and reasons are escaped" {
     gone = browser.get("/files/setup.png")
     expect gone.status() == 410 and gone.body.contains("&lt;script&gt;")
     expect browser.get("/files/nothing").body.contains("Check that you have the whole link")
+  })
+}
+
+test "a correction redirects a folder's links until it's deleted" {
+  with_server(() => {
+    editor = member("editor")
+    _ = upload(editor, "guides/setup.pdf")
+    id = correct(editor, "manuals/", "guides/").text_at("id")
+    expect redirection(anonymous().get("/files/manuals/setup.pdf")) == "302 /files/guides/setup.pdf"
+    expect editor.get("/corrections").text_at("corrections.0.from") == "manuals/"
+
+    expect editor.delete("/corrections/{id}").status() == 204
+    expect editor.delete("/corrections/{id}").status() == 404
+    expect anonymous().get("/files/manuals/setup.pdf").status() == 404
+  })
+}
+
+test "a correction needs an editor, two different folders and the same numbers" {
+  with_server(() => {
+    editor = member("editor")
+    expect correct(member("writer"), "a/", "b/").status() == 403
+    expect correct(editor, "a", "b/").status() == 400
+    expect correct(editor, "a/", "../").status() == 400
+    expect correct(editor, "a/", "A/").text_at("error") == "same_folder"
+    expect correct(editor, "v1/", "v2/").text_at("error") == "changes_version"
+    expect correct(editor, "docs/v1/", "v1/").status() == 201
+  })
+}
+
+test "when a correction is added twice at once, it's saved once" {
+  with_server(() => {
+    editor = member("editor")
+    statuses =
+      simulate(only: [], () => tasks.map(["a/", "A/"], from => correct(editor, from, "").status()))
+    expect statuses.sorted() == [201, 409]
   })
 }

@@ -3,6 +3,7 @@ import error
 import server/attachments
 import ./access { Audience }
 import ./address { Address }
+import ./corrections { Correction, Folder }
 import ./state { Attachment, State, Withdrawal }
 
 pub fn put_file(
@@ -39,12 +40,21 @@ pub fn state_of(files: Str) -> State {
   state
 }
 
+pub fn add_correction(edit state: State, from: Str, to: Str) {
+  correction = Correction {
+    from: Folder.of(from) else panic("not a folder"),
+    to: Folder.of(to) else panic("not a folder"),
+  }
+
+  state.corrections.put("{from} {to}", correction)
+}
+
 // The parts of generated addresses are few and alike, so that they often resemble each other.
-pub table Folder | text: Str {
-  top            | ""
-  guides         | "guides/"
-  guids          | "guids/"
-  old            | "old/guides/"
+pub table SampleFolder | text: Str {
+  top                  | ""
+  guides               | "guides/"
+  guids                | "guids/"
+  old                  | "old/guides/"
 }
 
 pub table Stem | text: Str {
@@ -66,7 +76,7 @@ pub table Version | text: Str {
   v2b             | "-2b"
 }
 
-pub data SampleName { folder: Folder, stem: Stem, version: Version, has_extension: Bool }
+pub data SampleName { folder: SampleFolder, stem: Stem, version: Version, has_extension: Bool }
 
 pub fn SampleName.text(self) -> Text {
   "{@folder.text}{@stem.text}{@version.text}{if @has_extension { ".pdf" } else { "" }}"
@@ -94,7 +104,7 @@ pub fn state_after(saves: [SampleSave]) -> State {
 
 pub fn every_sample_name() -> List<SampleName> {
   var names = List<SampleName>()
-  for folder in Folder.all {
+  for folder in SampleFolder.all {
     for stem in Stem.all {
       for version in Version.all {
         for has_extension in [false, true] {

@@ -47,6 +47,10 @@ pub fn withdraw(writer: TestClient, id: Str, reason: Str = "recalled") {
   expect writer.put("/attachments/{id}/withdrawal", body).status() == 200
 }
 
+pub fn correct(editor: TestClient, from: Str, to: Str) -> Reply {
+  editor.post("/corrections", json.object().put("from", from).put("to", to).finish())
+}
+
 // Returns a reply's status and where it leads, as in "301 /files/a.txt".
 pub fn redirection(reply: Reply) -> Text { "{reply.status()} {reply.header("location")}" }
 

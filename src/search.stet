@@ -1,6 +1,7 @@
 // Finds the files that resemble a link, among those that the caller may read.
 import server/store
 import ./access { Audience, may_read }
+import ./corrections { Rewrite }
 import ./damage
 import ./likeness { Likeness, max_typos }
 import ./listings { Listings, Shelf }
@@ -25,12 +26,33 @@ pub fn find(state: State, clearance: Audience, sent: Str) -> Findings {
   if reading.size > max_link_bytes { return Findings { link: Name(""), matches: [] } }
 
   link = Name(reading)
-  matches = close_addresses(state.addresses, shelves_for(clearance), link).filter_map(address => {
-    name = Name(address)
-    match_for(state, clearance, link, name, try likeness.compare(link, name))
-  })
+  var matches = close_addresses(state.addresses, shelves_for(clearance), link)
+    .filter_map(address => {
+      name = Name(address)
+      match_for(state, clearance, link, name, try likeness.compare(link, name))
+    })
+
+  for rewrite in corrections.rewrites_for(state.corrections, link.key) {
+    matches.append(corrected_matches(state, clearance, link, rewrite))
+  }
 
   Findings { link, matches }
+}
+
+// Returns the files that one correction leads this link to. No other is applied to the result, so
+// corrections can't form a loop.
+pub fn corrected_matches(
+  state: State,
+  clearance: Audience,
+  link: Name,
+  rewrite: Rewrite,
+) -> List<Match> {
+  key = rewrite.apply(link.key) else return []
+  addresses = shelves_for(clearance).flat_map(shelf => {
+    first_files(state.addresses.all_by(it => it.key).under((shelf, key)), _ => true)
+  })
+
+  addresses.filter_map(address => match_for(state, clearance, link, Name(address), :corrected))
 }
 
 // This asks the attachment itself who may read it, so a mistake in an index can't reveal one.

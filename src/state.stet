@@ -5,9 +5,11 @@ import server/saved_state { Tx }
 import server/store
 import ./access { Audience, may_read }
 import ./address { Address }
+import ./corrections { Corrections }
 import ./listings { Listing, Listings, Shelf }
 
-pub const max_addresses_per_file = 1_000
+const max_addresses_per_file = 1_000
+const max_corrections = 1_000
 
 pub type MediaType = Text where it.size <= 255
 
@@ -30,6 +32,7 @@ fn Attachment.shelf(self) -> Shelf {
 pub type State {
   pub readonly attachments: store.Table<Text, Attachment> = store.Table(),
   pub readonly addresses: Listings = store.Table(),
+  pub corrections: Corrections = store.Table(),
 }
 
 pub State is store.Tables
@@ -75,7 +78,7 @@ pub State is saved_state.Stored {
 
   fn rules(before: State, after: State, edit tx: Tx) {
     // A new table won't compile until it's listed here.
-    State { attachments: files, addresses } = after
+    State { attachments: files, addresses, corrections: prefixes } = after
 
     by_writer = files.all_changes(before.attachments, (_, _, _) => tx.role >= access.writer_level)
     tx.guard_rule("only a writer changes a file", by_writer)
@@ -98,6 +101,15 @@ pub State is saved_state.Stored {
       "a file has at most 1,000 addresses",
       within_quota,
       message: "That file has been renamed too often.",
+    )
+
+    by_editor =
+      prefixes.all_changes(before.corrections, (_, _, _) => tx.role >= access.editor_level)
+    tx.guard_rule("only an editor changes a correction", by_editor)
+    tx.guard_rule(
+      "there are at most 1,000 corrections",
+      prefixes.size() <= max_corrections,
+      message: "There are too many corrections.",
     )
   }
 }

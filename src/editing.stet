@@ -1,0 +1,54 @@
+// The routes with which editors manage prefix corrections.
+import error
+import json { Json }
+import server/http { Created, Reply, Request, Response }
+import server/verbs { Verbs }
+import ./access { Editor }
+import ./corrections { Correction, Folder }
+import ./state { database }
+
+pub fn add_routes(edit router: http.Router<Text>) {
+  router.read("GET /corrections", list)
+  router.write("POST /corrections", create)
+  router.write("DELETE /corrections/:id", delete)
+}
+
+data CorrectionView is Json { id: Text, from: Text, to: Text }
+data CorrectionList is Json { corrections: List<CorrectionView> }
+
+fn list(_: Editor, request: Request) -> CorrectionList {
+  rows = database.read(request, state => state.corrections.all().to_list())
+  CorrectionList {
+    corrections: rows.map(((id, it)) => CorrectionView { id, from: it.from, to: it.to }),
+  }
+}
+
+data NewCorrection is Json { from: Folder, to: Folder }
+
+fn create(editor: Editor, request: Request, new: NewCorrection) -> Response {
+  correction = Correction { from: new.from, to: new.to }
+  rewrite = correction.rewrite()
+  error.check(rewrite.from != rewrite.to, "those are the same folder", code: "same_folder")
+  error.check(
+    correction.keeps_numbers(),
+    "a correction can't change a number",
+    code: "changes_version",
+  )
+  database.write(request, editor.caller, (state, tx) => {
+    if corrections.has_rewrite(state.corrections, rewrite) {
+      fail error.conflict("that correction already applies", code: "already_exists")
+    }
+
+    id = tx.new_id()
+    state.corrections.insert(id, correction)
+    Created(CorrectionView { id, from: new.from, to: new.to }).respond()
+  })
+}
+
+fn delete(editor: Editor, request: Request, id: Str) -> Response {
+  database.write(request, editor.caller, (state, _) => {
+    if not state.corrections.has(id) { fail error.not_found() }
+    state.corrections.remove(id)
+    http.empty(204)
+  })
+}

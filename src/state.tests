@@ -1,0 +1,46 @@
+// These break each of `State.rules` on purpose. The routes never do, so nothing else would notice
+// if a rule were weakened.
+import ./access { Role }
+import ./samples { add_correction, put_file, state_of }
+
+// Returns whether the rules let this role make the edit. It starts with one file, whose id is
+// "a>b".
+fn is_allowed(role: Role, make_edit: fn(edit State) fails error.Error) -> Bool {
+  before = state_of("a>b")
+  var after = copy before, tx = saved_state.fake_tx("ann", Moment.epoch(), role.level)
+  make_edit(edit after)
+  saved_state.run_rules(before, after, edit tx)
+  tx.broken_rule is none
+}
+
+test "only a writer changes a file, and only an editor a correction" (role: Role) {
+  expect is_allowed(role, state => put_file(edit state, "c", "c"))
+    == (role is :writer | :editor | :admin)
+  expect is_allowed(role, state => add_correction(edit state, "a/", "b/"))
+    == (role is :editor | :admin)
+}
+
+test "an address is never removed, or given to another file" {
+  expect not is_allowed(:admin, state => state.addresses.remove("a"))
+  expect not is_allowed(:admin, state => {
+    put_file(edit state, "c", "c")
+    _ = state.addresses.update("a", listing => { listing.attachment_id = "c" })
+  })
+}
+
+test "a file has at most 1,000 addresses" {
+  for (count, is_expected) in [(1_000, true), (1_001, false)] {
+    expect is_expected == is_allowed(:admin, state => {
+      listing = state.addresses.get("a") else panic("it was saved")
+      for i in 2..count { state.addresses.put("{i}", listing) }
+    })
+  }
+}
+
+test "there are at most 1,000 corrections" {
+  expect is_allowed(:admin, state => for i in 0..1_000 { add_correction(edit state, "{i}/", "") })
+  expect not is_allowed(
+    :admin,
+    state => for i in 0..1_001 { add_correction(edit state, "{i}/", "") },
+  )
+}
