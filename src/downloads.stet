@@ -5,8 +5,10 @@ import server/verbs { Verbs }
 import ./access
 import ./address { file_name }
 import ./lookup
+import ./misses { Miss }
 import ./replies
 import ./state { database }
+import ./tally { Tally }
 
 pub fn add_routes(edit router: http.Router<Text>) { router.stream("GET /files/*", download) }
 
@@ -20,6 +22,9 @@ fn download(visitor: IfSignedIn<Text>, edit out: http.Stream, link: http.Rest, r
     :renamed(address) => out.send(replies.renamed(address))
     :withdrawn(address, withdrawal) => out.send(replies.withdrawn(request, address, withdrawal))
     :guessed(chosen) => out.send(replies.guessed(chosen.target.text))
-    :not_found(choices) => out.send(replies.not_found(request, choices))
+    :not_found(choices) => {
+      Tally.add(Miss { link: link.text, clearance, requests: 1 })
+      out.send(replies.not_found(request, choices))
+    }
   }
 }

@@ -1,16 +1,35 @@
-// The routes with which editors manage prefix corrections.
+// The routes with which editors see failed requests, and manage prefix corrections.
 import error
 import json { Json }
 import server/http { Created, Reply, Request, Response }
 import server/verbs { Verbs }
-import ./access { Editor }
+import ./access { Audience, Editor }
 import ./corrections { Correction, Folder }
 import ./state { database }
 
 pub fn add_routes(edit router: http.Router<Text>) {
+  router.read("GET /misses", list_misses)
   router.read("GET /corrections", list)
   router.write("POST /corrections", create)
   router.write("DELETE /corrections/:id", delete)
+}
+
+const max_listed_misses = 200
+
+data MissView { link: Text, clearance: Audience, requests: Int }
+data MissList is Json { misses: List<MissView> }
+
+fn list_misses(_: Editor, request: Request) -> MissList {
+  now = Clock.now()
+  ranked = database.read(request, state => state.misses.recent(now).sorted_by(it => -it.requests))
+  shown = ranked.first_items(max_listed_misses)
+  MissList {
+    misses: shown.map(it => MissView {
+      link: it.link,
+      clearance: it.clearance,
+      requests: it.requests,
+    }),
+  }
 }
 
 data CorrectionView is Json { id: Text, from: Text, to: Text }

@@ -15,6 +15,7 @@ import ./downloads
 import ./editing
 import ./publishing
 import ./state { database }
+import ./tally { Tally, Unsaved }
 import ./unreadable
 
 fn add_routes(edit router: http.Router<Text>) {
@@ -22,6 +23,7 @@ fn add_routes(edit router: http.Router<Text>) {
   downloads.add_routes(edit router)
   editing.add_routes(edit router)
   publishing.add_routes(edit router)
+  router.background(tally.keep_saving)
   router.health("/healthz", () => true)
 }
 
@@ -47,7 +49,7 @@ fn main() {
 
   // Check the settings first, since opening the data may upgrade it, and that can't be undone.
   http_config.validate(host)
-  with saved_state.Store = database.open(store_options) {
+  with saved_state.Store = database.open(store_options), Tally = Unsaved() {
     members.add_admin_from_env("ADMIN_NAME", "ADMIN_PASSWORD", database, role: access.admin_level)
     cores.each(config.core_count(port), _ => {
       http.serve(

@@ -1,5 +1,5 @@
 import tasks
-import server/scenarios { anonymous, day, power_loss, start, wait }
+import server/scenarios { anonymous, day, power_loss, send_sigterm, set_disk_fault, start, wait }
 import server/two_worlds
 import ./scenes {
   admin_settings, correct, follow, link_to, log_in, member, redirection, rename, set_role, sign_up,
@@ -379,5 +379,35 @@ test "when a correction is added twice at once, it's saved once" {
     statuses =
       simulate(only: [], () => tasks.map(["a/", "A/"], from => correct(editor, from, "").status()))
     expect statuses.sorted() == [201, 409]
+  })
+}
+
+test "requests that fail at the same time are all counted, and rescued ones aren't" {
+  with_server(() => {
+    editor = member("editor")
+    _ = upload(editor, "setup.pdf")
+    links = ["lost.pdf", "lost.pdf", "lost.pdf", "gone.pdf", "Setup.pdf", "setup.pdf"]
+    _ = simulate(only: [], () => tasks.map(links, link => anonymous().get("/files/{link}")))
+    wait(5s)
+    expect editor.get("/misses").json_at("misses")
+      == `[{"link":"lost.pdf","clearance":"public","requests":3},{"link":"gone.pdf","clearance":"public","requests":1}]`
+    expect member("writer").get("/misses").status() == 403
+  })
+}
+
+test "a count outlasts a full disk and a shutdown" {
+  with_server(() => {
+    editor = member("editor")
+    set_disk_fault(:full)
+    expect anonymous().get("/files/lost.pdf").status() == 404
+    wait(5s)
+    set_disk_fault(:ok)
+    wait(2m)
+
+    _ = anonymous().get("/files/lost.pdf")
+    send_sigterm()
+    wait(15s)
+    start([])
+    expect editor.get("/misses").int_at("misses.0.requests") == 2
   })
 }

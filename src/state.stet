@@ -7,6 +7,7 @@ import ./access { Audience, may_read }
 import ./address { Address }
 import ./corrections { Corrections }
 import ./listings { Listing, Listings, Shelf }
+import ./misses { Misses }
 
 const max_addresses_per_file = 1_000
 const max_corrections = 1_000
@@ -33,6 +34,7 @@ pub type State {
   pub readonly attachments: store.Table<Text, Attachment> = store.Table(),
   pub readonly addresses: Listings = store.Table(),
   pub corrections: Corrections = store.Table(),
+  pub misses: Misses = Misses(),
 }
 
 pub State is store.Tables
@@ -78,7 +80,7 @@ pub State is saved_state.Stored {
 
   fn rules(before: State, after: State, edit tx: Tx) {
     // A new table won't compile until it's listed here.
-    State { attachments: files, addresses, corrections: prefixes } = after
+    State { attachments: files, addresses, corrections: prefixes, misses: _ } = after
 
     by_writer = files.all_changes(before.attachments, (_, _, _) => tx.role >= access.writer_level)
     tx.guard_rule("only a writer changes a file", by_writer)
