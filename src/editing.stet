@@ -5,10 +5,12 @@ import server/http { Created, Reply, Request, Response }
 import server/verbs { Verbs }
 import ./access { Audience, Editor }
 import ./corrections { Correction, Folder }
+import ./proposals { Example }
 import ./state { database }
 
 pub fn add_routes(edit router: http.Router<Text>) {
   router.read("GET /misses", list_misses)
+  router.read("GET /proposals", list_proposals)
   router.read("GET /corrections", list)
   router.write("POST /corrections", create)
   router.write("DELETE /corrections/:id", delete)
@@ -28,6 +30,23 @@ fn list_misses(_: Editor, request: Request) -> MissList {
       link: it.link,
       clearance: it.clearance,
       requests: it.requests,
+    }),
+  }
+}
+
+// To accept one, an editor posts its `from` and `to` as a correction.
+data ProposalView { from: Text, to: Text, requests: Int, examples: List<Example> }
+data ProposalList is Json { proposals: List<ProposalView> }
+
+fn list_proposals(_: Editor, request: Request) -> ProposalList {
+  now = Clock.now()
+  found = database.read(request, state => proposals.propose(state, state.misses.recent(now)))
+  ProposalList {
+    proposals: found.map(it => ProposalView {
+      from: it.correction.from,
+      to: it.correction.to,
+      requests: it.requests,
+      examples: it.examples,
     }),
   }
 }

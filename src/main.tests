@@ -411,3 +411,23 @@ test "a count outlasts a full disk and a shutdown" {
     expect editor.get("/misses").int_at("misses.0.requests") == 2
   })
 }
+
+test "a recurring mistake becomes a proposal, and accepting that rescues its links" {
+  with_server(() => {
+    editor = member("editor")
+    for name in ["setup.pdf", "wiring.pdf"] { _ = upload(editor, "guides/{name}") }
+    links = ["setup.pdf", "setup.pdf", "wiring.pdf"].map(name => "/files/manuals/{name}")
+    for link in links { expect anonymous().get(link).status() == 404 }
+    wait(5s)
+
+    report = editor.get("/proposals")
+    expect report.int_at("proposals.size") == 1 and report.int_at("proposals.0.requests") == 3
+    expect report.json_at("proposals.0.examples.0")
+      == `{"link":"manuals/setup.pdf","address":"guides/setup.pdf"}`
+    expect member("writer").get("/proposals").status() == 403
+
+    _ = correct(editor, report.text_at("proposals.0.from"), report.text_at("proposals.0.to"))
+    for link in links { expect follow(link).status() == 200 }
+    expect editor.get("/proposals").int_at("proposals.size") == 0
+  })
+}

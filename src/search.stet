@@ -65,6 +65,7 @@ fn match_for(state: State, clearance: Audience, link: Name, name: Name, found: L
   is_same_version = name.numbers == link.numbers and current.numbers == link.numbers
   Match {
     attachment_id,
+    address: name.text,
     target: if is_same_version { current } else { name },
     likeness: found,
     is_convincing: likeness.is_convincing(found, link, name),

@@ -7,7 +7,8 @@ const max_choices = 10
 // A file that resembles the link. One file can have several, through its former addresses.
 pub data Match {
   attachment_id: Text,
-  target: Name,  // The address to send the visitor to.
+  address: Text,  // The one that resembles the link.
+  target: Name,   // The one to send the visitor to.
   likeness: Likeness,
   is_convincing: Bool,
   is_withdrawn: Bool,

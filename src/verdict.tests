@@ -5,6 +5,7 @@ fn matches_for(link: Name, addresses: Str) -> List<Match> {
     found = try likeness.compare(link, target)
     Match {
       attachment_id: entry,
+      address: target.text,
       likeness: found,
       is_convincing: likeness.is_convincing(found, link, target),
       is_withdrawn: entry.starts_with("!"),

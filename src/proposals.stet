@@ -1,0 +1,99 @@
+// Turns recurring failures into proposed corrections. Each failure nominates the corrections that
+// would lead it to a file of the same name. The most popular are then tried on every failure.
+import ./corrections { Correction, Folder, Rewrite }
+import ./misses { Miss }
+import ./names { Name }
+import ./search
+import ./state { State }
+import ./verdict { Match }
+
+const max_nominees = 100
+const max_proposals = 20
+const max_examples = 3
+
+// One request isn't a recurring mistake.
+const min_requests = 2
+
+pub data Example { link: Text, address: Text }
+
+// What the correction would rescue if it alone were added.
+pub data Proposal { correction: Correction, requests: Int = 0, examples: List<Example> = [] }
+
+// A miss that would still fail today, and its link without the damage.
+data Failure { miss: Miss, link: Name }
+
+data Nominee { correction: Correction, votes: Int = 0 }
+
+// Returns those that would rescue the most requests first.
+pub fn propose(state: State, misses: [Miss]) -> List<Proposal> {
+  var failures = List<Failure>(), nominees = Map<Rewrite, Nominee>()
+  for miss in misses.sorted_by(it => -it.requests) {
+    if state.addresses.has(miss.link) { continue }
+    findings = search.find(state, miss.clearance, miss.link)
+    if verdict.clear_match(findings.link, findings.matches) is not none { continue }
+    failures.push(Failure { miss, link: findings.link })
+    for rewrite, correction in nominated_by(findings.link, findings.matches) {
+      if corrections.has_rewrite(state.corrections, rewrite) { continue }
+      nominees.get_or_insert(rewrite, Nominee { correction }).votes += miss.requests
+    }
+  }
+
+  popular =
+    nominees.values().sorted_by(it => -it.votes).first_items(max_nominees).map(it => it.correction)
+  var proposals = try_out(state, popular, failures).filter(it => it.requests >= min_requests)
+  proposals.sort_by(it => (-it.requests, it.correction.from[..], it.correction.to[..]))
+  proposals.truncate(max_proposals)
+  proposals
+}
+
+fn nominated_by(link: Name, matches: [Match]) -> Map<Rewrite, Correction> {
+  var nominated = Map<Rewrite, Correction>()
+  for found in matches {
+    if not found.is_withdrawn and correction_between(link.text, found.address) is some(correction) {
+      nominated[correction.rewrite()] = correction
+    }
+  }
+
+  nominated
+}
+
+// Returns the shortest correction that turns the link into the address, since that covers the most
+// other links too.
+fn correction_between(link: Str, address: Str) -> Correction? {
+  var typed = link.split('/').list(), meant = address.split('/').list(), shared = 0
+  while typed.last() is some(a) and meant.last() is some(b) and Name(a).key == Name(b).key {
+    _ = (typed.pop(), meant.pop())
+    shared += 1
+  }
+
+  if shared == 0 or (typed.is_empty() and meant.is_empty()) { return none }
+  correction = Correction { from: try folder_of(typed), to: try folder_of(meant) }
+  if correction.keeps_numbers() { correction } else { none }
+}
+
+fn folder_of(parts: [Str]) -> Folder? { Folder.of(parts.map(part => "{part}/").join("")) }
+
+// Decides each failure as a download would, if one of the candidates had been added.
+fn try_out(state: State, candidates: [Correction], failures: [Failure]) -> List<Proposal> {
+  rewrites = candidates.map(it => it.rewrite())
+  var proposals = candidates.map(correction => Proposal { correction })
+  for failure in failures {
+    Failure { miss, link } = failure
+    gains = rewrites.map(it => search.corrected_matches(state, miss.clearance, link, it))
+    if gains.all(it => it.is_empty()) { continue }
+
+    matches = search.find(state, miss.clearance, miss.link).matches
+    for at, gained in gains {
+      if gained.is_empty() { continue }
+      chosen = verdict.clear_match(link, matches + gained) else continue
+      if not chosen.is_withdrawn { proposals[at].add_rescue(miss, chosen.target.text) }
+    }
+  }
+
+  proposals
+}
+
+fn Proposal.add_rescue(edit self, miss: Miss, address: Str) {
+  @requests += miss.requests
+  if @examples.size < max_examples { @examples.push_unique(Example { link: miss.link, address }) }
+}

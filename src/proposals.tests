@@ -1,0 +1,69 @@
+import ./access { Audience }
+import ./lookup
+import ./samples { SampleName, SampleSave, add_correction, state_after, state_of }
+
+// Each word of `links` is one failed request by the public.
+fn proposed_in(state: State, links: Str) -> Text {
+  misses = links.words().map(link => Miss { link, clearance: :public, requests: 1 })
+  propose(state, misses)
+    .map(it => "{it.correction.from}>{it.correction.to} {it.requests}")
+    .join(", ")
+}
+
+fn proposed(files: Str, links: Str) -> Text { proposed_in(state_of(files), links) }
+
+test proposed {
+  "new/a new/b", ""                     => ""
+  "new/a new/b", "old/a"                => ""
+  "new/a new/b", "old/a OLD%2FB. old/c" => "old/>new/ 2"
+  "new/a new/b", "x/a x/b y/a y/b y/a"  => "y/>new/ 3, x/>new/ 2"
+  "new/a new/b", "a b"                  => ">new/ 2"
+  "a b", "files/a files/b"              => "files/> 2"
+  "new/tv/manual new/fax/manual", "old/tv/manual old/fax/manual" => "old/>new/ 2"
+  "en/a de/a en/b", "old/a old/a old/b" => "old/>en/ 3, old/>de/ 2"
+  "new/a>new/b", "old/a old/a"          => "old/>new/ 2"
+
+  // These would be refused, or would still fail, or don't fail any more.
+  "v2/a", "v1/a v1/a"                   => ""
+  "!new/a", "old/a old/a"               => ""
+  "staff:new/a", "old/a old/a"          => ""
+  "new/a staff:old/a", "old/a old/a"    => ""
+  "new/a !old/ab", "old/a old/a"        => ""
+  "new/a old/A", "old/a old/a"          => ""
+}
+
+test "a correction isn't proposed once it has been added" {
+  var state = state_of("new/a")
+  add_correction(edit state, "Old/", "new/")
+  expect proposed_in(state, "old/a old/a") == ""
+}
+
+test "the 20 that rescue the most are shown" {
+  folders = List.filled_by(150, i => "x".repeat(i + 1))
+  misses =
+    List.filled_by(150, i => Miss { link: "{folders[i]}/a", clearance: :public, requests: i + 1 })
+  expect propose(state_of("new/a"), misses).map(it => it.requests)
+    == List.filled_by(20, i => 150 - i)
+}
+
+data SampleMiss { save: u8, folder: samples.SampleFolder, clearance: Audience, requests: u8 }
+
+test "each proposal rescues just the requests that it says, once it's added" (
+  saves: [SampleSave],
+  drawn: [SampleMiss],
+) {
+  if saves.is_empty() { return }
+  state = state_after(saves)
+  misses = drawn.map(it => {
+    link = SampleName { ..saves[Int(it.save) % saves.size].name, folder: it.folder }.text()
+    Miss { link, clearance: it.clearance, requests: it.requests }
+  })
+
+  failing = misses.filter(it => lookup.resolve(state, it.clearance, it.link) is :not_found(_))
+  for proposal in propose(state, misses) {
+    var corrected = copy state
+    add_correction(edit corrected, proposal.correction.from, proposal.correction.to)
+    rescued = failing.filter(it => lookup.resolve(corrected, it.clearance, it.link) is :guessed(_))
+    expect proposal.requests == rescued.sum(it => it.requests)
+  }
+}
