@@ -56,10 +56,17 @@ fn rank(candidate: Match) -> Int {
 fn is_rival(link: Name, best: Match, other: Match) -> Bool {
   if other.attachment_id == best.attachment_id { return false }
   Int(other.likeness) <= Int(best.likeness)
-    or best.likeness is :one_typo
+    or (best.likeness is :one_typo and not is_mere_namesake(link, best, other))
     or (other.is_withdrawn and other.likeness is not :moved and not best.is_withdrawn)
     // "setup-2" may be what's left of "setup-2.1".
     or not keeps_version(link, other)
+}
+
+// Every product may have a manual.pdf, which says nothing against a typo in one product's folder.
+fn is_mere_namesake(link: Name, best: Match, other: Match) -> Bool {
+  other.likeness is :moved
+    and not other.is_withdrawn
+    and Name(best.address).file_key() == link.file_key()
 }
 
 // A choice has the link's numbers. It may have more after the point where the link was cut off, or

@@ -30,6 +30,8 @@ test decide {
   "instal.pdf", "install.pdf"                       => "install.pdf"
   "instal.pdf", "old/instal.pdf install.pdf"        => "ask [install.pdf old/instal.pdf]"
   "old/setup.pdf", "setup.pdf"                      => "ask [setup.pdf]"
+  "priner/a.pdf", "printer/a.pdf fax/a.pdf"         => "printer/a.pdf"
+  "priner/a.pdf", "printer/a.pdf !fax/a.pdf"        => "ask [printer/a.pdf !fax/a.pdf]"
 
   // Versions
   "Setup-2.pdf", "setup-2.pdf setup-3.pdf"          => "setup-2.pdf"
