@@ -10,10 +10,13 @@ import ./state { database }
 
 pub fn add_routes(edit router: http.Router<Text>) {
   router.read("GET /misses", list_misses)
-  router.read("GET /proposals", list_proposals)
   router.read("GET /corrections", list)
   router.write("POST /corrections", create)
   router.write("DELETE /corrections/:id", delete)
+
+  // This searches again for each of up to 10,000 links, and gives way to downloads meanwhile.
+  reporting = http.Options { time_limit: 10m, priority: :low }
+  router.with(reporting, group => { group.read("GET /proposals", list_proposals) })
 }
 
 const max_listed_misses = 200

@@ -1,0 +1,117 @@
+#!/usr/bin/env python3
+# Checks the built server over real sockets and files, at its largest sizes. It starts in an empty
+# folder, with the program's path in PROGRAM and a free port in PORT. FILES sets how many attachments
+# it searches among.
+import hashlib
+import http.client
+import json
+import os
+import random
+import subprocess
+import time
+from concurrent.futures import ThreadPoolExecutor
+from urllib.parse import quote
+
+FILES = int(os.environ.get("FILES", 5_000))
+MAX_FILE_BYTES = 256 << 20
+MAX_MISSES = 10_000
+LOGIN = {"name": "admin", "password": "a long password"}
+cookie = ""
+
+
+def start():
+    settings = {"DATA": "data", "ADMIN_NAME": LOGIN["name"], "ADMIN_PASSWORD": LOGIN["password"]}
+    with open("server.log", "a") as log:
+        server = subprocess.Popen(
+            [os.environ["PROGRAM"]], env={**os.environ, **settings}, stdout=subprocess.PIPE, stderr=log, text=True
+        )
+    assert server.stdout.readline().startswith("ready"), "the server didn't start"
+    return server
+
+
+def connect():
+    return http.client.HTTPConnection("127.0.0.1", int(os.environ["PORT"]), timeout=600)
+
+
+def call(method, path, body=None, signed_in=True, connection=None):
+    """Returns the response, with its body in `data`."""
+    headers = {"Cookie": cookie} if signed_in and cookie else {}
+    if isinstance(body, dict):
+        body, headers["Content-Type"] = json.dumps(body), "application/json"
+    connection = connection or connect()
+    connection.request(method, path, body, headers)
+    response = connection.getresponse()
+    response.data = response.read()
+    return response
+
+
+def upload(address, content=b"content", connection=None):
+    return call("POST", f"/attachments?audience=public&address={quote(address)}", content, connection=connection)
+
+
+def visit(link, connection=None):
+    return call("GET", f"/files/{link}", signed_in=False, connection=connection)
+
+
+def in_parallel(title, status, send, items):
+    def run(share):
+        connection = connect()
+        for item in share:
+            response = send(item, connection=connection)
+            assert response.status == status, (item, response.status, response.data)
+
+    began = time.monotonic()
+    with ThreadPoolExecutor(8) as pool:
+        list(pool.map(run, [items[i::8] for i in range(8)]))
+    print(f"{title}: {len(items)} in {time.monotonic() - began:.1f} s")
+
+
+def check_largest_file():
+    content = os.urandom(1 << 20) * (MAX_FILE_BYTES >> 20)
+    address = "é" * 127 + "a"
+    assert json.loads(upload(address, content).data)["sha256"] == hashlib.sha256(content).hexdigest()
+    assert visit(quote(address)).data == content
+    assert visit(quote(quote(quote(address)))).getheader("location") == f"/files/{quote(address)}"
+    assert upload("too-large", content + b"!").status == 413
+    assert visit("a/" * 2_000).status == 404
+
+
+def check_search_and_proposals():
+    # Half share one folder and one length, and half one file name, which are the slowest to search.
+    draw = random.Random(1)
+    words = ["".join(draw.choices("abcdefghjkpqstuvwxyz", k=12)) for _ in range(FILES // 2)]
+    names = [f"{word}.pdf" for word in words] + [f"{word}/manual.pdf" for word in words]
+    in_parallel("uploads", 201, upload, [f"guides/{name}" for name in names])
+    in_parallel("typos", 302, visit, [f"guides/{name[1:]}" for name in draw.sample(names, 200)])
+
+    # The links in a lost folder are asked for twice, so they outlast the flood of others.
+    lost = draw.sample(names, min(FILES, MAX_MISSES * 9 // 10))
+    in_parallel("lost links", 404, visit, [f"manuals/{name}" for name in lost * 2])
+    in_parallel("stray links", 404, visit, [f"stray{'x' * (i % 50)}/{i:x}/manual.pdf" for i in range(MAX_MISSES)])
+    time.sleep(3)
+
+    began = time.monotonic()
+    best = json.loads(call("GET", "/proposals").data)["proposals"][0]
+    print(f"proposals: {time.monotonic() - began:.1f} s")
+    assert (best["from"], best["to"], best["requests"]) == ("manuals/", "guides/", 2 * len(lost)), best
+    assert len(json.loads(call("GET", "/misses").data)["misses"]) == 200
+    assert call("POST", "/corrections", {"from": best["from"], "to": best["to"]}).status == 201
+    return lost[0]
+
+
+server = start()
+try:
+    cookie = call("POST", "/login", LOGIN).getheader("set-cookie").split(";")[0]
+    check_largest_file()
+    name = check_search_and_proposals()
+
+    server.kill()
+    server.wait()
+    server = start()
+    assert visit(f"manuals/{name}").getheader("location") == f"/files/guides/{name}"
+    assert visit(f"guides/{name}").data == b"content"
+
+    server.terminate()
+    assert server.wait(15) == 0, "the server didn't stop cleanly"
+finally:
+    server.kill()
