@@ -1,6 +1,7 @@
 // The table of addresses, and the indexes by which close ones are found.
 import server/store
 import ./access { Audience }
+import ./likeness { max_typos }
 import ./names { Name }
 
 // What an address leads to. An attachment has one for each address that it has ever had.
@@ -22,28 +23,31 @@ pub data ListingIndexes {
   attachment: store.Index<Text>,
   key: store.Index<(Int, Text)>,
   shape: store.Index<(Int, Text)>,
-  typo_group: store.Index<(Int, Text, Int, Text)>,  // then the key's length, and the key
+  typo_group: store.Index<(Int, Text, Text)>,  // ends with the name's key
   ending: store.Index<(Int, Text)>,
 }
 
 pub ListingIndexes is store.Indexes<Text, Listing> {
   fn add_keys(edit self, address: Text, listing: Listing) {
     (name, shelf) = (Name(address), listing.shelf.number())
-    (same_folder, same_file) = typo_groups(name)
     @attachment.add(listing.attachment_id)
     @key.add((shelf, name.key))
     @shape.add((shelf, name.shape))
-    @typo_group.add((shelf, same_folder, name.key.char_count(), name.key))
-    @typo_group.add((shelf, same_file, name.key.char_count(), name.key))
+    for group in typo_groups(name) { @typo_group.add((shelf, group, name.key)) }
     @ending.add((shelf, ending(name, name.key.count("/") + 1)))
   }
 }
 
-// Two names that are a few typos apart have the same numbers, and the same folder or file name. So
-// they share one of these. Spaces divide the parts, since no key or number has one.
-pub fn typo_groups(name: Name) -> (Text, Text) {
-  numbers = name.numbers.join(",")
-  ("{numbers} in {name.folder_key()}", "{numbers} named {name.file_key()}")
+// Deal a key's characters into this many piles, by their codes. One typo changes two piles at most,
+// so one pile is always left as it was.
+const pile_count = 2 * max_typos + 1
+
+// Two names that are a few typos apart have the same numbers, the same folder or file name, and one
+// pile in common. So they share one of these groups. No key or number has a space in it.
+pub fn typo_groups(name: Name) -> List<Text> {
+  var piles = List.filled_by(pile_count, pile => "{name.numbers.join(",")} {pile}:")
+  for c in name.key.chars { piles[Int(c) % pile_count].push_char(c) }
+  piles.flat_map(pile => ["{pile} in {name.folder_key()}", "{pile} named {name.file_key()}"])
 }
 
 // Returns the name's numbers and its last few parts, backward, as in "2 setup2pdf/guides/". Names

@@ -3,7 +3,7 @@ import server/store
 import ./access { Audience, may_read }
 import ./corrections { Rewrite }
 import ./damage
-import ./likeness { Likeness, max_typos }
+import ./likeness { Likeness }
 import ./listings { Listings, Shelf }
 import ./names { Name }
 import ./state { State }
@@ -82,11 +82,11 @@ fn shelves_for(clearance: Audience) -> List<Int> {
 fn close_addresses(table: Listings, shelves: [Int], link: Name) -> List<Text> {
   var found = Set.of([link.text])
   if link.key == "" { return found.keys() }
+  groups = listings.typo_groups(link)
   for shelf in shelves {
     found.extend(first_files(table.all_by(it => it.key).with_prefix((shelf, link.key)), _ => true))
     found.extend(first_files(table.all_by(it => it.shape).under((shelf, link.shape)), _ => true))
-    (same_folder, same_file) = listings.typo_groups(link)
-    for group in [same_folder, same_file] { found.extend(mistyped(table, shelf, group, link)) }
+    for group in groups { found.extend(mistyped(table, shelf, group, link)) }
   }
 
   found.extend(ending_alike(table, shelves, link))
@@ -94,12 +94,8 @@ fn close_addresses(table: Listings, shelves: [Int], link: Name) -> List<Text> {
 }
 
 fn mistyped(table: Listings, shelf: Int, group: Str, link: Name) -> List<Text> {
-  length = link.key.char_count()
-  walk = table
-    .all_by(it => it.typo_group)
-    .from((shelf, group, length - max_typos))
-    .through((shelf, group, length + max_typos))
-  first_files(walk, ((_, _, _, key)) => likeness.typos_between(link.key, key) is not none)
+  walk = table.all_by(it => it.typo_group).under((shelf, group))
+  first_files(walk, ((_, _, key)) => likeness.typos_between(link.key, key) is not none)
 }
 
 // Every product may have a manual.pdf, so this keeps those that share the most folders before it

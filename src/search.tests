@@ -62,3 +62,17 @@ test "the longest links are searched for, or found to resemble nothing" {
     expect find(state, :staff, unit.repeat(each(1_024, 4_096) / unit.size)).matches.is_empty()
   }
 }
+
+data Typo { at: u8, removed: Bool, added: Char? }
+
+test "two typos in a file name never hide it" (first: Typo, second: Typo) {
+  var letters = "quickstartpdf".char_list()
+  for typo in [first, second] {
+    at = Int(typo.at) % letters.size
+    if typo.removed { _ = letters.remove(at) }
+    if typo.added is some(c) { letters.insert(at, Char(u8('a' + Int(c) % 26))) }
+  }
+
+  link = "guides/{letters.map(c => "{c}").join("")}"
+  expect find(state_of("guides/quick-start.pdf"), :public, link).matches.size == 1
+}
