@@ -47,3 +47,7 @@ pub table may_read(clearance: Audience, audience: Audience) -> Bool {
   :staff     | _          => true
   _          | _          => false
 }
+
+// The public reads nothing that's restricted, and nobody but staff reads what's for staff.
+claim every audience: Audience { may_read(:public, audience) == (audience is :public) }
+claim every clearance: Audience { may_read(clearance, :staff) == (clearance is :staff) }

@@ -54,6 +54,8 @@ fn is_within(typed: [Char], meant: [Char], typos: Int) -> Bool {
   if typos == 0 { return false }
 
   is_swap = a.size >= 2 and b.size >= 2 and a[0] == b[1] and a[1] == b[0]
+
+  // allow(may-not-terminate): Each level uses up one of the typos, of which there are two at most.
   is_within(a[1..], b, typos - 1)
     or is_within(a, b[1..], typos - 1)
     or is_within(a[1..], b[1..], typos - 1)

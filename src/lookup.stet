@@ -1,7 +1,8 @@
 // Works out what a link leads to, for one caller.
-import ./access { Audience }
+import ./access { Audience, may_read }
 import ./address { Address }
-import ./search { Findings }
+import ./names { numbers_of }
+import ./search { Findings, is_readable_as, is_sound }
 import ./state { Attachment, State, Withdrawal }
 import ./verdict { Match }
 
@@ -12,8 +13,34 @@ pub type Answer =
   | guessed(Match)
   | not_found(choices: List<Match>)
 
+spec fn file_at(state: State, address: Str) -> Attachment? {
+  state.attachments.row((try state.addresses.row(address)).attachment_id)
+}
+
 // `link` is the path after /files/, decoded once.
 pub fn resolve(state: State, clearance: Audience, link: Str) -> Answer {
+  // An exact address, current or former, gets its own file or nothing.
+  claim match file_at(state, link) {
+    none => result is not :file(_) | :renamed(_)
+    some(stored) if not may_read(clearance, stored.audience) => result is :not_found(_)
+    some(stored) if stored.withdrawal is some(why) => result is :withdrawn(_, told) and told == why
+    some(stored) if stored.address == link => result is :file(sent) and identical(sent, stored)
+    some(stored) => result is :renamed(address) and address == stored.address
+  }
+
+  // Nothing is suggested or reported that the caller can't read, and no guess is a withdrawn file.
+  claim match result {
+    :guessed(chosen) => is_sound(state, clearance, chosen) and not chosen.is_withdrawn
+    :not_found(choices) => every choice in choices { is_sound(state, clearance, choice) }
+    :withdrawn(address, _) => any id: Text { is_readable_as(state, clearance, id, address) }
+    :file(_) | :renamed(_) => true
+  }
+
+  // A guess has just the numbers that the link has, once its damage is undone.
+  claim if result is :guessed(chosen) {
+    numbers_of(chosen.target.text) == numbers_of(search.best_reading(state, clearance, link))
+  }
+
   (_, attachment) = state.readable_at(clearance, link) else return rescue(state, clearance, link)
   if attachment.withdrawal is some(withdrawal) { return :withdrawn(link, withdrawal) }
   if attachment.address == link { :file(attachment) } else { :renamed(attachment.address) }

@@ -14,6 +14,7 @@ pub type Name {
   // Every number that could be a version: "2.1".
   pub readonly numbers: List<Text>,
 }
+  claim @numbers == numbers_of(@text)
 
 pub fn Name.new(text: Str) -> Name {
   claim result.text == text
@@ -21,6 +22,8 @@ pub fn Name.new(text: Str) -> Name {
   words = words_in(text)
   Name { text, key: words.join(""), shape: shape_of(words), numbers: numbers_in(words), words }
 }
+
+pub fn numbers_of(text: Str) -> List<Text> { numbers_in(words_in(text)) }
 
 // Returns the key's folders, with their final slash.
 pub fn Name.folder_key(self) -> Str { @key[..@key.size - @file_key().size] }

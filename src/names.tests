@@ -38,9 +38,9 @@ test has_same_shape {
   "v3.pdf", "v8.pdf"           => false
 }
 
-fn numbers_of(text: Str) -> Text { Name(text).numbers.join(" ") }
+fn listed_numbers(text: Str) -> Text { numbers_of(text).join(" ") }
 
-test numbers_of {
+test listed_numbers {
   "setup.pdf"           => ""
   "v2/setup-2.10.3.pdf" => "2 2.10.3"
   "report 2024_03.pdf"  => "2024-03"

@@ -19,10 +19,24 @@ const max_files_per_walk = 20
 // The link without its damage, and the files that resemble that.
 pub data Findings { link: Name, matches: List<Match> }
 
+// This clearance may read that attachment, and the address is one of its own.
+pub spec fn is_readable_as(state: State, clearance: Audience, id: Str, address: Str) -> Bool {
+  attachment = state.attachments.row(id) else return false
+  is_listed = state.addresses.row(address) is some(listing) and listing.attachment_id == id
+  may_read(clearance, attachment.audience) and (address == attachment.address or is_listed)
+}
+
+// The match gives nothing away, and says truly whether its file is withdrawn.
+pub spec fn is_sound(state: State, clearance: Audience, found: Match) -> Bool {
+  is_readable_as(state, clearance, found.attachment_id, found.target.text)
+    and found.is_withdrawn == (state.attachments.row(found.attachment_id)?.withdrawal is not none)
+}
+
 pub fn find(state: State, clearance: Audience, sent: Str) -> Findings {
-  readings = damage.readings(sent)
-  exact = readings.find_where(reading => state.readable_at(clearance, reading) is not none)
-  reading = readings[exact else readings.size - 1]
+  claim every found in result.matches { is_sound(state, clearance, found) }
+  claim result.matches.is_empty() or result.link.text == best_reading(state, clearance, sent)
+
+  reading = best_reading(state, clearance, sent)
   if reading.size > max_link_bytes { return Findings { link: Name(""), matches: [] } }
 
   link = Name(reading)
@@ -39,6 +53,13 @@ pub fn find(state: State, clearance: Audience, sent: Str) -> Findings {
   Findings { link, matches }
 }
 
+// Undoes the link's damage, but stops as soon as it's the address of a file that may be read.
+pub fn best_reading(state: State, clearance: Audience, sent: Str) -> Text {
+  readings = damage.readings(sent)
+  exact = readings.find_where(reading => state.readable_at(clearance, reading) is not none)
+  readings[exact else readings.size - 1]
+}
+
 // Returns the files that one correction leads this link to. No other is applied to the result, so
 // corrections can't form a loop.
 pub fn corrected_matches(
@@ -47,6 +68,8 @@ pub fn corrected_matches(
   link: Name,
   rewrite: Rewrite,
 ) -> List<Match> {
+  claim every found in result { is_sound(state, clearance, found) }
+
   key = rewrite.apply(link.key) else return []
   addresses = shelves_for(clearance).flat_map(shelf => {
     first_files(state.addresses.all_by(it => it.key).under((shelf, key)), _ => true)
@@ -57,6 +80,8 @@ pub fn corrected_matches(
 
 // This asks the attachment itself who may read it, so a mistake in an index can't reveal one.
 fn match_for(state: State, clearance: Audience, link: Name, name: Name, found: Likeness) -> Match? {
+  claim if result is some(made) { is_sound(state, clearance, made) }
+
   (attachment_id, attachment) = try state.readable_at(clearance, name.text)
   current = Name(attachment.address)
 
