@@ -89,7 +89,15 @@ pub State is saved_state.Stored {
       earlier is none or earlier?.attachment_id == later?.attachment_id
     })
 
-    tx.guard_rule("an address leads to the same file forever", is_kept)
+    kept_addresses = tx.keeps_rule("an address leads to the same file forever", is_kept)
+    proved require kept_addresses
+
+    is_listed = files.all_changes(before.attachments, (id, _, later) => {
+      later is some(file) and addresses.get(file.address)?.attachment_id == some(id)
+    })
+
+    kept_files = tx.keeps_rule("a file is never removed, and its address leads to it", is_listed)
+    proved require kept_files
 
     within_quota = addresses.all_new_values(
       before.addresses,

@@ -28,6 +28,13 @@ test "an address is never removed, or given to another file" {
   })
 }
 
+test "a file is never removed, or given an address that doesn't lead to it" {
+  expect not is_allowed(:admin, state => state.attachments.remove("a>b"))
+  expect not is_allowed(:admin, state => {
+    _ = state.attachments.update("a>b", file => { file.address = "c" })
+  })
+}
+
 test "a file has at most 1,000 addresses" {
   for (count, is_expected) in [(1_000, true), (1_001, false)] {
     expect is_expected == is_allowed(:admin, state => {
