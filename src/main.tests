@@ -317,7 +317,11 @@ test "a file is reached even by a link that the router can't read" {
       expect follow("/files/{link}").body == "content of guides/café menu.pdf"
     }
 
-    expect follow("/files/100%%20cotton.pdf").body == "content of 100% cotton.pdf"
+    for link in [
+      "/files/100%%20cotton.pdf", "/FILES/100%25%20COTTON.PDF", "/files%2F100%25%20cotton.pdf",
+    ] {
+      expect follow(link).body == "content of 100% cotton.pdf"
+    }
   })
 }
 
