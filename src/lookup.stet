@@ -32,8 +32,21 @@ pub fn resolve(state: State, clearance: Audience, link: Str) -> Answer {
   claim match result {
     :guessed(chosen) => is_sound(state, clearance, chosen) and not chosen.is_withdrawn
     :not_found(choices) => every choice in choices { is_sound(state, clearance, choice) }
-    :withdrawn(address, _) => any id: Text { is_readable_as(state, clearance, id, address) }
+    :withdrawn(address, told) => any id: Text {
+      is_readable_as(state, clearance, id, address)
+        and state.attachments.row(id)?.withdrawal == some(told)
+    }
     :file(_) | :renamed(_) => true
+  }
+
+  // No other file that was found fits as well as a guess, and none that's close is withdrawn.
+  claim if result is :guessed(chosen) {
+    every other in search.find(state, clearance, link).matches {
+      if other.attachment_id != chosen.attachment_id {
+        Int(other.likeness) > Int(chosen.likeness)
+          and (not other.is_withdrawn or other.likeness is :moved)
+      }
+    }
   }
 
   // A guess has just the numbers that the link has, once its damage is undone.
