@@ -21,3 +21,44 @@
 4. I'm never shown, offered or sent to a file that I can't read.
 5. A withdrawn file is reported as withdrawn. I never get it, or get sent to a look-alike instead.
 6. Only writers change files, and only editors decide which corrections apply.
+
+## Other rules
+
+Addresses and files
+- An address has up to 255 bytes, and case counts. It can't have a backslash, a control character, or
+  a part that's empty, `.` or `..` (even before a `;`).
+- An address is never given to another file, even after a rename or a withdrawal (409).
+- Nothing is deleted. A withdrawn file keeps its content, which a writer can replace while it's withdrawn.
+- Any writer may change any file. A file can have 1,000 addresses, and a writer 100,000 files or 100 GiB.
+
+Guessing
+- This damage is undone: up to four extra encodings, HTML entities, UTF-8 read as Windows-1252, half
+  an escape, glued-on parameters or markup, wrong slashes and closing punctuation.
+- From strongest to weakest, a link matches an address: once it's repaired; but for case, accents and
+  separators; by a correction; but for look-alikes (0 o, 1 l i, rn m); as its start; but for one typo,
+  or two, all in the folders or all in the file name; or by its file name alone.
+- The first four can be clear. So can a start that has half of the file name and doesn't end with a
+  whole extension, and one typo in a word of five Latin letters or more, if that keeps its last
+  letter and the words are divided as in the address.
+- A case is doubtful if another file matches as strongly, if the link may have been cut off inside
+  another file's number, or if a withdrawn file matches by more than its file name. One typo is also
+  doubtful if anything else matches, except a live file of the same name when the typo is in a folder.
+- 2.1, 2.10, 21 and 2b are all different numbers. A choice has the link's numbers, except that it may
+  have more after the place where the link was cut off, or spell one another way (2024 for 2O24, or
+  1.2 for 1-2). Those are never redirected to.
+- A withdrawn file that may have been meant is among the choices, and is marked as withdrawn.
+- Former addresses are searched too. If the file's numbers have changed since, a guess leads to the
+  former address, and the writer's rename leads on from there.
+- A link with over 1,024 bytes once it's repaired isn't searched for.
+
+Corrections
+- A correction replaces whole leading folders, however they're spelled, and either side may be empty.
+  It can't change a number, and isn't applied to another's result. There can be 1,000.
+- If two corrections lead a link to different files, the visitor is asked.
+- Only requests that got 404 count as failed, and only if the link has at most 1,024 bytes. A link is
+  forgotten 30 days after its last request, or rarest first once there are 10,000.
+- Counts are saved each second, so a crash loses the latest.
+- A proposal has to rescue two requests or more. Its count is for adding it alone, of the failed
+  requests that would still fail today, each with its own caller's audience.
+- Proposals are drawn from the files whose addresses end most like the failed links, and only the 100
+  likeliest are counted in full.
