@@ -33,9 +33,14 @@ pub ListingIndexes is store.Indexes<Text, Listing> {
     @attachment.add(listing.attachment_id)
     @key.add((shelf, name.key))
     @shape.add((shelf, name.shape))
-    for group in typo_groups(name) { @typo_group.add((shelf, group, name.key)) }
+    add_typo_groups(edit @typo_group, shelf, name)
     @ending.add((shelf, ending(name, name.key.count("/") + 1)))
   }
+}
+
+// This is kept out of `add_keys`, where a loop would stop proofs from following any of the indexes.
+fn add_typo_groups(edit index: store.Index<(Int, Text, Text)>, shelf: Int, name: Name) {
+  for group in typo_groups(name) { index.add((shelf, group, name.key)) }
 }
 
 // Deal a key's characters into this many piles, by their codes. One typo changes two piles at most,

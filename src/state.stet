@@ -41,6 +41,26 @@ pub State is store.Tables
 
 pub fn State.new() -> State { State {} }
 
+// Each listing says truly who may read its file and whether that's withdrawn, and each file's
+// address leads to it. A new server starts out so, and `rules` has every change prove it again.
+pub spec fn State.is_consistent(self) -> Bool {
+  has_true_listings = every address: Text {
+    if @addresses.row(address) is some(listing) {
+      @attachments.row(listing.attachment_id) is some(file) and listing.shelf == file.shelf()
+    }
+  }
+
+  has_listed_files = every id: Text {
+    if @attachments.row(id) is some(file) {
+      @addresses.row(file.address)?.attachment_id == some(id)
+    }
+  }
+
+  has_true_listings and has_listed_files
+}
+
+pub proof fn new_state_is_consistent() { claim State {}.is_consistent() }
+
 pub const database = saved_state.Database<State>.new()
 
 // Returns the attachment that has or had this address, with its id, if this clearance may read it.
@@ -52,6 +72,10 @@ pub fn State.readable_at(self, clearance: Audience, address: Str) -> (Text, Atta
 
 // Returns the attachment's address and all of its former ones.
 pub fn State.addresses_of(self, id: Str) -> List<Text> {
+  claim every address: Text {
+    result.has(address) == (@addresses.row(address)?.attachment_id == some(id))
+  }
+
   @addresses.all_with_key(it => it.attachment, id).keys()
 }
 
@@ -60,7 +84,15 @@ pub fn State.save(edit self, id: Str, take attachment: Attachment) {
   @check_address(id, attachment.address)
   shelf = attachment.shelf()
   @addresses.put(attachment.address, Listing { attachment_id: id, shelf })
-  for address in @addresses_of(id) {
+
+  spec stale = @addresses
+  spec fresh = Listing { attachment_id: id, shelf }
+  addresses = @addresses_of(id)
+  for done, address in addresses {
+    invariant every other: Text {
+      @addresses.row(other) == if addresses[..done].has(other) { fresh } else { stale.row(other) }
+    }
+
     _ = @addresses.update(address, listing => { listing.shelf = shelf })
   }
 
@@ -74,6 +106,11 @@ pub fn State.check_address(self, id: Str?, address: Str) {
   }
 }
 
+fn State.is_shelved(self, address: Str) -> Bool {
+  listing = @addresses.get(address) else return false
+  @attachments.get(listing.attachment_id) is some(file) and listing.shelf == file.shelf()
+}
+
 pub State is saved_state.Stored {
   keeps_members = true
   keeps_files = true
@@ -83,6 +120,7 @@ pub State is saved_state.Stored {
     State { attachments: files, addresses, corrections: prefixes, misses: _ } = after
 
     by_writer = files.all_changes(before.attachments, (_, _, _) => tx.role >= access.writer_level)
+      and addresses.all_changes(before.addresses, (_, _, _) => tx.role >= access.writer_level)
     tx.guard_rule("only a writer changes a file", by_writer)
 
     is_kept = addresses.all_changes(before.addresses, (_, earlier, later) => {
@@ -98,6 +136,16 @@ pub State is saved_state.Stored {
 
     kept_files = tx.keeps_rule("a file is never removed, and its address leads to it", is_listed)
     proved require kept_files
+
+    // A copy can go stale by a change to either table.
+    new_copies_agree = addresses.all_changes(before.addresses, (it, _, _) => after.is_shelved(it))
+    old_copies_agree = files.all_changes(before.attachments, (id, _, _) => {
+      after.addresses_of(id).all(address => after.is_shelved(address))
+    })
+
+    copies_agree = new_copies_agree and old_copies_agree
+    kept_shelves = tx.keeps_rule("a listing has its file's audience and withdrawal", copies_agree)
+    proved require kept_shelves
 
     within_quota = addresses.all_new_values(
       before.addresses,
@@ -121,5 +169,9 @@ pub State is saved_state.Stored {
       prefixes.size() <= max_corrections,
       message: "There are too many corrections.",
     )
+
+    if not tx.skips_proof {
+      proved require if before.is_consistent() { after.is_consistent() }
+    }
   }
 }

@@ -35,6 +35,37 @@ test "a file is never removed, or given an address that doesn't lead to it" {
   })
 }
 
+test "only a writer gives a file another address" (role: Role) {
+  expect (role is :writer | :editor | :admin) == is_allowed(role, state => {
+    state.addresses.put("c", state.addresses.get("a") else panic("it was saved"))
+  })
+}
+
+test "a listing's copy of the audience and the withdrawal never differs from its file's" {
+  recall = Withdrawal { reason: "recalled", at: Moment.epoch() }
+  expect is_allowed(:admin, state => put_file(edit state, "a>b", "b", :staff, is_withdrawn: true))
+  expect not is_allowed(:admin, state => {
+    _ = state.attachments.update("a>b", file => { file.withdrawal = recall })
+  })
+
+  expect not is_allowed(:admin, state => {
+    _ = state.addresses.update(each("a", "b"), listing => { listing.shelf.audience = :staff })
+  })
+
+  // Only the former address is left behind.
+  expect not is_allowed(:admin, state => {
+    _ = state.attachments.update("a>b", file => { file.audience = :staff })
+    _ = state.addresses.update("b", listing => { listing.shelf.audience = :staff })
+  })
+}
+
+test "no address is added for a file that doesn't exist" {
+  shelf = Shelf { audience: :public, is_withdrawn: false }
+  expect not is_allowed(:admin, state => {
+    state.addresses.put("c", Listing { attachment_id: "c", shelf })
+  })
+}
+
 test "a file has at most 1,000 addresses" {
   for (count, is_expected) in [(1_000, true), (1_001, false)] {
     expect is_expected == is_allowed(:admin, state => {
