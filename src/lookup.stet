@@ -1,6 +1,7 @@
 // Works out what a link leads to, for one caller.
 import ./access { Audience, may_read }
 import ./address { Address }
+import ./damage
 import ./names { numbers_of }
 import ./search { Findings, is_readable_as, is_sound }
 import ./state { Attachment, State, Withdrawal }
@@ -51,7 +52,8 @@ pub fn resolve(state: State, clearance: Audience, link: Str) -> Answer {
 
   // A guess has just the numbers that the link has, once its damage is undone.
   claim if result is :guessed(chosen) {
-    numbers_of(chosen.target.text) == numbers_of(search.best_reading(state, clearance, link))
+    numbers_of(chosen.target.text)
+      == numbers_of(search.best_reading(state, clearance, damage.readings(link)))
   }
 
   (_, attachment) = state.readable_at(clearance, link) else return rescue(state, clearance, link)

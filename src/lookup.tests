@@ -33,6 +33,16 @@ test public_answer {
   "setup-2.pdf !setup-1.pdf", "Setup-2.pdf" => "guessed setup-2.pdf"
   "!old.pdf>new.pdf", "old.pd"              => "withdrawn new.pdf"
 
+  // Nor does it if either address only looks damaged, so that a repair turns one into the other.
+  "a_b.pdf !a%5Fb.pdf", "A%5Fb.pdf"         => "ask [a_b.pdf]"
+  "a_b.pdf !a%5Fb.pdf", "a%5Fb.pdf."        => "ask [a_b.pdf]"
+  "a_b.pdf !a%5Fb.pdf", "a%5Fb.pd"          => "ask [a_b.pdf !a%5Fb.pdf]"
+  "a%5Fb.pdf !a_b.pdf", "a%255Fb.pdf"       => "ask [a%5Fb.pdf]"
+  "q&a.pdf !q&amp;a.pdf", "Q&amp;a.pdf"     => "ask [q&a.pdf !q&amp;a.pdf]"
+  "café.pdf !cafÃ©.pdf", "cafÃ©.pd"         => "ask [café.pdf !cafÃ©.pdf]"
+  "a_b.pdf !staff:a%5Fb.pdf", "A%5Fb.pdf"   => "guessed a_b.pdf"
+  "!setup.zip.sig", "setup.zip."            => "ask [!setup.zip.sig]"
+
   // A hidden file doesn't make a case doubtful.
   "setup.pdf staff:setup.png", "setup.p"    => "guessed setup.pdf"
   "setup-1.pdf>setup-2.pdf", "setup-1.pd"   => "guessed setup-1.pdf"

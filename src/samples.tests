@@ -65,6 +65,7 @@ pub table Stem | text: Str {
   lnstall      | "lnstall"
   installer    | "installer"
   menu         | "menü"
+  escaped      | "in%73tall"
 }
 
 pub table Version | text: Str {

@@ -34,30 +34,53 @@ pub spec fn is_sound(state: State, clearance: Audience, found: Match) -> Bool {
 
 pub fn find(state: State, clearance: Audience, sent: Str) -> Findings {
   claim every found in result.matches { is_sound(state, clearance, found) }
-  claim result.matches.is_empty() or result.link.text == best_reading(state, clearance, sent)
+  claim result.matches.is_empty()
+    or result.link.text == best_reading(state, clearance, damage.readings(sent))
 
-  reading = best_reading(state, clearance, sent)
+  readings = damage.readings(sent)
+  reading = best_reading(state, clearance, readings)
   if reading.size > max_link_bytes { return Findings { link: Name(""), matches: [] } }
 
   link = Name(reading)
-  var matches = close_addresses(state.addresses, shelves_for(clearance), link)
-    .filter_map(address => {
-      name = Name(address)
-      match_for(state, clearance, link, name, try likeness.compare(link, name))
-    })
-
+  var matches = close_matches(state, clearance, shelves_for(clearance), link)
   for rewrite in corrections.rewrites_for(state.corrections, link.key) {
     matches.append(corrected_matches(state, clearance, link, rewrite))
+  }
+
+  for other in readings {
+    if other == reading or other.size > max_link_bytes { continue }
+    matches.append(doubts(state, clearance, Name(other)))
   }
 
   Findings { link, matches }
 }
 
-// Undoes the link's damage, but stops as soon as it's the address of a file that may be read.
-pub fn best_reading(state: State, clearance: Audience, sent: Str) -> Text {
-  readings = damage.readings(sent)
+// Returns the least repaired reading that's the address of a file that may be read, or else the
+// most repaired.
+pub fn best_reading(state: State, clearance: Audience, readings: [Text]) -> Text {
   exact = readings.find_where(reading => state.readable_at(clearance, reading) is not none)
   readings[exact else readings.size - 1]
+}
+
+fn close_matches(state: State, clearance: Audience, shelves: [Shelf], link: Name) -> List<Match> {
+  claim every found in result { is_sound(state, clearance, found) }
+
+  close_addresses(state.addresses, shelves, link).filter_map(address => {
+    name = Name(address)
+    match_for(state, clearance, link, name, try likeness.compare(link, name))
+  })
+}
+
+// Returns the withdrawn files that resemble another reading of the link. What looked like damage
+// may be part of an address such as "quick%20start.pdf", and undoing it mustn't lead to a live
+// twin.
+fn doubts(state: State, clearance: Audience, reading: Name) -> List<Match> {
+  claim every found in result { is_sound(state, clearance, found) }
+
+  shelves = shelves_for(clearance).filter(shelf => shelf.is_withdrawn)
+  close_matches(state, clearance, shelves, reading)
+    .filter(found => found.is_withdrawn)
+    .map(found => Match { ..found, is_convincing: false })
 }
 
 // Returns the files that one correction leads this link to. No other is applied to the result, so
@@ -72,7 +95,7 @@ pub fn corrected_matches(
 
   key = rewrite.apply(link.key) else return []
   addresses = shelves_for(clearance).flat_map(shelf => {
-    first_files(state.addresses.all_by(it => it.key).under((shelf, key)), _ => true)
+    first_files(state.addresses.all_by(it => it.key).under((shelf.number(), key)), _ => true)
   })
 
   addresses.filter_map(address => match_for(state, clearance, link, Name(address), :corrected))
@@ -98,19 +121,23 @@ fn match_for(state: State, clearance: Audience, link: Name, name: Name, found: L
   }
 }
 
-fn shelves_for(clearance: Audience) -> List<Int> {
+fn shelves_for(clearance: Audience) -> List<Shelf> {
   Audience.all.filter(audience => may_read(clearance, audience)).flat_map(audience => {
-    [false, true].map(is_withdrawn => Shelf { audience, is_withdrawn }.number())
+    [false, true].map(is_withdrawn => Shelf { audience, is_withdrawn })
   })
 }
 
-fn close_addresses(table: Listings, shelves: [Int], link: Name) -> List<Text> {
+fn close_addresses(table: Listings, shelves: [Shelf], link: Name) -> List<Text> {
   var found = Set.of([link.text])
   if link.key == "" { return found.keys() }
   groups = listings.typo_groups(link)
   for shelf in shelves {
-    found.extend(first_files(table.all_by(it => it.key).with_prefix((shelf, link.key)), _ => true))
-    found.extend(first_files(table.all_by(it => it.shape).under((shelf, link.shape)), _ => true))
+    found.extend(
+      first_files(table.all_by(it => it.key).with_prefix((shelf.number(), link.key)), _ => true)
+    )
+    found.extend(
+      first_files(table.all_by(it => it.shape).under((shelf.number(), link.shape)), _ => true)
+    )
     for group in groups { found.extend(mistyped(table, shelf, group, link)) }
   }
 
@@ -118,19 +145,19 @@ fn close_addresses(table: Listings, shelves: [Int], link: Name) -> List<Text> {
   found.keys()
 }
 
-fn mistyped(table: Listings, shelf: Int, group: Str, link: Name) -> List<Text> {
-  walk = table.all_by(it => it.typo_group).under((shelf, group))
+fn mistyped(table: Listings, shelf: Shelf, group: Str, link: Name) -> List<Text> {
+  walk = table.all_by(it => it.typo_group).under((shelf.number(), group))
   first_files(walk, ((_, _, key)) => likeness.typos_between(link.key, key) is not none)
 }
 
 // Every product may have a manual.pdf, so this keeps those that share the most folders before it
 // too.
-fn ending_alike(table: Listings, shelves: [Int], link: Name) -> List<Text> {
+fn ending_alike(table: Listings, shelves: [Shelf], link: Name) -> List<Text> {
   var found = List<Text>()
   for part_count in 1..=link.key.count("/") + 1 {
     ending = listings.ending(link, part_count)
     closer = shelves.flat_map(shelf => {
-      first_files(table.all_by(it => it.ending).with_prefix((shelf, ending)), _ => true)
+      first_files(table.all_by(it => it.ending).with_prefix((shelf.number(), ending)), _ => true)
     })
 
     if closer.is_empty() { break }
