@@ -34,6 +34,8 @@ Addresses and files
 Guessing
 - This damage is undone: up to four extra encodings, HTML entities, UTF-8 read as Windows-1252, half
   an escape, glued-on parameters or markup, wrong slashes and closing punctuation.
+- A link that the router can't read, such as /FILES/a%2Fb, first gets a 302 to a form that it can. If
+  that spells an address, it counts as exact.
 - From strongest to weakest, a link matches an address: once it's repaired; but for case, accents and
   separators; by a correction; but for look-alikes (0 o, 1 l i, rn m); as its start; but for one typo,
   or two, all in the folders or all in the file name; or by its file name alone.

@@ -325,6 +325,22 @@ test "a file is reached even by a link that the router can't read" {
   })
 }
 
+test "a link that the router can't read isn't taken for a twin whose name has escapes" {
+  with_server(() => {
+    admin = log_in("admin")
+    for twin in ["d/a%20b.pdf", "d%2Fa%20b.pdf"] { _ = upload(admin, twin) }
+    withdraw(admin, upload(admin, "d/a b.pdf"))
+    for link in [
+      "/FILES/d/a%20b.pdf", "/files//d/a%20b.pdf", "/files/d//a%20b.pdf", "/files%2Fd/a%20b.pdf",
+      "/files/d%2Fa%20b.pdf",
+    ] {
+      expect follow(link).status() == 410
+    }
+
+    expect follow("/FILES/d/a%2520b.pdf").body == "content of d/a%20b.pdf"
+  })
+}
+
 test "other unreadable requests are refused as usual" {
   with_server(() => {
     expect anonymous().get("/files/../healthz").status() == 400

@@ -1,7 +1,8 @@
 // The router refuses a path that has half an escape, %2F or a backslash, or that begins /Files/,
-// and broken links often do. So such a download is redirected to the same text encoded once more,
-// which the router can read and src/damage.stet undoes.
+// and broken links often do. So such a download is redirected to the same text in a form that the
+// router can read. Which file it meant is left to the download route.
 import server/http
+import ./address { Address }
 
 pub data Escaping {}
 
@@ -29,7 +30,17 @@ const prefixes: List<Text> = ["/files/", "/files%2f"]
 fn escaped(target: Str) -> Href? {
   path = target.cut('?').0
   prefix = try prefixes.first_where(it => path.lower_ascii().starts_with(it))
-  parts = path[prefix.size..].split('/').filter(part => part != "")
-  if parts.is_empty() or parts.any(part => part is "." | "..") { return none }
-  Href.append_path("/files", parts.join("/"))
+  sent = without_empty_parts(path[prefix.size..])
+  if sent == "" or sent.split('/').any(part => part is "." | "..") { return none }
+
+  // Encoding it once more, for src/damage.stet to undo, is the last resort, since that may spell
+  // another file's address.
+  link = decoded_address(sent) else sent
+  Href.append_path("/files", link)
 }
+
+fn decoded_address(path: Str) -> Text? {
+  try Address.of(without_empty_parts(try path.percent_decode()))
+}
+
+fn without_empty_parts(path: Str) -> Text { path.split('/').filter(part => part != "").join("/") }

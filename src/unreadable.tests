@@ -1,0 +1,21 @@
+fn redirected(target: Str) -> Text { escaped(target).map(link => "{link}") else "refused" }
+
+test redirected {
+  // These spell an address once they're decoded.
+  "/FILES/a%20b.pdf?from=mail" => "/files/a%20b.pdf"
+  "/files%2fa%2Fb.pdf"         => "/files/a/b.pdf"
+  "/files//a%2F/b.pdf/"        => "/files/a/b.pdf"
+  "/Files/a%2520b.pdf"         => "/files/a%2520b.pdf"
+
+  // These don't, so they're encoded once more.
+  "/files/a%20b%2"             => "/files/a%2520b%252"
+  "/files/caf%E9"              => "/files/caf%25E9"
+  "/files/a%0Ab"               => "/files/a%250Ab"
+  "/files/a\\b"                => "/files/a%5Cb"
+  "/files/%2e%2e%2Fhealthz"    => "/files/%252e%252e%252Fhealthz"
+
+  "/files/a/../b"              => "refused"
+  "/files//"                   => "refused"
+  "/filesystem/a%"             => "refused"
+  "//files/a%"                 => "refused"
+}
