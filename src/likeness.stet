@@ -22,6 +22,9 @@ const min_chars_for_two_typos = 10
 const min_letters_for_clear_typo = 5
 
 pub fn compare(link: Name, name: Name) -> Likeness? {
+  // A choice that's called cut off may have more numbers than the link, so that has to be true.
+  claim if result is some(:cut_off) { name.key.starts_with(link.key) }
+
   if link.text == name.text { return :repaired }
   if link.key == "" { return none }
   if link.key == name.key { return :respelled }

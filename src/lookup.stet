@@ -2,10 +2,10 @@
 import ./access { Audience, may_read }
 import ./address { Address }
 import ./damage
-import ./names { numbers_of }
+import ./names { Name, numbers_of }
 import ./search { Findings, is_readable_as, is_sound }
 import ./state { Attachment, State, Withdrawal }
-import ./verdict { Match }
+import ./verdict { Match, is_same_version }
 
 pub type Answer =
   | file(Attachment)
@@ -50,10 +50,13 @@ pub fn resolve(state: State, clearance: Audience, link: Str) -> Answer {
     }
   }
 
-  // A guess has just the numbers that the link has, once its damage is undone.
-  claim if result is :guessed(chosen) {
-    numbers_of(chosen.target.text)
-      == numbers_of(search.best_reading(state, clearance, damage.readings(link)))
+  // Whatever is guessed or offered has the version that the link has, once its damage is undone.
+  spec repaired = Name(search.best_reading(state, clearance, damage.readings(link)))
+  claim match result {
+    :guessed(chosen) => numbers_of(chosen.target.text) == numbers_of(repaired.text)
+    :withdrawn(address, _) => address == link or numbers_of(address) == numbers_of(repaired.text)
+    :not_found(choices) => every choice in choices { is_same_version(repaired, choice) }
+    :file(_) | :renamed(_) => true
   }
 
   (_, attachment) = state.readable_at(clearance, link) else return rescue(state, clearance, link)

@@ -58,3 +58,40 @@ test "every text has its forms, and they agree on its digits" (text: Text) {
   expect name.key.bytes.filter(b => b.is_digit())
     == name.numbers.join("").bytes.filter(b => b.is_digit())
 }
+
+// The claims about versions take `numbers` and `shape` on trust, so this reads the digits itself.
+fn digit_runs(text: Str) -> List<Text> {
+  spaced = text.bytes.map(byte => if byte.is_digit() { byte } else { u8(' ') })
+  spaced.utf8_lossy().words().map(run => copy run)
+}
+
+fn short_texts(alphabet: Str, max_size: Int) -> List<Text> {
+  var texts: List<Text> = [""], at = 0
+  while texts[at].size < max_size {
+    for c in alphabet.chars { texts.push("{texts[at]}{c}") }
+    at += 1
+  }
+
+  texts
+}
+
+test "in all short names, no digits are lost, joined or split, as numbers or in the shape" {
+  var runs_by_shape = Map<Text, List<Text>>()
+  for text in short_texts("12._a/", 5) {
+    (name, runs) = (Name(text), digit_runs(text))
+    expect digit_runs(name.numbers.join(" ")) == runs
+    expect runs_by_shape.get_or_insert(name.shape, runs) == runs
+  }
+}
+
+test "a digit only looks like a letter if it's 0 or 1" {
+  for digit in "0123456789".chars {
+    alike =
+      "0123456789abcdefghijklmnopqrstuvwxyz".chars.filter(c => has_same_shape("v{digit}", "v{c}"))
+    expect alike == match digit {
+      '0' => "0o".char_list()
+      '1' => "1il".char_list()
+      else => "{digit}".char_list()
+    }
+  }
+}

@@ -35,7 +35,7 @@ pub spec fn is_sound(state: State, clearance: Audience, found: Match) -> Bool {
 pub fn find(state: State, clearance: Audience, sent: Str) -> Findings {
   claim every found in result.matches { is_sound(state, clearance, found) }
   claim result.matches.is_empty()
-    or result.link.text == best_reading(state, clearance, damage.readings(sent))
+    or result.link == Name(best_reading(state, clearance, damage.readings(sent)))
 
   readings = damage.readings(sent)
   reading = best_reading(state, clearance, readings)

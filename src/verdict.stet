@@ -71,17 +71,33 @@ fn is_mere_namesake(link: Name, best: Match, other: Match) -> Bool {
 
 // A choice has the link's numbers. It may have more after the point where the link was cut off, or
 // a digit where the link has a letter that looks like it.
-pub fn keeps_version(link: Name, candidate: Match) -> Bool {
+fn keeps_version(link: Name, candidate: Match) -> Bool {
+  claim result == is_same_version(link, candidate)
+
   numbers = candidate.target.numbers
   numbers == link.numbers
     or (candidate.likeness is :cut_off and numbers.first_items(link.numbers.size) == link.numbers)
     or candidate.target.shape == link.shape
 }
 
+// The rule for a choice as NOTES.md words it. Claims use this and not `keeps_version`, so that a
+// slip there can't change them too.
+pub spec fn is_same_version(link: Name, choice: Match) -> Bool {
+  (typed, offered) = (link.numbers, choice.target.numbers)
+  if choice.target.shape == link.shape { return true }
+  has_room = if choice.likeness is :cut_off {
+    typed.size <= offered.size
+  } else {
+    typed.size == offered.size
+  }
+
+  has_room and every at in 0..typed.size { typed[at] == offered[at] }
+}
+
 // Returns the matches to offer, the likeliest first, and one for each file.
 pub fn choices(link: Name, matches: [Match]) -> List<Match> {
-  claim every choice in result { matches.has(choice) and keeps_version(link, choice) }
-  claim result.is_empty() == not matches.any(it => keeps_version(link, it))
+  claim every choice in result { matches.has(choice) and is_same_version(link, choice) }
+  claim result.is_empty() == not any found in matches { is_same_version(link, found) }
 
   eligible = matches.filter(it => keeps_version(link, it))
   var offered = List<Match>()
