@@ -5,7 +5,7 @@ import ./damage
 import ./names { Name, numbers_of }
 import ./search { Findings, is_readable_as, is_sound }
 import ./state { Attachment, State, Withdrawal }
-import ./verdict { Match, is_same_version }
+import ./verdict { Match, is_clear, is_same_version, offers_all }
 
 pub type Answer =
   | file(Attachment)
@@ -41,8 +41,9 @@ pub fn resolve(state: State, clearance: Audience, link: Str) -> Answer {
   }
 
   // No other file that was found fits as well as a guess, and none that's close is withdrawn.
+  spec matches = search.find(state, clearance, link).matches
   claim if result is :guessed(chosen) {
-    every other in search.find(state, clearance, link).matches {
+    every other in matches {
       if other.attachment_id != chosen.attachment_id {
         Int(other.likeness) > Int(chosen.likeness)
           and (not other.is_withdrawn or other.likeness is :moved)
@@ -58,6 +59,19 @@ pub fn resolve(state: State, clearance: Audience, link: Str) -> Answer {
     :not_found(choices) => every choice in choices { is_same_version(repaired, choice) }
     :file(_) | :renamed(_) => true
   }
+
+  // A clear case is redirected or reported as withdrawn, and any other gets its choices.
+  claim every found in matches {
+    if is_clear(repaired, matches, found) and not state.addresses.has(link) {
+      match result {
+        :guessed(chosen) => chosen.attachment_id == found.attachment_id
+        :withdrawn(_, told) => state.attachments.row(found.attachment_id)?.withdrawal == some(told)
+        else => false
+      }
+    }
+  }
+
+  claim if result is :not_found(choices) { offers_all(repaired, matches, choices) }
 
   (_, attachment) = state.readable_at(clearance, link) else return rescue(state, clearance, link)
   if attachment.withdrawal is some(withdrawal) { return :withdrawn(link, withdrawal) }

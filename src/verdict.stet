@@ -14,6 +14,22 @@ pub data Match {
   is_withdrawn: Bool,
 }
 
+// The match is convincing, all have the link's numbers, and any other file is live and fits less
+// well. One typo only counts if it stands alone. The code finds some more cases clear than these.
+pub spec fn is_clear(link: Name, matches: [Match], found: Match) -> Bool {
+  found.is_convincing and every other in matches {
+    is_no_rival = if other.attachment_id == found.attachment_id {
+      Int(other.likeness) >= Int(found.likeness)
+    } else {
+      Int(other.likeness) > Int(found.likeness)
+        and not other.is_withdrawn
+        and found.likeness is not :one_typo
+    }
+
+    is_no_rival and other.target.numbers == link.numbers
+  }
+}
+
 // Returns the match that the link clearly meant, if there is one. It may be a withdrawn file.
 pub fn clear_match(link: Name, matches: [Match]) -> Match? {
   claim if result is some(chosen) {
@@ -36,11 +52,9 @@ pub fn clear_match(link: Name, matches: [Match]) -> Match? {
     }
   }
 
-  // A convincing match that stands alone is never doubted.
-  claim if matches.size == 1
-      and matches[0].is_convincing
-      and matches[0].target.numbers == link.numbers {
-    result is not none
+  // A clear case is never doubted.
+  claim every found in matches {
+    if is_clear(link, matches, found) { result?.attachment_id == some(found.attachment_id) }
   }
 
   best = try matches.min_by(it => rank(it))
@@ -94,15 +108,28 @@ pub spec fn is_same_version(link: Name, choice: Match) -> Bool {
   has_room and every at in 0..typed.size { typed[at] == offered[at] }
 }
 
+// Each file of the right version is among the choices, unless there are ten already.
+pub spec fn offers_all(link: Name, matches: [Match], offered: [Match]) -> Bool {
+  offered.size == 10 or every found in matches {
+    if is_same_version(link, found) {
+      any choice in offered { choice.attachment_id == found.attachment_id }
+    }
+  }
+}
+
 // Returns the matches to offer, the likeliest first, and one for each file.
 pub fn choices(link: Name, matches: [Match]) -> List<Match> {
   claim every choice in result { matches.has(choice) and is_same_version(link, choice) }
-  claim result.is_empty() == not any found in matches { is_same_version(link, found) }
+  claim offers_all(link, matches, result)
 
   eligible = matches.filter(it => keeps_version(link, it))
   var offered = List<Match>()
-  for at, candidate in eligible.sorted_by(it => (rank(it), it.target.text)) {
-    invariant offered.is_empty() == (at == 0)
+  ranked = eligible.sorted_by(it => (rank(it), it.target.text))
+  for at, candidate in ranked {
+    invariant offered.size <= max_choices
+    invariant offered.size == max_choices or every earlier in ranked[..at] {
+      any choice in offered { choice.attachment_id == earlier.attachment_id }
+    }
 
     is_offered = offered.any(it => it.attachment_id == candidate.attachment_id)
     if not is_offered and offered.size < max_choices { offered.push(candidate) }
