@@ -1,20 +1,16 @@
 // Finds the files that resemble a link, among those that the caller may read.
-import server/store
 import ./access { Audience, may_read }
 import ./corrections { Rewrite }
 import ./damage
 import ./likeness { Likeness }
-import ./listings { Listings, Shelf }
+import ./listings { Shelf }
 import ./names { Name }
+import ./nearby
 import ./state { State }
 import ./verdict { Match }
 
 // A link that's four times as long as any address, even once it's repaired, resembles none.
 const max_link_bytes = 1_024
-
-// Each walk of an index stops at this many files. Two already make a case doubtful, so the rest
-// could only be further choices.
-const max_files_per_walk = 20
 
 // The link without its damage, and the files that resemble that.
 pub data Findings { link: Name, matches: List<Match> }
@@ -65,7 +61,7 @@ pub fn best_reading(state: State, clearance: Audience, readings: [Text]) -> Text
 fn close_matches(state: State, clearance: Audience, shelves: [Shelf], link: Name) -> List<Match> {
   claim every found in result { is_sound(state, clearance, found) }
 
-  close_addresses(state.addresses, shelves, link).filter_map(address => {
+  nearby.close_addresses(state.addresses, shelves, link).filter_map(address => {
     name = Name(address)
     match_for(state, clearance, link, name, try likeness.compare(link, name))
   })
@@ -94,10 +90,7 @@ pub fn corrected_matches(
   claim every found in result { is_sound(state, clearance, found) }
 
   key = rewrite.apply(link.key) else return []
-  addresses = shelves_for(clearance).flat_map(shelf => {
-    first_files(state.addresses.all_by(it => it.key).under((shelf.number(), key)), _ => true)
-  })
-
+  addresses = nearby.with_key(state.addresses, shelves_for(clearance), key)
   addresses.filter_map(address => match_for(state, clearance, link, Name(address), :corrected))
 }
 
@@ -125,60 +118,4 @@ fn shelves_for(clearance: Audience) -> List<Shelf> {
   Audience.all.filter(audience => may_read(clearance, audience)).flat_map(audience => {
     [false, true].map(is_withdrawn => Shelf { audience, is_withdrawn })
   })
-}
-
-fn close_addresses(table: Listings, shelves: [Shelf], link: Name) -> List<Text> {
-  var found = Set.of([link.text])
-  if link.key == "" { return found.keys() }
-  groups = listings.typo_groups(link)
-  for shelf in shelves {
-    found.extend(
-      first_files(table.all_by(it => it.key).with_prefix((shelf.number(), link.key)), _ => true)
-    )
-    found.extend(
-      first_files(table.all_by(it => it.shape).under((shelf.number(), link.shape)), _ => true)
-    )
-    for group in groups { found.extend(mistyped(table, shelf, group, link)) }
-  }
-
-  found.extend(ending_alike(table, shelves, link))
-  found.keys()
-}
-
-fn mistyped(table: Listings, shelf: Shelf, group: Str, link: Name) -> List<Text> {
-  walk = table.all_by(it => it.typo_group).under((shelf.number(), group))
-  first_files(walk, ((_, _, key)) => likeness.typos_between(link.key, key) is not none)
-}
-
-// Every product may have a manual.pdf, so this keeps those that share the most folders before it
-// too.
-fn ending_alike(table: Listings, shelves: [Shelf], link: Name) -> List<Text> {
-  var found = List<Text>()
-  for part_count in 1..=link.key.count("/") + 1 {
-    ending = listings.ending(link, part_count)
-    closer = shelves.flat_map(shelf => {
-      first_files(table.all_by(it => it.ending).with_prefix((shelf.number(), ending)), _ => true)
-    })
-
-    if closer.is_empty() { break }
-    found = closer
-  }
-
-  found
-}
-
-// Returns the addresses whose index keys are wanted, for the first few files that have one.
-fn first_files<I: store.SavedKey>(
-  take walk: store.Iter<Text, listings.Listing, store.InMemory, store.ByIndex<I>>,
-  is_wanted: fn(I) -> Bool,
-) -> List<Text> {
-  var addresses = List<Text>(), files = Set<Text>()
-  for row in take walk {
-    if not is_wanted(row.walk_key()) { continue }
-    addresses.push(row.key())
-    _ = files.add(row.value().attachment_id)
-    if files.size == max_files_per_walk { break }
-  }
-
-  addresses
 }
