@@ -21,9 +21,20 @@ const min_chars_for_two_typos = 10
 // In anything shorter, a letter is likely to matter, as in "guide-en" and "guide-es".
 const min_letters_for_clear_typo = 5
 
+// The link is the name, or its start, but for case, accents and separators. Or the two look the
+// same in print.
+pub spec fn is_spelled_like(link: Name, name: Name) -> Bool {
+  link.key != "" and (name.key.starts_with(link.key) or name.shape == link.shape)
+}
+
 pub fn compare(link: Name, name: Name) -> Likeness? {
   // A choice that's called cut off may have more numbers than the link, so that has to be true.
   claim if result is some(:cut_off) { name.key.starts_with(link.key) }
+  claim if is_spelled_like(link, name) {
+    result is some(:repaired | :respelled | :misread | :cut_off)
+  }
+
+  claim (result is some(:repaired)) == (link.text == name.text)
 
   if link.text == name.text { return :repaired }
   if link.key == "" { return none }

@@ -16,12 +16,20 @@ pub fn Shelf.number(self) -> Int {
   2 * Int(@audience) + if @is_withdrawn { 1 } else { 0 }
 }
 
+// Returns a name's key as the index has it. That's one text and not a pair, since a proof can't
+// follow a search by the start of a pair's last part.
+pub fn Shelf.index_key(self, key: Str) -> Text {
+  claim result.bytes == [u8('0' + @number())] + key.bytes
+
+  "{Char(u8('0' + @number()))}{key}"
+}
+
 pub type Listings = store.Table<Text, Listing, store.InMemory, ListingIndexes>
 
 // All but the first begin with the shelf's number.
 pub data ListingIndexes {
   attachment: store.Index<Text>,
-  key: store.Index<(Int, Text)>,
+  key: store.Index<Text>,
   shape: store.Index<(Int, Text)>,
   typo_group: store.Index<(Int, Text, Text)>,  // ends with the name's key
   ending: store.Index<(Int, Text)>,
@@ -31,7 +39,7 @@ pub ListingIndexes is store.Indexes<Text, Listing> {
   fn add_keys(edit self, address: Text, listing: Listing) {
     (name, shelf) = (Name(address), listing.shelf.number())
     @attachment.add(listing.attachment_id)
-    @key.add((shelf, name.key))
+    @key.add(listing.shelf.index_key(name.key))
     @shape.add((shelf, name.shape))
     add_typo_groups(edit @typo_group, shelf, name)
     @ending.add((shelf, ending(name, name.key.count("/") + 1)))
