@@ -3,7 +3,7 @@ import ./access { Audience, may_read }
 import ./address { Address }
 import ./damage
 import ./names { Name, numbers_of }
-import ./search { Findings, is_readable_as, is_sound }
+import ./search { Findings, is_readable_as, is_sound, is_stored }
 import ./state { Attachment, State, Withdrawal }
 import ./verdict { Match, is_clear, is_same_version, offers_all }
 
@@ -14,14 +14,10 @@ pub type Answer =
   | guessed(Match)
   | not_found(choices: List<Match>)
 
-spec fn file_at(state: State, address: Str) -> Attachment? {
-  state.attachments.row((try state.addresses.row(address)).attachment_id)
-}
-
 // `link` is the path after /files/, decoded once.
 pub fn resolve(state: State, clearance: Audience, link: Str) -> Answer {
   // An exact address, current or former, gets its own file or nothing.
-  claim match file_at(state, link) {
+  claim match state.file_at(link) {
     none => result is not :file(_) | :renamed(_)
     some(stored) if not may_read(clearance, stored.audience) => result is :not_found(_)
     some(stored) if stored.withdrawal is some(why) => result is :withdrawn(_, told) and told == why
@@ -47,6 +43,16 @@ pub fn resolve(state: State, clearance: Audience, link: Str) -> Answer {
       if other.attachment_id != chosen.attachment_id {
         Int(other.likeness) > Int(chosen.likeness)
           and (not other.is_withdrawn or other.likeness is :moved)
+      }
+    }
+  }
+
+  // Nothing is guessed if a withdrawn file that the caller may read is spelled like the link, as it
+  // was sent or at any step of its repair.
+  claim if state.is_consistent() and result is :guessed(_) {
+    every reading in damage.readings(link) {
+      if reading.size <= 1_024 and Name(reading) returns name {
+        not is_stored(state, clearance, name, is_withdrawn: true)
       }
     }
   }

@@ -63,6 +63,10 @@ pub proof fn new_state_is_consistent() { claim State {}.is_consistent() }
 
 pub const database = saved_state.Database<State>.new()
 
+pub spec fn State.file_at(self, address: Str) -> Attachment? {
+  @attachments.row((try @addresses.row(address)).attachment_id)
+}
+
 // Returns the attachment that has or had this address, with its id, if this clearance may read it.
 pub fn State.readable_at(self, clearance: Audience, address: Str) -> (Text, Attachment)? {
   id = (try @addresses.get(address)).attachment_id
