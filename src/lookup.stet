@@ -79,6 +79,32 @@ pub fn resolve(state: State, clearance: Audience, link: Str) -> Answer {
 
   claim if result is :not_found(choices) { offers_all(repaired, matches, choices) }
 
+  // A link that's a readable file's address once it's repaired leads to no other, and to no dead
+  // end.
+  claim if state.file_at(repaired.text) is some(meant)
+      and may_read(clearance, meant.audience)
+      and repaired.text.size <= 1_024
+      and not state.addresses.has(link) {
+    match result {
+      :guessed(chosen) => state.id_at(repaired.text) == some(chosen.attachment_id)
+      :withdrawn(_, told) => meant.withdrawal == some(told)
+      :not_found(choices) => not choices.is_empty()
+      :file(_) | :renamed(_) => false
+    }
+  }
+
+  // Whoever follows a redirect or a choice arrives at an exact address of the file that was meant.
+  claim if state.is_consistent() {
+    match result {
+      :renamed(address) => state.id_at(address) == state.id_at(link)
+      :guessed(chosen) => state.id_at(chosen.target.text) == some(chosen.attachment_id)
+      :not_found(choices) => every choice in choices {
+        state.id_at(choice.target.text) == some(choice.attachment_id)
+      }
+      :file(_) | :withdrawn(_, _) => true
+    }
+  }
+
   (_, attachment) = state.readable_at(clearance, link) else return rescue(state, clearance, link)
   if attachment.withdrawal is some(withdrawal) { return :withdrawn(link, withdrawal) }
   if attachment.address == link { :file(attachment) } else { :renamed(attachment.address) }

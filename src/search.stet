@@ -56,11 +56,25 @@ pub spec fn is_stored(
   }
 }
 
+// If the link is the address of a file that may be read, that file is a match that nothing
+// outranks.
+pub spec fn has_exact(state: State, clearance: Audience, link: Name, matches: [Match]) -> Bool {
+  file = state.file_at(link.text) else return true
+  not may_read(clearance, file.audience) or any found in matches { is_exact(state, link, found) }
+}
+
+spec fn is_exact(state: State, link: Name, found: Match) -> Bool {
+  state.id_at(link.text) == some(found.attachment_id)
+    and found.likeness is :repaired
+    and found.is_convincing
+    and found.target.numbers == link.numbers
+}
+
 pub fn find(state: State, clearance: Audience, sent: Str) -> Findings {
   spec repaired = best_reading(state, clearance, damage.readings(sent))
   claim every found in result.matches { is_sound(state, clearance, found) }
   claim if repaired.size <= 1_024 {
-    result.link == Name(repaired)
+    result.link == Name(repaired) and has_exact(state, clearance, result.link, result.matches)
   } else {
     result.matches.is_empty()
   }
@@ -126,6 +140,7 @@ pub fn best_reading(state: State, clearance: Audience, readings: [Text]) -> Text
 
 fn close_matches(state: State, clearance: Audience, shelves: [Shelf], link: Name) -> List<Match> {
   claim every found in result { is_sound(state, clearance, found) }
+  claim has_exact(state, clearance, link, result)
   claim every is_withdrawn: Bool {
     if state.is_consistent()
         and is_stored(state, clearance, link, is_withdrawn)
@@ -166,6 +181,7 @@ fn close_matches(state: State, clearance: Audience, shelves: [Shelf], link: Name
 
 fn close_match(state: State, clearance: Audience, link: Name, address: Str) -> Match? {
   claim if result is some(made) { is_sound(state, clearance, made) }
+  claim if address == link.text and result is some(made) { is_exact(state, link, made) }
   claim if state.file_at(address) is some(file)
       and is_alike(link, address)
       and may_read(clearance, file.audience) {

@@ -63,8 +63,10 @@ pub proof fn new_state_is_consistent() { claim State {}.is_consistent() }
 
 pub const database = saved_state.Database<State>.new()
 
+pub spec fn State.id_at(self, address: Str) -> Text? { @addresses.row(address)?.attachment_id }
+
 pub spec fn State.file_at(self, address: Str) -> Attachment? {
-  @attachments.row((try @addresses.row(address)).attachment_id)
+  @attachments.row(try @id_at(address))
 }
 
 // Returns the attachment that has or had this address, with its id, if this clearance may read it.
