@@ -8,3 +8,7 @@ limits src/main.stet
   may edit ($DATA or data) including $MORE_DATA
   // The search's proofs rely on every change keeping the tables consistent.
   nobody may use saved_state.Tx.skip_proof
+  // Content leaves by one function, whose claims say when.
+  only src/downloads may use attachments.send
+  only src/downloads, src/publishing may use server/attachments
+  nobody may use attachments.show, server/blobs

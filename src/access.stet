@@ -25,6 +25,13 @@ pub type Audience = public | customers | staff
 
 // Returns the narrowest audience that the caller belongs to, which the code calls their clearance.
 pub fn clearance_of(visitor: http.IfSignedIn<Text>) -> Audience {
+  // Strangers and newcomers are the public, and only writers and above are staff.
+  claim match visitor.caller {
+    none => result is :public
+    some(member) =>
+      (result is :public) == (member.role < 1) and (result is :staff) == (member.role >= 2)
+  }
+
   clearance_at(visitor.caller?.role else Role.newcomer.level)
 }
 
@@ -51,3 +58,8 @@ pub table may_read(clearance: Audience, audience: Audience) -> Bool {
 // The public reads nothing that's restricted, and nobody but staff reads what's for staff.
 claim every audience: Audience { may_read(:public, audience) == (audience is :public) }
 claim every clearance: Audience { may_read(clearance, :staff) == (clearance is :staff) }
+
+// Staff read everything, and customers all that isn't for staff.
+claim every audience: Audience {
+  may_read(:staff, audience) and may_read(:customers, audience) == (audience is not :staff)
+}

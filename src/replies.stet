@@ -6,7 +6,7 @@ import server/page
 import ./state { Withdrawal }
 import ./verdict { Match }
 
-fn link_to(address: Str) -> Href { Href.append_path("/files", address) }
+pub fn link_to(address: Str) -> Href { Href.append_path("/files", address) }
 
 pub fn renamed(address: Str) -> Response { http.redirect(link_to(address), 301) }
 
@@ -38,6 +38,10 @@ pub fn not_found(request: Request, matches: [Match]) -> Response {
 }
 
 fn choice(found: Match) -> Choice {
+  // The target is what `lookup.resolve` vouches for, and not the address that matched.
+  claim result.address == found.target.text and result.withdrawn == found.is_withdrawn
+  claim before link_to(address) { address == found.target.text }
+
   address = found.target.text
   Choice {
     address,
