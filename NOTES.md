@@ -26,7 +26,7 @@
 
 Addresses and files
 - An address has up to 255 bytes, and case counts. It can't have a backslash, a control character, or
-  a part that's empty, `.` or `..` (even before a `;`).
+  a part that's empty, `.` or `..` (even before or after a `;`).
 - An address is never given to another file, even after a rename or a withdrawal (409).
 - Nothing is deleted. A withdrawn file keeps its content, which a writer can replace while it's withdrawn.
 - Any writer may change any file. A file can have 1,000 addresses, and a writer 100,000 files or 100 GiB.

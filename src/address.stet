@@ -16,6 +16,13 @@ fn is_address(text: Str) -> Bool {
 // Some servers drop what follows a semicolon, so the router takes `..;a` for `..` too.
 fn is_dot_part(part: Str) -> Bool { part.cut(';').0 is "." | ".." }
 
+// What a file may be given. The router also refuses a path with `;.` or `;..` at the end of a part,
+// or before another semicolon. `Address` still allows those, so that any which were saved can be
+// read.
+pub type NewAddress = Address
+  where not it.split_in(ascii_set("/;")).any(piece => piece is "." | ".."),
+    "can't have . or .. alone after a ;"
+
 // Returns the part after the last slash.
 pub fn file_name(path: Str) -> Str { path.cut_last('/').1 else path }
 
@@ -34,3 +41,6 @@ test is_address {
   "guides\\setup.pdf"         => false
   "setup\n.pdf"               => false
 }
+
+expect ["a;b.pdf", "a;.pdf", "a;..."].all(it => NewAddress.of(it) is not none)
+expect ["a;.", "a;../b", "a;.;b", "a//b"].all(it => NewAddress.of(it) is none)

@@ -99,6 +99,19 @@ test "whatever address is accepted can be downloaded" {
   })
 }
 
+test "an address that the router would refuse is given to no file" {
+  with_server(() => {
+    admin = log_in("admin")
+    id = upload(admin, "a;.pdf")
+    expect anonymous().get(link_to("a;.pdf")).status() == 200
+    for address in ["a;.", "a;..", "a;.;b", "a;../b"] {
+      expect try_upload(admin, address).status() == 400
+      expect rename(admin, id, address).status() == 400
+      expect follow(link_to(address)).status() == 404
+    }
+  })
+}
+
 test "a file is only sent to its audience" {
   with_server(() => {
     writer = member("writer")

@@ -6,7 +6,7 @@ import server/http { Created, Reply, Request, Response }
 import server/rules
 import server/verbs { Verbs }
 import ./access { Audience, Writer }
-import ./address { Address }
+import ./address { NewAddress }
 import ./state { Attachment, database, MediaType, Reason, State, Withdrawal }
 
 const max_file_bytes = 256 << 20
@@ -77,7 +77,7 @@ fn media_type_of(request: Request) -> MediaType {
 }
 
 // The audience has no default, so that nothing is made public by leaving it out.
-data NewAttachment is http.Query { address: Address, audience: Audience }
+data NewAttachment is http.Query { address: NewAddress, audience: Audience }
 
 fn upload(writer: Writer, edit out: http.Stream, request: Request, new: NewAttachment) {
   media_type = media_type_of(request)
@@ -126,7 +126,7 @@ fn replace_content(writer: Writer, edit out: http.Stream, request: Request, id: 
   )
 }
 
-data Changes is Json { address: Address?, audience: Audience? }
+data Changes is Json { address: NewAddress?, audience: Audience? }
 
 fn update(writer: Writer, request: Request, id: Str, changes: Changes) -> Response {
   database.write(request, writer.caller, (state, _) => change(edit state, id, attachment => {

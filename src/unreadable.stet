@@ -2,7 +2,7 @@
 // and broken links often do. So such a download is redirected to the same text in a form that the
 // router can read. Which file it meant is left to the download route.
 import server/http
-import ./address { Address }
+import ./address { NewAddress }
 
 pub data Escaping {}
 
@@ -35,12 +35,12 @@ fn escaped(target: Str) -> Href? {
 
   // Encoding it once more, for src/damage.stet to undo, is the last resort, since that may spell
   // another file's address.
-  link = decoded_address(sent) else sent
+  link = decoded_address(sent) else sent.replace(";", "%3B")
   Href.append_path("/files", link)
 }
 
 fn decoded_address(path: Str) -> Text? {
-  try Address.of(without_empty_parts(try path.percent_decode()))
+  try NewAddress.of(without_empty_parts(try path.percent_decode()))
 }
 
 fn without_empty_parts(path: Str) -> Text { path.split('/').filter(part => part != "").join("/") }

@@ -12,6 +12,8 @@ test redirected {
   "/files/caf%E9"              => "/files/caf%25E9"
   "/files/a%0Ab"               => "/files/a%250Ab"
   "/files/a\\b"                => "/files/a%5Cb"
+  "/files/a;."                 => "/files/a%253B."
+  "/files/a%3B."               => "/files/a%253B."
   "/files/%2e%2e%2Fhealthz"    => "/files/%252e%252e%252Fhealthz"
 
   "/files/a/../b"              => "refused"
