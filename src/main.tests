@@ -354,6 +354,45 @@ test "a link that the router can't read isn't taken for a twin whose name has es
   })
 }
 
+table Shard       | text: Str {
+  letter          | "a"
+  slash           | "/"
+  dot             | "."
+  semicolon       | ";"
+  backslash       | "\\"
+  percent         | "%"
+  space           | "%20"
+  encoded_dot     | "%2e"
+  encoded_slash   | "%2F"
+  encoded_percent | "%25"
+  line_break      | "%0A"
+  latin_1         | "%E9"
+  utf_8           | "%C3%A9"
+}
+
+test "any unreadable link gets one redirect, to one that the download route answers" {
+  with_server(() => {
+    for prefix in ["/files/", "/FILES%2F"] {
+      for first in Shard.all {
+        for second in Shard.all {
+          for third in ["", ".", "/a", ";", "%2e"] {
+            path = "{first.text}{second.text}{third}"
+            var reply = anonymous().get("{prefix}{path}")
+            if path.split('/').all(part => part == "")
+                or path.split('/').any(part => part is "." | "..") {
+              expect reply.status() is 400 | 404 | 308
+              continue
+            }
+
+            if reply.status() == 302 { reply = anonymous().get(reply.header("location")) }
+            expect reply.status() == 404 and reply.text_at("error") == "not_found"
+          }
+        }
+      }
+    }
+  })
+}
+
 test "other unreadable requests are refused as usual" {
   with_server(() => {
     expect anonymous().get("/files/../healthz").status() == 400

@@ -3,6 +3,7 @@
 // router can read. Which file it meant is left to the download route.
 import server/http
 import ./address { NewAddress }
+import ./replies
 
 pub data Escaping {}
 
@@ -12,31 +13,39 @@ pub Escaping is http.Order<Text> {
       arrived.require_path()
       arrived.require_route()
     } catch refusal {
-      may_be_damaged = arrived.request().method is "GET" | "HEAD" and refusal.status is 400 | 404
-      if may_be_damaged and escaped(arrived.request().target()) is some(link) {
-        return http.redirect(link, 302)
-      }
-
-      fail refusal
+      request = arrived.request()
+      return redirect(request.method, request.target(), refusal.status) else fail refusal
     }
 
     arrived.run(steps, route)
   }
 }
 
+// Returns none if the refusal stands. This sees nothing that's stored, so it gives nothing away.
+fn redirect(method: Str, target: Str, refused_with: Int) -> http.Response? uses nothing {
+  // It only ever leads a read back to the download route, and only for the time being.
+  claim if result is some(response) { response.status == 302 and method is "GET" | "HEAD" }
+  claim before http.redirect(to, _) {
+    readable_link(target) is some(link) and identical(to, replies.link_to(link))
+  }
+
+  if method is not "GET" | "HEAD" or refused_with is not 400 | 404 { return none }
+  http.redirect(replies.link_to(try readable_link(target)), 302)
+}
+
 const prefixes: List<Text> = ["/files/", "/files%2f"]
 
-// Returns none unless it's a download link that an escape can make readable.
-fn escaped(target: Str) -> Href? {
+// Returns what the download route should be asked for, unless this isn't a download link that an
+// escape can make readable.
+fn readable_link(target: Str) -> Text? {
   path = target.cut('?').0
   prefix = try prefixes.first_where(it => path.lower_ascii().starts_with(it))
   sent = without_empty_parts(path[prefix.size..])
   if sent == "" or sent.split('/').any(part => part is "." | "..") { return none }
 
   // Encoding it once more, for src/damage.stet to undo, is the last resort, since that may spell
-  // another file's address.
-  link = decoded_address(sent) else sent.replace(";", "%3B")
-  Href.append_path("/files", link)
+  // another file's address. The router takes ; and \ for separators until they're encoded twice.
+  decoded_address(sent) else sent.replace(";", "%3B").replace("\\", "%5C")
 }
 
 fn decoded_address(path: Str) -> Text? {

@@ -1,4 +1,7 @@
-fn redirected(target: Str) -> Text { escaped(target).map(link => "{link}") else "refused" }
+fn redirected(target: Str) -> Text {
+  response = redirect("GET", target, 400) else return "refused"
+  response.get_header("location") else panic("a redirect has one")
+}
 
 test redirected {
   // These spell an address once they're decoded.
@@ -11,7 +14,7 @@ test redirected {
   "/files/a%20b%2"             => "/files/a%2520b%252"
   "/files/caf%E9"              => "/files/caf%25E9"
   "/files/a%0Ab"               => "/files/a%250Ab"
-  "/files/a\\b"                => "/files/a%5Cb"
+  "/files/a\\b"                => "/files/a%255Cb"
   "/files/a;."                 => "/files/a%253B."
   "/files/a%3B."               => "/files/a%253B."
   "/files/%2e%2e%2Fhealthz"    => "/files/%252e%252e%252Fhealthz"
