@@ -2,10 +2,11 @@
 import ./access { Audience, may_read }
 import ./corrections { Rewrite }
 import ./damage
-import ./likeness { Likeness, is_spelled_like }
+import ./leads { Lead }
+import ./likeness { is_spelled_like }
 import ./listings { Shelf }
 import ./names { Name }
-import ./nearby { has_alike }
+import ./nearby
 import ./state { State }
 import ./verdict { Match }
 
@@ -18,8 +19,8 @@ pub data Findings { link: Name, matches: List<Match> }
 // This clearance may read that attachment, and the address is one of its own.
 pub spec fn is_readable_as(state: State, clearance: Audience, id: Str, address: Str) -> Bool {
   attachment = state.attachments.row(id) else return false
-  is_listed = state.addresses.row(address) is some(listing) and listing.attachment_id == id
-  may_read(clearance, attachment.audience) and (address == attachment.address or is_listed)
+  is_own = address == attachment.address or state.id_at(address) == some(id)
+  may_read(clearance, attachment.audience) and is_own
 }
 
 // The match gives nothing away, and says truly whether its file is withdrawn.
@@ -104,31 +105,17 @@ pub fn find(state: State, clearance: Audience, sent: Str) -> Findings {
   if reading.size > max_link_bytes { return Findings { link: Name(""), matches: [] } }
 
   link = Name(reading)
-  var matches = close_matches(state, clearance, shelves_for(clearance), link)
-  spec close = matches
-  for rewrite in corrections.rewrites_for(state.corrections, link.key) {
-    invariant every found in close { matches.has(found) }
-
-    matches.append(corrected_matches(state, clearance, link, rewrite))
-  }
-
-  for done, other in readings {
-    invariant every found in close { matches.has(found) }
-    invariant every earlier in readings[..done] {
-      if state.is_consistent()
-          and earlier != reading
-          and earlier.size <= max_link_bytes
-          and Name(earlier) returns name
-          and is_stored(state, clearance, name, true) {
-        has_close(matches, true)
+  others = readings.filter(other => other != reading and other.size <= max_link_bytes)
+  all = leads.all(state.addresses, state.corrections, clearance, link, others)
+  prove every name: Name {
+    every is_withdrawn: Bool {
+      if state.is_consistent() and is_stored(state, clearance, name, is_withdrawn) {
+        is_listed(state, clearance, name, is_withdrawn)
       }
     }
-
-    if other == reading or other.size > max_link_bytes { continue }
-    matches.append(doubts(state, clearance, Name(other)))
   }
 
-  Findings { link, matches }
+  Findings { matches: follow(state, clearance, link, all), link }
 }
 
 // Returns the least repaired reading that's the address of a file that may be read, or else the
@@ -138,79 +125,7 @@ pub fn best_reading(state: State, clearance: Audience, readings: [Text]) -> Text
   readings[exact else readings.size - 1]
 }
 
-fn close_matches(state: State, clearance: Audience, shelves: [Shelf], link: Name) -> List<Match> {
-  claim every found in result { is_sound(state, clearance, found) }
-  claim has_exact(state, clearance, link, result)
-  claim every is_withdrawn: Bool {
-    if state.is_consistent()
-        and is_stored(state, clearance, link, is_withdrawn)
-        and every audience: Audience {
-          if may_read(clearance, audience) { shelves.has(Shelf { audience, is_withdrawn }) }
-        } {
-      has_close(result, is_withdrawn)
-    }
-  }
-
-  addresses = nearby.close_addresses(state.addresses, shelves, link)
-  matches = addresses.filter_map(address => close_match(state, clearance, link, address))
-  prove every address in addresses {
-    if state.file_at(address) is some(file)
-        and is_alike(link, address)
-        and may_read(clearance, file.audience) {
-      has_close(matches, file.withdrawal is not none)
-    }
-  }
-
-  prove every address: Text {
-    if state.is_consistent()
-        and state.addresses.row(address) is some(listing)
-        and is_alike(link, address)
-        and shelves.has(listing.shelf)
-        and may_read(clearance, listing.shelf.audience) {
-      has_close(matches, listing.shelf.is_withdrawn)
-    }
-  } by {
-    spec shelf = state.addresses.row(address)?.shelf
-      else Shelf { audience: :public, is_withdrawn: false }
-    prove address == link.text or nearby.is_alike(state.addresses, shelf, link, address)
-    prove address == link.text or has_alike(state.addresses, shelf, link)
-  }
-
-  matches
-}
-
-fn close_match(state: State, clearance: Audience, link: Name, address: Str) -> Match? {
-  claim if result is some(made) { is_sound(state, clearance, made) }
-  claim if address == link.text and result is some(made) { is_exact(state, link, made) }
-  claim if state.file_at(address) is some(file)
-      and is_alike(link, address)
-      and may_read(clearance, file.audience) {
-    result is some(made)
-      and made.likeness is not :moved
-      and made.is_withdrawn == (file.withdrawal is not none)
-  }
-
-  name = Name(address)
-  match_for(state, clearance, link, name, try likeness.compare(link, name))
-}
-
-// Returns the withdrawn files that resemble another reading of the link. What looked like damage
-// may be part of an address such as "quick%20start.pdf", and undoing it mustn't lead to a live
-// twin.
-fn doubts(state: State, clearance: Audience, reading: Name) -> List<Match> {
-  claim every found in result { is_sound(state, clearance, found) }
-  claim if state.is_consistent() and is_stored(state, clearance, reading, true) {
-    has_close(result, true)
-  }
-
-  shelves = shelves_for(clearance).filter(shelf => shelf.is_withdrawn)
-  close_matches(state, clearance, shelves, reading)
-    .filter(found => found.is_withdrawn)
-    .map(found => Match { ..found, is_convincing: false })
-}
-
-// Returns the files that one correction leads this link to. No other is applied to the result, so
-// corrections can't form a loop.
+// Returns the files that one correction leads this link to.
 pub fn corrected_matches(
   state: State,
   clearance: Audience,
@@ -219,35 +134,57 @@ pub fn corrected_matches(
 ) -> List<Match> {
   claim every found in result { is_sound(state, clearance, found) }
 
-  key = rewrite.apply(link.key) else return []
-  addresses = nearby.with_key(state.addresses, shelves_for(clearance), key)
-  addresses.filter_map(address => match_for(state, clearance, link, Name(address), :corrected))
+  follow(state, clearance, link, leads.corrected(state.addresses, clearance, link, rewrite))
+}
+
+fn follow(state: State, clearance: Audience, link: Name, all: [Lead]) -> List<Match> {
+  claim every found in result { is_sound(state, clearance, found) }
+  claim if any lead in all { leads.is_exact(lead, link) } {
+    has_exact(state, clearance, link, result)
+  }
+
+  claim every shelf: Shelf {
+    if state.is_consistent()
+        and may_read(clearance, shelf.audience)
+        and leads.covers(all, state.addresses, shelf) {
+      has_close(result, shelf.is_withdrawn)
+    }
+  }
+
+  all.filter_map(lead => match_for(state, clearance, link, lead))
 }
 
 // This asks the attachment itself who may read it, so a mistake in an index can't reveal one.
-fn match_for(state: State, clearance: Audience, link: Name, name: Name, found: Likeness) -> Match? {
-  claim if result is some(made) { is_sound(state, clearance, made) }
+fn match_for(state: State, clearance: Audience, link: Name, lead: Lead) -> Match? {
+  claim if result is some(made) {
+    is_sound(state, clearance, made)
+      and made.likeness == lead.likeness
+      and made.is_withdrawn == (state.file_at(lead.name.text)?.withdrawal is not none)
+  }
 
+  claim if result is some(made) and leads.is_exact(lead, link) { is_exact(state, link, made) }
+  claim (result is not none)
+    == (state.file_at(lead.name.text) is some(file)
+      and may_read(clearance, file.audience)
+      and (file.withdrawal is not none or not lead.is_doubt))
+
+  Lead { name, likeness: found, is_convincing, is_doubt } = lead
   (attachment_id, attachment) = try state.readable_at(clearance, name.text)
-  current = Name(attachment.address)
+  is_withdrawn = attachment.withdrawal is not none
+  if is_doubt and not is_withdrawn { return none }
 
   // A writer may rename a file to another version, but a guess may not. It then stops at the former
   // address, and the writer's own redirect does the rest.
+  current = Name(attachment.address)
   is_same_version = name.numbers == link.numbers and current.numbers == link.numbers
-  Match {
-    attachment_id,
-    address: name.text,
-    target: if is_same_version { current } else { name },
-    likeness: found,
-    is_convincing: likeness.is_convincing(found, link, name),
-    is_withdrawn: attachment.withdrawal is not none,
-  }
+  target = if is_same_version { current } else { name }
+  Match { attachment_id, address: name.text, target, likeness: found, is_convincing, is_withdrawn }
 }
 
-fn shelves_for(clearance: Audience) -> List<Shelf> {
-  claim every shelf: Shelf { result.has(shelf) == may_read(clearance, shelf.audience) }
-
-  Audience.all.filter(audience => may_read(clearance, audience)).flat_map(audience => {
-    [false, true].map(is_withdrawn => Shelf { audience, is_withdrawn })
-  })
+// Like `is_stored`, but by what the listings say of their files.
+spec fn is_listed(state: State, clearance: Audience, reading: Name, is_withdrawn: Bool) -> Bool {
+  any audience: Audience {
+    may_read(clearance, audience)
+      and leads.is_shelved(state.addresses, Shelf { audience, is_withdrawn }, reading)
+  }
 }

@@ -36,7 +36,7 @@ test "the indexes find what a look at every address finds" (
     _ = if found is :moved { moved.add(address) } else { close.add(address) }
   }
 
-  indexed = Set.of(nearby.close_addresses(state.addresses, shelves_for(clearance), link))
+  indexed = Set.of(nearby.close_addresses(state.addresses, leads.shelves_for(clearance), link))
   _ = close.add(link.text)
   expect indexed.has_all(close) and close.union(moved).has_all(indexed)
   if close.size == 1 and not state.addresses.has(link.text) {

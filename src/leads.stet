@@ -1,0 +1,128 @@
+// Lists the addresses that resemble a link. This only sees the listings, and it's for
+// src/search.stet to ask each file who may read it.
+import ./access { Audience, may_read }
+import ./corrections { Corrections, Rewrite }
+import ./likeness { Likeness }
+import ./listings { Listings, Shelf }
+import ./names { Name }
+import ./nearby { has_alike }
+
+pub data Lead {
+  name: Name,
+  likeness: Likeness,
+  is_convincing: Bool,
+  // It resembles another reading of the link, so it only counts if its file is withdrawn.
+  is_doubt: Bool = false,
+}
+
+// The link is an address on that shelf, or is spelled like one.
+pub spec fn is_shelved(table: Listings, shelf: Shelf, link: Name) -> Bool {
+  table.row(link.text)?.shelf == some(shelf) or has_alike(table, shelf, link)
+}
+
+// Some lead is on that shelf, counts there, and shares more than its file name with the link.
+pub spec fn covers(leads: [Lead], table: Listings, shelf: Shelf) -> Bool {
+  any lead in leads {
+    table.row(lead.name.text)?.shelf == some(shelf)
+      and lead.likeness is not :moved
+      and (shelf.is_withdrawn or not lead.is_doubt)
+  }
+}
+
+pub spec fn is_exact(lead: Lead, link: Name) -> Bool {
+  lead.name.text == link.text
+    and lead.likeness is :repaired
+    and lead.is_convincing
+    and not lead.is_doubt
+}
+
+pub fn all(
+  table: Listings,
+  prefixes: Corrections,
+  clearance: Audience,
+  link: Name,
+  other_readings: [Text],
+) -> List<Lead> {
+  claim any lead in result { is_exact(lead, link) }
+  claim every shelf: Shelf {
+    if may_read(clearance, shelf.audience) and is_shelved(table, shelf, link) {
+      covers(result, table, shelf)
+    }
+  }
+
+  claim every reading in other_readings {
+    every shelf: Shelf {
+      if shelf.is_withdrawn
+          and may_read(clearance, shelf.audience)
+          and Name(reading) returns name
+          and is_shelved(table, shelf, name) {
+        covers(result, table, shelf)
+      }
+    }
+  }
+
+  rewrites = corrections.rewrites_for(prefixes, link.key)
+  close(table, shelves_for(clearance), link)
+    + rewrites.flat_map(rewrite => corrected(table, clearance, link, rewrite))
+    + other_readings.flat_map(reading => doubts(table, clearance, Name(reading)))
+}
+
+fn close(table: Listings, shelves: [Shelf], link: Name) -> List<Lead> {
+  claim any lead in result { is_exact(lead, link) }
+  claim every shelf in shelves {
+    if is_shelved(table, shelf, link) { covers(result, table, shelf) }
+  }
+
+  nearby.close_addresses(table, shelves, link).filter_map(address => compared(link, address))
+}
+
+fn compared(link: Name, address: Str) -> Lead? {
+  claim if address == link.text { result is some(lead) and is_exact(lead, link) }
+  claim if likeness.is_spelled_like(link, Name(address)) {
+    result is some(lead)
+      and lead.name.text == address
+      and lead.likeness is not :moved
+      and not lead.is_doubt
+  }
+
+  name = Name(address)
+  found = try likeness.compare(link, name)
+  Lead { likeness: found, is_convincing: likeness.is_convincing(found, link, name), name }
+}
+
+// Returns where one correction leads this link. No other is applied to the result, so corrections
+// can't form a loop.
+pub fn corrected(table: Listings, clearance: Audience, link: Name, rewrite: Rewrite) -> List<Lead> {
+  key = rewrite.apply(link.key) else return []
+  nearby.with_key(table, shelves_for(clearance), key).map(address => {
+    name = Name(address)
+    Lead {
+      likeness: :corrected,
+      is_convincing: likeness.is_convincing(:corrected, link, name),
+      name,
+    }
+  })
+}
+
+// Looks for withdrawn files that resemble another reading of the link. What looked like damage may
+// be part of an address such as "quick%20start.pdf", and undoing it mustn't lead to a live twin.
+fn doubts(table: Listings, clearance: Audience, reading: Name) -> List<Lead> {
+  claim every shelf: Shelf {
+    if shelf.is_withdrawn
+        and may_read(clearance, shelf.audience)
+        and is_shelved(table, shelf, reading) {
+      covers(result, table, shelf)
+    }
+  }
+
+  shelves = shelves_for(clearance).filter(shelf => shelf.is_withdrawn)
+  close(table, shelves, reading).map(lead => Lead { ..lead, is_convincing: false, is_doubt: true })
+}
+
+pub fn shelves_for(clearance: Audience) -> List<Shelf> {
+  claim every shelf: Shelf { result.has(shelf) == may_read(clearance, shelf.audience) }
+
+  Audience.all.filter(audience => may_read(clearance, audience)).flat_map(audience => {
+    [false, true].map(is_withdrawn => Shelf { audience, is_withdrawn })
+  })
+}
