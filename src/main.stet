@@ -13,6 +13,7 @@ import ./access
 import ./accounts
 import ./downloads
 import ./editing
+import ./privacy
 import ./publishing
 import ./state { database }
 import ./tally { Tally, Unsaved }

@@ -1,4 +1,6 @@
 // Finds the files that resemble a link, among those that the caller may read.
+part search_twice
+
 import ./access { Audience, may_read }
 import ./corrections { Rewrite }
 import ./damage
@@ -100,12 +102,30 @@ pub fn find(state: State, clearance: Audience, sent: Str) -> Findings {
     }
   }
 
+  // It reads nothing else that's stored, which src/search_twice.stet relies on.
+  claim if repaired.size <= 1_024 {
+    result.matches == follow(
+      state,
+      clearance,
+      result.link,
+      leads.all(
+        state.addresses,
+        state.corrections,
+        clearance,
+        result.link,
+        other_readings(damage.readings(sent), repaired),
+      ),
+    )
+  } else {
+    result.link == Name("")
+  }
+
   readings = damage.readings(sent)
   reading = best_reading(state, clearance, readings)
   if reading.size > max_link_bytes { return Findings { link: Name(""), matches: [] } }
 
   link = Name(reading)
-  others = readings.filter(other => other != reading and other.size <= max_link_bytes)
+  others = other_readings(readings, reading)
   all = leads.all(state.addresses, state.corrections, clearance, link, others)
   prove every name: Name {
     every is_withdrawn: Bool {
@@ -123,6 +143,10 @@ pub fn find(state: State, clearance: Audience, sent: Str) -> Findings {
 pub fn best_reading(state: State, clearance: Audience, readings: [Text]) -> Text {
   exact = readings.find_where(reading => state.readable_at(clearance, reading) is not none)
   readings[exact else readings.size - 1]
+}
+
+fn other_readings(readings: [Text], best: Str) -> List<Text> {
+  readings.filter(other => other != best and other.size <= max_link_bytes)
 }
 
 // Returns the files that one correction leads this link to.

@@ -69,8 +69,16 @@ pub spec fn State.file_at(self, address: Str) -> Attachment? {
   @attachments.row(try @id_at(address))
 }
 
+// All that this clearance may know of an address.
+pub spec fn State.seen_at(self, clearance: Audience, address: Str) -> (Text, Attachment)? {
+  (id, file) = (try @id_at(address), try @file_at(address))
+  if may_read(clearance, file.audience) { (id, file) } else { none }
+}
+
 // Returns the attachment that has or had this address, with its id, if this clearance may read it.
 pub fn State.readable_at(self, clearance: Audience, address: Str) -> (Text, Attachment)? {
+  claim identical(result, @seen_at(clearance, address))
+
   id = (try @addresses.get(address)).attachment_id
   attachment = @attachments.get(id) else panic("attachments are never removed")
   if may_read(clearance, attachment.audience) { (id, attachment) } else { none }

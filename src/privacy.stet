@@ -1,0 +1,39 @@
+// Proves that the files which a caller can't read make no difference to what their link gets.
+// Nothing calls this code, but main imports it so that it's proved.
+import ./access { Audience }
+import ./lookup
+import ./search { look_the_same }
+import ./state { State }
+
+// The two states may differ in any hidden file, or in which there are. The one exception is the
+// first question in NOTES.md: a link that's exactly a hidden file's address is asked about, where
+// it would have been guessed at.
+pub fn hidden_files_change_no_answer(
+  a: State,
+  b: State,
+  clearance: Audience,
+  link: Str,
+) -> ProofOnly<Bool> fails nothing {
+  proved require a.is_consistent(), b.is_consistent(), look_the_same(a, b, clearance)
+  claim result
+
+  search.find_twice(a, b, clearance, link)
+  (in_a, in_b) = (lookup.resolve(a, clearance, link), lookup.resolve(b, clearance, link))
+  prove identical(a.seen_at(clearance, link), b.seen_at(clearance, link))
+  spec found = search.find(a, clearance, link)
+  prove found == search.find(b, clearance, link)
+  prove every each in found.matches {
+    identical(a.attachments.row(each.attachment_id), b.attachments.row(each.attachment_id))
+  } by {
+    prove search.is_sound(a, clearance, each)
+    prove a.id_at(each.target.text) == some(each.attachment_id)
+    prove identical(a.seen_at(clearance, each.target.text), b.seen_at(clearance, each.target.text))
+  }
+
+  prove if a.seen_at(clearance, link) is not none { identical(in_a, in_b) }
+  prove if in_a is :not_found(_) and in_b is :not_found(_) { identical(in_a, in_b) }
+  prove if a.addresses.has(link) == b.addresses.has(link) { identical(in_a, in_b) }
+  is_exception = a.addresses.has(link) != b.addresses.has(link)
+    and (in_a is :not_found(_)) != (in_b is :not_found(_))
+  proof_only(is_exception or identical(in_a, in_b))
+}

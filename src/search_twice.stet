@@ -1,0 +1,78 @@
+// Compares two runs of the search, for src/privacy.stet. The server never calls this.
+part of search
+
+// The same files may be read at the same addresses, and the indexes give the same leads. That
+// hidden files add no leads and crowd out none is only tested, since a proof doesn't know a walk's
+// order.
+pub spec fn look_the_same(a: State, b: State, clearance: Audience) -> Bool {
+  has_same_files = every address: Text {
+    identical(a.seen_at(clearance, address), b.seen_at(clearance, address))
+  }
+
+  has_same_leads = every link: Name {
+    every others: List<Text> {
+      if leads.all(a.addresses, a.corrections, clearance, link, others) returns of_a
+          and leads.all(b.addresses, b.corrections, clearance, link, others) returns of_b {
+        of_a == of_b
+      }
+    }
+  }
+
+  has_same_files and has_same_leads
+}
+
+// This and `follow_twice` aren't lemmas, since a proof only knows that a loop's calls return if the
+// code has made them.
+pub fn find_twice(a: State, b: State, clearance: Audience, sent: Str) {
+  proved require look_the_same(a, b, clearance)
+  claim find(a, clearance, sent) == find(b, clearance, sent)
+
+  _ = (find(a, clearance, sent), find(b, clearance, sent))
+  readings = damage.readings(sent)
+  (reading, reading_in_b) =
+    (best_reading(a, clearance, readings), best_reading(b, clearance, readings))
+  proof same_reading(a, b, clearance, readings)
+  prove reading == reading_in_b
+  if reading.size > max_link_bytes {
+    _ = Name("")
+    return
+  }
+
+  (link, others) = (Name(reading), other_readings(readings, reading))
+  (of_a, of_b) = (
+    leads.all(a.addresses, a.corrections, clearance, link, others),
+    leads.all(b.addresses, b.corrections, clearance, link, others),
+  )
+  prove of_a == of_b
+  follow_twice(a, b, clearance, link, of_a)
+}
+
+fn follow_twice(a: State, b: State, clearance: Audience, link: Name, all: [Lead]) {
+  proved require look_the_same(a, b, clearance)
+  claim follow(a, clearance, link, all) == follow(b, clearance, link, all)
+
+  (in_a, in_b) = (follow(a, clearance, link, all), follow(b, clearance, link, all))
+  prove every lead in all {
+    match_for(a, clearance, link, lead) == match_for(b, clearance, link, lead)
+  } by {
+    same_match(a, b, clearance, link, lead)
+  }
+
+  prove in_a == in_b
+}
+
+proof fn same_reading(a: State, b: State, clearance: Audience, readings: [Text]) {
+  require look_the_same(a, b, clearance)
+  claim if best_reading(a, clearance, readings) returns in_a
+      and best_reading(b, clearance, readings) returns in_b {
+    in_a == in_b
+  }
+}
+
+proof fn same_match(a: State, b: State, clearance: Audience, link: Name, lead: Lead) {
+  require look_the_same(a, b, clearance)
+  claim if match_for(a, clearance, link, lead) returns in_a
+      and match_for(b, clearance, link, lead) returns in_b {
+    in_a == in_b
+  }
+}
