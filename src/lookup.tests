@@ -108,28 +108,6 @@ test "no link with one version is led to a file with another" (
   }
 }
 
-test "hidden files change no answer, except to stop a guess at their own address" (
-  saves: [SampleSave],
-  typed: SampleName,
-) {
-  state = state_after(saves)
-  var without_hidden = State()
-  for (id, attachment) in state.attachments.all().to_list() {
-    if attachment.audience is not :public { continue }
-    for address in state.addresses_of(id) { put_file(edit without_hidden, id, address) }
-    without_hidden.save(id, attachment)
-  }
-
-  link = typed.text()
-  (answer, unaware) = (resolve(state, :public, link), resolve(without_hidden, :public, link))
-  is_hidden_address = state.addresses.has(link) and not without_hidden.addresses.has(link)
-  if is_hidden_address and unaware is :guessed(_) | :withdrawn(_, _) {
-    expect answer is :not_found(_)
-  } else {
-    expect summary(answer) == summary(unaware)
-  }
-}
-
 test "a link to a withdrawn file leads to no other, however it's damaged" (saves: [SampleSave]) {
   state = state_after(saves)
   for address in state.addresses.all().keys() {

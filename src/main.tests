@@ -314,6 +314,27 @@ test "outsiders can't tell that there's a file for staff" {
   })
 }
 
+test "outsiders can't tell that a file for staff was renamed and withdrawn, by any damaged link" {
+  two_worlds.run(with_server, worlds => {
+    (editor, customer) = (member("editor"), member("customer"))
+    _ = upload(editor, "guides/road map.png")
+    _ = upload(editor, "guides/road maps.pdf", "customers")
+    _ = correct(editor, "manuals/", "guides/")
+    _ = worlds.secretly(owner: editor, outsiders: [customer, anonymous()], () => {
+      id = upload(editor, "guides/road map.pdf", "staff")
+      withdraw(editor, id, "merger")
+      rename(editor, id, "guides/road map.pps")
+    })
+
+    worlds.also_get([
+      "/files/guides/road%2520map.pdf", "/files/guides/road%20map.p", "/files/guides/road%2",
+      "/files/guides%2Froad%20map.pdf", "/files/manuals/road%20map.pdf",
+      "/files/guides/road%20map.pps).", "/files/guides/raod%20map.pdf",
+      "/FILES/Guides/Road_Map.pdf",
+    ])
+  })
+}
+
 test "a file is reached even by a link that the router can't read" {
   with_server(() => {
     admin = log_in("admin")

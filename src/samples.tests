@@ -103,6 +103,58 @@ pub fn state_after(saves: [SampleSave]) -> State {
   state
 }
 
+// What may happen to a link. A number is a position, and wraps around.
+pub type Damage =
+  | upper_case
+  | encoded
+  | misread
+  | backslashes
+  | cut_off(u8)
+  | left_out(u8)
+  | swapped(u8)
+  | sentence_end
+  | glued_parameter
+
+pub fn Damage.applied_to(self, link: Str) -> Text {
+  var chars = link.char_list()
+  if chars.is_empty() { return link }
+  match self {
+    :upper_case => return link.upper_ascii()
+    :encoded => return link.percent_encode()
+    :misread => return link.replace("l", "I")
+    :backslashes => return link.replace("/", "\\")
+    :sentence_end => return "{link})."
+    :glued_parameter => return "{link}&utm_source=mail"
+    :cut_off(lost) => chars.truncate(chars.size - Int(lost) % chars.size)
+    :left_out(at) => _ = chars.remove(Int(at) % chars.size)
+    :swapped(at) => chars.swap(Int(at) % chars.size, (Int(at) + 1) % chars.size)
+  }
+
+  chars.map(c => "{c}").join("")
+}
+
+// A link that began as one of the saved names, so that it's seldom far from them.
+pub data SampleLink { save: u8, folder: SampleFolder?, first: Damage?, second: Damage? }
+
+pub fn SampleLink.text(self, saves: [SampleSave]) -> Text {
+  if saves.is_empty() { return "install" }
+  name = saves[Int(@save) % saves.size].name
+  var link = SampleName { ..name, folder: @folder else name.folder }.text()
+  for damage in [@first, @second] {
+    if damage is some(done) { link = done.applied_to(link) }
+  }
+
+  link
+}
+
+pub data SampleCorrection { from: SampleFolder, to: SampleFolder }
+
+pub fn add_corrections(edit state: State, corrections: [SampleCorrection]) {
+  for it in corrections {
+    if it.from != it.to { add_correction(edit state, it.from.text, it.to.text) }
+  }
+}
+
 pub fn every_sample_name() -> List<SampleName> {
   var names = List<SampleName>()
   for folder in SampleFolder.all {

@@ -1,0 +1,93 @@
+// These cover what the proof takes for granted, that hidden files make no difference to the leads.
+import ./access { Audience }
+import ./leads
+import ./lookup { Answer }
+import ./names { Name }
+import ./samples {
+  SampleCorrection, SampleLink, SampleName, SampleSave, add_correction, add_corrections, put_file,
+  state_after, state_of,
+}
+
+// Builds the state again, as if the files that this clearance may not read had never been uploaded.
+fn without_hidden(state: State, clearance: Audience) -> State {
+  var unaware = State()
+  unaware.corrections = copy state.corrections
+  for (id, attachment) in state.attachments.all().to_list() {
+    if Int(attachment.audience) > Int(clearance) { continue }
+    for address in state.addresses_of(id) { put_file(edit unaware, id, address) }
+    unaware.save(id, attachment)
+  }
+
+  unaware
+}
+
+// Returns all that a reply is made from.
+fn in_full(answer: Answer) -> Text {
+  match answer {
+    :file(found) => "file {found.address} {found.content.sha256}"
+    :renamed(address) => "renamed {address}"
+    :withdrawn(address, withdrawal) => "withdrawn {address} {withdrawal.reason}"
+    :guessed(chosen) => "guessed {chosen.target.text}"
+    :not_found(choices) => "ask {choices.map(it => (it.target.text, it.likeness, it.is_withdrawn))}"
+  }
+}
+
+fn expect_no_difference(state: State, clearance: Audience, links: [Text]) {
+  unaware = without_hidden(state, clearance)
+  for link in links {
+    expect leads.all(state.addresses, state.corrections, clearance, Name(link), [link])
+      == leads.all(unaware.addresses, unaware.corrections, clearance, Name(link), [link])
+
+    (answer, expected) =
+      (lookup.resolve(state, clearance, link), lookup.resolve(unaware, clearance, link))
+    is_hidden_address = state.addresses.has(link) and not unaware.addresses.has(link)
+    if is_hidden_address and expected is :guessed(_) | :withdrawn(_, _) {
+      expect answer is :not_found(_)
+    } else {
+      expect in_full(answer) == in_full(expected)
+    }
+  }
+}
+
+test "hidden files change no answer, except to stop a guess at their own address" (
+  saves: [SampleSave],
+  corrections: [SampleCorrection],
+  typed: SampleName,
+  damaged: [SampleLink],
+) {
+  var state = state_after(saves)
+  add_corrections(edit state, corrections)
+  links = damaged.map(link => link.text(saves)) + [typed.text()]
+  for clearance in [Audience.public, :customers] { expect_no_difference(state, clearance, links) }
+}
+
+// Drawn states are too small to reach the limit on a walk. Each crowd here sorts before the files
+// that may be read.
+test "a crowd of hidden files pushes nothing out of any index" {
+  var state =
+    state_of("new/tv/setupguide.pdf customers:new/tv/setupguide.png !new/tv/setupguide.zip")
+  add_correction(edit state, "old/", "new/")
+  for i in 1..=25 {
+    (dashes, letter) = ("-".repeat(i), Char(u8('a' + i)))
+    for address in [
+      "NEW/tv/setupguide{dashes}.pdf",
+      "new/tv/setupguide-a{letter}.pdf",
+      "new/tv/s{letter}tupguide.pdf{dashes}",
+      "a{letter}/fax/setupguide.pdf",
+    ] {
+      put_file(edit state, address, address, :staff, is_withdrawn: false)
+      put_file(edit state, "{address}-", "{address}_", :staff, is_withdrawn: true)
+    }
+  }
+
+  links: List<Text> = [
+    "new/tv/setupguide.p", "New/tv/setupguide.pdf", "new/tv/setupgulde.pdf", "new/tv/stupguide.pdf",
+    "old/tv/setupguide.pdf", "OLD%2Ftv%2Fsetupguide.pdf", "setupguide.pdf",
+    "other/fax/setupguide.pdf",
+  ]
+
+  for clearance in [Audience.public, :customers] { expect_no_difference(state, clearance, links) }
+  for link in links {
+    expect in_full(lookup.resolve(state, :public, link)).contains("new/tv/setupguide.pdf")
+  }
+}
