@@ -17,6 +17,21 @@ pub fn readings(link: Str) -> List<Text> {
   steps
 }
 
+// Returns the readings, and what each becomes if only later kinds of damage are undone. An address
+// that looks encoded may also have run into its surroundings, as in "100%25.pdf&from=mail".
+pub fn variants(steps: [Text]) -> List<Text> {
+  claim every step in steps { result.has(step) }
+
+  var found = copy steps
+  for step in steps[..steps.size - 1] {
+    for decoded in [step, decode_mojibake(decode_entities(step))] {
+      found.push_unique(trim_punctuation(tidy_slashes(drop_glued_tail(decoded))))
+    }
+  }
+
+  found
+}
+
 fn undo(edit steps: List<Text>, repair: fn(Str) -> Text) {
   latest = steps.last() else panic("the link itself is the first step")
   repaired = repair(latest)

@@ -43,6 +43,12 @@ test "each step is kept, from the least repaired to the most" {
   expect readings("a%2520b.pdf.") == ["a%2520b.pdf.", "a%20b.pdf.", "a b.pdf.", "a b.pdf"]
 }
 
+test "a variant keeps the escapes, but not the rest of the damage" {
+  expect variants(readings("a.pdf")) == ["a.pdf"]
+  expect variants(readings("x\\a%20b&amp;c.pdf&from=mail")).has("x/a%20b&c.pdf")
+  expect variants(readings("x\\a%20b&amp;c.pdf&from=mail")).has("x/a%20b&amp;c.pdf")
+}
+
 test "any text is found again after being encoded once or twice" (text: Text) {
   once = text.percent_encode()
   expect readings(once).has(text) and readings(once.percent_encode()).has(text)

@@ -50,7 +50,7 @@ pub fn resolve(state: State, clearance: Audience, link: Str) -> Answer {
   // Nothing is guessed if a withdrawn file that the caller may read is spelled like the link, as it
   // was sent or at any step of its repair.
   claim if state.is_consistent() and result is :guessed(_) {
-    every reading in damage.readings(link) {
+    every reading in damage.variants(damage.readings(link)) {
       if reading.size <= 1_024 and Name(reading) returns name {
         not is_stored(state, clearance, name, is_withdrawn: true)
       }

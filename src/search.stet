@@ -93,7 +93,7 @@ pub fn find(state: State, clearance: Audience, sent: Str) -> Findings {
 
   // For withdrawn files, that holds of every reading.
   claim if state.is_consistent() and repaired.size <= 1_024 {
-    every reading in damage.readings(sent) {
+    every reading in damage.variants(damage.readings(sent)) {
       if reading.size <= 1_024
           and Name(reading) returns name
           and is_stored(state, clearance, name, true) {
@@ -146,7 +146,7 @@ pub fn best_reading(state: State, clearance: Audience, readings: [Text]) -> Text
 }
 
 fn other_readings(readings: [Text], best: Str) -> List<Text> {
-  readings.filter(other => other != best and other.size <= max_link_bytes)
+  damage.variants(readings).filter(other => other != best and other.size <= max_link_bytes)
 }
 
 // Returns the files that one correction leads this link to.
