@@ -1,6 +1,6 @@
 import ./samples {
-  SampleName, SampleSave, Version, add_correction, every_sample_name, put_file, state_after,
-  state_of,
+  Damage, SampleCorrection, SampleLink, SampleName, SampleSave, Version, add_correction,
+  add_corrections, digit_runs, every_sample_name, put_file, state_after, state_of,
 }
 
 fn summary(answer: Answer) -> Text {
@@ -110,6 +110,23 @@ test "no link with one version is led to a file with another" (
   }
 }
 
+// This leaves out the links whose digits may belong to an escape.
+test "a guess or a withdrawal notice has the digits that were in the link" (
+  saves: [SampleSave],
+  corrections: [SampleCorrection],
+  damaged: [SampleLink],
+) {
+  var state = state_after(saves)
+  add_corrections(edit state, corrections)
+  for link in damaged.map(it => it.text(saves)).filter(it => not it.contains("%")) {
+    match resolve(state, :staff, link) {
+      :guessed(chosen) => expect digit_runs(chosen.target.text) == digit_runs(link)
+      :withdrawn(address, _) => expect digit_runs(address) == digit_runs(link)
+      else => {}
+    }
+  }
+}
+
 test "a link to a withdrawn file leads to no other, however it's damaged" (saves: [SampleSave]) {
   state = state_after(saves)
   for address in state.addresses.all().keys() {
@@ -122,6 +139,33 @@ test "a link to a withdrawn file leads to no other, however it's damaged" (saves
     ]
     for size in 1..address.size { links.push(address.first_bytes(size)) }
     for link in links { expect resolve(state, :staff, link) is not :guessed(_) }
+  }
+}
+
+test "a mistyped link to a withdrawn file leads to no other, whoever asks" (
+  saves: [SampleSave],
+  corrections: [SampleCorrection],
+  clearance: Audience,
+  at: u8,
+  then: Damage?,
+) {
+  var state = state_after(saves)
+  add_corrections(edit state, corrections)
+  for address in state.addresses.all().keys() {
+    if state.readable_at(clearance, address)?.1.withdrawal is none { continue }
+    for typo in [Damage.left_out(at), :swapped(at)] {
+      mistyped = typo.applied_to(address)
+
+      // A typo in a number makes it a link to another version.
+      if numbers_of(mistyped) != numbers_of(address) { continue }
+      link = match then {
+        some(damage) if damage is :upper_case | :encoded | :sentence_end | :glued_parameter =>
+          damage.applied_to(mistyped)
+        else => mistyped
+      }
+
+      expect resolve(state, clearance, link) is not :guessed(_)
+    }
   }
 }
 

@@ -1,3 +1,5 @@
+import ./samples { digit_runs }
+
 test "the forms of a name" {
   name = Name("Guides/Café Menu_v2.1.PDF")
   expect name.words == ["guides", "/", "cafe", "menu", "v2.1", "pdf"]
@@ -57,12 +59,6 @@ test "every text has its forms, and they agree on its digits" (text: Text) {
   expect name.folder_key() + name.file_key() == name.key
   expect name.key.bytes.filter(b => b.is_digit())
     == name.numbers.join("").bytes.filter(b => b.is_digit())
-}
-
-// The claims about versions take `numbers` and `shape` on trust, so this reads the digits itself.
-fn digit_runs(text: Str) -> List<Text> {
-  spaced = text.bytes.map(byte => if byte.is_digit() { byte } else { u8(' ') })
-  spaced.utf8_lossy().words().map(run => copy run)
 }
 
 fn short_texts(alphabet: Str, max_size: Int) -> List<Text> {

@@ -169,3 +169,10 @@ pub fn every_sample_name() -> List<SampleName> {
 
   names
 }
+
+// The claims about versions take a name's `numbers` and `shape` on trust, so this reads the digits
+// itself.
+pub fn digit_runs(text: Str) -> List<Text> {
+  spaced = text.bytes.map(byte => if byte.is_digit() { byte } else { u8(' ') })
+  spaced.utf8_lossy().words().map(run => copy run)
+}
