@@ -1,8 +1,12 @@
+import json
 import tasks
 import server/access_test { Customer }
 import server/request_search
-import server/scenarios { anonymous, day, power_loss, send_sigterm, set_disk_fault, start, wait }
+import server/scenarios {
+  TestClient, anonymous, day, power_loss, send_sigterm, set_disk_fault, start, wait,
+}
 import server/two_worlds
+import ./access { Audience }
 import ./scenes {
   admin_settings, correct, follow, link_to, log_in, member, redirection, rename, set_role, sign_up,
   try_upload, upload, withdraw,
@@ -553,4 +557,121 @@ test "each route refuses those whom it isn't for" {
 
 test "no sequence of requests breaks a rule, panics or gets a 500" (seed: request_search.Seed) {
   request_search.run(with_server, seed, set_up_customer)
+}
+
+// A plain list of files, written from NOTES.md. These addresses resemble each other in no way
+// that's guessed at.
+table Spot | address: Str {
+  plain    | "setup.txt"
+  spaced   | "é/a b #1?.txt"
+  percent  | "100% wool.txt"
+}
+
+type FileNumber = Int where 0 <= it < 2
+
+type Action =
+  | upload(Spot, Audience)
+  | rename(FileNumber, Spot)
+  | restrict(FileNumber, Audience)
+  | replace(FileNumber)
+  | withdraw(FileNumber)
+  | restore(FileNumber)
+  | lose_power
+
+type Actions = List<Action> where it.size <= 10
+
+// The last of `spots` is its current address.
+data ModelFile {
+  id: Text,
+  spots: List<Spot>,
+  audience: Audience,
+  content: Text,
+  reason: Text? = none,
+}
+
+fn take_action(admin: TestClient, edit files: List<ModelFile>, action: Action, step: Int) {
+  match action {
+    :upload(spot, audience) => {
+      reply = try_upload(admin, spot.address, audience.name)
+      is_taken = files.any(file => file.spots.has(spot))
+      expect reply.status() == if is_taken { 409 } else { 201 }
+      if not is_taken {
+        files.push(ModelFile {
+          id: reply.text_at("id"),
+          spots: [spot],
+          audience,
+          content: "content of {spot.address}",
+        })
+      }
+    }
+    :rename(at, spot) if at < files.size => {
+      is_taken = files.any(file => file.id != files[at].id and file.spots.has(spot))
+      expect rename(admin, files[at].id, spot.address).status() == if is_taken { 409 } else { 200 }
+      if not is_taken { files[at].spots.push(spot) }
+    }
+    :restrict(at, audience) if at < files.size => {
+      body = json.object().put("audience", audience.name).finish()
+      expect admin.patch("/attachments/{files[at].id}", body).status() == 200
+      files[at].audience = audience
+    }
+    :replace(at) if at < files.size => {
+      files[at].content = "content {step}"
+      expect admin.put("/attachments/{files[at].id}/content", files[at].content, :text).status()
+        == 200
+    }
+    :withdraw(at) if at < files.size => {
+      files[at].reason = "reason {step}"
+      withdraw(admin, files[at].id, "reason {step}")
+    }
+    :restore(at) if at < files.size => {
+      files[at].reason = none
+      expect admin.delete("/attachments/{files[at].id}/withdrawal").status() == 200
+    }
+    :lose_power => {
+      power_loss()
+      start([])
+    }
+    else => {}
+  }
+}
+
+// Follows the link to its end, and returns the status, and the content or the reason.
+fn outcome(client: TestClient, link: Str) -> Text {
+  reply = follow(link, client)
+  match reply.status() {
+    200 => "200 {reply.body}"
+    410 => "410 {reply.text_at("reason")}"
+    status => "{status} {reply.json_at("choices")}"
+  }
+}
+
+fn modeled_outcome(files: [ModelFile], clearance: Audience, spot: Spot) -> Text {
+  file = files.first_where(it => it.spots.has(spot) and Int(it.audience) <= Int(clearance))
+    else return "404 []"
+  if file.reason is some(reason) { "410 {reason}" } else { "200 {file.content}" }
+}
+
+test "exact and damaged links end where a plain list of files says, whatever writers do" (
+  first: Audience,
+  actions: Actions,
+) {
+  set_time_limit(120s)
+  with_server(() => {
+    admin = log_in("admin")
+    clients = [anonymous(), member("customer"), admin]
+    var files = List<ModelFile>()
+    take_action(admin, edit files, :upload(:plain, first), 0)
+    for step, action in actions {
+      take_action(admin, edit files, action, step)
+      for clearance in Audience.all {
+        for spot in Spot.all {
+          expected = modeled_outcome(files, clearance, spot)
+          exact = link_to(spot.address)
+          for link in [exact[..], "{exact}).", exact.upper_ascii()] {
+            expect outcome(clients[Int(clearance)], link) == expected
+          }
+        }
+      }
+    }
+  })
 }

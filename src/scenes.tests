@@ -55,10 +55,10 @@ pub fn correct(editor: TestClient, from: Str, to: Str) -> Reply {
 pub fn redirection(reply: Reply) -> Text { "{reply.status()} {reply.header("location")}" }
 
 // Follows redirects as curl does. The simulated browser stops at a link that has a raw backslash.
-pub fn follow(link: Str) -> Reply {
-  var reply = anonymous().get(link)
+pub fn follow(link: Str, client: TestClient = anonymous()) -> Reply {
+  var reply = client.get(link)
   for _ in 0..3 {
-    if reply.status() is 301 | 302 | 308 { reply = anonymous().get(reply.header("location")) }
+    if reply.status() is 301 | 302 | 308 { reply = client.get(reply.header("location")) }
   }
 
   reply
