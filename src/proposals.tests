@@ -1,6 +1,9 @@
 import ./access { Audience }
 import ./lookup
-import ./samples { SampleName, SampleSave, add_correction, state_after, state_of }
+import ./samples {
+  Damage, SampleCorrection, SampleLink, SampleSave, add_correction, add_corrections, state_after,
+  state_of,
+}
 
 // Each word of `links` is one failed request by the public.
 fn proposed_in(state: State, links: Str) -> Text {
@@ -46,16 +49,25 @@ test "the 20 that rescue the most are shown" {
     == List.filled_by(20, i => 150 - i)
 }
 
-data SampleMiss { save: u8, folder: samples.SampleFolder, clearance: Audience, requests: u8 }
+data SampleMiss {
+  save: u8,
+  folder: samples.SampleFolder,
+  damage: Damage?,
+  clearance: Audience,
+  requests: u8,
+}
 
 test "each proposal rescues just the requests that it says, once it's added" (
   saves: [SampleSave],
+  earlier: SampleCorrection?,
   drawn: [SampleMiss],
 ) {
   if saves.is_empty() { return }
-  state = state_after(saves)
+  var state = state_after(saves)
+  if earlier is some(correction) { add_corrections(edit state, [correction]) }
   misses = drawn.map(it => {
-    link = SampleName { ..saves[Int(it.save) % saves.size].name, folder: it.folder }.text()
+    link =
+      SampleLink { save: it.save, folder: it.folder, first: it.damage, second: none }.text(saves)
     Miss { link, clearance: it.clearance, requests: it.requests }
   })
 
