@@ -8,6 +8,7 @@ fn found_in(files: Str, link: Str) -> Text {
 test found_in {
   "a.pdf", ""                                      => ""
   "a_b.pdf", "a%5Fb.pdf."                          => "a_b.pdf repaired"
+  "oil.pdf", "0I1.pdf"                             => "oil.pdf misread"
   "a.pdf staff:A.pdf customers:a.png", "a.p"       => "a.pdf cut_off"
 
   // The least repaired reading that's an address is taken, unless it's hidden.
