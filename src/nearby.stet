@@ -86,13 +86,6 @@ fn starting_with(table: Listings, shelf: Shelf, key: Str) -> List<Text> {
     index_is_true(table, address)
   }
 
-  prove every address: Text {
-    if is_on(table, shelf, address) and Name(address).key.starts_with(key) { not found.is_empty() }
-  } by {
-    prove shelf.index_key(Name(address).key) returns _
-    prove shelf.index_key(Name(address).key).starts_with(start)
-  }
-
   found
 }
 

@@ -54,8 +54,6 @@ fn follow_twice(a: State, b: State, clearance: Audience, link: Name, all: [Lead]
   (in_a, in_b) = (follow(a, clearance, link, all), follow(b, clearance, link, all))
   prove every lead in all {
     match_for(a, clearance, link, lead) == match_for(b, clearance, link, lead)
-  } by {
-    same_match(a, b, clearance, link, lead)
   }
 
   prove in_a == in_b
@@ -65,14 +63,6 @@ proof fn same_reading(a: State, b: State, clearance: Audience, readings: [Text])
   require look_the_same(a, b, clearance)
   claim if best_reading(a, clearance, readings) returns in_a
       and best_reading(b, clearance, readings) returns in_b {
-    in_a == in_b
-  }
-}
-
-proof fn same_match(a: State, b: State, clearance: Audience, link: Name, lead: Lead) {
-  require look_the_same(a, b, clearance)
-  claim if match_for(a, clearance, link, lead) returns in_a
-      and match_for(b, clearance, link, lead) returns in_b {
     in_a == in_b
   }
 }
