@@ -46,11 +46,12 @@ Guessing
   another file's number, or if a withdrawn file matches by more than its file name. One typo is also
   doubtful if anything else matches, except a live file of the same name when the typo is in a folder.
 - An address may only look damaged, as `quick%20start.pdf` does. So a withdrawn file also makes a case
-  doubtful if it matches the link as it was sent, or at any other step of its repair.
+  doubtful if it matches the link as it was sent, or with only some of its damage undone.
 - 2.1, 2.10, 21 and 2b are all different numbers. A choice has the link's numbers, except that it may
   have more after the place where the link was cut off, or spell one another way (2024 for 2O24, or
   1.2 for 1-2). Those are never redirected to.
-- A withdrawn file that may have been meant is among the choices, and is marked as withdrawn.
+- A withdrawn file that may have been meant is a choice like any other, and is marked as withdrawn. So
+  it's left out if it has other numbers, or if ten are likelier.
 - Former addresses are searched too. If the file's numbers have changed since, a guess leads to the
   former address, and the writer's rename leads on from there.
 - A link with over 1,024 bytes once it's repaired isn't searched for.

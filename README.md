@@ -61,25 +61,55 @@ A file's `audience` is `public`, `customers` or `staff`, which is writers and ab
 
 ## What's proved, and what isn't
 
-Proved of the function that decides what a link gets (src/lookup.stet and src/verdict.stet):
+The proofs cover the calls that return, and take the store and the server library at their word.
 
-- An exact address, current or former, is never guessed at. A caller who may read its file gets that
-  file, its new address or its withdrawal, and anyone else gets "not found".
-- Every redirect, choice and withdrawal notice is about a file that the caller's audience may read.
-- A guessed redirect has exactly the numbers that the link has once its damage is undone. Reading
-  the numbers out of a name, and undoing the damage, are only tested. So is that choices keep the
-  link's version.
-- A withdrawn file is never sent, or redirected to. No guess leads to a live file if the search found
-  another that fits as well, or a withdrawn one that shares more than its file name. That the search
-  finds those is only tested, against a scan of every address.
+Proved of the function that decides what a link gets (src/lookup.stet):
 
-Proved of every route: no address is ever removed or given to another file, and no file is removed.
+- **An exact address,** current or former, is never guessed at. A caller who may read its file gets
+  that file, its new address or its withdrawal, and anyone else gets "not found".
+- **Every redirect, choice and withdrawal notice** is about a file that the caller's audience may
+  read. A redirect or a choice names one of that file's own addresses.
+- **A guess keeps the version.** A guessed redirect or withdrawal notice has exactly the numbers
+  that the link has once its damage is undone. So does a choice, unless it looks the same as the
+  link in print, or is offered as the rest of a cut-off link and has more numbers after those.
+  Reading the numbers out of a name, what looks the same, and undoing the damage are only tested.
+- **A withdrawn file** is never sent, or redirected to. Nor is a link redirected by a guess if a
+  withdrawn file that the caller may read is spelled like it, as it was sent or at any step of its
+  repair. That means the same in print, or that the address begins with the link but for case,
+  accents and separators. It leaves out a step that's all punctuation, or over 1,024 bytes.
+- **No guess passes over a rival that the search found:** another file that fits as well, or a
+  withdrawn one that shares more than its file name. That the search finds typos, corrections and
+  every live rival is only tested.
+- **Links are rescued.** One that's a readable file's address once it's repaired leads to that file
+  or gets choices, and never leads to another. A convincing match is redirected to, or reported as
+  withdrawn, if all that was found has the link's numbers, and the other files are live and fit less
+  well (or for one typo, if there are none). A 404 offers each file of the right version that was
+  found, up to ten. Which matches are convincing is only tested, apart from a repaired link.
+- **Hidden files change no answer** (src/privacy.stet), apart from the exception in NOTES.md,
+  provided that the indexes give the same leads with and without them. That they do is only tested,
+  with drawn files and with crowds of hidden ones. Nothing checks how long a reply takes.
 
-Checked at every change: only writers change files, only editors change corrections, and the quotas.
+Proved of the download route (src/downloads.stet and src/unreadable.stet):
 
-Only tested: which damage is rescued; that hidden files don't affect answers in other ways (NOTES.md
-has the one exception); that proposals' counts are right; turning roles into audiences, and answers
-into responses; and what survives a crash, a full disk or a race.
+- It asks about the link that was sent, with the audience that the visitor's role belongs to.
+- It sends content only if the answer is a file, and then that file's. No other module may send any.
+  Each other answer has the status in the table above, and a redirect is made to the answer's
+  address.
+- The redirect for a link that the router can't read is a 302, for GET and HEAD alone, to a link
+  under /files/. It reads nothing that's stored.
+- Only tested: that the route's read returns the deciding function's answer, writing an address as a
+  URL, the bodies of the notices, and that the router can read the link that it's redirected to.
+
+Proved of every route (src/state.stet): no address is ever removed or given to another file, and no
+file is removed. Each address's copy of its file's audience and withdrawal, which the search goes
+by, agrees with the file.
+
+Checked at every change: only writers change files or their addresses, only editors change
+corrections, and the quotas.
+
+Also only tested: which damage is rescued; that proposals' counts are right; who may use each route;
+and what survives a crash, a full disk or a race. One test runs the whole server against a plain
+list of files.
 
 test/run.py runs the built server with the largest file, and a full list of failed links. With
 `FILES=90000` on four cores, it served some 9,000 failed links a second, worked out the proposals in
