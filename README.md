@@ -80,11 +80,12 @@ Proved of the function that decides what a link gets (src/lookup.stet):
 - **No guess passes over a rival that the search found:** another file that fits as well, or a
   withdrawn one that shares more than its file name. That the search finds typos, corrections and
   every live rival is only tested.
-- **Links are rescued.** One that's a readable file's address once it's repaired leads to that file
-  or gets choices, and never leads to another. A convincing match is redirected to, or reported as
-  withdrawn, if all that was found has the link's numbers, and the other files are live and fit less
-  well (or for one typo, if there are none). A 404 offers each file of the right version that was
-  found, up to ten. Which matches are convincing is only tested, apart from a repaired link.
+- **Broken links are rescued.** One that's a readable file's address once it's repaired leads to
+  that file or gets choices, and never leads to another. A file's strongest match, if it's
+  convincing, is redirected to, or reported as withdrawn, if all that was found has the link's
+  numbers, and the other files are live and fit less well (or for one typo, if there are none). A
+  404 offers each file of the right version that was found, up to ten. Which matches are convincing
+  is only tested, apart from a repaired link.
 - **Hidden files change no answer** (src/privacy.stet), apart from the exception in NOTES.md,
   provided that the indexes give the same leads with and without them. That they do is only tested,
   with drawn files and with crowds of hidden ones. Nothing checks how long a reply takes.
@@ -92,9 +93,9 @@ Proved of the function that decides what a link gets (src/lookup.stet):
 Proved of the download route (src/downloads.stet and src/unreadable.stet):
 
 - It asks about the link that was sent, with the audience that the visitor's role belongs to.
-- It sends content only if the answer is a file, and then that file's. No other module may send any.
-  Each other answer has the status in the table above, and a redirect is made to the answer's
-  address.
+- It sends content only if the answer is a file, and then that file's. No other module may call the
+  library to send any. Each other answer has the status in the table above, and a redirect is made
+  to the answer's address.
 - The redirect for a link that the router can't read is a 302, for GET and HEAD alone, to a link
   under /files/. It reads nothing that's stored.
 - Only tested: that the route's read returns the deciding function's answer, writing an address as a
