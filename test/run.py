@@ -76,6 +76,13 @@ def check_largest_file():
     assert visit("a/" * 2_000).status == 404
 
 
+def check_longest_misses():
+    in_parallel("long links", 404, visit, [f"{i}/{'a/' * 500}setup.pdf" for i in range(MAX_MISSES)])
+    time.sleep(3)
+    response = call("GET", "/proposals")
+    assert response.status == 200, (response.status, response.data)
+
+
 def check_search_and_proposals():
     # Half share one folder and one length, and half one file name, which are the slowest to search.
     draw = random.Random(1)
@@ -103,6 +110,7 @@ server = start()
 try:
     cookie = call("POST", "/login", LOGIN).getheader("set-cookie").split(";")[0]
     check_largest_file()
+    check_longest_misses()
     name = check_search_and_proposals()
 
     server.kill()
