@@ -1,3 +1,4 @@
+import tasks
 import ./access { Audience }
 import ./lookup
 import ./samples {
@@ -78,4 +79,19 @@ test "each proposal rescues just the requests that it says, once it's added" (
     rescued = failing.filter(it => lookup.resolve(corrected, it.clearance, it.link) is :guessed(_))
     expect proposal.requests == rescued.sum(it => it.requests)
   }
+}
+
+// Strangers write the links, so each miss has to fit in its share of a request's 256 MiB. The short
+// links can be corrected, so each nominates a folder for every namesake.
+test "a full list of any misses fits in one request's memory" {
+  state = state_of(List.filled_by(20, i => "product-{"x".repeat(i)}/manual.pdf").join(" "))
+  unit = each("a", "a/", "a-", "é", "%2541", "\u{3316}", "\u{fdfa}")
+  padding = unit.repeat(each(240, 1_000) / unit.size)
+  sample = List.filled_by(100, i => {
+    link = "{Char(u8('a' + i / 10))}{Char(u8('a' + i % 10))}{padding}z/manual.pdf"
+    Miss { link, clearance: :public, requests: 2 }
+  })
+
+  share = (256 << 20) / misses.max_misses * sample.size
+  _ = tasks.isolated(limits: tasks.Limits { memory: share }, () => propose(state, sample).size)
 }
