@@ -19,27 +19,56 @@ pub data Example { link: Text, address: Text }
 // What the correction would rescue if it alone were added.
 pub data Proposal { correction: Correction, requests: Int = 0, examples: List<Example> = [] }
 
-// A miss that would still fail today, and its link without the damage.
-data Failure { miss: Miss, link: Name }
+// A miss that would still fail today, and its link without the damage. That's kept as text, since
+// the forms of 10,000 long names wouldn't fit in a request's memory.
+data Failure { miss: Miss, repaired: Text }
 
-data Nominee { correction: Correction, votes: Int = 0 }
+// One link's folder may be nominated once for each namesake, so folders and their keys are kept
+// once, and referred to by position.
+type Ballot {
+  folders: Set<Folder> = Set(),
+  keys: Set<Text> = Set(),
+  nominees: Map<(Int, Int), Nominee> = Map(),  // by the keys of their folders
+}
+
+data Nominee { from: Int, to: Int, votes: Int = 0 }
+
+fn Ballot.vote(edit self, rewrite: Rewrite, correction: Correction, votes: Int) {
+  pair = (position_in(edit @keys, rewrite.from), position_in(edit @keys, rewrite.to))
+  nominee = Nominee {
+    from: position_in(edit @folders, correction.from),
+    to: position_in(edit @folders, correction.to),
+  }
+
+  @nominees.get_or_insert(pair, nominee).votes += votes
+}
+
+fn position_in<K: Key + Copy + Owned>(edit set: Set<K>, item: K) -> Int {
+  set.add(item)
+  set.position(item) else panic("it was just added")
+}
+
+fn Ballot.most_popular(self) -> List<Correction> {
+  ranked = @nominees.values().sorted_by(it => -it.votes)
+  ranked.first_items(max_nominees)
+    .map(it => Correction { from: @folders.key_at(it.from), to: @folders.key_at(it.to) })
+}
 
 // Returns those that would rescue the most requests first.
 pub fn propose(state: State, misses: [Miss]) -> List<Proposal> {
-  var failures = List<Failure>(), nominees = Map<Rewrite, Nominee>()
+  var failures = List<Failure>(), ballot = Ballot {}
   for miss in misses.sorted_by(it => -it.requests) {
     if state.addresses.has(miss.link) { continue }
     findings = search.find(state, miss.clearance, miss.link)
     if verdict.clear_match(findings.link, findings.matches) is not none { continue }
-    failures.push(Failure { miss, link: findings.link })
+    failures.push(Failure { miss, repaired: findings.link.text })
     for rewrite, correction in nominated_by(findings.link, findings.matches) {
       if corrections.has_rewrite(state.corrections, rewrite) { continue }
-      nominees.get_or_insert(rewrite, Nominee { correction }).votes += miss.requests
+      ballot.vote(rewrite, correction, miss.requests)
     }
   }
 
-  popular =
-    nominees.values().sorted_by(it => -it.votes).first_items(max_nominees).map(it => it.correction)
+  popular = ballot.most_popular()
   var proposals = try_out(state, popular, failures).filter(it => it.requests >= min_requests)
   proposals.sort_by(it => (-it.requests, it.correction.from[..], it.correction.to[..]))
   proposals.truncate(max_proposals)
@@ -78,7 +107,7 @@ fn try_out(state: State, candidates: [Correction], failures: [Failure]) -> List<
   rewrites = candidates.map(it => it.rewrite())
   var proposals = candidates.map(correction => Proposal { correction })
   for failure in failures {
-    Failure { miss, link } = failure
+    (miss, link) = (failure.miss, Name(failure.repaired))
     gains = rewrites.map(it => search.corrected_matches(state, miss.clearance, link, it))
     if gains.all(it => it.is_empty()) { continue }
 
