@@ -26,3 +26,10 @@ test "past the limit, the oldest of the rarest goes" {
   log.add([miss("y", 1)], today + 1s, limit: 2)
   expect log.recent(today + 1s) == [miss("recurring", 2), miss("y", 1)]
 }
+
+test "a new mistake is counted, even after a scanner has asked for 10,000 links twice" {
+  var log = Misses()
+  log.add(List.filled_by(10_000, i => miss("junk {i}", 2)), today)
+  for minute in 1..=5 { log.add([miss("old/setup.pdf", 1)], today + 1m * minute) }
+  expect log.recent(today + 5m).last() == miss("old/setup.pdf", 5)
+}
