@@ -33,3 +33,34 @@ test "a new mistake is counted, even after a scanner has asked for 10,000 links 
   for minute in 1..=5 { log.add([miss("old/setup.pdf", 1)], today + 1m * minute) }
   expect log.recent(today + 5m).last() == miss("old/setup.pdf", 5)
 }
+
+type Batch = List<u8> where it.size <= 2
+
+// With room for 30, the latest three links are spared.
+test "whatever filled the list, a link that keeps failing has all of its requests counted" (
+  earlier: [u8],
+  between: [Batch],
+) {
+  var log = Misses(), now = today
+  counts = List.filled_by(30, i => 1 + Int(earlier.get(i) else 1))
+  log.add(List.filled_by(30, i => miss("earlier {i}", counts[i])), now, limit: 30)
+  for round, others in between {
+    now += 2s
+    log.add([miss("recurring", 1)], now - 1s, limit: 30)
+    log.add(others.map(it => miss("other {it}", 1 + Int(it))), now, limit: 30)
+    kept = log.recent(now)
+    expect kept.size == 30 and kept.has(miss("recurring", round + 1))
+  }
+}
+
+test "a flood of stray links leaves the commonest nine tenths of the list" (batches: [u8]) {
+  var log = Misses()
+  common = List.filled_by(27, i => miss("common {i}", 2))
+  log.add(common, today, limit: 30)
+  for round, size in batches {
+    now = today + 1s * (round + 1)
+    log.add(List.filled_by(size, i => miss("stray {round} {i}", 1)), now, limit: 30)
+    kept = log.recent(now)
+    expect kept.size <= 30 and common.all(it => kept.has(it))
+  }
+}
