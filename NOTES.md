@@ -61,7 +61,8 @@ Corrections
   It can't change a number, and isn't applied to another's result. There can be 1,000.
 - If two corrections lead a link to different files, the visitor is asked.
 - Only requests that got 404 count as failed, and only if the link has at most 1,024 bytes. A link is
-  forgotten 30 days after its last request, or rarest first once there are 10,000.
+  forgotten 30 days after its last request, or rarest first once there are 10,000. The 1,000 that
+  were asked for last are spared.
 - Counts are saved each second, so a crash loses the latest.
 - A proposal has to rescue two requests or more. Its count is for adding it alone, of the failed
   requests that would still fail today, each with its own caller's audience.

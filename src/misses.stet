@@ -31,7 +31,7 @@ pub Misses is store.Tables
 pub fn Misses.new() -> Misses { Misses {} }
 
 // Past the limit, the rarest are forgotten first, so a scanner's links can't push out recurring
-// ones.
+// ones. The latest tenth is spared, or a new link would be gone before it could recur.
 pub fn Misses.add(edit self, batch: [Miss], now: Moment, limit: Size = max_misses) {
   for key in @counts.all_by(it => it.age).through(now - kept_for).keys() { @counts.remove(key) }
 
@@ -41,8 +41,11 @@ pub fn Misses.add(edit self, batch: [Miss], now: Moment, limit: Size = max_misse
     @counts.put(key, Count { requests: earlier + miss.requests, last_seen: now })
   }
 
-  excess = max(@counts.size() - limit, 0)
-  for key in @counts.all_by(it => it.worth).limit(excess).keys() { @counts.remove(key) }
+  excess = @counts.size() - limit
+  if excess <= 0 { return }
+  latest = Set.of(@counts.all_by(it => it.age).reversed().limit(limit / 10).keys())
+  rarest = @counts.all_by(it => it.worth).limit(excess + latest.size).keys()
+  for key in rarest.filter(it => not latest.has(it)).first_items(excess) { @counts.remove(key) }
 }
 
 pub fn Misses.recent(self, now: Moment) -> List<Miss> {
