@@ -48,6 +48,12 @@ test public_answer {
   // A hidden file doesn't make a case doubtful.
   "setup.pdf staff:setup.png", "setup.p"      => "guessed setup.pdf"
   "setup-1.pdf>setup-2.pdf", "setup-1.pd"     => "guessed setup-1.pdf"
+
+  // A version may be a Roman numeral.
+  "eos-MarkIII.pdf", "eos-MarkII.pdf"         => "ask [eos-MarkIII.pdf]"
+  "eos-mark-III.pdf", "eos-mark-II"           => "ask [eos-mark-III.pdf]"
+  "eos-mark-III.pdf", "eos-mark-III"          => "guessed eos-mark-III.pdf"
+  "guide-MarkII.pdf", "gude-MarkII.pdf"       => "guessed guide-MarkII.pdf"
 }
 
 fn corrected_answer(files: Str, link: Str) -> Text {
