@@ -116,6 +116,34 @@ test "no link with one version is led to a file with another" (
   }
 }
 
+fn roman(number: Int) -> Text {
+  "X".repeat(number / 10)
+    + ["", "I", "II", "III", "IV", "V", "VI", "VII", "VIII", "IX"][number % 10]
+}
+
+test "a link with a Roman numeral is redirected to a file with that numeral, and no other" {
+  (before, after) = each(
+    ("camera-mark-", ".pdf"),
+    ("camera-Mark", ".pdf"),
+    ("Mark", "Manual.pdf"),
+    ("rev", "/manual.pdf"),
+  )
+
+  for stored in 1..=20 {
+    state = state_of("{before}{roman(stored)}{after}")
+    for asked in 1..=20 {
+      whole = "{before}{roman(asked)}{after}"
+      for link in ["{whole}).", whole.lower_ascii(), whole[..whole.size - 2]] {
+        expect (resolve(state, :public, link) is :not_found(_)) == (asked != stored)
+      }
+
+      if asked != stored {
+        expect resolve(state, :public, "{before}{roman(asked)}") is :not_found(_)
+      }
+    }
+  }
+}
+
 // This leaves out the links whose digits may belong to an escape.
 test "a guess or a withdrawal notice has the digits that were in the link" (
   saves: [SampleSave],
