@@ -80,8 +80,10 @@ fn is_within(typed: [Char], meant: [Char], typos: Int) -> Bool {
 pub fn is_convincing(likeness: Likeness, link: Name, name: Name) -> Bool {
   match likeness {
     :repaired | :respelled | :corrected | :misread => true
-    :cut_off => keeps_half_of_file_name(link, name) and not ends_with_whole_extension(link, name)
-    :one_typo => is_slip_in_long_word(link, name)
+    :cut_off => keeps_half_of_file_name(link, name)
+      and not ends_with_whole_extension(link, name)
+      and not ends_inside_numeral(link, name)
+    :one_typo => is_slip_in_long_word(link, name) and numerals(link) == numerals(name)
     :two_typos | :moved => false
   }
 }
@@ -108,4 +110,16 @@ fn is_slip_in_long_word(link: Name, name: Name) -> Bool {
   }
 
   true
+}
+
+const not_in_numerals = ascii_set_where(c => c is not 'i' | 'v' | 'x')
+
+// Returns whatever could be a Roman numeral, as in "MarkIIManual". A lone i is too common to count.
+fn numerals(name: Name) -> List<Str> {
+  name.key.split_in(not_in_numerals).filter(run => run is not "" | "i")
+}
+
+// "mark-II" is more likely a version of its own than the start of "mark-III".
+fn ends_inside_numeral(link: Name, name: Name) -> Bool {
+  [link.key.bytes.last(), name.key.get(link.key.size)].all(it => it is some('i' | 'v' | 'x'))
 }
