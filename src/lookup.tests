@@ -19,41 +19,48 @@ fn public_answer(files: Str, link: Str) -> Text { summary(resolve(state_of(files
 
 test public_answer {
   // An exact address wins, even a former, a withdrawn or a hidden one.
-  "a.pdf A.pdf", "A.pdf"                      => "file A.pdf"
-  "a.pdf a.pdf.", "a.pdf."                    => "file a.pdf."
-  "a.pdf A.pdf>b.pdf", "A.pdf"                => "renamed b.pdf"
-  "a.pdf !A.pdf", "A.pdf"                     => "withdrawn A.pdf"
-  "a.pdf staff:A.pdf", "A.pdf"                => "ask [a.pdf]"
-  "a.pdf !staff:A.pdf", "A.pdf"               => "ask [a.pdf]"
+  "a.pdf A.pdf", "A.pdf"                            => "file A.pdf"
+  "a.pdf a.pdf.", "a.pdf."                          => "file a.pdf."
+  "a.pdf A.pdf>b.pdf", "A.pdf"                      => "renamed b.pdf"
+  "a.pdf !A.pdf", "A.pdf"                           => "withdrawn A.pdf"
+  "a.pdf staff:A.pdf", "A.pdf"                      => "ask [a.pdf]"
+  "a.pdf !staff:A.pdf", "A.pdf"                     => "ask [a.pdf]"
 
   // A damaged link to a withdrawn file doesn't lead to its twin.
-  "a_b.pdf !a-b.pdf", "a%2Db.pdf"             => "withdrawn a-b.pdf"
-  "a_b.pdf !a-b.pdf", "A-B.pdf"               => "ask [!a-b.pdf a_b.pdf]"
-  "setup-2.pdf !setup-1.pdf", "Setup-1.pdf"   => "withdrawn setup-1.pdf"
-  "setup-2.pdf !setup-1.pdf", "Setup-2.pdf"   => "guessed setup-2.pdf"
-  "!old.pdf>new.pdf", "old.pd"                => "withdrawn new.pdf"
+  "a_b.pdf !a-b.pdf", "a%2Db.pdf"                   => "withdrawn a-b.pdf"
+  "a_b.pdf !a-b.pdf", "A-B.pdf"                     => "ask [!a-b.pdf a_b.pdf]"
+  "setup-2.pdf !setup-1.pdf", "Setup-1.pdf"         => "withdrawn setup-1.pdf"
+  "setup-2.pdf !setup-1.pdf", "Setup-2.pdf"         => "guessed setup-2.pdf"
+  "!old.pdf>new.pdf", "old.pd"                      => "withdrawn new.pdf"
 
   // Nor does it if either address only looks damaged, so that a repair turns one into the other.
-  "a_b.pdf !a%5Fb.pdf", "A%5Fb.pdf"           => "ask [a_b.pdf]"
-  "a_b.pdf !a%5Fb.pdf", "a%5Fb.pdf."          => "ask [a_b.pdf]"
-  "a_b.pdf !a%5Fb.pdf", "a%5Fb.pd"            => "ask [a_b.pdf !a%5Fb.pdf]"
-  "a_b.pdf !a%5Fb.pdf", "a%5Fb.pdf&from=mail" => "ask [a_b.pdf]"
-  "x/a_b.pdf !x/a%5Fb.pdf", "x\\a%5Fb.pdf"    => "ask [x/a_b.pdf]"
-  "a%5Fb.pdf !a_b.pdf", "a%255Fb.pdf"         => "ask [a%5Fb.pdf]"
-  "q&a.pdf !q&amp;a.pdf", "Q&amp;a.pdf"       => "ask [q&a.pdf !q&amp;a.pdf]"
-  "café.pdf !cafÃ©.pdf", "cafÃ©.pd"           => "ask [café.pdf !cafÃ©.pdf]"
-  "a_b.pdf !staff:a%5Fb.pdf", "A%5Fb.pdf"     => "guessed a_b.pdf"
-  "!setup.zip.sig", "setup.zip."              => "ask [!setup.zip.sig]"
+  "a_b.pdf !a%5Fb.pdf", "A%5Fb.pdf"                 => "ask [a_b.pdf]"
+  "a_b.pdf !a%5Fb.pdf", "a%5Fb.pdf."                => "ask [a_b.pdf]"
+  "a_b.pdf !a%5Fb.pdf", "a%5Fb.pd"                  => "ask [a_b.pdf !a%5Fb.pdf]"
+  "a_b.pdf !a%5Fb.pdf", "a%5Fb.pdf&from=mail"       => "ask [a_b.pdf]"
+  "x/a_b.pdf !x/a%5Fb.pdf", "x\\a%5Fb.pdf"          => "ask [x/a_b.pdf]"
+  "a%5Fb.pdf !a_b.pdf", "a%255Fb.pdf"               => "ask [a%5Fb.pdf]"
+  "q&a.pdf !q&amp;a.pdf", "Q&amp;a.pdf"             => "ask [q&a.pdf !q&amp;a.pdf]"
+  "café.pdf !cafÃ©.pdf", "cafÃ©.pd"                 => "ask [café.pdf !cafÃ©.pdf]"
+  "a_b.pdf !staff:a%5Fb.pdf", "A%5Fb.pdf"           => "guessed a_b.pdf"
+  "!setup.zip.sig", "setup.zip."                    => "ask [!setup.zip.sig]"
 
   // A hidden file doesn't make a case doubtful.
-  "setup.pdf staff:setup.png", "setup.p"      => "guessed setup.pdf"
-  "setup-1.pdf>setup-2.pdf", "setup-1.pd"     => "guessed setup-1.pdf"
+  "setup.pdf staff:setup.png", "setup.p"            => "guessed setup.pdf"
+  "setup-1.pdf>setup-2.pdf", "setup-1.pd"           => "guessed setup-1.pdf"
+
+  // What looks like a glued-on tail may be the part of the name that has its version.
+  "spec[draft].pdf", "spec[draft](v2).pdf"          => "ask []"
+  "manual.pdf manual#rev=3.pdf", "manual#rev=2.pdf" => "ask []"
+  "manual#rev=2.pdf", "Manual#rev=2.pdf&from=mail"  => "guessed manual#rev=2.pdf"
+  "manual.pdf", "manual.pdf&from=2027.html"         => "guessed manual.pdf"
+  "readme", "readme&utm_campaign=2027"              => "guessed readme"
 
   // A version may be a Roman numeral.
-  "eos-MarkIII.pdf", "eos-MarkII.pdf"         => "ask [eos-MarkIII.pdf]"
-  "eos-mark-III.pdf", "eos-mark-II"           => "ask [eos-mark-III.pdf]"
-  "eos-mark-III.pdf", "eos-mark-III"          => "guessed eos-mark-III.pdf"
-  "guide-MarkII.pdf", "gude-MarkII.pdf"       => "guessed guide-MarkII.pdf"
+  "eos-MarkIII.pdf", "eos-MarkII.pdf"               => "ask [eos-MarkIII.pdf]"
+  "eos-mark-III.pdf", "eos-mark-II"                 => "ask [eos-mark-III.pdf]"
+  "eos-mark-III.pdf", "eos-mark-III"                => "guessed eos-mark-III.pdf"
+  "guide-MarkII.pdf", "gude-MarkII.pdf"             => "guessed guide-MarkII.pdf"
 }
 
 fn corrected_answer(files: Str, link: Str) -> Text {
