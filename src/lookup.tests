@@ -123,6 +123,20 @@ test "no link with one version is led to a file with another" (
   }
 }
 
+// The claims only start from the repaired link, so this is about what a repair may throw away.
+test "no punctuation before a name's version makes it lose that version" {
+  marks = `!"#$&'()*+,-.:;<=>?@[]^_\{|}~ `.char_list()
+  state = state_of("manual manual.pdf")
+  for first in marks {
+    for second in marks {
+      for label in ["", "rev"] {
+        link = "manual{first}{label}{second}2.pdf"
+        expect suggested(resolve(state, :public, link)).is_empty()
+      }
+    }
+  }
+}
+
 fn roman(number: Int) -> Text {
   "X".repeat(number / 10)
     + ["", "I", "II", "III", "IV", "V", "VI", "VII", "VIII", "IX"][number % 10]
