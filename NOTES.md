@@ -34,6 +34,7 @@ Addresses and files
 Guessing
 - This damage is undone: up to four extra encodings, HTML entities, UTF-8 read as Windows-1252, half
   an escape, glued-on parameters or markup, wrong slashes and closing punctuation.
+- What looks glued on is kept if it has a number and then the name's extension, as in `a#rev=2.pdf`.
 - A link that the router can't read, such as /FILES/a%2Fb, first gets a 302 to a form that it can. If
   that spells an address, it counts as exact.
 - From strongest to weakest, a link matches an address: once it's repaired; but for case, accents and

@@ -1,5 +1,6 @@
 // Undoes the damage that software does to a link on its way. Nothing here knows which files exist.
 import unicode
+import ./address { file_name }
 
 // Each forwarding service may encode a link once more.
 const max_extra_encodings = 4
@@ -81,11 +82,35 @@ fn decode_mojibake(link: Str) -> Text {
 // Drops markup that ran into the link, or a parameter such as "?utm_source=mail" that became part
 // of its path.
 fn drop_glued_tail(link: Str) -> Text {
-  for at in 0..link.size {
-    if begins_tail(link.bytes[at..]) { return link[..at] }
+  start = find_tail(link, 0)
+  if has_extension(link[..start]) { return link[..start] }
+
+  // In "manual#rev=2.pdf", that's the rest of the name, and dropping it would lose the version.
+  extension = extension_after_number(link, start) else return link[..start]
+  link[..find_tail(link, extension)]
+}
+
+// Returns the link's size if no tail begins at `start` or later.
+fn find_tail(link: Str, start: Int) -> Int {
+  for at in start..link.size {
+    if begins_tail(link.bytes[at..]) { return at }
   }
 
-  link
+  link.size
+}
+
+fn has_extension(link: Str) -> Bool {
+  file_name(link).cut_last('.').1 is some(ending) and ending.bytes.any(byte => byte.is_letter())
+}
+
+// Returns where the first extension begins that follows a digit at `start` or later.
+fn extension_after_number(link: Str, start: Int) -> Int? {
+  number = start + try link.bytes[start..].find_where(byte => byte.is_digit())
+  for at in number..link.size - 1 {
+    if link[at] == '.' and link[at + 1].is_letter() { return at }
+  }
+
+  none
 }
 
 const parameter_name = ascii_set_where(c => c.is_letter() or c == '_')
