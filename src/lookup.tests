@@ -79,22 +79,23 @@ fn corrected_answer(files: Str, link: Str) -> Text {
 }
 
 test corrected_answer {
-  "new/a/b.pdf", "old/a/b.pdf"        => "guessed new/a/b.pdf"
-  "new/a.pdf", "OLD%2FA.pdf."         => "guessed new/a.pdf"
-  "tv/a.pdf fax/a.pdf", "old/a.pdf"   => "guessed tv/a.pdf"
-  "top/a.pdf", "a.pdf"                => "guessed top/a.pdf"
-  "new/a.pdf tv/a.pdf", "old/a.pdf"   => "ask [new/a.pdf tv/a.pdf]"
-  "tv/a.pdf", "new/a.pdf"             => "ask [tv/a.pdf]"
-  "new/er/a.pdf", "older/a.pdf"       => "ask [new/er/a.pdf]"
+  "new/a/b.pdf", "old/a/b.pdf"          => "guessed new/a/b.pdf"
+  "new/a.pdf", "OLD%2FA.pdf."           => "guessed new/a.pdf"
+  "tv/a.pdf fax/a.pdf", "old/a.pdf"     => "guessed tv/a.pdf"
+  "top/a.pdf", "a.pdf"                  => "guessed top/a.pdf"
+  "new/a.pdf tv/a.pdf", "old/a.pdf"     => "ask [new/a.pdf tv/a.pdf]"
+  "tv/a.pdf", "new/a.pdf"               => "ask [tv/a.pdf]"
+  "new/er/a.pdf", "older/a.pdf"         => "ask [new/er/a.pdf]"
 
   // A correction is held to the same rules as any guess.
-  "old/a.pdf new/a.pdf", "old/a.pdf"  => "file old/a.pdf"
-  "old/a.pdf new/a.pdf", "old/A.pdf"  => "guessed old/a.pdf"
-  "!old/a.pdf new/a.pdf", "old/a.pdf" => "withdrawn old/a.pdf"
-  "!old/a.pdf new/a.pd", "old/a.pd"   => "ask [new/a.pd !old/a.pdf]"
-  "!new/a.pdf", "old/a.pdf"           => "withdrawn new/a.pdf"
-  "staff:new/a.pdf", "old/a.pdf"      => "ask []"
-  "v2/a.pdf", "v1/a.pdf"              => "ask []"
+  "old/a.pdf new/a.pdf", "old/a.pdf"    => "file old/a.pdf"
+  "old/a.pdf new/a.pdf", "old/A.pdf"    => "guessed old/a.pdf"
+  "!old/a.pdf new/a.pdf", "old/a.pdf"   => "withdrawn old/a.pdf"
+  "!old/a.pdf new/a.pd", "old/a.pd"     => "ask [new/a.pd !old/a.pdf]"
+  "!new/a.pdf", "old/a.pdf"             => "withdrawn new/a.pdf"
+  "new/q&a !new/q&amp;a", "old/q&amp;a" => "ask [new/q&a !new/q&amp;a]"
+  "staff:new/a.pdf", "old/a.pdf"        => "ask []"
+  "v2/a.pdf", "v1/a.pdf"                => "ask []"
 }
 
 // Returns the addresses that the answer names, if it's a guess or has choices.
