@@ -225,6 +225,33 @@ test "a mistyped link to a withdrawn file leads to no other, whoever asks" (
   }
 }
 
+// Each pair is an address that only looks damaged, and what a repair makes of it.
+fn twins() -> (Str, Str) {
+  each(
+    ("a%20b.pdf", "a b.pdf"),
+    ("caf%E9.pdf", "café.pdf"),
+    ("q&amp;a.pdf", "q&a.pdf"),
+    ("cafÃ©.pdf", "café.pdf"),
+    ("a.pdf&b=c", "a.pdf"),
+    ("a.pdf.", "a.pdf"),
+  )
+}
+
+test "a link to a withdrawn file leads to no twin, directly or by a correction" {
+  (odd, plain) = twins()
+  (withdrawn, live) = each((odd, plain), (plain, odd))
+  var state = State()
+  put_file(edit state, "withdrawn", "new/{withdrawn}", is_withdrawn: true)
+  put_file(edit state, "live", "new/{live}")
+  for from in ["old/", ""] { add_correction(edit state, from, "new/") }
+  for folder in ["new/", "old/", ""] {
+    for damage in [Damage.upper_case, :encoded, :backslashes, :sentence_end, :glued_parameter] {
+      link = damage.applied_to("{folder}{withdrawn}")
+      if not state.addresses.has(link) { expect resolve(state, :public, link) is not :guessed(_) }
+    }
+  }
+}
+
 test "any text at all gets an answer" (link: Text) {
   expect resolve(state_of("a.pdf b/1.pdf"), :public, link) is not :withdrawn(_, _)
 }
