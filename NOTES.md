@@ -62,7 +62,8 @@ Guessing
 Corrections
 - A correction replaces whole leading folders, however they're spelled, and either side may be empty.
   It can't change a number, and isn't applied to another's result. There can be 1,000.
-- If two corrections lead a link to different files, the visitor is asked.
+- If two corrections lead a link to different files, the visitor is asked. So they are if one leads
+  it to the start of a withdrawn file's address.
 - Only requests that got 404 count as failed, and only if the link has at most 1,024 bytes. A link is
   forgotten 30 days after its last request, or rarest first once there are 10,000. The 1,000 that
   were asked for last are spared.

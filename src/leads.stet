@@ -11,7 +11,8 @@ pub data Lead {
   name: Name,
   likeness: Likeness,
   is_convincing: Bool,
-  // It resembles another reading of the link, so it only counts if its file is withdrawn.
+  // It resembles another reading of the link, or begins with a corrected one, so it only counts if
+  // its file is withdrawn.
   is_doubt: Bool = false,
 }
 
@@ -64,7 +65,7 @@ pub fn all(
   rewrites = corrections.rewrites_for(prefixes, link.key)
   close(table, shelves_for(clearance), link)
     + rewrites.flat_map(rewrite => corrected(table, clearance, link, rewrite))
-    + other_readings.flat_map(reading => doubts(table, clearance, Name(reading)))
+    + other_readings.flat_map(reading => doubts(table, prefixes, clearance, Name(reading)))
 }
 
 fn close(table: Listings, shelves: [Shelf], link: Name) -> List<Lead> {
@@ -94,7 +95,7 @@ fn compared(link: Name, address: Str) -> Lead? {
 // can't form a loop.
 pub fn corrected(table: Listings, clearance: Audience, link: Name, rewrite: Rewrite) -> List<Lead> {
   key = rewrite.apply(link.key) else return []
-  nearby.with_key(table, shelves_for(clearance), key).map(address => {
+  exact = nearby.with_key(table, shelves_for(clearance), key).map(address => {
     name = Name(address)
     Lead {
       likeness: :corrected,
@@ -102,11 +103,18 @@ pub fn corrected(table: Listings, clearance: Audience, link: Name, rewrite: Rewr
       name,
     }
   })
+
+  exact + corrected_doubts(table, clearance, link, rewrite)
 }
 
 // Looks for withdrawn files that resemble another reading of the link. What looked like damage may
 // be part of an address such as "quick%20start.pdf", and undoing it mustn't lead to a live twin.
-fn doubts(table: Listings, clearance: Audience, reading: Name) -> List<Lead> {
+fn doubts(
+  table: Listings,
+  prefixes: Corrections,
+  clearance: Audience,
+  reading: Name,
+) -> List<Lead> {
   claim every shelf: Shelf {
     if shelf.is_withdrawn
         and may_read(clearance, shelf.audience)
@@ -115,8 +123,32 @@ fn doubts(table: Listings, clearance: Audience, reading: Name) -> List<Lead> {
     }
   }
 
-  shelves = shelves_for(clearance).filter(shelf => shelf.is_withdrawn)
+  shelves = withdrawn_shelves(clearance)
+  rewrites = corrections.rewrites_for(prefixes, reading.key)
   close(table, shelves, reading).map(lead => Lead { ..lead, is_convincing: false, is_doubt: true })
+    + rewrites.flat_map(rewrite => corrected_doubts(table, clearance, reading, rewrite))
+}
+
+// Returns the withdrawn files that one correction leads this reading to, even if it was cut off.
+pub fn corrected_doubts(
+  table: Listings,
+  clearance: Audience,
+  reading: Name,
+  rewrite: Rewrite,
+) -> List<Lead> {
+  if reading.key == "" { return [] }
+  key = rewrite.apply(reading.key) else return []
+  withdrawn_shelves(clearance)
+    .flat_map(shelf => nearby.starting_with(table, shelf, key))
+    .map(address => {
+      name = Name(address)
+      found: Likeness = if name.key == key { :corrected } else { :cut_off }
+      Lead { name, likeness: found, is_convincing: false, is_doubt: true }
+    })
+}
+
+fn withdrawn_shelves(clearance: Audience) -> List<Shelf> {
+  shelves_for(clearance).filter(shelf => shelf.is_withdrawn)
 }
 
 pub fn shelves_for(clearance: Audience) -> List<Shelf> {

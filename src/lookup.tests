@@ -94,6 +94,8 @@ test corrected_answer {
   "!old/a.pdf new/a.pd", "old/a.pd"     => "ask [new/a.pd !old/a.pdf]"
   "!new/a.pdf", "old/a.pdf"             => "withdrawn new/a.pdf"
   "new/q&a !new/q&amp;a", "old/q&amp;a" => "ask [new/q&a !new/q&amp;a]"
+  "new/a.doc !new/a.docx", "old/a.doc"  => "ask [new/a.doc !new/a.docx]"
+  "!new/a.doc !new/a.docx", "old/a.doc" => "withdrawn new/a.doc"
   "staff:new/a.pdf", "old/a.pdf"        => "ask []"
   "v2/a.pdf", "v1/a.pdf"                => "ask []"
 }

@@ -69,7 +69,7 @@ fn spelled_like(table: Listings, shelf: Shelf, link: Name) -> List<Text> {
   starting_with(table, shelf, link.key) + shaped_like(table, shelf, link.shape)
 }
 
-fn starting_with(table: Listings, shelf: Shelf, key: Str) -> List<Text> {
+pub fn starting_with(table: Listings, shelf: Shelf, key: Str) -> List<Text> {
   claim every address in result {
     is_on(table, shelf, address) and Name(address).key.starts_with(key)
   }

@@ -112,9 +112,10 @@ fn try_out(state: State, candidates: [Correction], failures: [Failure]) -> List<
     if gains.all(it => it.is_empty()) { continue }
 
     matches = search.find(state, miss.clearance, miss.link).matches
+    doubts = search.corrected_doubts(state, miss.clearance, miss.link, link, rewrites)
     for at, gained in gains {
       if gained.is_empty() { continue }
-      chosen = verdict.clear_match(link, matches + gained) else continue
+      chosen = verdict.clear_match(link, matches + gained + doubts[at]) else continue
       if not chosen.is_withdrawn { proposals[at].add_rescue(miss, chosen.target.text) }
     }
   }

@@ -17,23 +17,24 @@ fn proposed_in(state: State, links: Str) -> Text {
 fn proposed(files: Str, links: Str) -> Text { proposed_in(state_of(files), links) }
 
 test proposed {
-  "new/a new/b", ""                     => ""
-  "new/a new/b", "old/a"                => ""
-  "new/a new/b", "old/a OLD%2FB. old/c" => "old/>new/ 2"
-  "new/a new/b", "x/a x/b y/a y/b y/a"  => "y/>new/ 3, x/>new/ 2"
-  "new/a new/b", "a b"                  => ">new/ 2"
-  "a b", "files/a files/b"              => "files/> 2"
+  "new/a new/b", ""                                 => ""
+  "new/a new/b", "old/a"                            => ""
+  "new/a new/b", "old/a OLD%2FB. old/c"             => "old/>new/ 2"
+  "new/a new/b", "x/a x/b y/a y/b y/a"              => "y/>new/ 3, x/>new/ 2"
+  "new/a new/b", "a b"                              => ">new/ 2"
+  "a b", "files/a files/b"                          => "files/> 2"
   "new/tv/manual new/fax/manual", "old/tv/manual old/fax/manual" => "old/>new/ 2"
-  "en/a de/a en/b", "old/a old/a old/b" => "old/>en/ 3, old/>de/ 2"
-  "new/a>new/b", "old/a old/a"          => "old/>new/ 2"
+  "en/a de/a en/b", "old/a old/a old/b"             => "old/>en/ 3, old/>de/ 2"
+  "new/a>new/b", "old/a old/a"                      => "old/>new/ 2"
 
   // These would be refused, or would still fail, or don't fail any more.
-  "v2/a", "v1/a v1/a"                   => ""
-  "!new/a", "old/a old/a"               => ""
-  "staff:new/a", "old/a old/a"          => ""
-  "new/a staff:old/a", "old/a old/a"    => ""
-  "new/a !old/ab", "old/a old/a"        => ""
-  "new/a old/A", "old/a old/a"          => ""
+  "v2/a", "v1/a v1/a"                               => ""
+  "!new/a", "old/a old/a"                           => ""
+  "staff:new/a", "old/a old/a"                      => ""
+  "new/a staff:old/a", "old/a old/a"                => ""
+  "new/a !old/ab", "old/a old/a"                    => ""
+  "new/q&a !new/q&amp;a", "old/q&amp;a old/q&amp;a" => ""
+  "new/a old/A", "old/a old/a"                      => ""
 }
 
 test "a correction isn't proposed once it has been added" {

@@ -161,6 +161,23 @@ pub fn corrected_matches(
   follow(state, clearance, link, leads.corrected(state.addresses, clearance, link, rewrite))
 }
 
+// Returns the withdrawn files that each of these corrections leads the link's other readings to.
+pub fn corrected_doubts(
+  state: State,
+  clearance: Audience,
+  sent: Str,
+  link: Name,
+  rewrites: [Rewrite],
+) -> List<List<Match>> {
+  others = other_readings(damage.readings(sent), link.text).map(reading => Name(reading))
+  rewrites.map(rewrite => {
+    all = others.flat_map(
+      other => leads.corrected_doubts(state.addresses, clearance, other, rewrite)
+    )
+    follow(state, clearance, link, all)
+  })
+}
+
 fn follow(state: State, clearance: Audience, link: Name, all: [Lead]) -> List<Match> {
   claim every found in result { is_sound(state, clearance, found) }
   claim if any lead in all { leads.is_exact(lead, link) } {
