@@ -35,11 +35,13 @@ test "a new mistake is counted, even after a scanner has asked for 10,000 links 
 }
 
 type Batch = List<u8> where it.size <= 2
+type Batches = List<Batch> where it.size <= 40
+type BatchSizes = List<u8> where it.size <= 40
 
 // With room for 30, the latest three links are spared.
 test "whatever filled the list, a link that keeps failing has all of its requests counted" (
   earlier: [u8],
-  between: [Batch],
+  between: Batches,
 ) {
   var log = Misses(), now = today
   counts = List.filled_by(30, i => 1 + Int(earlier.get(i) else 1))
@@ -53,7 +55,7 @@ test "whatever filled the list, a link that keeps failing has all of its request
   }
 }
 
-test "a flood of stray links leaves the commonest nine tenths of the list" (batches: [u8]) {
+test "a flood of stray links leaves the commonest nine tenths of the list" (batches: BatchSizes) {
   var log = Misses()
   common = List.filled_by(27, i => miss("common {i}", 2))
   log.add(common, today, limit: 30)
