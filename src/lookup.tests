@@ -63,6 +63,11 @@ test public_answer {
   "guide-MarkII.pdf", "gude-MarkII.pdf"             => "guessed guide-MarkII.pdf"
 }
 
+test "a link that was cut off after its number is offered its file, among many longer numbers" {
+  others = List.filled_by(25, i => "report-{100 + i}.pdf").join(" ")
+  expect public_answer("report-1.pdf {others}", "report-1") == "ask [report-1.pdf]"
+}
+
 fn corrected_answer(files: Str, link: Str) -> Text {
   var state = state_of(files)
   for (from, to) in [
