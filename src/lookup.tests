@@ -68,6 +68,15 @@ test "a link that was cut off after its number is offered its file, among many l
   expect public_answer("report-1.pdf {others}", "report-1") == "ask [report-1.pdf]"
 }
 
+test "a crowd of other versions changes none of a cut-off link's choices" {
+  rest = each(".pdf", "-final.pdf", "/manual.pdf", "+.pdf", "-説明.pdf", "-part-3.pdf")
+  (mark, longer) = (each("", "!"), each("", ".", "-"))
+  crowd = List.filled_by(25, i => "{mark}setup-2{longer}{i}{rest}").join(" ")
+  for link in ["setup-2", "Setup_2.", "setup%2D2"] {
+    expect public_answer("{crowd} {mark}setup-2{rest}", link) == "ask [{mark}setup-2{rest}]"
+  }
+}
+
 fn corrected_answer(files: Str, link: Str) -> Text {
   var state = state_of(files)
   for (from, to) in [
