@@ -54,6 +54,7 @@ pub fn close_addresses(table: Listings, shelves: [Shelf], link: Name) -> List<Te
     }
 
     found.extend(spelled_like(table, shelf, link))
+    found.extend(past_longer_numbers(table, shelf, link.key))
     found.extend(groups.flat_map(group => mistyped(table, shelf, group, link)))
   }
 
@@ -128,6 +129,15 @@ fn shaped_like(table: Listings, shelf: Shelf, shape: Str) -> List<Text> {
   }
 
   first_files(table.all_with_key(it => it.shape, (shelf.number(), shape)), _ => true)
+}
+
+// The keys that begin with "report1" are sorted so that "report1.5" and "report100" come before
+// "report1/" and "report1pdf". Those are other versions, and mustn't use up the walk.
+fn past_longer_numbers(table: Listings, shelf: Shelf, key: Str) -> List<Text> {
+  if key.bytes.last() is not some('0'..='9') { return [] }
+  start = shelf.index_key(key)
+  past_digits = table.all_by(it => it.key).with_prefix(start).from("{start}:")
+  starting_with(table, shelf, "{key}/") + first_files(past_digits, _ => true)
 }
 
 fn mistyped(table: Listings, shelf: Shelf, group: Str, link: Name) -> List<Text> {
