@@ -14,6 +14,9 @@ test describe {
   "a/inst", "a/install.pdf"                => "perhaps cut_off"
   "guides", "guides/a.pdf"                 => "perhaps cut_off"
   "setup.zip", "setup.zip.sig"             => "perhaps cut_off"
+  "setup.7z", "setup.7z.sig"               => "perhaps cut_off"
+  "quickstart.zip", "quick-start.zip.sig"  => "perhaps cut_off"
+  "setup-2.1b", "setup-2.1b.zip"           => "cut_off"
   "setup.doc", "setup.docx"                => "cut_off"
   "setup-2.1", "setup-2.1.zip"             => "cut_off"
 
