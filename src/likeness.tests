@@ -38,6 +38,16 @@ test describe {
   "...", "setup.pdf"                       => "unlike"
 }
 
+test "a whole file name is never clearly the start of a longer one, however it's spelled" {
+  for extension in ["zip", "7z", "3mf", "mp4", "tar.gz", "рар"] {
+    for stem in ["quick-start", "QuickStart", "quick start", "qu.ick_start"] {
+      for address in ["a/quick-start.{extension}.sig", "a/quickstart.{extension}-old"] {
+        expect describe("a/{stem}.{extension}", address) == "perhaps cut_off"
+      }
+    }
+  }
+}
+
 // The textbook table for the distance with swaps of neighbors.
 fn distance(a: [Char], b: [Char]) -> Int {
   var cost = List.filled_by(a.size + 1, i => List.filled_by(b.size + 1, j => i + j))
