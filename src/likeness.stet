@@ -95,7 +95,21 @@ fn keeps_half_of_file_name(link: Name, name: Name) -> Bool {
 // "setup.zip" is more likely a file of its own than the start of "setup.zip.sig".
 fn ends_with_whole_extension(link: Name, name: Name) -> Bool {
   extension = file_name(link.text).cut_last('.').1 else return false
-  extension.get(0)?.is_letter() == true and name.words.first_items(link.words.size) == link.words
+
+  // The 1 of "setup-2.1" is no extension, since it's only part of a word.
+  words = Name(extension).words
+  not words.is_empty() and link.words.ends_with(words) and ends_a_word(name, link.key.size)
+}
+
+// Returns whether one of the name's words ends this far into its key.
+fn ends_a_word(name: Name, key_size: Int) -> Bool {
+  var end = 0
+  for word in name.words {
+    end += word.size
+    if end == key_size { return true }
+  }
+
+  false
 }
 
 // A word's last letter often marks a variant, as in "manualB", and in some scripts every character
