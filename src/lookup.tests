@@ -45,6 +45,12 @@ test public_answer {
   "a_b.pdf !staff:a%5Fb.pdf", "A%5Fb.pdf"           => "guessed a_b.pdf"
   "!setup.zip.sig", "setup.zip."                    => "ask [!setup.zip.sig]"
 
+  // An address that only looks damaged is rescued like any other.
+  "!a%20b.pdf", "a%20b.pdf)."                       => "withdrawn a%20b.pdf"
+  "!a%20b.pdf", "A%20B.pdf"                         => "withdrawn a%20b.pdf"
+  "user%20guide.pdf", "user%20guide.p"              => "guessed user%20guide.pdf"
+  "a_b.pdf a%5Fb.pdf", "a%5Fb.pdf."                 => "guessed a%5Fb.pdf"
+
   // A hidden file doesn't make a case doubtful.
   "setup.pdf staff:setup.png", "setup.p"            => "guessed setup.pdf"
   "setup-1.pdf>setup-2.pdf", "setup-1.pd"           => "guessed setup-1.pdf"
