@@ -274,6 +274,19 @@ test "a link to a withdrawn file leads to no twin, directly or by a correction" 
   }
 }
 
+test "a file that's alone is reached after any simple damage, whatever its address looks like" {
+  (odd, plain) = twins()
+  address = "guides/printer-{each(odd, plain)}"
+  for is_withdrawn in [false, true] {
+    var state = State()
+    put_file(edit state, "only", address, is_withdrawn: is_withdrawn)
+    expected = "{if is_withdrawn { "withdrawn" } else { "guessed" }} {address}"
+    for link in [address.replace("guides", "GUIDES"), address.percent_encode(), "{address})!"] {
+      expect summary(resolve(state, :public, link)) == expected
+    }
+  }
+}
+
 test "any text at all gets an answer" (link: Text) {
   expect resolve(state_of("a.pdf b/1.pdf"), :public, link) is not :withdrawn(_, _)
 }
