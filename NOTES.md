@@ -48,8 +48,10 @@ Guessing
 - A case is doubtful if another file matches as strongly, if the link may have been cut off inside
   another file's number, or if a withdrawn file matches by more than its file name. One typo is also
   doubtful if anything else matches, except a live file of the same name when the typo is in a folder.
-- An address may only look damaged, as `quick%20start.pdf` does. So a withdrawn file also makes a case
-  doubtful if it matches the link as it was sent, or with only some of its damage undone.
+- An address may only look damaged, as `quick%20start.pdf` does. So a link is read with the least
+  repair that makes it an address, or else the most that leaves it spelled like one. A typo or a
+  correction is only looked for in that reading. A withdrawn file also makes a case doubtful if it
+  matches the link as it was sent, or with only some of its damage undone.
 - 2.1, 2.10, 21 and 2b are all different numbers. A choice has the link's numbers, except that it may
   have more after the place where the link was cut off, or spell one another way (2024 for 2O24, or
   1.2 for 1-2). Those are never redirected to.

@@ -62,6 +62,12 @@ pub fn close_addresses(table: Listings, shelves: [Shelf], link: Name) -> List<Te
   found.keys()
 }
 
+pub fn finds_alike(table: Listings, shelf: Shelf, link: Name) -> Bool {
+  claim result == has_alike(table, shelf, link)
+
+  link.key != "" and not spelled_like(table, shelf, link).is_empty()
+}
+
 fn spelled_like(table: Listings, shelf: Shelf, link: Name) -> List<Text> {
   claim if has_alike(table, shelf, link) {
     any address in result { is_alike(table, shelf, link, address) }

@@ -2,6 +2,7 @@
 part search_twice
 
 import ./access { Audience, may_read }
+import ./address { max_address_bytes }
 import ./corrections { Rewrite }
 import ./damage
 import ./leads { Lead }
@@ -138,11 +139,24 @@ pub fn find(state: State, clearance: Audience, sent: Str) -> Findings {
   Findings { matches: follow(state, clearance, link, all), link }
 }
 
-// Returns the least repaired reading that's the address of a file that may be read, or else the
-// most repaired.
+// Returns the least repaired reading that's the address of a file that may be read. Failing that,
+// it's the most repaired one that's spelled like such an address, or else just the most repaired.
 pub fn best_reading(state: State, clearance: Audience, readings: [Text]) -> Text {
-  exact = readings.find_where(reading => state.readable_at(clearance, reading) is not none)
-  readings[exact else readings.size - 1]
+  // No repair makes a link longer.
+  ranked = damage.variants(readings).sorted_by(it => -it.size)
+  exact = ranked.find_where(reading => state.readable_at(clearance, reading) is not none)
+  if exact is some(at) { return ranked[at] }
+
+  repaired = readings[readings.size - 1]
+  if ranked.size == 1 or resembles_address(state, clearance, repaired) { return repaired }
+  alike = ranked.find_last_where(reading => resembles_address(state, clearance, reading))
+  if alike is some(at) { ranked[at] } else { repaired }
+}
+
+fn resembles_address(state: State, clearance: Audience, reading: Str) -> Bool {
+  if reading.size > max_address_bytes { return false }
+  name = Name(reading)
+  leads.shelves_for(clearance).any(shelf => nearby.finds_alike(state.addresses, shelf, name))
 }
 
 fn other_readings(readings: [Text], best: Str) -> List<Text> {
