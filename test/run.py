@@ -76,6 +76,20 @@ def check_largest_file():
     assert visit("a/" * 2_000).status == 404
 
 
+def check_downloads_during_replacements():
+    # A simulation never fits a replacement between a download's read and its opening of the file.
+    path = f"/attachments/{json.loads(upload('busy.txt', b'0').data)['id']}/content"
+
+    def replace_or_download(i, connection):
+        if i % 8 < 2:
+            return call("PUT", path, str(i), connection=connection)
+        response = visit("busy.txt", connection)
+        assert response.status != 200 or int(response.data) % 8 < 2, response.data
+        return response
+
+    in_parallel("overlaps", 200, replace_or_download, range(16_000))
+
+
 def check_longest_misses():
     in_parallel("long links", 404, visit, [f"{i}/{'a/' * 500}setup.pdf" for i in range(MAX_MISSES)])
     time.sleep(3)
@@ -110,6 +124,7 @@ server = start()
 try:
     cookie = call("POST", "/login", LOGIN).getheader("set-cookie").split(";")[0]
     check_largest_file()
+    check_downloads_during_replacements()
     check_longest_misses()
     name = check_search_and_proposals()
 
