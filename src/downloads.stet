@@ -11,6 +11,10 @@ import ./replies
 import ./state { State, database }
 import ./tally { Tally }
 
+// Replaced content is deleted at once, which may be after a download's read and before it has
+// opened the file. It then has to read again.
+const max_attempts = 5
+
 pub fn add_routes(edit router: http.Router<Text>) { router.stream("GET /files/*", download) }
 
 fn download(visitor: IfSignedIn<Text>, edit out: http.Stream, link: http.Rest, request: Request) {
@@ -24,9 +28,16 @@ fn download(visitor: IfSignedIn<Text>, edit out: http.Stream, link: http.Rest, r
   }
 
   clearance = access.clearance_of(visitor)
-  answer = database.read(request, state => lookup.resolve(state, clearance, link.text))
-  if answer is :not_found(_) { Tally.add(Miss { link: link.text, clearance, requests: 1 }) }
-  send_answer(request, answer, edit out)
+  for attempt in 1..=max_attempts {
+    answer = database.read(request, state => lookup.resolve(state, clearance, link.text))
+    if answer is :not_found(_) { Tally.add(Miss { link: link.text, clearance, requests: 1 }) }
+    send_answer(request, answer, edit out) catch failure {
+      if failure.status == 503 and out.status() == 0 and attempt < max_attempts { continue }
+      fail failure
+    }
+
+    return
+  }
 }
 
 fn send_answer(request: Request, answer: Answer, edit out: http.Stream) {
