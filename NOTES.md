@@ -43,8 +43,9 @@ Guessing
 - The first four can be clear. So can a start that has half of the file name and doesn't end with a
   whole extension, and one typo in a word of five Latin letters or more, if that keeps its last
   letter and the words are divided as in the address.
-- A typo or a cut isn't clear if it falls in what could be a Roman numeral: a run of i, v and x, other
-  than a lone i. So MarkII.pdf is offered MarkIII.pdf, and is never redirected there.
+- A cut isn't clear if it falls inside a run of i, v and x, which may be a Roman numeral. Nor is a typo
+  in such a run, if that ends its word, or the name has ii or a numeral in capitals. So MarkII.pdf is
+  offered MarkIII.pdf, and is never redirected there.
 - A case is doubtful if another file matches as strongly, if the link may have been cut off inside
   another file's number, or if a withdrawn file matches by more than its file name. One typo is also
   doubtful if anything else matches, except a live file of the same name when the typo is in a folder.

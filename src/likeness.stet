@@ -83,7 +83,7 @@ pub fn is_convincing(likeness: Likeness, link: Name, name: Name) -> Bool {
     :cut_off => keeps_half_of_file_name(link, name)
       and not ends_with_whole_extension(link, name)
       and not ends_inside_numeral(link, name)
-    :one_typo => is_slip_in_long_word(link, name) and numerals(link) == numerals(name)
+    :one_typo => is_slip_in_long_word(link, name) and not changes_numeral(link, name)
     :two_typos | :moved => false
   }
 }
@@ -128,9 +128,28 @@ fn is_slip_in_long_word(link: Name, name: Name) -> Bool {
 
 const not_in_numerals = ascii_set_where(c => c is not 'i' | 'v' | 'x')
 
-// Returns whatever could be a Roman numeral, as in "MarkIIManual". A lone i is too common to count.
+// A Roman numeral mostly ends its word, as in "markiv". Elsewhere it's only told from the letters
+// of "driver" by its capitals or by "ii", as in "MarkIVManual".
+fn changes_numeral(link: Name, name: Name) -> Bool {
+  is_marked = [link, name].any(it => it.key.contains("ii") or has_capital_numeral(it.text))
+  final_numerals(link) != final_numerals(name) or (is_marked and numerals(link) != numerals(name))
+}
+
+fn final_numerals(name: Name) -> List<Str> {
+  name.words.map(word => word.split_in(not_in_numerals).last() else "")
+}
+
+// A lone i is too common to count.
 fn numerals(name: Name) -> List<Str> {
   name.key.split_in(not_in_numerals).filter(run => run is not "" | "i")
+}
+
+fn has_capital_numeral(text: Str) -> Bool {
+  for at, byte in text.bytes {
+    if byte is 'I' | 'V' | 'X' and text.get(at + 1) is not some('a'..='z') { return true }
+  }
+
+  false
 }
 
 // "mark-II" is more likely a version of its own than the start of "mark-III".
