@@ -63,9 +63,21 @@ pub fn all(
   }
 
   rewrites = corrections.rewrites_for(prefixes, link.key)
-  close(table, shelves_for(clearance), link)
-    + rewrites.flat_map(rewrite => corrected(table, clearance, link, rewrite))
-    + other_readings.flat_map(reading => doubts(table, prefixes, clearance, Name(reading)))
+  direct = close(table, shelves_for(clearance), link)
+  by_correction = rewrites.flat_map(rewrite => corrected(table, clearance, link, rewrite))
+  doubtful = other_readings.flat_map(reading => doubts(table, prefixes, clearance, Name(reading)))
+  prove every reading in other_readings {
+    every shelf: Shelf {
+      if shelf.is_withdrawn
+          and may_read(clearance, shelf.audience)
+          and Name(reading) returns name
+          and is_shelved(table, shelf, name) {
+        covers(doubtful, table, shelf)
+      }
+    }
+  }
+
+  direct + by_correction + doubtful
 }
 
 fn close(table: Listings, shelves: [Shelf], link: Name) -> List<Lead> {

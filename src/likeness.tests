@@ -24,10 +24,10 @@ test describe {
   "a/insatll.pdf", "a/install.pdf"         => "one_typo"
   "guids/a.pdf", "guides/a.pdf"            => "one_typo"
   "setp.pdf", "setup.pdf"                  => "one_typo"
-  "drver.pdf", "driver.pdf" => "one_typo"
-  "ideos/a.pdf", "Videos/a.pdf" => "one_typo"
-  "markiimanual.pdf", "markiiimanual.pdf" => "perhaps one_typo"
-  "part-xxvi.pdf", "part-xxxvi.pdf" => "perhaps one_typo"
+  "drver.pdf", "driver.pdf"                => "one_typo"
+  "ideos/a.pdf", "Videos/a.pdf"            => "one_typo"
+  "markiimanual.pdf", "markiiimanual.pdf"  => "perhaps one_typo"
+  "part-xxvi.pdf", "part-xxxvi.pdf"        => "perhaps one_typo"
   "mnu.pdf", "menu.pdf"                    => "perhaps one_typo"
   "guide-en.pdf", "guide-es.pdf"           => "perhaps one_typo"
   "manualA.pdf", "manualB.pdf"             => "perhaps one_typo"

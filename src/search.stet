@@ -142,18 +142,41 @@ pub fn find(state: State, clearance: Audience, sent: Str) -> Findings {
 // Returns the least repaired reading that's the address of a file that may be read. Failing that,
 // it's the most repaired one that's spelled like such an address, or else just the most repaired.
 pub fn best_reading(state: State, clearance: Audience, readings: [Text]) -> Text {
-  // No repair makes a link longer.
-  ranked = damage.variants(readings).sorted_by(it => -it.size)
-  exact = ranked.find_where(reading => state.readable_at(clearance, reading) is not none)
-  if exact is some(at) { return ranked[at] }
+  if readings.size == 1 { return readings[0] }
+  first_address(state, clearance, least_repaired_first(readings))
+    else first_resembling(state, clearance, most_repaired_first(readings))
+    else readings[readings.size - 1]
+}
 
-  repaired = readings[readings.size - 1]
-  if ranked.size == 1 or resembles_address(state, clearance, repaired) { return repaired }
-  alike = ranked.find_last_where(reading => resembles_address(state, clearance, reading))
-  if alike is some(at) { ranked[at] } else { repaired }
+fn first_address(state: State, clearance: Audience, readings: [Text]) -> Text? {
+  readings[try readings.find_where(reading => state.readable_at(clearance, reading) is not none)]
+}
+
+fn first_resembling(state: State, clearance: Audience, readings: [Text]) -> Text? {
+  readings[try readings.find_where(reading => resembles_address(state, clearance, reading))]
+}
+
+// No repair makes a link longer.
+fn least_repaired_first(readings: [Text]) -> List<Text> {
+  damage.variants(readings).sorted_by(it => -it.size)
+}
+
+fn most_repaired_first(readings: [Text]) -> List<Text> {
+  readings.last_items(1) + least_repaired_first(readings).reversed()
 }
 
 fn resembles_address(state: State, clearance: Audience, reading: Str) -> Bool {
+  // No hidden file makes a difference.
+  claim if state.is_consistent() and reading.size <= max_address_bytes {
+    result == any address: Text {
+      state.seen_at(clearance, address) is not none
+        and nearby.is_indexable(address)
+        and is_spelled_like(Name(reading), Name(address))
+    }
+  }
+
+  claim if result { reading.size <= max_address_bytes }
+
   if reading.size > max_address_bytes { return false }
   name = Name(reading)
   leads.shelves_for(clearance).any(shelf => nearby.finds_alike(state.addresses, shelf, name))

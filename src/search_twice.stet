@@ -24,7 +24,7 @@ pub spec fn look_the_same(a: State, b: State, clearance: Audience) -> Bool {
 // This and `follow_twice` aren't lemmas, since a proof only knows that a loop's calls return if the
 // code has made them.
 pub fn find_twice(a: State, b: State, clearance: Audience, sent: Str) {
-  proved require look_the_same(a, b, clearance)
+  proved require a.is_consistent(), b.is_consistent(), look_the_same(a, b, clearance)
   claim find(a, clearance, sent) == find(b, clearance, sent)
 
   _ = (find(a, clearance, sent), find(b, clearance, sent))
@@ -60,9 +60,35 @@ fn follow_twice(a: State, b: State, clearance: Audience, link: Name, all: [Lead]
 }
 
 proof fn same_reading(a: State, b: State, clearance: Audience, readings: [Text]) {
-  require look_the_same(a, b, clearance)
+  require a.is_consistent(), b.is_consistent(), look_the_same(a, b, clearance)
   claim if best_reading(a, clearance, readings) returns in_a
       and best_reading(b, clearance, readings) returns in_b {
     in_a == in_b
+  }
+
+  if least_repaired_first(readings) returns ranked { same_address(a, b, clearance, ranked) }
+  if most_repaired_first(readings) returns ranked { same_resembling(a, b, clearance, ranked) }
+}
+
+proof fn same_address(a: State, b: State, clearance: Audience, readings: [Text]) {
+  require look_the_same(a, b, clearance)
+  claim if first_address(a, clearance, readings) returns in_a
+      and first_address(b, clearance, readings) returns in_b {
+    in_a == in_b
+  }
+}
+
+proof fn same_resembling(a: State, b: State, clearance: Audience, readings: [Text]) {
+  require a.is_consistent(), b.is_consistent(), look_the_same(a, b, clearance)
+  claim if first_resembling(a, clearance, readings) returns in_a
+      and first_resembling(b, clearance, readings) returns in_b {
+    in_a == in_b
+  }
+
+  prove every reading: Text {
+    if resembles_address(a, clearance, reading) returns in_a
+        and resembles_address(b, clearance, reading) returns in_b {
+      in_a == in_b
+    }
   }
 }
