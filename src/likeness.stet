@@ -52,6 +52,10 @@ pub fn compare(link: Name, name: Name) -> Likeness? {
 }
 
 pub fn typos_between(link_key: Str, name_key: Str) -> Likeness? {
+  // A walk asks this of many keys, so a very long link mustn't be decoded for each. A character has
+  // four bytes at most.
+  if (link_key.size - name_key.size).abs() > 4 * max_typos { return none }
+
   (typed, meant) = (link_key.char_list(), name_key.char_list())
   if not is_within(typed, meant, max_typos) { return none }
   if is_within(typed, meant, 1) { return :one_typo }

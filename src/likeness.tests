@@ -52,6 +52,11 @@ test "a whole file name is never clearly the start of a longer one, however it's
   }
 }
 
+test "two typos are found even if they're the longest characters" {
+  (short, long) = ("installation", "install\u{20000}ation\u{20000}")
+  expect typos_between(short, long) == :two_typos and typos_between(long, short) == :two_typos
+}
+
 // The textbook table for the distance with swaps of neighbors.
 fn distance(a: [Char], b: [Char]) -> Int {
   var cost = List.filled_by(a.size + 1, i => List.filled_by(b.size + 1, j => i + j))
