@@ -7,11 +7,23 @@
    just that. It gets the same 404 as an unknown address, with the same choices, but is never
    redirected. So someone who types a hidden file's whole address, when that's also a clear
    misspelling of a file that they can read, can notice that they were asked and not redirected.
-   A *damaged* link is always answered as if the hidden files didn't exist, even withdrawn ones.
+   A *damaged* link is always answered as if the hidden files didn't exist, even withdrawn ones. So
+   a customer who isn't signed in can be sent from a withdrawn file to its public look-alike.
 2. **What's a version number?** Any number in an address, folders included, since a year or a model
-   number does as much harm when it's changed.
+   number does as much harm when it's changed. A Roman numeral stops a redirect, but not a choice.
+   Letters and labels aren't versions, so RevAManual.pdf is redirected to RevBManual.pdf as a typo,
+   rev-L.pdf to rev-I.pdf as a look-alike, and tool-4.0 to tool-4.0-beta.zip as cut off. The
+   alternative is to ask in more cases, such as for every typo.
 3. **Who may read a file?** The spec doesn't say. Each file is for the public, for customers or for
    staff, and an admin gives members their roles.
+4. **Are a file's former addresses as public as the file?** They are now. If acme-merger-2027.pdf, for
+   staff, is renamed press.pdf and made public, /files/a offers the old name to anyone. The
+   alternative is to search a former address only for the audience that it had.
+5. **Must a doubtful case always mention the withdrawn file?** It's now left out of the choices if
+   ten are likelier, or if its numbers differ, which counts the 20 in `a%20b.pdf`. The visitor then
+   sees only live look-alikes. The alternative is a warning whenever a withdrawn file is close.
+6. **May a stranger's requests be limited?** They aren't, since one office may share an address. A
+   crafted link costs up to 20 ms of CPU, and 10,000 of them make the proposals take 3 minutes.
 
 ## Rules that must always hold
 
@@ -25,15 +37,18 @@
 ## Other rules
 
 Addresses and files
-- An address has up to 255 bytes, and case counts. It can't have a backslash, a control character, or
-  a part that's empty, `.` or `..` (even before or after a `;`).
+- An address has up to 255 bytes, and case counts. It can't have a backslash, an ASCII control
+  character, or a part that's empty, `.` or `..` (even before or after a `;`).
 - An address is never given to another file, even after a rename or a withdrawal (409).
-- Nothing is deleted. A withdrawn file keeps its content, which a writer can replace while it's withdrawn.
-- Any writer may change any file. A file can have 1,000 addresses, and a writer 100,000 files or 100 GiB.
+- Nothing is deleted. A withdrawn file keeps its content, which a writer can replace while it's
+  withdrawn.
+- Any writer may change any file. A file can have 1,000 addresses, and a writer 100,000 files or 100
+  GiB.
 
 Guessing
-- This damage is undone: up to four extra encodings, HTML entities, UTF-8 read as Windows-1252, half
-  an escape, glued-on parameters or markup, wrong slashes and closing punctuation.
+- This damage is undone: up to four extra encodings, one layer of `&amp;`, `&quot;`, `&#39;`,
+  `&lt;`, `&gt;` and `&nbsp;`, UTF-8 read as Windows-1252, half an escape, glued-on parameters or
+  markup, wrong slashes and closing punctuation.
 - What looks glued on is kept if it has a number and then the name's extension, as in `a#rev=2.pdf`.
 - A link that the router can't read, such as /FILES/a%2Fb, first gets a 302 to a form that it can. If
   that spells an address, it counts as exact.
@@ -43,9 +58,9 @@ Guessing
 - The first four can be clear. So can a start that has half of the file name and doesn't end with a
   whole extension, and one typo in a word of five Latin letters or more, if that keeps its last
   letter and the words are divided as in the address.
-- A cut isn't clear if it falls inside a run of i, v and x, which may be a Roman numeral. Nor is a typo
-  in such a run, if that ends its word, or the name has ii or a numeral in capitals. So MarkII.pdf is
-  offered MarkIII.pdf, and is never redirected there.
+- A cut isn't clear if it falls inside a run of i, v and x, which may be a Roman numeral. Nor is a
+  typo in such a run, if that ends its word, or the name has ii or a numeral in capitals. So
+  MarkII.pdf is offered MarkIII.pdf, and is never redirected there.
 - A case is doubtful if another file matches as strongly, if the link may have been cut off inside
   another file's number, or if a withdrawn file matches by more than its file name. One typo is also
   doubtful if anything else matches, except a live file of the same name when the typo is in a folder.
@@ -56,8 +71,7 @@ Guessing
 - 2.1, 2.10, 21 and 2b are all different numbers. A choice has the link's numbers, except that it may
   have more after the place where the link was cut off, or spell one another way (2024 for 2O24, or
   1.2 for 1-2). Those are never redirected to.
-- A withdrawn file that may have been meant is a choice like any other, and is marked as withdrawn. So
-  it's left out if it has other numbers, or if ten are likelier.
+- A withdrawn file that may have been meant is a choice like any other, and is marked as withdrawn.
 - Former addresses are searched too. If the file's numbers have changed since, a guess leads to the
   former address, and the writer's rename leads on from there.
 - A link with over 1,024 bytes once it's repaired isn't searched for.

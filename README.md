@@ -72,7 +72,8 @@ Proved of the function that decides what a link gets (src/lookup.stet):
 - **A guess keeps the version.** A guessed redirect or withdrawal notice has exactly the numbers
   that the link has once its damage is undone. So does a choice, unless it looks the same as the
   link in print, or is offered as the rest of a cut-off link and has more numbers after those.
-  Reading the numbers out of a name, what looks the same, and undoing the damage are only tested.
+  Reading the numbers out of a name, what looks the same, undoing the damage and choosing how much of
+  it to undo are only tested. So is that a Roman numeral isn't changed by a redirect.
 - **A withdrawn file** is never sent, or redirected to. Nor is a link redirected by a guess if a
   withdrawn file that the caller may read is spelled like it, as it was sent or at any step of its
   repair. That means the same in print, or that the address begins with the link but for case,
@@ -80,12 +81,13 @@ Proved of the function that decides what a link gets (src/lookup.stet):
 - **No guess passes over a rival that the search found:** another file that fits as well, or a
   withdrawn one that shares more than its file name. That the search finds typos, corrections and
   every live rival is only tested.
-- **Broken links are rescued.** One that's a readable file's address once it's repaired leads to
-  that file or gets choices, and never leads to another. A file's strongest match, if it's
+- **Broken links are rescued.** If the repair that's chosen is a readable file's address, the link
+  leads to that file or gets choices, and never leads to another. A file's strongest match, if it's
   convincing, is redirected to, or reported as withdrawn, if all that was found has the link's
   numbers, and the other files are live and fit less well (or for one typo, if there are none). A
   404 offers each file of the right version that was found, up to ten. Which matches are convincing
-  is only tested, apart from a repaired link.
+  is only tested, apart from a repaired link. So is choosing the repair, and that a crowd of other
+  versions hides no choice.
 - **Hidden files change no answer** (src/privacy.stet), apart from the exception in NOTES.md,
   provided that the indexes give the same leads with and without them. That they do is only tested,
   with drawn files and with crowds of hidden ones. Nothing checks how long a reply takes.
@@ -108,10 +110,10 @@ by, agrees with the file.
 Checked at every change: only writers change files or their addresses, only editors change
 corrections, and the quotas.
 
-Also only tested: which damage is rescued; that proposals' counts are right; who may use each route;
-and what survives a crash, a full disk or a race. One test runs the whole server against a plain
-list of files.
+Also only tested: which damage is rescued; that proposals' counts are right, and fit in memory;
+which failed links are remembered; who may use each route; and what survives a crash, a full disk or
+a race. One test runs the whole server against a plain list of files.
 
-test/run.py runs the built server with the largest file, and a full list of failed links. With
-`FILES=90000` on four cores, it served some 9,000 failed links a second, worked out the proposals in
-2 s, and used 175 MB.
+test/run.py runs the built server with the largest file, full lists of long and short failed links,
+and downloads that overlap replacements. With `FILES=90000` on four cores, it worked out the
+proposals in 3 to 5 s, and used 230 MB at most.
