@@ -62,22 +62,26 @@ pub fn all(
     }
   }
 
-  rewrites = corrections.rewrites_for(prefixes, link.key)
-  direct = close(table, shelves_for(clearance), link)
-  by_correction = rewrites.flat_map(rewrite => corrected(table, clearance, link, rewrite))
-  doubtful = other_readings.flat_map(reading => doubts(table, prefixes, clearance, Name(reading)))
-  prove every reading in other_readings {
-    every shelf: Shelf {
-      if shelf.is_withdrawn
-          and may_read(clearance, shelf.audience)
-          and Name(reading) returns name
-          and is_shelved(table, shelf, name) {
-        covers(doubtful, table, shelf)
+  var doubtful = List<Lead>()
+  for done, reading in other_readings {
+    invariant every earlier in other_readings[..done] {
+      every shelf: Shelf {
+        if shelf.is_withdrawn
+            and may_read(clearance, shelf.audience)
+            and Name(earlier) returns name
+            and is_shelved(table, shelf, name) {
+          covers(doubtful, table, shelf)
+        }
       }
     }
+
+    doubtful.append(doubts(table, prefixes, clearance, Name(reading)))
   }
 
-  direct + by_correction + doubtful
+  rewrites = corrections.rewrites_for(prefixes, link.key)
+  close(table, shelves_for(clearance), link)
+    + rewrites.flat_map(rewrite => corrected(table, clearance, link, rewrite))
+    + doubtful
 }
 
 fn close(table: Listings, shelves: [Shelf], link: Name) -> List<Lead> {
