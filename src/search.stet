@@ -128,14 +128,6 @@ pub fn find(state: State, clearance: Audience, sent: Str) -> Findings {
   link = Name(reading)
   others = other_readings(readings, reading)
   all = leads.all(state.addresses, state.corrections, clearance, link, others)
-  prove every name: Name {
-    every is_withdrawn: Bool {
-      if state.is_consistent() and is_stored(state, clearance, name, is_withdrawn) {
-        is_listed(state, clearance, name, is_withdrawn)
-      }
-    }
-  }
-
   Findings { matches: follow(state, clearance, link, all), link }
 }
 
@@ -257,12 +249,4 @@ fn match_for(state: State, clearance: Audience, link: Name, lead: Lead) -> Match
   is_same_version = name.numbers == link.numbers and current.numbers == link.numbers
   target = if is_same_version { current } else { name }
   Match { attachment_id, address: name.text, target, likeness: found, is_convincing, is_withdrawn }
-}
-
-// Like `is_stored`, but by what the listings say of their files.
-spec fn is_listed(state: State, clearance: Audience, reading: Name, is_withdrawn: Bool) -> Bool {
-  any audience: Audience {
-    may_read(clearance, audience)
-      and leads.is_shelved(state.addresses, Shelf { audience, is_withdrawn }, reading)
-  }
 }

@@ -66,6 +66,7 @@ proof fn same_reading(a: State, b: State, clearance: Audience, readings: [Text])
     in_a == in_b
   }
 
+  // Each of the two ways to choose a reading only asks about files that may be read.
   if least_repaired_first(readings) returns ranked { same_address(a, b, clearance, ranked) }
   if most_repaired_first(readings) returns ranked { same_resembling(a, b, clearance, ranked) }
 }
