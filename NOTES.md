@@ -2,28 +2,7 @@
 
 ## Open questions about the spec
 
-1. **What does the exact address of a file that the caller can't read answer?** "An exact address
-   always wins" forbids redirecting it to a look-alike, and hiding the file perfectly would require
-   just that. It gets the same 404 as an unknown address, with the same choices, but is never
-   redirected. So someone who types a hidden file's whole address, when that's also a clear
-   misspelling of a file that they can read, can notice that they were asked and not redirected.
-   A *damaged* link is always answered as if the hidden files didn't exist, even withdrawn ones. So
-   a customer who isn't signed in can be sent from a withdrawn file to its public look-alike.
-2. **What's a version number?** Any number in an address, folders included, since a year or a model
-   number does as much harm when it's changed. A Roman numeral stops a redirect, but not a choice.
-   Letters and labels aren't versions, so RevAManual.pdf is redirected to RevBManual.pdf as a typo,
-   rev-L.pdf to rev-I.pdf as a look-alike, and tool-4.0 to tool-4.0-beta.zip as cut off. The
-   alternative is to ask in more cases, such as for every typo.
-3. **Who may read a file?** The spec doesn't say. Each file is for the public, for customers or for
-   staff, and an admin gives members their roles.
-4. **Are a file's former addresses as public as the file?** They are now. If acme-merger-2027.pdf, for
-   staff, is renamed press.pdf and made public, /files/a offers the old name to anyone. The
-   alternative is to search a former address only for the audience that it had.
-5. **Must a doubtful case always mention the withdrawn file?** It's now left out of the choices if
-   ten are likelier, or if its numbers differ, which counts the 20 in `a%20b.pdf`. The visitor then
-   sees only live look-alikes. The alternative is a warning whenever a withdrawn file is close.
-6. **May a stranger's requests be limited?** They aren't, since one office may share an address. A
-   crafted link costs up to 20 ms of CPU, and 10,000 of them make the proposals take 3 minutes.
+None.
 
 ## Rules that must always hold
 
@@ -35,6 +14,14 @@
 6. Only writers change files, and only editors decide which corrections apply.
 
 ## Other rules
+
+Who may read what
+- Each file is for the public, for customers or for staff, and an admin gives members their roles.
+- The exact address of a file that the caller can't read gets the same 404 as an unknown address,
+  with the same choices, but is never redirected. So if it's also a clear misspelling of a file that
+  they can read, they can notice that they were asked.
+- A damaged link is answered as if the hidden files didn't exist, even withdrawn ones. So a customer
+  who isn't signed in can be sent from a withdrawn file to its public look-alike.
 
 Addresses and files
 - An address has up to 255 bytes, and case counts. It can't have a backslash, an ASCII control
@@ -68,10 +55,13 @@ Guessing
   repair that makes it an address, or else the most that leaves it spelled like one. A typo or a
   correction is only looked for in that reading. A withdrawn file also makes a case doubtful if it
   matches the link as it was sent, or with only some of its damage undone.
+- Every number in an address is a version, even a year, a model number or one in a folder. A Roman
+  numeral stops a redirect, but not a choice.
 - 2.1, 2.10, 21 and 2b are all different numbers. A choice has the link's numbers, except that it may
   have more after the place where the link was cut off, or spell one another way (2024 for 2O24, or
   1.2 for 1-2). Those are never redirected to.
 - A withdrawn file that may have been meant is a choice like any other, and is marked as withdrawn.
+  So it's left out if ten are likelier, or if its numbers differ, which counts the 20 in `a%20b.pdf`.
 - Former addresses are searched too. If the file's numbers have changed since, a guess leads to the
   former address, and the writer's rename leads on from there.
 - A link with over 1,024 bytes once it's repaired isn't searched for.

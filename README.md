@@ -2,7 +2,7 @@
 
 An HTTP attachment store for a help center, which works out which file a broken link meant. It
 redirects clear cases, offers choices for doubtful ones, and shows editors the prefix corrections
-that would rescue the most failed requests. NOTES.md has the open questions and the finer rules.
+that would rescue the most failed requests. NOTES.md has the finer rules.
 
 ## Running it
 
@@ -11,6 +11,10 @@ that would rescue the most failed requests. NOTES.md has the open questions and 
 
 It listens on `HOST` and `PORT` (127.0.0.1:8080), and keeps its data in `DATA` (data/). Sessions are
 cookies, so in public put it behind a TLS proxy, and set `STET_BEHIND_PROXY=https` and `HOSTS`.
+
+**Set a rate limit on /files/ at the proxy.** The service has none, since one office may share an
+address. Anyone can send a crafted link that costs about 20 ms of CPU, and 10,000 of them make the
+proposals take 3 minutes.
 
     S=http://127.0.0.1:8080
     curl -c /tmp/cookies $S/login --json '{"name": "admin", "password": "a long password"}'
@@ -88,9 +92,10 @@ Proved of the function that decides what a link gets (src/lookup.stet):
   404 offers each file of the right version that was found, up to ten. Which matches are convincing
   is only tested, apart from a repaired link. So is choosing the repair, and that a crowd of other
   versions hides no choice.
-- **Hidden files change no answer** (src/privacy.stet), apart from the exception in NOTES.md,
-  provided that the indexes give the same leads with and without them. That they do is only tested,
-  with drawn files and with crowds of hidden ones. Nothing checks how long a reply takes.
+- **Hidden files change no answer** (src/privacy.stet), except that a hidden file's exact address is
+  never redirected, provided that the indexes give the same leads with and without them. That they
+  do is only tested, with drawn files and with crowds of hidden ones. Nothing checks how long a reply
+  takes.
 
 Proved of the download route (src/downloads.stet and src/unreadable.stet):
 

@@ -5,9 +5,9 @@ import ./lookup
 import ./search { look_the_same }
 import ./state { State }
 
-// The two states may differ in any hidden file, or in which there are. The one exception is the
-// first question in NOTES.md: a link that's exactly a hidden file's address is asked about, where
-// it would have been guessed at.
+// The two states may differ in any hidden file, or in which there are. The one exception is in
+// NOTES.md: a link that's exactly a hidden file's address is asked about, where it would have been
+// guessed at.
 pub fn hidden_files_change_no_answer(
   a: State,
   b: State,
