@@ -303,6 +303,72 @@ test "a file is no longer suggested once it's restricted, under any of its addre
   })
 }
 
+// Returns the status of a link under /files/, and the addresses that the reply names.
+fn told(link: Str, client: TestClient = anonymous()) -> Text {
+  reply = client.get("/files/{link}")
+  match reply.status() {
+    301 | 302 => "{reply.status()} {reply.header("location").trim_prefix("/files/")}"
+    404 => {
+      count = reply.int_at("choices.size")
+      "404 [{List.filled_by(count, at => reply.text_at("choices.{at}.address")).join(" ")}]"
+    }
+    410 => "410 {reply.text_at("address")}"
+    status => "{status}"
+  }
+}
+
+fn set_audience(writer: TestClient, id: Str, audience: Str) {
+  body = json.object().put("audience", audience).finish()
+  expect writer.patch("/attachments/{id}", body).status() == 200
+}
+
+test "a name that was only for staff stays private, unless the whole of it is sent" {
+  with_server(() => {
+    writer = member("writer")
+    id = upload(writer, "drafts/layoffs-plan-2027.pdf", "staff")
+    _ = rename(writer, id, "news/press.pdf")
+    set_audience(writer, id, "public")
+    for _ in 0..2 {
+      expect told("d") == "404 []"
+      expect told("drafts/layoffs-plan-2027.pd") == "404 []"
+      expect told("drafts/layoffs-plan-2027.pdf") == "301 news/press.pdf"
+      expect told("drafts/layoffs-plan-2027.pdf.") == "302 drafts/layoffs-plan-2027.pdf"
+      expect told("d", writer) == "404 [drafts/layoffs-plan-2027.pdf]"
+      power_loss()
+      start([])
+    }
+  })
+}
+
+test "a request that changes both address and audience opens only the new address" {
+  with_server(() => {
+    (writer, customer) = (member("writer"), member("customer"))
+    id = upload(writer, "plans/merger.pdf", "customers")
+    _ = writer.patch("/attachments/{id}", `{"address":"news/update.pdf","audience":"public"}`)
+    expect told("plans/merger.pd") == "404 []"
+    expect told("plans/merger.pd", customer) == "302 news/update.pdf"
+
+    withdraw(writer, id)
+    expect told("plans/merger.pd") == "404 []"
+    expect told("plans/merger.pd", customer) == "410 news/update.pdf"
+    for client in [anonymous(), customer] {
+      expect told("plans/merger.pdf", client) == "410 plans/merger.pdf"
+    }
+  })
+}
+
+test "a name that was public once is searched whenever its file is public" {
+  with_server(() => {
+    writer = member("writer")
+    id = upload(writer, "guides/start.pdf")
+    set_audience(writer, id, "staff")
+    _ = rename(writer, id, "guides/begin.pdf")
+    expect told("guides/start.pd") == "404 []"
+    set_audience(writer, id, "public")
+    expect told("guides/start.pd") == "302 guides/begin.pdf"
+  })
+}
+
 test "outsiders can't tell that there's a file for staff" {
   two_worlds.run(with_server, worlds => {
     (writer, customer) = (member("writer"), member("customer"))
