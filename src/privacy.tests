@@ -1,5 +1,6 @@
 // These cover what the proof takes for granted, that hidden files make no difference to the leads.
 import ./access { Audience }
+import ./damage
 import ./leads
 import ./lookup { Answer }
 import ./names { Name }
@@ -89,5 +90,53 @@ test "a crowd of hidden files pushes nothing out of any index" {
   for clearance in [Audience.public, :customers] { expect_no_difference(state, clearance, links) }
   for link in links {
     expect in_full(lookup.resolve(state, :public, link)).contains("new/tv/setupguide.pdf")
+  }
+}
+
+// Returns the saves that the server accepted, and that left their file readable by this clearance.
+fn witnessed(saves: [SampleSave], clearance: Audience) -> List<SampleSave> {
+  state = state_after(saves)
+  saves.filter(save => {
+    owner = state.readable_at(clearance, save.name.text())?.0
+    owner == some("{save.id}") and Int(save.audience) <= Int(clearance)
+  })
+}
+
+// This goes by what the writers did, and not by what the listings say of it.
+test "a name that a caller could never see changes no answer, unless they send the whole of it" (
+  drawn: [SampleSave],
+  corrections: [SampleCorrection],
+  damaged: [SampleLink],
+) {
+  // With fewer files, each has a longer history.
+  saves = drawn.map(save => SampleSave { ..save, id: save.id % 3 })
+  var state = state_after(saves)
+  add_corrections(edit state, corrections)
+  links = damaged.map(link => link.text(saves))
+    + saves.map(save => save.name.text().upper_ascii())
+    + ["i", "g"]
+
+  for clearance in Audience.all {
+    var unaware = state_after(witnessed(saves, clearance))
+    add_corrections(edit unaware, corrections)
+    for link in links {
+      is_sent_whole = damage.variants(damage.readings(link))
+        .any(reading => state.addresses.has(reading) and not unaware.addresses.has(reading))
+      if is_sent_whole { continue }
+      expect in_full(lookup.resolve(state, clearance, link))
+        == in_full(lookup.resolve(unaware, clearance, link))
+    }
+  }
+}
+
+test "a name that a caller could see at any time is still searched" (drawn: [SampleSave]) {
+  saves = drawn.map(save => SampleSave { ..save, id: save.id % 3 })
+  state = state_after(saves)
+  for clearance in Audience.all {
+    for save in witnessed(saves, clearance) {
+      address = save.name.text()
+      found = leads.all(state.addresses, state.corrections, clearance, Name("_{address}"), [])
+      expect found.any(lead => lead.name.text == address)
+    }
   }
 }
