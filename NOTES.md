@@ -12,6 +12,8 @@ None.
 4. I'm never shown, offered or sent to a file that I can't read.
 5. A withdrawn file is reported as withdrawn. I never get it, or get sent to a look-alike instead.
 6. Only writers change files, and only editors decide which corrections apply.
+7. A name that a file only had while I couldn't read it is never shown to me, unless I sent that
+   whole name myself.
 
 ## Other rules
 
@@ -22,6 +24,14 @@ Who may read what
   they can read, they can notice that they were asked.
 - A damaged link is answered as if the hidden files didn't exist, even withdrawn ones. So a customer
   who isn't signed in can be sent from a withdrawn file to its public look-alike.
+- A former address is searched only for callers who may read its file now, and who could also have
+  read it at some time while that was its current address. For anyone else it gives no redirect,
+  choice, withdrawal notice, doubt or proposal.
+- The exception is a link that's the whole former address, exactly or at any step of its repair.
+  Another case or other separators aren't enough.
+- A request that changes both address and audience gives the new audience only to the new address.
+- An address that was stored before audiences were remembered counts as having had the one that its
+  file had at the upgrade.
 
 Addresses and files
 - An address has up to 255 bytes, and case counts. It can't have a backslash, an ASCII control
@@ -62,8 +72,8 @@ Guessing
   1.2 for 1-2). Those are never redirected to.
 - A withdrawn file that may have been meant is a choice like any other, and is marked as withdrawn.
   So it's left out if ten are likelier, or if its numbers differ, which counts the 20 in `a%20b.pdf`.
-- Former addresses are searched too. If the file's numbers have changed since, a guess leads to the
-  former address, and the writer's rename leads on from there.
+- If a link resembles a former address, and the file's numbers have changed since, a guess leads to
+  the former address, and the writer's rename leads on from there.
 - A link with over 1,024 bytes once it's repaired isn't searched for.
 
 Corrections

@@ -63,3 +63,19 @@ claim every clearance: Audience { may_read(clearance, :staff) == (clearance is :
 claim every audience: Audience {
   may_read(:staff, audience) and may_read(:customers, audience) == (audience is not :staff)
 }
+
+pub fn wider(a: Audience, b: Audience) -> Audience {
+  claim every clearance: Audience {
+    may_read(clearance, result) == (may_read(clearance, a) or may_read(clearance, b))
+  }
+
+  if may_read(a, b) { b } else { a }
+}
+
+pub fn narrower(a: Audience, b: Audience) -> Audience {
+  claim every clearance: Audience {
+    may_read(clearance, result) == (may_read(clearance, a) and may_read(clearance, b))
+  }
+
+  if may_read(a, b) { a } else { b }
+}

@@ -5,11 +5,29 @@ import ./likeness { max_typos }
 import ./names { Name }
 
 // What an address leads to. An attachment has one for each address that it has ever had.
-pub data Listing { attachment_id: Text, shelf: Shelf }
+pub data Listing {
+  attachment_id: Text,
+  shelf: Shelf,
+  // The widest audience that the attachment had while this was its current address.
+  widest_audience: Audience,
+}
 
-// A copy of two facts about the attachment, by which the indexes are divided. A search only walks
-// the shelves that its caller may read, so hidden files can't crowd out others or slow it down, and
-// live files can't crowd out withdrawn ones.
+pub Listing is store.Row {
+  version = 2
+
+  // No history was kept, so an address counts as having had its file's audience at the upgrade.
+  fn upgrade(take old: ListingV1) -> Listing {
+    ListingV1 { attachment_id, shelf } = take old
+    Listing { attachment_id, shelf, widest_audience: shelf.audience }
+  }
+}
+
+data ListingV1 { attachment_id: Text, shelf: Shelf }
+pub ListingV1 is store.Row
+
+// Whom an address is searched for, and whether its attachment is withdrawn. The indexes are divided
+// by these. A search only walks the shelves that its caller may read, so hidden files and names
+// can't crowd out others or slow it down, and live files can't crowd out withdrawn ones.
 pub data Shelf { audience: Audience, is_withdrawn: Bool }
 
 pub fn Shelf.number(self) -> Int {
@@ -68,4 +86,9 @@ pub fn typo_groups(name: Name) -> List<Text> {
 pub fn ending(name: Name, part_count: Int) -> Text {
   parts = name.key.split('/').list().reversed()
   "{name.numbers.join(",")} {parts.first_items(part_count).join("/")}/"
+}
+
+test "an old address keeps its shelf, and has had just that audience" (shelf: Shelf) {
+  expect Listing.upgrade(ListingV1 { attachment_id: "a", shelf })
+    == Listing { attachment_id: "a", shelf, widest_audience: shelf.audience }
 }

@@ -55,6 +55,15 @@ test public_answer {
   "setup.pdf staff:setup.png", "setup.p"            => "guessed setup.pdf"
   "setup-1.pdf>setup-2.pdf", "setup-1.pd"           => "guessed setup-1.pdf"
 
+  // Nor does a name that the caller could never see, unless that's what they sent.
+  "setup.pdf staff:setup.png>public:b", "setup.p"   => "guessed setup.pdf"
+  "setup.pdf !staff:setup.png>public:b", "setup.p"  => "guessed setup.pdf"
+  "staff:plan.pdf>public:b", "Plan.pdf"             => "ask []"
+  "staff:plan.pdf>public:b", "plan%2Epdf)."         => "guessed b"
+  "plan.pdf~ !staff:plan.pdf>public:b", "plan.pdf." => "withdrawn b"
+  "q&amp;a !staff:q&a>public:b", "q&amp;a."         => "ask [q&amp;a !b]"
+  "staff:plan.pdf>public:b>plan.pdf>b", "Plan.pdf"  => "guessed b"
+
   // What looks like a glued-on tail may be the part of the name that has its version.
   "spec[draft].pdf", "spec[draft](v2).pdf"          => "ask []"
   "manual.pdf manual#rev=3.pdf", "manual#rev=2.pdf" => "ask []"
@@ -99,25 +108,26 @@ fn corrected_answer(files: Str, link: Str) -> Text {
 }
 
 test corrected_answer {
-  "new/a/b.pdf", "old/a/b.pdf"          => "guessed new/a/b.pdf"
-  "new/a.pdf", "OLD%2FA.pdf."           => "guessed new/a.pdf"
-  "tv/a.pdf fax/a.pdf", "old/a.pdf"     => "guessed tv/a.pdf"
-  "top/a.pdf", "a.pdf"                  => "guessed top/a.pdf"
-  "new/a.pdf tv/a.pdf", "old/a.pdf"     => "ask [new/a.pdf tv/a.pdf]"
-  "tv/a.pdf", "new/a.pdf"               => "ask [tv/a.pdf]"
-  "new/er/a.pdf", "older/a.pdf"         => "ask [new/er/a.pdf]"
+  "new/a/b.pdf", "old/a/b.pdf"            => "guessed new/a/b.pdf"
+  "new/a.pdf", "OLD%2FA.pdf."             => "guessed new/a.pdf"
+  "tv/a.pdf fax/a.pdf", "old/a.pdf"       => "guessed tv/a.pdf"
+  "top/a.pdf", "a.pdf"                    => "guessed top/a.pdf"
+  "new/a.pdf tv/a.pdf", "old/a.pdf"       => "ask [new/a.pdf tv/a.pdf]"
+  "tv/a.pdf", "new/a.pdf"                 => "ask [tv/a.pdf]"
+  "new/er/a.pdf", "older/a.pdf"           => "ask [new/er/a.pdf]"
 
   // A correction is held to the same rules as any guess.
-  "old/a.pdf new/a.pdf", "old/a.pdf"    => "file old/a.pdf"
-  "old/a.pdf new/a.pdf", "old/A.pdf"    => "guessed old/a.pdf"
-  "!old/a.pdf new/a.pdf", "old/a.pdf"   => "withdrawn old/a.pdf"
-  "!old/a.pdf new/a.pd", "old/a.pd"     => "ask [new/a.pd !old/a.pdf]"
-  "!new/a.pdf", "old/a.pdf"             => "withdrawn new/a.pdf"
-  "new/q&a !new/q&amp;a", "old/q&amp;a" => "ask [new/q&a !new/q&amp;a]"
-  "new/a.doc !new/a.docx", "old/a.doc"  => "ask [new/a.doc !new/a.docx]"
-  "!new/a.doc !new/a.docx", "old/a.doc" => "withdrawn new/a.doc"
-  "staff:new/a.pdf", "old/a.pdf"        => "ask []"
-  "v2/a.pdf", "v1/a.pdf"                => "ask []"
+  "old/a.pdf new/a.pdf", "old/a.pdf"      => "file old/a.pdf"
+  "old/a.pdf new/a.pdf", "old/A.pdf"      => "guessed old/a.pdf"
+  "!old/a.pdf new/a.pdf", "old/a.pdf"     => "withdrawn old/a.pdf"
+  "!old/a.pdf new/a.pd", "old/a.pd"       => "ask [new/a.pd !old/a.pdf]"
+  "!new/a.pdf", "old/a.pdf"               => "withdrawn new/a.pdf"
+  "new/q&a !new/q&amp;a", "old/q&amp;a"   => "ask [new/q&a !new/q&amp;a]"
+  "new/a.doc !new/a.docx", "old/a.doc"    => "ask [new/a.doc !new/a.docx]"
+  "!new/a.doc !new/a.docx", "old/a.doc"   => "withdrawn new/a.doc"
+  "staff:new/a.pdf", "old/a.pdf"          => "ask []"
+  "staff:new/a.pdf>public:b", "old/a.pdf" => "ask []"
+  "v2/a.pdf", "v1/a.pdf"                  => "ask []"
 }
 
 // Returns the addresses that the answer names, if it's a guess or has choices.

@@ -9,13 +9,19 @@ import ./samples {
   state_after, state_of,
 }
 
-// Builds the state again, as if the files that this clearance may not read had never been uploaded.
-fn without_hidden(state: State, clearance: Audience) -> State {
+// Builds the state again, as if the files that this clearance may not read had never been uploaded,
+// and the others had never had the names that it couldn't see, apart from those that were `sent`.
+fn without_hidden(state: State, clearance: Audience, sent: [Text]) -> State {
   var unaware = State()
   unaware.corrections = copy state.corrections
   for (id, attachment) in state.attachments.all().to_list() {
     if Int(attachment.audience) > Int(clearance) { continue }
-    for address in state.addresses_of(id) { put_file(edit unaware, id, address) }
+    for address in state.addresses_of(id) {
+      listing = state.addresses.get(address) else panic("it was just listed")
+      if Int(listing.widest_audience) > Int(clearance) and not sent.has(address) { continue }
+      put_file(edit unaware, id, address, listing.widest_audience)
+    }
+
     unaware.save(id, attachment)
   }
 
@@ -34,7 +40,8 @@ fn in_full(answer: Answer) -> Text {
 }
 
 fn expect_no_difference(state: State, clearance: Audience, links: [Text]) {
-  unaware = without_hidden(state, clearance)
+  sent = links.flat_map(link => damage.variants(damage.readings(link)))
+  unaware = without_hidden(state, clearance, sent)
   for link in links {
     expect leads.all(state.addresses, state.corrections, clearance, Name(link), [link])
       == leads.all(unaware.addresses, unaware.corrections, clearance, Name(link), [link])
@@ -64,7 +71,7 @@ test "hidden files change no answer, except to stop a guess at their own address
 
 // Drawn states are too small to reach the limit on a walk. Each crowd here sorts before the files
 // that may be read.
-test "a crowd of hidden files pushes nothing out of any index" {
+test "a crowd of hidden files and names pushes nothing out of any index" {
   var state =
     state_of("new/tv/setupguide.pdf customers:new/tv/setupguide.png !new/tv/setupguide.zip")
   add_correction(edit state, "old/", "new/")
@@ -78,6 +85,10 @@ test "a crowd of hidden files pushes nothing out of any index" {
     ] {
       put_file(edit state, address, address, :staff, is_withdrawn: false)
       put_file(edit state, "{address}-", "{address}_", :staff, is_withdrawn: true)
+
+      // A public file's private name is hidden too.
+      put_file(edit state, "{address}~", "{address}!", :staff)
+      put_file(edit state, "{address}~", "{state.addresses.size()}")
     }
   }
 

@@ -26,11 +26,13 @@ test proposed {
   "new/tv/manual new/fax/manual", "old/tv/manual old/fax/manual" => "old/>new/ 2"
   "en/a de/a en/b", "old/a old/a old/b"             => "old/>en/ 3, old/>de/ 2"
   "new/a>new/b", "old/a old/a"                      => "old/>new/ 2"
+  "new/a !staff:old/ab>public:b", "old/a old/a"     => "old/>new/ 2"
 
   // These would be refused, or would still fail, or don't fail any more.
   "v2/a", "v1/a v1/a"                               => ""
   "!new/a", "old/a old/a"                           => ""
   "staff:new/a", "old/a old/a"                      => ""
+  "staff:new/a>public:b", "old/a old/a"             => ""
   "new/a staff:old/a", "old/a old/a"                => ""
   "new/a !old/ab", "old/a old/a"                    => ""
   "new/q&a !new/q&amp;a", "old/q&amp;a old/q&amp;a" => ""

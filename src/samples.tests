@@ -23,17 +23,18 @@ pub fn put_file(
 }
 
 // Each word describes a file, and is its id: "a.pdf" is public, "staff:a.pdf" has that audience,
-// "!a.pdf" is withdrawn, and "a.pdf>b.pdf" was renamed.
+// "!a.pdf" is withdrawn, "a.pdf>b.pdf" was renamed, and "staff:a.pdf>public:b.pdf" was opened too.
 pub fn state_of(files: Str) -> State {
   var state = State()
   for file in files.words() {
-    (audience, addresses) = match file.trim_prefix("!").cut(':') {
-      (name, some(rest)) => (Audience.from_name(name) else panic("not an audience"), rest)
-      (whole, none) => (Audience.public, whole)
-    }
+    var audience = Audience.public
+    for step in file.trim_prefix("!").split('>') {
+      (name, rest) = step.cut(':')
+      if rest is not none {
+        audience = Audience.from_name(name) else panic("not an audience")
+      }
 
-    for address in addresses.split('>') {
-      put_file(edit state, file, address, audience, file.starts_with("!"))
+      put_file(edit state, file, rest else step, audience, file.starts_with("!"))
     }
   }
 

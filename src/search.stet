@@ -224,7 +224,7 @@ fn follow(state: State, clearance: Audience, link: Name, all: [Lead]) -> List<Ma
   all.filter_map(lead => match_for(state, clearance, link, lead))
 }
 
-// This asks the attachment itself who may read it, so a mistake in an index can't reveal one.
+// This asks the rows themselves who may see what, so a mistake in an index can't reveal anything.
 fn match_for(state: State, clearance: Audience, link: Name, lead: Lead) -> Match? {
   claim if result is some(made) {
     is_sound(state, clearance, made)
@@ -240,6 +240,10 @@ fn match_for(state: State, clearance: Audience, link: Name, lead: Lead) -> Match
 
   Lead { name, likeness: found, is_convincing, is_doubt } = lead
   (attachment_id, attachment) = try state.readable_at(clearance, name.text)
+
+  // A name that the caller could never see only counts if they sent the whole of it.
+  if found is not :repaired and not state.is_known_to(clearance, name.text) { return none }
+
   is_withdrawn = attachment.withdrawal is not none
   if is_doubt and not is_withdrawn { return none }
 

@@ -26,8 +26,12 @@ pub data Attachment {
   withdrawal: Withdrawal? = none,
 }
 
-fn Attachment.shelf(self) -> Shelf {
-  Shelf { audience: @audience, is_withdrawn: @withdrawal is not none }
+// An address is searched for those who may read its file now, and could while it was current.
+fn Attachment.shelf(self, widest_audience: Audience) -> Shelf {
+  Shelf {
+    audience: access.narrower(@audience, widest_audience),
+    is_withdrawn: @withdrawal is not none,
+  }
 }
 
 pub type State {
@@ -41,18 +45,21 @@ pub State is store.Tables
 
 pub fn State.new() -> State { State {} }
 
-// Each listing says truly who may read its file and whether that's withdrawn, and each file's
-// address leads to it. A new server starts out so, and `rules` has every change prove it again.
+// Each listing is on the right shelf, and each file's address leads to it and is known to all of
+// its audience. A new server starts out so, and `rules` has every change prove it again.
 pub spec fn State.is_consistent(self) -> Bool {
   has_true_listings = every address: Text {
     if @addresses.row(address) is some(listing) {
-      @attachments.row(listing.attachment_id) is some(file) and listing.shelf == file.shelf()
+      @attachments.row(listing.attachment_id) is some(file)
+        and listing.shelf == file.shelf(listing.widest_audience)
     }
   }
 
   has_listed_files = every id: Text {
     if @attachments.row(id) is some(file) {
-      @addresses.row(file.address)?.attachment_id == some(id)
+      @addresses.row(file.address) is some(listing)
+        and listing.attachment_id == id
+        and may_read(file.audience, listing.widest_audience)
     }
   }
 
@@ -84,6 +91,11 @@ pub fn State.readable_at(self, clearance: Audience, address: Str) -> (Text, Atta
   if may_read(clearance, attachment.audience) { (id, attachment) } else { none }
 }
 
+// Returns whether this clearance could read the address's file at some time while it was current.
+pub fn State.is_known_to(self, clearance: Audience, address: Str) -> Bool {
+  @addresses.get(address) is some(listing) and may_read(clearance, listing.widest_audience)
+}
+
 // Returns the attachment's address and all of its former ones.
 pub fn State.addresses_of(self, id: Str) -> List<Text> {
   claim every address: Text {
@@ -96,18 +108,24 @@ pub fn State.addresses_of(self, id: Str) -> List<Text> {
 // Adds or updates an attachment. Fails with 409 if its address is another one's.
 pub fn State.save(edit self, id: Str, take attachment: Attachment) {
   @check_address(id, attachment.address)
-  shelf = attachment.shelf()
-  @addresses.put(attachment.address, Listing { attachment_id: id, shelf })
+  earlier = @addresses.get(attachment.address)?.widest_audience else attachment.audience
+  widest_audience = access.wider(earlier, attachment.audience)
+  shelf = attachment.shelf(widest_audience)
+  @addresses.put(attachment.address, Listing { attachment_id: id, shelf, widest_audience })
 
   spec stale = @addresses
-  spec fresh = Listing { attachment_id: id, shelf }
   addresses = @addresses_of(id)
   for done, address in addresses {
     invariant every other: Text {
-      @addresses.row(other) == if addresses[..done].has(other) { fresh } else { stale.row(other) }
+      @addresses.row(other)
+        == if addresses[..done].has(other) and stale.row(other) is some(it) {
+          Listing { ..it, shelf: attachment.shelf(it.widest_audience) }
+        } else {
+          stale.row(other)
+        }
     }
 
-    _ = @addresses.update(address, listing => { listing.shelf = shelf })
+    _ = @addresses.update(address, it => { it.shelf = attachment.shelf(it.widest_audience) })
   }
 
   @attachments.put(id, attachment)
@@ -122,7 +140,9 @@ pub fn State.check_address(self, id: Str?, address: Str) {
 
 fn State.is_shelved(self, address: Str) -> Bool {
   listing = @addresses.get(address) else return false
-  @attachments.get(listing.attachment_id) is some(file) and listing.shelf == file.shelf()
+  file = @attachments.get(listing.attachment_id) else return false
+  listing.shelf == file.shelf(listing.widest_audience)
+    and (address != file.address or may_read(file.audience, listing.widest_audience))
 }
 
 pub State is saved_state.Stored {
@@ -158,8 +178,22 @@ pub State is saved_state.Stored {
     })
 
     copies_agree = new_copies_agree and old_copies_agree
-    kept_shelves = tx.keeps_rule("a listing has its file's audience and withdrawal", copies_agree)
+    kept_shelves = tx.keeps_rule("a listing is on the shelf that its file calls for", copies_agree)
     proved require kept_shelves
+
+    // An address starts with its file's audience, and only gains a wider one while it's current.
+    is_witnessed = addresses.all_changes(before.addresses, (address, earlier, later) => {
+      listing = later else return false
+      file = files.get(listing.attachment_id) else return false
+      listing.widest_audience == match earlier?.widest_audience {
+        none => file.audience
+        some(widest) if address == file.address => access.wider(widest, file.audience)
+        some(widest) => widest
+      }
+    })
+
+    kept_history = tx.keeps_rule("an address is known to those who could read it", is_witnessed)
+    proved require kept_history
 
     within_quota = addresses.all_new_values(
       before.addresses,

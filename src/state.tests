@@ -3,10 +3,10 @@
 import ./access { Role }
 import ./samples { add_correction, put_file, state_of }
 
-// Returns whether the rules let this role make the edit. It starts with one file, whose id is
-// "a>b".
-fn is_allowed(role: Role, make_edit: fn(edit State) fails error.Error) -> Bool {
-  before = state_of("a>b")
+// Returns whether the rules let this role make the edit. It usually starts with one file, whose id
+// is "a>b".
+fn is_allowed(role: Role, files: Str = "a>b", make_edit: fn(edit State) fails error.Error) -> Bool {
+  before = state_of(files)
   var after = copy before, tx = saved_state.fake_tx("ann", Moment.epoch(), role.level)
   make_edit(edit after)
   saved_state.run_rules(before, after, edit tx)
@@ -59,10 +59,24 @@ test "a listing's copy of the audience and the withdrawal never differs from its
   })
 }
 
+test "a former address never gains an audience, and no address loses one" {
+  expect not is_allowed(:admin, state => {
+    _ = state.addresses.update(each("a", "b"), listing => {
+      (listing.widest_audience, listing.shelf.audience) = (:staff, :staff)
+    })
+  })
+
+  expect not is_allowed(:admin, files: "staff:a>public:b", state => {
+    _ = state.addresses.update("a", listing => {
+      (listing.widest_audience, listing.shelf.audience) = (:public, :public)
+    })
+  })
+}
+
 test "no address is added for a file that doesn't exist" {
   shelf = Shelf { audience: :public, is_withdrawn: false }
   expect not is_allowed(:admin, state => {
-    state.addresses.put("c", Listing { attachment_id: "c", shelf })
+    state.addresses.put("c", Listing { attachment_id: "c", shelf, widest_audience: :public })
   })
 }
 
