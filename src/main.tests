@@ -290,6 +290,30 @@ test "a clear case is redirected, a doubtful one gets choices, and a withdrawn o
   })
 }
 
+test "a mistyped revision letter gets a choice, and other damage a redirect" {
+  with_server(() => {
+    _ = upload(log_in("admin"), "PumpRevBGuide.pdf")
+    for link in ["PumpRevAGuide.pdf", "pumprevaguide.pdf", "PumpRevGuide.pdf"] {
+      expect told(link) == "404 [PumpRevBGuide.pdf]"
+    }
+
+    for link in ["pump-rev-b-guide.pdf", "PumpRevBGiude.pdf", "PumpRevBGui"] {
+      expect told(link) == "302 PumpRevBGuide.pdf"
+    }
+  })
+}
+
+test "a revision letter that's misread or cut off gets a choice, and other capitals don't" {
+  with_server(() => {
+    admin = log_in("admin")
+    for address in ["rev-I.pdf", "manual-revB.pdf", "USB-Guide.PDF"] { _ = upload(admin, address) }
+    expect told("rev-L.pdf") == "404 [rev-I.pdf]"
+    expect told("manual-rev") == "404 [manual-revB.pdf]"
+    expect told("manuaI-revB.pdf") == "302 manual-revB.pdf"
+    expect told("USB-Guide") == "302 USB-Guide.PDF"
+  })
+}
+
 test "a file is no longer suggested once it's restricted, under any of its addresses" {
   with_server(() => {
     (admin, customer) = (log_in("admin"), member("customer"))
