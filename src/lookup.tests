@@ -76,6 +76,12 @@ test public_answer {
   "eos-mark-III.pdf", "eos-mark-II"                 => "ask [eos-mark-III.pdf]"
   "eos-mark-III.pdf", "eos-mark-III"                => "guessed eos-mark-III.pdf"
   "guide-MarkII.pdf", "gude-MarkII.pdf"             => "guessed guide-MarkII.pdf"
+
+  // A revision letter counts in any of a file's addresses, unless another fits better.
+  "pumprevbguide>PumpRevBGuide", "PumpRevAGuide" => "ask [PumpRevBGuide]"
+  "PumpRevBGuide>pumprevbguide", "PumpRevAGuide" => "ask [pumprevbguide]"
+  "manual-revB.pdf>manual-rev-b.pdf", "manual-rev" => "ask [manual-rev-b.pdf]"
+  "PumpRevAGuide>PumpRevBGuide", "pump-rev-a-guide" => "guessed PumpRevBGuide"
 }
 
 test "a link that was cut off after its number is offered its file, among many longer numbers" {
@@ -194,6 +200,58 @@ test "a link with a Roman numeral is redirected to a file with that numeral, and
       if asked != stored {
         expect resolve(state, :public, "{before}{roman(asked)}") is :not_found(_)
       }
+    }
+  }
+}
+
+// What comes before and after a revision letter. Each has a long word, "manual", to damage instead.
+fn around_revision() -> (Str, Str) {
+  each(
+    ("manual-PumpRev", "Guide.pdf"),
+    ("manual-rev", ".pdf"),
+    ("manual rev-", " (draft).pdf"),
+    ("", "Series/manual.pdf"),
+    ("Größe-2.1/manual-TypeSheet-Filter", "Notes.pdf"),
+  )
+}
+
+const capitals: List<Char> = "ABCDEFGHIJKLMNOPQRSTUVWXYZ".char_list()
+
+// This goes by how the names were built, and not by how the code finds their letters.
+test "a link with another revision letter, or none, is never redirected" {
+  (before, after) = around_revision()
+  mark = each("", "!")
+  for stored in capitals {
+    var state = State()
+    put_file(edit state, "only", "{before}{stored}{after}", is_withdrawn: mark == "!")
+
+    odd: List<Text> = ["", "Ж", "{stored}{stored}", "Q{stored}"]
+      + if stored == 'M' { ["rn"] } else { [] }
+    for asked in capitals.filter(it => it != stored).map(it => "{it}") + odd {
+      whole = "{before}{asked}{after}"
+      for link in [whole[..], whole.lower_ascii(), "{whole.percent_encode()}).", before] {
+        if link == "" { continue }
+        expect summary(resolve(state, :public, link)) == "ask [{mark}{before}{stored}{after}]"
+      }
+    }
+  }
+}
+
+test "a link with the right revision letter is redirected despite other damage" {
+  (before, after) = around_revision()
+  for stored in capitals {
+    address = "{before}{stored}{after}"
+    var state = State()
+    put_file(edit state, "only", address)
+    for link in [
+      "{before}_{stored}_{after}".lower_ascii(),
+      address.replace("manual", "rnanuaI"),
+      address.replace("manual", "mnaual"),
+      address.replace("manual", "manül"),
+      address.replace("manual", "mannual"),
+      address[..address.size - 2],
+    ] {
+      expect summary(resolve(state, :public, link)) == "guessed {address}"
     }
   }
 }
