@@ -14,6 +14,7 @@ None.
 6. Only writers change files, and only editors decide which corrections apply.
 7. A name that a file only had while I couldn't read it is never shown to me, unless I sent that
    whole name myself.
+8. If the revision letter in my link is mistyped or cut off, I am asked, and never redirected.
 
 ## Other rules
 
@@ -58,6 +59,12 @@ Guessing
 - A cut isn't clear if it falls inside a run of i, v and x, which may be a Roman numeral. Nor is a
   typo in such a run, if that ends its word, or the name has ii or a numeral in capitals. So
   MarkII.pdf is offered MarkIII.pdf, and is never redirected there.
+- A revision letter is a capital A to Z in an address that makes a word by itself, when capitals also
+  begin words: the B in RevBGuide, revB, rev-B and B2, but nothing in USB, Guide or PDFGuide. If a
+  typo, a look-alike or a cut has changed or lost one, that file is only offered, unless another of
+  its addresses matches more strongly. Case, separators and damage elsewhere leave a link clear.
+- A letter that's added to a revision letter changes it, as in RevAB for RevB, unless it only doubles
+  a neighbor, as in RevvB.
 - A case is doubtful if another file matches as strongly, if the link may have been cut off inside
   another file's number, or if a withdrawn file matches by more than its file name. One typo is also
   doubtful if anything else matches, except a live file of the same name when the typo is in a folder.

@@ -11,6 +11,7 @@ pub data Lead {
   name: Name,
   likeness: Likeness,
   is_convincing: Bool,
+  loses_revision_letter: Bool = false,
   // It resembles another reading of the link, or begins with a corrected one, so it only counts if
   // its file is withdrawn.
   is_doubt: Bool = false,
@@ -104,7 +105,12 @@ fn compared(link: Name, address: Str) -> Lead? {
 
   name = Name(address)
   found = try likeness.compare(link, name)
-  Lead { likeness: found, is_convincing: likeness.is_convincing(found, link, name), name }
+  Lead {
+    likeness: found,
+    is_convincing: likeness.is_convincing(found, link, name),
+    loses_revision_letter: likeness.loses_revision_letter(found, link, name),
+    name,
+  }
 }
 
 // Returns where one correction leads this link. No other is applied to the result, so corrections

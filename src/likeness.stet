@@ -1,6 +1,7 @@
 // How one link resembles one address.
 import ./address { file_name }
 import ./names { Name }
+import ./revisions
 
 // From the strongest to the weakest.
 pub type Likeness =
@@ -82,6 +83,7 @@ fn is_within(typed: [Char], meant: [Char], typos: Int) -> Bool {
 
 // Returns whether this likeness is enough to act on, if no other file competes.
 pub fn is_convincing(likeness: Likeness, link: Name, name: Name) -> Bool {
+  if loses_revision_letter(likeness, link, name) { return false }
   match likeness {
     :repaired | :respelled | :corrected | :misread => true
     :cut_off => keeps_half_of_file_name(link, name)
@@ -89,6 +91,16 @@ pub fn is_convincing(likeness: Likeness, link: Name, name: Name) -> Bool {
       and not ends_inside_numeral(link, name)
     :one_typo => is_slip_in_long_word(link, name) and not changes_numeral(link, name)
     :two_typos | :moved => false
+  }
+}
+
+pub fn loses_revision_letter(likeness: Likeness, link: Name, name: Name) -> Bool {
+  match likeness {
+    :misread => revisions.has_misread_letter(link, name)
+    :cut_off => revisions.has_cut_off_letter(link, name)
+    :one_typo => revisions.has_mistyped_letter(link, name)
+    :repaired | :respelled | :corrected => false
+    :two_typos | :moved => false  // These are only offered anyway.
   }
 }
 
@@ -102,18 +114,7 @@ fn ends_with_whole_extension(link: Name, name: Name) -> Bool {
 
   // The 1 of "setup-2.1" is no extension, since it's only part of a word.
   words = Name(extension).words
-  not words.is_empty() and link.words.ends_with(words) and ends_a_word(name, link.key.size)
-}
-
-// Returns whether one of the name's words ends this far into its key.
-fn ends_a_word(name: Name, key_size: Int) -> Bool {
-  var end = 0
-  for word in name.words {
-    end += word.size
-    if end == key_size { return true }
-  }
-
-  false
+  not words.is_empty() and link.words.ends_with(words) and name.ends_a_word(link.key.size)
 }
 
 // A word's last letter often marks a variant, as in "manualB", and in some scripts every character

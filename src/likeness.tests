@@ -35,6 +35,19 @@ test describe {
   "a/nistal.pdf", "a/install.pdf"          => "perhaps two_typos"
   "old/install.pdf", "guides/install.pdf"  => "perhaps moved"
 
+  // Beside a revision letter
+  "PumpReBGuide", "PumpRevBGuide"          => "one_typo"
+  "PumpRevBuide", "PumpRevBGuide"          => "one_typo"
+  "PumpRevvBGuide", "PumpRevBGuide"        => "one_typo"
+  "PumpRevBGGuide", "PumpRevBGuide"        => "one_typo"
+  "B-xmanual", "B-manual"                  => "one_typo"
+  "PumpRevGBuide", "PumpRevBGuide"         => "perhaps one_typo"
+  "PumpRevBAGuide", "PumpRevBGuide"        => "perhaps one_typo"
+  "mote.pdf", "R-note.pdf"                 => "perhaps misread"
+  "filtem.pdf", "filterN.pdf"              => "perhaps misread"
+  "rev-0.pdf", "rev-O.pdf"                 => "perhaps misread"
+  "vl.O-l.pdf", "v1.0-L.pdf"               => "misread"
+
   "ab.pdf", "cd.pdf"                       => "unlike"
   "guids/instal.pdf", "guides/install.pdf" => "unlike"
   "setup-v1.pdf", "setup-v2.pdf"           => "unlike"

@@ -78,9 +78,9 @@ test public_answer {
   "guide-MarkII.pdf", "gude-MarkII.pdf"             => "guessed guide-MarkII.pdf"
 
   // A revision letter counts in any of a file's addresses, unless another fits better.
-  "pumprevbguide>PumpRevBGuide", "PumpRevAGuide" => "ask [PumpRevBGuide]"
-  "PumpRevBGuide>pumprevbguide", "PumpRevAGuide" => "ask [pumprevbguide]"
-  "manual-revB.pdf>manual-rev-b.pdf", "manual-rev" => "ask [manual-rev-b.pdf]"
+  "pumprevbguide>PumpRevBGuide", "PumpRevAGuide"    => "ask [PumpRevBGuide]"
+  "PumpRevBGuide>pumprevbguide", "PumpRevAGuide"    => "ask [pumprevbguide]"
+  "manual-revB.pdf>manual-rev-b.pdf", "manual-rev"  => "ask [manual-rev-b.pdf]"
   "PumpRevAGuide>PumpRevBGuide", "pump-rev-a-guide" => "guessed PumpRevBGuide"
 }
 

@@ -30,6 +30,17 @@ pub fn Name.folder_key(self) -> Str { @key[..@key.size - @file_key().size] }
 
 pub fn Name.file_key(self) -> Str { @key.cut_last('/').1 else @key }
 
+// Returns whether one of the name's words ends this far into its key.
+pub fn Name.ends_a_word(self, key_size: Int) -> Bool {
+  var end = 0
+  for word in @words {
+    end += word.size
+    if end == key_size { return true }
+  }
+
+  false
+}
+
 // Splits at separators. A number such as 2.1 or 2024-03 stays in one word, with a dot where it had
 // just a dot, and otherwise a hyphen. Each slash is a word of its own.
 fn words_in(text: Str) -> List<Text> {

@@ -238,7 +238,7 @@ fn match_for(state: State, clearance: Audience, link: Name, lead: Lead) -> Match
       and may_read(clearance, file.audience)
       and (file.withdrawal is not none or not lead.is_doubt))
 
-  Lead { name, likeness: found, is_convincing, is_doubt } = lead
+  Lead { name, likeness: found, is_convincing, loses_revision_letter, is_doubt } = lead
   (attachment_id, attachment) = try state.readable_at(clearance, name.text)
 
   // A name that the caller could never see only counts if they sent the whole of it.
@@ -252,5 +252,13 @@ fn match_for(state: State, clearance: Audience, link: Name, lead: Lead) -> Match
   current = Name(attachment.address)
   is_same_version = name.numbers == link.numbers and current.numbers == link.numbers
   target = if is_same_version { current } else { name }
-  Match { attachment_id, address: name.text, target, likeness: found, is_convincing, is_withdrawn }
+  Match {
+    attachment_id,
+    address: name.text,
+    target,
+    likeness: found,
+    is_convincing,
+    loses_revision_letter,
+    is_withdrawn,
+  }
 }

@@ -11,6 +11,7 @@ pub data Match {
   target: Name,   // The one to send the visitor to.
   likeness: Likeness,
   is_convincing: Bool,
+  loses_revision_letter: Bool,
   is_withdrawn: Bool,
 }
 
@@ -19,7 +20,8 @@ pub data Match {
 pub spec fn is_clear(link: Name, matches: [Match], found: Match) -> Bool {
   found.is_convincing and every other in matches {
     is_no_rival = if other.attachment_id == found.attachment_id {
-      Int(other.likeness) >= Int(found.likeness)
+      Int(other.likeness) > Int(found.likeness)
+        or (other.likeness == found.likeness and not other.loses_revision_letter)
     } else {
       Int(other.likeness) > Int(found.likeness)
         and not other.is_withdrawn
@@ -52,6 +54,13 @@ pub fn clear_match(link: Name, matches: [Match]) -> Match? {
     }
   }
 
+  // So does a lost revision letter, in any address that fits as well.
+  claim if result is some(chosen) {
+    every other in matches {
+      if other.loses_revision_letter { Int(other.likeness) > Int(chosen.likeness) }
+    }
+  }
+
   // A clear case is never doubted.
   claim every found in matches {
     if is_clear(link, matches, found) { result?.attachment_id == some(found.attachment_id) }
@@ -68,7 +77,11 @@ fn rank(candidate: Match) -> Int {
 }
 
 fn is_rival(link: Name, best: Match, other: Match) -> Bool {
-  if other.attachment_id == best.attachment_id { return false }
+  // One of the file's addresses may have in capitals a letter that another has in lower case.
+  if other.attachment_id == best.attachment_id {
+    return other.loses_revision_letter and other.likeness == best.likeness
+  }
+
   Int(other.likeness) <= Int(best.likeness)
     or (best.likeness is :one_typo and not is_mere_namesake(link, best, other))
     or (other.is_withdrawn and other.likeness is not :moved and not best.is_withdrawn)

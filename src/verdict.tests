@@ -8,6 +8,7 @@ fn matches_for(link: Name, addresses: Str) -> List<Match> {
       address: target.text,
       likeness: found,
       is_convincing: likeness.is_convincing(found, link, target),
+      loses_revision_letter: likeness.loses_revision_letter(found, link, target),
       is_withdrawn: entry.starts_with("!"),
       target,
     }
