@@ -314,6 +314,20 @@ test "a revision letter that's misread or cut off gets a choice, and other capit
   })
 }
 
+test "a link that's cut off between a number and its label gets a choice" {
+  with_server(() => {
+    admin = log_in("admin")
+    for address in ["tool-4.0-beta.zip", "kit-2.1.tar.gz", "setup (1).pdf"] {
+      _ = upload(admin, address)
+    }
+
+    for link in ["tool-4.0", "tool-4.0-"] { expect told(link) == "404 [tool-4.0-beta.zip]" }
+    expect told("tool-4.0-beta") == "302 tool-4.0-beta.zip"
+    expect told("kit-2.1") == "302 kit-2.1.tar.gz"
+    expect told("setup%20(1)") == "302 setup%20%281%29.pdf"
+  })
+}
+
 test "a file is no longer suggested once it's restricted, under any of its addresses" {
   with_server(() => {
     (admin, customer) = (log_in("admin"), member("customer"))
