@@ -82,6 +82,13 @@ test public_answer {
   "PumpRevBGuide>pumprevbguide", "PumpRevAGuide"    => "ask [pumprevbguide]"
   "manual-revB.pdf>manual-rev-b.pdf", "manual-rev"  => "ask [manual-rev-b.pdf]"
   "PumpRevAGuide>PumpRevBGuide", "pump-rev-a-guide" => "guessed PumpRevBGuide"
+
+  // A label counts in the address that matched, and in the one that the file has now.
+  "tool-4.0beta.zip", "tool-4.0"                    => "ask [tool-4.0beta.zip]"
+  "tool-4.0-beta.zip>tool.zip", "tool-4.0"          => "ask [tool-4.0-beta.zip]"
+  "tool-4.0.zip>tool-4.0-beta.zip", "tool-4.0"      => "ask [tool-4.0-beta.zip]"
+  "tool-4.0-beta.zip>tool-4.0.zip", "tool-4.0"      => "guessed tool-4.0.zip"
+  "tool-4.0.zip>kit-4.0-beta.zip", "tool-4.0"       => "guessed kit-4.0-beta.zip"
 }
 
 test "a link that was cut off after its number is offered its file, among many longer numbers" {
@@ -252,6 +259,29 @@ test "a link with the right revision letter is redirected despite other damage" 
       address[..address.size - 2],
     ] {
       expect summary(resolve(state, :public, link)) == "guessed {address}"
+    }
+  }
+}
+
+test "a link that stops at a number is redirected unless a label follows that number" {
+  start = "{each("", "v3.1/")}installation-tool{each("-4", "_4.0", " (2027-01", "-2b", "-٤")}"
+  for (rest, is_label) in [
+    ("-beta.zip", true),
+    (") RC.tar.gz", true),
+    ("_試験.zip", true),
+    ("+dev", true),
+    (".zip", false),
+    (").tar.gz", false),
+    ("_.old-copy.zip", false),
+  ] {
+    for mark in ["", "!"] {
+      var state = State()
+      put_file(edit state, "only", "{start}{rest}", is_withdrawn: mark == "!")
+      clear = if mark == "" { "guessed" } else { "withdrawn" }
+      expected = if is_label { "ask [{mark}{start}{rest}]" } else { "{clear} {start}{rest}" }
+      for link in [start[..], "{start}-", "{start}.", start.upper_ascii(), start.percent_encode()] {
+        expect summary(resolve(state, :public, link)) == expected
+      }
     }
   }
 }
