@@ -65,6 +65,9 @@ Guessing
   its addresses matches more strongly. Case, separators and damage elsewhere leave a link clear.
 - A letter that's added to a revision letter changes it, as in RevAB for RevB, unless it only doubles
   a neighbor, as in RevvB.
+- If a link is cut off right after a number, separators aside, and the address has more letters before
+  its next dot, that file is only offered. That goes for the address that matched, and for the file's
+  current one if the link is its start too.
 - A case is doubtful if another file matches as strongly, if the link may have been cut off inside
   another file's number, or if a withdrawn file matches by more than its file name. One typo is also
   doubtful if anything else matches, except a live file of the same name when the typo is in a folder.

@@ -89,6 +89,7 @@ pub fn is_convincing(likeness: Likeness, link: Name, name: Name) -> Bool {
     :cut_off => keeps_half_of_file_name(link, name)
       and not ends_with_whole_extension(link, name)
       and not ends_inside_numeral(link, name)
+      and not revisions.has_cut_off_label(link, name)
     :one_typo => is_slip_in_long_word(link, name) and not changes_numeral(link, name)
     :two_typos | :moved => false
   }

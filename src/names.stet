@@ -41,6 +41,19 @@ pub fn Name.ends_a_word(self, key_size: Int) -> Bool {
   false
 }
 
+// If the key has this start, returns the rest of the name, with its separators.
+pub fn Name.rest_after(self, start: Str) -> List<Char>? {
+  if not @key.starts_with(start) { return none }
+  chars = plain_chars(@text)
+  var left = start.char_list().count(c => c is not '.' | '-'), at = 0
+  while left > 0 {
+    if not is_separator(chars, at) { left -= 1 }
+    at += 1
+  }
+
+  copy chars[at..]
+}
+
 // Splits at separators. A number such as 2.1 or 2024-03 stays in one word, with a dot where it had
 // just a dot, and otherwise a hyphen. Each slash is a word of its own.
 fn words_in(text: Str) -> List<Text> {

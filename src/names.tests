@@ -91,3 +91,9 @@ test "a digit only looks like a letter if it's 0 or 1" {
     }
   }
 }
+
+test "the rest of a name is what a start of its key leaves" (before: Text, after: Text) {
+  name = Name("{before}-1_2 x.{after}")
+  expect name.rest_after(Name("{before}-1_2").key) == plain_chars(" x.{after}")
+  expect name.rest_after(name.key) is not none and name.rest_after("{name.key}x") is none
+}

@@ -66,3 +66,12 @@ fn is_typo_at(link: Name, name: Name, at: Int) -> Bool {
       or after.starts_with(added) and typed.starts_with(letter))
   not doubles_neighbor and not link.ends_a_word(at + 1)
 }
+
+// Returns whether the link was cut off between one of the name's numbers and the letters that come
+// before the next dot, as "tool-4.0" is from "tool-4.0-beta.zip".
+pub fn has_cut_off_label(link: Name, name: Name) -> Bool {
+  number = link.numbers.last() else return false
+  if not link.key.ends_with(number) { return false }
+  rest = name.rest_after(link.key) else return false
+  rest[..rest.find('.') else rest.size].any(c => unicode.is_letter(c))
+}

@@ -10,6 +10,7 @@ import ./likeness { is_spelled_like }
 import ./listings { Shelf }
 import ./names { Name }
 import ./nearby
+import ./revisions
 import ./state { State }
 import ./verdict { Match }
 
@@ -252,12 +253,15 @@ fn match_for(state: State, clearance: Audience, link: Name, lead: Lead) -> Match
   current = Name(attachment.address)
   is_same_version = name.numbers == link.numbers and current.numbers == link.numbers
   target = if is_same_version { current } else { name }
+
+  // A link may be the start of a former address, and also of a current one that has a label.
+  loses_label = found is :cut_off and revisions.has_cut_off_label(link, current)
   Match {
     attachment_id,
     address: name.text,
     target,
     likeness: found,
-    is_convincing,
+    is_convincing: is_convincing and not loses_label,
     loses_revision_letter,
     is_withdrawn,
   }
