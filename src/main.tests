@@ -328,6 +328,29 @@ test "a link that's cut off between a number and its label gets a choice" {
   })
 }
 
+test "HTML's escapes are undone, unless they name no character" {
+  with_server(() => {
+    admin = log_in("admin")
+    for address in ["Bob's guide.pdf", "Q&A.pdf"] { _ = upload(admin, address) }
+    for escape in ["%26%23039%3B", "%26%23x27%3B", "&apos;"] {
+      expect told("Bob{escape}s%20guide.pdf") == "302 Bob%27s%20guide.pdf"
+    }
+
+    for link in ["Q&amp;amp;A.pdf", "Q%26%23038%3BA.pdf"] { expect told(link) == "302 Q%26A.pdf" }
+    expect told("Q%26%2399999999%3BA.pdf") == "404 []"
+  })
+}
+
+test "no more layers of HTML's escapes are undone than it takes to reach an address" {
+  with_server(() => {
+    admin = log_in("admin")
+    _ = upload(admin, "Q&A.pdf")
+    withdraw(admin, upload(admin, "Q&amp;A.pdf"))
+    expect told("Q&amp;amp;amp;A.pdf") == "410 Q&amp;A.pdf"
+    expect told("Q&A.pdf") == "200"
+  })
+}
+
 test "a file is no longer suggested once it's restricted, under any of its addresses" {
   with_server(() => {
     (admin, customer) = (log_in("admin"), member("customer"))
