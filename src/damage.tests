@@ -12,6 +12,7 @@ test undamaged {
   "caf%E9.pdf"                     => "café.pdf"
   "cafÃ© â€“ menu.pdf"             => "café – menu.pdf"
   "q&amp;a.pdf"                    => "q&a.pdf"
+  "bob&#146;s&nbsp;a.pdf"          => "bob’s a.pdf"
   "100%%20cotton.pdf"              => "100% cotton.pdf"
 
   // Cut off inside an escape or a character
@@ -35,6 +36,10 @@ test undamaged {
   "what now? v2.pdf"               => "what now? v2.pdf"
   "r&d.pdf"                        => "r&d.pdf"
   "cut&copy-v2.pdf"                => "cut&copy-v2.pdf"
+  "a&#39b&#;&#x;&#-1;&#1f;&copy;c" => "a&#39b&#;&#x;&#-1;&#1f;&copy;c"
+  "a&#0;&#xd800;&#x110000;b"       => "a&#0;&#xd800;&#x110000;b"
+  "a&#99999999999999999999;b"      => "a&#99999999999999999999;b"
+  "a&#4294967335;b"                => "a&#4294967335;b"
   "café.pdf"                       => "café.pdf"
   "取扱説明書.pdf"                 => "取扱説明書.pdf"
 }
@@ -52,4 +57,38 @@ test "a variant keeps the escapes, but not the rest of the damage" {
 test "any text is found again after being encoded once or twice" (text: Text) {
   once = text.percent_encode()
   expect readings(once).has(text) and readings(once.percent_encode()).has(text)
+}
+
+type Spelling = named | decimal | padded | hex | capital_hex
+type Layers = List<Spelling> where it.size <= 4
+
+// Escapes & and some other characters, as each kind of software may.
+fn escaped(text: Str, spelling: Spelling) -> Text {
+  names = [('&', "amp"), ('\'', "apos"), ('"', "quot"), ('<', "lt"), ('>', "gt")]
+  text.chars
+    .map(c => {
+      name = names.first_where(it => it.0 == c)?.1
+      if name is none and Int(c) < 0xa0 { return "{c}" }
+      match spelling {
+        :named => if name is some(it) { "&{it};" } else { "{c}" }
+        :decimal => "&#{Int(c)};"
+        :padded => "&#{Int(c).zero_pad(30)};"
+        :hex => "&#x{Int(c).hex(1)};"
+        :capital_hex => "&#X{Int(c).hex(6).upper_ascii()};"
+      }
+    })
+    .join("")
+}
+
+test "any text is found again under four layers of HTML's escapes, and so is each layer" (
+  drawn: Text,
+  spellings: Layers,
+) {
+  var layers: List<Text> = ["<é's &lt; {drawn.replace("%", "")}😀.pdf"]
+  for spelling in spellings { layers.push(escaped(layers[layers.size - 1], spelling)) }
+  link = layers[layers.size - 1]
+  for sent in [link[..], link.percent_encode()] {
+    found = variants(readings(sent))
+    for layer in layers { expect found.has(layer) }
+  }
 }

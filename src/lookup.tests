@@ -388,6 +388,18 @@ test "a file that's alone is reached after any simple damage, whatever its addre
   }
 }
 
+test "a link is read with the fewest layers of HTML's escapes undone, and four at most" {
+  (folder, end) = (each("", "a%20b/"), each("", ")."))
+  addresses = List.filled_by(7, layers => "{folder}q&{"amp;".repeat(layers)}a")
+  for stored in 0..6 {
+    state = state_of(addresses[..=stored].join(" "))
+    for sent in stored + 1..addresses.size {
+      answer = summary(resolve(state, :public, addresses[sent] + end))
+      expect answer == if sent - stored <= 4 { "guessed {addresses[stored]}" } else { "ask []" }
+    }
+  }
+}
+
 test "any text at all gets an answer" (link: Text) {
   expect resolve(state_of("a.pdf b/1.pdf"), :public, link) is not :withdrawn(_, _)
 }
