@@ -44,9 +44,12 @@ Addresses and files
   GiB.
 
 Guessing
-- This damage is undone: up to four extra encodings, one layer of `&amp;`, `&quot;`, `&#39;`,
-  `&lt;`, `&gt;` and `&nbsp;`, UTF-8 read as Windows-1252, half an escape, glued-on parameters or
-  markup, wrong slashes and closing punctuation.
+- This damage is undone: up to four extra encodings, up to four layers of HTML's escapes, UTF-8 read
+  as Windows-1252, half an escape, glued-on parameters or markup, wrong slashes and closing
+  punctuation.
+- HTML's escapes are `&amp;`, `&quot;`, `&apos;`, `&lt;`, `&gt;`, `&nbsp;`, and any decimal or
+  hexadecimal one that ends with its semicolon. One that names no character, such as `&#0;`, stays as
+  it is. As in a browser, 128 to 159 are read as Windows-1252.
 - What looks glued on is kept if it has a number and then the name's extension, as in `a#rev=2.pdf`.
 - A link that the router can't read, such as /FILES/a%2Fb, first gets a 302 to a form that it can. If
   that spells an address, it counts as exact.

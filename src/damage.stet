@@ -2,15 +2,14 @@
 import unicode
 import ./address { file_name }
 
-// Each forwarding service may encode a link once more.
-const max_extra_encodings = 4
+// Each forwarding service may encode a link once more, and each page may escape it once more.
+const max_layers = 4
 
 // Returns the link, and then what's left after each kind of damage is undone in turn. A real
 // address may look damaged, as "100%25.pdf" does, so each of these is worth looking up.
 pub fn readings(link: Str) -> List<Text> {
-  var steps: List<Text> = [link]
-  for _ in 0..max_extra_encodings { undo(edit steps, decode_escapes) }
-  undo(edit steps, decode_entities)
+  var steps = layers(link, decode_escapes)
+  for _ in 0..max_layers { undo(edit steps, decode_entities) }
   undo(edit steps, decode_mojibake)
   undo(edit steps, drop_glued_tail)
   undo(edit steps, tidy_slashes)
@@ -24,13 +23,23 @@ pub fn variants(steps: [Text]) -> List<Text> {
   claim every step in steps { result.has(step) }
 
   var found = copy steps
-  for step in steps[..steps.size - 1] {
-    for decoded in [step, decode_mojibake(decode_entities(step))] {
-      found.push_unique(trim_punctuation(tidy_slashes(drop_glued_tail(decoded))))
+  if steps.size == 1 { return found }
+  for decoded in layers(steps[0], decode_escapes) {
+    for unescaped in layers(decoded, decode_entities) {
+      for text in [unescaped, decode_mojibake(unescaped)] {
+        found.push_unique(trim_punctuation(tidy_slashes(drop_glued_tail(text))))
+      }
     }
   }
 
   found
+}
+
+// Returns the link, and what's left after each layer of one kind of damage is undone.
+fn layers(link: Str, repair: fn(Str) -> Text) -> List<Text> {
+  var steps: List<Text> = [link]
+  for _ in 0..max_layers { undo(edit steps, repair) }
+  steps
 }
 
 fn undo(edit steps: List<Text>, repair: fn(Str) -> Text) {
@@ -53,15 +62,40 @@ fn decode_escapes(link: Str) -> Text {
 
 fn is_hex_digit(byte: u8) -> Bool { byte.to_digit(16) is not none }
 
-// Undoes HTML's escaping. A full HTML decoder would also turn "cut&copy" into "cut©".
+// Undoes one layer of HTML's escaping. A full HTML decoder would also turn "cut&copy" into "cut©".
 fn decode_entities(link: Str) -> Text {
-  link
-    .replace("&amp;", "&")
-    .replace("&quot;", `"`)
-    .replace("&#39;", "'")
-    .replace("&lt;", "<")
-    .replace("&gt;", ">")
-    .replace("&nbsp;", " ")
+  (start, rest) = link.cut('&')
+  var decoded = copy start
+  for piece in (rest else return decoded).split('&') {
+    if piece.cut(';') is (name, some(after)) and entity(name) is some(c) {
+      decoded.add("{c}{after}")
+    } else {
+      decoded.add("&{piece}")
+    }
+  }
+
+  decoded
+}
+
+// Returns the character that "&name;" stands for.
+fn entity(name: Str) -> Char? {
+  match name {
+    "amp" => '&'
+    "quot" => '"'
+    "apos" => '\''
+    "lt" => '<'
+    "gt" => '>'
+    "nbsp" => ' '
+    else => numbered_char(try name.strip_prefix("#"))
+  }
+}
+
+// As in a browser, 0 is no character, and 128 to 159 are those of Windows-1252.
+fn numbered_char(number: Str) -> Char? {
+  is_hex = number.get(0) is some('x' | 'X')
+  code = try if is_hex { number[1..].parse_digits(16) } else { number.parse_digits(10) }
+  if code == 0 { return none }
+  windows_extras.get(code - 0x80) else Char.of(try u32.of(code))
 }
 
 // What Windows-1252 makes of the bytes 0x80 to 0x9f. It reads the others as Latin-1 does.
