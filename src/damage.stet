@@ -8,6 +8,8 @@ const max_layers = 4
 // Returns the link, and then what's left after each kind of damage is undone in turn. A real
 // address may look damaged, as "100%25.pdf" does, so each of these is worth looking up.
 pub fn readings(link: Str) -> List<Text> {
+  claim result.has(link)
+
   var steps = layers(link, decode_escapes)
   for _ in 0..max_layers { undo(edit steps, decode_entities) }
   undo(edit steps, decode_mojibake)

@@ -17,11 +17,6 @@ pub data Lead {
   is_doubt: Bool = false,
 }
 
-// The link is an address on that shelf, or is spelled like one.
-pub spec fn is_shelved(table: Listings, shelf: Shelf, link: Name) -> Bool {
-  table.row(link.text)?.shelf == some(shelf) or has_alike(table, shelf, link)
-}
-
 // Some lead is on that shelf, counts there, and shares more than its file name with the link.
 pub spec fn covers(leads: [Lead], table: Listings, shelf: Shelf) -> Bool {
   any lead in leads {
@@ -38,6 +33,11 @@ pub spec fn is_exact(lead: Lead, link: Name) -> Bool {
     and not lead.is_doubt
 }
 
+// The lead is this reading of the link, whole.
+pub spec fn is_whole(lead: Lead, reading: Str) -> Bool {
+  lead.name.text == reading and lead.likeness is :repaired
+}
+
 pub fn all(
   table: Listings,
   prefixes: Corrections,
@@ -46,8 +46,18 @@ pub fn all(
   other_readings: [Text],
 ) -> List<Lead> {
   claim any lead in result { is_exact(lead, link) }
+  claim every reading in other_readings {
+    any lead in result { is_whole(lead, reading) }
+  }
+
+  claim every lead in result {
+    if lead.likeness is :repaired {
+      lead.name.text == link.text or other_readings.has(lead.name.text)
+    }
+  }
+
   claim every shelf: Shelf {
-    if may_read(clearance, shelf.audience) and is_shelved(table, shelf, link) {
+    if may_read(clearance, shelf.audience) and has_alike(table, shelf, link) {
       covers(result, table, shelf)
     }
   }
@@ -57,7 +67,7 @@ pub fn all(
       if shelf.is_withdrawn
           and may_read(clearance, shelf.audience)
           and Name(reading) returns name
-          and is_shelved(table, shelf, name) {
+          and has_alike(table, shelf, name) {
         covers(result, table, shelf)
       }
     }
@@ -66,11 +76,19 @@ pub fn all(
   var doubtful = List<Lead>()
   for done, reading in other_readings {
     invariant every earlier in other_readings[..done] {
+      any lead in doubtful { is_whole(lead, earlier) }
+    }
+
+    invariant every lead in doubtful {
+      if lead.likeness is :repaired { other_readings.has(lead.name.text) }
+    }
+
+    invariant every earlier in other_readings[..done] {
       every shelf: Shelf {
         if shelf.is_withdrawn
             and may_read(clearance, shelf.audience)
             and Name(earlier) returns name
-            and is_shelved(table, shelf, name) {
+            and has_alike(table, shelf, name) {
           covers(doubtful, table, shelf)
         }
       }
@@ -87,8 +105,12 @@ pub fn all(
 
 fn close(table: Listings, shelves: [Shelf], link: Name) -> List<Lead> {
   claim any lead in result { is_exact(lead, link) }
+  claim every lead in result {
+    if lead.likeness is :repaired { lead.name.text == link.text }
+  }
+
   claim every shelf in shelves {
-    if is_shelved(table, shelf, link) { covers(result, table, shelf) }
+    if has_alike(table, shelf, link) { covers(result, table, shelf) }
   }
 
   nearby.close_addresses(table, shelves, link).filter_map(address => compared(link, address))
@@ -96,6 +118,7 @@ fn close(table: Listings, shelves: [Shelf], link: Name) -> List<Lead> {
 
 fn compared(link: Name, address: Str) -> Lead? {
   claim if address == link.text { result is some(lead) and is_exact(lead, link) }
+  claim if result is some(lead) and lead.likeness is :repaired { lead.name.text == link.text }
   claim if likeness.is_spelled_like(link, Name(address)) {
     result is some(lead)
       and lead.name.text == address
@@ -116,6 +139,8 @@ fn compared(link: Name, address: Str) -> Lead? {
 // Returns where one correction leads this link. No other is applied to the result, so corrections
 // can't form a loop.
 pub fn corrected(table: Listings, clearance: Audience, link: Name, rewrite: Rewrite) -> List<Lead> {
+  claim every lead in result { lead.likeness is not :repaired }
+
   key = rewrite.apply(link.key) else return []
   exact = nearby.with_key(table, shelves_for(clearance), key).map(address => {
     name = Name(address)
@@ -137,10 +162,15 @@ fn doubts(
   clearance: Audience,
   reading: Name,
 ) -> List<Lead> {
+  claim any lead in result { is_whole(lead, reading.text) }
+  claim every lead in result {
+    if lead.likeness is :repaired { lead.name.text == reading.text }
+  }
+
   claim every shelf: Shelf {
     if shelf.is_withdrawn
         and may_read(clearance, shelf.audience)
-        and is_shelved(table, shelf, reading) {
+        and has_alike(table, shelf, reading) {
       covers(result, table, shelf)
     }
   }
@@ -158,6 +188,8 @@ pub fn corrected_doubts(
   reading: Name,
   rewrite: Rewrite,
 ) -> List<Lead> {
+  claim every lead in result { lead.likeness is not :repaired }
+
   if reading.key == "" { return [] }
   key = rewrite.apply(reading.key) else return []
   withdrawn_shelves(clearance)

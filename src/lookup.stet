@@ -36,6 +36,23 @@ pub fn resolve(state: State, clearance: Audience, link: Str) -> Answer {
     :file(_) | :renamed(_) => true
   }
 
+  // No answer has a name that its file only had while the caller couldn't read it, unless they sent
+  // the whole of it.
+  spec sent = damage.variants(damage.readings(link))
+  claim if state.is_consistent() {
+    match result {
+      :file(found) => found.address == link
+      :renamed(address) => state.could_see(clearance, address)
+      :withdrawn(address, _) =>
+        address == link or state.could_see(clearance, address) or sent.has(address)
+      :guessed(chosen) =>
+        state.could_see(clearance, chosen.target.text) or sent.has(chosen.target.text)
+      :not_found(choices) => every choice in choices {
+        state.could_see(clearance, choice.target.text) or sent.has(choice.target.text)
+      }
+    }
+  }
+
   // No other file that was found fits as well as a guess, and none that's close is withdrawn.
   spec matches = search.find(state, clearance, link).matches
   claim if result is :guessed(chosen) {
@@ -48,7 +65,8 @@ pub fn resolve(state: State, clearance: Audience, link: Str) -> Answer {
   }
 
   // Nothing is guessed if a withdrawn file that the caller may read is spelled like the link, as it
-  // was sent or at any step of its repair.
+  // was sent or at any step of its repair. A name that they could never see only counts if it's
+  // whole.
   claim if state.is_consistent() and result is :guessed(_) {
     every reading in damage.variants(damage.readings(link)) {
       if reading.size <= 1_024 and Name(reading) returns name {

@@ -1,20 +1,23 @@
-// Proves that the files which a caller can't read make no difference to what their link gets.
-// Nothing calls this code, but main imports it so that it's proved.
+// Proves that the files which a caller can't read, and the names which they could never see, make
+// no difference to what their link gets. Nothing calls this code, but main imports it so that it's
+// proved.
 import ./access { Audience }
+import ./damage
 import ./lookup
 import ./search { look_the_same }
 import ./state { State }
 
-// The two states may differ in any hidden file, or in which there are. The one exception is in
-// NOTES.md: a link that's exactly a hidden file's address is asked about, where it would have been
-// guessed at.
+// The two states may differ in any hidden file or name that wasn't sent, or in which there are. The
+// one exception is in NOTES.md: a link that's exactly a hidden file's address is asked about, where
+// it would have been guessed at.
 pub fn hidden_files_change_no_answer(
   a: State,
   b: State,
   clearance: Audience,
   link: Str,
 ) -> ProofOnly<Bool> fails nothing {
-  proved require a.is_consistent(), b.is_consistent(), look_the_same(a, b, clearance)
+  proved require a.is_consistent(), b.is_consistent()
+  proved require look_the_same(a, b, clearance, damage.variants(damage.readings(link)))
   claim result
 
   search.find_twice(a, b, clearance, link)

@@ -40,10 +40,13 @@ pub spec fn has_close(matches: [Match], is_withdrawn: Bool) -> Bool {
   }
 }
 
-// The address is this reading of the link, or is spelled like it.
-spec fn is_alike(reading: Name, address: Str) -> Bool {
+// The address is this reading of the link, or is one that the caller could see and is spelled like
+// it.
+spec fn is_alike(state: State, clearance: Audience, reading: Name, address: Str) -> Bool {
   address == reading.text
-    or (nearby.is_indexable(address) and is_spelled_like(reading, Name(address)))
+    or (state.could_see(clearance, address)
+      and nearby.is_indexable(address)
+      and is_spelled_like(reading, Name(address)))
 }
 
 // Some stored file that may be read, and that's withdrawn or live as asked, has such an address.
@@ -55,7 +58,7 @@ pub spec fn is_stored(
 ) -> Bool {
   any address: Text {
     state.file_at(address) is some(file)
-      and is_alike(reading, address)
+      and is_alike(state, clearance, reading, address)
       and may_read(clearance, file.audience)
       and is_withdrawn == (file.withdrawal is not none)
   }
@@ -78,6 +81,15 @@ spec fn is_exact(state: State, link: Name, found: Match) -> Bool {
 pub fn find(state: State, clearance: Audience, sent: Str) -> Findings {
   spec repaired = best_reading(state, clearance, damage.readings(sent))
   claim every found in result.matches { is_sound(state, clearance, found) }
+
+  // A match names an address that the caller could see, or else one that they sent whole.
+  claim if state.is_consistent() {
+    every found in result.matches {
+      state.could_see(clearance, found.target.text)
+        or damage.variants(damage.readings(sent)).has(found.target.text)
+    }
+  }
+
   claim if repaired.size <= 1_024 {
     result.link == Name(repaired) and has_exact(state, clearance, result.link, result.matches)
   } else {
@@ -129,12 +141,37 @@ pub fn find(state: State, clearance: Audience, sent: Str) -> Findings {
   link = Name(reading)
   others = other_readings(readings, reading)
   all = leads.all(state.addresses, state.corrections, clearance, link, others)
-  Findings { matches: follow(state, clearance, link, all), link }
+  matches = follow(state, clearance, link, all)
+
+  // A whole address counts on any shelf, and one that's only spelled alike on those that are
+  // walked.
+  prove every other in others {
+    if state.seen_at(clearance, other) is some((_, file)) and file.withdrawal is not none {
+      has_close(matches, true)
+    }
+  }
+
+  prove every other in others {
+    every address: Text {
+      if state.is_consistent()
+          and Name(other) returns name
+          and state.searched_at(clearance, address) is some((_, file))
+          and file.withdrawal is not none
+          and nearby.is_indexable(address)
+          and is_spelled_like(name, Name(address)) {
+        has_close(matches, true)
+      }
+    }
+  }
+
+  Findings { matches, link }
 }
 
 // Returns the least repaired reading that's the address of a file that may be read. Failing that,
 // it's the most repaired one that's spelled like such an address, or else just the most repaired.
 pub fn best_reading(state: State, clearance: Audience, readings: [Text]) -> Text {
+  claim damage.variants(readings).has(result)
+
   if readings.size == 1 { return readings[0] }
   first_address(state, clearance, least_repaired_first(readings))
     else first_resembling(state, clearance, most_repaired_first(readings))
@@ -159,10 +196,10 @@ fn most_repaired_first(readings: [Text]) -> List<Text> {
 }
 
 fn resembles_address(state: State, clearance: Audience, reading: Str) -> Bool {
-  // No hidden file makes a difference.
+  // No hidden file or name makes a difference.
   claim if state.is_consistent() and reading.size <= max_address_bytes {
     result == any address: Text {
-      state.seen_at(clearance, address) is not none
+      state.searched_at(clearance, address) is not none
         and nearby.is_indexable(address)
         and is_spelled_like(Name(reading), Name(address))
     }
@@ -214,6 +251,21 @@ fn follow(state: State, clearance: Audience, link: Name, all: [Lead]) -> List<Ma
     has_exact(state, clearance, link, result)
   }
 
+  claim if state.is_consistent() {
+    every found in result {
+      state.could_see(clearance, found.target.text)
+        or any lead in all { leads.is_whole(lead, found.target.text) }
+    }
+  }
+
+  claim every lead in all {
+    if lead.likeness is :repaired
+        and state.seen_at(clearance, lead.name.text) is some((_, file))
+        and (file.withdrawal is not none or not lead.is_doubt) {
+      has_close(result, file.withdrawal is not none)
+    }
+  }
+
   claim every shelf: Shelf {
     if state.is_consistent()
         and may_read(clearance, shelf.audience)
@@ -233,10 +285,15 @@ fn match_for(state: State, clearance: Audience, link: Name, lead: Lead) -> Match
       and made.is_withdrawn == (state.file_at(lead.name.text)?.withdrawal is not none)
   }
 
+  claim if result is some(made) and state.is_consistent() {
+    state.could_see(clearance, made.target.text) or leads.is_whole(lead, made.target.text)
+  }
+
   claim if result is some(made) and leads.is_exact(lead, link) { is_exact(state, link, made) }
   claim (result is not none)
     == (state.file_at(lead.name.text) is some(file)
       and may_read(clearance, file.audience)
+      and (state.could_see(clearance, lead.name.text) or lead.likeness is :repaired)
       and (file.withdrawal is not none or not lead.is_doubt))
 
   Lead { name, likeness: found, is_convincing, loses_revision_letter, is_doubt } = lead

@@ -1,12 +1,15 @@
 // Compares two runs of the search, for src/privacy.stet. The server never calls this.
 part of search
 
-// The same files may be read at the same addresses, and the indexes give the same leads. That
-// hidden files add no leads and crowd out none is only tested, since a proof doesn't know a walk's
-// order.
-pub spec fn look_the_same(a: State, b: State, clearance: Audience) -> Bool {
+// The same files may be read at the same addresses, leaving out the names that the caller could
+// never see and didn't send, and the indexes give the same leads. That hidden files and names add
+// no leads and crowd out none is only tested, since a proof doesn't know a walk's order.
+pub spec fn look_the_same(a: State, b: State, clearance: Audience, sent: [Text]) -> Bool {
   has_same_files = every address: Text {
-    identical(a.seen_at(clearance, address), b.seen_at(clearance, address))
+    identical(a.searched_at(clearance, address), b.searched_at(clearance, address))
+      and if sent.has(address) {
+        identical(a.seen_at(clearance, address), b.seen_at(clearance, address))
+      }
   }
 
   has_same_leads = every link: Name {
@@ -24,14 +27,15 @@ pub spec fn look_the_same(a: State, b: State, clearance: Audience) -> Bool {
 // This and `follow_twice` aren't lemmas, since a proof only knows that a loop's calls return if the
 // code has made them.
 pub fn find_twice(a: State, b: State, clearance: Audience, sent: Str) {
-  proved require a.is_consistent(), b.is_consistent(), look_the_same(a, b, clearance)
+  proved require a.is_consistent(), b.is_consistent()
+  proved require look_the_same(a, b, clearance, damage.variants(damage.readings(sent)))
   claim find(a, clearance, sent) == find(b, clearance, sent)
 
   _ = (find(a, clearance, sent), find(b, clearance, sent))
   readings = damage.readings(sent)
   (reading, reading_in_b) =
     (best_reading(a, clearance, readings), best_reading(b, clearance, readings))
-  proof same_reading(a, b, clearance, readings)
+  proof same_reading(a, b, clearance, damage.variants(readings), readings)
   prove reading == reading_in_b
   if reading.size > max_link_bytes {
     _ = Name("")
@@ -44,11 +48,15 @@ pub fn find_twice(a: State, b: State, clearance: Audience, sent: Str) {
     leads.all(b.addresses, b.corrections, clearance, link, others),
   )
   prove of_a == of_b
-  follow_twice(a, b, clearance, link, of_a)
+  follow_twice(a, b, clearance, damage.variants(readings), link, of_a)
 }
 
-fn follow_twice(a: State, b: State, clearance: Audience, link: Name, all: [Lead]) {
-  proved require look_the_same(a, b, clearance)
+fn follow_twice(a: State, b: State, clearance: Audience, sent: [Text], link: Name, all: [Lead]) {
+  proved require look_the_same(a, b, clearance, sent)
+  proved require every lead in all {
+    if lead.likeness is :repaired { sent.has(lead.name.text) }
+  }
+
   claim follow(a, clearance, link, all) == follow(b, clearance, link, all)
 
   (in_a, in_b) = (follow(a, clearance, link, all), follow(b, clearance, link, all))
@@ -59,28 +67,29 @@ fn follow_twice(a: State, b: State, clearance: Audience, link: Name, all: [Lead]
   prove in_a == in_b
 }
 
-proof fn same_reading(a: State, b: State, clearance: Audience, readings: [Text]) {
-  require a.is_consistent(), b.is_consistent(), look_the_same(a, b, clearance)
+proof fn same_reading(a: State, b: State, clearance: Audience, sent: [Text], readings: [Text]) {
+  require a.is_consistent(), b.is_consistent(), look_the_same(a, b, clearance, sent)
+  require damage.variants(readings) == sent
   claim if best_reading(a, clearance, readings) returns in_a
       and best_reading(b, clearance, readings) returns in_b {
     in_a == in_b
   }
 
   // Each of the two ways to choose a reading only asks about files that may be read.
-  if least_repaired_first(readings) returns ranked { same_address(a, b, clearance, ranked) }
-  if most_repaired_first(readings) returns ranked { same_resembling(a, b, clearance, ranked) }
+  if least_repaired_first(readings) returns ranked { same_address(a, b, clearance, sent, ranked) }
+  if most_repaired_first(readings) returns ranked { same_resembling(a, b, clearance, sent, ranked) }
 }
 
-proof fn same_address(a: State, b: State, clearance: Audience, readings: [Text]) {
-  require look_the_same(a, b, clearance)
+proof fn same_address(a: State, b: State, clearance: Audience, sent: [Text], readings: [Text]) {
+  require look_the_same(a, b, clearance, sent), every reading in readings { sent.has(reading) }
   claim if first_address(a, clearance, readings) returns in_a
       and first_address(b, clearance, readings) returns in_b {
     in_a == in_b
   }
 }
 
-proof fn same_resembling(a: State, b: State, clearance: Audience, readings: [Text]) {
-  require a.is_consistent(), b.is_consistent(), look_the_same(a, b, clearance)
+proof fn same_resembling(a: State, b: State, clearance: Audience, sent: [Text], readings: [Text]) {
+  require a.is_consistent(), b.is_consistent(), look_the_same(a, b, clearance, sent)
   claim if first_resembling(a, clearance, readings) returns in_a
       and first_resembling(b, clearance, readings) returns in_b {
     in_a == in_b

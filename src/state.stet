@@ -82,6 +82,16 @@ pub spec fn State.seen_at(self, clearance: Audience, address: Str) -> (Text, Att
   if may_read(clearance, file.audience) { (id, file) } else { none }
 }
 
+// This clearance could read the address's file at some time while that was its current address.
+pub spec fn State.could_see(self, clearance: Audience, address: Str) -> Bool {
+  @addresses.row(address) is some(listing) and may_read(clearance, listing.widest_audience)
+}
+
+// All that this clearance may learn of an address without sending the whole of it.
+pub spec fn State.searched_at(self, clearance: Audience, address: Str) -> (Text, Attachment)? {
+  if @could_see(clearance, address) { @seen_at(clearance, address) } else { none }
+}
+
 // Returns the attachment that has or had this address, with its id, if this clearance may read it.
 pub fn State.readable_at(self, clearance: Audience, address: Str) -> (Text, Attachment)? {
   claim identical(result, @seen_at(clearance, address))
@@ -91,8 +101,9 @@ pub fn State.readable_at(self, clearance: Audience, address: Str) -> (Text, Atta
   if may_read(clearance, attachment.audience) { (id, attachment) } else { none }
 }
 
-// Returns whether this clearance could read the address's file at some time while it was current.
 pub fn State.is_known_to(self, clearance: Audience, address: Str) -> Bool {
+  claim result == @could_see(clearance, address)
+
   @addresses.get(address) is some(listing) and may_read(clearance, listing.widest_audience)
 }
 
