@@ -83,6 +83,7 @@ pub fn all(
       if lead.likeness is :repaired { other_readings.has(lead.name.text) }
     }
 
+    // A withdrawn shelf that has something spelled like an earlier reading has given a doubt.
     invariant every earlier in other_readings[..done] {
       every shelf: Shelf {
         if shelf.is_withdrawn

@@ -32,7 +32,6 @@ pub fn hidden_files_change_no_answer(
     prove identical(a.seen_at(clearance, each.target.text), b.seen_at(clearance, each.target.text))
   }
 
-  prove if a.seen_at(clearance, link) is not none { identical(in_a, in_b) }
   prove if in_a is :not_found(_) and in_b is :not_found(_) { identical(in_a, in_b) }
   prove if a.addresses.has(link) == b.addresses.has(link) { identical(in_a, in_b) }
   is_exception = a.addresses.has(link) != b.addresses.has(link)
