@@ -91,6 +91,23 @@ test public_answer {
   "tool-4.0.zip>kit-4.0-beta.zip", "tool-4.0"       => "guessed kit-4.0-beta.zip"
 }
 
+// README.md gives these as the limits of the rules for revision letters and labels.
+test "some revisions aren't recognized, and some other things are taken for one" {
+  for (link, address) in [
+    ("pumprevaguide.pdf", "pumprevbguide.pdf"),
+    ("pumprevaguide.pdf", "PUMPREVBGUIDE.pdf"),
+    ("PumpRevAGuide.pdf", "PumpRevGuide.pdf"),
+    ("tool-4.0", "tool-4.0.beta.zip"),
+    ("installer", "installer-beta.zip"),
+    ("tool-4.0-b", "tool-4.0-beta.zip"),
+  ] {
+    expect public_answer(address, link) == "guessed {address}"
+  }
+
+  expect public_answer("cable-USB-C.pdf", "cable-USB") == "ask [cable-USB-C.pdf]"
+  expect public_answer("report-2027-en.pdf", "report-2027") == "ask [report-2027-en.pdf]"
+}
+
 test "a link that was cut off after its number is offered its file, among many longer numbers" {
   others = List.filled_by(25, i => "report-{100 + i}.pdf").join(" ")
   expect public_answer("report-1.pdf {others}", "report-1") == "ask [report-1.pdf]"

@@ -19,3 +19,18 @@ test "a revision letter is found in the key, whatever is around it" (before: Tex
   expect letters(name).has(Name(before).key.size) and letters(name).last() == name.key.size - 1
   expect letters(name).all(at => name.key[at].is_letter())
 }
+
+test "a misread letter is told from look-alikes around it, whatever their widths" {
+  pairs = [("xm", "xrn"), ("xrn", "xm"), ("1", "l"), ("l", "1"), ("2_0", "2-o"), ("é", "e")]
+  for (before, typed_before) in pairs {
+    for (after, typed_after) in pairs {
+      for (letter, typed) in [("I", "l"), ("L", "1"), ("O", "0"), ("M", "rn")] {
+        name = Name("{before}-{letter}-{after}")
+        for read in [letter, typed] {
+          link = Name("{typed_before}-{read}-{typed_after}")
+          expect link.shape == name.shape and has_misread_letter(link, name) == (read != letter)
+        }
+      }
+    }
+  }
+}

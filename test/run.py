@@ -72,8 +72,13 @@ def check_largest_file():
     assert json.loads(upload(address, content).data)["sha256"] == hashlib.sha256(content).hexdigest()
     assert visit(quote(address)).data == content
     assert visit(quote(quote(quote(address)))).getheader("location") == f"/files/{quote(address)}"
+    escaped = "&amp;amp;amp;#xe9;" * 127 + "a"
+    assert visit(quote(escaped)).getheader("location") == f"/files/{quote(address)}"
     assert upload("too-large", content + b"!").status == 413
     assert visit("a/" * 2_000).status == 404
+
+    # This has the most readings, and its characters each stand for 18 others.
+    assert visit(quote("%25252541%5C&amp;amp;amp;amp;" + "\ufdfa" * 320 + ").")).status == 404
 
 
 def check_downloads_during_replacements():
