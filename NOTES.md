@@ -23,8 +23,9 @@ Who may read what
 - The exact address of a file that the caller can't read gets the same 404 as an unknown address,
   with the same choices, but is never redirected. So if it's also a clear misspelling of a file that
   they can read, they can notice that they were asked.
-- A damaged link is answered as if the hidden files didn't exist, even withdrawn ones. So a customer
-  who isn't signed in can be sent from a withdrawn file to its public look-alike.
+- A damaged link is answered as if hidden files and private former names didn't exist, even those of
+  withdrawn files. So a customer who isn't signed in can be sent from a withdrawn file to its public
+  look-alike.
 - A former address is searched only for callers who may read its file now, and who could also have
   read it at some time while that was its current address. For anyone else it gives no redirect,
   choice, withdrawal notice, doubt or proposal.

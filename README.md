@@ -12,10 +12,6 @@ that would rescue the most failed requests. NOTES.md has the finer rules.
 It listens on `HOST` and `PORT` (127.0.0.1:8080), and keeps its data in `DATA` (data/). Sessions are
 cookies, so in public put it behind a TLS proxy, and set `STET_BEHIND_PROXY=https` and `HOSTS`.
 
-**Set a rate limit on /files/ at the proxy.** The service has none, since one office may share an
-address. Anyone can send a crafted link that costs about 20 ms of CPU, and 10,000 of them make the
-proposals take 3 minutes.
-
     S=http://127.0.0.1:8080
     curl -c /tmp/cookies $S/login --json '{"name": "admin", "password": "a long password"}'
     curl -b /tmp/cookies "$S/attachments?address=guides/quick%20start-v2.txt&audience=public" \
@@ -31,6 +27,13 @@ proposals take 3 minutes.
     curl -b /tmp/cookies $S/corrections --json '{"from": "manuals/", "to": "guides/"}'
     curl -L "$S/files/manuals/quick%20start-v2.txt"    # Plug it in.
 
+**Set a rate limit on /files/ at the proxy.** The service has none, since one office may share an
+address. Anyone can send a crafted link that costs about 30 ms of CPU, and 10,000 of them make the
+proposals take 4 minutes.
+
+Data from before former names were kept private is upgraded as it's read. Take a backup first, since
+an earlier release won't start on it afterward.
+
 ## Downloads
 
 | `GET /files/ADDRESS` gets | When the link is |
@@ -41,7 +44,30 @@ proposals take 3 minutes.
 | 410, with the `reason` | a withdrawn file's address, or clearly meant one |
 | 404, with up to ten `choices` | anything else |
 
-Browsers get the last two as pages, and other clients as JSON.
+Browsers get the last two as pages, and other clients as JSON. A former address is only searched for
+those who could read its file under that name, though the whole of it works for all who can now.
+
+### Revisions
+
+A guess never changes a number. Two more rules make a file a choice, where it would have been a
+redirect. Neither can know every revision, so a number is the safest way to name one.
+
+**A revision letter** that a typo, a look-alike or a cut has changed or lost. That's a capital A to Z
+that makes a word by itself in the file's address, as in `RevBGuide`, `revB` or `rev-B`.
+
+- It misses letters in lower case, in a run of capitals or in another alphabet. So
+  `pumprevaguide.pdf` is redirected to `pumprevbguide.pdf`, and to `PUMPREVBGUIDE.pdf`.
+- It doesn't read the link's capitals, so `PumpRevAGuide.pdf` is redirected to `PumpRevGuide.pdf`.
+- It takes any such capital for a revision, even the C of `USB-C`.
+- A writer's rename or an editor's correction may still lead from one letter to another.
+
+**A label** that was cut off right after a number: letters before the address's next dot, as when
+`tool-4.0` is all that's left of `tool-4.0-beta.zip`.
+
+- It misses a label that follows a dot or a word, and a cut inside the label. So `tool-4.0` is
+  redirected to `tool-4.0.beta.zip`, `installer` to `installer-beta.zip`, and `tool-4.0-b` to
+  `tool-4.0-beta.zip`.
+- It takes any such letters for a label, even those of `report-2027-en.pdf`.
 
 ## Other routes
 
@@ -73,29 +99,32 @@ Proved of the function that decides what a link gets (src/lookup.stet):
   that file, its new address or its withdrawal, and anyone else gets "not found".
 - **Every redirect, choice and withdrawal notice** is about a file that the caller's audience may
   read. A redirect or a choice names one of that file's own addresses.
+- **A private former name** is in no answer, unless the link is that whole name, as it was sent or
+  at some step of its repair. Undoing the damage is only tested.
 - **A guess keeps the version.** A guessed redirect or withdrawal notice has exactly the numbers
   that the link has once its damage is undone. So does a choice, unless it looks the same as the
   link in print, or is offered as the rest of a cut-off link and has more numbers after those.
-  Reading the numbers out of a name, what looks the same, undoing the damage and choosing how much of
-  it to undo are only tested. So is that a Roman numeral isn't changed by a redirect.
+  Reading the numbers out of a name, what looks the same, undoing the damage and choosing how much
+  of it to undo are only tested. So are the rules for Roman numerals, revision letters and labels.
 - **A withdrawn file** is never sent, or redirected to. Nor is a link redirected by a guess if a
   withdrawn file that the caller may read is spelled like it, as it was sent or at any step of its
   repair. That means the same in print, or that the address begins with the link but for case,
-  accents and separators. It leaves out a step that's all punctuation, or over 1,024 bytes.
+  accents and separators. It leaves out a step that's all punctuation, or over 1,024 bytes, and a
+  private former name that the step doesn't match exactly.
 - **No guess passes over a rival that the search found:** another file that fits as well, or a
   withdrawn one that shares more than its file name. That the search finds typos, corrections and
   every live rival is only tested.
 - **Broken links are rescued.** If the repair that's chosen is a readable file's address, the link
   leads to that file or gets choices, and never leads to another. A file's strongest match, if it's
   convincing, is redirected to, or reported as withdrawn, if all that was found has the link's
-  numbers, and the other files are live and fit less well (or for one typo, if there are none). A
-  404 offers each file of the right version that was found, up to ten. Which matches are convincing
-  is only tested, apart from a repaired link. So is choosing the repair, and that a crowd of other
-  versions hides no choice.
+  numbers, no address that fits as well has lost a revision letter, and the other files are live and
+  fit less well (or for one typo, if there are none). A 404 offers each file of the right version
+  that was found, up to ten. Which matches are convincing is only tested, apart from a repaired
+  link. So is choosing the repair, and that a crowd of other versions hides no choice.
 - **Hidden files change no answer** (src/privacy.stet), except that a hidden file's exact address is
-  never redirected, provided that the indexes give the same leads with and without them. That they
-  do is only tested, with drawn files and with crowds of hidden ones. Nothing checks how long a reply
-  takes.
+  never redirected. Nor do private former names that weren't sent whole. That's provided that the
+  indexes give the same leads with and without them, which is only tested, with drawn files and with
+  crowds of hidden ones. Nothing checks how long a reply takes.
 
 Proved of the download route (src/downloads.stet and src/unreadable.stet):
 
@@ -109,8 +138,9 @@ Proved of the download route (src/downloads.stet and src/unreadable.stet):
   URL, the bodies of the notices, and that the router can read the link that it's redirected to.
 
 Proved of every route (src/state.stet): no address is ever removed or given to another file, and no
-file is removed. Each address's copy of its file's audience and withdrawal, which the search goes
-by, agrees with the file.
+file is removed. Each address records the widest audience that its file had while it was current.
+It's indexed for those who are in both that audience and the file's present one, and as withdrawn
+just when the file is. What the upgrade records for older addresses is only tested.
 
 Checked at every change: only writers change files or their addresses, only editors change
 corrections, and the quotas.
