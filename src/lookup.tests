@@ -1,6 +1,7 @@
 import ./samples {
   Damage, SampleCorrection, SampleLink, SampleName, SampleSave, Version, add_correction,
-  add_corrections, digit_runs, every_sample_name, put_file, state_after, state_of,
+  add_corrections, digit_runs, every_sample_name, put_file, searched_addresses, state_after,
+  state_of,
 }
 
 fn summary(answer: Answer) -> Text {
@@ -344,7 +345,7 @@ test "a mistyped link to a withdrawn file leads to no other, whoever asks" (
 ) {
   var state = state_after(saves)
   add_corrections(edit state, corrections)
-  for address in state.addresses.all().keys() {
+  for address in searched_addresses(saves, clearance) {
     if state.readable_at(clearance, address)?.1.withdrawal is none { continue }
     for typo in [Damage.left_out(at), :swapped(at)] {
       mistyped = typo.applied_to(address)

@@ -714,6 +714,7 @@ data ModelFile {
   audience: Audience,
   content: Text,
   reason: Text? = none,
+  history: List<(Spot, Audience)> = [],  // after each step
 }
 
 fn take_action(admin: TestClient, edit files: List<ModelFile>, action: Action, step: Int) {
@@ -760,6 +761,10 @@ fn take_action(admin: TestClient, edit files: List<ModelFile>, action: Action, s
     }
     else => {}
   }
+
+  for edit file in files {
+    file.history.push((file.spots[file.spots.size - 1], file.audience))
+  }
 }
 
 // Follows the link to its end, and returns the status, and the content or the reason.
@@ -772,9 +777,12 @@ fn outcome(client: TestClient, link: Str) -> Text {
   }
 }
 
-fn modeled_outcome(files: [ModelFile], clearance: Audience, spot: Spot) -> Text {
+fn modeled_outcome(files: [ModelFile], clearance: Audience, spot: Spot, is_whole: Bool) -> Text {
   file = files.first_where(it => it.spots.has(spot) and Int(it.audience) <= Int(clearance))
     else return "404 []"
+  was_readable =
+    file.history.any(((then, audience)) => then == spot and Int(audience) <= Int(clearance))
+  if not was_readable and not is_whole { return "404 []" }
   if file.reason is some(reason) { "410 {reason}" } else { "200 {file.content}" }
 }
 
@@ -792,9 +800,9 @@ test "exact and damaged links end where a plain list of files says, whatever wri
       take_action(admin, edit files, action, step)
       for clearance in Audience.all {
         for spot in Spot.all {
-          expected = modeled_outcome(files, clearance, spot)
           exact = link_to(spot.address)
           for link in [exact[..], "{exact}).", exact.upper_ascii()] {
+            expected = modeled_outcome(files, clearance, spot, is_whole: link.starts_with(exact))
             expect outcome(clients[Int(clearance)], link) == expected
           }
         }

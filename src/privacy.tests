@@ -6,7 +6,7 @@ import ./lookup { Answer }
 import ./names { Name }
 import ./samples {
   SampleCorrection, SampleLink, SampleName, SampleSave, add_correction, add_corrections, put_file,
-  state_after, state_of,
+  state_after, state_of, witnessed,
 }
 
 // Builds the state again, as if the files that this clearance may not read had never been uploaded,
@@ -102,15 +102,6 @@ test "a crowd of hidden files and names pushes nothing out of any index" {
   for link in links {
     expect in_full(lookup.resolve(state, :public, link)).contains("new/tv/setupguide.pdf")
   }
-}
-
-// Returns the saves that the server accepted, and that left their file readable by this clearance.
-fn witnessed(saves: [SampleSave], clearance: Audience) -> List<SampleSave> {
-  state = state_after(saves)
-  saves.filter(save => {
-    owner = state.readable_at(clearance, save.name.text())?.0
-    owner == some("{save.id}") and Int(save.audience) <= Int(clearance)
-  })
 }
 
 // This goes by what the writers did, and not by what the listings say of it.

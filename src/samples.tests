@@ -104,6 +104,21 @@ pub fn state_after(saves: [SampleSave]) -> State {
   state
 }
 
+// Returns the saves that the server accepted, and that this clearance could read the result of, of
+// the files that it may still read.
+pub fn witnessed(saves: [SampleSave], clearance: Audience) -> List<SampleSave> {
+  state = state_after(saves)
+  saves.filter(save => {
+    owner = state.readable_at(clearance, save.name.text())?.0
+    owner == some("{save.id}") and Int(save.audience) <= Int(clearance)
+  })
+}
+
+// Returns the addresses that should be searched for this clearance.
+pub fn searched_addresses(saves: [SampleSave], clearance: Audience) -> Set<Text> {
+  Set.of(witnessed(saves, clearance).map(save => save.name.text()))
+}
+
 // What may happen to a link. A number is a position, and wraps around.
 pub type Damage =
   | upper_case

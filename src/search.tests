@@ -1,4 +1,4 @@
-import ./samples { SampleName, SampleSave, put_file, state_after, state_of }
+import ./samples { SampleName, SampleSave, put_file, searched_addresses, state_after, state_of }
 
 fn found_in(files: Str, link: Str) -> Text {
   matches = find(state_of(files), :public, link).matches
@@ -31,8 +31,7 @@ test "the indexes find what a look at every address finds" (
   state = state_after(saves)
   link = Name(typed.text())
   var close = Set<Text>(), moved = Set<Text>()
-  for address in state.addresses.all().keys() {
-    if state.readable_at(clearance, address) is none { continue }
+  for address in searched_addresses(saves, clearance) {
     found = likeness.compare(link, Name(address)) else continue
     _ = if found is :moved { moved.add(address) } else { close.add(address) }
   }
