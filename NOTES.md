@@ -11,18 +11,23 @@ None.
 3. A guess never hands me another version than the one in my link.
 4. I'm never shown, offered or sent to a file that I can't read.
 5. A withdrawn file is reported as withdrawn. I never get it, or get sent to a look-alike instead.
-6. Only writers change files, and only editors decide which corrections apply.
+6. Only writers change files, and only editors decide on corrections, pins and dismissals.
 7. A name that a file only had while I couldn't read it is never shown to me, unless I sent that
    whole name myself.
-8. If the revision letter in my link is mistyped or cut off, I am asked, and never redirected.
+8. If the revision letter in my link is mistyped or cut off, I am asked, and never redirected,
+   unless an editor has pinned that link.
+9. If my link is pinned to a file that I may read, I'm never redirected to another file, unless the
+   link is that other file's address.
+10. A pin never overrides an exact address, or takes me past a withdrawn file.
+11. No dismissal, and no pin to a file that I can't read, changes what my link gets.
 
 ## Other rules
 
 Who may read what
 - Each file is for the public, for customers or for staff, and an admin gives members their roles.
 - The exact address of a file that the caller can't read gets the same 404 as an unknown address,
-  with the same choices, but is never redirected. So if it's also a clear misspelling of a file that
-  they can read, they can notice that they were asked.
+  with the same choices, but is never redirected. So if it's also pinned to a file that they can
+  read, or is a clear misspelling of one, they can notice that they were asked.
 - A damaged link is answered as if hidden files and private former names didn't exist, even those of
   withdrawn files. So a customer who isn't signed in can be sent from a withdrawn file to its public
   look-alike.
@@ -100,6 +105,34 @@ Corrections
   were asked for last are spared.
 - Counts are saved each second, so a crash loses the latest.
 - A proposal has to rescue two requests or more. Its count is for adding it alone, of the failed
-  requests that would still fail today, each with its own caller's audience.
+  requests that would still fail today, each with its own caller's audience. So it leaves out those
+  that a pin answers, even with a 410.
 - Proposals are drawn from the files whose addresses end most like the failed links, and only the 100
   likeliest are counted in full.
+
+Pins
+- A pin belongs to a file and not to an address. It follows every rename, even to another version.
+- A link reaches a pin if it's the pinned link, as it was sent or at any step of its repair. Pins
+  aren't searched or offered.
+- Between pins and addresses that the caller may read, the least repair wins, and an address wins a
+  tie. Of two readings, the less repaired is the one that can be repaired into the other, or else
+  the longer.
+- A pin reserves nothing. If an upload or a rename takes its link, it stays in the list of pins.
+- A pin is ignored for a caller while another file, which is withdrawn and which they may read,
+  matches the link that they sent by more than its file name. The link is then answered as if that
+  pin didn't exist.
+- Whether a pin needs `other_version` goes by the link as the search would read it for the editor. So
+  the 20 in `a%20b.pd` is only a number if an address is spelled like that.
+- An `address` that no file could have is malformed, and gets 400.
+
+Dismissals and the list of failed links
+- A dismissed link is exactly that text, for every audience. It has at most 1,024 bytes, and may be
+  empty, since a request for /files/ is listed so.
+- Its requests are counted and forgotten like any other link's, within the same 10,000.
+- A dismissed correction covers every spelling of its folders. It needn't have been proposed, and can
+  still be posted.
+- What's dismissed takes none of the 200 places in the list, the 20 among the proposals or the 100
+  among the corrections that are tried.
+- The list only has links that would get 404 today, each for its own audience. That includes the
+  exact address of a file which that audience can't read.
+- There can be 10,000 pins and 10,000 dismissals. One more gets 409.
