@@ -13,6 +13,7 @@ import ./access
 import ./accounts
 import ./downloads
 import ./editing
+import ./pinning
 import ./privacy
 import ./publishing
 import ./state { database }
@@ -23,6 +24,7 @@ fn add_routes(edit router: http.Router<Text>) {
   accounts.add_routes(edit router)
   downloads.add_routes(edit router)
   editing.add_routes(edit router)
+  pinning.add_routes(edit router)
   publishing.add_routes(edit router)
   router.background(tally.keep_saving)
   router.health("/healthz", () => true)

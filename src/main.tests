@@ -8,8 +8,8 @@ import server/scenarios {
 import server/two_worlds
 import ./access { Audience }
 import ./scenes {
-  admin_settings, correct, follow, link_to, log_in, member, redirection, rename, set_role, sign_up,
-  try_upload, upload, withdraw,
+  admin_settings, correct, follow, link_to, log_in, member, pin, redirection, refusal, rename,
+  set_role, sign_up, try_upload, upload, withdraw,
 }
 
 with scenarios
@@ -658,6 +658,67 @@ test "a recurring mistake becomes a proposal, and accepting that rescues its lin
   })
 }
 
+test "a pin is listed with its file's current address, until it's deleted" {
+  with_server(() => {
+    editor = member("editor")
+    _ = rename(editor, upload(editor, "old.pdf", "staff"), "new.pdf")
+    created = pin(editor, "box", "old.pdf")
+    id = created.text_at("id")
+    expect created.status() == 201
+    expect created.body
+      == json.object().put("id", id).put("link", "box").put("address", "new.pdf").finish()
+
+    power_loss()
+    start([])
+    expect editor.get("/pins").json_at("pins") == "[{created.body}]"
+    expect editor.delete("/pins/{id}").status() == 204
+    expect editor.delete("/pins/{id}").status() == 404
+    expect editor.get("/pins").json_at("pins") == "[]"
+  })
+}
+
+test "a pin gets the first refusal that applies" {
+  with_server(() => {
+    editor = member("editor")
+    _ = rename(editor, upload(editor, "old.pdf", "staff"), "new.pdf")
+    _ = upload(editor, "kit-2.zip")
+    for link in ["", "é".repeat(512) + "a"] { expect pin(editor, link, "none.pdf").status() == 400 }
+    for body in [`{"link":"a"}`, `{"address":"new.pdf"}`, `{"link":"a","address":"../a"}`] {
+      expect editor.post("/pins", body).status() == 400
+    }
+
+    expect pin(editor, "new.pdf", "none.pdf").status() == 404
+    for link in ["é".repeat(512), "taken"] { expect pin(editor, link, "new.pdf").status() == 201 }
+    _ = upload(editor, "taken")
+    for link in ["old.pdf", "new.pdf", "kit-2.zip", "taken"] {
+      expect refusal(pin(editor, link, "kit-2.zip")) == "409 address_taken"
+    }
+
+    expect refusal(pin(editor, "é".repeat(512), "kit-2.zip")) == "409 already_exists"
+    expect refusal(pin(editor, "kit", "kit-2.zip")) == "400 changes_version"
+  })
+}
+
+test "a pin's version is that of the repaired link, and of the file's current address" {
+  with_server(() => {
+    editor = member("editor")
+    _ = rename(editor, upload(editor, "kit-1.zip"), "kit-2.zip")
+    _ = upload(editor, "a%20b.pdf")
+    expect refusal(pin(editor, "box-1", "kit-1.zip")) == "400 changes_version"
+    expect pin(editor, "the%20box-2&from=2027", "kit-1.zip").status() == 201
+    expect pin(editor, "A%20b.pd", "a%20b.pdf").status() == 201
+  })
+}
+
+test "when a link is pinned twice at once, it's saved once" {
+  with_server(() => {
+    editor = member("editor")
+    for address in ["a", "b"] { _ = upload(editor, address) }
+    statuses = simulate(only: [], () => tasks.map(["a", "b"], to => pin(editor, "x", to).status()))
+    expect statuses.sorted() == [201, 409] and editor.get("/pins").int_at("pins.size") == 1
+  })
+}
+
 // A customer has no data of their own, so this is about who may use which route. The two tests
 // below find the routes by themselves.
 fn set_up_customer(name: Str) -> Customer {
@@ -669,10 +730,13 @@ fn set_up_customer(name: Str) -> Customer {
   _ = writer.put("/attachments/{id}/content", name, :text)
   withdraw(writer, upload(writer, "{name}-old.pdf", "staff"))
   _ = correct(admin, "{name}/", "guides/")
+  _ = pin(admin, "box/{name}", "guides/{name}.pdf", other_version: true)
   Customer {
     people: [customer],
     staff: [admin, writer],
-    staff_only: ["/attachments/*", "/corrections/*", "/members/*", "/misses", "/proposals"],
+    staff_only: [
+      "/attachments/*", "/corrections/*", "/members/*", "/misses", "/pins/*", "/proposals",
+    ],
     refused: [(writer, "/* except /attachments/* /files/* /join /login /logout /healthz")],
   }
 }

@@ -4,6 +4,7 @@ import server/attachments
 import ./access { Audience }
 import ./address { Address }
 import ./corrections { Correction, Folder }
+import ./pins { Pin }
 import ./state { Attachment, State, Withdrawal }
 
 pub fn put_file(
@@ -48,6 +49,10 @@ pub fn add_correction(edit state: State, from: Str, to: Str) {
   }
 
   state.corrections.put("{from} {to}", correction)
+}
+
+pub fn add_pin(edit state: State, link: Str, attachment_id: Str) {
+  state.pins.put(link, Pin { id: link, attachment_id })
 }
 
 // The parts of generated addresses are few and alike, so that they often resemble each other.

@@ -51,6 +51,17 @@ pub fn correct(editor: TestClient, from: Str, to: Str) -> Reply {
   editor.post("/corrections", json.object().put("from", from).put("to", to).finish())
 }
 
+pub fn pin(editor: TestClient, link: Str, address: Str, other_version: Bool = false) -> Reply {
+  body = json.object().put("link", link).put("address", address)
+  editor.post(
+    "/pins",
+    (if other_version { body.put("other_version", true) } else { body }).finish(),
+  )
+}
+
+// Returns a reply's status and its code, as in "409 address_taken".
+pub fn refusal(reply: Reply) -> Text { "{reply.status()} {reply.text_at("error")}" }
+
 // Returns a reply's status and where it leads, as in "301 /files/a.txt".
 pub fn redirection(reply: Reply) -> Text { "{reply.status()} {reply.header("location")}" }
 

@@ -8,9 +8,11 @@ import ./address { Address }
 import ./corrections { Corrections }
 import ./listings { Listing, Listings, Shelf }
 import ./misses { Misses }
+import ./pins { Pins }
 
 const max_addresses_per_file = 1_000
 const max_corrections = 1_000
+const max_pins = 10_000
 
 pub type MediaType = Text where it.size <= 255
 
@@ -39,6 +41,7 @@ pub type State {
   pub readonly addresses: Listings = store.Table(),
   pub corrections: Corrections = store.Table(),
   pub misses: Misses = Misses(),
+  pub pins: Pins = store.Table(),
 }
 
 pub State is store.Tables
@@ -162,7 +165,7 @@ pub State is saved_state.Stored {
 
   fn rules(before: State, after: State, edit tx: Tx) {
     // A new table won't compile until it's listed here.
-    State { attachments: files, addresses, corrections: prefixes, misses: _ } = after
+    State { attachments: files, addresses, corrections: prefixes, misses: _, pins: pinned } = after
 
     by_writer = files.all_changes(before.attachments, (_, _, _) => tx.role >= access.writer_level)
       and addresses.all_changes(before.addresses, (_, _, _) => tx.role >= access.writer_level)
@@ -228,6 +231,18 @@ pub State is saved_state.Stored {
       prefixes.size() <= max_corrections,
       message: "There are too many corrections.",
     )
+
+    pinned_by_editor = pinned.all_changes(before.pins, (_, _, _) => tx.role >= access.editor_level)
+    tx.guard_rule("only an editor changes a pin", pinned_by_editor)
+    tx.guard_rule(
+      "there are at most 10,000 pins",
+      pinned.size() <= max_pins,
+      message: "There are too many pins.",
+    )
+
+    has_files = pinned.all_new_values(before.pins, it => it.attachment_id, id => files.has(id))
+    kept_pins = tx.keeps_rule("a pin leads to a file", has_files)
+    proved require kept_pins
 
     if not tx.skips_proof {
       proved require if before.is_consistent() { after.is_consistent() }

@@ -1,7 +1,7 @@
 // These break each of `State.rules` on purpose. The routes never do, so nothing else would notice
 // if a rule were weakened.
 import ./access { Role }
-import ./samples { add_correction, put_file, state_of }
+import ./samples { add_correction, add_pin, put_file, state_of }
 
 // Returns whether the rules let this role make the edit. It usually starts with one file, whose id
 // is "a>b".
@@ -95,4 +95,15 @@ test "there are at most 1,000 corrections" {
     :admin,
     state => for i in 0..1_001 { add_correction(edit state, "{i}/", "") },
   )
+}
+
+test "only an editor pins a link, and only to a file that exists" (role: Role) {
+  expect is_allowed(role, state => add_pin(edit state, "x", "a>b")) == (role is :editor | :admin)
+  expect not is_allowed(role, state => add_pin(edit state, "x", "c"))
+}
+
+test "there are at most 10,000 pins" {
+  count = each(10_000, 10_001)
+  expect is_allowed(:admin, state => for i in 0..count { add_pin(edit state, "{i}", "a>b") })
+    == (count == 10_000)
 }
