@@ -50,6 +50,7 @@ fn send_answer(request: Request, answer: Answer, edit out: http.Stream) {
   claim before http.redirect(to, status) {
     match answer {
       :renamed(address) => status == 301 and identical(to, replies.link_to(address))
+      :pinned(address) => status == 302 and identical(to, replies.link_to(address))
       :guessed(chosen) => status == 302 and identical(to, replies.link_to(chosen.target.text))
       :file(_) | :withdrawn(_, _) | :not_found(_) => false
     }
@@ -64,7 +65,7 @@ fn send_answer(request: Request, answer: Answer, edit out: http.Stream) {
     match answer {
       :file(_) => true
       :renamed(_) => response.status == 301
-      :guessed(_) => response.status == 302
+      :pinned(_) | :guessed(_) => response.status == 302
       :withdrawn(_, _) => response.status == 410
       :not_found(_) => response.status == 404
     }
@@ -81,7 +82,8 @@ fn send_answer(request: Request, answer: Answer, edit out: http.Stream) {
     }
     :renamed(address) => out.send(replies.renamed(address))
     :withdrawn(address, withdrawal) => out.send(replies.withdrawn(request, address, withdrawal))
-    :guessed(chosen) => out.send(replies.guessed(chosen.target.text))
+    :pinned(address) => out.send(replies.rescued(address))
+    :guessed(chosen) => out.send(replies.rescued(chosen.target.text))
     :not_found(choices) => out.send(replies.not_found(request, choices))
   }
 }

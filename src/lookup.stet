@@ -3,6 +3,7 @@ import ./access { Audience, may_read }
 import ./address { Address }
 import ./damage
 import ./names { Name, numbers_of }
+import ./pin_choice
 import ./search { Findings, is_readable_as, is_sound, is_stored }
 import ./state { Attachment, State, Withdrawal }
 import ./verdict { Match, is_clear, is_same_version, offers_all }
@@ -11,6 +12,7 @@ pub type Answer =
   | file(Attachment)
   | renamed(Address)
   | withdrawn(address: Text, withdrawal: Withdrawal)
+  | pinned(Address)
   | guessed(Match)
   | not_found(choices: List<Match>)
 
@@ -33,7 +35,7 @@ pub fn resolve(state: State, clearance: Audience, link: Str) -> Answer {
       is_readable_as(state, clearance, id, address)
         and state.attachments.row(id)?.withdrawal == some(told)
     }
-    :file(_) | :renamed(_) => true
+    :file(_) | :renamed(_) | :pinned(_) => true
   }
 
   // No answer has a name that its file only had while the caller couldn't read it, unless they sent
@@ -42,7 +44,7 @@ pub fn resolve(state: State, clearance: Audience, link: Str) -> Answer {
   claim if state.is_consistent() {
     match result {
       :file(found) => found.address == link
-      :renamed(address) => state.could_see(clearance, address)
+      :renamed(address) | :pinned(address) => state.could_see(clearance, address)
       :withdrawn(address, _) =>
         address == link or state.could_see(clearance, address) or sent.has(address)
       :guessed(chosen) =>
@@ -81,7 +83,7 @@ pub fn resolve(state: State, clearance: Audience, link: Str) -> Answer {
     :guessed(chosen) => numbers_of(chosen.target.text) == numbers_of(repaired.text)
     :withdrawn(address, _) => address == link or numbers_of(address) == numbers_of(repaired.text)
     :not_found(choices) => every choice in choices { is_same_version(repaired, choice) }
-    :file(_) | :renamed(_) => true
+    :file(_) | :renamed(_) | :pinned(_) => true
   }
 
   // A clear case is redirected or reported as withdrawn, and any other gets its choices.
@@ -107,7 +109,7 @@ pub fn resolve(state: State, clearance: Audience, link: Str) -> Answer {
       :guessed(chosen) => state.id_at(repaired.text) == some(chosen.attachment_id)
       :withdrawn(_, told) => meant.withdrawal == some(told)
       :not_found(choices) => not choices.is_empty()
-      :file(_) | :renamed(_) => false
+      :file(_) | :renamed(_) | :pinned(_) => false
     }
   }
 
@@ -119,7 +121,7 @@ pub fn resolve(state: State, clearance: Audience, link: Str) -> Answer {
       :not_found(choices) => every choice in choices {
         state.id_at(choice.target.text) == some(choice.attachment_id)
       }
-      :file(_) | :withdrawn(_, _) => true
+      :file(_) | :withdrawn(_, _) | :pinned(_) => true
     }
   }
 
@@ -130,6 +132,10 @@ pub fn resolve(state: State, clearance: Audience, link: Str) -> Answer {
 
 fn rescue(state: State, clearance: Audience, sent: Str) -> Answer {
   Findings { link, matches } = search.find(state, clearance, sent)
+  if pin_choice.pinned_file(state, clearance, sent, matches) is some(file) {
+    if file.withdrawal is some(withdrawal) { return :withdrawn(file.address, withdrawal) }
+    return :pinned(file.address)
+  }
 
   // The link isn't broken if it's the address of a hidden file, so it mustn't lead to another.
   if not state.addresses.has(sent) and verdict.clear_match(link, matches) is some(chosen) {

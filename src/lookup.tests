@@ -1,7 +1,7 @@
 import ./samples {
   Damage, SampleCorrection, SampleLink, SampleName, SampleSave, Version, add_correction,
-  add_corrections, digit_runs, every_sample_name, put_file, searched_addresses, state_after,
-  state_of,
+  add_corrections, add_pin, digit_runs, every_sample_name, put_file, searched_addresses,
+  state_after, state_of,
 }
 
 fn summary(answer: Answer) -> Text {
@@ -9,6 +9,7 @@ fn summary(answer: Answer) -> Text {
     :file(attachment) => "file {attachment.address}"
     :renamed(address) => "renamed {address}"
     :withdrawn(address, _) => "withdrawn {address}"
+    :pinned(address) => "pinned {address}"
     :guessed(chosen) => "guessed {chosen.target.text}"
     :not_found(choices) => {
       "ask [{choices.map(it => if it.is_withdrawn { "!{it.target.text}" } else { it.target.text }).join(" ")}]"
@@ -159,6 +160,59 @@ test corrected_answer {
   "staff:new/a.pdf", "old/a.pdf"          => "ask []"
   "staff:new/a.pdf>public:b", "old/a.pdf" => "ask []"
   "v2/a.pdf", "v1/a.pdf"                  => "ask []"
+}
+
+// Each word of `pins` is a link and an address, as in "box=a.pdf".
+fn pinned_answer(files: Str, pins: Str, link: Str) -> Text {
+  var state = state_of(files)
+  add_correction(edit state, "old/", "new/")
+  for pin in pins.words() {
+    (pinned, some(address)) = pin.cut('=') else panic("not a pin")
+    add_pin(edit state, pinned, state.addresses.get(address)?.attachment_id else panic("no file"))
+  }
+
+  summary(resolve(state, :public, link))
+}
+
+test pinned_answer {
+  // A pin outranks a correction, a doubt and a revision, and leads to the current address.
+  "new/a b", "old/a=b", "old/a"                     => "pinned b"
+  "a.pdf a.png", "a.p=a.png", "a.p"                 => "pinned a.png"
+  "RevBGuide", "RevAGuide=RevBGuide", "RevAGuide"   => "pinned RevBGuide"
+  "a-1>a-2", "box-1=a-1", "box-1"                   => "pinned a-2"
+  "!staff:secret>public:b", "box=secret", "box"     => "withdrawn b"
+
+  // No correction leads to a pin.
+  "b", "new/a=b", "old/a"                           => "ask []"
+
+  // An exact address wins, even a former or a hidden one.
+  "a>c b", "a=b", "a"                               => "renamed c"
+  "!a b", "a=b", "a"                                => "withdrawn a"
+  "staff:a box", "a=box", "a"                       => "ask []"
+
+  // Otherwise the least repair wins, of those that the caller may read, and an address wins a tie.
+  "x y", "a%5Fb=x a_b=y", "a%255Fb"                 => "pinned x"
+  "staff:x y", "a%5Fb=x a_b=y", "a%255Fb"           => "pinned y"
+  "a%5Fb y", "a_b=y", "a%255Fb"                     => "guessed a%5Fb"
+  "staff:a b", "a=b", "a."                          => "pinned b"
+  "staff:a>public:c b", "a=b", "a."                 => "guessed c"
+  "a%5Fb y", "a_b).=y", "a%5Fb)."                   => "guessed a%5Fb"
+  "a/b y", "a\\b=y", "a%5Cb"                        => "pinned y"
+  "Ã©Ã©é y", "éé%E9=y", "éé%E9"                     => "pinned y"
+
+  // Another withdrawn file stops a pin if it would stop a guess, in any reading of the link.
+  "!setup.pdf b", "setup=b", "setup."               => "withdrawn setup.pdf"
+  "!kit-2.1 b", "kit-2=b", "kit-2"                  => "ask []"
+  "!new/a b", "old/a=b", "old/a"                    => "withdrawn new/a"
+  "!a%5Fb.pdf y", "a_b.pd=y", "a%5Fb.pd"            => "withdrawn a%5Fb.pdf"
+  "!q&a y", "q&amp;a=y", "q&amp;a"                  => "withdrawn q&a"
+  "!setup.pdf !b", "setup=b", "setup"               => "withdrawn setup.pdf"
+  "!setup.pdf b", "s.=b s=setup.pdf", "s."          => "withdrawn setup.pdf"
+
+  // These would stop no guess.
+  "!tv/setup b", "fax/setup=b", "fax/setup"         => "pinned b"
+  "!staff:setup.pdf b", "setup=b", "setup"          => "pinned b"
+  "!staff:setup.pdf>public:c b", "setup=b", "setup" => "pinned b"
 }
 
 // Returns the addresses that the answer names, if it's a guess or has choices.

@@ -7,6 +7,7 @@ import ./access { Editor }
 import ./address { Address }
 import ./damage
 import ./names { numbers_of }
+import ./pin_choice
 import ./pins { Pin, PinnedLink }
 import ./search
 import ./state { State, database }
@@ -50,6 +51,10 @@ fn file_to_pin(state: State, new: NewPin) -> Text {
 
   if state.pins.has(new.link) {
     fail error.conflict("that link is pinned already", code: "already_exists")
+  }
+
+  if pin_choice.is_stopped(id, search.find(state, :staff, new.link).matches) {
+    fail error.conflict("that link resembles a withdrawn file", code: "matches_withdrawn")
   }
 
   repaired = search.best_reading(state, :staff, damage.readings(new.link))

@@ -34,6 +34,7 @@ fn in_full(answer: Answer) -> Text {
     :file(found) => "file {found.address} {found.content.sha256}"
     :renamed(address) => "renamed {address}"
     :withdrawn(address, withdrawal) => "withdrawn {address} {withdrawal.reason}"
+    :pinned(address) => "pinned {address}"
     :guessed(chosen) => "guessed {chosen.target.text}"
     :not_found(choices) => "ask {choices.map(it => (it.target.text, it.likeness, it.is_withdrawn))}"
   }

@@ -11,7 +11,7 @@ pub fn link_to(address: Str) -> Href { Href.append_path("/files", address) }
 pub fn renamed(address: Str) -> Response { http.redirect(link_to(address), 301) }
 
 // This is only temporary, since a later upload may take the address that was asked for.
-pub fn guessed(address: Str) -> Response { http.redirect(link_to(address), 302) }
+pub fn rescued(address: Str) -> Response { http.redirect(link_to(address), 302) }
 
 // Programs get JSON. Like the server's other errors, it has a code and a message.
 data Gone is Json { error: Text, message: Text, address: Text, reason: Text, withdrawn_at: Moment }

@@ -178,7 +178,7 @@ pub fn best_reading(state: State, clearance: Audience, readings: [Text]) -> Text
     else readings[readings.size - 1]
 }
 
-fn first_address(state: State, clearance: Audience, readings: [Text]) -> Text? {
+pub fn first_address(state: State, clearance: Audience, readings: [Text]) -> Text? {
   readings[try readings.find_where(reading => state.readable_at(clearance, reading) is not none)]
 }
 
@@ -187,7 +187,7 @@ fn first_resembling(state: State, clearance: Audience, readings: [Text]) -> Text
 }
 
 // No repair makes a link longer.
-fn least_repaired_first(readings: [Text]) -> List<Text> {
+pub fn least_repaired_first(readings: [Text]) -> List<Text> {
   damage.variants(readings).sorted_by(it => -it.size)
 }
 

@@ -104,6 +104,13 @@ pub fn State.readable_at(self, clearance: Audience, address: Str) -> (Text, Atta
   if may_read(clearance, attachment.audience) { (id, attachment) } else { none }
 }
 
+// Returns the attachment that this link is pinned to, with its id, if this clearance may read it.
+pub fn State.readable_pin(self, clearance: Audience, link: Str) -> (Text, Attachment)? {
+  id = (try @pins.get(link)).attachment_id
+  attachment = @attachments.get(id) else panic("attachments are never removed")
+  if may_read(clearance, attachment.audience) { (id, attachment) } else { none }
+}
+
 pub fn State.is_known_to(self, clearance: Audience, address: Str) -> Bool {
   claim result == @could_see(clearance, address)
 
