@@ -5,36 +5,46 @@ import server/http { Created, Reply, Request, Response }
 import server/verbs { Verbs }
 import ./access { Audience, Editor }
 import ./corrections { Correction, Folder }
+import ./lookup
+import ./misses { Miss }
 import ./proposals { Example }
-import ./state { database }
+import ./replies { Choice }
+import ./state { State, database }
 
 pub fn add_routes(edit router: http.Router<Text>) {
-  router.read("GET /misses", list_misses)
   router.read("GET /corrections", list)
   router.write("POST /corrections", create)
   router.write("DELETE /corrections/:id", delete)
 
-  // This searches again for each of up to 10,000 links, and gives way to downloads meanwhile.
+  // These search again for each of up to 10,000 links, and give way to downloads meanwhile.
   reporting = http.Options { time_limit: 10m, priority: :low }
-  router.with(reporting, group => { group.read("GET /proposals", list_proposals) })
+  router.with(reporting, group => {
+    group.read("GET /misses", list_misses)
+    group.read("GET /proposals", list_proposals)
+  })
 }
 
 const max_listed_misses = 200
 
-data MissView { link: Text, clearance: Audience, requests: Int }
+data MissView { link: Text, clearance: Audience, requests: Int, choices: List<Choice> }
 data MissList is Json { misses: List<MissView> }
 
 fn list_misses(_: Editor, request: Request) -> MissList {
   now = Clock.now()
-  ranked = database.read(request, state => state.misses.recent(now).sorted_by(it => -it.requests))
-  shown = ranked.first_items(max_listed_misses)
-  MissList {
-    misses: shown.map(it => MissView {
-      link: it.link,
-      clearance: it.clearance,
-      requests: it.requests,
-    }),
+  MissList { misses: database.read(request, state => unsettled(state, state.misses.recent(now))) }
+}
+
+// Returns the commonest of the misses that would still fail, with what a visitor would be offered.
+fn unsettled(state: State, misses: [Miss]) -> List<MissView> {
+  var shown = List<MissView>()
+  for miss in misses.sorted_by(it => -it.requests) {
+    Miss { link, clearance, requests } = miss
+    :not_found(matches) = lookup.resolve(state, clearance, link) else continue
+    shown.push(MissView { link, clearance, requests, choices: matches.map(replies.choice) })
+    if shown.size == max_listed_misses { break }
   }
+
+  shown
 }
 
 // To accept one, an editor posts its `from` and `to` as a correction.

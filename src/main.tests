@@ -616,7 +616,7 @@ test "requests that fail at the same time are all counted, and rescued ones aren
     _ = simulate(only: [], () => tasks.map(links, link => anonymous().get("/files/{link}")))
     wait(5s)
     expect editor.get("/misses").json_at("misses")
-      == `[{"link":"lost.pdf","clearance":"public","requests":3},{"link":"gone.pdf","clearance":"public","requests":1}]`
+      == `[{"link":"lost.pdf","clearance":"public","requests":3,"choices":[]},{"link":"gone.pdf","clearance":"public","requests":1,"choices":[]}]`
     expect member("writer").get("/misses").status() == 403
   })
 }
@@ -778,6 +778,30 @@ test "a pin leads to another version if the editor says so" {
   })
 }
 
+// Waits for the counts to be saved, and returns each failed link with its audience and its count.
+fn listed(editor: TestClient) -> List<Text> {
+  wait(5s)
+  reply = editor.get("/misses")
+  List.filled_by(reply.int_at("misses.size"), at => {
+    (link, clearance) = (reply.text_at("misses.{at}.link"), reply.text_at("misses.{at}.clearance"))
+    "{link} {clearance} {reply.int_at("misses.{at}.requests")}"
+  })
+}
+
+test "a failed link is listed with just the choices that its visitor got" {
+  with_server(() => {
+    (editor, customer) = (member("editor"), member("customer"))
+    withdraw(editor, upload(editor, "guide-en.pdf"))
+    _ = (upload(editor, "guide-es.pdf", "customers"), upload(editor, "guide-et.pdf", "staff"))
+    replies = [customer, customer, anonymous()].map(client => client.get("/files/gui"))
+    expect listed(editor) == ["gui customers 2", "gui public 1"]
+    for at, reply in replies[1..] {
+      expect reply.int_at("choices.size") == 2 - at
+      expect editor.get("/misses").json_at("misses.{at}.choices") == reply.json_at("choices")
+    }
+  })
+}
+
 test "a pin only counts for those who may read its file" {
   with_server(() => {
     (editor, customer) = (member("editor"), member("customer"))
@@ -790,9 +814,11 @@ test "a pin only counts for those who may read its file" {
     }
 
     expect links.map(link => told(link)) == ["302 guides/licence.pdf", "404 []"]
+    expect listed(editor) == ["my-keys public 1"]
 
     set_audience(editor, keys, "public")
     for link in links { expect told(link) == "302 portal/keys.pdf" }
+    expect listed(editor).is_empty()
   })
 }
 

@@ -3,6 +3,7 @@
 import ./corrections { Correction, Folder, Rewrite }
 import ./misses { Miss }
 import ./names { Name }
+import ./pin_choice
 import ./search
 import ./state { State }
 import ./verdict { Match }
@@ -61,6 +62,8 @@ pub fn propose(state: State, misses: [Miss]) -> List<Proposal> {
     if state.addresses.has(miss.link) { continue }
     findings = search.find(state, miss.clearance, miss.link)
     if verdict.clear_match(findings.link, findings.matches) is not none { continue }
+    pinned = pin_choice.pinned_file(state, miss.clearance, miss.link, findings.matches)
+    if pinned is not none { continue }
     failures.push(Failure { miss, repaired: findings.link.text })
     for rewrite, correction in nominated_by(findings.link, findings.matches) {
       if corrections.has_rewrite(state.corrections, rewrite) { continue }

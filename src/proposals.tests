@@ -2,8 +2,8 @@ import tasks
 import ./access { Audience }
 import ./lookup
 import ./samples {
-  Damage, SampleCorrection, SampleLink, SampleSave, add_correction, add_corrections, state_after,
-  state_of,
+  Damage, SampleCorrection, SampleId, SampleLink, SampleSave, add_correction, add_corrections,
+  add_pin, state_after, state_of,
 }
 
 // Each word of `links` is one failed request by the public.
@@ -45,6 +45,14 @@ test "a correction isn't proposed once it has been added" {
   expect proposed_in(state, "old/a old/a") == ""
 }
 
+test "a request isn't counted if a pin answers it, for its own caller" {
+  for (id, expected) in [("x", "old/>new/ 2"), ("!y", "old/>new/ 2"), ("staff:z", "old/>new/ 4")] {
+    var state = state_of("new/a new/b x !y staff:z")
+    add_pin(edit state, "old/a", id)
+    expect proposed_in(state, "old/a old/a). old/b old/b") == expected
+  }
+}
+
 test "the 20 that rescue the most are shown" {
   folders = List.filled_by(150, i => "x".repeat(i + 1))
   misses =
@@ -59,6 +67,7 @@ data SampleMiss {
   damage: Damage?,
   clearance: Audience,
   requests: u8,
+  pinned_to: SampleId?,
 }
 
 test "each proposal rescues just the requests that it says, once it's added" (
@@ -74,6 +83,12 @@ test "each proposal rescues just the requests that it says, once it's added" (
       SampleLink { save: it.save, folder: it.folder, first: it.damage, second: none }.text(saves)
     Miss { link, clearance: it.clearance, requests: it.requests }
   })
+
+  for at, it in drawn {
+    if it.pinned_to is some(id) and state.attachments.has("{id}") {
+      add_pin(edit state, misses[at].link, "{id}")
+    }
+  }
 
   failing = misses.filter(it => lookup.resolve(state, it.clearance, it.link) is :not_found(_))
   for proposal in propose(state, misses) {

@@ -16,7 +16,7 @@ pub fn rescued(address: Str) -> Response { http.redirect(link_to(address), 302) 
 // Programs get JSON. Like the server's other errors, it has a code and a message.
 data Gone is Json { error: Text, message: Text, address: Text, reason: Text, withdrawn_at: Moment }
 data NotFound is Json { error: Text, message: Text, choices: List<Choice> }
-data Choice { address: Text, url: Text, likeness: Text, withdrawn: Bool }
+pub data Choice { address: Text, url: Text, likeness: Text, withdrawn: Bool }
 
 pub fn withdrawn(request: Request, address: Str, withdrawal: Withdrawal) -> Response {
   Withdrawal { reason, at } = withdrawal
@@ -37,7 +37,7 @@ pub fn not_found(request: Request, matches: [Match]) -> Response {
   http.json(404, json.encode(body)).header("vary", "accept")
 }
 
-fn choice(found: Match) -> Choice {
+pub fn choice(found: Match) -> Choice {
   // The target is what `lookup.resolve` vouches for, and not the address that matched.
   claim result.address == found.target.text and result.withdrawn == found.is_withdrawn
   claim before link_to(address) { address == found.target.text }

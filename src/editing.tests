@@ -1,0 +1,21 @@
+import ./samples { add_correction, add_pin, state_of }
+
+fn miss(link: Str, requests: Int = 1, clearance: Audience = :public) -> Miss {
+  Miss { link, clearance, requests }
+}
+
+test "a link is only listed while it would get 404, for its own audience" {
+  var state = state_of("file former>renamed !withdrawn new/moved staff:hidden")
+  add_correction(edit state, "old/", "new/")
+  add_pin(edit state, "box", "staff:hidden")
+  links = ["file", "FILE", "former", "withdrawn", "old/moved", "hidden", "box"]
+  expect unsettled(state, links.map(link => miss(link))).map(it => it.link) == ["hidden", "box"]
+  expect unsettled(state, links.map(link => miss(link, clearance: :staff))).is_empty()
+}
+
+test "links that are settled take none of the 200 places" {
+  var state = state_of("file")
+  for i in 300..600 { add_pin(edit state, "{i}", "file") }
+  expect unsettled(state, List.filled_by(600, i => miss("{i}", i + 1))).map(it => it.requests)
+    == List.filled_by(200, i => 300 - i)
+}
