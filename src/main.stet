@@ -11,6 +11,7 @@ import server/members
 import server/saved_state
 import ./access
 import ./accounts
+import ./dismissing
 import ./downloads
 import ./editing
 import ./pinning
@@ -22,6 +23,7 @@ import ./unreadable
 
 fn add_routes(edit router: http.Router<Text>) {
   accounts.add_routes(edit router)
+  dismissing.add_routes(edit router)
   downloads.add_routes(edit router)
   editing.add_routes(edit router)
   pinning.add_routes(edit router)

@@ -8,8 +8,8 @@ import server/scenarios {
 import server/two_worlds
 import ./access { Audience }
 import ./scenes {
-  admin_settings, correct, follow, link_to, log_in, member, pin, redirection, refusal, rename,
-  set_role, sign_up, try_upload, upload, withdraw,
+  admin_settings, correct, dismiss, dismiss_proposal, follow, link_to, log_in, member, pin,
+  redirection, refusal, rename, set_role, sign_up, try_upload, upload, withdraw,
 }
 
 with scenarios
@@ -852,6 +852,62 @@ test "a pin wins over an address that takes more repair" {
   })
 }
 
+test "a dismissal is listed as it was sent, until it's deleted" {
+  with_server(() => {
+    editor = member("editor")
+    (link, proposal) = (dismiss(editor, "a.php"), dismiss_proposal(editor, "Old/", ""))
+    (link_id, proposal_id) = (link.text_at("id"), proposal.text_at("id"))
+    expect link.status() == 201 and proposal.status() == 201
+    expect link.body == json.object().put("id", link_id).put("link", "a.php").finish()
+    expect proposal.body
+      == json.object().put("id", proposal_id).put("from", "Old/").put("to", "").finish()
+
+    power_loss()
+    start([])
+    expect editor.get("/dismissals").json_at("dismissals") == "[{link.body},{proposal.body}]"
+    for status in [204, 404] {
+      expect editor.delete("/dismissals/{link_id}").status() == status
+    }
+
+    expect editor.get("/dismissals").json_at("dismissals") == "[{proposal.body}]"
+  })
+}
+
+test "a dismissal needs an editor, and one whole form" {
+  with_server(() => {
+    editor = member("editor")
+    expect dismiss(member("writer"), "a").status() == 403
+    for body in [
+      `{}`,
+      `{"from":"a/"}`,
+      `{"to":"b/"}`,
+      `{"link":"a","from":"a/"}`,
+      `{"link":"a","to":"b/"}`,
+      `{"link":"a","from":"a/","to":"b/"}`,
+      `{"from":"a","to":"b/"}`,
+    ] {
+      expect editor.post("/dismissals", body).status() == 400
+    }
+
+    expect dismiss(editor, "a".repeat(1_025)).status() == 400
+    for link in ["a".repeat(1_024), "", "a", "A"] {
+      expect dismiss(editor, link).status() == 201
+      expect refusal(dismiss(editor, link)) == "409 already_exists"
+    }
+  })
+}
+
+test "when a proposal is dismissed twice at once, it's saved once" {
+  with_server(() => {
+    editor = member("editor")
+    statuses = simulate(only: [], () => {
+      tasks.map(["a/", "A/"], from => dismiss_proposal(editor, from, "").status())
+    })
+
+    expect statuses.sorted() == [201, 409]
+  })
+}
+
 // A customer has no data of their own, so this is about who may use which route. The two tests
 // below find the routes by themselves.
 fn set_up_customer(name: Str) -> Customer {
@@ -864,11 +920,14 @@ fn set_up_customer(name: Str) -> Customer {
   withdraw(writer, upload(writer, "{name}-old.pdf", "staff"))
   _ = correct(admin, "{name}/", "guides/")
   _ = pin(admin, "box/{name}", "guides/{name}.pdf", other_version: true)
+  _ = dismiss(admin, "{name}.php")
+  _ = dismiss_proposal(admin, "{name}/", "")
   Customer {
     people: [customer],
     staff: [admin, writer],
     staff_only: [
-      "/attachments/*", "/corrections/*", "/members/*", "/misses", "/pins/*", "/proposals",
+      "/attachments/*", "/corrections/*", "/dismissals/*", "/members/*", "/misses", "/pins/*",
+      "/proposals",
     ],
     refused: [(writer, "/* except /attachments/* /files/* /join /login /logout /healthz")],
   }

@@ -4,6 +4,7 @@ import server/attachments
 import ./access { Audience }
 import ./address { Address }
 import ./corrections { Correction, Folder }
+import ./dismissals { FailedLink }
 import ./pins { Pin }
 import ./state { Attachment, State, Withdrawal }
 
@@ -53,6 +54,10 @@ pub fn add_correction(edit state: State, from: Str, to: Str) {
 
 pub fn add_pin(edit state: State, link: Str, attachment_id: Str) {
   state.pins.put(link, Pin { id: link, attachment_id })
+}
+
+pub fn dismiss_link(edit state: State, link: Str) {
+  state.dismissals.put(link, :link(FailedLink.of(link) else panic("it's too long")))
 }
 
 // The parts of generated addresses are few and alike, so that they often resemble each other.

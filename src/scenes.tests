@@ -59,6 +59,14 @@ pub fn pin(editor: TestClient, link: Str, address: Str, other_version: Bool = fa
   )
 }
 
+pub fn dismiss(editor: TestClient, link: Str) -> Reply {
+  editor.post("/dismissals", json.object().put("link", link).finish())
+}
+
+pub fn dismiss_proposal(editor: TestClient, from: Str, to: Str) -> Reply {
+  editor.post("/dismissals", json.object().put("from", from).put("to", to).finish())
+}
+
 // Returns a reply's status and its code, as in "409 address_taken".
 pub fn refusal(reply: Reply) -> Text { "{reply.status()} {reply.text_at("error")}" }
 

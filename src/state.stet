@@ -6,6 +6,7 @@ import server/store
 import ./access { Audience, may_read }
 import ./address { Address }
 import ./corrections { Corrections }
+import ./dismissals { Dismissals }
 import ./listings { Listing, Listings, Shelf }
 import ./misses { Misses }
 import ./pins { Pins }
@@ -13,6 +14,7 @@ import ./pins { Pins }
 const max_addresses_per_file = 1_000
 const max_corrections = 1_000
 const max_pins = 10_000
+const max_dismissals = 10_000
 
 pub type MediaType = Text where it.size <= 255
 
@@ -42,6 +44,7 @@ pub type State {
   pub corrections: Corrections = store.Table(),
   pub misses: Misses = Misses(),
   pub pins: Pins = store.Table(),
+  pub dismissals: Dismissals = store.Table(),
 }
 
 pub State is store.Tables
@@ -172,7 +175,14 @@ pub State is saved_state.Stored {
 
   fn rules(before: State, after: State, edit tx: Tx) {
     // A new table won't compile until it's listed here.
-    State { attachments: files, addresses, corrections: prefixes, misses: _, pins: pinned } = after
+    State {
+      attachments: files,
+      addresses,
+      corrections: prefixes,
+      misses: _,
+      pins: pinned,
+      dismissals: dismissed,
+    } = after
 
     by_writer = files.all_changes(before.attachments, (_, _, _) => tx.role >= access.writer_level)
       and addresses.all_changes(before.addresses, (_, _, _) => tx.role >= access.writer_level)
@@ -250,6 +260,15 @@ pub State is saved_state.Stored {
     has_files = pinned.all_new_values(before.pins, it => it.attachment_id, id => files.has(id))
     kept_pins = tx.keeps_rule("a pin leads to a file", has_files)
     proved require kept_pins
+
+    dismissed_by_editor =
+      dismissed.all_changes(before.dismissals, (_, _, _) => tx.role >= access.editor_level)
+    tx.guard_rule("only an editor changes a dismissal", dismissed_by_editor)
+    tx.guard_rule(
+      "there are at most 10,000 dismissals",
+      dismissed.size() <= max_dismissals,
+      message: "There are too many dismissals.",
+    )
 
     if not tx.skips_proof {
       proved require if before.is_consistent() { after.is_consistent() }

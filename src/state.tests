@@ -1,7 +1,7 @@
 // These break each of `State.rules` on purpose. The routes never do, so nothing else would notice
 // if a rule were weakened.
 import ./access { Role }
-import ./samples { add_correction, add_pin, put_file, state_of }
+import ./samples { add_correction, add_pin, dismiss_link, put_file, state_of }
 
 // Returns whether the rules let this role make the edit. It usually starts with one file, whose id
 // is "a>b".
@@ -105,5 +105,15 @@ test "only an editor pins a link, and only to a file that exists" (role: Role) {
 test "there are at most 10,000 pins" {
   count = each(10_000, 10_001)
   expect is_allowed(:admin, state => for i in 0..count { add_pin(edit state, "{i}", "a>b") })
+    == (count == 10_000)
+}
+
+test "only an editor dismisses a link" (role: Role) {
+  expect is_allowed(role, state => dismiss_link(edit state, "x")) == (role is :editor | :admin)
+}
+
+test "there are at most 10,000 dismissals" {
+  count = each(10_000, 10_001)
+  expect is_allowed(:admin, state => for i in 0..count { dismiss_link(edit state, "{i}") })
     == (count == 10_000)
 }
