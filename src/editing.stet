@@ -5,6 +5,7 @@ import server/http { Created, Reply, Request, Response }
 import server/verbs { Verbs }
 import ./access { Audience, Editor }
 import ./corrections { Correction, Folder }
+import ./dismissals
 import ./lookup
 import ./misses { Miss }
 import ./proposals { Example }
@@ -34,11 +35,12 @@ fn list_misses(_: Editor, request: Request) -> MissList {
   MissList { misses: database.read(request, state => unsettled(state, state.misses.recent(now))) }
 }
 
-// Returns the commonest of the misses that would still fail, with what a visitor would be offered.
+// Returns the commonest misses that aren't dismissed and would still fail, each with its choices.
 fn unsettled(state: State, misses: [Miss]) -> List<MissView> {
   var shown = List<MissView>()
   for miss in misses.sorted_by(it => -it.requests) {
     Miss { link, clearance, requests } = miss
+    if dismissals.has_link(state.dismissals, link) { continue }
     :not_found(matches) = lookup.resolve(state, clearance, link) else continue
     shown.push(MissView { link, clearance, requests, choices: matches.map(replies.choice) })
     if shown.size == max_listed_misses { break }

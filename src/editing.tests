@@ -1,4 +1,4 @@
-import ./samples { add_correction, add_pin, state_of }
+import ./samples { add_correction, add_pin, dismiss_link, state_of }
 
 fn miss(link: Str, requests: Int = 1, clearance: Audience = :public) -> Miss {
   Miss { link, clearance, requests }
@@ -15,7 +15,15 @@ test "a link is only listed while it would get 404, for its own audience" {
 
 test "links that are settled take none of the 200 places" {
   var state = state_of("file")
-  for i in 300..600 { add_pin(edit state, "{i}", "file") }
+  for i in 300..450 { add_pin(edit state, "{i}", "file") }
+  for i in 450..600 { dismiss_link(edit state, "{i}") }
   expect unsettled(state, List.filled_by(600, i => miss("{i}", i + 1))).map(it => it.requests)
     == List.filled_by(200, i => 300 - i)
+}
+
+test "a dismissal hides exactly its link, for every audience" {
+  var state = State()
+  dismiss_link(edit state, "a.php")
+  misses = Audience.all.map(it => miss("a.php", clearance: it)) + [miss("A.php"), miss("a.php.")]
+  expect unsettled(state, misses).map(it => it.link) == ["A.php", "a.php."]
 }

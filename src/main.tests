@@ -908,6 +908,69 @@ test "when a proposal is dismissed twice at once, it's saved once" {
   })
 }
 
+// Returns an editor, once two files have been uploaded and nine requests have failed.
+fn editor_with_misses() -> TestClient {
+  editor = member("editor")
+  for address in ["guides/setup.pdf", "guides/wiring.pdf"] { _ = upload(editor, address) }
+  for (link, count) in [("wp-login.php", 4), ("manuals/setup.pdf", 3), ("manuals/wiring.pdf", 2)] {
+    for _ in 0..count { expect anonymous().get("/files/{link}").status() == 404 }
+  }
+
+  wait(5s)
+  editor
+}
+
+fn proposed(editor: TestClient) -> List<Text> {
+  reply = editor.get("/proposals")
+  List.filled_by(reply.int_at("proposals.size"), at => {
+    (from, to) = (reply.text_at("proposals.{at}.from"), reply.text_at("proposals.{at}.to"))
+    "{from}>{to} {reply.int_at("proposals.{at}.requests")}"
+  })
+}
+
+test "an editor works the list down to nothing" {
+  with_server(() => {
+    editor = editor_with_misses()
+    expect listed(editor)
+      == ["wp-login.php public 4", "manuals/setup.pdf public 3", "manuals/wiring.pdf public 2"]
+    list = editor.get("/misses")
+    expect List.filled_by(3, at => list.int_at("misses.{at}.choices.size")) == [0, 1, 1]
+    expect proposed(editor) == ["manuals/>guides/ 5"]
+
+    choice = list.text_at("misses.1.choices.0.address")
+    expect pin(editor, "manuals/setup.pdf", choice).status() == 201
+    dismissal = dismiss(editor, "wp-login.php").text_at("id")
+    expect listed(editor) == ["manuals/wiring.pdf public 2"]
+    expect proposed(editor) == ["manuals/>guides/ 2"]
+
+    expect correct(editor, "manuals/", "guides/").status() == 201
+    expect listed(editor).is_empty()
+
+    expect told("wp-login.php") == "404 []"
+    expect listed(editor).is_empty()
+    expect editor.delete("/dismissals/{dismissal}").status() == 204
+    expect listed(editor) == ["wp-login.php public 5"]
+  })
+}
+
+test "a dismissed correction isn't proposed, however it's spelled, but can be posted" {
+  with_server(() => {
+    editor = editor_with_misses()
+    expect dismiss(editor, "manuals/wiring.pdf").status() == 201
+    expect proposed(editor) == ["manuals/>guides/ 3"]
+
+    expect dismiss_proposal(editor, "Manuals/", "guides/").status() == 201
+    power_loss()
+    start([])
+    expect proposed(editor).is_empty()
+    expect listed(editor) == ["wp-login.php public 4", "manuals/setup.pdf public 3"]
+    expect refusal(dismiss_proposal(editor, "manuals/", "guides/")) == "409 already_exists"
+
+    expect correct(editor, "manuals/", "guides/").status() == 201
+    expect told("manuals/wiring.pdf") == "302 guides/wiring.pdf"
+  })
+}
+
 // A customer has no data of their own, so this is about who may use which route. The two tests
 // below find the routes by themselves.
 fn set_up_customer(name: Str) -> Customer {

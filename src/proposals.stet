@@ -1,6 +1,7 @@
 // Turns recurring failures into proposed corrections. Each failure nominates the corrections that
 // would lead it to a file of the same name. The most popular are then tried on every failure.
 import ./corrections { Correction, Folder, Rewrite }
+import ./dismissals
 import ./misses { Miss }
 import ./names { Name }
 import ./pin_choice
@@ -60,6 +61,7 @@ pub fn propose(state: State, misses: [Miss]) -> List<Proposal> {
   var failures = List<Failure>(), ballot = Ballot {}
   for miss in misses.sorted_by(it => -it.requests) {
     if state.addresses.has(miss.link) { continue }
+    if dismissals.has_link(state.dismissals, miss.link) { continue }
     findings = search.find(state, miss.clearance, miss.link)
     if verdict.clear_match(findings.link, findings.matches) is not none { continue }
     pinned = pin_choice.pinned_file(state, miss.clearance, miss.link, findings.matches)
@@ -67,6 +69,7 @@ pub fn propose(state: State, misses: [Miss]) -> List<Proposal> {
     failures.push(Failure { miss, repaired: findings.link.text })
     for rewrite, correction in nominated_by(findings.link, findings.matches) {
       if corrections.has_rewrite(state.corrections, rewrite) { continue }
+      if dismissals.has_rewrite(state.dismissals, rewrite) { continue }
       ballot.vote(rewrite, correction, miss.requests)
     }
   }

@@ -3,7 +3,7 @@ import ./access { Audience }
 import ./lookup
 import ./samples {
   Damage, SampleCorrection, SampleId, SampleLink, SampleSave, add_correction, add_corrections,
-  add_pin, state_after, state_of,
+  add_pin, dismiss_correction, dismiss_link, state_after, state_of,
 }
 
 // Each word of `links` is one failed request by the public.
@@ -59,6 +59,29 @@ test "the 20 that rescue the most are shown" {
     List.filled_by(150, i => Miss { link: "{folders[i]}/a", clearance: :public, requests: i + 1 })
   expect propose(state_of("new/a"), misses).map(it => it.requests)
     == List.filled_by(20, i => 150 - i)
+}
+
+test "what's dismissed takes no place among the proposals, or among those that are tried" {
+  folders = List.filled_by(150, i => "x".repeat(i + 1))
+  misses =
+    List.filled_by(150, i => Miss { link: "{folders[i]}/a", clearance: :public, requests: i + 1 })
+  var state = state_of("new/a")
+  is_by_link = each(false, true)
+  for folder in folders[30..] {
+    if is_by_link {
+      dismiss_link(edit state, "{folder}/a")
+    } else {
+      dismiss_correction(edit state, "_{folder.upper_ascii()}/", "Né-w/")
+    }
+  }
+
+  expect propose(state, misses).map(it => it.requests) == List.filled_by(20, i => 30 - i)
+}
+
+test "a dismissed correction leaves the others from its folder" {
+  var state = state_of("en/a de/a")
+  dismiss_correction(edit state, "old/", "de/")
+  expect proposed_in(state, "old/a old/a") == "old/>en/ 2"
 }
 
 data SampleMiss {

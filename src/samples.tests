@@ -43,13 +43,15 @@ pub fn state_of(files: Str) -> State {
   state
 }
 
-pub fn add_correction(edit state: State, from: Str, to: Str) {
-  correction = Correction {
+fn correction_of(from: Str, to: Str) -> Correction {
+  Correction {
     from: Folder.of(from) else panic("not a folder"),
     to: Folder.of(to) else panic("not a folder"),
   }
+}
 
-  state.corrections.put("{from} {to}", correction)
+pub fn add_correction(edit state: State, from: Str, to: Str) {
+  state.corrections.put("{from} {to}", correction_of(from, to))
 }
 
 pub fn add_pin(edit state: State, link: Str, attachment_id: Str) {
@@ -58,6 +60,10 @@ pub fn add_pin(edit state: State, link: Str, attachment_id: Str) {
 
 pub fn dismiss_link(edit state: State, link: Str) {
   state.dismissals.put(link, :link(FailedLink.of(link) else panic("it's too long")))
+}
+
+pub fn dismiss_correction(edit state: State, from: Str, to: Str) {
+  state.dismissals.put("{from} {to}", :correction(correction_of(from, to)))
 }
 
 // The parts of generated addresses are few and alike, so that they often resemble each other.
