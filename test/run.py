@@ -10,11 +10,14 @@ import random
 import subprocess
 import time
 from concurrent.futures import ThreadPoolExecutor
+from functools import partial
 from urllib.parse import quote
 
 FILES = int(os.environ.get("FILES", 5_000))
 MAX_FILE_BYTES = 256 << 20
 MAX_MISSES = 10_000
+MAX_PINS = 10_000
+MAX_DISMISSALS = 10_000
 LOGIN = {"name": "admin", "password": "a long password"}
 cookie = ""
 
@@ -51,6 +54,18 @@ def upload(address, content=b"content", connection=None):
 
 def visit(link, connection=None):
     return call("GET", f"/files/{link}", signed_in=False, connection=connection)
+
+
+def post(path, body, connection=None):
+    return call("POST", path, body, connection=connection)
+
+
+def listed(name):
+    began = time.monotonic()
+    response = call("GET", f"/{name}")
+    assert response.status == 200, (response.status, response.data)
+    print(f"{name}: {len(response.data)} bytes in {time.monotonic() - began:.1f} s")
+    return json.loads(response.data)[name]
 
 
 def in_parallel(title, status, send, items):
@@ -100,6 +115,7 @@ def check_longest_misses():
     time.sleep(3)
     response = call("GET", "/proposals")
     assert response.status == 200, (response.status, response.data)
+    assert len(listed("misses")) == 200
 
 
 def check_search_and_proposals():
@@ -122,7 +138,23 @@ def check_search_and_proposals():
     assert (best["from"], best["to"], best["requests"]) == ("manuals/", "guides/", 2 * len(lost)), best
     assert len(json.loads(call("GET", "/misses").data)["misses"]) == 200
     assert call("POST", "/corrections", {"from": best["from"], "to": best["to"]}).status == 201
+
+    # Each of the rescued links now has to be searched for and passed over.
+    assert [miss["requests"] for miss in listed("misses")] == [1] * 200
     return lost[0]
+
+
+def check_most_pins_and_dismissals(name):
+    # These are the longest links, and JSON takes six bytes for each of their control characters.
+    links = [f"box/{i}".ljust(1_024, "\x01") for i in range(MAX_PINS - 1)] + ["é" * 512]
+    pins = [{"link": link, "address": f"guides/{name}", "other_version": True} for link in links]
+    in_parallel("before pins", 302, visit, [f"guides/{name})."] * 2_000)
+    in_parallel("pins", 201, partial(post, "/pins"), pins)
+    in_parallel("dismissals", 201, partial(post, "/dismissals"), [{"link": link} for link in links])
+    assert post("/pins", {"link": "more", "address": f"guides/{name}"}).status == 409
+    assert post("/dismissals", {"link": "more"}).status == 409
+    in_parallel("after pins", 302, visit, [f"guides/{name})."] * 2_000)
+    return links[-1]
 
 
 server = start()
@@ -132,12 +164,15 @@ try:
     check_downloads_during_replacements()
     check_longest_misses()
     name = check_search_and_proposals()
+    pinned = check_most_pins_and_dismissals(name)
 
     server.kill()
     server.wait()
     server = start()
     assert visit(f"manuals/{name}").getheader("location") == f"/files/guides/{name}"
     assert visit(f"guides/{name}").data == b"content"
+    assert visit(quote(pinned)).getheader("location") == f"/files/guides/{name}"
+    assert (len(listed("pins")), len(listed("dismissals"))) == (MAX_PINS, MAX_DISMISSALS)
 
     server.terminate()
     assert server.wait(15) == 0, "the server didn't stop cleanly"
