@@ -198,6 +198,7 @@ test pinned_answer {
   "staff:a>public:c b", "a=b", "a."                 => "guessed c"
   "a%5Fb y", "a_b).=y", "a%5Fb)."                   => "guessed a%5Fb"
   "a/b y", "a\\b=y", "a%5Cb"                        => "pinned y"
+  "Ã©Ã©é éé%E9 y", "éé%E9=y", "éé%E9."              => "guessed Ã©Ã©é"
   "Ã©Ã©é y", "éé%E9=y", "éé%E9"                     => "pinned y"
 
   // Another withdrawn file stops a pin if it would stop a guess, in any reading of the link.

@@ -13,12 +13,13 @@ pub fn pinned_file(state: State, clearance: Audience, sent: Str, matches: [Match
   // The link as it was sent comes first, even if reading it as Latin-1 has made it longer.
   readings: List<Text> = [sent] + search.least_repaired_first(damage.readings(sent))
   link = try readings.first_where(it => has_usable_pin(state, clearance, it, matches))
-  if search.first_address(state, clearance, readings) is some(address)
-      and not is_less_repaired(link, address) {
-    return none
-  }
-
+  if readings.any(it => is_address_before(state, clearance, it, link)) { return none }
   state.readable_pin(clearance, link)?.1
+}
+
+// Returns whether this reading is an address, and takes no more repair than the pinned link.
+fn is_address_before(state: State, clearance: Audience, reading: Str, link: Str) -> Bool {
+  state.readable_at(clearance, reading) is not none and not is_less_repaired(link, reading)
 }
 
 fn has_usable_pin(state: State, clearance: Audience, link: Str, matches: [Match]) -> Bool {

@@ -178,7 +178,7 @@ pub fn best_reading(state: State, clearance: Audience, readings: [Text]) -> Text
     else readings[readings.size - 1]
 }
 
-pub fn first_address(state: State, clearance: Audience, readings: [Text]) -> Text? {
+fn first_address(state: State, clearance: Audience, readings: [Text]) -> Text? {
   readings[try readings.find_where(reading => state.readable_at(clearance, reading) is not none)]
 }
 
