@@ -16,6 +16,15 @@ pub type Answer =
   | guessed(Match)
   | not_found(choices: List<Match>)
 
+// One of these readings is no address, and is pinned to the readable file that's now at `address`.
+spec fn is_pinned(state: State, clearance: Audience, readings: [Text], address: Str) -> Bool {
+  any reading in readings {
+    state.pinned_at(clearance, reading) is some((_, file))
+      and file.address == address
+      and state.seen_at(clearance, reading) is none
+  }
+}
+
 // `link` is the path after /files/, decoded once.
 pub fn resolve(state: State, clearance: Audience, link: Str) -> Answer {
   // An exact address, current or former, gets its own file or nothing.
@@ -27,7 +36,8 @@ pub fn resolve(state: State, clearance: Audience, link: Str) -> Answer {
     some(stored) => result is :renamed(address) and address == stored.address
   }
 
-  // Nothing is suggested or reported that the caller can't read, and no guess is a withdrawn file.
+  // Nothing is suggested or reported that the caller can't read, and no guess or pin redirects to a
+  // withdrawn file.
   claim match result {
     :guessed(chosen) => is_sound(state, clearance, chosen) and not chosen.is_withdrawn
     :not_found(choices) => every choice in choices { is_sound(state, clearance, choice) }
@@ -35,7 +45,13 @@ pub fn resolve(state: State, clearance: Audience, link: Str) -> Answer {
       is_readable_as(state, clearance, id, address)
         and state.attachments.row(id)?.withdrawal == some(told)
     }
-    :file(_) | :renamed(_) | :pinned(_) => true
+    :pinned(address) => any id: Text {
+      state.attachments.row(id) is some(file)
+        and file.address == address
+        and may_read(clearance, file.audience)
+        and file.withdrawal is none
+    }
+    :file(_) | :renamed(_) => true
   }
 
   // No answer has a name that its file only had while the caller couldn't read it, unless they sent
@@ -81,17 +97,23 @@ pub fn resolve(state: State, clearance: Audience, link: Str) -> Answer {
   spec repaired = Name(search.best_reading(state, clearance, damage.readings(link)))
   claim match result {
     :guessed(chosen) => numbers_of(chosen.target.text) == numbers_of(repaired.text)
-    :withdrawn(address, _) => address == link or numbers_of(address) == numbers_of(repaired.text)
+    :withdrawn(address, _) => address == link
+      or numbers_of(address) == numbers_of(repaired.text)
+      or is_pinned(state, clearance, sent, address)
     :not_found(choices) => every choice in choices { is_same_version(repaired, choice) }
     :file(_) | :renamed(_) | :pinned(_) => true
   }
 
-  // A clear case is redirected or reported as withdrawn, and any other gets its choices.
+  // Unless a pin answers it, a clear case is redirected or reported as withdrawn, and any other
+  // gets its choices.
   claim every found in matches {
     if is_clear(repaired, matches, found) and not state.addresses.has(link) {
       match result {
         :guessed(chosen) => chosen.attachment_id == found.attachment_id
-        :withdrawn(_, told) => state.attachments.row(found.attachment_id)?.withdrawal == some(told)
+        :withdrawn(address, told) => state.attachments.row(found.attachment_id)?.withdrawal
+            == some(told)
+          or is_pinned(state, clearance, sent, address)
+        :pinned(_) => true
         else => false
       }
     }
@@ -99,17 +121,19 @@ pub fn resolve(state: State, clearance: Audience, link: Str) -> Answer {
 
   claim if result is :not_found(choices) { offers_all(repaired, matches, choices) }
 
-  // A link that's a readable file's address once it's repaired leads to no other, and to no dead
-  // end.
+  // A link that's a readable file's address once it's repaired leads to no other, unless by a pin,
+  // and to no dead end.
   claim if state.file_at(repaired.text) is some(meant)
       and may_read(clearance, meant.audience)
       and repaired.text.size <= 1_024
       and not state.addresses.has(link) {
     match result {
       :guessed(chosen) => state.id_at(repaired.text) == some(chosen.attachment_id)
-      :withdrawn(_, told) => meant.withdrawal == some(told)
+      :withdrawn(address, told) =>
+        meant.withdrawal == some(told) or is_pinned(state, clearance, sent, address)
+      :pinned(_) => true
       :not_found(choices) => not choices.is_empty()
-      :file(_) | :renamed(_) | :pinned(_) => false
+      :file(_) | :renamed(_) => false
     }
   }
 
@@ -122,6 +146,33 @@ pub fn resolve(state: State, clearance: Audience, link: Str) -> Answer {
         state.id_at(choice.target.text) == some(choice.attachment_id)
       }
       :file(_) | :withdrawn(_, _) | :pinned(_) => true
+    }
+  }
+
+  // A pin is only followed if the link is repaired into the pinned one, and never by a search.
+  claim if result is :pinned(address) { is_pinned(state, clearance, sent, address) }
+
+  // A pinned link gets its file, unless another that's close is withdrawn. Even then it's never
+  // redirected elsewhere.
+  claim if state.pinned_at(clearance, link) is some((id, file)) and not state.addresses.has(link) {
+    if not pin_choice.has_free_way(id, matches) {
+      result is :withdrawn(_, _) | :not_found(_)
+    } else if file.withdrawal is some(why) {
+      result is :withdrawn(address, told) and address == file.address and told == why
+    } else {
+      result is :pinned(address) and address == file.address
+    }
+  }
+
+  // A pin leads past no withdrawn file that the search found, or that's spelled like the link.
+  claim if result is :pinned(_) { not search.has_close(matches, true) }
+  claim if state.is_consistent()
+      and result is :pinned(_)
+      and search.best_reading(state, clearance, damage.readings(link)).size <= 1_024 {
+    every reading in sent {
+      if reading.size <= 1_024 and Name(reading) returns name {
+        not is_stored(state, clearance, name, is_withdrawn: true)
+      }
     }
   }
 

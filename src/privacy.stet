@@ -1,15 +1,16 @@
-// Proves that the files which a caller can't read, and the names which they could never see, make
-// no difference to what their link gets. Nothing calls this code, but main imports it so that it's
-// proved.
+// Proves that the files which a caller can't read, the pins to those, the names which they could
+// never see and all dismissals make no difference to what their link gets. Nothing calls this code,
+// but main imports it so that it's proved.
 import ./access { Audience }
 import ./damage
 import ./lookup
+import ./pin_choice { have_same_pins }
 import ./search { look_the_same }
 import ./state { State }
 
-// The two states may differ in any hidden file or name that wasn't sent, or in which there are. The
-// one exception is in NOTES.md: a link that's exactly a hidden file's address is asked about, where
-// it would have been guessed at.
+// The two states may differ in any hidden file or name that wasn't sent, or in which there are. So
+// they may in any other pin, and in any dismissal. The one exception is in NOTES.md: a link that's
+// exactly a hidden file's address is asked about, where it would have been guessed at or pinned.
 pub fn hidden_files_change_no_answer(
   a: State,
   b: State,
@@ -18,6 +19,7 @@ pub fn hidden_files_change_no_answer(
 ) -> ProofOnly<Bool> fails nothing {
   proved require a.is_consistent(), b.is_consistent()
   proved require look_the_same(a, b, clearance, damage.variants(damage.readings(link)))
+  proved require have_same_pins(a, b, clearance, damage.variants(damage.readings(link)))
   claim result
 
   search.find_twice(a, b, clearance, link)
@@ -30,6 +32,10 @@ pub fn hidden_files_change_no_answer(
     prove search.is_sound(a, clearance, each)
     prove a.id_at(each.target.text) == some(each.attachment_id)
     prove identical(a.seen_at(clearance, each.target.text), b.seen_at(clearance, each.target.text))
+  }
+
+  if a.addresses.has(link) == b.addresses.has(link) {
+    proof pin_choice.same_pin(a, b, clearance, link, found.matches)
   }
 
   prove if in_a is :not_found(_) and in_b is :not_found(_) { identical(in_a, in_b) }

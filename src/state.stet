@@ -98,6 +98,13 @@ pub spec fn State.searched_at(self, clearance: Audience, address: Str) -> (Text,
   if @could_see(clearance, address) { @seen_at(clearance, address) } else { none }
 }
 
+// All that this clearance may know of a link's pin.
+pub spec fn State.pinned_at(self, clearance: Audience, link: Str) -> (Text, Attachment)? {
+  id = (try @pins.row(link)).attachment_id
+  file = try @attachments.row(id)
+  if may_read(clearance, file.audience) { (id, file) } else { none }
+}
+
 // Returns the attachment that has or had this address, with its id, if this clearance may read it.
 pub fn State.readable_at(self, clearance: Audience, address: Str) -> (Text, Attachment)? {
   claim identical(result, @seen_at(clearance, address))
@@ -109,6 +116,8 @@ pub fn State.readable_at(self, clearance: Audience, address: Str) -> (Text, Atta
 
 // Returns the attachment that this link is pinned to, with its id, if this clearance may read it.
 pub fn State.readable_pin(self, clearance: Audience, link: Str) -> (Text, Attachment)? {
+  claim identical(result, @pinned_at(clearance, link))
+
   id = (try @pins.get(link)).attachment_id
   attachment = @attachments.get(id) else panic("attachments are never removed")
   if may_read(clearance, attachment.audience) { (id, attachment) } else { none }
