@@ -75,6 +75,7 @@ pub fn all(
 
   var doubtful = List<Lead>()
   for done, reading in other_readings {
+    // Each earlier reading has given a lead that's the whole of it.
     invariant every earlier in other_readings[..done] {
       any lead in doubtful { is_whole(lead, earlier) }
     }
