@@ -1022,6 +1022,9 @@ type Action =
   | replace(FileNumber)
   | withdraw(FileNumber)
   | restore(FileNumber)
+  | pin(Spot, FileNumber)
+  | unpin(FileNumber)
+  | dismiss(Spot)
   | lose_power
 
 type Actions = List<Action> where it.size <= 10
@@ -1034,6 +1037,7 @@ data ModelFile {
   content: Text,
   reason: Text? = none,
   history: List<(Spot, Audience)> = [],  // after each step
+  pins: Map<Spot, Text> = Map(),         // their ids
 }
 
 fn take_action(admin: TestClient, edit files: List<ModelFile>, action: Action, step: Int) {
@@ -1074,6 +1078,17 @@ fn take_action(admin: TestClient, edit files: List<ModelFile>, action: Action, s
       files[at].reason = none
       expect admin.delete("/attachments/{files[at].id}/withdrawal").status() == 200
     }
+    :pin(spot, at) if at < files.size => {
+      reply = pin(admin, spot.address, files[at].spots[0].address, other_version: true)
+      is_taken = files.any(file => file.spots.has(spot) or file.pins.has(spot))
+      expect reply.status() == if is_taken { 409 } else { 201 }
+      if not is_taken { files[at].pins[spot] = reply.text_at("id") }
+    }
+    :unpin(at) if at < files.size => {
+      for _, id in files[at].pins { expect admin.delete("/pins/{id}").status() == 204 }
+      files[at].pins = Map()
+    }
+    :dismiss(spot) => _ = dismiss(admin, spot.address)
     :lose_power => {
       power_loss()
       start([])
@@ -1096,16 +1111,27 @@ fn outcome(client: TestClient, link: Str) -> Text {
   }
 }
 
-fn modeled_outcome(files: [ModelFile], clearance: Audience, spot: Spot, is_whole: Bool) -> Text {
-  file = files.first_where(it => it.spots.has(spot) and Int(it.audience) <= Int(clearance))
-    else return "404 []"
-  was_readable =
-    file.history.any(((then, audience)) => then == spot and Int(audience) <= Int(clearance))
-  if not was_readable and not is_whole { return "404 []" }
-  if file.reason is some(reason) { "410 {reason}" } else { "200 {file.content}" }
+fn ModelFile.outcome(self) -> Text {
+  if @reason is some(reason) { "410 {reason}" } else { "200 {@content}" }
 }
 
-test "exact and damaged links end where a plain list of files says, whatever writers do" (
+// How a spot's address is sent: as it is, at the end of a sentence, or in capitals.
+type Form = exact | whole | respelled
+
+fn modeled_outcome(files: [ModelFile], clearance: Audience, spot: Spot, form: Form) -> Text {
+  readable = files.filter(it => Int(it.audience) <= Int(clearance))
+  if readable.first_where(it => it.spots.has(spot)) is some(file) {
+    was_readable =
+      file.history.any(((then, audience)) => then == spot and Int(audience) <= Int(clearance))
+    return if was_readable or form is not :respelled { file.outcome() } else { "404 []" }
+  }
+
+  is_hidden_address = form is :exact and files.any(it => it.spots.has(spot))
+  if is_hidden_address or form is :respelled { return "404 []" }
+  readable.first_where(it => it.pins.has(spot))?.outcome() else "404 []"
+}
+
+test "exact and damaged links end where a plain list of files says, whatever staff do" (
   first: Audience,
   actions: Actions,
 ) {
@@ -1120,8 +1146,8 @@ test "exact and damaged links end where a plain list of files says, whatever wri
       for clearance in Audience.all {
         for spot in Spot.all {
           exact = link_to(spot.address)
-          for link in [exact[..], "{exact}).", exact.upper_ascii()] {
-            expected = modeled_outcome(files, clearance, spot, is_whole: link.starts_with(exact))
+          for at, link in [exact[..], "{exact}).", exact.upper_ascii()] {
+            expected = modeled_outcome(files, clearance, spot, Form.all[at])
             expect outcome(clients[Int(clearance)], link) == expected
           }
         }
