@@ -2,7 +2,8 @@
 
 An HTTP attachment store for a help center, which works out which file a broken link meant. It
 redirects clear cases, offers choices for doubtful ones, and shows editors the prefix corrections
-that would rescue the most failed requests. NOTES.md has the finer rules.
+that would rescue the most failed requests. They can settle any other link by pinning it to a file,
+or dismissing it. NOTES.md has the finer rules.
 
 ## Running it
 
@@ -29,10 +30,50 @@ cookies, so in public put it behind a TLS proxy, and set `STET_BEHIND_PROXY=http
 
 **Set a rate limit on /files/ at the proxy.** The service has none, since one office may share an
 address. Anyone can send a crafted link that costs about 30 ms of CPU, and 10,000 of them make the
-proposals take 4 minutes.
+proposals take 4 minutes. The list of failed links searches again too, until it has 200.
 
-Data from before former names were kept private is upgraded as it's read. Take a backup first, since
-an earlier release won't start on it afterward.
+An earlier release's data is upgraded as it's read. Take a backup first, since that release won't
+start on it afterward.
+
+## Working through the failed links
+
+`GET /misses` lists what would still fail today. Pin a link that means one file, post a correction
+for a folder that has moved, and dismiss the rest. This goes on from the commands above.
+
+    curl "$S/files/box/start-here"; curl "$S/files/wp-login.php"
+    for i in 1 2; do curl "$S/files/backup/quick%20start-v2.txt"; done; sleep 2
+    curl -b /tmp/cookies $S/misses      # five links, each with the choices that its visitors get
+
+    # The box is printed with no version, so the editor has to vouch for this one.
+    curl -b /tmp/cookies $S/pins --json \
+      '{"link": "box/start-here", "address": "guides/quick start-v2.txt", "other_version": true}'
+    curl -b /tmp/cookies $S/pins --json \
+      '{"link": "guides/quick st", "address": "guides/quick start-v2.txt", "other_version": true}'
+    curl -L "$S/files/box/start-here)." # Plug it in.
+
+    curl -b /tmp/cookies $S/proposals   # backup/ to guides/, but that was a scanner
+    curl -b /tmp/cookies $S/dismissals --json '{"from": "backup/", "to": "guides/"}'
+    for link in wp-login.php 'backup/quick start-v2.txt' 'guides/quick start-v3.txt'; do
+      curl -b /tmp/cookies $S/dismissals --json "{\"link\": \"$link\"}"
+    done
+    curl -b /tmp/cookies $S/misses      # {"misses":[]}
+
+Write a link as `/misses` gives it. **A pin** overrules any guess or correction, and follows its
+file through renames. It also catches a link that's repaired into the pinned one, but not another
+case, a typo or a cut. It does nothing for a caller who can't read its file, or while their link is
+close to another file that's withdrawn. `POST /pins` gives the first of these refusals that applies:
+
+| Status | When |
+|-|-|
+| 400 | The request is malformed. A link has 1 to 1,024 bytes |
+| 404 | No file has had the address |
+| 409 `address_taken` | The link is a file's current or former address |
+| 409 `already_exists` | The link is pinned already |
+| 409 `matches_withdrawn` | The link is close to another file that's withdrawn |
+| 400 `changes_version` | The link's numbers aren't the file's, and `other_version` isn't true |
+
+**A dismissal** only hides a link or a proposal from editors. The link's requests are still counted,
+and the correction can still be posted. There can be 10,000 pins and 10,000 dismissals.
 
 ## Downloads
 
@@ -40,8 +81,8 @@ an earlier release won't start on it afterward.
 |-|-|
 | 200 | a file's address |
 | 301 | a former address |
-| 302 | damaged, and clearly meant one file |
-| 410, with the `reason` | a withdrawn file's address, or clearly meant one |
+| 302 | pinned to a file, or is damaged and clearly meant one |
+| 410, with the `reason` | a withdrawn file's address, is pinned to one, or clearly meant one |
 | 404, with up to ten `choices` | anything else |
 
 Browsers get the last two as pages, and other clients as JSON. A former address is only searched for
@@ -59,7 +100,7 @@ that makes a word by itself in the file's address, as in `RevBGuide`, `revB` or 
   `pumprevaguide.pdf` is redirected to `pumprevbguide.pdf`, and to `PUMPREVBGUIDE.pdf`.
 - It doesn't read the link's capitals, so `PumpRevAGuide.pdf` is redirected to `PumpRevGuide.pdf`.
 - It takes any such capital for a revision, even the C of `USB-C`.
-- A writer's rename or an editor's correction may still lead from one letter to another.
+- A writer's rename or an editor's correction or pin may still lead from one letter to another.
 
 **A label** that was cut off right after a number: letters before the address's next dot, as when
 `tool-4.0` is all that's left of `tool-4.0-beta.zip`.
@@ -83,9 +124,11 @@ A file's `audience` is `public`, `customers` or `staff`, which is writers and ab
 | `PATCH /attachments/:id` | writers | `{"address"}` to rename it, `{"audience"}`, or both |
 | `PUT /attachments/:id/content` | writers | New content as the body |
 | `PUT`, `DELETE /attachments/:id/withdrawal` | writers | `{"reason"}` to withdraw it. `DELETE` restores it |
-| `GET /misses` | editors | Lists the 200 commonest failed links |
+| `GET /misses` | editors | Lists the 200 commonest links that still fail and aren't dismissed, with their `choices` |
 | `GET /proposals` | editors | Lists the 20 best corrections, with the `requests` that each would rescue |
 | `GET`, `POST /corrections`, `DELETE /corrections/:id` | editors | `{"from", "to"}`, as in a proposal |
+| `GET`, `POST /pins`, `DELETE /pins/:id` | editors | `{"link", "address"}`, and maybe `"other_version": true` |
+| `GET`, `POST /dismissals`, `DELETE /dismissals/:id` | editors | `{"link"}`, or a proposal's `{"from", "to"}` |
 | `PUT /members/:name/role` | admins | `{"role"}` |
 | `GET /healthz` | anyone | |
 
@@ -95,8 +138,9 @@ The proofs cover the calls that return, and take the store and the server librar
 
 Proved of the function that decides what a link gets (src/lookup.stet):
 
-- **An exact address,** current or former, is never guessed at. A caller who may read its file gets
-  that file, its new address or its withdrawal, and anyone else gets "not found".
+- **An exact address,** current or former, is never guessed at, or led away by a pin. A caller who
+  may read its file gets that file, its new address or its withdrawal, and anyone else gets "not
+  found".
 - **Every redirect, choice and withdrawal notice** is about a file that the caller's audience may
   read. A redirect or a choice names one of that file's own addresses.
 - **A private former name** is in no answer, unless the link is that whole name, as it was sent or
@@ -114,17 +158,27 @@ Proved of the function that decides what a link gets (src/lookup.stet):
 - **No guess passes over a rival that the search found:** another file that fits as well, or a
   withdrawn one that shares more than its file name. That the search finds typos, corrections and
   every live rival is only tested.
-- **Broken links are rescued.** If the repair that's chosen is a readable file's address, the link
-  leads to that file or gets choices, and never leads to another. A file's strongest match, if it's
-  convincing, is redirected to, or reported as withdrawn, if all that was found has the link's
-  numbers, no address that fits as well has lost a revision letter, and the other files are live and
-  fit less well (or for one typo, if there are none). A 404 offers each file of the right version
-  that was found, up to ten. Which matches are convincing is only tested, apart from a repaired
-  link. So is choosing the repair, and that a crowd of other versions hides no choice.
+- **A pinned link** that's no address, and whose file the caller may read, is never redirected to
+  another file. It gets that file's current address or its withdrawal, unless the search found
+  another withdrawn file that shares more than its file name.
+- **A pin only redirects** a link that's the pinned one, as it was sent or at some step of its
+  repair, and only if that step is no address that the caller may read. It never redirects if the
+  search found such a withdrawn file, or if one is spelled like the link, in the sense above. That
+  leaves out a link that's too long to be searched for. That a damaged link does reach its pin, and
+  that the least repair wins, are only tested.
+- **Broken links are rescued.** These hold unless a pin answers first. If the repair that's chosen
+  is a readable file's address, the link leads to that file or gets choices, and never leads to
+  another. A file's strongest match, if it's convincing, is redirected to, or reported as withdrawn,
+  if all that was found has the link's numbers, no address that fits as well has lost a revision
+  letter, and the other files are live and fit less well (or for one typo, if there are none). A 404
+  offers each file of the right version that was found, up to ten. Which matches are convincing is
+  only tested, apart from a repaired link. So is choosing the repair, and that a crowd of other
+  versions hides no choice.
 - **Hidden files change no answer** (src/privacy.stet), except that a hidden file's exact address is
   never redirected. Nor do private former names that weren't sent whole. That's provided that the
   indexes give the same leads with and without them, which is only tested, with drawn files and with
-  crowds of hidden ones. Nothing checks how long a reply takes.
+  crowds of hidden ones. On the same terms, no pin to a hidden file changes an answer, and no
+  dismissal does. Nothing checks how long a reply takes.
 
 Proved of the download route (src/downloads.stet and src/unreadable.stet):
 
@@ -138,17 +192,20 @@ Proved of the download route (src/downloads.stet and src/unreadable.stet):
   URL, the bodies of the notices, and that the router can read the link that it's redirected to.
 
 Proved of every route (src/state.stet): no address is ever removed or given to another file, and no
-file is removed. Each address records the widest audience that its file had while it was current.
-It's indexed for those who are in both that audience and the file's present one, and as withdrawn
-just when the file is. What the upgrade records for older addresses is only tested.
+file is removed. Every pin names a file that exists. Each address records the widest audience that
+its file had while it was current. It's indexed for those who are in both that audience and the
+file's present one, and as withdrawn just when the file is. What the upgrade records for older
+addresses is only tested.
 
 Checked at every change: only writers change files or their addresses, only editors change
-corrections, and the quotas.
+corrections, pins and dismissals, and the quotas.
 
 Also only tested: which damage is rescued; that proposals' counts are right, and fit in memory;
-which failed links are remembered; who may use each route; and what survives a crash, a full disk or
-a race. One test runs the whole server against a plain list of files.
+which failed links are remembered and listed; what a dismissal hides; which pins are refused; who
+may use each route; and what survives a crash, a full disk or a race. One test runs the whole server
+against a plain list of files.
 
 test/run.py runs the built server with the largest file, full lists of long and short failed links,
-and downloads that overlap replacements. With `FILES=90000` on four cores, it worked out the
-proposals in 3 to 5 s, and used 230 MB at most.
+the most pins and dismissals, and downloads that overlap replacements. With `FILES=90000` on four
+cores, it worked out the proposals in 2 to 5 s and the failed links in 1 s, and used 330 MB at most.
+Downloads were as fast with 10,000 pins and 10,000 dismissals as with none.
