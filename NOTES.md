@@ -2,7 +2,8 @@
 
 ## Open questions about the spec
 
-None.
+- May run-on text have a number in it? The ticket for run-on text doesn't say, and rule 3 outranks
+  it. Nothing tells `setup.pdf, page 3` from `setup.pdf, version 3`, so for now neither is rescued.
 
 ## Rules that must always hold
 
@@ -20,6 +21,9 @@ None.
    link is that other file's address.
 10. A pin never overrides an exact address, or takes me past a withdrawn file.
 11. No dismissal, and no pin to a file that I can't read, changes what my link gets.
+12. If my link gets a file, a redirect or a withdrawal notice without the rule for run-on text, it
+    gets the same with it.
+13. Run-on text never takes me past another file that I'd be offered without that rule.
 
 ## Other rules
 
@@ -34,8 +38,8 @@ Who may read what
 - A former address is searched only for callers who may read its file now, and who could also have
   read it at some time while that was its current address. For anyone else it gives no redirect,
   choice, withdrawal notice, doubt or proposal.
-- The exception is a link that's the whole former address, exactly or at any step of its repair.
-  Another case or other separators aren't enough.
+- The exception is a link that's the whole former address, exactly or at any step of its repair,
+  with or without run-on text. Another case or other separators aren't enough.
 - A request that changes both address and audience gives the new audience only to the new address.
 - An address that was stored before audiences were remembered counts as having had the one that its
   file had at the upgrade.
@@ -94,6 +98,19 @@ Guessing
 - If a link resembles a former address, and the file's numbers have changed since, a guess leads to
   the former address, and the writer's rename leads on from there.
 - A link with over 1,024 bytes once it's repaired isn't searched for.
+
+Run-on text
+- It's looked for in the link as it was sent and at each step of its repair, however long that is.
+  The address in front of it isn't repaired again, so `setup.pdf. Thanks` isn't rescued.
+- An extension's letter may be of any alphabet. A repeated extension has the same case, and ends the
+  link.
+- The longest address is the one with the most bytes. If it's refused, no shorter one is tried.
+- A number in the text stops the rescue, unless it's in the repeated extension, as in `a.mp3.mp3`.
+- So does a revision letter that the link has lost from another address, even one of the same file.
+- A withdrawn file stops a redirect if it matches the whole link by more than its file name, or if
+  the link is spelled like it with less of the text dropped. So does one that fits another reading of
+  the link, unless the longest address begins with it. One that only resembles that address doesn't.
+- A pin on the whole link comes first, even if the link begins with a withdrawn file's address.
 
 Corrections
 - A correction replaces whole leading folders, however they're spelled, and either side may be empty.
