@@ -4,6 +4,7 @@ import ./address { Address }
 import ./damage
 import ./names { Name, numbers_of }
 import ./pin_choice
+import ./run_on
 import ./search { Findings, is_readable_as, is_sound, is_stored }
 import ./state { Attachment, State, Withdrawal }
 import ./verdict { Match, is_clear, is_same_version, offers_all }
@@ -189,14 +190,13 @@ fn rescue(state: State, clearance: Audience, sent: Str) -> Answer {
   }
 
   // The link isn't broken if it's the address of a hidden file, so it mustn't lead to another.
-  if not state.addresses.has(sent) and verdict.clear_match(link, matches) is some(chosen) {
-    attachment = state.attachments.get(chosen.attachment_id) else panic("it was just found")
-    if attachment.withdrawal is some(withdrawal) {
-      return :withdrawn(chosen.target.text, withdrawal)
-    }
+  choices = verdict.choices(link, matches)
+  if state.addresses.has(sent) { return :not_found(choices) }
 
-    return :guessed(chosen)
-  }
-
-  :not_found(verdict.choices(link, matches))
+  chosen = verdict.clear_match(link, matches)
+    else run_on.clear_match(state, clearance, sent, choices)
+    else return :not_found(choices)
+  attachment = state.attachments.get(chosen.attachment_id) else panic("it was just found")
+  if attachment.withdrawal is some(withdrawal) { return :withdrawn(chosen.target.text, withdrawal) }
+  :guessed(chosen)
 }

@@ -1,7 +1,7 @@
 import ./samples {
   Damage, SampleCorrection, SampleLink, SampleName, SampleSave, Version, add_correction,
   add_corrections, add_pin, digit_runs, every_sample_name, put_file, searched_addresses,
-  state_after, state_of,
+  state_after, state_of, state_with,
 }
 
 fn summary(answer: Answer) -> Text {
@@ -214,6 +214,41 @@ test pinned_answer {
   "!tv/setup b", "fax/setup=b", "fax/setup"         => "pinned b"
   "!staff:setup.pdf b", "setup=b", "setup"          => "pinned b"
   "!staff:setup.pdf>public:c b", "setup=b", "setup" => "pinned b"
+}
+
+// As `public_answer`, but a + stands for a space in the files and in the link.
+fn run_on_answer(files: Str, link: Str) -> Text {
+  state = state_with(files.words().map(file => file.replace("+", " ")))
+  summary(resolve(state, :public, link.replace("+", " ")))
+}
+
+test run_on_answer {
+  // What has an answer keeps it, and a hidden file's address leads to no other.
+  "a.js a.js+b", "a.js+b"                          => "file a.js b"
+  "a.js a.js+guide.pdf", "a.js+Guide.pdf"          => "guessed a.js guide.pdf"
+  "a.js !a.js+guide.pdf", "a.js+guide.p"           => "withdrawn a.js guide.pdf"
+  "a.js staff:a.js+guide", "a.js+guide"            => "ask []"
+
+  // Any other file among the choices stops it, but a hidden one doesn't.
+  "setup.pdf setup.pdfa", "setup.pdf+b"            => "ask [setup.pdf setup.pdfa]"
+  "a.js old/a.js+guide", "a.js+guide"              => "ask [old/a.js guide]"
+  "!a.js old/a.js+guide", "a.js+guide"             => "ask [old/a.js guide]"
+  "a.js staff:a.js+b.pdf", "a.js+b.pdf+thanks"     => "guessed a.js"
+
+  // A shorter address isn't tried in place of the longest.
+  "a.js>old/a.js+b+thanks a.js+b", "a.js+b+thanks" => "ask [old/a.js b thanks]"
+
+  // An address may only look damaged, and a private name that's sent whole counts.
+  "a%20b.pdf a+b.pdf", "a%20b.pdf+thanks"          => "guessed a%20b.pdf"
+  "staff:plan.pdf>public:b", "plan.pdf+thanks"     => "guessed b"
+  "staff:plan.pdf>public:b", "Plan.pdf+thanks"     => "ask []"
+
+  // As with any guess, it's the writer's rename that leads on to another version.
+  "kit-1.zip>kit-2.zip", "kit-1.zip+thanks"        => "guessed kit-1.zip"
+}
+
+test "run-on text may be longer than any link that's searched for" {
+  expect public_answer("a.pdf", "a.pdf{" and so on".repeat(3_000)}") == "guessed a.pdf"
 }
 
 // Returns the addresses that the answer names, if it's a guess or has choices.
@@ -454,7 +489,8 @@ test "a file that's alone is reached after any simple damage, whatever its addre
     expected = "{if is_withdrawn { "withdrawn" } else { "guessed" }} {address}"
     for link in [address.replace("guides", "GUIDES"), address.percent_encode(), "{address})!"] {
       // Once its tail is dropped this link seems cut off, and the whole of it only raises a doubt.
-      is_doubtful = is_withdrawn and link.contains("&b=c")
+      // Before a bracket, though, it's a whole address with run-on text.
+      is_doubtful = is_withdrawn and link.ends_with("&b=c")
       answer = summary(resolve(state, :public, link))
       expect answer == if is_doubtful { "ask [!{address}]" } else { expected }
     }

@@ -971,6 +971,99 @@ test "a dismissed correction isn't proposed, however it's spelled, but can be po
   })
 }
 
+// Asks for a link as it's written in a message, with each space sent as %20.
+fn told_of(link: Str, client: TestClient = anonymous()) -> Text {
+  told(link.replace(" ", "%20"), client)
+}
+
+test "an address that has run into the next words is redirected to" {
+  with_server(() => {
+    _ = upload(log_in("admin"), "guides/setup.pdf")
+    for text in [
+      " for details", "Thanks", ".Thanks again", ", and call us", "; then restart",
+      ") and/or ask us", " ok", ".pdf",
+    ] {
+      expect told_of("guides/setup.pdf{text}") == "302 guides/setup.pdf"
+    }
+  })
+}
+
+test "damage is undone in front of run-on text, but no other case or typo is looked for" {
+  with_server(() => {
+    admin = log_in("admin")
+    for address in ["guides/Quick Start.pdf", "Q&A.pdf"] { _ = upload(admin, address) }
+    for link in [
+      "guides/Quick%2520Start.pdf%2520for%2520details",
+      "guides/Quick Start.pdfThanks).",
+    ] {
+      expect told_of(link) == "302 guides/Quick%20Start.pdf"
+    }
+
+    expect told_of("Q&amp;A.pdf for details") == "302 Q%26A.pdf"
+    for address in ["guides/quick start.pdf", "guides/Quick Satrt.pdf"] {
+      expect told_of("{address} for details") == "404 []"
+    }
+  })
+}
+
+test "a longer extension isn't run-on text, and an address with none has no run-on text" {
+  with_server(() => {
+    admin = log_in("admin")
+    for address in ["report.doc", "setup.zip", "tools/readme"] { _ = upload(admin, address) }
+    expect told_of("report.docx") == "404 [report.doc]"
+    for link in [
+      "report.docx for details",
+      "setup.zip.sig",
+      "setup.zipthanks",
+      "tools/readme for details",
+    ] {
+      expect told_of(link) == "404 []"
+    }
+  })
+}
+
+test "the longest address before run-on text wins, unless another file is offered" {
+  with_server(() => {
+    (admin, guide, notes) = (log_in("admin"), "node.js setup guide.pdf", "node.js setup notes.txt")
+    for address in ["node.js", guide, notes] { _ = upload(admin, address) }
+    expect told_of("node.js for details") == "302 node.js"
+    expect told_of("{guide} for details") == "302 node.js%20setup%20guide.pdf"
+    expect told_of("node.js setup") == "404 [{guide} {notes}]"
+  })
+}
+
+test "run-on text may follow a former address, or a withdrawn file's" {
+  with_server(() => {
+    admin = log_in("admin")
+    id = upload(admin, "guides/start.pdf")
+    _ = rename(admin, id, "guides/begin.pdf")
+    expect told_of("guides/start.pdf for details") == "302 guides/begin.pdf"
+    withdraw(admin, id)
+    expect told_of("guides/begin.pdfThanks") == "410 guides/begin.pdf"
+  })
+}
+
+test "run-on text only leads to a file for those who may read it" {
+  with_server(() => {
+    _ = upload(log_in("admin"), "portal/keys.pdf", "customers")
+    expect told_of("portal/keys.pdf for details", member("customer")) == "302 portal/keys.pdf"
+    expect told_of("portal/keys.pdf for details") == "404 []"
+  })
+}
+
+test "a pin overrules run-on text, and isn't looked for in front of it" {
+  with_server(() => {
+    editor = member("editor")
+    for address in ["guides/setup.pdf", "guides/printers.pdf"] { _ = upload(editor, address) }
+    for link in ["guides/setup.pdf for printers", "box/kit.pdf"] {
+      expect pin(editor, link, "guides/printers.pdf").status() == 201
+    }
+
+    expect told_of("guides/setup.pdf for printers") == "302 guides/printers.pdf"
+    expect told_of("box/kit.pdf for details") == "404 []"
+  })
+}
+
 // A customer has no data of their own, so this is about who may use which route. The two tests
 // below find the routes by themselves.
 fn set_up_customer(name: Str) -> Customer {

@@ -26,9 +26,12 @@ pub fn put_file(
 
 // Each word describes a file, and is its id: "a.pdf" is public, "staff:a.pdf" has that audience,
 // "!a.pdf" is withdrawn, "a.pdf>b.pdf" was renamed, and "staff:a.pdf>public:b.pdf" was opened too.
-pub fn state_of(files: Str) -> State {
+pub fn state_of(files: Str) -> State { state_with(files.words().map(word => copy word)) }
+
+// This takes the same descriptions one by one, so they may have spaces.
+pub fn state_with(files: [Text]) -> State {
   var state = State()
-  for file in files.words() {
+  for file in files {
     var audience = Audience.public
     for step in file.trim_prefix("!").split('>') {
       (name, rest) = step.cut(':')

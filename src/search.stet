@@ -216,6 +216,12 @@ fn other_readings(readings: [Text], best: Str) -> List<Text> {
   damage.variants(readings).filter(other => other != best and other.size <= max_link_bytes)
 }
 
+// Returns the file that has or had just this address, if it may be read.
+pub fn exact_match(state: State, clearance: Audience, address: Str) -> Match? {
+  name = Name(address)
+  match_for(state, clearance, name, Lead { name, likeness: :repaired, is_convincing: true })
+}
+
 // Returns the files that one correction leads this link to.
 pub fn corrected_matches(
   state: State,
