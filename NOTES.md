@@ -106,7 +106,8 @@ Run-on text
   link.
 - The longest address is the one with the most bytes. If it's refused, no shorter one is tried.
 - A number in the text stops the rescue, unless it's in the repeated extension, as in `a.mp3.mp3`.
-- So does a revision letter that the link has lost from another address, even one of the same file.
+- So does a longer address that the link resembles, even one of the same file, if its further part has
+  a revision letter or a Roman numeral in capitals.
 - A withdrawn file stops a redirect if it matches the whole link by more than its file name, or if
   the link is spelled like it with less of the text dropped. So does one that fits another reading of
   the link, unless the longest address begins with it. One that only resembles that address doesn't.

@@ -150,7 +150,7 @@ fn numerals(name: Name) -> List<Str> {
   name.key.split_in(not_in_numerals).filter(run => run is not "" | "i")
 }
 
-fn has_capital_numeral(text: Str) -> Bool {
+pub fn has_capital_numeral(text: Str) -> Bool {
   for at, byte in text.bytes {
     if byte is 'I' | 'V' | 'X' and text.get(at + 1) is not some('a'..='z') { return true }
   }

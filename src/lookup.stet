@@ -183,20 +183,28 @@ pub fn resolve(state: State, clearance: Audience, link: Str) -> Answer {
 }
 
 fn rescue(state: State, clearance: Audience, sent: Str) -> Answer {
-  Findings { link, matches } = search.find(state, clearance, sent)
+  findings = search.find(state, clearance, sent)
+  Findings { link, matches } = findings
   if pin_choice.pinned_file(state, clearance, sent, matches) is some(file) {
     if file.withdrawal is some(withdrawal) { return :withdrawn(file.address, withdrawal) }
     return :pinned(file.address)
   }
 
   // The link isn't broken if it's the address of a hidden file, so it mustn't lead to another.
-  choices = verdict.choices(link, matches)
-  if state.addresses.has(sent) { return :not_found(choices) }
+  if not state.addresses.has(sent)
+      and meant_match(state, clearance, sent, findings) is some(chosen) {
+    attachment = state.attachments.get(chosen.attachment_id) else panic("it was just found")
+    if attachment.withdrawal is some(withdrawal) {
+      return :withdrawn(chosen.target.text, withdrawal)
+    }
 
-  chosen = verdict.clear_match(link, matches)
-    else run_on.clear_match(state, clearance, sent, choices)
-    else return :not_found(choices)
-  attachment = state.attachments.get(chosen.attachment_id) else panic("it was just found")
-  if attachment.withdrawal is some(withdrawal) { return :withdrawn(chosen.target.text, withdrawal) }
-  :guessed(chosen)
+    return :guessed(chosen)
+  }
+
+  :not_found(verdict.choices(link, matches))
+}
+
+fn meant_match(state: State, clearance: Audience, sent: Str, findings: Findings) -> Match? {
+  verdict.clear_match(findings.link, findings.matches)
+    else run_on.clear_match(state, clearance, sent, findings)
 }

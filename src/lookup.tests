@@ -245,6 +245,23 @@ test run_on_answer {
 
   // As with any guess, it's the writer's rename that leads on to another version.
   "kit-1.zip>kit-2.zip", "kit-1.zip+thanks"        => "guessed kit-1.zip"
+
+  // A number in the text may be a version, unless it's an escape's or the extension's.
+  "kit.zip", "kit.zip+version+2"                   => "ask []"
+  "!kit.zip", "kit.zip,v٢"                         => "ask []"
+  "node.js node.js+20.pdf", "node.js+18.pdf"       => "ask []"
+  "kit.v1", "kit.v1,5"                             => "ask []"
+  "kit-2.zip", "kit-2.zip+for%20details&from=2027" => "guessed kit-2.zip"
+  "song.mp3", "song.mp3.mp3"                       => "guessed song.mp3"
+  "kit.7z", "kit.7zThanks"                         => "guessed kit.7z"
+
+  // So may a revision letter or a Roman numeral, even in another address of the same file.
+  "pump.js>pump.js+RevB.pdf", "pump.js+RevA.pdf"   => "ask [pump.js RevB.pdf]"
+  "pump.js>pump.js+RevB.pdf", "pump.js+RevA.pfd"   => "ask [pump.js RevB.pdf]"
+  "pump.js>pump.js+RevB.pdf", "pump.js+Rev"        => "ask [pump.js RevB.pdf]"
+  "eos.js>eos.js+MarkIII.pdf", "eos.js+MarkII.pdf" => "ask [eos.js MarkIII.pdf]"
+  "eos.js>eos.js+setup+guide.pdf", "eos.js+setup"  => "guessed eos.js setup guide.pdf"
+  "pump-RevB.pdf", "pump-RevB.pdf+a"               => "guessed pump-RevB.pdf"
 }
 
 test "run-on text may be longer than any link that's searched for" {

@@ -3,21 +3,48 @@ import unicode
 import ./access { Audience }
 import ./address { file_name, max_address_bytes }
 import ./damage
-import ./search
+import ./likeness
+import ./names { Name, numbers_of }
+import ./revisions
+import ./search { Findings }
 import ./state { State }
 import ./verdict { Match }
 
-// Returns the file whose address the link begins with, which may be withdrawn. `choices` are what
-// the link is offered otherwise.
-pub fn clear_match(state: State, clearance: Audience, sent: Str, choices: [Match]) -> Match? {
+// Returns the file whose address the link begins with, which may be withdrawn. `findings` are what
+// the search made of the whole link.
+pub fn clear_match(state: State, clearance: Audience, sent: Str, findings: Findings) -> Match? {
+  Findings { link, matches } = findings
   address = try longest_address(state, clearance, fronts(sent))
   chosen = try search.exact_match(state, clearance, address)
-  if choices.any(it => it.attachment_id != chosen.attachment_id) { return none }
+  if verdict.choices(link, matches).any(it => it.attachment_id != chosen.attachment_id) {
+    return none
+  }
+
+  if has_number(address, text_after(address, sent)) { return none }
+  if matches.any(it => has_revision_after(address, it.address)) { return none }
   chosen
 }
 
 fn longest_address(state: State, clearance: Audience, candidates: [Text]) -> Text? {
   candidates.filter(it => state.readable_at(clearance, it) is not none).max_by(it => it.size)
+}
+
+// Returns the run-on text with the most damage undone, so that the 20 of a %20 isn't a number.
+fn text_after(address: Str, sent: Str) -> Text {
+  readings = damage.variants(damage.readings(sent))
+  texts = readings.filter_map(it => it.strip_prefix(address)).filter(it => is_run_on(address, it))
+  texts.min_by(it => it.size) else panic("the address was found in front of one")
+}
+
+// Any number may be a version, as in "kit.zip, version 2". That of "song.mp3.mp3" is the address's.
+fn has_number(address: Str, text: Str) -> Bool {
+  not repeats_extension(address, text) and not numbers_of(text).is_empty()
+}
+
+// A link that resembles the longer address may have been meant for another revision of that.
+fn has_revision_after(address: Str, longer: Str) -> Bool {
+  revisions.has_cut_off_letter(Name(address), Name(longer))
+    or (longer.strip_prefix(address) is some(rest) and likeness.has_capital_numeral(rest))
 }
 
 // Returns all that stands in front of run-on text, in any reading of the link.
