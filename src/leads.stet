@@ -203,7 +203,7 @@ pub fn corrected_doubts(
     })
 }
 
-fn withdrawn_shelves(clearance: Audience) -> List<Shelf> {
+pub fn withdrawn_shelves(clearance: Audience) -> List<Shelf> {
   shelves_for(clearance).filter(shelf => shelf.is_withdrawn)
 }
 

@@ -5,6 +5,7 @@ import ./address { file_name, max_address_bytes }
 import ./damage
 import ./likeness
 import ./names { Name, numbers_of }
+import ./pin_choice
 import ./revisions
 import ./search { Findings }
 import ./state { State }
@@ -14,15 +15,22 @@ import ./verdict { Match }
 // the search made of the whole link.
 pub fn clear_match(state: State, clearance: Audience, sent: Str, findings: Findings) -> Match? {
   Findings { link, matches } = findings
-  address = try longest_address(state, clearance, fronts(sent))
+  candidates = fronts(sent)
+  address = try longest_address(state, clearance, candidates)
   chosen = try search.exact_match(state, clearance, address)
   if verdict.choices(link, matches).any(it => it.attachment_id != chosen.attachment_id) {
     return none
   }
 
-  if has_number(address, text_after(address, sent)) { return none }
+  text = text_after(address, sent)
+  if has_number(address, text) { return none }
   if matches.any(it => has_revision_after(address, it.address)) { return none }
-  chosen
+  if chosen.is_withdrawn { return chosen }
+
+  may_mean_withdrawn = pin_choice.is_stopped(chosen.attachment_id, matches)
+    or has_withdrawn_twin(state, clearance, address, candidates)
+    or runs_into_withdrawn(state, clearance, address, text)
+  if may_mean_withdrawn { none } else { chosen }
 }
 
 fn longest_address(state: State, clearance: Audience, candidates: [Text]) -> Text? {
@@ -45,6 +53,22 @@ fn has_number(address: Str, text: Str) -> Bool {
 fn has_revision_after(address: Str, longer: Str) -> Bool {
   revisions.has_cut_off_letter(Name(address), Name(longer))
     or (longer.strip_prefix(address) is some(rest) and likeness.has_capital_numeral(rest))
+}
+
+// Another reading of the link may fit too, as "a b.pdf" does wherever "a%20b.pdf" fits.
+fn has_withdrawn_twin(state: State, clearance: Audience, address: Str, candidates: [Text]) -> Bool {
+  candidates.any(it => {
+    state.readable_at(clearance, it)?.1.withdrawal is not none and not address.starts_with(it)
+  })
+}
+
+// Some of the text may belong to a longer name, as in "node.js Setup Guide.pdf for details".
+fn runs_into_withdrawn(state: State, clearance: Audience, address: Str, text: Str) -> Bool {
+  key = Name(address).key
+  fronts_of("{address}{text}").any(front => {
+    name = Name(front)
+    name.key.size > key.size and search.resembles_withdrawn(state, clearance, name)
+  })
 }
 
 // Returns all that stands in front of run-on text, in any reading of the link.

@@ -212,6 +212,11 @@ fn resembles_address(state: State, clearance: Audience, reading: Str) -> Bool {
   leads.shelves_for(clearance).any(shelf => nearby.finds_alike(state.addresses, shelf, name))
 }
 
+// Returns whether a withdrawn file that may be read has an address that's spelled like this name.
+pub fn resembles_withdrawn(state: State, clearance: Audience, name: Name) -> Bool {
+  leads.withdrawn_shelves(clearance).any(shelf => nearby.finds_alike(state.addresses, shelf, name))
+}
+
 fn other_readings(readings: [Text], best: Str) -> List<Text> {
   damage.variants(readings).filter(other => other != best and other.size <= max_link_bytes)
 }
