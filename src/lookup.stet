@@ -204,7 +204,8 @@ fn rescue(state: State, clearance: Audience, sent: Str) -> Answer {
   :not_found(verdict.choices(link, matches))
 }
 
-fn meant_match(state: State, clearance: Audience, sent: Str, findings: Findings) -> Match? {
+// Returns the file that the link clearly meant, pins aside. It may be withdrawn.
+pub fn meant_match(state: State, clearance: Audience, sent: Str, findings: Findings) -> Match? {
   verdict.clear_match(findings.link, findings.matches)
     else run_on.clear_match(state, clearance, sent, findings)
 }

@@ -1064,6 +1064,16 @@ test "a pin overrules run-on text, and isn't looked for in front of it" {
   })
 }
 
+test "a link with run-on text leaves the list once its file is there" {
+  with_server(() => {
+    editor = member("editor")
+    for _ in 0..2 { expect told_of("guides/setup.pdf for details") == "404 []" }
+    expect listed(editor) == ["guides/setup.pdf for details public 2"]
+    _ = upload(editor, "guides/setup.pdf")
+    expect listed(editor).is_empty()
+  })
+}
+
 // A customer has no data of their own, so this is about who may use which route. The two tests
 // below find the routes by themselves.
 fn set_up_customer(name: Str) -> Customer {

@@ -2,6 +2,7 @@
 // would lead it to a file of the same name. The most popular are then tried on every failure.
 import ./corrections { Correction, Folder, Rewrite }
 import ./dismissals
+import ./lookup
 import ./misses { Miss }
 import ./names { Name }
 import ./pin_choice
@@ -63,7 +64,7 @@ pub fn propose(state: State, misses: [Miss]) -> List<Proposal> {
     if state.addresses.has(miss.link) { continue }
     if dismissals.has_link(state.dismissals, miss.link) { continue }
     findings = search.find(state, miss.clearance, miss.link)
-    if verdict.clear_match(findings.link, findings.matches) is not none { continue }
+    if lookup.meant_match(state, miss.clearance, miss.link, findings) is not none { continue }
     pinned = pin_choice.pinned_file(state, miss.clearance, miss.link, findings.matches)
     if pinned is not none { continue }
     failures.push(Failure { miss, repaired: findings.link.text })

@@ -1,6 +1,5 @@
 import tasks
 import ./access { Audience }
-import ./lookup
 import ./samples {
   Damage, SampleCorrection, SampleId, SampleLink, SampleSave, add_correction, add_corrections,
   add_pin, dismiss_correction, dismiss_link, state_after, state_of,
@@ -51,6 +50,13 @@ test "a request isn't counted if a pin answers it, for its own caller" {
     add_pin(edit state, "old/a", id)
     expect proposed_in(state, "old/a old/a). old/b old/b") == expected
   }
+}
+
+test "a request isn't counted if it's an address with run-on text" {
+  // The link's only choice is a former address of the file that it begins with.
+  links = "old/a.js,b old/a.js,b"
+  expect proposed("new/a.js,b>c", links) == "old/>new/ 2"
+  expect proposed("new/a.js,b>old/a.js", links) == ""
 }
 
 test "the 20 that rescue the most are shown" {
