@@ -1218,8 +1218,9 @@ fn ModelFile.outcome(self) -> Text {
   if @reason is some(reason) { "410 {reason}" } else { "200 {@content}" }
 }
 
-// How a spot's address is sent: as it is, at the end of a sentence, or in capitals.
-type Form = exact | whole | respelled
+// How a spot's address is sent: as it is, at the end of a sentence, in capitals, or with the next
+// words.
+type Form = exact | whole | respelled | run_on
 
 fn modeled_outcome(files: [ModelFile], clearance: Audience, spot: Spot, form: Form) -> Text {
   readable = files.filter(it => Int(it.audience) <= Int(clearance))
@@ -1230,7 +1231,7 @@ fn modeled_outcome(files: [ModelFile], clearance: Audience, spot: Spot, form: Fo
   }
 
   is_hidden_address = form is :exact and files.any(it => it.spots.has(spot))
-  if is_hidden_address or form is :respelled { return "404 []" }
+  if is_hidden_address or form is :respelled | :run_on { return "404 []" }
   readable.first_where(it => it.pins.has(spot))?.outcome() else "404 []"
 }
 
@@ -1249,7 +1250,7 @@ test "exact and damaged links end where a plain list of files says, whatever sta
       for clearance in Audience.all {
         for spot in Spot.all {
           exact = link_to(spot.address)
-          for at, link in [exact[..], "{exact}).", exact.upper_ascii()] {
+          for at, link in [exact[..], "{exact}).", exact.upper_ascii(), "{exact}%20for%20details"] {
             expected = modeled_outcome(files, clearance, spot, Form.all[at])
             expect outcome(clients[Int(clearance)], link) == expected
           }

@@ -4,6 +4,7 @@ import ./damage
 import ./leads
 import ./lookup { Answer }
 import ./names { Name }
+import ./run_on
 import ./samples {
   SampleCorrection, SampleLink, SampleName, SampleSave, add_correction, add_corrections, put_file,
   state_after, state_of, witnessed,
@@ -40,8 +41,15 @@ fn in_full(answer: Answer) -> Text {
   }
 }
 
+fn sent_whole(link: Str) -> List<Text> {
+  damage.variants(damage.readings(link)) + run_on.fronts(link)
+}
+
+// Returns each link, and then each with run-on text.
+fn with_run_on_text(links: [Text]) -> List<Text> { links + links.map(link => "{link} for details") }
+
 fn expect_no_difference(state: State, clearance: Audience, links: [Text]) {
-  sent = links.flat_map(link => damage.variants(damage.readings(link)))
+  sent = links.flat_map(link => sent_whole(link))
   unaware = without_hidden(state, clearance, sent)
   for link in links {
     expect leads.all(state.addresses, state.corrections, clearance, Name(link), [link])
@@ -66,7 +74,7 @@ test "hidden files change no answer, except to stop a guess at their own address
 ) {
   var state = state_after(saves)
   add_corrections(edit state, corrections)
-  links = damaged.map(link => link.text(saves)) + [typed.text()]
+  links = with_run_on_text(damaged.map(link => link.text(saves)) + [typed.text()])
   for clearance in [Audience.public, :customers] { expect_no_difference(state, clearance, links) }
 }
 
@@ -115,7 +123,7 @@ test "a name that a caller could never see changes no answer, unless they send t
   saves = drawn.map(save => SampleSave { ..save, id: save.id % 3 })
   var state = state_after(saves)
   add_corrections(edit state, corrections)
-  links = damaged.map(link => link.text(saves))
+  links = with_run_on_text(damaged.map(link => link.text(saves)))
     + saves.map(save => save.name.text().upper_ascii())
     + ["i", "g"]
 
@@ -123,7 +131,7 @@ test "a name that a caller could never see changes no answer, unless they send t
     var unaware = state_after(witnessed(saves, clearance))
     add_corrections(edit unaware, corrections)
     for link in links {
-      is_sent_whole = damage.variants(damage.readings(link))
+      is_sent_whole = sent_whole(link)
         .any(reading => state.addresses.has(reading) and not unaware.addresses.has(reading))
       if is_sent_whole { continue }
       expect in_full(lookup.resolve(state, clearance, link))

@@ -1,3 +1,7 @@
+import error
+import ./lookup
+import ./samples { put_file }
+
 test is_run_on {
   "a.pdf", " for details" => true
   "a.pdf", ",b"           => true
@@ -36,4 +40,108 @@ test "a front is found in every reading, up to the size of the longest address" 
   expect fronts("é%5F.js b.pdfOk") == ["é%5F.js", "é%5F.js b.pdf", "é_.js", "é_.js b.pdf"]
   longest = "{"a".repeat(251)}.pdf"
   expect fronts("{longest} b") == [longest] and fronts("a{longest} b").is_empty()
+}
+
+// These addresses begin with each other, or become each other by a repair.
+table Title | text: Str {
+  short     | "node.js"
+  capital   | "Node.js"
+  guide     | "node.js setup guide.pdf"
+  notes     | "node.js setup notes.txt"
+  doubled   | "node.js.js"
+  plain     | "q&a.pdf"
+  escaped   | "q&amp;a.pdf"
+  moved     | "old/node.js ok"
+  bare      | "readme"
+}
+
+table Tail | text: Str {
+  words    | " for details"
+  word     | " ok"
+  setup    | " setup"
+  comma    | ", and call us"
+  bracket  | ")."
+  glued    | "Thanks"
+  sentence | ".Thanks again"
+  again    | ".js"
+  small    | "thanks"
+}
+
+type FileNumber = Int where 0 <= it < 5
+data Save { id: FileNumber, title: Title, audience: Audience, is_withdrawn: Bool }
+
+fn stored(saves: [Save]) -> State {
+  var state = State()
+  for it in saves {
+    put_file(
+      edit state,
+      "{it.id}",
+      it.title.text,
+      it.audience,
+      it.is_withdrawn,
+    ) catch error.Error { status: 409, .. } {}
+  }
+
+  state
+}
+
+// This goes by the ticket's words, and shares nothing with `is_run_on`.
+fn fits(address: Str, reading: Str) -> Bool {
+  rest = reading.strip_prefix(address) else return false
+  if not address.contains(".") { return false }
+  looks = rest.bytes.map(byte => match byte {
+    'A'..='Z' => u8('A')
+    'a'..='z' => u8('a')
+    else => byte
+  })
+
+  [" ", ",", ";", ")", "Aa", ".Aa"].any(start => looks.starts_with(start))
+    or [".js", ".pdf", ".txt"].any(ending => address.ends_with(ending) and rest == ending)
+}
+
+test "a link that would get 404 gets what a look at every address says" (
+  saves: [Save],
+  clearance: Audience,
+  title: Title,
+) {
+  state = stored(saves)
+  readable = state.addresses.all().keys().filter(it => state.readable_at(clearance, it) is not none)
+  for whole in Tail.all.map(tail => "{title.text}{tail.text}") {
+    for link in [whole[..], whole.percent_encode(), "{whole}!", whole.replace("n", "N")] {
+      Findings { link: name, matches } = search.find(state, clearance, link)
+      if state.addresses.has(link) or verdict.clear_match(name, matches) is not none { continue }
+
+      (answer, choices) = (lookup.resolve(state, clearance, link), verdict.choices(name, matches))
+      readings = damage.variants(damage.readings(link))
+      fitting = readable.filter(address => readings.any(reading => fits(address, reading)))
+      (id, file) = state.readable_at(clearance, fitting.max_by(it => it.size) else "") else {
+        expect answer == :not_found(choices)
+        continue
+      }
+
+      has_withdrawn = readable.any(it => state.readable_at(clearance, it)?.1.withdrawal is not none)
+      if choices.any(it => it.attachment_id != id) {
+        expect answer == :not_found(choices)
+      } else if file.withdrawal is some(why) {
+        expect answer == :withdrawn(file.address, why)
+      } else if not (has_withdrawn and answer == :not_found(choices)) {
+        // Which withdrawn files stop it is left to the next test, and to `run_on_answer`.
+        expect answer is :guessed(chosen) and chosen.target.text == file.address
+      }
+    }
+  }
+}
+
+test "a withdrawn file's address with run-on text leads to no other file" (saves: [Save]) {
+  state = stored(saves)
+  for address in state.addresses.all().keys() {
+    if state.readable_at(:staff, address)?.1.withdrawal is none { continue }
+    for typed in [address[..], address.replace("setup ", "Setup_"), address.replace("&", "&amp;")] {
+      for text in [" for details", "Thanks", ", and call us", ")."] {
+        for link in ["{typed}{text}", "{typed}{text}".percent_encode()] {
+          expect lookup.resolve(state, :staff, link) is not :guessed(_)
+        }
+      }
+    }
+  }
 }
