@@ -15,6 +15,7 @@ from urllib.parse import quote
 
 FILES = int(os.environ.get("FILES", 5_000))
 MAX_FILE_BYTES = 256 << 20
+MAX_URL_BYTES = 4_096
 MAX_MISSES = 10_000
 MAX_PINS = 10_000
 MAX_DISMISSALS = 10_000
@@ -96,6 +97,19 @@ def check_largest_file():
     assert visit(quote("%25252541%5C&amp;amp;amp;amp;" + "\ufdfa" * 320 + ").")).status == 404
 
 
+def check_longest_run_on_text():
+    longest = f"/files/{quote('é' * 125)}a.pdf"
+    assert upload("é" * 125 + "a.pdf").status == upload("a.b").status == 201
+    assert call("GET", f"{longest}Thanks".ljust(MAX_URL_BYTES, "s")).getheader("location") == longest
+
+    # These have many readings, and an address could end at nearly every character of each.
+    layers = "%25252541%5C&amp;amp;amp;amp;"
+    for text in [" a" * 450, " \ufdfa" * 230, " \ufdfa" * 330]:
+        link = quote(f"a.b{text}{layers}).")
+        assert visit(link).getheader("location") == "/files/a.b"
+        assert visit(f"x{link}").status == 404
+
+
 def check_downloads_during_replacements():
     # A simulation never fits a replacement between a download's read and its opening of the file.
     path = f"/attachments/{json.loads(upload('busy.txt', b'0').data)['id']}/content"
@@ -125,6 +139,7 @@ def check_search_and_proposals():
     names = [f"{word}.pdf" for word in words] + [f"{word}/manual.pdf" for word in words]
     in_parallel("uploads", 201, upload, [f"guides/{name}" for name in names])
     in_parallel("typos", 302, visit, [f"guides/{name[1:]}" for name in draw.sample(names, 200)])
+    in_parallel("run-on text", 302, visit, [f"guides/{name}%20for%20details" for name in names[-200:]])
 
     # The links in a lost folder are asked for twice, so they outlast the flood of others.
     lost = draw.sample(names, min(FILES, MAX_MISSES * 9 // 10))
@@ -161,6 +176,7 @@ server = start()
 try:
     cookie = call("POST", "/login", LOGIN).getheader("set-cookie").split(";")[0]
     check_largest_file()
+    check_longest_run_on_text()
     check_downloads_during_replacements()
     check_longest_misses()
     name = check_search_and_proposals()
