@@ -24,9 +24,11 @@ fn view(id: Str, dismissal: Dismissal) -> DismissalView {
   }
 }
 
-fn list(_: Editor, request: Request) -> DismissalList {
-  database.read(request, state => DismissalList {
-    dismissals: state.dismissals.all().map(row => view(row.key(), row.value())),
+// The longest list takes too long to encode outside the read, where nothing else gets a turn.
+fn list(_: Editor, request: Request) -> Response {
+  database.read(request, state => {
+    views = state.dismissals.all().map(row => view(row.key(), row.value()))
+    http.json(200, json.encode(DismissalList { dismissals: views }))
   })
 }
 

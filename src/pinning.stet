@@ -26,9 +26,11 @@ fn view(state: State, link: Str, pin: Pin) -> PinView {
   PinView { id: pin.id, link, address: file.address }
 }
 
-fn list(_: Editor, request: Request) -> PinList {
-  database.read(request, state => PinList {
-    pins: state.pins.all_by(it => it.id).map(row => view(state, row.key(), row.value())),
+// The longest list takes too long to encode outside the read, where nothing else gets a turn.
+fn list(_: Editor, request: Request) -> Response {
+  database.read(request, state => {
+    pins = state.pins.all_by(it => it.id).map(row => view(state, row.key(), row.value()))
+    http.json(200, json.encode(PinList { pins }))
   })
 }
 
