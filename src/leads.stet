@@ -38,6 +38,13 @@ pub spec fn is_whole(lead: Lead, reading: Str) -> Bool {
   lead.name.text == reading and lead.likeness is :repaired
 }
 
+// A lead that's the whole of some other reading than the link is only a doubt.
+pub spec fn are_doubts_or_exact(leads: [Lead], link: Name) -> Bool {
+  every lead in leads {
+    if lead.likeness is :repaired { lead.is_doubt or lead.name.text == link.text }
+  }
+}
+
 pub fn all(
   table: Listings,
   prefixes: Corrections,
@@ -56,6 +63,7 @@ pub fn all(
     }
   }
 
+  claim are_doubts_or_exact(result, link)
   claim every shelf: Shelf {
     if may_read(clearance, shelf.audience) and has_alike(table, shelf, link) {
       covers(result, table, shelf)
@@ -81,7 +89,7 @@ pub fn all(
     }
 
     invariant every lead in doubtful {
-      if lead.likeness is :repaired { other_readings.has(lead.name.text) }
+      if lead.likeness is :repaired { lead.is_doubt and other_readings.has(lead.name.text) }
     }
 
     // A withdrawn shelf that has something spelled like an earlier reading has given a doubt.
@@ -166,7 +174,7 @@ fn doubts(
 ) -> List<Lead> {
   claim any lead in result { is_whole(lead, reading.text) }
   claim every lead in result {
-    if lead.likeness is :repaired { lead.name.text == reading.text }
+    if lead.likeness is :repaired { lead.is_doubt and lead.name.text == reading.text }
   }
 
   claim every shelf: Shelf {

@@ -26,6 +26,13 @@ spec fn is_pinned(state: State, clearance: Audience, readings: [Text], address: 
   }
 }
 
+// The address has the numbers of what stands in front of some run-on text, which adds none.
+spec fn has_version_in_front(readings: [Text], fronts: [Text], address: Str) -> Bool {
+  any front in fronts {
+    numbers_of(address) == numbers_of(front) and run_on.has_no_other_number(readings, front)
+  }
+}
+
 // `link` is the path after /files/, decoded once.
 pub fn resolve(state: State, clearance: Audience, link: Str) -> Answer {
   // An exact address, current or former, gets its own file or nothing.
@@ -58,14 +65,18 @@ pub fn resolve(state: State, clearance: Audience, link: Str) -> Answer {
   // No answer has a name that its file only had while the caller couldn't read it, unless they sent
   // the whole of it.
   spec sent = damage.variants(damage.readings(link))
+  spec fronts = run_on.fronts(link)
   claim if state.is_consistent() {
     match result {
       :file(found) => found.address == link
       :renamed(address) | :pinned(address) => state.could_see(clearance, address)
-      :withdrawn(address, _) =>
-        address == link or state.could_see(clearance, address) or sent.has(address)
-      :guessed(chosen) =>
-        state.could_see(clearance, chosen.target.text) or sent.has(chosen.target.text)
+      :withdrawn(address, _) => address == link
+        or state.could_see(clearance, address)
+        or sent.has(address)
+        or fronts.has(address)
+      :guessed(chosen) => state.could_see(clearance, chosen.target.text)
+        or sent.has(chosen.target.text)
+        or fronts.has(chosen.target.text)
       :not_found(choices) => every choice in choices {
         state.could_see(clearance, choice.target.text) or sent.has(choice.target.text)
       }
@@ -85,8 +96,10 @@ pub fn resolve(state: State, clearance: Audience, link: Str) -> Answer {
 
   // Nothing is guessed if a withdrawn file that the caller may read is spelled like the link, as it
   // was sent or at any step of its repair. A name that they could never see only counts if it's
-  // whole.
-  claim if state.is_consistent() and result is :guessed(_) {
+  // whole. Only run-on text leads anywhere from a link that's too long to be searched for.
+  claim if state.is_consistent()
+      and result is :guessed(_)
+      and search.best_reading(state, clearance, damage.readings(link)).size <= 1_024 {
     every reading in damage.variants(damage.readings(link)) {
       if reading.size <= 1_024 and Name(reading) returns name {
         not is_stored(state, clearance, name, is_withdrawn: true)
@@ -98,8 +111,10 @@ pub fn resolve(state: State, clearance: Audience, link: Str) -> Answer {
   spec repaired = Name(search.best_reading(state, clearance, damage.readings(link)))
   claim match result {
     :guessed(chosen) => numbers_of(chosen.target.text) == numbers_of(repaired.text)
+      or has_version_in_front(sent, fronts, chosen.target.text)
     :withdrawn(address, _) => address == link
       or numbers_of(address) == numbers_of(repaired.text)
+      or has_version_in_front(sent, fronts, address)
       or is_pinned(state, clearance, sent, address)
     :not_found(choices) => every choice in choices { is_same_version(repaired, choice) }
     :file(_) | :renamed(_) | :pinned(_) => true
@@ -173,6 +188,46 @@ pub fn resolve(state: State, clearance: Audience, link: Str) -> Answer {
     every reading in sent {
       if reading.size <= 1_024 and Name(reading) returns name {
         not is_stored(state, clearance, name, is_withdrawn: true)
+      }
+    }
+  }
+
+  // Run-on text changes no answer that a pin or the search gives.
+  spec searched = search.find(state, clearance, link).link
+  spec pin = pin_choice.pinned_file(state, clearance, link, matches)
+  spec clear = verdict.clear_match(searched, matches)
+  claim if pin is some(file) {
+    match file.withdrawal {
+      some(why) => result is :withdrawn(address, told) and address == file.address and told == why
+      none => result is :pinned(address) and address == file.address
+    }
+  }
+
+  claim if pin is none and clear is some(found) and not state.addresses.has(link) {
+    match state.attachments.row(found.attachment_id)?.withdrawal {
+      some(why) =>
+        result is :withdrawn(address, told) and address == found.target.text and told == why
+      none => result is :guessed(chosen) and chosen == found
+    }
+  }
+
+  // Any other link keeps its choices, or gets the file of the longest address that's in front of
+  // run-on text, and then had no other file among those choices.
+  claim if pin is none and clear is none and not state.addresses.has(link) {
+    if result is :not_found(choices) {
+      choices == verdict.choices(searched, matches)
+    } else {
+      any front in fronts {
+        state.seen_at(clearance, front) is some((id, file))
+          and (every other in fronts {
+            state.seen_at(clearance, other) is none or other.size <= front.size
+          })
+          and (every choice in verdict.choices(searched, matches) { choice.attachment_id == id })
+          and match result {
+            :guessed(chosen) => chosen.attachment_id == id
+            :withdrawn(_, told) => file.withdrawal == some(told)
+            else => false
+          }
       }
     }
   }

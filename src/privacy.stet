@@ -5,6 +5,7 @@ import ./access { Audience }
 import ./damage
 import ./lookup
 import ./pin_choice { have_same_pins }
+import ./run_on
 import ./search { look_the_same }
 import ./state { State }
 
@@ -19,10 +20,13 @@ pub fn hidden_files_change_no_answer(
 ) -> ProofOnly<Bool> fails nothing {
   proved require a.is_consistent(), b.is_consistent()
   proved require look_the_same(a, b, clearance, damage.variants(damage.readings(link)))
+  proved require look_the_same(a, b, clearance, run_on.fronts(link))
   proved require have_same_pins(a, b, clearance, damage.variants(damage.readings(link)))
   claim result
 
   search.find_twice(a, b, clearance, link)
+  _ = run_on.fronts(link)
+  proof run_on.same_match(a, b, clearance, link, search.find(a, clearance, link))
   (in_a, in_b) = (lookup.resolve(a, clearance, link), lookup.resolve(b, clearance, link))
   prove identical(a.seen_at(clearance, link), b.seen_at(clearance, link))
   spec found = search.find(a, clearance, link)

@@ -11,16 +11,57 @@ import ./search { Findings }
 import ./state { State }
 import ./verdict { Match }
 
+// Some reading of the link is this address and then text that has no number, or its extension
+// again.
+pub spec fn has_no_other_number(readings: [Text], address: Str) -> Bool {
+  any reading in readings {
+    reading.strip_prefix(address) is some(text)
+      and (numbers_of(text).is_empty()
+        or (text.strip_prefix(".") is some(again) and extension(address) == some(again)))
+  }
+}
+
 // Returns the file whose address the link begins with, which may be withdrawn. `findings` are what
 // the search made of the whole link.
 pub fn clear_match(state: State, clearance: Audience, sent: Str, findings: Findings) -> Match? {
+  // It's the longest address in front of run-on text, of a file that the caller may read.
+  claim if result is some(chosen) {
+    search.is_sound(state, clearance, chosen)
+      and search.is_just(state, chosen.address, chosen)
+      and fronts(sent).has(chosen.address)
+      and every front in fronts(sent) {
+        if state.seen_at(clearance, front) is not none { front.size <= chosen.address.size }
+      }
+  }
+
+  claim if result is some(chosen) {
+    has_no_other_number(damage.variants(damage.readings(sent)), chosen.address)
+  }
+
+  // No other file would have been offered.
+  claim if result is some(chosen) {
+    every other in findings.matches {
+      if verdict.is_same_version(findings.link, other) {
+        other.attachment_id == chosen.attachment_id
+      }
+    }
+  }
+
+  // A redirect passes no withdrawn file that was found, or that fits another reading.
+  claim if result is some(chosen) and not chosen.is_withdrawn {
+    pin_choice.has_free_way(chosen.attachment_id, findings.matches)
+      and every front in fronts(sent) {
+        if state.seen_at(clearance, front)?.1.withdrawal is not none {
+          chosen.address.starts_with(front)
+        }
+      }
+  }
+
   Findings { link, matches } = findings
   candidates = fronts(sent)
   address = try longest_address(state, clearance, candidates)
   chosen = try search.exact_match(state, clearance, address)
-  if verdict.choices(link, matches).any(it => it.attachment_id != chosen.attachment_id) {
-    return none
-  }
+  if verdict.offers_another(link, matches, chosen.attachment_id) { return none }
 
   text = text_after(address, sent)
   if has_number(address, text) { return none }
@@ -107,4 +148,72 @@ fn repeats_extension(front: Str, rest: Str) -> Bool {
 fn extension(address: Str) -> Str? {
   ending = try file_name(address).cut_last('.').1
   if ending.chars.any(c => unicode.is_letter(c)) { ending } else { none }
+}
+
+// Compares two runs, for src/privacy.stet.
+pub proof fn same_match(a: State, b: State, clearance: Audience, sent: Str, findings: Findings) {
+  require a.is_consistent(), b.is_consistent(), search.look_the_same(a, b, clearance, fronts(sent))
+  claim if clear_match(a, clearance, sent, findings) returns in_a
+      and clear_match(b, clearance, sent, findings) returns in_b {
+    in_a == in_b
+  }
+
+  same_fits(a, b, clearance, fronts(sent))
+  prove every address in fronts(sent) {
+    if search.exact_match(a, clearance, address) returns in_a
+        and search.exact_match(b, clearance, address) returns in_b {
+      in_a == in_b
+    }
+  }
+
+  prove every address: Text {
+    every text: Text {
+      if runs_into_withdrawn(a, clearance, address, text) returns in_a
+          and runs_into_withdrawn(b, clearance, address, text) returns in_b {
+        in_a == in_b
+      }
+    }
+  } by {
+    same_withdrawn(a, b, clearance, fronts(sent), address, text)
+  }
+}
+
+proof fn same_fits(a: State, b: State, clearance: Audience, candidates: [Text]) {
+  require every it in candidates {
+    identical(a.seen_at(clearance, it), b.seen_at(clearance, it))
+  }
+
+  claim if longest_address(a, clearance, candidates) returns in_a
+      and longest_address(b, clearance, candidates) returns in_b {
+    in_a == in_b
+  }
+
+  claim every address: Text {
+    if has_withdrawn_twin(a, clearance, address, candidates) returns in_a
+        and has_withdrawn_twin(b, clearance, address, candidates) returns in_b {
+      in_a == in_b
+    }
+  }
+}
+
+proof fn same_withdrawn(
+  a: State,
+  b: State,
+  clearance: Audience,
+  sent: [Text],
+  address: Str,
+  text: Str,
+) {
+  require a.is_consistent(), b.is_consistent(), search.look_the_same(a, b, clearance, sent)
+  claim if runs_into_withdrawn(a, clearance, address, text) returns in_a
+      and runs_into_withdrawn(b, clearance, address, text) returns in_b {
+    in_a == in_b
+  }
+
+  prove every name: Name {
+    if search.resembles_withdrawn(a, clearance, name) returns in_a
+        and search.resembles_withdrawn(b, clearance, name) returns in_b {
+      in_a == in_b
+    }
+  }
 }

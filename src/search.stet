@@ -96,6 +96,13 @@ pub fn find(state: State, clearance: Audience, sent: Str) -> Findings {
     result.matches.is_empty()
   }
 
+  // A live file only matches once the link is repaired if it has the link's numbers.
+  claim every found in result.matches {
+    if found.likeness is :repaired and not found.is_withdrawn {
+      found.target.numbers == result.link.numbers
+    }
+  }
+
   // If live files are spelled like the repaired link, one of them is found. So is a withdrawn one.
   claim if state.is_consistent() and repaired.size <= 1_024 {
     every is_withdrawn: Bool {
@@ -214,6 +221,14 @@ fn resembles_address(state: State, clearance: Audience, reading: Str) -> Bool {
 
 // Returns whether a withdrawn file that may be read has an address that's spelled like this name.
 pub fn resembles_withdrawn(state: State, clearance: Audience, name: Name) -> Bool {
+  claim if state.is_consistent() {
+    result == any address: Text {
+      state.searched_at(clearance, address)?.1.withdrawal is not none
+        and nearby.is_indexable(address)
+        and is_spelled_like(name, Name(address))
+    }
+  }
+
   leads.withdrawn_shelves(clearance).any(shelf => nearby.finds_alike(state.addresses, shelf, name))
 }
 
@@ -221,8 +236,21 @@ fn other_readings(readings: [Text], best: Str) -> List<Text> {
   damage.variants(readings).filter(other => other != best and other.size <= max_link_bytes)
 }
 
+// The match is of this very address, and leads to it or to its file's current one.
+pub spec fn is_just(state: State, address: Str, found: Match) -> Bool {
+  found.address == address
+    and state.id_at(address) == some(found.attachment_id)
+    and found.likeness is :repaired
+    and found.target.numbers == names.numbers_of(address)
+    and (found.target.text == address or state.file_at(address)?.address == some(found.target.text))
+}
+
 // Returns the file that has or had just this address, if it may be read.
 pub fn exact_match(state: State, clearance: Audience, address: Str) -> Match? {
+  claim if result is some(made) {
+    is_sound(state, clearance, made) and is_just(state, address, made)
+  }
+
   name = Name(address)
   match_for(state, clearance, name, Lead { name, likeness: :repaired, is_convincing: true })
 }
@@ -277,6 +305,14 @@ fn follow(state: State, clearance: Audience, link: Name, all: [Lead]) -> List<Ma
     }
   }
 
+  claim if leads.are_doubts_or_exact(all, link) {
+    every found in result {
+      if found.likeness is :repaired and not found.is_withdrawn {
+        found.target.numbers == link.numbers
+      }
+    }
+  }
+
   claim every shelf: Shelf {
     if state.is_consistent()
         and may_read(clearance, shelf.audience)
@@ -301,6 +337,10 @@ fn match_for(state: State, clearance: Audience, link: Name, lead: Lead) -> Match
   }
 
   claim if result is some(made) and leads.is_exact(lead, link) { is_exact(state, link, made) }
+  claim if result is some(made) and leads.is_whole(lead, link.text) {
+    is_just(state, link.text, made)
+  }
+
   claim (result is not none)
     == (state.file_at(lead.name.text) is some(file)
       and may_read(clearance, file.audience)

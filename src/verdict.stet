@@ -130,6 +130,11 @@ pub spec fn offers_all(link: Name, matches: [Match], offered: [Match]) -> Bool {
   }
 }
 
+// Returns whether any file but this one would be among the choices.
+pub fn offers_another(link: Name, matches: [Match], id: Str) -> Bool {
+  matches.any(it => it.attachment_id != id and keeps_version(link, it))
+}
+
 // Returns the matches to offer, the likeliest first, and one for each file.
 pub fn choices(link: Name, matches: [Match]) -> List<Match> {
   claim every choice in result { matches.has(choice) and is_same_version(link, choice) }
