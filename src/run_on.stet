@@ -159,12 +159,6 @@ pub proof fn same_match(a: State, b: State, clearance: Audience, sent: Str, find
   }
 
   same_fits(a, b, clearance, fronts(sent))
-  prove every address in fronts(sent) {
-    if search.exact_match(a, clearance, address) returns in_a
-        and search.exact_match(b, clearance, address) returns in_b {
-      in_a == in_b
-    }
-  }
 
   prove every address: Text {
     every text: Text {
