@@ -20,6 +20,7 @@ cookies, so in public put it behind a TLS proxy, and set `STET_BEHIND_PROXY=http
 
     curl -L "$S/files/guides/quick%2520start-v2.txt"   # encoded twice: Plug it in.
     curl -L "$S/files/Guides/Quick_Satrt-v2.txt)."     # retyped: Plug it in.
+    curl -L "$S/files/guides/quick%20start-v2.txtOk"   # run into the next word: Plug it in.
     curl "$S/files/guides/quick%20st"                  # cut off before its version: one choice
     curl "$S/files/guides/quick%20start-v3.txt"        # another version: no choices
 
@@ -88,6 +89,27 @@ and the correction can still be posted. There can be 10,000 pins and 10,000 dism
 Browsers get the last two as pages, and other clients as JSON. A former address is only searched for
 those who could read its file under that name, though the whole of it works for all who can now.
 
+### Run-on text
+
+A mail program may take the rest of a sentence for part of a link. So a whole address, current or
+former, leads to its file (302) or its withdrawal (410) when it's followed by one of these:
+
+| Run-on text | As in |
+|-|-|
+| Text that begins with a space, a comma, a semicolon or `)` | `setup.pdf for details` |
+| Text that begins with a capital A to Z and a small a to z, maybe after a full stop | `setup.pdfThanks`, `setup.pdf.Thanks again` |
+| The address's extension over again | `setup.pdf.pdf` |
+
+- The address needs an extension, which is a letter after the last dot of its file name. If several
+  addresses fit, the longest wins.
+- Damage such as an extra encoding is undone. Otherwise the address has to be exact: another case, a
+  typo, a correction or a pinned link isn't looked for in front of the text.
+- It only applies to a link that would get 404, with no other file among its choices.
+- **The link keeps its 404 if the text has a number,** which may be a version, as in
+  `setup.pdf for model 3`. So it does if it may have meant another revision or a withdrawn file.
+  NOTES.md says when. A withdrawn file's address that's mistyped in front of the text is missed, so
+  `node.js giude.pdf for details` is redirected to `node.js` even if `node.js guide.pdf` is withdrawn.
+
 ### Revisions
 
 A guess never changes a number. Two more rules make a file a choice, where it would have been a
@@ -144,17 +166,19 @@ Proved of the function that decides what a link gets (src/lookup.stet):
 - **Every redirect, choice and withdrawal notice** is about a file that the caller's audience may
   read. A redirect or a choice names one of that file's own addresses.
 - **A private former name** is in no answer, unless the link is that whole name, as it was sent or
-  at some step of its repair. Undoing the damage is only tested.
+  at some step of its repair, with or without run-on text. Undoing the damage is only tested.
 - **A guess keeps the version.** A guessed redirect or withdrawal notice has exactly the numbers
-  that the link has once its damage is undone. So does a choice, unless it looks the same as the
-  link in print, or is offered as the rest of a cut-off link and has more numbers after those.
+  that the link has once its damage is undone, or those in front of run-on text that has none but a
+  repeated extension's. A choice has the link's numbers too, unless it looks the same as the link in
+  print, or is offered as the rest of a cut-off link and has more numbers after those.
   Reading the numbers out of a name, what looks the same, undoing the damage and choosing how much
   of it to undo are only tested. So are the rules for Roman numerals, revision letters and labels.
 - **A withdrawn file** is never sent, or redirected to. Nor is a link redirected by a guess if a
   withdrawn file that the caller may read is spelled like it, as it was sent or at any step of its
   repair. That means the same in print, or that the address begins with the link but for case,
-  accents and separators. It leaves out a step that's all punctuation, or over 1,024 bytes, and a
-  private former name that the step doesn't match exactly.
+  accents and separators. It leaves out a step that's all punctuation, or over 1,024 bytes, a link
+  that's too long to be searched for, and a private former name that the step doesn't match exactly.
+  Dropping run-on text doesn't count as a step.
 - **No guess passes over a rival that the search found:** another file that fits as well, or a
   withdrawn one that shares more than its file name. That the search finds typos, corrections and
   every live rival is only tested.
@@ -166,6 +190,12 @@ Proved of the function that decides what a link gets (src/lookup.stet):
   search found such a withdrawn file, or if one is spelled like the link, in the sense above. That
   leaves out a link that's too long to be searched for. That a damaged link does reach its pin, and
   that the least repair wins, are only tested.
+- **Run-on text** changes no file, redirect or withdrawal notice that a link gets by an exact
+  address, a pin or the search. Any other link keeps its choices, or gets the file of the longest
+  readable address that was found in front of such text, and then no other file was among those
+  choices. It's only redirected if each withdrawn address that was found there is the start of that
+  one. Only tested: what counts as run-on text, that such a link is in fact rescued, and the other
+  ways in which a revision or a withdrawn file stops it.
 - **Broken links are rescued.** These hold unless a pin answers first. If the repair that's chosen
   is a readable file's address, the link leads to that file or gets choices, and never leads to
   another. A file's strongest match, if it's convincing, is redirected to, or reported as withdrawn,

@@ -283,6 +283,12 @@ test run_on_answer {
   "a.js !staff:a.js+guide.pdf", "a.js+Guide.pdf+thanks" => "guessed a.js"
 }
 
+// README.md gives this as a limit of the rule.
+test "a withdrawn file isn't noticed if it's mistyped in front of run-on text" {
+  expect run_on_answer("node.js !node.js+guide.pdf", "node.js+giude.pdf+for+details")
+    == "guessed node.js"
+}
+
 test "run-on text may be longer than any link that's searched for" {
   expect public_answer("a.pdf", "a.pdf{" and so on".repeat(3_000)}") == "guessed a.pdf"
 }
