@@ -158,57 +158,60 @@ A file's `audience` is `public`, `customers` or `staff`, which is writers and ab
 
 The proofs cover the calls that return, and take the store and the server library at their word.
 
-Proved of the function that decides what a link gets (src/lookup.stet):
+Proved of the code that decides what a link gets (src/lookup.stet). A *reading* is the link as it
+was sent, or at any step of undoing its damage.
 
 - **An exact address,** current or former, is never guessed at, or led away by a pin. A caller who
-  may read its file gets that file, its new address or its withdrawal, and anyone else gets "not
-  found".
-- **Every redirect, choice and withdrawal notice** is about a file that the caller's audience may
-  read. A redirect or a choice names one of that file's own addresses.
-- **A private former name** is in no answer, unless the link is that whole name, as it was sent or
-  at some step of its repair, with or without run-on text. Undoing the damage is only tested.
-- **A guess keeps the version.** A guessed redirect or withdrawal notice has exactly the numbers
-  that the link has once its damage is undone, or those in front of run-on text that has none but a
-  repeated extension's. A choice has the link's numbers too, unless it looks the same as the link in
-  print, or is offered as the rest of a cut-off link and has more numbers after those.
-  Reading the numbers out of a name, what looks the same, undoing the damage and choosing how much
-  of it to undo are only tested. So are the rules for Roman numerals, revision letters and labels.
-- **A withdrawn file** is never sent, or redirected to. Nor is a link redirected by a guess if a
-  withdrawn file that the caller may read is spelled like it, as it was sent or at any step of its
-  repair. That means the same in print, or that the address begins with the link but for case,
-  accents and separators. It leaves out a step that's all punctuation, or over 1,024 bytes, a link
-  that's too long to be searched for, and a private former name that the step doesn't match exactly.
-  Dropping run-on text doesn't count as a step.
-- **No guess passes over a rival that the search found:** another file that fits as well, or a
-  withdrawn one that shares more than its file name. That the search finds typos, corrections and
-  every live rival is only tested.
-- **A pinned link** that's no address, and whose file the caller may read, is never redirected to
-  another file. It gets that file's current address or its withdrawal, unless the search found
-  another withdrawn file that shares more than its file name.
-- **A pin only redirects** a link that's the pinned one, as it was sent or at some step of its
-  repair, and only if that step is no address that the caller may read. It never redirects if the
-  search found such a withdrawn file, or if one is spelled like the link, in the sense above. That
-  leaves out a link that's too long to be searched for. That a damaged link does reach its pin, and
-  that the least repair wins, are only tested.
-- **Run-on text** changes no file, redirect or withdrawal notice that a link gets by an exact
-  address, a pin or the search. Any other link keeps its choices, or gets the file of the longest
-  readable address that was found in front of such text, and then no other file was among those
-  choices. It's only redirected if each withdrawn address that was found there is the start of that
-  one. Only tested: what counts as run-on text, that such a link is in fact rescued, and the other
-  ways in which a revision or a withdrawn file stops it.
-- **Broken links are rescued.** These hold unless a pin answers first. If the repair that's chosen
-  is a readable file's address, the link leads to that file or gets choices, and never leads to
-  another. A file's strongest match, if it's convincing, is redirected to, or reported as withdrawn,
-  if all that was found has the link's numbers, no address that fits as well has lost a revision
-  letter, and the other files are live and fit less well (or for one typo, if there are none). A 404
-  offers each file of the right version that was found, up to ten. Which matches are convincing is
-  only tested, apart from a repaired link. So is choosing the repair, and that a crowd of other
-  versions hides no choice.
-- **Hidden files change no answer** (src/privacy.stet), except that a hidden file's exact address is
-  never redirected. Nor do private former names that weren't sent whole. That's provided that the
-  indexes give the same leads with and without them, which is only tested, with drawn files and with
-  crowds of hidden ones. On the same terms, no pin to a hidden file changes an answer, and no
-  dismissal does. Nothing checks how long a reply takes.
+  may read its file gets that file, its new address or its withdrawal. Anyone else gets "not found".
+- **Every redirect, choice and withdrawal notice** is about a file that the caller may read. A
+  redirect or a choice names one of that file's own addresses.
+- **A private former name** is in no answer, unless a reading is that whole name, with or without
+  run-on text. This doesn't protect a name from before audiences were remembered, which counts as
+  being as public as its file was at the upgrade.
+- **A guess keeps the numbers of the repaired link.** A guessed redirect or withdrawal notice has
+  exactly those, and run-on text is only dropped if it adds none. A choice has them too, unless it
+  looks the same in print, or the link was cut off and the choice has more numbers after the cut.
+  This doesn't cover a number that the repair itself drops, as from `kit.zip&v=3`. And a guess may
+  lead to a former address, from which a writer's rename leads on to another version.
+- **A withdrawn file** is never sent, or redirected to.
+- **No guess or pin redirects past a withdrawn file** that the caller may read, if a reading looks
+  like its address in print, or is that address or its start but for case, accents and separators.
+  This leaves out readings that are all punctuation, links over 1,024 bytes, and a private former
+  name that isn't matched exactly. It also leaves out a withdrawn address with more text after it.
+- **No guess redirects past a rival that the search found.** A rival is another file that fits as
+  well, or a withdrawn one that shares more than its file name with the link.
+- **A pinned link** that's no address, and whose file the caller may read, gets that file's current
+  address or its withdrawal. The exception is when the search found a withdrawn rival, and the link
+  then isn't redirected at all.
+- **A pin only redirects** a link that has the pinned one as a reading, and only if that reading is
+  no address that the caller may read.
+- **Run-on text** changes no file, redirect or withdrawal notice that a link would get anyway. Any
+  other link either keeps its choices, or gets the file of the longest readable address that was
+  found in front of such text. It only gets that file if no other was among its choices. If a
+  withdrawn address was found there too, it's only redirected if the longest begins with that one.
+- **Broken links are rescued,** unless a pin answers first or the link is a hidden file's address.
+  - If the repaired link is a readable file's address, it leads to that file or gets choices.
+  - A file's best match gets its redirect or its withdrawal notice if it's convincing and has no
+    competition. That means that all that was found has the link's numbers, no address that fits as
+    well has lost a revision letter, and any other file is live and fits less well. For a typo, no
+    other file may have been found.
+  - A 404 offers each file of the right version that was found, up to ten.
+- **Hidden files change no answer** (src/privacy.stet). Nor do pins to them, private former names
+  that weren't sent whole, or dismissals. The exception is a hidden file's exact address, which gets
+  404 where it might have been rescued, so a caller can sometimes tell that it exists. The proof
+  assumes that the indexes find the same addresses with and without the hidden ones, which is only
+  tested. Nothing checks how long a reply takes.
+
+Those rules rest on jobs that are only tested, and REVIEWS.md has cases where some go wrong:
+
+- Undoing the damage, and choosing which reading is the repaired link.
+- Reading the numbers out of a name, telling what's spelled or looks the same, and telling which
+  matches are convincing. That includes Roman numerals, revision letters and labels.
+- That the search finds typos, corrections and every live rival, and that a crowd of other versions
+  hides no choice.
+- That a damaged link does reach its pin, and that the least repair wins.
+- What counts as run-on text, that such a link is in fact rescued, and the other ways in which a
+  revision or a withdrawn file stops that.
 
 Proved of the download route (src/downloads.stet and src/unreadable.stet):
 
