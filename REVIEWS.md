@@ -74,3 +74,87 @@ could hurt a user.
 I didn't count one thing that only a writer who meant harm could set up. After 999 renames of one
 file, to addresses that all begin with 82 of U+FDFA, a link of just those 82 gets 500 after 0.26 s.
 With 120 of `é` it's answered in 20 ms.
+
+## 2027-01-09, at c6f5397
+
+I looked where the review above didn't, and its three bugs are still open. On the built server I tried:
+
+- Pins and links that the router can't read, about 4,900 odd addresses fetched exactly and listed by
+  pages, and 12,000 raw paths for redirect loops.
+- Two kinds of damage in one link, extensions that begin with a digit, signs, other scripts, and files
+  of one name at different depths.
+- An upload during which its writer is demoted or logs out, or its file is renamed and withdrawn. Odd
+  media types, partial uploads, a reused idempotency key, and the same content twice.
+- Resumed downloads, content that's replaced while it's sent, and stored content that's cut short,
+  altered or missing. A second server on the same data, and data reached through a link.
+- 1,000 corrections from one folder, where 9,000 failed links made the proposals take 30 s, and
+  10,000 failed links with 25 namesakes each.
+
+Nothing was lost, no damaged content was sent as whole, and no hidden file was sent or named. I found
+four more bugs, worst first. Each case starts with an empty store, and its files are public. Links
+follow `/files/`, exactly as they're written here.
+
+### 4. A pinned link with a doubled slash is redirected to another file
+
+Upload `guides/setup.pdf` and `guides/printers.pdf`. Pin `guides//Setup.pdf` to the second, which gets
+201. Ask for `guides//Setup.pdf`.
+
+- **Right:** it leads to `guides/printers.pdf`, as a pin on `guides/Setup.pdf/` does. Rule 9 says that
+  a pinned link is never redirected to another file, and this one is no address, even with one slash.
+- **Seen:** 302 to `guides/Setup.pdf`, then 302 to `guides/setup.pdf`, which is downloaded. So it is
+  if the pinned file is withdrawn, where the answer should be its 410. Pins on `box//start-here` and
+  `/box/start` also get 201, and their links still end in 404.
+
+### 5. A typo is redirected past a withdrawn file of the same name
+
+Upload `printer/manual.pdf` and `painter/en/manual.pdf`, and withdraw the first. Ask for
+`printer/en/manual.pdf`.
+
+- **Right:** 404 with both as choices. NOTES.md says that one typo is "doubtful if anything else
+  matches, except a live file of the same name". The withdrawn file does match, since it's offered
+  when it's alone. With `printer/old/manual.pdf` withdrawn and `painter/manual.pdf` live, the link
+  `printer/manual.pdf` does get both.
+- **Seen:** 302 to `painter/en/manual.pdf`, which is downloaded.
+
+### 6. A link to a numbered `.7z` archive downloads its signature
+
+Upload `firmware-2.7z.sig`, and ask for `firmware-2.7z`.
+
+- **Right:** 404 with that one choice, as `firmware-2.zip` and `driver.7z` get with their signatures.
+  NOTES.md says that a start is only clear if it "doesn't end with a whole extension".
+- **Seen:** 302 to `firmware-2.7z.sig`. Likewise `kit-1.0.7z` gets `kit-1.0.7z.asc`, and
+  `part-v1.3mf` gets `part-v1.3mf.txt`.
+
+### 7. A link that's cut inside an escape finds nothing if an ellipsis follows
+
+Upload `guides/Quick Start Guide.pdf`, and ask for `guides/Quick%20Start%2...`, as a message that
+shortens links would leave it.
+
+- **Right:** it leads to the file, as `guides/Quick%20Start%2` and `guides/Quick%20Start%20...` do.
+  NOTES.md says that half an escape and closing punctuation are both undone.
+- **Seen:** 404 with no choices, after the 302 to a readable form. So it is with `.`, `).` or `…`
+  after the `%2`, and a withdrawn file isn't reported. Another pair fails too: with `café.pdf`, the
+  link `cafÃ©.pdf”` (percent-encoded) gets no choices, though either damage alone is rescued.
+
+### More for the owner to decide
+
+These look deliberate, or are gaps that README.md or NOTES.md names. I saw each.
+
+- **Should a file that shares more final folders push out the other files of that name?** With
+  `printers/manual.pdf`, the link `printers/en/manual.pdf` is offered it, and `printers/en/` to
+  `printers/` is proposed. Upload `scanners/en/manual.pdf`, and that's the only choice, even if it's
+  withdrawn. While it's live, the only proposal is `printers/` to `scanners/`. NOTES.md says this of
+  proposals, but not of choices.
+- **Should a correction to another revision be proposed with no warning?** `pump/rev-A/` to
+  `pump/rev-B/` is proposed and accepted, and so is `pump/Mark-II/` to `pump/Mark-III/`. Their links
+  are then redirected. Rule 8 only excepts pins, while README.md excepts corrections too.
+- **Is a sign or a leading point part of a number?** `lens+2.0.pdf` is redirected to `lens-2.0.pdf`,
+  `schedule-UTC+5.pdf` to `schedule-UTC-5.pdf`, `drill-.5mm.pdf` to `drill-5mm.pdf`, and `galaxy-s21`
+  to `galaxy-s21+.pdf`.
+- **Should these still download another version?** `kit.zip&v=3` gets `kit.zip`. After `setup-v1.pdf`
+  is renamed `setup-v2.pdf`, the guess for `Setup_v1.pdf` ends at the second.
+- **Should a customer who's signed out be sent from a withdrawn file to its look-alike?** With a
+  withdrawn `Firmware.zip` for customers and a public `firmware.zip`, the link `Firmware.zip.`
+  downloads the public one.
+- **May a stranger erase the failed links?** Asking for 10,000 junk links three times each took 12 s.
+  It pushed out a link with two requests, and its proposal. Only the proxy's rate limit slows that.
