@@ -1074,6 +1074,60 @@ test "a link with run-on text leaves the list once its file is there" {
   })
 }
 
+test "run-on text doesn't swallow the rest of a withdrawn file's longer name" {
+  with_server(() => {
+    admin = log_in("admin")
+    _ = upload(admin, "node.js")
+    withdraw(admin, upload(admin, "node.js guide.pdf"))
+    expect told_of("node.js guide.pdf. Thanks") == "410 node.js guide.pdf"
+    for link in [
+      "node.js guide.pdfthanks",
+      "node.js guide.pdf(see)",
+      "node.js guide.pdf/download",
+      "node.js giude.pdf for details",
+      "node.js other.pdf",
+    ] {
+      expect told_of(link) == "404 []"
+    }
+
+    expect told_of("node.js for details") == "302 node.js"
+  })
+}
+
+test "a link to a live file isn't told that a shorter address is withdrawn" {
+  with_server(() => {
+    admin = log_in("admin")
+    withdraw(admin, upload(admin, "node.js"))
+    _ = upload(admin, "node.js guide.pdf")
+    expect told_of("node.js guide.pdf. Thanks") == "302 node.js%20guide.pdf"
+    expect told_of("node.js guide.pdfthanks") == "404 []"
+  })
+}
+
+test "run-on text swallows neither another revision's name, nor one with no extension" {
+  with_server(() => {
+    admin = log_in("admin")
+    for address in ["node.js", "node.js manual RevB.pdf"] { _ = upload(admin, address) }
+    withdraw(admin, upload(admin, "node.js guide"))
+    for link in ["node.js manual RevA.pdf for details", "node.js guidethanks"] {
+      expect told_of(link) == "404 []"
+    }
+  })
+}
+
+test "run-on text may be the next sentence, unless that has a number or looks like a file name" {
+  with_server(() => {
+    _ = upload(log_in("admin"), "setup.pdf")
+    for text in [". Thanks", ".Thanks again", " for details. Thanks", ".pdf"] {
+      expect told_of("setup.pdf{text}") == "302 setup.pdf"
+    }
+
+    for text in [". See page 3", ", see example.com"] {
+      expect told_of("setup.pdf{text}") == "404 []"
+    }
+  })
+}
+
 // A customer has no data of their own, so this is about who may use which route. The two tests
 // below find the routes by themselves.
 fn set_up_customer(name: Str) -> Customer {
