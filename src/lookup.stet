@@ -211,8 +211,8 @@ pub fn resolve(state: State, clearance: Audience, link: Str) -> Answer {
     }
   }
 
-  // Any other link keeps its choices, or gets the file of the longest address that's in front of
-  // run-on text, and then had no other file among those choices.
+  // Any other link keeps its choices, or gets the file of an address that's in front of run-on
+  // text. It then begins with no longer address, and had no other file among those choices.
   claim if pin is none and clear is none and not state.addresses.has(link) {
     if result is :not_found(choices) {
       choices == verdict.choices(searched, matches)
@@ -222,6 +222,7 @@ pub fn resolve(state: State, clearance: Audience, link: Str) -> Answer {
           and (every other in fronts {
             state.seen_at(clearance, other) is none or other.size <= front.size
           })
+          and run_on.is_longest(state, clearance, sent, front)
           and (every choice in verdict.choices(searched, matches) { choice.attachment_id == id })
           and match result {
             :guessed(chosen) => chosen.attachment_id == id

@@ -21,6 +21,19 @@ pub spec fn has_no_other_number(readings: [Text], address: Str) -> Bool {
   }
 }
 
+// No reading of the link begins with a longer address that may be read, whatever follows that.
+pub spec fn is_longest(state: State, clearance: Audience, readings: [Text], front: Str) -> Bool {
+  every reading in readings {
+    every address: Text {
+      if reading.starts_with(address)
+          and address.size <= 255
+          and state.seen_at(clearance, address) is not none {
+        address.size <= front.size
+      }
+    }
+  }
+}
+
 // Returns the file whose address the link begins with, which may be withdrawn. `findings` are what
 // the search made of the whole link.
 pub fn clear_match(state: State, clearance: Audience, sent: Str, findings: Findings) -> Match? {
@@ -34,9 +47,9 @@ pub fn clear_match(state: State, clearance: Audience, sent: Str, findings: Findi
       }
   }
 
-  claim if result is some(chosen) {
-    has_no_other_number(damage.variants(damage.readings(sent)), chosen.address)
-  }
+  spec readings = damage.variants(damage.readings(sent))
+  claim if result is some(chosen) { has_no_other_number(readings, chosen.address) }
+  claim if result is some(chosen) { is_longest(state, clearance, readings, chosen.address) }
 
   // No other file would have been offered.
   claim if result is some(chosen) {

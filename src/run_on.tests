@@ -1,6 +1,6 @@
 import error
 import ./lookup
-import ./samples { put_file }
+import ./samples { Damage, put_file }
 
 test is_run_on {
   "a.pdf", " for details" => true
@@ -143,5 +143,44 @@ test "a withdrawn file's address with run-on text leads to no other file" (saves
         }
       }
     }
+  }
+}
+
+// Returns the id of the file that a link is redirected to, or is told to be withdrawn.
+fn reached(state: State, link: Str) -> Text? {
+  match lookup.resolve(state, :public, link) {
+    :guessed(chosen) => chosen.attachment_id
+    :withdrawn(address, _) => state.addresses.get(address)?.attachment_id
+    else => none
+  }
+}
+
+fn with_short_and_long(long: Str) -> State {
+  var state = State()
+  put_file(edit state, "short", "node.js", is_withdrawn: each(false, true))
+  put_file(edit state, "long", long, is_withdrawn: each(false, true))
+  state
+}
+
+test "a link that begins with a whole address never gets a shorter one, whatever follows" (
+  drawn: Text,
+) {
+  long = "node.js{each(" ", ",", ".The ")}{each("guide", "café guide.pdf")}"
+  state = with_short_and_long(long)
+  for text in Tail.all.map(it => it.text) + [drawn[..]] {
+    for link in ["{long}{text}", "{long}{text}".percent_encode()] {
+      expect reached(state, link) != some("short")
+    }
+  }
+}
+
+test "a link with the rest of a file name never gets the address in front, however it's mistyped" (
+  typo: Damage,
+) {
+  extension = each("pdf", "7z", "док")
+  state = with_short_and_long("node.js setup guide.{extension}")
+  for tail in Tail.all {
+    link = "node.js {typo.applied_to("setup guide").cut('&').0}.{extension}{tail.text}"
+    expect reached(state, link) != some("short")
   }
 }
