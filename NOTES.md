@@ -2,8 +2,7 @@
 
 ## Open questions about the spec
 
-- May run-on text have a number in it? The ticket for run-on text doesn't say, and rule 3 outranks
-  it. Nothing tells `setup.pdf, page 3` from `setup.pdf, version 3`, so for now neither is rescued.
+None.
 
 ## Rules that must always hold
 
@@ -24,6 +23,8 @@
 12. If my link gets a file, a redirect or a withdrawal notice without the rule for run-on text, it
     gets the same with it.
 13. Run-on text never takes me past another file that I'd be offered without that rule.
+14. If my link begins with a whole address that I may read, dropping run-on text never takes me to a
+    shorter one.
 
 ## Other rules
 
@@ -39,7 +40,8 @@ Who may read what
   read it at some time while that was its current address. For anyone else it gives no redirect,
   choice, withdrawal notice, doubt or proposal.
 - The exception is a link that's the whole former address, exactly or at any step of its repair,
-  with or without run-on text. Another case or other separators aren't enough.
+  with or without run-on text. Another case or other separators aren't enough. With any text after
+  it, the whole former address also stops run-on text from leading to a shorter one.
 - A request that changes both address and audience gives the new audience only to the new address.
 - An address that was stored before audiences were remembered counts as having had the one that its
   file had at the upgrade.
@@ -101,10 +103,12 @@ Guessing
 
 Run-on text
 - It's looked for in the link as it was sent and at each step of its repair, however long that is.
-  The address in front of it isn't repaired again, so `setup.pdf. Thanks` isn't rescued.
-- An extension's letter may be of any alphabet. A repeated extension has the same case, and ends the
-  link.
-- The longest address is the one with the most bytes. If it's refused, no shorter one is tried.
+  The address in front of it isn't repaired again, so `setup.pdf! Thanks` isn't rescued.
+- An extension's letter may be of any alphabet, and so may the one after a dot in the text. A
+  repeated extension has the same case, and ends the link.
+- The longest address is the one with the most bytes, in any reading. If it's refused, no shorter one
+  is tried. A longer one stops the rescue even if it's the same file's, or has no extension.
+- The text is judged with its damage undone, so a glued-on `&from=example.com` is no part of it.
 - A number in the text stops the rescue, unless it's in the repeated extension, as in `a.mp3.mp3`.
 - So does a longer address that the link resembles, even one of the same file, if its further part has
   a revision letter or a Roman numeral in capitals.

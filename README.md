@@ -97,6 +97,7 @@ former, leads to its file (302) or its withdrawal (410) when it's followed by on
 | Run-on text | As in |
 |-|-|
 | Text that begins with a space, a comma, a semicolon or `)` | `setup.pdf for details` |
+| Text that begins with a full stop and a space | `setup.pdf. Thanks` |
 | Text that begins with a capital A to Z and a small a to z, maybe after a full stop | `setup.pdfThanks`, `setup.pdf.Thanks again` |
 | The address's extension over again | `setup.pdf.pdf` |
 
@@ -107,8 +108,17 @@ former, leads to its file (302) or its withdrawal (410) when it's followed by on
 - It only applies to a link that would get 404, with no other file among its choices.
 - **The link keeps its 404 if the text has a number,** which may be a version, as in
   `setup.pdf for model 3`. So it does if it may have meant another revision or a withdrawn file.
-  NOTES.md says when. A withdrawn file's address that's mistyped in front of the text is missed, so
-  `node.js giude.pdf for details` is redirected to `node.js` even if `node.js guide.pdf` is withdrawn.
+  NOTES.md says when.
+- **It also keeps its 404 if the text may be the rest of a longer name.** That's so if the link begins
+  with a longer address of a file that the caller may read, whatever follows that. And it's so if
+  the text, after its first character, has a dot followed by a letter, as in `node.js giude.pdf`.
+
+Nothing can always tell a name from a sentence, so that last rule errs both ways:
+
+- It misses a longer name that's mistyped and has no extension. So `node.js giude for details` is
+  redirected to `node.js`, even if `node.js guide.pdf` is withdrawn.
+- It takes any such dot for an extension, even in `setup.pdf, see example.com` or
+  `setup.pdf for details.Thanks`.
 
 ### Revisions
 
@@ -189,6 +199,8 @@ was sent, or at any step of undoing its damage.
   other link either keeps its choices, or gets the file of the longest readable address that was
   found in front of such text. It only gets that file if no other was among its choices. If a
   withdrawn address was found there too, it's only redirected if the longest begins with that one.
+- **Dropping run-on text never leads to a shorter address** than one that a reading begins with, of a
+  file that the caller may read.
 - **Broken links are rescued,** unless a pin answers first or the link is a hidden file's address.
   - If the repaired link is a readable file's address, it leads to that file or gets choices.
   - A file's best match gets its redirect or its withdrawal notice if it's convincing and has no
@@ -197,7 +209,7 @@ was sent, or at any step of undoing its damage.
     other file may have been found.
   - A 404 offers each file of the right version that was found, up to ten.
 - **Hidden files change no answer** (src/privacy.stet). Nor do pins to them, private former names
-  that weren't sent whole, or dismissals. The exception is a hidden file's exact address, which gets
+  that weren't sent whole (maybe with text after them), or dismissals. The exception is a hidden file's exact address, which gets
   404 where it might have been rescued, so a caller can sometimes tell that it exists. The proof
   assumes that the indexes find the same addresses with and without the hidden ones, which is only
   tested. Nothing checks how long a reply takes.
@@ -211,7 +223,7 @@ Those rules rest on jobs that are only tested, and REVIEWS.md has cases where so
   hides no choice.
 - That a damaged link does reach its pin, and that the least repair wins.
 - What counts as run-on text, that such a link is in fact rescued, and the other ways in which a
-  revision or a withdrawn file stops that.
+  revision, a withdrawn file or the look of a file name stops that.
 
 Proved of the download route (src/downloads.stet and src/unreadable.stet):
 

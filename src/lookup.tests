@@ -237,10 +237,21 @@ test run_on_answer {
   "setup.pdf setup.pdfa", "setup.pdf+b"                 => "ask [setup.pdf setup.pdfa]"
   "a.js old/a.js+guide", "a.js+guide"                   => "ask [old/a.js guide]"
   "!a.js old/a.js+guide", "a.js+guide"                  => "ask [old/a.js guide]"
-  "a.js staff:a.js+b.pdf", "a.js+b.pdf+thanks"          => "guessed a.js"
+  "a.js staff:a.js+b", "a.js+b+thanks"                  => "guessed a.js"
 
   // A shorter address isn't tried in place of the longest.
   "a.js>old/a.js+b+thanks a.js+b", "a.js+b+thanks"      => "ask [old/a.js b thanks]"
+
+  // Any longer address that the link begins with stops it, and so does the look of a file name.
+  "a.js a.js+guide", "a.js+guidethanks"                 => "ask []"
+  "a.js a.js+guide>b", "a.js+guide+thanks"              => "guessed b"
+  "a.js+guide>a.js", "a.js+guidethanks"                 => "ask []"
+  "a.js staff:a.js+guide>public:b", "a.js+guidethanks"  => "ask []"
+  "a.js staff:a.js+guide", "a.js+guidethanks"           => "guessed a.js"
+  "a.js staff:a.js+b.pdf", "a.js+b.pdf+thanks"          => "ask []"
+  "!a.js !a.js+guide.pdf", "a.js+Guide.pdf+thanks"      => "ask []"
+  "a.js !staff:a.js+guide.pdf", "a.js+Guide.pdf+thanks" => "ask []"
+  "a.js", "a.js+for+details&from=example.com"           => "guessed a.js"
 
   // An address may only look damaged, and a private name that's sent whole counts.
   "a%20b.pdf a+b.pdf", "a%20b.pdf+thanks"               => "guessed a%20b.pdf"
@@ -277,16 +288,18 @@ test run_on_answer {
   // These mean just the address that they begin with.
   "a.js !a.js+guide.pdf", "a.js+for+details"            => "guessed a.js"
   "!a.js a.js+guide.pdf", "a.js+guide.pdf+thanks"       => "guessed a.js guide.pdf"
-  "!a.js !a.js+guide.pdf", "a.js+Guide.pdf+thanks"      => "withdrawn a.js"
+  "!a.js !a.js+guide.pdf", "a.js+Guide+thanks"          => "withdrawn a.js"
   "!a%20b.pdf a+b.pdf", "a%20b.pdf+thanks"              => "withdrawn a%20b.pdf"
   "a.zip !A.zip !a.zip.sig", "a.zip,+and+call+us"       => "guessed a.zip"
-  "a.js !staff:a.js+guide.pdf", "a.js+Guide.pdf+thanks" => "guessed a.js"
+  "a.js !staff:a.js+guide.pdf", "a.js+Guide+thanks"     => "guessed a.js"
 }
 
-// README.md gives this as a limit of the rule.
-test "a withdrawn file isn't noticed if it's mistyped in front of run-on text" {
-  expect run_on_answer("node.js !node.js+guide.pdf", "node.js+giude.pdf+for+details")
-    == "guessed node.js"
+// README.md gives these as the limits of the rule.
+test "a mistyped name is only told from a sentence by its extension" {
+  files = "node.js !node.js+guide.pdf"
+  expect run_on_answer(files, "node.js+giude.pdf+for+details") == "ask []"
+  expect run_on_answer(files, "node.js+giude+for+details") == "guessed node.js"
+  expect run_on_answer(files, "node.js+for+details.Thanks") == "ask []"
 }
 
 test "run-on text may be longer than any link that's searched for" {

@@ -21,6 +21,10 @@ pub fn hidden_files_change_no_answer(
   proved require a.is_consistent(), b.is_consistent()
   proved require look_the_same(a, b, clearance, damage.variants(damage.readings(link)))
   proved require look_the_same(a, b, clearance, run_on.fronts(link))
+  proved require every front in run_on.fronts(link) {
+    look_the_same(a, b, clearance, run_on.longer_starts(link, front))
+  }
+
   proved require have_same_pins(a, b, clearance, damage.variants(damage.readings(link)))
   claim result
 

@@ -42,7 +42,10 @@ fn in_full(answer: Answer) -> Text {
 }
 
 fn sent_whole(link: Str) -> List<Text> {
-  damage.variants(damage.readings(link)) + run_on.fronts(link)
+  fronts = run_on.fronts(link)
+  damage.variants(damage.readings(link))
+    + fronts
+    + fronts.flat_map(front => run_on.longer_starts(link, front))
 }
 
 // Returns each link, and then each with run-on text.

@@ -77,7 +77,8 @@ pub fn clear_match(state: State, clearance: Audience, sent: Str, findings: Findi
   if verdict.offers_another(link, matches, chosen.attachment_id) { return none }
 
   text = text_after(address, sent)
-  if has_number(address, text) { return none }
+  if has_number(address, text) or may_end_a_name(text) { return none }
+  if begins_with_longer(state, clearance, sent, address) { return none }
   if matches.any(it => has_revision_after(address, it.address)) { return none }
   if chosen.is_withdrawn { return chosen }
 
@@ -93,6 +94,10 @@ fn longest_address(state: State, clearance: Audience, candidates: [Text]) -> Tex
 
 // Returns the run-on text with the most damage undone, so that the 20 of a %20 isn't a number.
 fn text_after(address: Str, sent: Str) -> Text {
+  claim any reading in damage.variants(damage.readings(sent)) {
+    reading.strip_prefix(address) is some(text) and text == result
+  }
+
   readings = damage.variants(damage.readings(sent))
   texts = readings.filter_map(it => it.strip_prefix(address)).filter(it => is_run_on(address, it))
   texts.min_by(it => it.size) else panic("the address was found in front of one")
@@ -101,6 +106,53 @@ fn text_after(address: Str, sent: Str) -> Text {
 // Any number may be a version, as in "kit.zip, version 2". That of "song.mp3.mp3" is the address's.
 fn has_number(address: Str, text: Str) -> Bool {
   not repeats_extension(address, text) and not numbers_of(text).is_empty()
+}
+
+// The " giude.pdf for details" after "node.js" is more likely a file's name than a sentence.
+fn may_end_a_name(text: Str) -> Bool {
+  chars = text.char_list()
+  for at in 2..chars.size {
+    if chars[at - 1] == '.' and unicode.is_letter(chars[at]) { return true }
+  }
+
+  false
+}
+
+// What follows the longer address needn't be run-on text, as in "node.js guidethanks".
+fn begins_with_longer(state: State, clearance: Audience, sent: Str, address: Str) -> Bool {
+  claim result == not is_longest(state, clearance, damage.variants(damage.readings(sent)), address)
+
+  longer_starts(sent, address).any(it => state.readable_at(clearance, it) is not none)
+}
+
+// Returns each start of any reading that's longer than this front, and could be an address.
+pub fn longer_starts(sent: Str, front: Str) -> List<Text> {
+  damage.variants(damage.readings(sent)).flat_map(reading => starts_past(reading, front.size))
+}
+
+fn starts_past(reading: Str, size: Size) -> List<Text> {
+  claim every start: Text {
+    result.has(start) == (reading.starts_with(start) and size < start.size <= max_address_bytes)
+  }
+
+  var found = List<Text>()
+  for end in size + 1..min(reading.size, max_address_bytes) + 1 {
+    invariant every start: Text {
+      found.has(start) == (reading.starts_with(start) and size < start.size < end)
+    }
+
+    prove every start: Text {
+      if reading.starts_with(start) and start.size == end {
+        reading.slice(0, end) == some(start[..])
+      }
+    } by {
+      utf8_match(reading.bytes, start.bytes, 0)
+    }
+
+    found.push(reading.slice(0, end) else continue)
+  }
+
+  found
 }
 
 // A link that resembles the longer address may have been meant for another revision of that.
@@ -151,6 +203,7 @@ fn is_run_on(front: Str, rest: Str) -> Bool {
 fn begins_next_words(rest: Str) -> Bool {
   word = rest.trim_prefix(".")
   rest.get(0) is some(' ' | ',' | ';' | ')')
+    or rest.starts_with(". ")
     or (word.get(0) is some('A'..='Z') and word.get(1) is some('a'..='z'))
 }
 
@@ -166,12 +219,23 @@ fn extension(address: Str) -> Str? {
 // Compares two runs, for src/privacy.stet.
 pub proof fn same_match(a: State, b: State, clearance: Audience, sent: Str, findings: Findings) {
   require a.is_consistent(), b.is_consistent(), search.look_the_same(a, b, clearance, fronts(sent))
+  require every front in fronts(sent) {
+    search.look_the_same(a, b, clearance, longer_starts(sent, front))
+  }
+
   claim if clear_match(a, clearance, sent, findings) returns in_a
       and clear_match(b, clearance, sent, findings) returns in_b {
     in_a == in_b
   }
 
   same_fits(a, b, clearance, fronts(sent))
+
+  prove every front in fronts(sent) {
+    if begins_with_longer(a, clearance, sent, front) returns in_a
+        and begins_with_longer(b, clearance, sent, front) returns in_b {
+      in_a == in_b
+    }
+  }
 
   prove every address: Text {
     every text: Text {

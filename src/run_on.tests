@@ -9,6 +9,7 @@ test is_run_on {
   "a.pdf", ")b"           => true
   "a.pdf", "Thanks"       => true
   "a.pdf", ".Thanks"      => true
+  "a.pdf", ". Thanks"     => true
   "a.pdf", ".pdf"         => true
   "a.tar.gz", ".gz"       => true
 
@@ -18,7 +19,7 @@ test is_run_on {
   "a.pdf", "I am"         => false
   "a.pdf", "Été"          => false
   "a.pdf", "..Thanks"     => false
-  "a.pdf", ". Thanks"     => false
+  "a.pdf", ".. Thanks"    => false
   "a.pdf", "(b)"          => false
   "a.pdf", ".sig"         => false
   "a.pdf", ".PDF"         => false
@@ -63,6 +64,7 @@ table Tail | text: Str {
   bracket  | ")."
   glued    | "Thanks"
   sentence | ".Thanks again"
+  next     | ". Thanks"
   again    | ".js"
   small    | "thanks"
 }
@@ -95,8 +97,15 @@ fn fits(address: Str, reading: Str) -> Bool {
     else => byte
   })
 
-  [" ", ",", ";", ")", "Aa", ".Aa"].any(start => looks.starts_with(start))
+  [" ", ",", ";", ")", "Aa", ".Aa", ". "].any(start => looks.starts_with(start))
     or [".js", ".pdf", ".txt"].any(ending => address.ends_with(ending) and rest == ending)
+}
+
+// The link begins with a longer address, or its text has a dot and a letter after its start.
+fn may_be_longer(readable: [Text], readings: [Text], address: Str) -> Bool {
+  texts = readings.filter(it => fits(address, it)).map(it => it[address.size + 1..])
+  readable.any(it => it.size > address.size and readings.any(reading => reading.starts_with(it)))
+    or texts.all(text => [".js", ".pdf", ".txt", ".Thanks"].any(it => text.contains(it)))
 }
 
 test "a link that would get 404 gets what a look at every address says" (
@@ -114,13 +123,14 @@ test "a link that would get 404 gets what a look at every address says" (
       (answer, choices) = (lookup.resolve(state, clearance, link), verdict.choices(name, matches))
       readings = damage.variants(damage.readings(link))
       fitting = readable.filter(address => readings.any(reading => fits(address, reading)))
-      (id, file) = state.readable_at(clearance, fitting.max_by(it => it.size) else "") else {
+      longest = fitting.max_by(it => it.size) else ""
+      (id, file) = state.readable_at(clearance, longest) else {
         expect answer == :not_found(choices)
         continue
       }
 
       has_withdrawn = readable.any(it => state.readable_at(clearance, it)?.1.withdrawal is not none)
-      if choices.any(it => it.attachment_id != id) {
+      if choices.any(it => it.attachment_id != id) or may_be_longer(readable, readings, longest) {
         expect answer == :not_found(choices)
       } else if file.withdrawal is some(why) {
         expect answer == :withdrawn(file.address, why)
