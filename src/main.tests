@@ -1128,6 +1128,47 @@ test "run-on text may be the next sentence, unless that has a number or looks li
   })
 }
 
+test "a withdrawn file of the same name makes a typo doubtful, at any depth and in any crowd" {
+  with_server(() => {
+    admin = log_in("admin")
+    _ = upload(admin, "painter/en/manual.pdf")
+    withdraw(admin, upload(admin, "printer/manual.pdf"))
+    expect told("printer/en/manual.pdf") == "404 [painter/en/manual.pdf printer/manual.pdf]"
+    expect anonymous().get("/files/printer/en/manual.pdf").json_at("choices.1.withdrawn") == "true"
+    expect told("Painter/EN/manual.pdf") == "302 painter/en/manual.pdf"
+    expect told("old/painter/en/manual.pdf") == "404 [painter/en/manual.pdf]"
+
+    for letter in "abcdefghijklmnopqrstu".chars {
+      _ = upload(admin, "{letter}{letter}{letter}/en/manual.pdf")
+    }
+
+    expect told("printer/en/manual.pdf").starts_with("404 [painter/en/manual.pdf ")
+  })
+}
+
+test "a typo is redirected past a file of the same name that's live or hidden" {
+  with_server(() => {
+    admin = log_in("admin")
+    _ = upload(admin, "painter/en/manual.pdf")
+    id = upload(admin, "printer/manual.pdf")
+    expect told("printer/en/manual.pdf") == "302 painter/en/manual.pdf"
+    set_audience(admin, id, "staff")
+    withdraw(admin, id)
+    expect told("printer/en/manual.pdf") == "302 painter/en/manual.pdf"
+  })
+}
+
+test "a typo that has become doubtful is listed, and counts for a proposal" {
+  with_server(() => {
+    editor = member("editor")
+    _ = upload(editor, "painter/en/manual.pdf")
+    withdraw(editor, upload(editor, "printer/manual.pdf"))
+    for _ in 0..2 { _ = told("printer/en/manual.pdf") }
+    expect listed(editor) == ["printer/en/manual.pdf public 2"]
+    expect proposed(editor) == ["printer/>painter/ 2"]
+  })
+}
+
 // A customer has no data of their own, so this is about who may use which route. The two tests
 // below find the routes by themselves.
 fn set_up_customer(name: Str) -> Customer {
