@@ -508,6 +508,47 @@ test "a mistyped link to a withdrawn file leads to no other, whoever asks" (
   }
 }
 
+// The folders of other manuals, at every depth.
+table Place | folder: Str {
+  top       | ""
+  printer   | "printer/"
+  deeper    | "printer/old/"
+  language  | "fax/en/"
+  deepest   | "old/printer/en/"
+  numbered  | "printer-2/"
+}
+
+data Namesake { place: Place, audience: Audience, is_withdrawn: Bool, is_renamed: Bool }
+
+test "a typo is redirected unless a withdrawn file that may be read has its name and numbers" (
+  drawn: [Namesake],
+  clearance: Audience,
+) {
+  var state = state_of("painter/en/manual.pdf"), is_doubtful = false
+  for i in 0..each(0, 25) {
+    address = "crowd{"x".repeat(i)}/printer/en/manual.pdf"
+    put_file(edit state, address, address)
+  }
+
+  for it in drawn {
+    address = "{it.place.folder}manual.pdf"
+    if state.addresses.has(address) { continue }
+    put_file(edit state, address, address, it.audience, it.is_withdrawn)
+    if it.is_renamed {
+      put_file(edit state, address, it.place.name, it.audience, it.is_withdrawn)
+    }
+
+    if it.is_withdrawn and Int(it.audience) <= Int(clearance) and it.place is not :numbered {
+      is_doubtful = true
+    }
+  }
+
+  verb = if is_doubtful { "ask [" } else { "guessed " }
+  for link in ["printer/en/manual.pdf", "Printer%2Fen%2FManual.PDF).", "panter/en/manual.pdf"] {
+    expect summary(resolve(state, clearance, link)).starts_with("{verb}painter/en/manual.pdf")
+  }
+}
+
 // Each pair is an address that only looks damaged, and what a repair makes of it.
 fn twins() -> (Str, Str) {
   each(
