@@ -25,6 +25,8 @@ None.
 13. Run-on text never takes me past another file that I'd be offered without that rule.
 14. If my link begins with a whole address that I may read, dropping run-on text never takes me to a
     shorter one.
+15. A typo never redirects me past a withdrawn file that I may read, and that has my link's file name
+    and numbers.
 
 ## Other rules
 
@@ -86,6 +88,9 @@ Guessing
 - A case is doubtful if another file matches as strongly, if the link may have been cut off inside
   another file's number, or if a withdrawn file matches by more than its file name. One typo is also
   doubtful if anything else matches, except a live file of the same name when the typo is in a folder.
+- Of the files that only have the link's name and numbers, those that share the most final folders
+  match. Where one typo would then be clear, even to a withdrawn file, the withdrawn ones in every
+  folder match too.
 - An address may only look damaged, as `quick%20start.pdf` does. So a link is read with the least
   repair that makes it an address, or else the most that leaves it spelled like one. A typo or a
   correction is only looked for in that reading. A withdrawn file also makes a case doubtful if it

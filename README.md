@@ -219,8 +219,8 @@ Those rules rest on jobs that are only tested, and REVIEWS.md has cases where so
 - Undoing the damage, and choosing which reading is the repaired link.
 - Reading the numbers out of a name, telling what's spelled or looks the same, and telling which
   matches are convincing. That includes Roman numerals, revision letters and labels.
-- That the search finds typos, corrections and every live rival, and that a crowd of other versions
-  hides no choice.
+- That the search finds typos, corrections, every live rival and a typo's withdrawn namesakes, that
+  those make the typo doubtful, and that a crowd of other versions hides no choice.
 - That a damaged link does reach its pin, and that the least repair wins.
 - What counts as run-on text, that such a link is in fact rescued, and the other ways in which a
   revision, a withdrawn file or the look of a file name stops that.

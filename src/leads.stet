@@ -211,6 +211,14 @@ pub fn corrected_doubts(
     })
 }
 
+// Returns the withdrawn files that have the link's file name and numbers, in any folder.
+pub fn withdrawn_namesakes(table: Listings, clearance: Audience, link: Name) -> List<Lead> {
+  claim every lead in result { lead.likeness is :moved }
+
+  nearby.with_ending(table, withdrawn_shelves(clearance), listings.ending(link, 1))
+    .map(address => Lead { name: Name(address), likeness: :moved, is_convincing: false })
+}
+
 pub fn withdrawn_shelves(clearance: Audience) -> List<Shelf> {
   shelves_for(clearance).filter(shelf => shelf.is_withdrawn)
 }

@@ -73,6 +73,14 @@ test public_answer {
   "manual.pdf", "manual.pdf&from=2027.html"         => "guessed manual.pdf"
   "readme", "readme&utm_campaign=2027"              => "guessed readme"
 
+  // Only a typo that's otherwise clear looks for withdrawn namesakes in other folders.
+  "!guides/en/a !x/a", "guids/en/a"                 => "ask [!guides/en/a !x/a]"
+  "!x/a>guides/en/a", "guids/en/a"                  => "withdrawn guides/en/a"
+  "x/setp>x/setup !setp", "y/x/setp"                => "ask [x/setup]"
+  "y/x/setp>x/setup !setp", "x/setp"                => "ask [x/setup !setp]"
+  "guides/en/a grids/en/a !x/a", "guids/en/a"       => "ask [grids/en/a guides/en/a]"
+  "guides/en/a !staff:x/a>public:b", "guids/en/a"   => "guessed guides/en/a"
+
   // A version may be a Roman numeral.
   "eos-MarkIII.pdf", "eos-MarkII.pdf"               => "ask [eos-MarkIII.pdf]"
   "eos-mark-III.pdf", "eos-mark-II"                 => "ask [eos-mark-III.pdf]"

@@ -156,16 +156,18 @@ fn mistyped(table: Listings, shelf: Shelf, group: Str, link: Name) -> List<Text>
 fn ending_alike(table: Listings, shelves: [Shelf], link: Name) -> List<Text> {
   var found = List<Text>()
   for part_count in 1..=link.key.count("/") + 1 {
-    ending = listings.ending(link, part_count)
-    closer = shelves.flat_map(shelf => {
-      first_files(table.all_by(it => it.ending).with_prefix((shelf.number(), ending)), _ => true)
-    })
-
+    closer = with_ending(table, shelves, listings.ending(link, part_count))
     if closer.is_empty() { break }
     found = closer
   }
 
   found
+}
+
+pub fn with_ending(table: Listings, shelves: [Shelf], ending: Str) -> List<Text> {
+  shelves.flat_map(shelf => {
+    first_files(table.all_by(it => it.ending).with_prefix((shelf.number(), ending)), _ => true)
+  })
 }
 
 // Returns the addresses whose index keys are wanted, for the first few files that have one. It's

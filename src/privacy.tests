@@ -57,6 +57,8 @@ fn expect_no_difference(state: State, clearance: Audience, links: [Text]) {
   for link in links {
     expect leads.all(state.addresses, state.corrections, clearance, Name(link), [link])
       == leads.all(unaware.addresses, unaware.corrections, clearance, Name(link), [link])
+    expect leads.withdrawn_namesakes(state.addresses, clearance, Name(link))
+      == leads.withdrawn_namesakes(unaware.addresses, clearance, Name(link))
 
     (answer, expected) =
       (lookup.resolve(state, clearance, link), lookup.resolve(unaware, clearance, link))

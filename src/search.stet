@@ -125,7 +125,7 @@ pub fn find(state: State, clearance: Audience, sent: Str) -> Findings {
 
   // It reads nothing else that's stored, which src/search_twice.stet relies on.
   claim if repaired.size <= 1_024 {
-    result.matches == follow(
+    result.matches == matches_from(
       state,
       clearance,
       result.link,
@@ -148,7 +148,7 @@ pub fn find(state: State, clearance: Audience, sent: Str) -> Findings {
   link = Name(reading)
   others = other_readings(readings, reading)
   all = leads.all(state.addresses, state.corrections, clearance, link, others)
-  matches = follow(state, clearance, link, all)
+  matches = matches_from(state, clearance, link, all)
 
   // A whole address counts on any shelf, and one that's only spelled alike on those that are
   // walked.
@@ -172,6 +172,19 @@ pub fn find(state: State, clearance: Audience, sent: Str) -> Findings {
   }
 
   Findings { matches, link }
+}
+
+// The leads only have the namesakes that share the most folders with the link. That's enough for
+// its choices, but a typo may not be acted on while any namesake is withdrawn.
+fn matches_from(state: State, clearance: Audience, link: Name, all: [Lead]) -> List<Match> {
+  claim every is_withdrawn: Bool {
+    has_close(result, is_withdrawn) == has_close(follow(state, clearance, link, all), is_withdrawn)
+  }
+
+  matches = follow(state, clearance, link, all)
+  if verdict.clear_match(link, matches)?.likeness is not some(:one_typo) { return matches }
+  namesakes = leads.withdrawn_namesakes(state.addresses, clearance, link)
+  matches + follow(state, clearance, link, namesakes)
 }
 
 // Returns the least repaired reading that's the address of a file that may be read. Failing that,

@@ -21,10 +21,17 @@ pub spec fn look_the_same(a: State, b: State, clearance: Audience, sent: [Text])
     }
   }
 
-  has_same_files and has_same_leads
+  has_same_namesakes = every link: Name {
+    if leads.withdrawn_namesakes(a.addresses, clearance, link) returns of_a
+        and leads.withdrawn_namesakes(b.addresses, clearance, link) returns of_b {
+      of_a == of_b
+    }
+  }
+
+  has_same_files and has_same_leads and has_same_namesakes
 }
 
-// This and `follow_twice` aren't lemmas, since a proof only knows that a loop's calls return if the
+// This and the next two aren't lemmas, since a proof only knows that a loop's calls return if the
 // code has made them.
 pub fn find_twice(a: State, b: State, clearance: Audience, sent: Str) {
   proved require a.is_consistent(), b.is_consistent()
@@ -48,7 +55,25 @@ pub fn find_twice(a: State, b: State, clearance: Audience, sent: Str) {
     leads.all(b.addresses, b.corrections, clearance, link, others),
   )
   prove of_a == of_b
-  follow_twice(a, b, clearance, damage.variants(readings), link, of_a)
+  match_twice(a, b, clearance, damage.variants(readings), link, of_a)
+}
+
+fn match_twice(a: State, b: State, clearance: Audience, sent: [Text], link: Name, all: [Lead]) {
+  proved require look_the_same(a, b, clearance, sent)
+  proved require every lead in all {
+    if lead.likeness is :repaired { sent.has(lead.name.text) }
+  }
+
+  claim matches_from(a, clearance, link, all) == matches_from(b, clearance, link, all)
+
+  _ = (matches_from(a, clearance, link, all), matches_from(b, clearance, link, all))
+  follow_twice(a, b, clearance, sent, link, all)
+  (of_a, of_b) = (
+    leads.withdrawn_namesakes(a.addresses, clearance, link),
+    leads.withdrawn_namesakes(b.addresses, clearance, link),
+  )
+  prove of_a == of_b
+  follow_twice(a, b, clearance, sent, link, of_a)
 }
 
 fn follow_twice(a: State, b: State, clearance: Audience, sent: [Text], link: Name, all: [Lead]) {
