@@ -1169,6 +1169,27 @@ test "a typo that has become doubtful is listed, and counts for a proposal" {
   })
 }
 
+test "a version in what looks like a parameter is kept, if an ending begins with a digit" {
+  with_server(() => {
+    admin = log_in("admin")
+    for address in ["fw-1.0b.zip", "tool-4.0-beta.zip", "kit.7z"] { _ = upload(admin, address) }
+    for link in ["fw-1.0b#rev=2.zip", "tool-4.0-beta#rev=2.zip", "kit#rev=2.7z"] {
+      expect told(link.percent_encode()) == "404 []"
+    }
+
+    expect told("fw-1.0b.zip?ref=site2.com".percent_encode()) == "302 fw-1.0b.zip"
+    expect told("kit.7z&from=mail2".percent_encode()) == "302 kit.7z"
+  })
+}
+
+test "a link to one revision of a .7z archive isn't offered another" {
+  with_server(() => {
+    _ = upload(log_in("admin"), "firmware#rev=3.7z")
+    expect told("firmware%23rev%3D2.7z") == "404 []"
+    expect told("firmware%23rev%3D3.7z.") == "302 firmware%23rev%3D3.7z"
+  })
+}
+
 // A customer has no data of their own, so this is about who may use which route. The two tests
 // below find the routes by themselves.
 fn set_up_customer(name: Str) -> Customer {
