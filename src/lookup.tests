@@ -354,6 +354,21 @@ test "no punctuation before a name's version makes it lose that version" {
   }
 }
 
+// This goes by how the names were built, and not by how the code finds their extensions.
+test "a version that looks like a parameter is kept, whatever comes before it and ends the name" {
+  stem = each("kit", "fw-1.0b", "tool-4.0-beta", "kit-2.1", "kit.7z", "No. 5 pump", "v1.x/kit")
+  extension = each("zip", "7z", "3mf", "tar.gz", "док")
+  for mark in ["#rev=", "?v=", "&build=", "](v", "#fw=1.0b&rev="] {
+    (asked, other) = ("{stem}{mark}2.{extension}", "{stem}{mark}3.{extension}")
+    others: List<Text> = ["{stem}.{extension}", "{stem}{mark}.{extension}", other]
+    (without, with_it) = (state_with(others), state_with(others + [copy asked]))
+    for link in ["{asked}).", asked.percent_encode(), "{asked}&from=mail2"] {
+      expect summary(resolve(without, :public, link)) == "ask []"
+      expect summary(resolve(with_it, :public, link)) == "guessed {asked}"
+    }
+  }
+}
+
 fn roman(number: Int) -> Text {
   "X".repeat(number / 10)
     + ["", "I", "II", "III", "IV", "V", "VI", "VII", "VIII", "IX"][number % 10]
