@@ -64,7 +64,9 @@ Guessing
 - HTML's escapes are `&amp;`, `&quot;`, `&apos;`, `&lt;`, `&gt;`, `&nbsp;`, and any decimal or
   hexadecimal one that ends with its semicolon. One that names no character, such as `&#0;`, stays as
   it is. As in a browser, 128 to 159 are read as Windows-1252.
-- What looks glued on is kept if it has a number and then the name's extension, as in `a#rev=2.pdf`.
+- Where glued-on text is kept for its version, the extension after that number may be of any alphabet.
+  The one in front of a parameter has to begin with A to Z, in either case, for that to be dropped
+  regardless, since nothing tells `отчёт.док#v=2.док` from `рис.один#v=2.док`.
 - A link that the router can't read, such as /FILES/a%2Fb, first gets a 302 to a form that it can. If
   that spells an address, it counts as exact.
 - From strongest to weakest, a link matches an address: once it's repaired; but for case, accents and

@@ -120,6 +120,19 @@ Nothing can always tell a name from a sentence, so that last rule errs both ways
 - It takes any such dot for an extension, even in `setup.pdf, see example.com` or
   `setup.pdf for details.Thanks`.
 
+### Glued-on parameters
+
+A parameter or markup that has become part of the path is dropped, as in `setup.pdf&from=mail`. But
+it may be the part of a name that has its version. So **it's kept if it has a number and then what may
+be an extension,** as in `fw-1.0b#rev=2.zip` or `kit#rev=2.7z`. That's a dot and a letter, or a dot
+and an ending that begins with a digit and has a letter.
+
+- It's always dropped after an extension that begins with a letter. So `kit.zip&v=3` is redirected to
+  `kit.zip`, and `tool-4.x#rev=2.zip` is read as `tool-4.x`.
+- It's dropped if no extension follows its number, so `kit.7z&v=3.1` is redirected to `kit.7z`.
+- An ending that begins with a digit may be a version, so it doesn't count as the name's end.
+  `kit.7z?ref=site2.com` isn't rescued, though `kit.zip?ref=site2.com` is.
+
 ### Revisions
 
 A guess never changes a number. Two more rules make a file a choice, where it would have been a

@@ -118,12 +118,15 @@ fn decode_mojibake(link: Str) -> Text {
 // Drops markup that ran into the link, or a parameter such as "?utm_source=mail" that became part
 // of its path.
 fn drop_glued_tail(link: Str) -> Text {
-  start = find_tail(link, 0)
-  if has_extension(link[..start]) { return link[..start] }
+  var start = 0, end = find_tail(link, 0)
 
   // In "manual#rev=2.pdf", that's the rest of the name, and dropping it would lose the version.
-  extension = extension_after_number(link, start) else return link[..start]
-  link[..find_tail(link, extension)]
+  while not has_sure_extension(link[start..end]) {
+    start = extension_after_number(link, end) else break
+    end = find_tail(link, start)
+  }
+
+  link[..end]
 }
 
 // Returns the link's size if no tail begins at `start` or later.
@@ -135,18 +138,26 @@ fn find_tail(link: Str, start: Int) -> Int {
   link.size
 }
 
-fn has_extension(link: Str) -> Bool {
-  file_name(link).cut_last('.').1 is some(ending) and ending.bytes.any(byte => byte.is_letter())
+// An ending that begins with a digit may be part of a version, as in "fw-1.0b".
+fn has_sure_extension(link: Str) -> Bool {
+  file_name(link).cut_last('.').1?.get(0) is some(byte) and byte.is_letter()
 }
 
-// Returns where the first extension begins that follows a digit at `start` or later.
+// Returns the first dot that may begin an extension, and follows a digit at `start` or later.
 fn extension_after_number(link: Str, start: Int) -> Int? {
   number = start + try link.bytes[start..].find_where(byte => byte.is_digit())
   for at in number..link.size - 1 {
-    if link[at] == '.' and link[at + 1].is_letter() { return at }
+    if link[at] == '.' and may_be_extension(link[at + 1..].cut('.').0) { return at }
   }
 
   none
+}
+
+// That's so of "pdf" and "7z", but not of the "1" in "&v=2.1&from=mail".
+fn may_be_extension(ending: Str) -> Bool {
+  chars = ending[..find_tail(ending, 0)].char_list()
+  first = chars.first() else return false
+  unicode.is_letter(first) or (first.is_digit() and chars.any(c => unicode.is_letter(c)))
 }
 
 const parameter_name = ascii_set_where(c => c.is_letter() or c == '_')

@@ -31,6 +31,12 @@ test undamaged {
   `setup.pdf">Download</a>`        => "setup.pdf"
   "guides\\setup.pdf"              => "guides/setup.pdf"
 
+  // A tail is only kept for a number and then what may be an extension.
+  "kit.7z&v=2.1&from=mail"         => "kit.7z"
+  "kit&v=2. Thanks"                => "kit"
+  "kit#rev=2.0-beta&from=mail"     => "kit#rev=2.0-beta"
+  "kit#rev=2.0b.zip?ref=site2.com" => "kit#rev=2.0b.zip"
+
   // These only look like damage.
   "issue #3.pdf"                   => "issue #3.pdf"
   "what now? v2.pdf"               => "what now? v2.pdf"

@@ -118,6 +118,19 @@ test "some revisions aren't recognized, and some other things are taken for one"
   expect public_answer("report-2027-en.pdf", "report-2027") == "ask [report-2027-en.pdf]"
 }
 
+// README.md gives these as the limits of the rule for glued-on parameters.
+test "some versions are dropped with a parameter, and some parameters are kept" {
+  for (link, address) in [
+    ("kit.zip&v=3", "kit.zip"),
+    ("kit.7z&v=3.1", "kit.7z"),
+    ("tool-4.x#rev=2.zip", "tool-4.x.zip"),
+  ] {
+    expect suggested(resolve(state_of(address), :public, link)) == [address]
+  }
+
+  expect public_answer("kit.7z", "kit.7z?ref=site2.com") == "ask []"
+}
+
 test "a link that was cut off after its number is offered its file, among many longer numbers" {
   others = List.filled_by(25, i => "report-{100 + i}.pdf").join(" ")
   expect public_answer("report-1.pdf {others}", "report-1") == "ask [report-1.pdf]"
