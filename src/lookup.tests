@@ -237,6 +237,26 @@ test pinned_answer {
   "!staff:setup.pdf>public:c b", "setup=b", "setup" => "pinned b"
 }
 
+test "pins that were stored with extra slashes work, unless the plain link is taken" {
+  files = "guides/setup.pdf guides/printers.pdf"
+  pins = ["box//start-here", "box//help", "guides//setup.pdf"]
+      .map(link => "{link}=guides/printers.pdf ")
+      .join("")
+    + "box/help=guides/setup.pdf"
+
+  // The download route is only ever asked for the plain spelling, or for one that's encoded again.
+  for (link, expected) in [
+    ("box/start-here", "pinned guides/printers.pdf"),
+    ("box%2F%2Fstart-here", "pinned guides/printers.pdf"),
+    ("box/help", "pinned guides/setup.pdf"),
+    ("box%2F%2Fhelp", "pinned guides/setup.pdf"),
+    ("guides/setup.pdf", "file guides/setup.pdf"),
+    ("guides%2F%2Fsetup.pdf", "guessed guides/setup.pdf"),
+  ] {
+    expect pinned_answer(files, pins, link) == expected
+  }
+}
+
 test "a pin that's stopped doesn't give way to run-on text" {
   expect pinned_answer("a%20b.js !a_b.js,x b", "a%20b.js,=b", "a%20b.js,") == "ask [a%20b.js]"
 }

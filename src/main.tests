@@ -1190,6 +1190,32 @@ test "a link to one revision of a .7z archive isn't offered another" {
   })
 }
 
+test "a pin on a link with extra slashes counts as one on the link without them" {
+  with_server(() => {
+    (editor, setup, printers) = (member("editor"), "guides/setup.pdf", "guides/printers.pdf")
+    (_, id) = (upload(editor, setup), upload(editor, printers))
+    links = ["guides//Setup.pdf", "box//start-here", "/box/start"]
+    for link in links { expect pin(editor, link, printers).status() == 201 }
+    for link in links {
+      expect follow("/files/{link}").body == "content of {printers}"
+    }
+
+    expect told("box/start-here") == "302 {printers}"
+
+    for link in ["box/start-here", "box///start-here"] {
+      expect refusal(pin(editor, link, printers)) == "409 already_exists"
+    }
+
+    expect refusal(pin(editor, "guides//setup.pdf", printers)) == "409 address_taken"
+    expect pin(editor, "//", printers).status() == 400
+    expect follow("/files/guides//setup.pdf").body == "content of {setup}"
+
+    withdraw(editor, id)
+    gone = follow("/files/guides//Setup.pdf")
+    expect gone.status() == 410 and gone.text_at("address") == printers
+  })
+}
+
 // A customer has no data of their own, so this is about who may use which route. The two tests
 // below find the routes by themselves.
 fn set_up_customer(name: Str) -> Customer {
