@@ -1216,6 +1216,42 @@ test "a pin on a link with extra slashes counts as one on the link without them"
   })
 }
 
+// Each spelling of a link that's written with one slash between its parts.
+fn with_extra_slashes(link: Str) -> List<Text> {
+  [link, "/{link}", link.replace("/", "//"), "//{link.replace("/", "///")}"]
+}
+
+// This goes through the router, since that's where a link can change before its pin is looked for.
+test "no extra slash, in a link or in its pin, makes the link miss that pin" {
+  with_server(() => {
+    editor = member("editor")
+    for address in ["guides/setup.pdf", "guides/printers.pdf"] { _ = upload(editor, address) }
+    for link in [
+      "guides/Setup.pdf",
+      "guides/setup.pdf/",
+      "guides/setup.pdf).",
+      "a/b/c/",
+      "é/100% #1?;",
+      "a%20b/c",
+      "a\\b/c/",
+      "a/\t",
+      "a;./b",
+      "{"é".repeat(500)}/a",
+    ] {
+      spellings = with_extra_slashes(link)
+      for pinned in spellings {
+        id = pin(editor, pinned, "guides/printers.pdf", other_version: true).text_at("id")
+        for sent in spellings {
+          expect follow(link_to(sent)).body == "content of guides/printers.pdf"
+          expect refusal(pin(editor, sent, "guides/setup.pdf")) == "409 already_exists"
+        }
+
+        expect editor.delete("/pins/{id}").status() == 204
+      }
+    }
+  })
+}
+
 // A customer has no data of their own, so this is about who may use which route. The two tests
 // below find the routes by themselves.
 fn set_up_customer(name: Str) -> Customer {
