@@ -2,7 +2,9 @@
 
 ## Open questions about the spec
 
-None.
+- Should a stored pin to a hidden file block a later one on another spelling of its link? The ticket on
+  slashes says that the plain spelling's pin wins, or else the oldest, but rule 11 outranks it. So
+  only the pins to files that the caller may read compete.
 
 ## Rules that must always hold
 
@@ -17,7 +19,7 @@ None.
 8. If the revision letter in my link is mistyped or cut off, I am asked, and never redirected,
    unless an editor has pinned that link.
 9. If my link is pinned to a file that I may read, I'm never redirected to another file, unless the
-   link is that other file's address.
+   link is that other file's address, or another pin on it comes first.
 10. A pin never overrides an exact address, or takes me past a withdrawn file.
 11. No dismissal, and no pin to a file that I can't read, changes what my link gets.
 12. If my link gets a file, a redirect or a withdrawal notice without the rule for run-on text, it
@@ -27,6 +29,7 @@ None.
     shorter one.
 15. A typo never redirects me past a withdrawn file that I may read, and that has my link's file name
     and numbers.
+16. A doubled or leading slash, in my link or in the pin, never makes me miss that pin.
 
 ## Other rules
 
@@ -68,7 +71,8 @@ Guessing
   The one in front of a parameter has to begin with A to Z, in either case, for that to be dropped
   regardless, since nothing tells `отчёт.док#v=2.док` from `рис.один#v=2.док`.
 - A link that the router can't read, such as /FILES/a%2Fb, first gets a 302 to a form that it can. If
-  that spells an address, it counts as exact.
+  that spells an address, it counts as exact. It keeps a final slash, which a pin may have, unless it
+  has to be encoded once more.
 - From strongest to weakest, a link matches an address: once it's repaired; but for case, accents and
   separators; by a correction; but for look-alikes (0 o, 1 l i, rn m); as its start; but for one typo,
   or two, all in the folders or all in the file name; or by its file name alone.
@@ -143,6 +147,10 @@ Pins
 - A pin belongs to a file and not to an address. It follows every rename, even to another version.
 - A link reaches a pin if it's the pinned link, as it was sent or at any step of its repair. Pins
   aren't searched or offered.
+- A pin is listed as the editor spelled it. A final slash isn't an extra one, so `box/` and `box` are
+  two links.
+- An earlier release may have stored pins on several spellings of one link. They all stay in the
+  list, and if the one that comes first is deleted, the next takes over.
 - Between pins and addresses that the caller may read, the least repair wins, and an address wins a
   tie. Of two readings, the less repaired is the one that can be repaired into the other, or else
   the longer.

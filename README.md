@@ -62,7 +62,11 @@ for a folder that has moved, and dismiss the rest. This goes on from the command
 Write a link as `/misses` gives it. **A pin** overrules any guess or correction, and follows its
 file through renames. It also catches a link that's repaired into the pinned one, but not another
 case, a typo or a cut. It does nothing for a caller who can't read its file, or while their link is
-close to another file that's withdrawn. `POST /pins` gives the first of these refusals that applies:
+close to another file that's withdrawn.
+
+A pin on a link with doubled or leading slashes counts as a pin on the link without them, and any
+spelling reaches it. If an earlier release stored several, the plain spelling's wins, or else the
+oldest. `POST /pins` gives the first of these refusals that applies, extra slashes aside:
 
 | Status | When |
 |-|-|
@@ -205,9 +209,10 @@ was sent, or at any step of undoing its damage.
   well, or a withdrawn one that shares more than its file name with the link.
 - **A pinned link** that's no address, and whose file the caller may read, gets that file's current
   address or its withdrawal. The exception is when the search found a withdrawn rival, and the link
-  then isn't redirected at all.
+  then isn't redirected at all. That holds whatever extra slashes the link or its pin has. Of several
+  pins to readable files, it's the plain spelling's, or else the one with the earliest id.
 - **A pin only redirects** a link that has the pinned one as a reading, and only if that reading is
-  no address that the caller may read.
+  no address that the caller may read, extra slashes aside.
 - **Run-on text** changes no file, redirect or withdrawal notice that a link would get anyway. Any
   other link either keeps its choices, or gets the file of the longest readable address that was
   found in front of such text. It only gets that file if no other was among its choices. If a
@@ -234,7 +239,7 @@ Those rules rest on jobs that are only tested, and REVIEWS.md has cases where so
   matches are convincing. That includes Roman numerals, revision letters and labels.
 - That the search finds typos, corrections, every live rival and a typo's withdrawn namesakes, that
   those make the typo doubtful, and that a crowd of other versions hides no choice.
-- That a damaged link does reach its pin, and that the least repair wins.
+- That a damaged link does reach its pin, that the least repair wins, and which slashes are extra.
 - What counts as run-on text, that such a link is in fact rescued, and the other ways in which a
   revision, a withdrawn file or the look of a file name stops that.
 
@@ -247,7 +252,8 @@ Proved of the download route (src/downloads.stet and src/unreadable.stet):
 - The redirect for a link that the router can't read is a 302, for GET and HEAD alone, to a link
   under /files/. It reads nothing that's stored.
 - Only tested: that the route's read returns the deciding function's answer, writing an address as a
-  URL, the bodies of the notices, and that the router can read the link that it's redirected to.
+  URL, the bodies of the notices, and that the router can read the link that it's redirected to,
+  which still reaches its pin.
 
 Proved of every route (src/state.stet): no address is ever removed or given to another file, and no
 file is removed. Every pin names a file that exists. Each address records the widest audience that

@@ -26,6 +26,31 @@ pub type NewAddress = Address
 // Returns the part after the last slash.
 pub fn file_name(path: Str) -> Str { path.cut_last('/').1 else path }
 
+// Drops leading and doubled slashes, which the router refuses. A final one stays.
+pub fn plain_link(link: Str) -> Text {
+  claim never panics
+  claim terminates
+
+  if not link.starts_with("/") and not link.contains("//") { return link }
+  var plain = ""
+  for c in link.chars {
+    invariant plain.size + _rest.size <= link.size
+
+    is_extra = c == '/' and (plain == "" or plain.ends_with("/"))
+    if not is_extra { plain.push_char(c) }
+  }
+
+  plain
+}
+
+test plain_link {
+  "a/b/"      => "a/b/"
+  "//a///b"   => "a/b"
+  "/a//b//"   => "a/b/"
+  "a%2F%2F\\" => "a%2F%2F\\"
+  "//"        => ""
+}
+
 test is_address {
   "setup.pdf"                 => true
   "guides/Café 100% (v2).pdf" => true

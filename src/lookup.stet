@@ -1,9 +1,10 @@
 // Works out what a link leads to, for one caller.
 import ./access { Audience, may_read }
-import ./address { Address }
+import ./address { Address, plain_link }
 import ./damage
 import ./names { Name, numbers_of }
 import ./pin_choice
+import ./pins { is_same_link }
 import ./run_on
 import ./search { Findings, is_readable_as, is_sound, is_stored }
 import ./state { Attachment, State, Withdrawal }
@@ -17,12 +18,15 @@ pub type Answer =
   | guessed(Match)
   | not_found(choices: List<Match>)
 
-// One of these readings is no address, and is pinned to the readable file that's now at `address`.
+// Extra slashes aside, one of these readings is no address, and is pinned to the readable file
+// that's now at `address`.
 spec fn is_pinned(state: State, clearance: Audience, readings: [Text], address: Str) -> Bool {
   any reading in readings {
-    state.pinned_at(clearance, reading) is some((_, file))
-      and file.address == address
-      and state.seen_at(clearance, reading) is none
+    state.seen_at(clearance, plain_link(reading)) is none and any spelling: Text {
+      is_same_link(spelling, reading)
+        and state.pinned_at(clearance, spelling) is some((_, file))
+        and file.address == address
+    }
   }
 }
 
@@ -170,13 +174,27 @@ pub fn resolve(state: State, clearance: Audience, link: Str) -> Answer {
 
   // A pinned link gets its file, unless another that's close is withdrawn. Even then it's never
   // redirected elsewhere.
-  claim if state.pinned_at(clearance, link) is some((id, file)) and not state.addresses.has(link) {
-    if not pin_choice.has_free_way(id, matches) {
-      result is :withdrawn(_, _) | :not_found(_)
-    } else if file.withdrawal is some(why) {
-      result is :withdrawn(address, told) and address == file.address and told == why
-    } else {
-      result is :pinned(address) and address == file.address
+  spec is_no_address = not state.addresses.has(link) and not state.addresses.has(plain_link(link))
+  claim every spelling: Text {
+    if is_no_address
+        and pin_choice.is_first_pin(state, clearance, link, spelling)
+        and state.pinned_at(clearance, spelling) is some((id, file)) {
+      if not pin_choice.has_free_way(id, matches) {
+        result is :withdrawn(_, _) | :not_found(_)
+      } else if file.withdrawal is some(why) {
+        result is :withdrawn(address, told) and address == file.address and told == why
+      } else {
+        result is :pinned(address) and address == file.address
+      }
+    }
+  }
+
+  // No extra slash, in the link or in a pin on it, leaves the link to a guess.
+  claim every spelling: Text {
+    if is_no_address
+        and is_same_link(spelling, link)
+        and state.pinned_at(clearance, spelling) is not none {
+      result is not :guessed(_)
     }
   }
 

@@ -222,6 +222,19 @@ test pinned_answer {
   "Ã©Ã©é éé%E9 y", "éé%E9=y", "éé%E9."              => "guessed Ã©Ã©é"
   "Ã©Ã©é y", "éé%E9=y", "éé%E9"                     => "pinned y"
 
+  // Of a link's spellings, the plain one wins, and then the oldest, but a hidden file has no say.
+  "x y", "a//b=x /a/b=y", "a/b"                     => "pinned x"
+  "x y", "/a/b=y a//b=x", "a/b)."                   => "pinned y"
+  "!x y", "a//b=x /a/b=y", "a/b"                    => "withdrawn x"
+  "staff:x y", "a//b=x /a/b=y", "a/b"               => "pinned y"
+  "staff:x y", "a/b=x /a/b=y", "a/b"                => "pinned y"
+
+  // Extra slashes don't make a reading less repaired, or help a pin past an address.
+  "q&amp;a y", "q&a=y", "%2F%2F%2F%2F%2Fq&amp;a"    => "guessed q&amp;a"
+  "x y", "q&amp;a=x q&a.=y", "%2F%2F%2F%2Fq&amp;a." => "pinned x"
+  "a/b y", "a//b=y", "a%2F%2Fb."                    => "guessed a/b"
+  "staff:a/b y", "a//b=y", "a/b"                    => "ask []"
+
   // Another withdrawn file stops a pin if it would stop a guess, in any reading of the link.
   "!setup.pdf b", "setup=b", "setup."               => "withdrawn setup.pdf"
   "!kit-2.1 b", "kit-2=b", "kit-2"                  => "ask []"

@@ -517,6 +517,7 @@ table Shard       | text: Str {
   encoded_dot     | "%2e"
   encoded_slash   | "%2F"
   encoded_percent | "%25"
+  encoded_back    | "%5C"
   line_break      | "%0A"
   latin_1         | "%E9"
   utf_8           | "%C3%A9"

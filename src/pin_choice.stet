@@ -1,6 +1,8 @@
 // Decides which pin applies to a link, if any.
 import ./access { Audience }
+import ./address { plain_link }
 import ./damage
+import ./pins { is_same_link }
 import ./search
 import ./state { Attachment, State }
 import ./verdict { Match }
@@ -12,22 +14,50 @@ pub spec fn has_free_way(id: Str, matches: [Match]) -> Bool {
   }
 }
 
+// Of the link's pins to files that may be read, the one with this spelling comes first.
+pub spec fn is_first_pin(state: State, clearance: Audience, link: Str, spelling: Str) -> Bool {
+  is_same_link(spelling, link)
+    and state.pinned_at(clearance, spelling) is not none
+    and every other: Text {
+      if is_same_link(other, link) and state.pinned_at(clearance, other) is not none {
+        pins.comes_first(state.pins, spelling, other)
+      }
+    }
+}
+
+// Extra slashes aside, the reading is no address, and has a pin to this file that nothing stops.
+spec fn leads_to(
+  state: State,
+  clearance: Audience,
+  reading: Str,
+  matches: [Match],
+  file: Attachment,
+) -> Bool {
+  state.seen_at(clearance, plain_link(reading)) is none and any spelling: Text {
+    is_same_link(spelling, reading)
+      and state.pinned_at(clearance, spelling) is some((id, pinned))
+      and identical(pinned, file)
+      and has_free_way(id, matches)
+  }
+}
+
 // Returns the file that a pin leads this link to, which may be withdrawn. `matches` are what the
 // search found for the link.
 pub fn pinned_file(state: State, clearance: Audience, sent: Str, matches: [Match]) -> Attachment? {
   claim if result is some(file) {
     not state.addresses.has(sent) and any reading in damage.variants(damage.readings(sent)) {
-      state.pinned_at(clearance, reading) is some((id, pinned))
-        and identical(pinned, file)
-        and has_free_way(id, matches)
-        and state.seen_at(clearance, reading) is none
+      leads_to(state, clearance, reading, matches, file)
     }
   }
 
-  claim if state.pinned_at(clearance, sent) is some((id, pinned))
-      and has_free_way(id, matches)
-      and not state.addresses.has(sent) {
-    result is some(file) and identical(pinned, file)
+  claim every spelling: Text {
+    if is_first_pin(state, clearance, sent, spelling)
+        and state.pinned_at(clearance, spelling) is some((id, pinned))
+        and has_free_way(id, matches)
+        and not state.addresses.has(sent)
+        and not state.addresses.has(plain_link(sent)) {
+      result is some(file) and identical(pinned, file)
+    }
   }
 
   // It reads nothing else that's stored, which src/privacy.stet relies on.
@@ -46,25 +76,50 @@ pub fn pinned_file(state: State, clearance: Audience, sent: Str, matches: [Match
 
 // The link as it was sent comes first, even if reading it as Latin-1 has made it longer.
 fn ranked_readings(sent: Str) -> List<Text> {
-  [sent] + search.least_repaired_first(damage.readings(sent))
+  claim result.size > 0 and result[0] == sent
+  claim every reading in result { damage.variants(damage.readings(sent)).has(reading) }
+
+  [sent] + damage.variants(damage.readings(sent)).sorted_by(it => -plain_link(it).size)
 }
 
 fn best_pin(state: State, clearance: Audience, readings: [Text], matches: [Match]) -> Attachment? {
+  claim if result is some(file) {
+    any reading in readings { leads_to(state, clearance, reading, matches, file) }
+  }
+
   link = try first_pinned(state, clearance, readings, matches)
   if loses_to_address(state, clearance, readings, link) { return none }
-  state.readable_pin(clearance, link)?.1
+  pin_on(state, clearance, link)?.1
+}
+
+fn pin_on(state: State, clearance: Audience, link: Str) -> (Text, Attachment)? {
+  state.readable_pin(clearance, try first_spelling(state, clearance, link))
+}
+
+// A pin to a hidden file mustn't be noticed, so it doesn't stand in the way of another spelling's.
+fn first_spelling(state: State, clearance: Audience, link: Str) -> Text? {
+  claim if result is some(spelling) { is_first_pin(state, clearance, link, spelling) }
+  claim every spelling: Text {
+    if is_same_link(spelling, link) and state.pinned_at(clearance, spelling) is not none {
+      result is some(first)
+        and (first == spelling or not is_first_pin(state, clearance, link, spelling))
+    }
+  }
+
+  spellings = pins.spellings(state.pins, link)
+  pins.first(state.pins, spellings.filter(it => state.readable_pin(clearance, it) is not none))
 }
 
 fn first_pinned(state: State, clearance: Audience, readings: [Text], matches: [Match]) -> Text? {
   readings[
     try readings.find_where(reading => {
-      state.readable_pin(clearance, reading) is some((id, _)) and not is_stopped(id, matches)
+      pin_on(state, clearance, reading) is some((id, _)) and not is_stopped(id, matches)
     })
   ]
 }
 
 fn loses_to_address(state: State, clearance: Audience, readings: [Text], link: Str) -> Bool {
-  readings.any(reading => {
+  state.readable_at(clearance, plain_link(link)) is not none or readings.any(reading => {
     state.readable_at(clearance, reading) is not none and not is_less_repaired(link, reading)
   })
 }
@@ -77,13 +132,22 @@ pub fn is_stopped(pinned_id: Str, matches: [Match]) -> Bool {
 // Not every repair makes a link shorter, as when it turns a backslash around.
 fn is_less_repaired(reading: Str, other: Str) -> Bool {
   reading != other
-    and (reading.size > other.size or damage.variants(damage.readings(reading)).has(other))
+    and (plain_link(reading).size > other.size
+      or damage.variants(damage.readings(reading)).has(other))
 }
 
-// Each of these readings is pinned to the same readable file in both states, or to none.
+// Each of these readings has the same pins to readable files in both states, however their slashes
+// are spelled. Without its extra slashes, it's the address of the same readable file, or of none.
 pub spec fn have_same_pins(a: State, b: State, clearance: Audience, sent: [Text]) -> Bool {
   every reading in sent {
-    identical(a.pinned_at(clearance, reading), b.pinned_at(clearance, reading))
+    identical(a.seen_at(clearance, plain_link(reading)), b.seen_at(clearance, plain_link(reading)))
+      and every spelling: Text {
+        if is_same_link(spelling, reading) {
+          identical(a.pinned_at(clearance, spelling), b.pinned_at(clearance, spelling))
+            and (a.pinned_at(clearance, spelling) is none
+              or a.pins.row(spelling) == b.pins.row(spelling))
+        }
+      }
   }
 }
 
@@ -111,12 +175,18 @@ proof fn same_best(a: State, b: State, clearance: Audience, readings: [Text], ma
     identical(in_a, in_b)
   }
 
+  prove every reading in readings {
+    if pin_on(a, clearance, reading) returns in_a and pin_on(b, clearance, reading) returns in_b {
+      identical(in_a, in_b)
+    }
+  }
+
   prove if first_pinned(a, clearance, readings, matches) returns in_a
       and first_pinned(b, clearance, readings, matches) returns in_b {
     in_a == in_b
   }
 
-  prove every link: Text {
+  prove every link in readings {
     if loses_to_address(a, clearance, readings, link) returns in_a
         and loses_to_address(b, clearance, readings, link) returns in_b {
       in_a == in_b

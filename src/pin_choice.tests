@@ -9,14 +9,22 @@ import ./samples {
 
 data SamplePin { link: SampleLink, save: u8 }
 
-// Returns the pins that were added, as the id of each link's file.
+// Damage may move a slash to the front, or beside another. This shares nothing with `plain_link`.
+fn as_routed(link: Str) -> Text {
+  var routed = "/{link}"
+  while routed.contains("//") { routed = routed.replace("//", "/") }
+  routed[1..]
+}
+
+// Returns the pins that were added, as the id of each link's file. Each is stored with an extra
+// slash or none, by its link's size.
 fn add_pins(edit state: State, saves: [SampleSave], drawn: [SamplePin]) -> Map<Text, Text> {
   var added = Map<Text, Text>()
   if saves.is_empty() { return added }
   for it in drawn {
-    (link, id) = (it.link.text(saves), "{saves[Int(it.save) % saves.size].id}")
+    (link, id) = (as_routed(it.link.text(saves)), "{saves[Int(it.save) % saves.size].id}")
     if not state.attachments.has(id) { continue }
-    add_pin(edit state, link, id)
+    add_pin(edit state, "{"/".repeat(link.size % 2)}{link}", id)
     added[link] = id
   }
 
@@ -86,7 +94,7 @@ test "a pin changes no answer but for a link that's repaired into it, and a call
     for link in then.map(it => it.applied_to(pinned)) + [copy pinned] {
       answer = lookup.resolve(state, clearance, link)
       if answer == lookup.resolve(unpinned, clearance, link) { continue }
-      expect damage.variants(damage.readings(link)).has(pinned)
+      expect damage.variants(damage.readings(link)).any(it => as_routed(it) == pinned)
       expect Int(file.audience) <= Int(clearance)
       expect if file.withdrawal is some(why) {
         answer == :withdrawn(file.address, why)

@@ -4,7 +4,7 @@ import json { Json }
 import server/http { Created, Reply, Request, Response }
 import server/verbs { Verbs }
 import ./access { Editor }
-import ./address { Address }
+import ./address { Address, plain_link }
 import ./damage
 import ./names { numbers_of }
 import ./pin_choice
@@ -47,19 +47,20 @@ fn create(editor: Editor, request: Request, new: NewPin) -> Response {
 // Returns the id of the file, or fails with the first refusal that applies. Editors are staff.
 fn file_to_pin(state: State, new: NewPin) -> Text {
   (id, file) = error.found(state.readable_at(:staff, new.address))
-  if state.addresses.has(new.link) {
+  link = plain_link(new.link)
+  if state.addresses.has(link) {
     fail error.conflict("that link is a file's address", code: "address_taken")
   }
 
-  if state.pins.has(new.link) {
+  if not pins.spellings(state.pins, link).is_empty() {
     fail error.conflict("that link is pinned already", code: "already_exists")
   }
 
-  if pin_choice.is_stopped(id, search.find(state, :staff, new.link).matches) {
+  if pin_choice.is_stopped(id, search.find(state, :staff, link).matches) {
     fail error.conflict("that link resembles a withdrawn file", code: "matches_withdrawn")
   }
 
-  repaired = search.best_reading(state, :staff, damage.readings(new.link))
+  repaired = search.best_reading(state, :staff, damage.readings(link))
   error.check(
     new.other_version or numbers_of(repaired) == numbers_of(file.address),
     "the link's numbers aren't the file's, so this needs other_version",

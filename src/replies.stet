@@ -6,7 +6,10 @@ import server/page
 import ./state { Withdrawal }
 import ./verdict { Match }
 
-pub fn link_to(address: Str) -> Href { Href.append_path("/files", address) }
+pub fn link_to(link: Str) -> Href {
+  folder = link.strip_suffix("/") else return Href.append_path("/files", link)
+  Href.on_this_site("{Href.append_path("/files", folder)}/") else panic("it's under /files/")
+}
 
 pub fn renamed(address: Str) -> Response { http.redirect(link_to(address), 301) }
 

@@ -57,8 +57,9 @@ pub fn add_correction(edit state: State, from: Str, to: Str) {
   state.corrections.put("{from} {to}", correction_of(from, to))
 }
 
+// As in the server, later pins have later ids.
 pub fn add_pin(edit state: State, link: Str, attachment_id: Str) {
-  state.pins.put(link, Pin { id: link, attachment_id })
+  state.pins.put(link, Pin { id: "{state.pins.size().zero_pad(5)} {link}", attachment_id })
 }
 
 pub fn dismiss_link(edit state: State, link: Str) {

@@ -98,7 +98,7 @@ pub spec fn State.searched_at(self, clearance: Audience, address: Str) -> (Text,
   if @could_see(clearance, address) { @seen_at(clearance, address) } else { none }
 }
 
-// All that this clearance may know of a link's pin.
+// All that this clearance may know of the pin that's stored with just this spelling.
 pub spec fn State.pinned_at(self, clearance: Audience, link: Str) -> (Text, Attachment)? {
   id = (try @pins.row(link)).attachment_id
   file = try @attachments.row(id)
@@ -114,7 +114,7 @@ pub fn State.readable_at(self, clearance: Audience, address: Str) -> (Text, Atta
   if may_read(clearance, attachment.audience) { (id, attachment) } else { none }
 }
 
-// Returns the attachment that this link is pinned to, with its id, if this clearance may read it.
+// Returns the attachment of the pin with this spelling, and its id, if this clearance may read it.
 pub fn State.readable_pin(self, clearance: Audience, link: Str) -> (Text, Attachment)? {
   claim identical(result, @pinned_at(clearance, link))
 

@@ -2,7 +2,7 @@
 // and broken links often do. So such a download is redirected to the same text in a form that the
 // router can read. Which file it meant is left to the download route.
 import server/http
-import ./address { NewAddress }
+import ./address { plain_link }
 import ./replies
 
 pub data Escaping {}
@@ -40,16 +40,20 @@ const prefixes: List<Text> = ["/files/", "/files%2f"]
 fn readable_link(target: Str) -> Text? {
   path = target.cut('?').0
   prefix = try prefixes.first_where(it => path.lower_ascii().starts_with(it))
-  sent = without_empty_parts(path[prefix.size..])
+  sent = plain_link(path[prefix.size..])
   if sent == "" or sent.split('/').any(part => part is "." | "..") { return none }
 
   // Encoding it once more, for src/damage.stet to undo, is the last resort, since that may spell
   // another file's address. The router takes ; and \ for separators until they're encoded twice.
-  decoded_address(sent) else sent.replace(";", "%3B").replace("\\", "%5C")
+  decoded_link(sent) else sent.trim_suffix("/").replace(";", "%3B").replace("\\", "%5C")
 }
 
-fn decoded_address(path: Str) -> Text? {
-  try NewAddress.of(without_empty_parts(try path.percent_decode()))
+// This needn't be an address. A pinned link may be longer, or end with a slash.
+fn decoded_link(path: Str) -> Text? {
+  link = plain_link(try path.percent_decode())
+  is_readable = link != ""
+    and not path.contains("\\")
+    and link.bytes.all(byte => byte >= ' ' and byte != 0x7f)
+    and not link.split_in(ascii_set("/;\\")).any(piece => piece is "." | "..")
+  if is_readable { link } else { none }
 }
-
-fn without_empty_parts(path: Str) -> Text { path.split('/').filter(part => part != "").join("/") }

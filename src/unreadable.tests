@@ -4,14 +4,17 @@ fn redirected(target: Str) -> Text {
 }
 
 test redirected {
-  // These spell an address once they're decoded.
+  // The router can read these once they're decoded.
   "/FILES/a%20b.pdf?from=mail" => "/files/a%20b.pdf"
   "/files%2fa%2Fb.pdf"         => "/files/a/b.pdf"
-  "/files//a%2F/b.pdf/"        => "/files/a/b.pdf"
+  "/files//a%2F/b.pdf/"        => "/files/a/b.pdf/"
+  "/files//a%5Cb"              => "/files/a%5Cb"
   "/Files/a%2520b.pdf"         => "/files/a%2520b.pdf"
 
-  // These don't, so they're encoded once more.
+  // It can't read these, so they're encoded once more.
   "/files/a%20b%2"             => "/files/a%2520b%252"
+  "/files/a%2/"                => "/files/a%252"
+  "/files/a%5C..//b"           => "/files/a%255C../b"
   "/files/caf%E9"              => "/files/caf%25E9"
   "/files/a%0Ab"               => "/files/a%250Ab"
   "/files/a\\b"                => "/files/a%255Cb"
