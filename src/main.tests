@@ -1253,6 +1253,21 @@ test "no extra slash, in a link or in its pin, makes the link miss that pin" {
   })
 }
 
+test "a link to an archive is only offered its signature, even if a number comes before the dot" {
+  with_server(() => {
+    admin = log_in("admin")
+    for (link, rest) in [("firmware-2.7z", ".sig"), ("part-v1.3mf", ".txt"), ("fw-1.0b", ".zip")] {
+      _ = upload(admin, "{link}{rest}")
+      expect told(link) == "404 [{link}{rest}]"
+    }
+
+    for link in ["setup-2.1", "tool-4.0-beta"] {
+      _ = upload(admin, "{link}.zip")
+      expect told(link) == "302 {link}.zip"
+    }
+  })
+}
+
 // A customer has no data of their own, so this is about who may use which route. The two tests
 // below find the routes by themselves.
 fn set_up_customer(name: Str) -> Customer {
