@@ -65,6 +65,19 @@ test "a whole file name is never clearly the start of a longer one, however it's
   }
 }
 
+test "no name that ends with a dot, letters and digits is clearly the start of a longer one" {
+  stem =
+    each("firmware", "firmware-2", "firmware_v1.0", "firmware 2027-01", "firmware2b", "версия-٢")
+  for extension in ["zip", "7z", "7Z", "3mf", "3g2", "001a", "mp4", "0b", "7я"] {
+    whole = "{stem}.{extension}"
+    for rest in [".sig", ".txt", "-old", " copy"] {
+      for link in [whole[..], whole.upper_ascii(), "{whole}_"] {
+        expect describe(link, "{whole}{rest}") == "perhaps cut_off"
+      }
+    }
+  }
+}
+
 test "two typos are found even if they're the longest characters" {
   (short, long) = ("installation", "install\u{20000}ation\u{20000}")
   expect typos_between(short, long) == :two_typos and typos_between(long, short) == :two_typos
