@@ -5,6 +5,9 @@
 - Should a stored pin to a hidden file block a later one on another spelling of its link? The ticket on
   slashes says that the plain spelling's pin wins, or else the oldest, but rule 11 outranks it. So
   only the pins to files that the caller may read compete.
+- Does `setup.pd` end with a whole extension? By the letter of the ticket on signatures it does, but
+  earlier tickets have such links redirected, and that one accepts no such loss. So it's still
+  redirected to `setup.pdf`, and so is `report.doc` to `report.docx`.
 
 ## Rules that must always hold
 

@@ -137,6 +137,16 @@ and an ending that begins with a digit and has a letter.
 - An ending that begins with a digit may be a version, so it doesn't count as the name's end.
   `kit.7z?ref=site2.com` isn't rescued, though `kit.zip?ref=site2.com` is.
 
+### Whole extensions
+
+A link that ends with a whole extension is only offered a longer name, as `firmware-2.7z` is offered
+`firmware-2.7z.sig`. A dot and then only letters and digits, with at least one letter, is an extension.
+
+- It takes a version's last part for one if that has a letter, so `fw-1.0b` is only offered
+  `fw-1.0b.zip`. `setup-2.1` and `tool-4.0-beta` are still redirected to their `.zip`.
+- It isn't whole if the address goes straight on with more of the same word. So `setup.pd` is
+  redirected to `setup.pdf`, and `report.doc` to `report.docx`.
+
 ### Revisions
 
 A guess never changes a number. Two more rules make a file a choice, where it would have been a

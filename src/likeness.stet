@@ -1,4 +1,5 @@
 // How one link resembles one address.
+import unicode
 import ./address { file_name }
 import ./names { Name }
 import ./revisions
@@ -113,9 +114,22 @@ fn keeps_half_of_file_name(link: Name, name: Name) -> Bool {
 fn ends_with_whole_extension(link: Name, name: Name) -> Bool {
   extension = file_name(link.text).cut_last('.').1 else return false
 
-  // The 1 of "setup-2.1" is no extension, since it's only part of a word.
+  // The 1 of "setup-2.1" is no extension, since it's only part of a word. The 7z of "setup-2.7z"
+  // is.
   words = Name(extension).words
-  not words.is_empty() and link.words.ends_with(words) and name.ends_a_word(link.key.size)
+  is_extension = match words {
+    [] => false
+    [word] if is_letters_and_digits(word) => true
+    else => link.words.ends_with(words)
+  }
+
+  is_extension and name.ends_a_word(link.key.size)
+}
+
+// There has to be a letter.
+fn is_letters_and_digits(word: Str) -> Bool {
+  word.chars.any(c => unicode.is_letter(c))
+    and word.chars.all(c => c.is_digit() or unicode.is_letter(c))
 }
 
 // A word's last letter often marks a variant, as in "manualB", and in some scripts every character

@@ -16,7 +16,9 @@ test describe {
   "setup.zip", "setup.zip.sig"             => "perhaps cut_off"
   "setup.7z", "setup.7z.sig"               => "perhaps cut_off"
   "quickstart.zip", "quick-start.zip.sig"  => "perhaps cut_off"
-  "setup-2.1b", "setup-2.1b.zip"           => "cut_off"
+  "setup-2.1b", "setup-2.1b.zip"           => "perhaps cut_off"
+  "setup-2.1-3b", "setup-2.1-3b.zip"       => "cut_off"
+  "setup-2.1-beta", "setup-2.1-beta.zip"   => "cut_off"
   "setup.doc", "setup.docx"                => "cut_off"
   "setup-2.1", "setup-2.1.zip"             => "cut_off"
 
