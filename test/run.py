@@ -110,6 +110,21 @@ def check_longest_run_on_text():
         assert visit(f"x{link}").status == 404
 
 
+def check_longest_tails_and_slashes():
+    # Each of these tails has a number, and then an ending that may or may not be an extension.
+    assert upload("kit.7z").status == 201
+    assert visit("kit.7z" + "&v=1.2" * 670).getheader("location") == "/files/kit.7z"
+    for tail in ["&v=1.2a" * 570, "&v=" + "1." * 1_990 + "7z"]:
+        assert visit(f"kit.7z{tail}%2525252541&amp;amp;amp;amp;).").status == 404
+
+    link = "/" + "é" * 510 + "//"
+    pin = json.loads(post("/pins", {"link": link, "address": "kit.7z", "other_version": True}).data)
+    for sent in [quote(link), "/" * 1_000 + quote(link)]:
+        readable = visit(sent).getheader("location")
+        assert call("GET", readable).getheader("location") == "/files/kit.7z"
+    assert call("DELETE", f"/pins/{pin['id']}").status == 204
+
+
 def check_downloads_during_replacements():
     # A simulation never fits a replacement between a download's read and its opening of the file.
     path = f"/attachments/{json.loads(upload('busy.txt', b'0').data)['id']}/content"
@@ -177,6 +192,7 @@ try:
     cookie = call("POST", "/login", LOGIN).getheader("set-cookie").split(";")[0]
     check_largest_file()
     check_longest_run_on_text()
+    check_longest_tails_and_slashes()
     check_downloads_during_replacements()
     check_longest_misses()
     name = check_search_and_proposals()
