@@ -70,9 +70,8 @@ Guessing
 - HTML's escapes are `&amp;`, `&quot;`, `&apos;`, `&lt;`, `&gt;`, `&nbsp;`, and any decimal or
   hexadecimal one that ends with its semicolon. One that names no character, such as `&#0;`, stays as
   it is. As in a browser, 128 to 159 are read as Windows-1252.
-- Where glued-on text is kept for its version, the extension after that number may be of any alphabet.
-  The one in front of a parameter has to begin with A to Z, in either case, for that to be dropped
-  regardless, since nothing tells `отчёт.док#v=2.док` from `рис.один#v=2.док`.
+- The extension after a glued-on number may be of any alphabet. An ending in another alphabet than
+  a to z doesn't count as the name's end before it, so `рис.один#v=2.док` keeps its version.
 - A link that the router can't read, such as /FILES/a%2Fb, first gets a 302 to a form that it can. If
   that spells an address, it counts as exact. It keeps a final slash, which a pin may have, unless it
   has to be encoded once more.

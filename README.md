@@ -70,7 +70,7 @@ oldest. `POST /pins` gives the first of these refusals that applies, extra slash
 
 | Status | When |
 |-|-|
-| 400 | The request is malformed. A link has 1 to 1,024 bytes |
+| 400 | The request is malformed. A link has 1 to 1,024 bytes as it's sent, and isn't just slashes |
 | 404 | No file has had the address |
 | 409 `address_taken` | The link is a file's current or former address |
 | 409 `already_exists` | The link is pinned already |
@@ -131,8 +131,8 @@ it may be the part of a name that has its version. So **it's kept if it has a nu
 be an extension,** as in `fw-1.0b#rev=2.zip` or `kit#rev=2.7z`. That's a dot and a letter, or a dot
 and an ending that begins with a digit and has a letter.
 
-- It's always dropped after an extension that begins with a letter. So `kit.zip&v=3` is redirected to
-  `kit.zip`, and `tool-4.x#rev=2.zip` is read as `tool-4.x`.
+- It's always dropped after an extension that begins with a letter from a to z, in either case. So
+  `kit.zip&v=3` is redirected to `kit.zip`, and `tool-4.x#rev=2.zip` is read as `tool-4.x`.
 - It's dropped if no extension follows its number, so `kit.7z&v=3.1` is redirected to `kit.7z`.
 - An ending that begins with a digit may be a version, so it doesn't count as the name's end.
   `kit.7z?ref=site2.com` isn't rescued, though `kit.zip?ref=site2.com` is.
@@ -237,16 +237,17 @@ was sent, or at any step of undoing its damage.
     other file may have been found.
   - A 404 offers each file of the right version that was found, up to ten.
 - **Hidden files change no answer** (src/privacy.stet). Nor do pins to them, private former names
-  that weren't sent whole (maybe with text after them), or dismissals. The exception is a hidden file's exact address, which gets
-  404 where it might have been rescued, so a caller can sometimes tell that it exists. The proof
-  assumes that the indexes find the same addresses with and without the hidden ones, which is only
-  tested. Nothing checks how long a reply takes.
+  that weren't sent whole, or dismissals. A name also counts as sent whole with extra slashes, or with
+  any text after it if a shorter start of the link has run-on text. The exception is a hidden file's
+  exact address, which gets 404 where it might have been rescued, so a caller can sometimes tell that
+  it exists. The proof assumes that the indexes find the same addresses with and without the hidden
+  ones, which is only tested. Nothing checks how long a reply takes.
 
 Those rules rest on jobs that are only tested, and REVIEWS.md has cases where some go wrong:
 
 - Undoing the damage, and choosing which reading is the repaired link.
 - Reading the numbers out of a name, telling what's spelled or looks the same, and telling which
-  matches are convincing. That includes Roman numerals, revision letters and labels.
+  matches are convincing. That includes Roman numerals, revision letters, labels and extensions.
 - That the search finds typos, corrections, every live rival and a typo's withdrawn namesakes, that
   those make the typo doubtful, and that a crowd of other versions hides no choice.
 - That a damaged link does reach its pin, that the least repair wins, and which slashes are extra.

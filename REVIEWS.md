@@ -1,5 +1,8 @@
 # Reviews
 
+Bugs 3 and 7 are open. The others have been fixed, and run-on text that looks like the rest of a file
+name is no longer dropped.
+
 ## 2027-01-09, at 8aa0fb2
 
 I tried these on the built server:
