@@ -65,8 +65,9 @@ case, a typo or a cut. It does nothing for a caller who can't read its file, or 
 close to another file that's withdrawn.
 
 A pin on a link with doubled or leading slashes counts as a pin on the link without them, and any
-spelling reaches it. If an earlier release stored several, the plain spelling's wins, or else the
-oldest. `POST /pins` gives the first of these refusals that applies, extra slashes aside:
+spelling reaches it. If an earlier release stored several, only those to files that the caller may
+read compete. The plain spelling's wins, or else the oldest. `POST /pins` gives the first of these
+refusals that applies, extra slashes aside:
 
 | Status | When |
 |-|-|
