@@ -8,13 +8,12 @@ import server/scenarios {
 import server/two_worlds
 import ./access { Audience }
 import ./scenes {
-  admin_settings, correct, dismiss, dismiss_proposal, follow, link_to, log_in, member, pin,
-  redirection, refusal, rename, set_role, sign_up, try_upload, upload, withdraw,
+  listed, proposed, set_audience, told, with_server, correct, dismiss, dismiss_proposal, follow,
+  link_to, log_in, member, pin, redirection, refusal, rename, set_role, sign_up, try_upload, upload,
+  withdraw,
 }
 
 with scenarios
-
-fn with_server(scene: fn()) { scenarios.run(main, settings: admin_settings, scene) }
 
 test "an upload is described in its reply" {
   with_server(() => {
@@ -362,25 +361,6 @@ test "a file is no longer suggested once it's restricted, under any of its addre
       expect redirection(customer.get(link)) == "302 /files/new.pdf"
     }
   })
-}
-
-// Returns the status of a link under /files/, and the addresses that the reply names.
-fn told(link: Str, client: TestClient = anonymous()) -> Text {
-  reply = client.get("/files/{link}")
-  match reply.status() {
-    301 | 302 => "{reply.status()} {reply.header("location").trim_prefix("/files/")}"
-    404 => {
-      count = reply.int_at("choices.size")
-      "404 [{List.filled_by(count, at => reply.text_at("choices.{at}.address")).join(" ")}]"
-    }
-    410 => "410 {reply.text_at("address")}"
-    status => "{status}"
-  }
-}
-
-fn set_audience(writer: TestClient, id: Str, audience: Str) {
-  body = json.object().put("audience", audience).finish()
-  expect writer.patch("/attachments/{id}", body).status() == 200
 }
 
 test "a name that was only for staff stays private, unless the whole of it is sent" {
@@ -779,16 +759,6 @@ test "a pin leads to another version if the editor says so" {
   })
 }
 
-// Waits for the counts to be saved, and returns each failed link with its audience and its count.
-fn listed(editor: TestClient) -> List<Text> {
-  wait(5s)
-  reply = editor.get("/misses")
-  List.filled_by(reply.int_at("misses.size"), at => {
-    (link, clearance) = (reply.text_at("misses.{at}.link"), reply.text_at("misses.{at}.clearance"))
-    "{link} {clearance} {reply.int_at("misses.{at}.requests")}"
-  })
-}
-
 test "a failed link is listed with just the choices that its visitor got" {
   with_server(() => {
     (editor, customer) = (member("editor"), member("customer"))
@@ -921,14 +891,6 @@ fn editor_with_misses() -> TestClient {
   editor
 }
 
-fn proposed(editor: TestClient) -> List<Text> {
-  reply = editor.get("/proposals")
-  List.filled_by(reply.int_at("proposals.size"), at => {
-    (from, to) = (reply.text_at("proposals.{at}.from"), reply.text_at("proposals.{at}.to"))
-    "{from}>{to} {reply.int_at("proposals.{at}.requests")}"
-  })
-}
-
 test "an editor works the list down to nothing" {
   with_server(() => {
     editor = editor_with_misses()
@@ -972,11 +934,6 @@ test "a dismissed correction isn't proposed, however it's spelled, but can be po
   })
 }
 
-// Asks for a link as it's written in a message, with each space sent as %20.
-fn told_of(link: Str, client: TestClient = anonymous()) -> Text {
-  told(link.replace(" ", "%20"), client)
-}
-
 test "an address that has run into the next words is redirected to" {
   with_server(() => {
     _ = upload(log_in("admin"), "guides/setup.pdf")
@@ -984,7 +941,7 @@ test "an address that has run into the next words is redirected to" {
       " for details", "Thanks", ".Thanks again", ", and call us", "; then restart",
       ") and/or ask us", " ok", ".pdf",
     ] {
-      expect told_of("guides/setup.pdf{text}") == "302 guides/setup.pdf"
+      expect told("guides/setup.pdf{text}") == "302 guides/setup.pdf"
     }
   })
 }
@@ -997,12 +954,12 @@ test "damage is undone in front of run-on text, but no other case or typo is loo
       "guides/Quick%2520Start.pdf%2520for%2520details",
       "guides/Quick Start.pdfThanks).",
     ] {
-      expect told_of(link) == "302 guides/Quick%20Start.pdf"
+      expect told(link) == "302 guides/Quick%20Start.pdf"
     }
 
-    expect told_of("Q&amp;A.pdf for details") == "302 Q%26A.pdf"
+    expect told("Q&amp;A.pdf for details") == "302 Q%26A.pdf"
     for address in ["guides/quick start.pdf", "guides/Quick Satrt.pdf"] {
-      expect told_of("{address} for details") == "404 []"
+      expect told("{address} for details") == "404 []"
     }
   })
 }
@@ -1011,14 +968,14 @@ test "a longer extension isn't run-on text, and an address with none has no run-
   with_server(() => {
     admin = log_in("admin")
     for address in ["report.doc", "setup.zip", "tools/readme"] { _ = upload(admin, address) }
-    expect told_of("report.docx") == "404 [report.doc]"
+    expect told("report.docx") == "404 [report.doc]"
     for link in [
       "report.docx for details",
       "setup.zip.sig",
       "setup.zipthanks",
       "tools/readme for details",
     ] {
-      expect told_of(link) == "404 []"
+      expect told(link) == "404 []"
     }
   })
 }
@@ -1027,9 +984,9 @@ test "the longest address before run-on text wins, unless another file is offere
   with_server(() => {
     (admin, guide, notes) = (log_in("admin"), "node.js setup guide.pdf", "node.js setup notes.txt")
     for address in ["node.js", guide, notes] { _ = upload(admin, address) }
-    expect told_of("node.js for details") == "302 node.js"
-    expect told_of("{guide} for details") == "302 node.js%20setup%20guide.pdf"
-    expect told_of("node.js setup") == "404 [{guide} {notes}]"
+    expect told("node.js for details") == "302 node.js"
+    expect told("{guide} for details") == "302 node.js%20setup%20guide.pdf"
+    expect told("node.js setup") == "404 [{guide} {notes}]"
   })
 }
 
@@ -1038,17 +995,17 @@ test "run-on text may follow a former address, or a withdrawn file's" {
     admin = log_in("admin")
     id = upload(admin, "guides/start.pdf")
     _ = rename(admin, id, "guides/begin.pdf")
-    expect told_of("guides/start.pdf for details") == "302 guides/begin.pdf"
+    expect told("guides/start.pdf for details") == "302 guides/begin.pdf"
     withdraw(admin, id)
-    expect told_of("guides/begin.pdfThanks") == "410 guides/begin.pdf"
+    expect told("guides/begin.pdfThanks") == "410 guides/begin.pdf"
   })
 }
 
 test "run-on text only leads to a file for those who may read it" {
   with_server(() => {
     _ = upload(log_in("admin"), "portal/keys.pdf", "customers")
-    expect told_of("portal/keys.pdf for details", member("customer")) == "302 portal/keys.pdf"
-    expect told_of("portal/keys.pdf for details") == "404 []"
+    expect told("portal/keys.pdf for details", member("customer")) == "302 portal/keys.pdf"
+    expect told("portal/keys.pdf for details") == "404 []"
   })
 }
 
@@ -1060,15 +1017,15 @@ test "a pin overrules run-on text, and isn't looked for in front of it" {
       expect pin(editor, link, "guides/printers.pdf").status() == 201
     }
 
-    expect told_of("guides/setup.pdf for printers") == "302 guides/printers.pdf"
-    expect told_of("box/kit.pdf for details") == "404 []"
+    expect told("guides/setup.pdf for printers") == "302 guides/printers.pdf"
+    expect told("box/kit.pdf for details") == "404 []"
   })
 }
 
 test "a link with run-on text leaves the list once its file is there" {
   with_server(() => {
     editor = member("editor")
-    for _ in 0..2 { expect told_of("guides/setup.pdf for details") == "404 []" }
+    for _ in 0..2 { expect told("guides/setup.pdf for details") == "404 []" }
     expect listed(editor) == ["guides/setup.pdf for details public 2"]
     _ = upload(editor, "guides/setup.pdf")
     expect listed(editor).is_empty()
@@ -1080,7 +1037,7 @@ test "run-on text doesn't swallow the rest of a withdrawn file's longer name" {
     admin = log_in("admin")
     _ = upload(admin, "node.js")
     withdraw(admin, upload(admin, "node.js guide.pdf"))
-    expect told_of("node.js guide.pdf. Thanks") == "410 node.js guide.pdf"
+    expect told("node.js guide.pdf. Thanks") == "410 node.js guide.pdf"
     for link in [
       "node.js guide.pdfthanks",
       "node.js guide.pdf(see)",
@@ -1088,10 +1045,10 @@ test "run-on text doesn't swallow the rest of a withdrawn file's longer name" {
       "node.js giude.pdf for details",
       "node.js other.pdf",
     ] {
-      expect told_of(link) == "404 []"
+      expect told(link) == "404 []"
     }
 
-    expect told_of("node.js for details") == "302 node.js"
+    expect told("node.js for details") == "302 node.js"
   })
 }
 
@@ -1100,8 +1057,8 @@ test "a link to a live file isn't told that a shorter address is withdrawn" {
     admin = log_in("admin")
     withdraw(admin, upload(admin, "node.js"))
     _ = upload(admin, "node.js guide.pdf")
-    expect told_of("node.js guide.pdf. Thanks") == "302 node.js%20guide.pdf"
-    expect told_of("node.js guide.pdfthanks") == "404 []"
+    expect told("node.js guide.pdf. Thanks") == "302 node.js%20guide.pdf"
+    expect told("node.js guide.pdfthanks") == "404 []"
   })
 }
 
@@ -1111,7 +1068,7 @@ test "run-on text swallows neither another revision's name, nor one with no exte
     for address in ["node.js", "node.js manual RevB.pdf"] { _ = upload(admin, address) }
     withdraw(admin, upload(admin, "node.js guide"))
     for link in ["node.js manual RevA.pdf for details", "node.js guidethanks"] {
-      expect told_of(link) == "404 []"
+      expect told(link) == "404 []"
     }
   })
 }
@@ -1120,12 +1077,10 @@ test "run-on text may be the next sentence, unless that has a number or looks li
   with_server(() => {
     _ = upload(log_in("admin"), "setup.pdf")
     for text in [". Thanks", ".Thanks again", " for details. Thanks", ".pdf"] {
-      expect told_of("setup.pdf{text}") == "302 setup.pdf"
+      expect told("setup.pdf{text}") == "302 setup.pdf"
     }
 
-    for text in [". See page 3", ", see example.com"] {
-      expect told_of("setup.pdf{text}") == "404 []"
-    }
+    for text in [". See page 3", ", see example.com"] { expect told("setup.pdf{text}") == "404 []" }
   })
 }
 
@@ -1358,8 +1313,7 @@ fn take_action(admin: TestClient, edit files: List<ModelFile>, action: Action, s
       if not is_taken { files[at].spots.push(spot) }
     }
     :restrict(at, audience) if at < files.size => {
-      body = json.object().put("audience", audience.name).finish()
-      expect admin.patch("/attachments/{files[at].id}", body).status() == 200
+      set_audience(admin, files[at].id, audience.name)
       files[at].audience = audience
     }
     :replace(at) if at < files.size => {

@@ -1,8 +1,11 @@
 // Steps for the tests that run the whole server on a simulated network, disk and clock.
 import json
-import server/scenarios { Reply, TestClient, anonymous, as_user }
+import server/scenarios { Reply, TestClient, anonymous, as_user, wait }
+import ./main
 
-pub const admin_settings: List<Str> = ["ADMIN_NAME=admin", "ADMIN_PASSWORD=admin password"]
+pub fn with_server(scene: fn()) {
+  scenarios.run(main.main, settings: ["ADMIN_NAME=admin", "ADMIN_PASSWORD=admin password"], scene)
+}
 
 fn enter(route: Str, name: Str) -> TestClient {
   as_user(name).with_login(anonymous().post(route, "name={name}&password={name}+password", :form))
@@ -40,6 +43,11 @@ pub fn link_to(address: Str) -> Text {
 
 pub fn rename(writer: TestClient, id: Str, address: Str) -> Reply {
   writer.patch("/attachments/{id}", json.object().put("address", address).finish())
+}
+
+pub fn set_audience(writer: TestClient, id: Str, audience: Str) {
+  body = json.object().put("audience", audience).finish()
+  expect writer.patch("/attachments/{id}", body).status() == 200
 }
 
 pub fn withdraw(writer: TestClient, id: Str, reason: Str = "recalled") {
@@ -81,4 +89,38 @@ pub fn follow(link: Str, client: TestClient = anonymous()) -> Reply {
   }
 
   reply
+}
+
+// Returns the status of a link under /files/, and the addresses that the reply names. A space is
+// sent as %20, and the rest as it's written.
+pub fn told(link: Str, client: TestClient = anonymous()) -> Text {
+  reply = client.get("/files/{link.replace(" ", "%20")}")
+  match reply.status() {
+    301 | 302 => "{reply.status()} {reply.header("location").trim_prefix("/files/")}"
+    404 => {
+      count = reply.int_at("choices.size")
+      "404 [{List.filled_by(count, at => reply.text_at("choices.{at}.address")).join(" ")}]"
+    }
+    410 => "410 {reply.text_at("address")}"
+    status => "{status}"
+  }
+}
+
+// Waits for the counts to be saved, and returns each failed link with its audience and its count.
+pub fn listed(editor: TestClient) -> List<Text> {
+  wait(5s)
+  reply = editor.get("/misses")
+  List.filled_by(reply.int_at("misses.size"), at => {
+    (link, clearance) = (reply.text_at("misses.{at}.link"), reply.text_at("misses.{at}.clearance"))
+    "{link} {clearance} {reply.int_at("misses.{at}.requests")}"
+  })
+}
+
+// Returns each proposal with its count, as in "manuals/>guides/ 5".
+pub fn proposed(editor: TestClient) -> List<Text> {
+  reply = editor.get("/proposals")
+  List.filled_by(reply.int_at("proposals.size"), at => {
+    (from, to) = (reply.text_at("proposals.{at}.from"), reply.text_at("proposals.{at}.to"))
+    "{from}>{to} {reply.int_at("proposals.{at}.requests")}"
+  })
 }
