@@ -1,270 +1,19 @@
+// Tests of all the routes at once. Those on each subject are in src/scenes/.
 import json
 import tasks
 import server/access_test { Customer }
 import server/request_search
 import server/scenarios {
-  TestClient, anonymous, day, power_loss, send_sigterm, set_disk_fault, start, wait,
+  TestClient, anonymous, power_loss, send_sigterm, set_disk_fault, start, wait,
 }
-import server/two_worlds
 import ./access { Audience }
 import ./scenes {
-  listed, proposed, set_audience, told, with_server, correct, dismiss, dismiss_proposal, follow,
-  link_to, log_in, member, pin, redirection, refusal, rename, set_role, sign_up, try_upload, upload,
-  withdraw,
+  correct, dismiss, dismiss_proposal, follow, link_to, listed, log_in, member, pin, proposed,
+  redirection, refusal, rename, set_audience, set_role, sign_up, told, try_upload, upload,
+  with_server, withdraw,
 }
 
 with scenarios
-
-test "an upload is described in its reply" {
-  with_server(() => {
-    reply = try_upload(log_in("admin"), "guides/setup.txt")
-    expect reply.status() == 201
-    expect reply.text_at("address") == "guides/setup.txt"
-    expect reply.text_at("media_type") == "text/plain"
-    expect reply.int_at("size") == "content of guides/setup.txt".size
-  })
-}
-
-test "an upload needs a writer, a valid address and an audience" {
-  with_server(() => {
-    admin = log_in("admin")
-    expect try_upload(anonymous(), "a.txt").status() == 401
-    expect try_upload(sign_up("ann"), "a.txt").status() == 403
-    expect try_upload(admin, "../a.txt").status() == 400
-    expect try_upload(admin, "a.txt", audience: "friends").status() == 400
-    expect admin.post("/attachments?address=a.txt", "a", :text).status() == 400
-  })
-}
-
-test "a role applies from the moment that an admin gives it or takes it away" {
-  with_server(() => {
-    (admin, ann) = (log_in("admin"), sign_up("ann"))
-    for (role, status) in [("customer", 403), ("writer", 201), ("editor", 201), ("newcomer", 403)] {
-      expect set_role(admin, "ann", role).status() == 204
-      expect try_upload(ann, "{role}.txt").status() == status
-    }
-  })
-}
-
-test "only an admin gives roles, and can't lower an admin's" {
-  with_server(() => {
-    (admin, editor) = (log_in("admin"), member("editor"))
-    expect set_role(editor, "editor", "admin").status() == 403
-    expect set_role(admin, "admin", "newcomer").status() == 403
-    expect set_role(admin, "nobody", "writer").status() == 404
-    expect set_role(admin, "editor", "owner").status() == 400
-  })
-}
-
-test "a file is downloaded from its exact address, even after a power loss" {
-  with_server(() => {
-    admin = log_in("admin")
-    addresses = ["setup.txt", "Setup.txt", "a b.txt", "a%20b.txt", "é/100% #1?;.txt", "%2e%2e/a"]
-    for address in addresses { _ = upload(admin, address) }
-
-    power_loss()
-    start([])
-    for address in addresses {
-      expect anonymous().get(link_to(address)).body == "content of {address}"
-    }
-
-    expect anonymous().get("/files/setup.txt").header("content-disposition").contains("setup.txt")
-    expect anonymous().get("/files/nothing.zip").status() == 404
-  })
-}
-
-test "whatever address is accepted can be downloaded" {
-  with_server(() => {
-    admin = log_in("admin")
-    for head in [
-      ".",
-      "..",
-      "...",
-      " ",
-      ". ",
-      ".. ",
-      " .",
-      "%2e",
-      "%2f",
-      "%5c",
-      "%00",
-      "\u{85}",
-      "\u{ff0f}",
-    ] {
-      for end in ["", ";", ";a", "/a", "?", "#"] {
-        address = "{head}{end}"
-        match try_upload(admin, address).status() {
-          201 => expect anonymous().get(link_to(address)).body == "content of {address}"
-          status => expect status == 400 and head is "." | ".."
-        }
-      }
-    }
-  })
-}
-
-test "an address that the router would refuse is given to no file" {
-  with_server(() => {
-    admin = log_in("admin")
-    id = upload(admin, "a;.pdf")
-    expect anonymous().get(link_to("a;.pdf")).status() == 200
-    for address in ["a;.", "a;..", "a;.;b", "a;../b"] {
-      expect try_upload(admin, address).status() == 400
-      expect rename(admin, id, address).status() == 400
-      expect follow(link_to(address)).status() == 404
-    }
-  })
-}
-
-test "a file is only sent to its audience" {
-  with_server(() => {
-    writer = member("writer")
-    audiences = ["public", "customers", "staff"]
-    for audience in audiences { _ = upload(writer, audience, audience) }
-
-    for (client, statuses) in [
-      (anonymous(), [200, 404, 404]),
-      (sign_up("ann"), [200, 404, 404]),
-      (member("customer"), [200, 200, 404]),
-      (writer, [200, 200, 200]),
-    ] {
-      expect audiences.map(audience => client.get("/files/{audience}").status()) == statuses
-    }
-  })
-}
-
-test "of several uploads to one address at once, only one succeeds" {
-  with_server(() => {
-    admin = log_in("admin")
-    statuses = simulate(only: [], () => tasks.map_index(3, _ => try_upload(admin, "a").status()))
-    expect statuses.sorted() == [201, 409, 409]
-  })
-}
-
-test "whatever fails, an acknowledged upload is kept, and none is kept in part" {
-  with_server(() => {
-    admin = log_in("admin")
-    replies = simulate(() => tasks.map_index(2, i => try_upload(admin, "{i}.txt")))
-    for i, reply in replies {
-      download = anonymous().get("/files/{i}.txt")
-      if reply.end is :status(201) or download.status() != 404 {
-        expect download.body == "content of {i}.txt"
-      }
-    }
-  })
-}
-
-test "every former address leads straight to the current one" {
-  with_server(() => {
-    admin = log_in("admin")
-    id = upload(admin, "a.txt")
-    for address in ["b.txt", "new/c d.txt"] { expect rename(admin, id, address).status() == 200 }
-    for link in ["/files/a.txt", "/files/b.txt"] {
-      expect redirection(anonymous().get(link)) == "301 /files/new/c%20d.txt"
-    }
-
-    expect admin.get("/attachments/{id}").json_at("former_addresses") == `["a.txt","b.txt"]`
-    expect rename(admin, id, "a.txt").status() == 200
-    expect anonymous().get("/files/a.txt").body == "content of a.txt"
-    expect redirection(anonymous().get("/files/new/c%20d.txt")) == "301 /files/a.txt"
-  })
-}
-
-test "a former address is never given to another file" {
-  with_server(() => {
-    admin = log_in("admin")
-    (first, second) = (upload(admin, "a.txt"), upload(admin, "b.txt"))
-    expect rename(admin, first, "c.txt").status() == 200
-    expect try_upload(admin, "a.txt").text_at("error") == "address_taken"
-    expect rename(admin, second, "a.txt").text_at("error") == "address_taken"
-    expect rename(admin, "no-such-id", "d.txt").status() == 404
-  })
-}
-
-test "when two files are renamed to one address at once, only one gets it" {
-  with_server(() => {
-    admin = log_in("admin")
-    ids = [upload(admin, "a.txt"), upload(admin, "b.txt")]
-    statuses = simulate(only: [], () => tasks.map(ids, id => rename(admin, id, "c.txt").status()))
-    expect statuses.sorted() == [200, 409]
-  })
-}
-
-test "a former address doesn't give away the new name of a file that has been restricted" {
-  with_server(() => {
-    admin = log_in("admin")
-    id = upload(admin, "a.txt")
-    _ = admin.patch("/attachments/{id}", `{"address":"secret.txt","audience":"staff"}`)
-    expect anonymous().get("/files/a.txt").body == anonymous().get("/files/nothing").body
-    expect redirection(admin.get("/files/a.txt")) == "301 /files/secret.txt"
-  })
-}
-
-test "writers list the attachments in pages" {
-  with_server(() => {
-    admin = log_in("admin")
-    for address in ["a", "b", "c"] { _ = upload(admin, address) }
-    first = admin.get("/attachments?limit=2")
-    expect first.int_at("attachments.size") == 2
-    rest = admin.get("/attachments?from={first.text_at("next").percent_encode()}")
-    expect rest.int_at("attachments.size") == 1 and rest.text_at("attachments.0.address") == "c"
-    expect member("customer").get("/attachments").status() == 403
-  })
-}
-
-test "a withdrawn file is reported at all of its addresses, until it's restored" {
-  with_server(() => {
-    admin = log_in("admin")
-    id = upload(admin, "a.txt")
-    _ = rename(admin, id, "b.txt")
-    withdraw(admin, id, "wrong voltage")
-    for client in [anonymous(), admin] {
-      for link in ["/files/a.txt", "/files/b.txt"] {
-        reply = client.get(link)
-        expect reply.status() == 410 and reply.text_at("reason") == "wrong voltage"
-      }
-    }
-
-    expect try_upload(admin, "b.txt").status() == 409
-    expect admin.delete("/attachments/{id}/withdrawal").status() == 200
-    expect anonymous().get("/files/b.txt").body == "content of a.txt"
-  })
-}
-
-test "rewording a withdrawal keeps its date" {
-  with_server(() => {
-    admin = log_in("admin")
-    id = upload(admin, "a.txt")
-    withdraw(admin, id, "first")
-    first = anonymous().get("/files/a.txt")
-    wait(day)
-    withdraw(admin, id, "second")
-    second = anonymous().get("/files/a.txt")
-    expect second.text_at("reason") == "second"
-    expect second.text_at("withdrawn_at") == first.text_at("withdrawn_at")
-  })
-}
-
-test "a withdrawal is only reported to the file's audience" {
-  with_server(() => {
-    admin = log_in("admin")
-    withdraw(admin, upload(admin, "a.txt", "customers"))
-    expect member("customer").get("/files/a.txt").status() == 410
-    expect anonymous().get("/files/a.txt").body == anonymous().get("/files/nothing").body
-  })
-}
-
-test "new content keeps a file's address, and doesn't end its withdrawal" {
-  with_server(() => {
-    admin = log_in("admin")
-    id = upload(admin, "a.txt")
-    expect admin.put("/attachments/{id}/content", "second", :text).status() == 200
-    expect anonymous().get("/files/a.txt").body == "second"
-    withdraw(admin, id)
-    expect admin.put("/attachments/{id}/content", "third", :text).status() == 200
-    expect anonymous().get("/files/a.txt").status() == 410
-    expect admin.put("/attachments/no-such-id/content", "a", :text).status() == 404
-  })
-}
 
 test "a clear case is redirected, a doubtful one gets choices, and a withdrawn one is reported" {
   with_server(() => {
@@ -347,102 +96,6 @@ test "no more layers of HTML's escapes are undone than it takes to reach an addr
     withdraw(admin, upload(admin, "Q&amp;A.pdf"))
     expect told("Q&amp;amp;amp;A.pdf") == "410 Q&amp;A.pdf"
     expect told("Q&A.pdf") == "200"
-  })
-}
-
-test "a file is no longer suggested once it's restricted, under any of its addresses" {
-  with_server(() => {
-    (admin, customer) = (log_in("admin"), member("customer"))
-    id = upload(admin, "old.pdf")
-    _ = rename(admin, id, "new.pdf")
-    _ = admin.patch("/attachments/{id}", `{"audience":"customers"}`)
-    for link in ["/files/OLD.pdf", "/files/NEW.pdf"] {
-      expect anonymous().get(link).body == anonymous().get("/files/nothing").body
-      expect redirection(customer.get(link)) == "302 /files/new.pdf"
-    }
-  })
-}
-
-test "a name that was only for staff stays private, unless the whole of it is sent" {
-  with_server(() => {
-    writer = member("writer")
-    id = upload(writer, "drafts/layoffs-plan-2027.pdf", "staff")
-    _ = rename(writer, id, "news/press.pdf")
-    set_audience(writer, id, "public")
-    for _ in 0..2 {
-      expect told("d") == "404 []"
-      expect told("drafts/layoffs-plan-2027.pd") == "404 []"
-      expect told("drafts/layoffs-plan-2027.pdf") == "301 news/press.pdf"
-      expect told("drafts/layoffs-plan-2027.pdf.") == "302 drafts/layoffs-plan-2027.pdf"
-      expect told("d", writer) == "404 [drafts/layoffs-plan-2027.pdf]"
-      power_loss()
-      start([])
-    }
-  })
-}
-
-test "a request that changes both address and audience opens only the new address" {
-  with_server(() => {
-    (writer, customer) = (member("writer"), member("customer"))
-    id = upload(writer, "plans/merger.pdf", "customers")
-    _ = writer.patch("/attachments/{id}", `{"address":"news/update.pdf","audience":"public"}`)
-    expect told("plans/merger.pd") == "404 []"
-    expect told("plans/merger.pd", customer) == "302 news/update.pdf"
-
-    withdraw(writer, id)
-    expect told("plans/merger.pd") == "404 []"
-    expect told("plans/merger.pd", customer) == "410 news/update.pdf"
-    for client in [anonymous(), customer] {
-      expect told("plans/merger.pdf", client) == "410 plans/merger.pdf"
-    }
-  })
-}
-
-test "a name that was public once is searched whenever its file is public" {
-  with_server(() => {
-    writer = member("writer")
-    id = upload(writer, "guides/start.pdf")
-    set_audience(writer, id, "staff")
-    _ = rename(writer, id, "guides/begin.pdf")
-    expect told("guides/start.pd") == "404 []"
-    set_audience(writer, id, "public")
-    expect told("guides/start.pd") == "302 guides/begin.pdf"
-  })
-}
-
-test "outsiders can't tell that there's a file for staff" {
-  two_worlds.run(with_server, worlds => {
-    (writer, customer) = (member("writer"), member("customer"))
-    _ = upload(writer, "guides/roadmap.png")
-    _ = worlds.secretly(owner: writer, outsiders: [customer, anonymous()], () => {
-      try_upload(writer, "guides/roadmap.pdf", "staff")
-    })
-
-    worlds.also_get([
-      "/files/guides/roadmap.p", "/files/Guides/roadmap.pdf", "/files/roadmap.pdf",
-      "/files/guides/",
-    ])
-  })
-}
-
-test "outsiders can't tell that a file for staff was renamed and withdrawn, by any damaged link" {
-  two_worlds.run(with_server, worlds => {
-    (editor, customer) = (member("editor"), member("customer"))
-    _ = upload(editor, "guides/road map.png")
-    _ = upload(editor, "guides/road maps.pdf", "customers")
-    _ = correct(editor, "manuals/", "guides/")
-    _ = worlds.secretly(owner: editor, outsiders: [customer, anonymous()], () => {
-      id = upload(editor, "guides/road map.pdf", "staff")
-      withdraw(editor, id, "merger")
-      rename(editor, id, "guides/road map.pps")
-    })
-
-    worlds.also_get([
-      "/files/guides/road%2520map.pdf", "/files/guides/road%20map.p", "/files/guides/road%2",
-      "/files/guides%2Froad%20map.pdf", "/files/manuals/road%20map.pdf",
-      "/files/guides/road%20map.pps).", "/files/guides/raod%20map.pdf",
-      "/FILES/Guides/Road_Map.pdf",
-    ])
   })
 }
 
