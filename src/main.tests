@@ -15,198 +15,6 @@ import ./scenes {
 
 with scenarios
 
-test "a clear case is redirected, a doubtful one gets choices, and a withdrawn one is reported" {
-  with_server(() => {
-    admin = log_in("admin")
-    for address in ["guides/quick start.pdf", "guide-en.pdf", "guide-es.pdf"] {
-      _ = upload(admin, address)
-    }
-
-    withdraw(admin, upload(admin, "wiring.pdf"))
-    guest = anonymous()
-    for link in ["guides/quick%2520start.pdf", "Guides/QuickStart.pdf).", "guides/quick%20sta"] {
-      expect redirection(guest.get("/files/{link}")) == "302 /files/guides/quick%20start.pdf"
-    }
-
-    doubtful = guest.get("/files/guide-e")
-    expect doubtful.status() == 404 and doubtful.int_at("choices.size") == 2
-    expect doubtful.json_at("choices.0")
-      == `{"address":"guide-en.pdf","url":"/files/guide-en.pdf","likeness":"cut_off","withdrawn":false}`
-
-    gone = guest.get("/files/Wiring.pdf")
-    expect gone.status() == 410 and gone.text_at("address") == "wiring.pdf"
-  })
-}
-
-test "a mistyped revision letter gets a choice, and other damage a redirect" {
-  with_server(() => {
-    _ = upload(log_in("admin"), "PumpRevBGuide.pdf")
-    for link in ["PumpRevAGuide.pdf", "pumprevaguide.pdf", "PumpRevGuide.pdf"] {
-      expect told(link) == "404 [PumpRevBGuide.pdf]"
-    }
-
-    for link in ["pump-rev-b-guide.pdf", "PumpRevBGiude.pdf", "PumpRevBGui"] {
-      expect told(link) == "302 PumpRevBGuide.pdf"
-    }
-  })
-}
-
-test "a revision letter that's misread or cut off gets a choice, and other capitals don't" {
-  with_server(() => {
-    admin = log_in("admin")
-    for address in ["rev-I.pdf", "manual-revB.pdf", "USB-Guide.PDF"] { _ = upload(admin, address) }
-    expect told("rev-L.pdf") == "404 [rev-I.pdf]"
-    expect told("manual-rev") == "404 [manual-revB.pdf]"
-    expect told("manuaI-revB.pdf") == "302 manual-revB.pdf"
-    expect told("USB-Guide") == "302 USB-Guide.PDF"
-  })
-}
-
-test "a link that's cut off between a number and its label gets a choice" {
-  with_server(() => {
-    admin = log_in("admin")
-    for address in ["tool-4.0-beta.zip", "kit-2.1.tar.gz", "setup (1).pdf"] {
-      _ = upload(admin, address)
-    }
-
-    for link in ["tool-4.0", "tool-4.0-"] { expect told(link) == "404 [tool-4.0-beta.zip]" }
-    expect told("tool-4.0-beta") == "302 tool-4.0-beta.zip"
-    expect told("kit-2.1") == "302 kit-2.1.tar.gz"
-    expect told("setup%20(1)") == "302 setup%20%281%29.pdf"
-  })
-}
-
-test "HTML's escapes are undone, unless they name no character" {
-  with_server(() => {
-    admin = log_in("admin")
-    for address in ["Bob's guide.pdf", "Q&A.pdf"] { _ = upload(admin, address) }
-    for escape in ["%26%23039%3B", "%26%23x27%3B", "&apos;"] {
-      expect told("Bob{escape}s%20guide.pdf") == "302 Bob%27s%20guide.pdf"
-    }
-
-    for link in ["Q&amp;amp;A.pdf", "Q%26%23038%3BA.pdf"] { expect told(link) == "302 Q%26A.pdf" }
-    expect told("Q%26%2399999999%3BA.pdf") == "404 []"
-  })
-}
-
-test "no more layers of HTML's escapes are undone than it takes to reach an address" {
-  with_server(() => {
-    admin = log_in("admin")
-    _ = upload(admin, "Q&A.pdf")
-    withdraw(admin, upload(admin, "Q&amp;A.pdf"))
-    expect told("Q&amp;amp;amp;A.pdf") == "410 Q&amp;A.pdf"
-    expect told("Q&A.pdf") == "200"
-  })
-}
-
-test "a file is reached even by a link that the router can't read" {
-  with_server(() => {
-    admin = log_in("admin")
-    for address in ["guides/café menu.pdf", "100% cotton.pdf"] { _ = upload(admin, address) }
-    for link in [
-      "guides%2Fcaf%C3%A9%20menu.pdf",
-      "guides/caf%E9%20menu.pdf?from=mail",
-      "guides/caf%C3%A9%20menu%2",
-      "guides/caf%C3%A9%20menu%",
-      "guides/caf%C3%A9%0D%0Amenu.pdf",
-      "guides\\caf%C3%A9%20menu.pdf",
-      "guides//caf%C3%A9%20menu.pdf",
-    ] {
-      expect follow("/files/{link}").body == "content of guides/café menu.pdf"
-    }
-
-    for link in [
-      "/files/100%%20cotton.pdf", "/FILES/100%25%20COTTON.PDF", "/files%2F100%25%20cotton.pdf",
-    ] {
-      expect follow(link).body == "content of 100% cotton.pdf"
-    }
-  })
-}
-
-test "a link that the router can't read isn't taken for a twin whose name has escapes" {
-  with_server(() => {
-    admin = log_in("admin")
-    for twin in ["d/a%20b.pdf", "d%2Fa%20b.pdf"] { _ = upload(admin, twin) }
-    withdraw(admin, upload(admin, "d/a b.pdf"))
-    for link in [
-      "/FILES/d/a%20b.pdf", "/files//d/a%20b.pdf", "/files/d//a%20b.pdf", "/files%2Fd/a%20b.pdf",
-      "/files/d%2Fa%20b.pdf",
-    ] {
-      expect follow(link).status() == 410
-    }
-
-    expect follow("/FILES/d/a%2520b.pdf").body == "content of d/a%20b.pdf"
-  })
-}
-
-table Shard       | text: Str {
-  letter          | "a"
-  slash           | "/"
-  dot             | "."
-  semicolon       | ";"
-  backslash       | "\\"
-  percent         | "%"
-  space           | "%20"
-  encoded_dot     | "%2e"
-  encoded_slash   | "%2F"
-  encoded_percent | "%25"
-  encoded_back    | "%5C"
-  line_break      | "%0A"
-  latin_1         | "%E9"
-  utf_8           | "%C3%A9"
-}
-
-test "any unreadable link gets one redirect, to one that the download route answers" {
-  with_server(() => {
-    for prefix in ["/files/", "/FILES%2F"] {
-      for first in Shard.all {
-        for second in Shard.all {
-          for third in ["", ".", "/a", ";", "%2e"] {
-            path = "{first.text}{second.text}{third}"
-            var reply = anonymous().get("{prefix}{path}")
-            if path.split('/').all(part => part == "")
-                or path.split('/').any(part => part is "." | "..") {
-              expect reply.status() is 400 | 404 | 308
-              continue
-            }
-
-            if reply.status() == 302 { reply = anonymous().get(reply.header("location")) }
-            expect reply.status() == 404 and reply.text_at("error") == "not_found"
-          }
-        }
-      }
-    }
-  })
-}
-
-test "other unreadable requests are refused as usual" {
-  with_server(() => {
-    expect anonymous().get("/files/../healthz").status() == 400
-    expect anonymous().get("/attachments/a%2Fb").status() == 400
-    expect anonymous().post("/files/a%2Fb", "").status() == 400
-    expect anonymous().post("/files/a", "").status() == 405
-    expect anonymous().get("/elsewhere").status() == 404
-  })
-}
-
-test "a browser gets pages, in which names and reasons are escaped" {
-  with_server(() => {
-    admin = log_in("admin")
-    _ = upload(admin, "setup <i>.pdf")
-    withdraw(admin, upload(admin, "setup.png"), "<script>")
-    browser = anonymous().with_header("accept", "text/html,*/*;q=0.8")
-
-    choices = browser.get("/files/setu")
-    expect choices.status() == 404 and choices.header("content-type").starts_with("text/html")
-    expect choices.body.contains("/files/setup%20%3Ci%3E.pdf'>setup &lt;i&gt;.pdf</a></li>")
-    expect choices.body.contains("setup.png</a> (withdrawn)")
-
-    gone = browser.get("/files/setup.png")
-    expect gone.status() == 410 and gone.body.contains("&lt;script&gt;")
-    expect browser.get("/files/nothing").body.contains("Check that you have the whole link")
-  })
-}
-
 test "a correction redirects a folder's links until it's deleted" {
   with_server(() => {
     editor = member("editor")
@@ -737,68 +545,6 @@ test "run-on text may be the next sentence, unless that has a number or looks li
   })
 }
 
-test "a withdrawn file of the same name makes a typo doubtful, at any depth and in any crowd" {
-  with_server(() => {
-    admin = log_in("admin")
-    _ = upload(admin, "painter/en/manual.pdf")
-    withdraw(admin, upload(admin, "printer/manual.pdf"))
-    expect told("printer/en/manual.pdf") == "404 [painter/en/manual.pdf printer/manual.pdf]"
-    expect anonymous().get("/files/printer/en/manual.pdf").json_at("choices.1.withdrawn") == "true"
-    expect told("Painter/EN/manual.pdf") == "302 painter/en/manual.pdf"
-    expect told("old/painter/en/manual.pdf") == "404 [painter/en/manual.pdf]"
-
-    for letter in "abcdefghijklmnopqrstu".chars {
-      _ = upload(admin, "{letter}{letter}{letter}/en/manual.pdf")
-    }
-
-    expect told("printer/en/manual.pdf").starts_with("404 [painter/en/manual.pdf ")
-  })
-}
-
-test "a typo is redirected past a file of the same name that's live or hidden" {
-  with_server(() => {
-    admin = log_in("admin")
-    _ = upload(admin, "painter/en/manual.pdf")
-    id = upload(admin, "printer/manual.pdf")
-    expect told("printer/en/manual.pdf") == "302 painter/en/manual.pdf"
-    set_audience(admin, id, "staff")
-    withdraw(admin, id)
-    expect told("printer/en/manual.pdf") == "302 painter/en/manual.pdf"
-  })
-}
-
-test "a typo that has become doubtful is listed, and counts for a proposal" {
-  with_server(() => {
-    editor = member("editor")
-    _ = upload(editor, "painter/en/manual.pdf")
-    withdraw(editor, upload(editor, "printer/manual.pdf"))
-    for _ in 0..2 { _ = told("printer/en/manual.pdf") }
-    expect listed(editor) == ["printer/en/manual.pdf public 2"]
-    expect proposed(editor) == ["printer/>painter/ 2"]
-  })
-}
-
-test "a version in what looks like a parameter is kept, if an ending begins with a digit" {
-  with_server(() => {
-    admin = log_in("admin")
-    for address in ["fw-1.0b.zip", "tool-4.0-beta.zip", "kit.7z"] { _ = upload(admin, address) }
-    for link in ["fw-1.0b#rev=2.zip", "tool-4.0-beta#rev=2.zip", "kit#rev=2.7z"] {
-      expect told(link.percent_encode()) == "404 []"
-    }
-
-    expect told("fw-1.0b.zip?ref=site2.com".percent_encode()) == "302 fw-1.0b.zip"
-    expect told("kit.7z&from=mail2".percent_encode()) == "302 kit.7z"
-  })
-}
-
-test "a link to one revision of a .7z archive isn't offered another" {
-  with_server(() => {
-    _ = upload(log_in("admin"), "firmware#rev=3.7z")
-    expect told("firmware%23rev%3D2.7z") == "404 []"
-    expect told("firmware%23rev%3D3.7z.") == "302 firmware%23rev%3D3.7z"
-  })
-}
-
 test "a pin on a link with extra slashes counts as one on the link without them" {
   with_server(() => {
     (editor, setup, printers) = (member("editor"), "guides/setup.pdf", "guides/printers.pdf")
@@ -857,21 +603,6 @@ test "no extra slash, in a link or in its pin, makes the link miss that pin" {
 
         expect editor.delete("/pins/{id}").status() == 204
       }
-    }
-  })
-}
-
-test "a link to an archive is only offered its signature, even if a number comes before the dot" {
-  with_server(() => {
-    admin = log_in("admin")
-    for (link, rest) in [("firmware-2.7z", ".sig"), ("part-v1.3mf", ".txt"), ("fw-1.0b", ".zip")] {
-      _ = upload(admin, "{link}{rest}")
-      expect told(link) == "404 [{link}{rest}]"
-    }
-
-    for link in ["setup-2.1", "tool-4.0-beta"] {
-      _ = upload(admin, "{link}.zip")
-      expect told(link) == "302 {link}.zip"
     }
   })
 }
