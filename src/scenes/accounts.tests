@@ -1,6 +1,6 @@
 // Members and their roles.
 import server/scenarios
-import ../scenes { log_in, member, set_role, sign_up, try_upload, with_server }
+import ../scenes { log_in, member, set_role, sign_up, told, try_upload, upload, with_server }
 
 with scenarios
 
@@ -21,5 +21,16 @@ test "only an admin gives roles, and can't lower an admin's" {
     expect set_role(admin, "admin", "newcomer").status() == 403
     expect set_role(admin, "nobody", "writer").status() == 404
     expect set_role(admin, "editor", "owner").status() == 400
+  })
+}
+
+test "a cookie opens nothing once its member has logged out" {
+  with_server(() => {
+    _ = upload(log_in("admin"), "keys.pdf", "customers")
+    customer = member("customer")
+    links = ["keys.pdf", "Keys.pdf"]
+    expect links.map(link => told(link, customer)) == ["200", "302 keys.pdf"]
+    expect customer.post("/logout", "").status() == 204
+    for link in links { expect told(link, customer) == "404 []" }
   })
 }

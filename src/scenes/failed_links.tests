@@ -110,6 +110,32 @@ test "a recurring mistake becomes a proposal, and accepting that rescues its lin
   })
 }
 
+test "a proposal shows its three commonest links, and doesn't count those to a withdrawn file" {
+  with_server(() => {
+    editor = member("editor")
+    for at, name in ["setup.pdf", "safety.pdf", "warranty.pdf", "wiring.pdf", "recall.pdf"] {
+      id = upload(editor, "guides/{name}")
+      if name == "recall.pdf" { withdraw(editor, id) }
+      for _ in 0..=at {
+        expect anonymous().get("/files/manuals/{name}").status() == 404
+      }
+    }
+
+    wait(5s)
+    expect proposed(editor) == ["manuals/>guides/ 10"]
+    report = editor.get("/proposals")
+    expect report.int_at("proposals.0.examples.size") == 3
+    for at, name in ["wiring.pdf", "warranty.pdf", "safety.pdf"] {
+      expect report.text_at("proposals.0.examples.{at}.link") == "manuals/{name}"
+      expect report.text_at("proposals.0.examples.{at}.address") == "guides/{name}"
+    }
+
+    expect correct(editor, "manuals/", "guides/").status() == 201
+    expect told("manuals/recall.pdf") == "410 guides/recall.pdf"
+    expect listed(editor).is_empty()
+  })
+}
+
 test "a dismissal is listed as it was sent, until it's deleted" {
   with_server(() => {
     editor = member("editor")

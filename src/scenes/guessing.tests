@@ -125,3 +125,32 @@ test "a browser gets pages, in which names and reasons are escaped" {
     expect browser.get("/files/nothing").body.contains("Check that you have the whole link")
   })
 }
+
+test "a notice says that it varies with what the client accepts" {
+  with_server(() => {
+    admin = log_in("admin")
+    _ = upload(admin, "setup.pdf")
+    withdraw(admin, upload(admin, "recall.pdf"))
+    for media_type in ["text/html", "application/json"] {
+      for (link, status) in [("recall.pdf", 410), ("nothing.zip", 404)] {
+        reply = anonymous().with_header("accept", media_type).get("/files/{link}")
+        expect reply.status() == status and reply.header("content-type").starts_with(media_type)
+        expect reply.header("vary") == "accept"
+      }
+    }
+  })
+}
+
+test "HEAD gets each kind of answer, with no body" {
+  with_server(() => {
+    admin = log_in("admin")
+    _ = upload(admin, "setup.pdf")
+    withdraw(admin, upload(admin, "recall.pdf"))
+    replies = ["setup.pdf", "Setup.pdf", "recall.pdf", "nothing.zip"].map(
+      link => anonymous().call("HEAD", "/files/{link}", "")
+    )
+    expect replies.map(it => it.status()) == [200, 302, 410, 404]
+    expect redirection(replies[1]) == "302 /files/setup.pdf"
+    expect replies.all(it => it.body == "")
+  })
+}

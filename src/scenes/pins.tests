@@ -205,6 +205,26 @@ test "a pin on a link with extra slashes counts as one on the link without them"
   })
 }
 
+test "a final slash makes another link, which can have its own pin" {
+  with_server(() => {
+    editor = member("editor")
+    for address in ["setup.pdf", "faq.pdf"] { _ = upload(editor, address) }
+    (first, second) =
+      (pin(editor, "/box//start", "setup.pdf"), pin(editor, "box/start/", "faq.pdf"))
+    expect first.status() == 201 and second.status() == 201
+    expect refusal(pin(editor, "box//start//", "faq.pdf")) == "409 already_exists"
+
+    list = editor.get("/pins")
+    expect List.filled_by(list.int_at("pins.size"), at => list.text_at("pins.{at}.link"))
+      == ["/box//start", "box/start/"]
+    for link in ["box/start", "box/start."] { expect told(link) == "302 setup.pdf" }
+    expect told("box/start/") == "302 faq.pdf"
+
+    expect editor.delete("/pins/{second.text_at("id")}").status() == 204
+    expect told("box/start/") == "302 setup.pdf"
+  })
+}
+
 // Each spelling of a link that's written with one slash between its parts.
 fn with_extra_slashes(link: Str) -> List<Text> {
   [link, "/{link}", link.replace("/", "//"), "//{link.replace("/", "///")}"]

@@ -155,3 +155,13 @@ test "writers list the attachments in pages" {
     expect member("customer").get("/attachments").status() == 403
   })
 }
+
+test "a page has 1 to 200 attachments, and an unknown id gets 404" {
+  with_server(() => {
+    writer = member("writer")
+    _ = upload(writer, "setup.pdf")
+    expect [0, 1, 200, 201].map(limit => writer.get("/attachments?limit={limit}").status())
+      == [400, 200, 200, 400]
+    expect writer.get("/attachments/none").status() == 404
+  })
+}

@@ -61,6 +61,25 @@ test "a longer extension isn't run-on text, and an address with none has no run-
   })
 }
 
+test "run-on text and glued-on parameters each have their own idea of an extension" {
+  with_server(() => {
+    admin = log_in("admin")
+    for address in ["отчёт.док", "tool-4.0-beta", "disk.001"] { _ = upload(admin, address) }
+    for (address, text) in [
+      ("отчёт.док", " for details"),
+      ("отчёт.док", "&from=mail"),
+      ("tool-4.0-beta", " for details"),
+      ("disk.001", "&from=mail"),
+    ] {
+      expect told("{address}{text}".percent_encode()) == "302 {address.percent_encode()}"
+    }
+
+    for link in ["отчёт.док&ref=site2.com", "disk.001 for details"] {
+      expect told(link.percent_encode()) == "404 []"
+    }
+  })
+}
+
 test "run-on text may follow a former address, or a withdrawn file's" {
   with_server(() => {
     admin = log_in("admin")

@@ -1,6 +1,7 @@
 // Withdrawing a file, and what its links then get.
+import json
 import server/scenarios { anonymous, day, wait }
-import ../scenes { log_in, member, rename, try_upload, upload, with_server, withdraw }
+import ../scenes { log_in, member, rename, told, try_upload, upload, with_server, withdraw }
 
 with scenarios
 
@@ -34,6 +35,20 @@ test "rewording a withdrawal keeps its date" {
     second = anonymous().get("/files/a.txt")
     expect second.text_at("reason") == "second"
     expect second.text_at("withdrawn_at") == first.text_at("withdrawn_at")
+  })
+}
+
+test "a withdrawal's reason has at most 1,000 bytes" {
+  with_server(() => {
+    writer = member("writer")
+    id = upload(writer, "setup.pdf")
+    longest = "é".repeat(500)
+    too_long = json.object().put("reason", "{longest}a").finish()
+    expect writer.put("/attachments/{id}/withdrawal", too_long).status() == 400
+    expect anonymous().get("/files/setup.pdf").body == "content of setup.pdf"
+
+    withdraw(writer, id, longest)
+    expect told("setup.pdf") == "410 setup.pdf"
   })
 }
 
