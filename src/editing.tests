@@ -1,8 +1,4 @@
-import ./samples { add_correction, add_pin, dismiss_link, state_of }
-
-fn miss(link: Str, requests: Int = 1, clearance: Audience = :public) -> Miss {
-  Miss { link, clearance, requests }
-}
+import ./samples { add_correction, add_pin, dismiss_link, miss, state_of }
 
 test "a link is only listed while it would get 404, for its own audience" {
   var state = state_of("file former>renamed !withdrawn new/moved staff:hidden")

@@ -1,23 +1,9 @@
+import ./answers { public_answer, summary }
 import ./samples {
   Damage, SampleCorrection, SampleLink, SampleName, SampleSave, Version, add_correction,
   add_corrections, add_pin, digit_runs, every_sample_name, put_file, searched_addresses,
   state_after, state_of, state_with,
 }
-
-fn summary(answer: Answer) -> Text {
-  match answer {
-    :file(attachment) => "file {attachment.address}"
-    :renamed(address) => "renamed {address}"
-    :withdrawn(address, _) => "withdrawn {address}"
-    :pinned(address) => "pinned {address}"
-    :guessed(chosen) => "guessed {chosen.target.text}"
-    :not_found(choices) => {
-      "ask [{choices.map(it => if it.is_withdrawn { "!{it.target.text}" } else { it.target.text }).join(" ")}]"
-    }
-  }
-}
-
-fn public_answer(files: Str, link: Str) -> Text { summary(resolve(state_of(files), :public, link)) }
 
 test public_answer {
   // An exact address wins, even a former, a withdrawn or a hidden one.

@@ -1,8 +1,6 @@
-const today = Moment.from_ms(1_800_000_000_000)
+import ./samples { miss }
 
-fn miss(link: Str, requests: Int, clearance: Audience = :public) -> Miss {
-  Miss { link, clearance, requests }
-}
+const today = Moment.from_ms(1_800_000_000_000)
 
 test "requests add up for each link and clearance" {
   var log = Misses()

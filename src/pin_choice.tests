@@ -1,5 +1,5 @@
-// These go by the ticket's words, and try drawn pins on drawn files.
-import ./lookup { Answer }
+import ./answers { destination }
+import ./lookup
 import ./names { Name }
 import ./likeness
 import ./samples {
@@ -7,6 +7,7 @@ import ./samples {
   state_after,
 }
 
+// The tests below try drawn pins on drawn files, and go by the rules for pins in README.md.
 data SamplePin { link: SampleLink, save: u8 }
 
 // Damage may move a slash to the front, or beside another. This shares nothing with `plain_link`.
@@ -29,15 +30,6 @@ fn add_pins(edit state: State, saves: [SampleSave], drawn: [SamplePin]) -> Map<T
   }
 
   added
-}
-
-// Returns the id of the file that an answer redirects to.
-fn destination(state: State, answer: Answer) -> Text? {
-  match answer {
-    :renamed(address) | :pinned(address) => state.addresses.get(address)?.attachment_id
-    :guessed(chosen) => chosen.attachment_id
-    :file(_) | :withdrawn(_, _) | :not_found(_) => none
-  }
 }
 
 // Looks at every address, in every reading of the link, with no index.
@@ -99,7 +91,7 @@ test "a pin changes no answer but for a link that's repaired into it, and a call
       expect if file.withdrawal is some(why) {
         answer == :withdrawn(file.address, why)
       } else {
-        destination(state, answer) == some(id)
+        answer is not :withdrawn(_, _) and destination(state, answer) == some(id)
       }
     }
   }

@@ -1,8 +1,9 @@
 // These cover what the proof takes for granted, that hidden files make no difference to the leads.
 import ./access { Audience }
+import ./answers { summary }
 import ./damage
 import ./leads
-import ./lookup { Answer }
+import ./lookup
 import ./names { Name }
 import ./run_on
 import ./samples {
@@ -27,18 +28,6 @@ fn without_hidden(state: State, clearance: Audience, sent: [Text]) -> State {
   }
 
   unaware
-}
-
-// Returns all that a reply is made from.
-fn in_full(answer: Answer) -> Text {
-  match answer {
-    :file(found) => "file {found.address} {found.content.sha256}"
-    :renamed(address) => "renamed {address}"
-    :withdrawn(address, withdrawal) => "withdrawn {address} {withdrawal.reason}"
-    :pinned(address) => "pinned {address}"
-    :guessed(chosen) => "guessed {chosen.target.text}"
-    :not_found(choices) => "ask {choices.map(it => (it.target.text, it.likeness, it.is_withdrawn))}"
-  }
 }
 
 fn sent_whole(link: Str) -> List<Text> {
@@ -66,7 +55,7 @@ fn expect_no_difference(state: State, clearance: Audience, links: [Text]) {
     if is_hidden_address and expected is :guessed(_) | :withdrawn(_, _) {
       expect answer is :not_found(_)
     } else {
-      expect in_full(answer) == in_full(expected)
+      expect answer == expected
     }
   }
 }
@@ -114,7 +103,7 @@ test "a crowd of hidden files and names pushes nothing out of any index" {
 
   for clearance in [Audience.public, :customers] { expect_no_difference(state, clearance, links) }
   for link in links {
-    expect in_full(lookup.resolve(state, :public, link)).contains("new/tv/setupguide.pdf")
+    expect summary(lookup.resolve(state, :public, link)).contains("new/tv/setupguide.pdf")
   }
 }
 
@@ -139,8 +128,7 @@ test "a name that a caller could never see changes no answer, unless they send t
       is_sent_whole = sent_whole(link)
         .any(reading => state.addresses.has(reading) and not unaware.addresses.has(reading))
       if is_sent_whole { continue }
-      expect in_full(lookup.resolve(state, clearance, link))
-        == in_full(lookup.resolve(unaware, clearance, link))
+      expect lookup.resolve(state, clearance, link) == lookup.resolve(unaware, clearance, link)
     }
   }
 }

@@ -1,6 +1,6 @@
-import error
+import ./answers { destination }
 import ./lookup
-import ./samples { Damage, put_file }
+import ./samples { Damage, Save, put_file, state_after }
 
 test is_run_on {
   "a.pdf", " for details" => true
@@ -56,6 +56,10 @@ table Title | text: Str {
   bare      | "readme"
 }
 
+Title is samples.Addressed {
+  fn address(self) -> Text { @text }
+}
+
 table Tail | text: Str {
   words    | " for details"
   word     | " ok"
@@ -70,24 +74,9 @@ table Tail | text: Str {
 }
 
 type FileNumber = Int where 0 <= it < 5
-data Save { id: FileNumber, title: Title, audience: Audience, is_withdrawn: Bool }
+type TitleSave = Save<FileNumber, Title>
 
-fn stored(saves: [Save]) -> State {
-  var state = State()
-  for it in saves {
-    put_file(
-      edit state,
-      "{it.id}",
-      it.title.text,
-      it.audience,
-      it.is_withdrawn,
-    ) catch error.Error { status: 409, .. } {}
-  }
-
-  state
-}
-
-// This goes by the ticket's words, and shares nothing with `is_run_on`.
+// This goes by README.md's table of run-on text, and shares nothing with `is_run_on`.
 fn fits(address: Str, reading: Str) -> Bool {
   rest = reading.strip_prefix(address) else return false
   if not address.contains(".") { return false }
@@ -109,11 +98,11 @@ fn may_be_longer(readable: [Text], readings: [Text], address: Str) -> Bool {
 }
 
 test "a link that would get 404 gets what a look at every address says" (
-  saves: [Save],
+  saves: [TitleSave],
   clearance: Audience,
   title: Title,
 ) {
-  state = stored(saves)
+  state = state_after(saves)
   readable = state.addresses.all().keys().filter(it => state.readable_at(clearance, it) is not none)
   for whole in Tail.all.map(tail => "{title.text}{tail.text}") {
     for link in [whole[..], whole.percent_encode(), "{whole}!", whole.replace("n", "N")] {
@@ -142,8 +131,8 @@ test "a link that would get 404 gets what a look at every address says" (
   }
 }
 
-test "a withdrawn file's address with run-on text leads to no other file" (saves: [Save]) {
-  state = stored(saves)
+test "a withdrawn file's address with run-on text leads to no other file" (saves: [TitleSave]) {
+  state = state_after(saves)
   for address in state.addresses.all().keys() {
     if state.readable_at(:staff, address)?.1.withdrawal is none { continue }
     for typed in [address[..], address.replace("setup ", "Setup_"), address.replace("&", "&amp;")] {
@@ -153,15 +142,6 @@ test "a withdrawn file's address with run-on text leads to no other file" (saves
         }
       }
     }
-  }
-}
-
-// Returns the id of the file that a link is redirected to, or is told to be withdrawn.
-fn reached(state: State, link: Str) -> Text? {
-  match lookup.resolve(state, :public, link) {
-    :guessed(chosen) => chosen.attachment_id
-    :withdrawn(address, _) => state.addresses.get(address)?.attachment_id
-    else => none
   }
 }
 
@@ -179,7 +159,7 @@ test "a link that begins with a whole address never gets a shorter one, whatever
   state = with_short_and_long(long)
   for text in Tail.all.map(it => it.text) + [drawn[..]] {
     for link in ["{long}{text}", "{long}{text}".percent_encode()] {
-      expect reached(state, link) != some("short")
+      expect destination(state, lookup.resolve(state, :public, link)) != some("short")
     }
   }
 }
@@ -191,6 +171,6 @@ test "a link with the rest of a file name never gets the address in front, howev
   state = with_short_and_long("node.js setup guide.{extension}")
   for tail in Tail.all {
     link = "node.js {typo.applied_to("setup guide").cut('&').0}.{extension}{tail.text}"
-    expect reached(state, link) != some("short")
+    expect destination(state, lookup.resolve(state, :public, link)) != some("short")
   }
 }

@@ -5,6 +5,7 @@ import ./access { Audience }
 import ./address { Address }
 import ./corrections { Correction, Folder }
 import ./dismissals { FailedLink }
+import ./misses { Miss }
 import ./pins { Pin }
 import ./state { Attachment, State, Withdrawal }
 
@@ -70,6 +71,10 @@ pub fn dismiss_correction(edit state: State, from: Str, to: Str) {
   state.dismissals.put("{from} {to}", :correction(correction_of(from, to)))
 }
 
+pub fn miss(link: Str, requests: Int = 1, clearance: Audience = :public) -> Miss {
+  Miss { link, clearance, requests }
+}
+
 // The parts of generated addresses are few and alike, so that they often resemble each other.
 pub table SampleFolder | text: Str {
   top                  | ""
@@ -104,18 +109,27 @@ pub fn SampleName.text(self) -> Text {
   "{@folder.text}{@stem.text}{@version.text}{if @has_extension { ".pdf" } else { "" }}"
 }
 
+// A drawn value that stands for an address.
+pub trait Addressed { address(self) -> Text }
+
+pub SampleName is Addressed {
+  fn address(self) -> Text { @text() }
+}
+
 // Saving an id again renames that file, and may change its audience or withdraw it.
+pub data Save<I, N> { id: I, name: N, audience: Audience, is_withdrawn: Bool }
+
 pub type SampleId = Int where 0 <= it < 12
-pub data SampleSave { id: SampleId, name: SampleName, audience: Audience, is_withdrawn: Bool }
+pub type SampleSave = Save<SampleId, SampleName>
 
 // Leaves out each save that the server would refuse, because another file has the address.
-pub fn state_after(saves: [SampleSave]) -> State {
+pub fn state_after<I: Shown, N: Addressed>(saves: [Save<I, N>]) -> State {
   var state = State()
   for save in saves {
     put_file(
       edit state,
       "{save.id}",
-      save.name.text(),
+      save.name.address(),
       save.audience,
       save.is_withdrawn,
     ) catch error.Error { status: 409, .. } {}
