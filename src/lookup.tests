@@ -1,8 +1,8 @@
 import ./answers { public_answer, summary }
 import ./samples {
   Damage, SampleCorrection, SampleLink, SampleName, SampleSave, Version, add_correction,
-  add_corrections, add_pin, digit_runs, every_sample_name, put_file, searched_addresses,
-  state_after, state_of, state_with,
+  add_corrections, digit_runs, every_sample_name, put_file, searched_addresses, state_after,
+  state_of, state_with,
 }
 
 test public_answer {
@@ -167,183 +167,6 @@ test corrected_answer {
   "staff:new/a.pdf", "old/a.pdf"          => "ask []"
   "staff:new/a.pdf>public:b", "old/a.pdf" => "ask []"
   "v2/a.pdf", "v1/a.pdf"                  => "ask []"
-}
-
-// Each word of `pins` is a link and an address, as in "box=a.pdf".
-fn pinned_answer(files: Str, pins: Str, link: Str) -> Text {
-  var state = state_of(files)
-  add_correction(edit state, "old/", "new/")
-  for pin in pins.words() {
-    (pinned, some(address)) = pin.cut('=') else panic("not a pin")
-    add_pin(edit state, pinned, state.addresses.get(address)?.attachment_id else panic("no file"))
-  }
-
-  summary(resolve(state, :public, link))
-}
-
-test pinned_answer {
-  // A pin outranks a correction, a doubt and a revision, and leads to the current address.
-  "new/a b", "old/a=b", "old/a"                     => "pinned b"
-  "a.pdf a.png", "a.p=a.png", "a.p"                 => "pinned a.png"
-  "RevBGuide", "RevAGuide=RevBGuide", "RevAGuide"   => "pinned RevBGuide"
-  "a-1>a-2", "box-1=a-1", "box-1"                   => "pinned a-2"
-  "!staff:secret>public:b", "box=secret", "box"     => "withdrawn b"
-
-  // No correction leads to a pin.
-  "b", "new/a=b", "old/a"                           => "ask []"
-
-  // An exact address wins, even a former or a hidden one.
-  "a>c b", "a=b", "a"                               => "renamed c"
-  "!a b", "a=b", "a"                                => "withdrawn a"
-  "staff:a box", "a=box", "a"                       => "ask []"
-
-  // Otherwise the least repair wins, of those that the caller may read, and an address wins a tie.
-  "x y", "a%5Fb=x a_b=y", "a%255Fb"                 => "pinned x"
-  "staff:x y", "a%5Fb=x a_b=y", "a%255Fb"           => "pinned y"
-  "a%5Fb y", "a_b=y", "a%255Fb"                     => "guessed a%5Fb"
-  "staff:a b", "a=b", "a."                          => "pinned b"
-  "staff:a>public:c b", "a=b", "a."                 => "guessed c"
-  "a%5Fb y", "a_b).=y", "a%5Fb)."                   => "guessed a%5Fb"
-  "a/b y", "a\\b=y", "a%5Cb"                        => "pinned y"
-  "Ã©Ã©é éé%E9 y", "éé%E9=y", "éé%E9."              => "guessed Ã©Ã©é"
-  "Ã©Ã©é y", "éé%E9=y", "éé%E9"                     => "pinned y"
-
-  // Of a link's spellings, the plain one wins, and then the oldest, but a hidden file has no say.
-  "x y", "a//b=x /a/b=y", "a/b"                     => "pinned x"
-  "x y", "/a/b=y a//b=x", "a/b)."                   => "pinned y"
-  "!x y", "a//b=x /a/b=y", "a/b"                    => "withdrawn x"
-  "staff:x y", "a//b=x /a/b=y", "a/b"               => "pinned y"
-  "staff:x y", "a/b=x /a/b=y", "a/b"                => "pinned y"
-
-  // Extra slashes don't make a reading less repaired, or help a pin past an address.
-  "q&amp;a y", "q&a=y", "%2F%2F%2F%2F%2Fq&amp;a"    => "guessed q&amp;a"
-  "x y", "q&amp;a=x q&a.=y", "%2F%2F%2F%2Fq&amp;a." => "pinned x"
-  "a/b y", "a//b=y", "a%2F%2Fb."                    => "guessed a/b"
-  "staff:a/b y", "a//b=y", "a/b"                    => "ask []"
-
-  // Another withdrawn file stops a pin if it would stop a guess, in any reading of the link.
-  "!setup.pdf b", "setup=b", "setup."               => "withdrawn setup.pdf"
-  "!kit-2.1 b", "kit-2=b", "kit-2"                  => "ask []"
-  "!new/a b", "old/a=b", "old/a"                    => "withdrawn new/a"
-  "!a%5Fb.pdf y", "a_b.pd=y", "a%5Fb.pd"            => "withdrawn a%5Fb.pdf"
-  "!q&a y", "q&amp;a=y", "q&amp;a"                  => "withdrawn q&a"
-  "!setup.pdf !b", "setup=b", "setup"               => "withdrawn setup.pdf"
-  "!setup.pdf b", "s.=b s=setup.pdf", "s."          => "withdrawn setup.pdf"
-
-  // These would stop no guess.
-  "!tv/setup b", "fax/setup=b", "fax/setup"         => "pinned b"
-  "!staff:setup.pdf b", "setup=b", "setup"          => "pinned b"
-  "!staff:setup.pdf>public:c b", "setup=b", "setup" => "pinned b"
-}
-
-test "pins that were stored with extra slashes work, unless the plain link is taken" {
-  files = "guides/setup.pdf guides/printers.pdf"
-  pins = ["box//start-here", "box//help", "guides//setup.pdf"]
-      .map(link => "{link}=guides/printers.pdf ")
-      .join("")
-    + "box/help=guides/setup.pdf"
-
-  // The download route is only ever asked for the plain spelling, or for one that's encoded again.
-  for (link, expected) in [
-    ("box/start-here", "pinned guides/printers.pdf"),
-    ("box%2F%2Fstart-here", "pinned guides/printers.pdf"),
-    ("box/help", "pinned guides/setup.pdf"),
-    ("box%2F%2Fhelp", "pinned guides/setup.pdf"),
-    ("guides/setup.pdf", "file guides/setup.pdf"),
-    ("guides%2F%2Fsetup.pdf", "guessed guides/setup.pdf"),
-  ] {
-    expect pinned_answer(files, pins, link) == expected
-  }
-}
-
-test "a pin that's stopped doesn't give way to run-on text" {
-  expect pinned_answer("a%20b.js !a_b.js,x b", "a%20b.js,=b", "a%20b.js,") == "ask [a%20b.js]"
-}
-
-// As `public_answer`, but a + stands for a space in the files and in the link.
-fn run_on_answer(files: Str, link: Str) -> Text {
-  state = state_with(files.words().map(file => file.replace("+", " ")))
-  summary(resolve(state, :public, link.replace("+", " ")))
-}
-
-test run_on_answer {
-  // What has an answer keeps it, and a hidden file's address leads to no other.
-  "a.js a.js+b", "a.js+b"                               => "file a.js b"
-  "a.js a.js+guide.pdf", "a.js+Guide.pdf"               => "guessed a.js guide.pdf"
-  "a.js !a.js+guide.pdf", "a.js+guide.p"                => "withdrawn a.js guide.pdf"
-  "a.js staff:a.js+guide", "a.js+guide"                 => "ask []"
-
-  // Any other file among the choices stops it, but a hidden one doesn't.
-  "setup.pdf setup.pdfa", "setup.pdf+b"                 => "ask [setup.pdf setup.pdfa]"
-  "a.js old/a.js+guide", "a.js+guide"                   => "ask [old/a.js guide]"
-  "!a.js old/a.js+guide", "a.js+guide"                  => "ask [old/a.js guide]"
-  "a.js staff:a.js+b", "a.js+b+thanks"                  => "guessed a.js"
-
-  // A shorter address isn't tried in place of the longest.
-  "a.js>old/a.js+b+thanks a.js+b", "a.js+b+thanks"      => "ask [old/a.js b thanks]"
-
-  // Any longer address that the link begins with stops it, and so does the look of a file name.
-  "a.js a.js+guide", "a.js+guidethanks"                 => "ask []"
-  "a.js a.js+guide>b", "a.js+guide+thanks"              => "guessed b"
-  "a.js+guide>a.js", "a.js+guidethanks"                 => "ask []"
-  "a.js staff:a.js+guide>public:b", "a.js+guidethanks"  => "ask []"
-  "a.js staff:a.js+guide", "a.js+guidethanks"           => "guessed a.js"
-  "a.js staff:a.js+b.pdf", "a.js+b.pdf+thanks"          => "ask []"
-  "!a.js !a.js+guide.pdf", "a.js+Guide.pdf+thanks"      => "ask []"
-  "a.js !staff:a.js+guide.pdf", "a.js+Guide.pdf+thanks" => "ask []"
-  "a.js", "a.js+for+details&from=example.com"           => "guessed a.js"
-
-  // An address may only look damaged, and a private name that's sent whole counts.
-  "a%20b.pdf a+b.pdf", "a%20b.pdf+thanks"               => "guessed a%20b.pdf"
-  "staff:plan.pdf>public:b", "plan.pdf+thanks"          => "guessed b"
-  "staff:plan.pdf>public:b", "Plan.pdf+thanks"          => "ask []"
-
-  // As with any guess, it's the writer's rename that leads on to another version.
-  "kit-1.zip>kit-2.zip", "kit-1.zip+thanks"             => "guessed kit-1.zip"
-
-  // A number in the text may be a version, unless it's an escape's or the extension's.
-  "kit.zip", "kit.zip+version+2"                        => "ask []"
-  "!kit.zip", "kit.zip,v٢"                              => "ask []"
-  "node.js node.js+20.pdf", "node.js+18.pdf"            => "ask []"
-  "kit.v1", "kit.v1,5"                                  => "ask []"
-  "kit-2.zip", "kit-2.zip+for%20details&from=2027"      => "guessed kit-2.zip"
-  "song.mp3", "song.mp3.mp3"                            => "guessed song.mp3"
-  "kit.7z", "kit.7zThanks"                              => "guessed kit.7z"
-
-  // So may a revision letter or a Roman numeral, even in another address of the same file.
-  "pump.js>pump.js+RevB.pdf", "pump.js+RevA.pdf"        => "ask [pump.js RevB.pdf]"
-  "pump.js>pump.js+RevB.pdf", "pump.js+RevA.pfd"        => "ask [pump.js RevB.pdf]"
-  "pump.js>pump.js+RevB.pdf", "pump.js+Rev"             => "ask [pump.js RevB.pdf]"
-  "eos.js>eos.js+MarkIII.pdf", "eos.js+MarkII.pdf"      => "ask [eos.js MarkIII.pdf]"
-  "eos.js>eos.js+setup+guide.pdf", "eos.js+setup"       => "guessed eos.js setup guide.pdf"
-  "pump-RevB.pdf", "pump-RevB.pdf+a"                    => "guessed pump-RevB.pdf"
-
-  // A link that may have meant a withdrawn file leads to no other, even if that isn't offered.
-  "a.js !a.js+setup+guide-2.pdf", "a.js+setup"          => "ask [!a.js setup guide-2.pdf]"
-  "a%20b.pdf !a+b.pdf", "a%20b.pdf+thanks"              => "ask []"
-  "a%20b.pdf !a+b.pdf", "a%20b.pdf)."                   => "ask [a%20b.pdf]"
-  "a.js !a.js+guide.pdf", "a.js+Guide.pdf+for+details"  => "ask []"
-  "a.js !a.js+guide.pdf", "a.js+gui,+and+call+us"       => "ask []"
-
-  // These mean just the address that they begin with.
-  "a.js !a.js+guide.pdf", "a.js+for+details"            => "guessed a.js"
-  "!a.js a.js+guide.pdf", "a.js+guide.pdf+thanks"       => "guessed a.js guide.pdf"
-  "!a.js !a.js+guide.pdf", "a.js+Guide+thanks"          => "withdrawn a.js"
-  "!a%20b.pdf a+b.pdf", "a%20b.pdf+thanks"              => "withdrawn a%20b.pdf"
-  "a.zip !A.zip !a.zip.sig", "a.zip,+and+call+us"       => "guessed a.zip"
-  "a.js !staff:a.js+guide.pdf", "a.js+Guide+thanks"     => "guessed a.js"
-}
-
-// README.md gives these as the limits of the rule.
-test "a mistyped name is only told from a sentence by its extension" {
-  files = "node.js !node.js+guide.pdf"
-  expect run_on_answer(files, "node.js+giude.pdf+for+details") == "ask []"
-  expect run_on_answer(files, "node.js+giude+for+details") == "guessed node.js"
-  expect run_on_answer(files, "node.js+for+details.Thanks") == "ask []"
-}
-
-test "run-on text may be longer than any link that's searched for" {
-  expect public_answer("a.pdf", "a.pdf{" and so on".repeat(3_000)}") == "guessed a.pdf"
 }
 
 // Returns the addresses that the answer names, if it's a guess or has choices.

@@ -1,10 +1,101 @@
-import ./answers { destination }
+import ./answers { destination, summary }
 import ./lookup
 import ./names { Name }
 import ./likeness
 import ./samples {
-  Damage, SampleCorrection, SampleLink, SampleSave, add_corrections, add_pin, searched_addresses,
-  state_after,
+  Damage, SampleCorrection, SampleLink, SampleSave, add_correction, add_corrections, add_pin,
+  put_file, searched_addresses, state_after, state_of,
+}
+
+// Each word of `pins` is a link and an address, as in "box=a.pdf".
+fn pinned_answer(files: Str, pins: Str, link: Str) -> Text {
+  var state = state_of(files)
+  add_correction(edit state, "old/", "new/")
+  for pin in pins.words() {
+    (pinned, some(address)) = pin.cut('=') else panic("not a pin")
+    add_pin(edit state, pinned, state.addresses.get(address)?.attachment_id else panic("no file"))
+  }
+
+  summary(lookup.resolve(state, :public, link))
+}
+
+test pinned_answer {
+  // A pin outranks a correction, a doubt and a revision, and leads to the current address.
+  "new/a b", "old/a=b", "old/a"                     => "pinned b"
+  "a.pdf a.png", "a.p=a.png", "a.p"                 => "pinned a.png"
+  "RevBGuide", "RevAGuide=RevBGuide", "RevAGuide"   => "pinned RevBGuide"
+  "a-1>a-2", "box-1=a-1", "box-1"                   => "pinned a-2"
+  "!staff:secret>public:b", "box=secret", "box"     => "withdrawn b"
+
+  // No correction leads to a pin.
+  "b", "new/a=b", "old/a"                           => "ask []"
+
+  // An exact address wins, even a former or a hidden one.
+  "a>c b", "a=b", "a"                               => "renamed c"
+  "!a b", "a=b", "a"                                => "withdrawn a"
+  "staff:a box", "a=box", "a"                       => "ask []"
+
+  // Otherwise the least repair wins, of those that the caller may read, and an address wins a tie.
+  "x y", "a%5Fb=x a_b=y", "a%255Fb"                 => "pinned x"
+  "staff:x y", "a%5Fb=x a_b=y", "a%255Fb"           => "pinned y"
+  "a%5Fb y", "a_b=y", "a%255Fb"                     => "guessed a%5Fb"
+  "staff:a b", "a=b", "a."                          => "pinned b"
+  "staff:a>public:c b", "a=b", "a."                 => "guessed c"
+  "a%5Fb y", "a_b).=y", "a%5Fb)."                   => "guessed a%5Fb"
+  "a/b y", "a\\b=y", "a%5Cb"                        => "pinned y"
+  "Ã©Ã©é éé%E9 y", "éé%E9=y", "éé%E9."              => "guessed Ã©Ã©é"
+  "Ã©Ã©é y", "éé%E9=y", "éé%E9"                     => "pinned y"
+
+  // Of a link's spellings, the plain one wins, and then the oldest, but a hidden file has no say.
+  "x y", "a//b=x /a/b=y", "a/b"                     => "pinned x"
+  "x y", "/a/b=y a//b=x", "a/b)."                   => "pinned y"
+  "!x y", "a//b=x /a/b=y", "a/b"                    => "withdrawn x"
+  "staff:x y", "a//b=x /a/b=y", "a/b"               => "pinned y"
+  "staff:x y", "a/b=x /a/b=y", "a/b"                => "pinned y"
+
+  // Extra slashes don't make a reading less repaired, or help a pin past an address.
+  "q&amp;a y", "q&a=y", "%2F%2F%2F%2F%2Fq&amp;a"    => "guessed q&amp;a"
+  "x y", "q&amp;a=x q&a.=y", "%2F%2F%2F%2Fq&amp;a." => "pinned x"
+  "a/b y", "a//b=y", "a%2F%2Fb."                    => "guessed a/b"
+  "staff:a/b y", "a//b=y", "a/b"                    => "ask []"
+
+  // Another withdrawn file stops a pin if it would stop a guess, in any reading of the link.
+  "!setup.pdf b", "setup=b", "setup."               => "withdrawn setup.pdf"
+  "!kit-2.1 b", "kit-2=b", "kit-2"                  => "ask []"
+  "!new/a b", "old/a=b", "old/a"                    => "withdrawn new/a"
+  "!a%5Fb.pdf y", "a_b.pd=y", "a%5Fb.pd"            => "withdrawn a%5Fb.pdf"
+  "!q&a y", "q&amp;a=y", "q&amp;a"                  => "withdrawn q&a"
+  "!setup.pdf !b", "setup=b", "setup"               => "withdrawn setup.pdf"
+  "!setup.pdf b", "s.=b s=setup.pdf", "s."          => "withdrawn setup.pdf"
+
+  // These would stop no guess.
+  "!tv/setup b", "fax/setup=b", "fax/setup"         => "pinned b"
+  "!staff:setup.pdf b", "setup=b", "setup"          => "pinned b"
+  "!staff:setup.pdf>public:c b", "setup=b", "setup" => "pinned b"
+}
+
+test "pins that were stored with extra slashes work, unless the plain link is taken" {
+  files = "guides/setup.pdf guides/printers.pdf"
+  pins = ["box//start-here", "box//help", "guides//setup.pdf"]
+      .map(link => "{link}=guides/printers.pdf ")
+      .join("")
+    + "box/help=guides/setup.pdf"
+
+  // The download route is only ever asked for the plain spelling, or for one that's encoded again.
+  for (link, expected) in [
+    ("box/start-here", "pinned guides/printers.pdf"),
+    ("box%2F%2Fstart-here", "pinned guides/printers.pdf"),
+    ("box/help", "pinned guides/setup.pdf"),
+    ("box%2F%2Fhelp", "pinned guides/setup.pdf"),
+    ("guides/setup.pdf", "file guides/setup.pdf"),
+    ("guides%2F%2Fsetup.pdf", "guessed guides/setup.pdf"),
+  ] {
+    expect pinned_answer(files, pins, link) == expected
+  }
+}
+
+test "a pin that's stopped doesn't give way to run-on text" {
+  expect pinned_answer("a%20b.js !a_b.js,x b", "a%20b.js,=b", "a%20b.js,") == "ask [a%20b.js]"
 }
 
 // The tests below try drawn pins on drawn files, and go by the rules for pins in README.md.
@@ -106,8 +197,8 @@ test "no pin redirects a damaged link to a withdrawn file, even if a correction 
   if done is :left_out(_) | :swapped(_) { return }
 
   var state = state_after(saves)
-  samples.put_file(edit state, "live", "elsewhere")
-  samples.add_correction(edit state, "lost/", "")
+  put_file(edit state, "live", "elsewhere")
+  add_correction(edit state, "lost/", "")
   for address in state.addresses.all().keys() {
     if state.readable_at(:staff, address)?.1.withdrawal is none { continue }
     for link in [done.applied_to(address), "lost/{address}"] {

@@ -1,6 +1,6 @@
-import ./answers { destination }
+import ./answers { destination, public_answer, summary }
 import ./lookup
-import ./samples { Damage, Save, put_file, state_after }
+import ./samples { Damage, Save, put_file, state_after, state_with }
 
 test is_run_on {
   "a.pdf", " for details" => true
@@ -41,6 +41,92 @@ test "a front is found in every reading, up to the size of the longest address" 
   expect fronts("é%5F.js b.pdfOk") == ["é%5F.js", "é%5F.js b.pdf", "é_.js", "é_.js b.pdf"]
   longest = "{"a".repeat(251)}.pdf"
   expect fronts("{longest} b") == [longest] and fronts("a{longest} b").is_empty()
+}
+
+// As `public_answer`, but a + stands for a space in the files and in the link.
+fn run_on_answer(files: Str, link: Str) -> Text {
+  state = state_with(files.words().map(file => file.replace("+", " ")))
+  summary(lookup.resolve(state, :public, link.replace("+", " ")))
+}
+
+test run_on_answer {
+  // What has an answer keeps it, and a hidden file's address leads to no other.
+  "a.js a.js+b", "a.js+b"                               => "file a.js b"
+  "a.js a.js+guide.pdf", "a.js+Guide.pdf"               => "guessed a.js guide.pdf"
+  "a.js !a.js+guide.pdf", "a.js+guide.p"                => "withdrawn a.js guide.pdf"
+  "a.js staff:a.js+guide", "a.js+guide"                 => "ask []"
+
+  // Any other file among the choices stops it, but a hidden one doesn't.
+  "setup.pdf setup.pdfa", "setup.pdf+b"                 => "ask [setup.pdf setup.pdfa]"
+  "a.js old/a.js+guide", "a.js+guide"                   => "ask [old/a.js guide]"
+  "!a.js old/a.js+guide", "a.js+guide"                  => "ask [old/a.js guide]"
+  "a.js staff:a.js+b", "a.js+b+thanks"                  => "guessed a.js"
+
+  // A shorter address isn't tried in place of the longest.
+  "a.js>old/a.js+b+thanks a.js+b", "a.js+b+thanks"      => "ask [old/a.js b thanks]"
+
+  // Any longer address that the link begins with stops it, and so does the look of a file name.
+  "a.js a.js+guide", "a.js+guidethanks"                 => "ask []"
+  "a.js a.js+guide>b", "a.js+guide+thanks"              => "guessed b"
+  "a.js+guide>a.js", "a.js+guidethanks"                 => "ask []"
+  "a.js staff:a.js+guide>public:b", "a.js+guidethanks"  => "ask []"
+  "a.js staff:a.js+guide", "a.js+guidethanks"           => "guessed a.js"
+  "a.js staff:a.js+b.pdf", "a.js+b.pdf+thanks"          => "ask []"
+  "!a.js !a.js+guide.pdf", "a.js+Guide.pdf+thanks"      => "ask []"
+  "a.js !staff:a.js+guide.pdf", "a.js+Guide.pdf+thanks" => "ask []"
+  "a.js", "a.js+for+details&from=example.com"           => "guessed a.js"
+
+  // An address may only look damaged, and a private name that's sent whole counts.
+  "a%20b.pdf a+b.pdf", "a%20b.pdf+thanks"               => "guessed a%20b.pdf"
+  "staff:plan.pdf>public:b", "plan.pdf+thanks"          => "guessed b"
+  "staff:plan.pdf>public:b", "Plan.pdf+thanks"          => "ask []"
+
+  // As with any guess, it's the writer's rename that leads on to another version.
+  "kit-1.zip>kit-2.zip", "kit-1.zip+thanks"             => "guessed kit-1.zip"
+
+  // A number in the text may be a version, unless it's an escape's or the extension's.
+  "kit.zip", "kit.zip+version+2"                        => "ask []"
+  "!kit.zip", "kit.zip,v٢"                              => "ask []"
+  "node.js node.js+20.pdf", "node.js+18.pdf"            => "ask []"
+  "kit.v1", "kit.v1,5"                                  => "ask []"
+  "kit-2.zip", "kit-2.zip+for%20details&from=2027"      => "guessed kit-2.zip"
+  "song.mp3", "song.mp3.mp3"                            => "guessed song.mp3"
+  "kit.7z", "kit.7zThanks"                              => "guessed kit.7z"
+
+  // So may a revision letter or a Roman numeral, even in another address of the same file.
+  "pump.js>pump.js+RevB.pdf", "pump.js+RevA.pdf"        => "ask [pump.js RevB.pdf]"
+  "pump.js>pump.js+RevB.pdf", "pump.js+RevA.pfd"        => "ask [pump.js RevB.pdf]"
+  "pump.js>pump.js+RevB.pdf", "pump.js+Rev"             => "ask [pump.js RevB.pdf]"
+  "eos.js>eos.js+MarkIII.pdf", "eos.js+MarkII.pdf"      => "ask [eos.js MarkIII.pdf]"
+  "eos.js>eos.js+setup+guide.pdf", "eos.js+setup"       => "guessed eos.js setup guide.pdf"
+  "pump-RevB.pdf", "pump-RevB.pdf+a"                    => "guessed pump-RevB.pdf"
+
+  // A link that may have meant a withdrawn file leads to no other, even if that isn't offered.
+  "a.js !a.js+setup+guide-2.pdf", "a.js+setup"          => "ask [!a.js setup guide-2.pdf]"
+  "a%20b.pdf !a+b.pdf", "a%20b.pdf+thanks"              => "ask []"
+  "a%20b.pdf !a+b.pdf", "a%20b.pdf)."                   => "ask [a%20b.pdf]"
+  "a.js !a.js+guide.pdf", "a.js+Guide.pdf+for+details"  => "ask []"
+  "a.js !a.js+guide.pdf", "a.js+gui,+and+call+us"       => "ask []"
+
+  // These mean just the address that they begin with.
+  "a.js !a.js+guide.pdf", "a.js+for+details"            => "guessed a.js"
+  "!a.js a.js+guide.pdf", "a.js+guide.pdf+thanks"       => "guessed a.js guide.pdf"
+  "!a.js !a.js+guide.pdf", "a.js+Guide+thanks"          => "withdrawn a.js"
+  "!a%20b.pdf a+b.pdf", "a%20b.pdf+thanks"              => "withdrawn a%20b.pdf"
+  "a.zip !A.zip !a.zip.sig", "a.zip,+and+call+us"       => "guessed a.zip"
+  "a.js !staff:a.js+guide.pdf", "a.js+Guide+thanks"     => "guessed a.js"
+}
+
+// README.md gives these as the limits of the rule.
+test "a mistyped name is only told from a sentence by its extension" {
+  files = "node.js !node.js+guide.pdf"
+  expect run_on_answer(files, "node.js+giude.pdf+for+details") == "ask []"
+  expect run_on_answer(files, "node.js+giude+for+details") == "guessed node.js"
+  expect run_on_answer(files, "node.js+for+details.Thanks") == "ask []"
+}
+
+test "run-on text may be longer than any link that's searched for" {
+  expect public_answer("a.pdf", "a.pdf{" and so on".repeat(3_000)}") == "guessed a.pdf"
 }
 
 // These addresses begin with each other, or become each other by a repair.
