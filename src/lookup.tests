@@ -1,8 +1,9 @@
+// What a link gets, from a state in memory. The tests for pins, run-on text, versions, revisions
+// and privacy are in files of their own.
 import ./answers { public_answer, summary }
 import ./samples {
-  Damage, SampleCorrection, SampleLink, SampleName, SampleSave, Version, add_correction,
-  add_corrections, digit_runs, every_sample_name, put_file, searched_addresses, state_after,
-  state_of, state_with,
+  Damage, SampleCorrection, SampleSave, add_correction, add_corrections, put_file,
+  searched_addresses, state_after, state_of,
 }
 
 test public_answer {
@@ -87,48 +88,8 @@ test public_answer {
   "tool-4.0.zip>kit-4.0-beta.zip", "tool-4.0"       => "guessed kit-4.0-beta.zip"
 }
 
-// README.md gives these as the limits of the rules for revision letters and labels.
-test "some revisions aren't recognized, and some other things are taken for one" {
-  for (link, address) in [
-    ("pumprevaguide.pdf", "pumprevbguide.pdf"),
-    ("pumprevaguide.pdf", "PUMPREVBGUIDE.pdf"),
-    ("PumpRevAGuide.pdf", "PumpRevGuide.pdf"),
-    ("tool-4.0", "tool-4.0.beta.zip"),
-    ("installer", "installer-beta.zip"),
-    ("tool-4.0-b", "tool-4.0-beta.zip"),
-  ] {
-    expect public_answer(address, link) == "guessed {address}"
-  }
-
-  expect public_answer("cable-USB-C.pdf", "cable-USB") == "ask [cable-USB-C.pdf]"
-  expect public_answer("report-2027-en.pdf", "report-2027") == "ask [report-2027-en.pdf]"
-}
-
-// README.md gives these as the limits of the rule for glued-on parameters.
-test "some versions are dropped with a parameter, and some parameters are kept" {
-  for (link, address) in [
-    ("kit.zip&v=3", "kit.zip"),
-    ("kit.7z&v=3.1", "kit.7z"),
-    ("tool-4.x#rev=2.zip", "tool-4.x.zip"),
-  ] {
-    expect suggested(resolve(state_of(address), :public, link)) == [address]
-  }
-
-  expect public_answer("kit.7z", "kit.7z?ref=site2.com") == "ask []"
-}
-
-test "a link that was cut off after its number is offered its file, among many longer numbers" {
-  others = List.filled_by(25, i => "report-{100 + i}.pdf").join(" ")
-  expect public_answer("report-1.pdf {others}", "report-1") == "ask [report-1.pdf]"
-}
-
-test "a crowd of other versions changes none of a cut-off link's choices" {
-  rest = each(".pdf", "-final.pdf", "/manual.pdf", "+.pdf", "-説明.pdf", "-part-3.pdf")
-  (mark, longer) = (each("", "!"), each("", ".", "-"))
-  crowd = List.filled_by(25, i => "{mark}setup-2{longer}{i}{rest}").join(" ")
-  for link in ["setup-2", "Setup_2.", "setup%2D2"] {
-    expect public_answer("{crowd} {mark}setup-2{rest}", link) == "ask [{mark}setup-2{rest}]"
-  }
+test "any text at all gets an answer" (link: Text) {
+  expect resolve(state_of("a.pdf b/1.pdf"), :public, link) is not :withdrawn(_, _)
 }
 
 fn corrected_answer(files: Str, link: Str) -> Text {
@@ -167,181 +128,6 @@ test corrected_answer {
   "staff:new/a.pdf", "old/a.pdf"          => "ask []"
   "staff:new/a.pdf>public:b", "old/a.pdf" => "ask []"
   "v2/a.pdf", "v1/a.pdf"                  => "ask []"
-}
-
-// Returns the addresses that the answer names, if it's a guess or has choices.
-fn suggested(answer: Answer) -> List<Text> {
-  match answer {
-    :guessed(chosen) => [chosen.target.text]
-    :not_found(choices) => choices.map(it => it.target.text)
-    else => []
-  }
-}
-
-// This goes by how the names were generated, and not by how the code reads their numbers.
-test "no link with one version is led to a file with another" (
-  saves: [SampleSave],
-  typed: SampleName,
-) {
-  (state, names) = (state_after(saves), every_sample_name())
-  text = typed.text()
-  for link in [text[..], text.upper_ascii(), text.percent_encode(), "{text}).", "wrong/{text}"] {
-    answer = resolve(state, :staff, link)
-    for address in suggested(answer) {
-      version = (names.first_where(it => it.text() == address) else panic("it was saved")).version
-      may_have_lost_its_version = typed.version is :unnumbered and answer is :not_found(_)
-      expect version == typed.version or may_have_lost_its_version
-    }
-  }
-}
-
-// The claims only start from the repaired link, so this is about what a repair may throw away.
-test "no punctuation before a name's version makes it lose that version" {
-  marks = `!"#$&'()*+,-.:;<=>?@[]^_\{|}~ `.char_list()
-  state = state_of("manual manual.pdf")
-  for first in marks {
-    for second in marks {
-      for label in ["", "rev"] {
-        link = "manual{first}{label}{second}2.pdf"
-        expect suggested(resolve(state, :public, link)).is_empty()
-      }
-    }
-  }
-}
-
-// This goes by how the names were built, and not by how the code finds their extensions.
-test "a version that looks like a parameter is kept, whatever comes before it and ends the name" {
-  stem = each("kit", "fw-1.0b", "tool-4.0-beta", "kit-2.1", "kit.7z", "No. 5 pump", "v1.x/kit")
-  extension = each("zip", "7z", "3mf", "tar.gz", "док")
-  for mark in ["#rev=", "?v=", "&build=", "](v", "#fw=1.0b&rev="] {
-    (asked, other) = ("{stem}{mark}2.{extension}", "{stem}{mark}3.{extension}")
-    others: List<Text> = ["{stem}.{extension}", "{stem}{mark}.{extension}", other]
-    (without, with_it) = (state_with(others), state_with(others + [copy asked]))
-    for link in ["{asked}).", asked.percent_encode(), "{asked}&from=mail2"] {
-      expect summary(resolve(without, :public, link)) == "ask []"
-      expect summary(resolve(with_it, :public, link)) == "guessed {asked}"
-    }
-  }
-}
-
-fn roman(number: Int) -> Text {
-  "X".repeat(number / 10)
-    + ["", "I", "II", "III", "IV", "V", "VI", "VII", "VIII", "IX"][number % 10]
-}
-
-test "a link with a Roman numeral is redirected to a file with that numeral, and no other" {
-  (before, after) = each(
-    ("camera-mark-", ".pdf"),
-    ("camera-Mark", ".pdf"),
-    ("Mark", "Manual.pdf"),
-    ("rev", "/manual.pdf"),
-  )
-
-  for stored in 1..=20 {
-    state = state_of("{before}{roman(stored)}{after}")
-    for asked in 1..=20 {
-      whole = "{before}{roman(asked)}{after}"
-      for link in ["{whole}).", whole.lower_ascii(), whole[..whole.size - 2]] {
-        expect (resolve(state, :public, link) is :not_found(_)) == (asked != stored)
-      }
-
-      if asked != stored {
-        expect resolve(state, :public, "{before}{roman(asked)}") is :not_found(_)
-      }
-    }
-  }
-}
-
-// What comes before and after a revision letter. Each has a long word, "manual", to damage instead.
-fn around_revision() -> (Str, Str) {
-  each(
-    ("manual-PumpRev", "Guide.pdf"),
-    ("manual-rev", ".pdf"),
-    ("manual rev-", " (draft).pdf"),
-    ("", "Series/manual.pdf"),
-    ("Größe-2.1/manual-TypeSheet-Filter", "Notes.pdf"),
-  )
-}
-
-const capitals: List<Char> = "ABCDEFGHIJKLMNOPQRSTUVWXYZ".char_list()
-
-// This goes by how the names were built, and not by how the code finds their letters.
-test "a link with another revision letter, or none, is never redirected" {
-  (before, after) = around_revision()
-  mark = each("", "!")
-  for stored in capitals {
-    var state = State()
-    put_file(edit state, "only", "{before}{stored}{after}", is_withdrawn: mark == "!")
-
-    odd: List<Text> = ["", "Ж", "{stored}{stored}", "Q{stored}"]
-      + if stored == 'M' { ["rn"] } else { [] }
-    for asked in capitals.filter(it => it != stored).map(it => "{it}") + odd {
-      whole = "{before}{asked}{after}"
-      for link in [whole[..], whole.lower_ascii(), "{whole.percent_encode()}).", before] {
-        if link == "" { continue }
-        expect summary(resolve(state, :public, link)) == "ask [{mark}{before}{stored}{after}]"
-      }
-    }
-  }
-}
-
-test "a link with the right revision letter is redirected despite other damage" {
-  (before, after) = around_revision()
-  for stored in capitals {
-    address = "{before}{stored}{after}"
-    var state = State()
-    put_file(edit state, "only", address)
-    for link in [
-      "{before}_{stored}_{after}".lower_ascii(),
-      address.replace("manual", "rnanuaI"),
-      address.replace("manual", "mnaual"),
-      address.replace("manual", "manül"),
-      address.replace("manual", "mannual"),
-      address[..address.size - 2],
-    ] {
-      expect summary(resolve(state, :public, link)) == "guessed {address}"
-    }
-  }
-}
-
-test "a link that stops at a number is redirected unless a label follows that number" {
-  start = "{each("", "v3.1/")}installation-tool{each("-4", "_4.0", " (2027-01", "-2b", "-٤")}"
-  for (rest, is_label) in [
-    ("-beta.zip", true),
-    (") RC.tar.gz", true),
-    ("_試験.zip", true),
-    ("+dev", true),
-    (".zip", false),
-    (").tar.gz", false),
-    ("_.old-copy.zip", false),
-  ] {
-    for mark in ["", "!"] {
-      var state = State()
-      put_file(edit state, "only", "{start}{rest}", is_withdrawn: mark == "!")
-      clear = if mark == "" { "guessed" } else { "withdrawn" }
-      expected = if is_label { "ask [{mark}{start}{rest}]" } else { "{clear} {start}{rest}" }
-      for link in [start[..], "{start}-", "{start}.", start.upper_ascii(), start.percent_encode()] {
-        expect summary(resolve(state, :public, link)) == expected
-      }
-    }
-  }
-}
-
-// This leaves out the links whose digits may belong to an escape.
-test "a guess or a withdrawal notice has the digits that were in the link" (
-  saves: [SampleSave],
-  corrections: [SampleCorrection],
-  damaged: [SampleLink],
-) {
-  var state = state_after(saves)
-  add_corrections(edit state, corrections)
-  for link in damaged.map(it => it.text(saves)).filter(it => not it.contains("%")) {
-    match resolve(state, :staff, link) {
-      :guessed(chosen) => expect digit_runs(chosen.target.text) == digit_runs(link)
-      :withdrawn(address, _) => expect digit_runs(address) == digit_runs(link)
-      else => {}
-    }
-  }
 }
 
 test "a link to a withdrawn file leads to no other, however it's damaged" (saves: [SampleSave]) {
@@ -481,8 +267,4 @@ test "a link is read with the fewest layers of HTML's escapes undone, and four a
       expect answer == if sent - stored <= 4 { "guessed {addresses[stored]}" } else { "ask []" }
     }
   }
-}
-
-test "any text at all gets an answer" (link: Text) {
-  expect resolve(state_of("a.pdf b/1.pdf"), :public, link) is not :withdrawn(_, _)
 }

@@ -1,3 +1,8 @@
+import ./answers { public_answer, summary }
+import ./lookup
+import ./samples { put_file }
+import ./state { State }
+
 fn letters_in(address: Str) -> Text {
   name = Name(address)
   letters(name).map(at => name.key[at..=at]).join("")
@@ -33,4 +38,97 @@ test "a misread letter is told from look-alikes around it, whatever their widths
       }
     }
   }
+}
+
+// What comes before and after a revision letter. Each has a long word, "manual", to damage instead.
+fn around_revision() -> (Str, Str) {
+  each(
+    ("manual-PumpRev", "Guide.pdf"),
+    ("manual-rev", ".pdf"),
+    ("manual rev-", " (draft).pdf"),
+    ("", "Series/manual.pdf"),
+    ("Größe-2.1/manual-TypeSheet-Filter", "Notes.pdf"),
+  )
+}
+
+const capitals: List<Char> = "ABCDEFGHIJKLMNOPQRSTUVWXYZ".char_list()
+
+// This goes by how the names were built, and not by how the code finds their letters.
+test "a link with another revision letter, or none, is never redirected" {
+  (before, after) = around_revision()
+  mark = each("", "!")
+  for stored in capitals {
+    var state = State()
+    put_file(edit state, "only", "{before}{stored}{after}", is_withdrawn: mark == "!")
+
+    odd: List<Text> = ["", "Ж", "{stored}{stored}", "Q{stored}"]
+      + if stored == 'M' { ["rn"] } else { [] }
+    for asked in capitals.filter(it => it != stored).map(it => "{it}") + odd {
+      whole = "{before}{asked}{after}"
+      for link in [whole[..], whole.lower_ascii(), "{whole.percent_encode()}).", before] {
+        if link == "" { continue }
+        expect summary(lookup.resolve(state, :public, link))
+          == "ask [{mark}{before}{stored}{after}]"
+      }
+    }
+  }
+}
+
+test "a link with the right revision letter is redirected despite other damage" {
+  (before, after) = around_revision()
+  for stored in capitals {
+    address = "{before}{stored}{after}"
+    var state = State()
+    put_file(edit state, "only", address)
+    for link in [
+      "{before}_{stored}_{after}".lower_ascii(),
+      address.replace("manual", "rnanuaI"),
+      address.replace("manual", "mnaual"),
+      address.replace("manual", "manül"),
+      address.replace("manual", "mannual"),
+      address[..address.size - 2],
+    ] {
+      expect summary(lookup.resolve(state, :public, link)) == "guessed {address}"
+    }
+  }
+}
+
+test "a link that stops at a number is redirected unless a label follows that number" {
+  start = "{each("", "v3.1/")}installation-tool{each("-4", "_4.0", " (2027-01", "-2b", "-٤")}"
+  for (rest, is_label) in [
+    ("-beta.zip", true),
+    (") RC.tar.gz", true),
+    ("_試験.zip", true),
+    ("+dev", true),
+    (".zip", false),
+    (").tar.gz", false),
+    ("_.old-copy.zip", false),
+  ] {
+    for mark in ["", "!"] {
+      var state = State()
+      put_file(edit state, "only", "{start}{rest}", is_withdrawn: mark == "!")
+      clear = if mark == "" { "guessed" } else { "withdrawn" }
+      expected = if is_label { "ask [{mark}{start}{rest}]" } else { "{clear} {start}{rest}" }
+      for link in [start[..], "{start}-", "{start}.", start.upper_ascii(), start.percent_encode()] {
+        expect summary(lookup.resolve(state, :public, link)) == expected
+      }
+    }
+  }
+}
+
+// README.md gives these as the limits of the rules for revision letters and labels.
+test "some revisions aren't recognized, and some other things are taken for one" {
+  for (link, address) in [
+    ("pumprevaguide.pdf", "pumprevbguide.pdf"),
+    ("pumprevaguide.pdf", "PUMPREVBGUIDE.pdf"),
+    ("PumpRevAGuide.pdf", "PumpRevGuide.pdf"),
+    ("tool-4.0", "tool-4.0.beta.zip"),
+    ("installer", "installer-beta.zip"),
+    ("tool-4.0-b", "tool-4.0-beta.zip"),
+  ] {
+    expect public_answer(address, link) == "guessed {address}"
+  }
+
+  expect public_answer("cable-USB-C.pdf", "cable-USB") == "ask [cable-USB-C.pdf]"
+  expect public_answer("report-2027-en.pdf", "report-2027") == "ask [report-2027-en.pdf]"
 }
