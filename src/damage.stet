@@ -1,6 +1,6 @@
 // Undoes the damage that software does to a link on its way. Nothing here knows which files exist.
 import unicode
-import ./address { file_name }
+import ./extensions
 
 // Each forwarding service may encode a link once more, and each page may escape it once more.
 const max_layers = 4
@@ -121,7 +121,7 @@ fn drop_glued_tail(link: Str) -> Text {
   var start = 0, end = find_tail(link, 0)
 
   // In "manual#rev=2.pdf", that's the rest of the name, and dropping it would lose the version.
-  while not has_sure_extension(link[start..end]) {
+  while not extensions.surely_ends(link[start..end]) {
     start = extension_after_number(link, end) else break
     end = find_tail(link, start)
   }
@@ -138,26 +138,16 @@ fn find_tail(link: Str, start: Int) -> Int {
   link.size
 }
 
-// An ending that begins with a digit may be part of a version, as in "fw-1.0b".
-fn has_sure_extension(link: Str) -> Bool {
-  file_name(link).cut_last('.').1?.get(0) is some(byte) and byte.is_letter()
-}
-
 // Returns the first dot that may begin an extension, and follows a digit at `start` or later.
 fn extension_after_number(link: Str, start: Int) -> Int? {
   number = start + try link.bytes[start..].find_where(byte => byte.is_digit())
   for at in number..link.size - 1 {
-    if link[at] == '.' and may_be_extension(link[at + 1..].cut('.').0) { return at }
+    if link[at] != '.' { continue }
+    ending = link[at + 1..].cut('.').0
+    if extensions.may_be(ending[..find_tail(ending, 0)]) { return at }
   }
 
   none
-}
-
-// That's so of "pdf" and "7z", but not of the "1" in "&v=2.1&from=mail".
-fn may_be_extension(ending: Str) -> Bool {
-  chars = ending[..find_tail(ending, 0)].char_list()
-  first = chars.first() else return false
-  unicode.is_letter(first) or (first.is_digit() and chars.any(c => unicode.is_letter(c)))
 }
 
 const parameter_name = ascii_set_where(c => c.is_letter() or c == '_')

@@ -1,6 +1,5 @@
 // How one link resembles one address.
-import unicode
-import ./address { file_name }
+import ./extensions
 import ./names { Name }
 import ./revisions
 
@@ -110,26 +109,10 @@ fn keeps_half_of_file_name(link: Name, name: Name) -> Bool {
   link.folder_key() == name.folder_key() and 2 * link.file_key().size >= name.file_key().size
 }
 
-// "setup.zip" is more likely a file of its own than the start of "setup.zip.sig".
+// "setup.zip" is more likely a file of its own than the start of "setup.zip.sig". But "setup.pd" is
+// cut off inside a word of "setup.pdf".
 fn ends_with_whole_extension(link: Name, name: Name) -> Bool {
-  extension = file_name(link.text).cut_last('.').1 else return false
-
-  // The 1 of "setup-2.1" is no extension, since it's only part of a word. The 7z of "setup-2.7z"
-  // is.
-  words = Name(extension).words
-  is_extension = match words {
-    [] => false
-    [word] if is_letters_and_digits(word) => true
-    else => link.words.ends_with(words)
-  }
-
-  is_extension and name.ends_a_word(link.key.size)
-}
-
-// There has to be a letter.
-fn is_letters_and_digits(word: Str) -> Bool {
-  word.chars.any(c => unicode.is_letter(c))
-    and word.chars.all(c => c.is_digit() or unicode.is_letter(c))
+  extensions.looks_whole(link) and name.ends_a_word(link.key.size)
 }
 
 // A word's last letter often marks a variant, as in "manualB", and in some scripts every character

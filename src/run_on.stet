@@ -1,8 +1,8 @@
 // Rescues a link that's a whole address followed by the next words of its sentence.
-import unicode
 import ./access { Audience }
-import ./address { file_name, max_address_bytes }
+import ./address { max_address_bytes }
 import ./damage
+import ./extensions
 import ./likeness
 import ./names { Name, numbers_of }
 import ./pin_choice
@@ -17,7 +17,8 @@ pub spec fn has_no_other_number(readings: [Text], address: Str) -> Bool {
   any reading in readings {
     reading.strip_prefix(address) is some(text)
       and (numbers_of(text).is_empty()
-        or (text.strip_prefix(".") is some(again) and extension(address) == some(again)))
+        or (text.strip_prefix(".") is some(again)
+          and extensions.of_address(address) == some(again)))
   }
 }
 
@@ -77,7 +78,7 @@ pub fn clear_match(state: State, clearance: Audience, sent: Str, findings: Findi
   if verdict.offers_another(link, matches, chosen.attachment_id) { return none }
 
   text = text_after(address, sent)
-  if has_number(address, text) or may_end_a_name(text) { return none }
+  if has_number(address, text) or extensions.is_in_text(text) { return none }
   if begins_with_longer(state, clearance, sent, address) { return none }
   if matches.any(it => has_revision_after(address, it.address)) { return none }
   if chosen.is_withdrawn { return chosen }
@@ -106,16 +107,6 @@ fn text_after(address: Str, sent: Str) -> Text {
 // Any number may be a version, as in "kit.zip, version 2". That of "song.mp3.mp3" is the address's.
 fn has_number(address: Str, text: Str) -> Bool {
   not repeats_extension(address, text) and not numbers_of(text).is_empty()
-}
-
-// The " giude.pdf for details" after "node.js" is more likely a file's name than a sentence.
-fn may_end_a_name(text: Str) -> Bool {
-  chars = text.char_list()
-  for at in 2..chars.size {
-    if chars[at - 1] == '.' and unicode.is_letter(chars[at]) { return true }
-  }
-
-  false
 }
 
 // What follows the longer address needn't be run-on text, as in "node.js guidethanks".
@@ -194,7 +185,7 @@ fn fronts_of(reading: Str) -> List<Text> {
 
 fn is_run_on(front: Str, rest: Str) -> Bool {
   if begins_next_words(rest) {
-    extension(front) is not none
+    extensions.of_address(front) is not none
   } else {
     repeats_extension(front, rest)
   }
@@ -208,12 +199,7 @@ fn begins_next_words(rest: Str) -> Bool {
 }
 
 fn repeats_extension(front: Str, rest: Str) -> Bool {
-  rest.strip_prefix(".") is some(again) and extension(front) == some(again)
-}
-
-fn extension(address: Str) -> Str? {
-  ending = try file_name(address).cut_last('.').1
-  if ending.chars.any(c => unicode.is_letter(c)) { ending } else { none }
+  rest.strip_prefix(".") is some(again) and extensions.of_address(front) == some(again)
 }
 
 // Compares two runs, for src/privacy.stet.
