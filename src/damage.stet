@@ -5,9 +5,9 @@ import ./extensions
 // Each forwarding service may encode a link once more, and each page may escape it once more.
 const max_layers = 4
 
-// Returns the link, and then what's left after each kind of damage is undone in turn. A real
-// address may look damaged, as "100%25.pdf" does, so each of these is worth looking up.
-pub fn readings(link: Str) -> List<Text> {
+// Returns the link, and then what's left after each kind of damage is undone in turn. This and the
+// next function are for src/readings.stet, which the rest of the program uses.
+pub fn repair_steps(link: Str) -> List<Text> {
   claim result.has(link)
 
   var steps = layers(link, decode_escapes)
@@ -19,9 +19,9 @@ pub fn readings(link: Str) -> List<Text> {
   steps
 }
 
-// Returns the readings, and what each becomes if only later kinds of damage are undone. An address
+// Returns the steps, and what each becomes if only later kinds of damage are undone. An address
 // that looks encoded may also have run into its surroundings, as in "100%25.pdf&from=mail".
-pub fn variants(steps: [Text]) -> List<Text> {
+pub fn with_shortcuts(steps: [Text]) -> List<Text> {
   claim every step in steps { result.has(step) }
 
   var found = copy steps

@@ -1,4 +1,6 @@
-fn undamaged(link: Str) -> Text { readings(link).last() else panic("there's always one") }
+import ./readings { Readings }
+
+fn undamaged(link: Str) -> Text { Readings(link).fully_repaired }
 
 test undamaged {
   "guides/setup.pdf"               => "guides/setup.pdf"
@@ -51,18 +53,18 @@ test undamaged {
 }
 
 test "each step is kept, from the least repaired to the most" {
-  expect readings("a%2520b.pdf.") == ["a%2520b.pdf.", "a%20b.pdf.", "a b.pdf.", "a b.pdf"]
+  expect repair_steps("a%2520b.pdf.") == ["a%2520b.pdf.", "a%20b.pdf.", "a b.pdf.", "a b.pdf"]
 }
 
-test "a variant keeps the escapes, but not the rest of the damage" {
-  expect variants(readings("a.pdf")) == ["a.pdf"]
-  expect variants(readings("x\\a%20b&amp;c.pdf&from=mail")).has("x/a%20b&c.pdf")
-  expect variants(readings("x\\a%20b&amp;c.pdf&from=mail")).has("x/a%20b&amp;c.pdf")
+test "a shortcut keeps the escapes, but not the rest of the damage" {
+  expect Readings("a.pdf").texts == ["a.pdf"]
+  expect Readings("x\\a%20b&amp;c.pdf&from=mail").texts.has("x/a%20b&c.pdf")
+  expect Readings("x\\a%20b&amp;c.pdf&from=mail").texts.has("x/a%20b&amp;c.pdf")
 }
 
 test "any text is found again after being encoded once or twice" (text: Text) {
   once = text.percent_encode()
-  expect readings(once).has(text) and readings(once.percent_encode()).has(text)
+  expect repair_steps(once).has(text) and repair_steps(once.percent_encode()).has(text)
 }
 
 type Spelling = named | decimal | padded | hex | capital_hex
@@ -94,7 +96,7 @@ test "any text is found again under four layers of HTML's escapes, and so is eac
   for spelling in spellings { layers.push(escaped(layers[layers.size - 1], spelling)) }
   link = layers[layers.size - 1]
   for sent in [link[..], link.percent_encode()] {
-    found = variants(readings(sent))
+    found = Readings(sent).texts
     for layer in layers { expect found.has(layer) }
   }
 }

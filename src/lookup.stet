@@ -1,10 +1,10 @@
 // Works out what a link leads to, for one caller.
 import ./access { Audience, may_read }
 import ./address { Address, plain_link }
-import ./damage
 import ./names { Name, numbers_of }
 import ./pin_choice
 import ./pins { is_same_link }
+import ./readings { Readings }
 import ./run_on
 import ./search { Findings, is_readable_as, is_sound, is_stored }
 import ./state { Attachment, State, Withdrawal }
@@ -20,8 +20,8 @@ pub type Answer =
 
 // Extra slashes aside, one of these readings is no address, and is pinned to the readable file
 // that's now at `address`.
-spec fn is_pinned(state: State, clearance: Audience, readings: [Text], address: Str) -> Bool {
-  any reading in readings {
+spec fn is_pinned(state: State, clearance: Audience, readings: Readings, address: Str) -> Bool {
+  any reading in readings.texts {
     state.seen_at(clearance, plain_link(reading)) is none and any spelling: Text {
       is_same_link(spelling, reading)
         and state.pinned_at(clearance, spelling) is some((_, file))
@@ -31,7 +31,7 @@ spec fn is_pinned(state: State, clearance: Audience, readings: [Text], address: 
 }
 
 // The address has the numbers of what stands in front of some run-on text, which adds none.
-spec fn has_version_in_front(readings: [Text], fronts: [Text], address: Str) -> Bool {
+spec fn has_version_in_front(readings: Readings, fronts: [Text], address: Str) -> Bool {
   any front in fronts {
     numbers_of(address) == numbers_of(front) and run_on.has_no_other_number(readings, front)
   }
@@ -68,27 +68,27 @@ pub fn resolve(state: State, clearance: Audience, link: Str) -> Answer {
 
   // No answer has a name that its file only had while the caller couldn't read it, unless they sent
   // the whole of it.
-  spec sent = damage.variants(damage.readings(link))
-  spec fronts = run_on.fronts(link)
+  spec readings = Readings(link)
+  spec fronts = run_on.fronts(readings)
   claim if state.is_consistent() {
     match result {
       :file(found) => found.address == link
       :renamed(address) | :pinned(address) => state.could_see(clearance, address)
       :withdrawn(address, _) => address == link
         or state.could_see(clearance, address)
-        or sent.has(address)
+        or readings.texts.has(address)
         or fronts.has(address)
       :guessed(chosen) => state.could_see(clearance, chosen.target.text)
-        or sent.has(chosen.target.text)
+        or readings.texts.has(chosen.target.text)
         or fronts.has(chosen.target.text)
       :not_found(choices) => every choice in choices {
-        state.could_see(clearance, choice.target.text) or sent.has(choice.target.text)
+        state.could_see(clearance, choice.target.text) or readings.texts.has(choice.target.text)
       }
     }
   }
 
   // No other file that was found fits as well as a guess, and none that's close is withdrawn.
-  spec matches = search.find(state, clearance, link).matches
+  spec matches = search.find(state, clearance, readings).matches
   claim if result is :guessed(chosen) {
     every other in matches {
       if other.attachment_id != chosen.attachment_id {
@@ -103,8 +103,8 @@ pub fn resolve(state: State, clearance: Audience, link: Str) -> Answer {
   // whole. Only run-on text leads anywhere from a link that's too long to be searched for.
   claim if state.is_consistent()
       and result is :guessed(_)
-      and search.best_reading(state, clearance, damage.readings(link)).size <= 1_024 {
-    every reading in damage.variants(damage.readings(link)) {
+      and search.best_reading(state, clearance, readings).size <= 1_024 {
+    every reading in readings.texts {
       if reading.size <= 1_024 and Name(reading) returns name {
         not is_stored(state, clearance, name, is_withdrawn: true)
       }
@@ -112,14 +112,14 @@ pub fn resolve(state: State, clearance: Audience, link: Str) -> Answer {
   }
 
   // Whatever is guessed or offered has the version that the link has, once its damage is undone.
-  spec repaired = Name(search.best_reading(state, clearance, damage.readings(link)))
+  spec repaired = Name(search.best_reading(state, clearance, readings))
   claim match result {
     :guessed(chosen) => numbers_of(chosen.target.text) == numbers_of(repaired.text)
-      or has_version_in_front(sent, fronts, chosen.target.text)
+      or has_version_in_front(readings, fronts, chosen.target.text)
     :withdrawn(address, _) => address == link
       or numbers_of(address) == numbers_of(repaired.text)
-      or has_version_in_front(sent, fronts, address)
-      or is_pinned(state, clearance, sent, address)
+      or has_version_in_front(readings, fronts, address)
+      or is_pinned(state, clearance, readings, address)
     :not_found(choices) => every choice in choices { is_same_version(repaired, choice) }
     :file(_) | :renamed(_) | :pinned(_) => true
   }
@@ -132,7 +132,7 @@ pub fn resolve(state: State, clearance: Audience, link: Str) -> Answer {
         :guessed(chosen) => chosen.attachment_id == found.attachment_id
         :withdrawn(address, told) => state.attachments.row(found.attachment_id)?.withdrawal
             == some(told)
-          or is_pinned(state, clearance, sent, address)
+          or is_pinned(state, clearance, readings, address)
         :pinned(_) => true
         else => false
       }
@@ -150,7 +150,7 @@ pub fn resolve(state: State, clearance: Audience, link: Str) -> Answer {
     match result {
       :guessed(chosen) => state.id_at(repaired.text) == some(chosen.attachment_id)
       :withdrawn(address, told) =>
-        meant.withdrawal == some(told) or is_pinned(state, clearance, sent, address)
+        meant.withdrawal == some(told) or is_pinned(state, clearance, readings, address)
       :pinned(_) => true
       :not_found(choices) => not choices.is_empty()
       :file(_) | :renamed(_) => false
@@ -170,7 +170,7 @@ pub fn resolve(state: State, clearance: Audience, link: Str) -> Answer {
   }
 
   // A pin is only followed if the link is repaired into the pinned one, and never by a search.
-  claim if result is :pinned(address) { is_pinned(state, clearance, sent, address) }
+  claim if result is :pinned(address) { is_pinned(state, clearance, readings, address) }
 
   // A pinned link gets its file, unless another that's close is withdrawn. Even then it's never
   // redirected elsewhere.
@@ -202,8 +202,8 @@ pub fn resolve(state: State, clearance: Audience, link: Str) -> Answer {
   claim if result is :pinned(_) { not search.has_close(matches, true) }
   claim if state.is_consistent()
       and result is :pinned(_)
-      and search.best_reading(state, clearance, damage.readings(link)).size <= 1_024 {
-    every reading in sent {
+      and search.best_reading(state, clearance, readings).size <= 1_024 {
+    every reading in readings.texts {
       if reading.size <= 1_024 and Name(reading) returns name {
         not is_stored(state, clearance, name, is_withdrawn: true)
       }
@@ -211,8 +211,8 @@ pub fn resolve(state: State, clearance: Audience, link: Str) -> Answer {
   }
 
   // Run-on text changes no answer that a pin or the search gives.
-  spec searched = search.find(state, clearance, link).link
-  spec pin = pin_choice.pinned_file(state, clearance, link, matches)
+  spec searched = search.find(state, clearance, readings).link
+  spec pin = pin_choice.pinned_file(state, clearance, readings, matches)
   spec clear = verdict.clear_match(searched, matches)
   claim if pin is some(file) {
     match file.withdrawal {
@@ -240,7 +240,7 @@ pub fn resolve(state: State, clearance: Audience, link: Str) -> Answer {
           and (every other in fronts {
             state.seen_at(clearance, other) is none or other.size <= front.size
           })
-          and run_on.is_longest(state, clearance, sent, front)
+          and run_on.is_longest(state, clearance, readings, front)
           and (every choice in verdict.choices(searched, matches) { choice.attachment_id == id })
           and match result {
             :guessed(chosen) => chosen.attachment_id == id
@@ -257,16 +257,17 @@ pub fn resolve(state: State, clearance: Audience, link: Str) -> Answer {
 }
 
 fn rescue(state: State, clearance: Audience, sent: Str) -> Answer {
-  findings = search.find(state, clearance, sent)
+  readings = Readings(sent)
+  findings = search.find(state, clearance, readings)
   Findings { link, matches } = findings
-  if pin_choice.pinned_file(state, clearance, sent, matches) is some(file) {
+  if pin_choice.pinned_file(state, clearance, readings, matches) is some(file) {
     if file.withdrawal is some(withdrawal) { return :withdrawn(file.address, withdrawal) }
     return :pinned(file.address)
   }
 
   // The link isn't broken if it's the address of a hidden file, so it mustn't lead to another.
   if not state.addresses.has(sent)
-      and meant_match(state, clearance, sent, findings) is some(chosen) {
+      and meant_match(state, clearance, readings, findings) is some(chosen) {
     attachment = state.attachments.get(chosen.attachment_id) else panic("it was just found")
     if attachment.withdrawal is some(withdrawal) {
       return :withdrawn(chosen.target.text, withdrawal)
@@ -279,7 +280,12 @@ fn rescue(state: State, clearance: Audience, sent: Str) -> Answer {
 }
 
 // Returns the file that the link clearly meant, pins aside. It may be withdrawn.
-pub fn meant_match(state: State, clearance: Audience, sent: Str, findings: Findings) -> Match? {
+pub fn meant_match(
+  state: State,
+  clearance: Audience,
+  readings: Readings,
+  findings: Findings,
+) -> Match? {
   verdict.clear_match(findings.link, findings.matches)
-    else run_on.clear_match(state, clearance, sent, findings)
+    else run_on.clear_match(state, clearance, readings, findings)
 }

@@ -1,8 +1,8 @@
 // Decides which pin applies to a link, if any.
 import ./access { Audience }
 import ./address { plain_link }
-import ./damage
 import ./pins { is_same_link }
+import ./readings { Readings, is_less_repaired }
 import ./search
 import ./state { Attachment, State }
 import ./verdict { Match }
@@ -43,19 +43,23 @@ spec fn leads_to(
 
 // Returns the file that a pin leads this link to, which may be withdrawn. `matches` are what the
 // search found for the link.
-pub fn pinned_file(state: State, clearance: Audience, sent: Str, matches: [Match]) -> Attachment? {
+pub fn pinned_file(
+  state: State,
+  clearance: Audience,
+  readings: Readings,
+  matches: [Match],
+) -> Attachment? {
   claim if result is some(file) {
-    not state.addresses.has(sent) and any reading in damage.variants(damage.readings(sent)) {
-      leads_to(state, clearance, reading, matches, file)
-    }
+    not state.addresses.has(readings.sent)
+      and any reading in readings.texts { leads_to(state, clearance, reading, matches, file) }
   }
 
   claim every spelling: Text {
-    if is_first_pin(state, clearance, sent, spelling)
+    if is_first_pin(state, clearance, readings.sent, spelling)
         and state.pinned_at(clearance, spelling) is some((id, pinned))
         and has_free_way(id, matches)
-        and not state.addresses.has(sent)
-        and not state.addresses.has(plain_link(sent)) {
+        and not state.addresses.has(readings.sent)
+        and not state.addresses.has(plain_link(readings.sent)) {
       result is some(file) and identical(pinned, file)
     }
   }
@@ -63,32 +67,24 @@ pub fn pinned_file(state: State, clearance: Audience, sent: Str, matches: [Match
   // It reads nothing else that's stored, which src/privacy.stet relies on.
   claim identical(
     result,
-    if state.addresses.has(sent) {
+    if state.addresses.has(readings.sent) {
       none
     } else {
-      best_pin(state, clearance, ranked_readings(sent), matches)
+      best_pin(state, clearance, readings.in_pin_order(), matches)
     },
   )
 
-  if state.addresses.has(sent) { return none }
-  best_pin(state, clearance, ranked_readings(sent), matches)
+  if state.addresses.has(readings.sent) { return none }
+  best_pin(state, clearance, readings.in_pin_order(), matches)
 }
 
-// The link as it was sent comes first, even if reading it as Latin-1 has made it longer.
-fn ranked_readings(sent: Str) -> List<Text> {
-  claim result.size > 0 and result[0] == sent
-  claim every reading in result { damage.variants(damage.readings(sent)).has(reading) }
-
-  [sent] + damage.variants(damage.readings(sent)).sorted_by(it => -plain_link(it).size)
-}
-
-fn best_pin(state: State, clearance: Audience, readings: [Text], matches: [Match]) -> Attachment? {
+fn best_pin(state: State, clearance: Audience, ranked: [Text], matches: [Match]) -> Attachment? {
   claim if result is some(file) {
-    any reading in readings { leads_to(state, clearance, reading, matches, file) }
+    any reading in ranked { leads_to(state, clearance, reading, matches, file) }
   }
 
-  link = try first_pinned(state, clearance, readings, matches)
-  if loses_to_address(state, clearance, readings, link) { return none }
+  link = try first_pinned(state, clearance, ranked, matches)
+  if loses_to_address(state, clearance, ranked, link) { return none }
   pin_on(state, clearance, link)?.1
 }
 
@@ -110,16 +106,16 @@ fn first_spelling(state: State, clearance: Audience, link: Str) -> Text? {
   pins.first(state.pins, spellings.filter(it => state.readable_pin(clearance, it) is not none))
 }
 
-fn first_pinned(state: State, clearance: Audience, readings: [Text], matches: [Match]) -> Text? {
-  readings[
-    try readings.find_where(reading => {
+fn first_pinned(state: State, clearance: Audience, ranked: [Text], matches: [Match]) -> Text? {
+  ranked[
+    try ranked.find_where(reading => {
       pin_on(state, clearance, reading) is some((id, _)) and not is_stopped(id, matches)
     })
   ]
 }
 
-fn loses_to_address(state: State, clearance: Audience, readings: [Text], link: Str) -> Bool {
-  state.readable_at(clearance, plain_link(link)) is not none or readings.any(reading => {
+fn loses_to_address(state: State, clearance: Audience, ranked: [Text], link: Str) -> Bool {
+  state.readable_at(clearance, plain_link(link)) is not none or ranked.any(reading => {
     state.readable_at(clearance, reading) is not none and not is_less_repaired(link, reading)
   })
 }
@@ -129,17 +125,10 @@ pub fn is_stopped(pinned_id: Str, matches: [Match]) -> Bool {
   matches.any(it => it.is_withdrawn and it.likeness is not :moved and it.attachment_id != pinned_id)
 }
 
-// Not every repair makes a link shorter, as when it turns a backslash around.
-fn is_less_repaired(reading: Str, other: Str) -> Bool {
-  reading != other
-    and (plain_link(reading).size > other.size
-      or damage.variants(damage.readings(reading)).has(other))
-}
-
 // Each of these readings has the same pins to readable files in both states, however their slashes
 // are spelled. Without its extra slashes, it's the address of the same readable file, or of none.
-pub spec fn have_same_pins(a: State, b: State, clearance: Audience, sent: [Text]) -> Bool {
-  every reading in sent {
+pub spec fn have_same_pins(a: State, b: State, clearance: Audience, readings: [Text]) -> Bool {
+  every reading in readings {
     identical(a.seen_at(clearance, plain_link(reading)), b.seen_at(clearance, plain_link(reading)))
       and every spelling: Text {
         if is_same_link(spelling, reading) {
@@ -152,43 +141,49 @@ pub spec fn have_same_pins(a: State, b: State, clearance: Audience, sent: [Text]
 }
 
 // Compares two runs, for src/privacy.stet.
-pub proof fn same_pin(a: State, b: State, clearance: Audience, sent: Str, matches: [Match]) {
-  require search.look_the_same(a, b, clearance, damage.variants(damage.readings(sent)))
-  require have_same_pins(a, b, clearance, damage.variants(damage.readings(sent)))
-  require a.addresses.has(sent) == b.addresses.has(sent)
-  claim if pinned_file(a, clearance, sent, matches) returns in_a
-      and pinned_file(b, clearance, sent, matches) returns in_b {
+pub proof fn same_pin(
+  a: State,
+  b: State,
+  clearance: Audience,
+  readings: Readings,
+  matches: [Match],
+) {
+  require search.look_the_same(a, b, clearance, readings.texts)
+  require have_same_pins(a, b, clearance, readings.texts)
+  require a.addresses.has(readings.sent) == b.addresses.has(readings.sent)
+  claim if pinned_file(a, clearance, readings, matches) returns in_a
+      and pinned_file(b, clearance, readings, matches) returns in_b {
     identical(in_a, in_b)
   }
 
-  if ranked_readings(sent) returns ranked { same_best(a, b, clearance, ranked, matches) }
+  if readings.in_pin_order() returns ranked { same_best(a, b, clearance, ranked, matches) }
 }
 
-proof fn same_best(a: State, b: State, clearance: Audience, readings: [Text], matches: [Match]) {
-  require have_same_pins(a, b, clearance, readings)
-  require every it in readings {
+proof fn same_best(a: State, b: State, clearance: Audience, ranked: [Text], matches: [Match]) {
+  require have_same_pins(a, b, clearance, ranked)
+  require every it in ranked {
     identical(a.seen_at(clearance, it), b.seen_at(clearance, it))
   }
 
-  claim if best_pin(a, clearance, readings, matches) returns in_a
-      and best_pin(b, clearance, readings, matches) returns in_b {
+  claim if best_pin(a, clearance, ranked, matches) returns in_a
+      and best_pin(b, clearance, ranked, matches) returns in_b {
     identical(in_a, in_b)
   }
 
-  prove every reading in readings {
+  prove every reading in ranked {
     if pin_on(a, clearance, reading) returns in_a and pin_on(b, clearance, reading) returns in_b {
       identical(in_a, in_b)
     }
   }
 
-  prove if first_pinned(a, clearance, readings, matches) returns in_a
-      and first_pinned(b, clearance, readings, matches) returns in_b {
+  prove if first_pinned(a, clearance, ranked, matches) returns in_a
+      and first_pinned(b, clearance, ranked, matches) returns in_b {
     in_a == in_b
   }
 
-  prove every link in readings {
-    if loses_to_address(a, clearance, readings, link) returns in_a
-        and loses_to_address(b, clearance, readings, link) returns in_b {
+  prove every link in ranked {
+    if loses_to_address(a, clearance, ranked, link) returns in_a
+        and loses_to_address(b, clearance, ranked, link) returns in_b {
       in_a == in_b
     }
   }

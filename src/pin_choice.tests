@@ -127,7 +127,7 @@ fn add_pins(edit state: State, saves: [SampleSave], drawn: [SamplePin]) -> Map<T
 fn is_near_withdrawn(saves: [SampleSave], clearance: Audience, link: Str, pinned_id: Str) -> Bool {
   state = state_after(saves)
   searched = searched_addresses(saves, clearance)
-  readings = damage.variants(damage.readings(link)).map(it => Name(it))
+  readings = Readings(link).texts.map(it => Name(it))
   state.addresses.all().keys().any(address => {
     (id, file) = state.readable_at(clearance, address) else return false
     if id == pinned_id or file.withdrawal is none { return false }
@@ -177,7 +177,7 @@ test "a pin changes no answer but for a link that's repaired into it, and a call
     for link in then.map(it => it.applied_to(pinned)) + [copy pinned] {
       answer = lookup.resolve(state, clearance, link)
       if answer == lookup.resolve(unpinned, clearance, link) { continue }
-      expect damage.variants(damage.readings(link)).any(it => as_routed(it) == pinned)
+      expect Readings(link).texts.any(it => as_routed(it) == pinned)
       expect Int(file.audience) <= Int(clearance)
       expect if file.withdrawal is some(why) {
         answer == :withdrawn(file.address, why)

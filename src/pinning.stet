@@ -5,10 +5,10 @@ import server/http { Created, Reply, Request, Response }
 import server/verbs { Verbs }
 import ./access { Editor }
 import ./address { Address, plain_link }
-import ./damage
 import ./names { numbers_of }
 import ./pin_choice
 import ./pins { Pin, PinnedLink }
+import ./readings { Readings }
 import ./search
 import ./state { State, database }
 
@@ -56,11 +56,12 @@ fn file_to_pin(state: State, new: NewPin) -> Text {
     fail error.conflict("that link is pinned already", code: "already_exists")
   }
 
-  if pin_choice.is_stopped(id, search.find(state, :staff, link).matches) {
+  readings = Readings(link)
+  if pin_choice.is_stopped(id, search.find(state, :staff, readings).matches) {
     fail error.conflict("that link resembles a withdrawn file", code: "matches_withdrawn")
   }
 
-  repaired = search.best_reading(state, :staff, damage.readings(link))
+  repaired = search.best_reading(state, :staff, readings)
   error.check(
     new.other_version or numbers_of(repaired) == numbers_of(file.address),
     "the link's numbers aren't the file's, so this needs other_version",

@@ -2,9 +2,9 @@
 // never see and all dismissals make no difference to what their link gets. Nothing calls this code,
 // but main imports it so that it's proved.
 import ./access { Audience }
-import ./damage
 import ./lookup
 import ./pin_choice { have_same_pins }
+import ./readings { Readings }
 import ./run_on
 import ./search { look_the_same }
 import ./state { State }
@@ -19,21 +19,22 @@ pub fn hidden_files_change_no_answer(
   link: Str,
 ) -> ProofOnly<Bool> fails nothing {
   proved require a.is_consistent(), b.is_consistent()
-  proved require look_the_same(a, b, clearance, damage.variants(damage.readings(link)))
-  proved require look_the_same(a, b, clearance, run_on.fronts(link))
-  proved require every front in run_on.fronts(link) {
-    look_the_same(a, b, clearance, run_on.longer_starts(link, front))
+  proved require look_the_same(a, b, clearance, Readings(link).texts)
+  proved require look_the_same(a, b, clearance, run_on.fronts(Readings(link)))
+  proved require every front in run_on.fronts(Readings(link)) {
+    look_the_same(a, b, clearance, run_on.longer_starts(Readings(link), front))
   }
 
-  proved require have_same_pins(a, b, clearance, damage.variants(damage.readings(link)))
+  proved require have_same_pins(a, b, clearance, Readings(link).texts)
   claim result
 
-  search.find_twice(a, b, clearance, link)
-  _ = run_on.fronts(link)
-  proof run_on.same_match(a, b, clearance, link, search.find(a, clearance, link))
+  readings = Readings(link)
+  search.find_twice(a, b, clearance, readings)
+  _ = run_on.fronts(readings)
+  proof run_on.same_match(a, b, clearance, readings, search.find(a, clearance, readings))
   (in_a, in_b) = (lookup.resolve(a, clearance, link), lookup.resolve(b, clearance, link))
   prove identical(a.seen_at(clearance, link), b.seen_at(clearance, link))
-  spec found = search.find(a, clearance, link)
+  spec found = search.find(a, clearance, readings)
   prove every each in found.matches {
     identical(a.attachments.row(each.attachment_id), b.attachments.row(each.attachment_id))
   } by {
@@ -43,7 +44,7 @@ pub fn hidden_files_change_no_answer(
   }
 
   if a.addresses.has(link) == b.addresses.has(link) {
-    proof pin_choice.same_pin(a, b, clearance, link, found.matches)
+    proof pin_choice.same_pin(a, b, clearance, readings, found.matches)
   }
 
   prove if in_a is :not_found(_) and in_b is :not_found(_) { identical(in_a, in_b) }

@@ -1,10 +1,10 @@
 // These cover what the proof takes for granted, that hidden files make no difference to the leads.
 import ./access { Audience }
 import ./answers { summary }
-import ./damage
 import ./leads
 import ./lookup
 import ./names { Name }
+import ./readings { Readings }
 import ./run_on
 import ./samples {
   SampleCorrection, SampleLink, SampleName, SampleSave, add_correction, add_corrections, put_file,
@@ -31,10 +31,9 @@ fn without_hidden(state: State, clearance: Audience, sent: [Text]) -> State {
 }
 
 fn sent_whole(link: Str) -> List<Text> {
-  fronts = run_on.fronts(link)
-  damage.variants(damage.readings(link))
-    + fronts
-    + fronts.flat_map(front => run_on.longer_starts(link, front))
+  readings = Readings(link)
+  fronts = run_on.fronts(readings)
+  readings.texts + fronts + fronts.flat_map(front => run_on.longer_starts(readings, front))
 }
 
 // Returns each link, and then each with run-on text.

@@ -6,6 +6,7 @@ import ./lookup
 import ./misses { Miss }
 import ./names { Name }
 import ./pin_choice
+import ./readings { Readings }
 import ./search
 import ./state { State }
 import ./verdict { Match }
@@ -63,9 +64,10 @@ pub fn propose(state: State, misses: [Miss]) -> List<Proposal> {
   for miss in misses.sorted_by(it => -it.requests) {
     if state.addresses.has(miss.link) { continue }
     if dismissals.has_link(state.dismissals, miss.link) { continue }
-    findings = search.find(state, miss.clearance, miss.link)
-    if lookup.meant_match(state, miss.clearance, miss.link, findings) is not none { continue }
-    pinned = pin_choice.pinned_file(state, miss.clearance, miss.link, findings.matches)
+    readings = Readings(miss.link)
+    findings = search.find(state, miss.clearance, readings)
+    if lookup.meant_match(state, miss.clearance, readings, findings) is not none { continue }
+    pinned = pin_choice.pinned_file(state, miss.clearance, readings, findings.matches)
     if pinned is not none { continue }
     failures.push(Failure { miss, repaired: findings.link.text })
     for rewrite, correction in nominated_by(findings.link, findings.matches) {
@@ -118,8 +120,9 @@ fn try_out(state: State, candidates: [Correction], failures: [Failure]) -> List<
     gains = rewrites.map(it => search.corrected_matches(state, miss.clearance, link, it))
     if gains.all(it => it.is_empty()) { continue }
 
-    matches = search.find(state, miss.clearance, miss.link).matches
-    doubts = search.corrected_doubts(state, miss.clearance, miss.link, link, rewrites)
+    readings = Readings(miss.link)
+    matches = search.find(state, miss.clearance, readings).matches
+    doubts = search.corrected_doubts(state, miss.clearance, readings, link, rewrites)
     for at, gained in gains {
       if gained.is_empty() { continue }
       chosen = verdict.clear_match(link, matches + gained + doubts[at]) else continue

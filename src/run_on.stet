@@ -1,11 +1,11 @@
 // Rescues a link that's a whole address followed by the next words of its sentence.
 import ./access { Audience }
 import ./address { max_address_bytes }
-import ./damage
 import ./extensions
 import ./likeness
 import ./names { Name, numbers_of }
 import ./pin_choice
+import ./readings { Readings }
 import ./revisions
 import ./search { Findings }
 import ./state { State }
@@ -13,8 +13,8 @@ import ./verdict { Match }
 
 // Some reading of the link is this address and then text that has no number, or its extension
 // again.
-pub spec fn has_no_other_number(readings: [Text], address: Str) -> Bool {
-  any reading in readings {
+pub spec fn has_no_other_number(readings: Readings, address: Str) -> Bool {
+  any reading in readings.texts {
     reading.strip_prefix(address) is some(text)
       and (numbers_of(text).is_empty()
         or (text.strip_prefix(".") is some(again)
@@ -23,8 +23,8 @@ pub spec fn has_no_other_number(readings: [Text], address: Str) -> Bool {
 }
 
 // No reading of the link begins with a longer address that may be read, whatever follows that.
-pub spec fn is_longest(state: State, clearance: Audience, readings: [Text], front: Str) -> Bool {
-  every reading in readings {
+pub spec fn is_longest(state: State, clearance: Audience, readings: Readings, front: Str) -> Bool {
+  every reading in readings.texts {
     every address: Text {
       if reading.starts_with(address)
           and address.size <= 255
@@ -37,18 +37,22 @@ pub spec fn is_longest(state: State, clearance: Audience, readings: [Text], fron
 
 // Returns the file whose address the link begins with, which may be withdrawn. `findings` are what
 // the search made of the whole link.
-pub fn clear_match(state: State, clearance: Audience, sent: Str, findings: Findings) -> Match? {
+pub fn clear_match(
+  state: State,
+  clearance: Audience,
+  readings: Readings,
+  findings: Findings,
+) -> Match? {
   // It's the longest address in front of run-on text, of a file that the caller may read.
   claim if result is some(chosen) {
     search.is_sound(state, clearance, chosen)
       and search.is_just(state, chosen.address, chosen)
-      and fronts(sent).has(chosen.address)
-      and every front in fronts(sent) {
+      and fronts(readings).has(chosen.address)
+      and every front in fronts(readings) {
         if state.seen_at(clearance, front) is not none { front.size <= chosen.address.size }
       }
   }
 
-  spec readings = damage.variants(damage.readings(sent))
   claim if result is some(chosen) { has_no_other_number(readings, chosen.address) }
   claim if result is some(chosen) { is_longest(state, clearance, readings, chosen.address) }
 
@@ -64,7 +68,7 @@ pub fn clear_match(state: State, clearance: Audience, sent: Str, findings: Findi
   // A redirect passes no withdrawn file that was found, or that fits another reading.
   claim if result is some(chosen) and not chosen.is_withdrawn {
     pin_choice.has_free_way(chosen.attachment_id, findings.matches)
-      and every front in fronts(sent) {
+      and every front in fronts(readings) {
         if state.seen_at(clearance, front)?.1.withdrawal is not none {
           chosen.address.starts_with(front)
         }
@@ -72,14 +76,14 @@ pub fn clear_match(state: State, clearance: Audience, sent: Str, findings: Findi
   }
 
   Findings { link, matches } = findings
-  candidates = fronts(sent)
+  candidates = fronts(readings)
   address = try longest_address(state, clearance, candidates)
   chosen = try search.exact_match(state, clearance, address)
   if verdict.offers_another(link, matches, chosen.attachment_id) { return none }
 
-  text = text_after(address, sent)
+  text = text_after(address, readings)
   if has_number(address, text) or extensions.is_in_text(text) { return none }
-  if begins_with_longer(state, clearance, sent, address) { return none }
+  if begins_with_longer(state, clearance, readings, address) { return none }
   if matches.any(it => has_revision_after(address, it.address)) { return none }
   if chosen.is_withdrawn { return chosen }
 
@@ -94,13 +98,13 @@ fn longest_address(state: State, clearance: Audience, candidates: [Text]) -> Tex
 }
 
 // Returns the run-on text with the most damage undone, so that the 20 of a %20 isn't a number.
-fn text_after(address: Str, sent: Str) -> Text {
-  claim any reading in damage.variants(damage.readings(sent)) {
+fn text_after(address: Str, readings: Readings) -> Text {
+  claim any reading in readings.texts {
     reading.strip_prefix(address) is some(text) and text == result
   }
 
-  readings = damage.variants(damage.readings(sent))
-  texts = readings.filter_map(it => it.strip_prefix(address)).filter(it => is_run_on(address, it))
+  texts =
+    readings.texts.filter_map(it => it.strip_prefix(address)).filter(it => is_run_on(address, it))
   texts.min_by(it => it.size) else panic("the address was found in front of one")
 }
 
@@ -110,15 +114,15 @@ fn has_number(address: Str, text: Str) -> Bool {
 }
 
 // What follows the longer address needn't be run-on text, as in "node.js guidethanks".
-fn begins_with_longer(state: State, clearance: Audience, sent: Str, address: Str) -> Bool {
-  claim result == not is_longest(state, clearance, damage.variants(damage.readings(sent)), address)
+fn begins_with_longer(state: State, clearance: Audience, readings: Readings, address: Str) -> Bool {
+  claim result == not is_longest(state, clearance, readings, address)
 
-  longer_starts(sent, address).any(it => state.readable_at(clearance, it) is not none)
+  longer_starts(readings, address).any(it => state.readable_at(clearance, it) is not none)
 }
 
 // Returns each start of any reading that's longer than this front, and could be an address.
-pub fn longer_starts(sent: Str, front: Str) -> List<Text> {
-  damage.variants(damage.readings(sent)).flat_map(reading => starts_past(reading, front.size))
+pub fn longer_starts(readings: Readings, front: Str) -> List<Text> {
+  readings.texts.flat_map(reading => starts_past(reading, front.size))
 }
 
 fn starts_past(reading: Str, size: Size) -> List<Text> {
@@ -169,8 +173,8 @@ fn runs_into_withdrawn(state: State, clearance: Audience, address: Str, text: St
 }
 
 // Returns all that stands in front of run-on text, in any reading of the link.
-pub fn fronts(sent: Str) -> List<Text> {
-  search.least_repaired_first(damage.readings(sent)).flat_map(reading => fronts_of(reading))
+pub fn fronts(readings: Readings) -> List<Text> {
+  readings.least_repaired_first().flat_map(reading => fronts_of(reading))
 }
 
 fn fronts_of(reading: Str) -> List<Text> {
@@ -203,22 +207,30 @@ fn repeats_extension(front: Str, rest: Str) -> Bool {
 }
 
 // Compares two runs, for src/privacy.stet.
-pub proof fn same_match(a: State, b: State, clearance: Audience, sent: Str, findings: Findings) {
-  require a.is_consistent(), b.is_consistent(), search.look_the_same(a, b, clearance, fronts(sent))
-  require every front in fronts(sent) {
-    search.look_the_same(a, b, clearance, longer_starts(sent, front))
+pub proof fn same_match(
+  a: State,
+  b: State,
+  clearance: Audience,
+  readings: Readings,
+  findings: Findings,
+) {
+  require a.is_consistent(),
+    b.is_consistent(),
+    search.look_the_same(a, b, clearance, fronts(readings))
+  require every front in fronts(readings) {
+    search.look_the_same(a, b, clearance, longer_starts(readings, front))
   }
 
-  claim if clear_match(a, clearance, sent, findings) returns in_a
-      and clear_match(b, clearance, sent, findings) returns in_b {
+  claim if clear_match(a, clearance, readings, findings) returns in_a
+      and clear_match(b, clearance, readings, findings) returns in_b {
     in_a == in_b
   }
 
-  same_fits(a, b, clearance, fronts(sent))
+  same_fits(a, b, clearance, fronts(readings))
 
-  prove every front in fronts(sent) {
-    if begins_with_longer(a, clearance, sent, front) returns in_a
-        and begins_with_longer(b, clearance, sent, front) returns in_b {
+  prove every front in fronts(readings) {
+    if begins_with_longer(a, clearance, readings, front) returns in_a
+        and begins_with_longer(b, clearance, readings, front) returns in_b {
       in_a == in_b
     }
   }
@@ -231,7 +243,7 @@ pub proof fn same_match(a: State, b: State, clearance: Audience, sent: Str, find
       }
     }
   } by {
-    same_withdrawn(a, b, clearance, fronts(sent), address, text)
+    same_withdrawn(a, b, clearance, fronts(readings), address, text)
   }
 }
 
@@ -257,11 +269,11 @@ proof fn same_withdrawn(
   a: State,
   b: State,
   clearance: Audience,
-  sent: [Text],
+  whole: [Text],
   address: Str,
   text: Str,
 ) {
-  require a.is_consistent(), b.is_consistent(), search.look_the_same(a, b, clearance, sent)
+  require a.is_consistent(), b.is_consistent(), search.look_the_same(a, b, clearance, whole)
   claim if runs_into_withdrawn(a, clearance, address, text) returns in_a
       and runs_into_withdrawn(b, clearance, address, text) returns in_b {
     in_a == in_b

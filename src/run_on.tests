@@ -38,9 +38,10 @@ test is_run_on {
 }
 
 test "a front is found in every reading, up to the size of the longest address" {
-  expect fronts("é%5F.js b.pdfOk") == ["é%5F.js", "é%5F.js b.pdf", "é_.js", "é_.js b.pdf"]
+  expect fronts(Readings("é%5F.js b.pdfOk")) == ["é%5F.js", "é%5F.js b.pdf", "é_.js", "é_.js b.pdf"]
   longest = "{"a".repeat(251)}.pdf"
-  expect fronts("{longest} b") == [longest] and fronts("a{longest} b").is_empty()
+  expect fronts(Readings("{longest} b")) == [longest]
+  expect fronts(Readings("a{longest} b")).is_empty()
 }
 
 // As `public_answer`, but a + stands for a space in the files and in the link.
@@ -192,12 +193,12 @@ test "a link that would get 404 gets what a look at every address says" (
   readable = state.addresses.all().keys().filter(it => state.readable_at(clearance, it) is not none)
   for whole in Tail.all.map(tail => "{title.text}{tail.text}") {
     for link in [whole[..], whole.percent_encode(), "{whole}!", whole.replace("n", "N")] {
-      Findings { link: name, matches } = search.find(state, clearance, link)
+      readings = Readings(link)
+      Findings { link: name, matches } = search.find(state, clearance, readings)
       if state.addresses.has(link) or verdict.clear_match(name, matches) is not none { continue }
 
       (answer, choices) = (lookup.resolve(state, clearance, link), verdict.choices(name, matches))
-      readings = damage.variants(damage.readings(link))
-      fitting = readable.filter(address => readings.any(reading => fits(address, reading)))
+      fitting = readable.filter(address => readings.texts.any(reading => fits(address, reading)))
       longest = fitting.max_by(it => it.size) else ""
       (id, file) = state.readable_at(clearance, longest) else {
         expect answer == :not_found(choices)
@@ -205,7 +206,8 @@ test "a link that would get 404 gets what a look at every address says" (
       }
 
       has_withdrawn = readable.any(it => state.readable_at(clearance, it)?.1.withdrawal is not none)
-      if choices.any(it => it.attachment_id != id) or may_be_longer(readable, readings, longest) {
+      if choices.any(it => it.attachment_id != id)
+          or may_be_longer(readable, readings.texts, longest) {
         expect answer == :not_found(choices)
       } else if file.withdrawal is some(why) {
         expect answer == :withdrawn(file.address, why)

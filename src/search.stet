@@ -4,12 +4,12 @@ part search_twice
 import ./access { Audience, may_read }
 import ./address { max_address_bytes }
 import ./corrections { Rewrite }
-import ./damage
 import ./leads { Lead }
 import ./likeness { is_spelled_like }
 import ./listings { Shelf }
 import ./names { Name }
 import ./nearby
+import ./readings { Readings }
 import ./revisions
 import ./state { State }
 import ./verdict { Match }
@@ -78,15 +78,14 @@ spec fn is_exact(state: State, link: Name, found: Match) -> Bool {
     and found.target.numbers == link.numbers
 }
 
-pub fn find(state: State, clearance: Audience, sent: Str) -> Findings {
-  spec repaired = best_reading(state, clearance, damage.readings(sent))
+pub fn find(state: State, clearance: Audience, readings: Readings) -> Findings {
+  spec repaired = best_reading(state, clearance, readings)
   claim every found in result.matches { is_sound(state, clearance, found) }
 
   // A match names an address that the caller could see, or else one that they sent whole.
   claim if state.is_consistent() {
     every found in result.matches {
-      state.could_see(clearance, found.target.text)
-        or damage.variants(damage.readings(sent)).has(found.target.text)
+      state.could_see(clearance, found.target.text) or readings.texts.has(found.target.text)
     }
   }
 
@@ -114,7 +113,7 @@ pub fn find(state: State, clearance: Audience, sent: Str) -> Findings {
 
   // For withdrawn files, that holds of every reading.
   claim if state.is_consistent() and repaired.size <= 1_024 {
-    every reading in damage.variants(damage.readings(sent)) {
+    every reading in readings.texts {
       if reading.size <= 1_024
           and Name(reading) returns name
           and is_stored(state, clearance, name, true) {
@@ -134,14 +133,13 @@ pub fn find(state: State, clearance: Audience, sent: Str) -> Findings {
         state.corrections,
         clearance,
         result.link,
-        other_readings(damage.readings(sent), repaired),
+        other_readings(readings, repaired),
       ),
     )
   } else {
     result.link == Name("")
   }
 
-  readings = damage.readings(sent)
   reading = best_reading(state, clearance, readings)
   if reading.size > max_link_bytes { return Findings { link: Name(""), matches: [] } }
 
@@ -189,30 +187,21 @@ fn matches_from(state: State, clearance: Audience, link: Name, all: [Lead]) -> L
 
 // Returns the least repaired reading that's the address of a file that may be read. Failing that,
 // it's the most repaired one that's spelled like such an address, or else just the most repaired.
-pub fn best_reading(state: State, clearance: Audience, readings: [Text]) -> Text {
-  claim damage.variants(readings).has(result)
+pub fn best_reading(state: State, clearance: Audience, readings: Readings) -> Text {
+  claim readings.texts.has(result)
 
-  if readings.size == 1 { return readings[0] }
-  first_address(state, clearance, least_repaired_first(readings))
-    else first_resembling(state, clearance, most_repaired_first(readings))
-    else readings[readings.size - 1]
+  if readings.texts.size == 1 { return readings.sent }
+  first_address(state, clearance, readings.least_repaired_first())
+    else first_resembling(state, clearance, readings.most_repaired_first())
+    else readings.fully_repaired
 }
 
-fn first_address(state: State, clearance: Audience, readings: [Text]) -> Text? {
-  readings[try readings.find_where(reading => state.readable_at(clearance, reading) is not none)]
+fn first_address(state: State, clearance: Audience, ranked: [Text]) -> Text? {
+  ranked[try ranked.find_where(reading => state.readable_at(clearance, reading) is not none)]
 }
 
-fn first_resembling(state: State, clearance: Audience, readings: [Text]) -> Text? {
-  readings[try readings.find_where(reading => resembles_address(state, clearance, reading))]
-}
-
-// No repair makes a link longer.
-pub fn least_repaired_first(readings: [Text]) -> List<Text> {
-  damage.variants(readings).sorted_by(it => -it.size)
-}
-
-fn most_repaired_first(readings: [Text]) -> List<Text> {
-  readings.last_items(1) + least_repaired_first(readings).reversed()
+fn first_resembling(state: State, clearance: Audience, ranked: [Text]) -> Text? {
+  ranked[try ranked.find_where(reading => resembles_address(state, clearance, reading))]
 }
 
 fn resembles_address(state: State, clearance: Audience, reading: Str) -> Bool {
@@ -245,8 +234,8 @@ pub fn resembles_withdrawn(state: State, clearance: Audience, name: Name) -> Boo
   leads.withdrawn_shelves(clearance).any(shelf => nearby.finds_alike(state.addresses, shelf, name))
 }
 
-fn other_readings(readings: [Text], best: Str) -> List<Text> {
-  damage.variants(readings).filter(other => other != best and other.size <= max_link_bytes)
+fn other_readings(readings: Readings, best: Str) -> List<Text> {
+  readings.texts.filter(other => other != best and other.size <= max_link_bytes)
 }
 
 // The match is of this very address, and leads to it or to its file's current one.
@@ -284,11 +273,11 @@ pub fn corrected_matches(
 pub fn corrected_doubts(
   state: State,
   clearance: Audience,
-  sent: Str,
+  readings: Readings,
   link: Name,
   rewrites: [Rewrite],
 ) -> List<List<Match>> {
-  others = other_readings(damage.readings(sent), link.text).map(reading => Name(reading))
+  others = other_readings(readings, link.text).map(reading => Name(reading))
   rewrites.map(rewrite => {
     all = others.flat_map(
       other => leads.corrected_doubts(state.addresses, clearance, other, rewrite)

@@ -1,7 +1,7 @@
 import ./samples { SampleName, SampleSave, put_file, searched_addresses, state_after, state_of }
 
 fn found_in(files: Str, link: Str) -> Text {
-  matches = find(state_of(files), :public, link).matches
+  matches = find(state_of(files), :public, Readings(link)).matches
   matches.map(it => "{it.target.text} {it.likeness.name}").sorted().join(", ")
 }
 
@@ -51,15 +51,16 @@ test "a crowd of close files hides neither a withdrawn one nor the exact one" {
     put_file(edit state, "twin {i}", "README{"-".repeat(i)}")
   }
 
-  matches = find(state, :public, "readme.").matches
+  matches = find(state, :public, Readings("readme.")).matches
   expect matches.any(it => it.is_withdrawn) and matches.any(it => it.likeness is :repaired)
 }
 
 test "the longest links are searched for, or found to resemble nothing" {
   state = state_of("{"a".repeat(255)} {"\u{fdfa}".repeat(85)}")
-  expect find(state, :staff, "a".repeat(256)).matches.size == 1
+  expect find(state, :staff, Readings("a".repeat(256))).matches.size == 1
   for unit in ["a", "\u{fdfa}", "a/", "1-", "%25"] {
-    expect find(state, :staff, unit.repeat(each(1_024, 4_096) / unit.size)).matches.is_empty()
+    expect find(state, :staff, Readings(unit.repeat(each(1_024, 4_096) / unit.size))).matches
+      .is_empty()
   }
 }
 
@@ -74,5 +75,5 @@ test "two typos in a file name never hide it" (first: Typo, second: Typo) {
   }
 
   link = "guides/{letters.map(c => "{c}").join("")}"
-  expect find(state_of("guides/quick-start.pdf"), :public, link).matches.size == 1
+  expect find(state_of("guides/quick-start.pdf"), :public, Readings(link)).matches.size == 1
 }

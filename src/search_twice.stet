@@ -4,10 +4,10 @@ part of search
 // The same files may be read at the same addresses, leaving out the names that the caller could
 // never see and didn't send, and the indexes give the same leads. That hidden files and names add
 // no leads and crowd out none is only tested, since a proof doesn't know a walk's order.
-pub spec fn look_the_same(a: State, b: State, clearance: Audience, sent: [Text]) -> Bool {
+pub spec fn look_the_same(a: State, b: State, clearance: Audience, whole: [Text]) -> Bool {
   has_same_files = every address: Text {
     identical(a.searched_at(clearance, address), b.searched_at(clearance, address))
-      and if sent.has(address) {
+      and if whole.has(address) {
         identical(a.seen_at(clearance, address), b.seen_at(clearance, address))
       }
   }
@@ -33,16 +33,15 @@ pub spec fn look_the_same(a: State, b: State, clearance: Audience, sent: [Text])
 
 // This and the next two aren't lemmas, since a proof only knows that a loop's calls return if the
 // code has made them.
-pub fn find_twice(a: State, b: State, clearance: Audience, sent: Str) {
+pub fn find_twice(a: State, b: State, clearance: Audience, readings: Readings) {
   proved require a.is_consistent(), b.is_consistent()
-  proved require look_the_same(a, b, clearance, damage.variants(damage.readings(sent)))
-  claim find(a, clearance, sent) == find(b, clearance, sent)
+  proved require look_the_same(a, b, clearance, readings.texts)
+  claim find(a, clearance, readings) == find(b, clearance, readings)
 
-  _ = (find(a, clearance, sent), find(b, clearance, sent))
-  readings = damage.readings(sent)
+  _ = (find(a, clearance, readings), find(b, clearance, readings))
   (reading, reading_in_b) =
     (best_reading(a, clearance, readings), best_reading(b, clearance, readings))
-  proof same_reading(a, b, clearance, damage.variants(readings), readings)
+  proof same_reading(a, b, clearance, readings)
   prove reading == reading_in_b
   if reading.size > max_link_bytes {
     _ = Name("")
@@ -55,31 +54,31 @@ pub fn find_twice(a: State, b: State, clearance: Audience, sent: Str) {
     leads.all(b.addresses, b.corrections, clearance, link, others),
   )
   prove of_a == of_b
-  match_twice(a, b, clearance, damage.variants(readings), link, of_a)
+  match_twice(a, b, clearance, readings.texts, link, of_a)
 }
 
-fn match_twice(a: State, b: State, clearance: Audience, sent: [Text], link: Name, all: [Lead]) {
-  proved require look_the_same(a, b, clearance, sent)
+fn match_twice(a: State, b: State, clearance: Audience, whole: [Text], link: Name, all: [Lead]) {
+  proved require look_the_same(a, b, clearance, whole)
   proved require every lead in all {
-    if lead.likeness is :repaired { sent.has(lead.name.text) }
+    if lead.likeness is :repaired { whole.has(lead.name.text) }
   }
 
   claim matches_from(a, clearance, link, all) == matches_from(b, clearance, link, all)
 
   _ = (matches_from(a, clearance, link, all), matches_from(b, clearance, link, all))
-  follow_twice(a, b, clearance, sent, link, all)
+  follow_twice(a, b, clearance, whole, link, all)
   (of_a, of_b) = (
     leads.withdrawn_namesakes(a.addresses, clearance, link),
     leads.withdrawn_namesakes(b.addresses, clearance, link),
   )
   prove of_a == of_b
-  follow_twice(a, b, clearance, sent, link, of_a)
+  follow_twice(a, b, clearance, whole, link, of_a)
 }
 
-fn follow_twice(a: State, b: State, clearance: Audience, sent: [Text], link: Name, all: [Lead]) {
-  proved require look_the_same(a, b, clearance, sent)
+fn follow_twice(a: State, b: State, clearance: Audience, whole: [Text], link: Name, all: [Lead]) {
+  proved require look_the_same(a, b, clearance, whole)
   proved require every lead in all {
-    if lead.likeness is :repaired { sent.has(lead.name.text) }
+    if lead.likeness is :repaired { whole.has(lead.name.text) }
   }
 
   claim follow(a, clearance, link, all) == follow(b, clearance, link, all)
@@ -92,29 +91,33 @@ fn follow_twice(a: State, b: State, clearance: Audience, sent: [Text], link: Nam
   prove in_a == in_b
 }
 
-proof fn same_reading(a: State, b: State, clearance: Audience, sent: [Text], readings: [Text]) {
-  require a.is_consistent(), b.is_consistent(), look_the_same(a, b, clearance, sent)
-  require damage.variants(readings) == sent
+proof fn same_reading(a: State, b: State, clearance: Audience, readings: Readings) {
+  require a.is_consistent(), b.is_consistent(), look_the_same(a, b, clearance, readings.texts)
   claim if best_reading(a, clearance, readings) returns in_a
       and best_reading(b, clearance, readings) returns in_b {
     in_a == in_b
   }
 
   // Each of the two ways to choose a reading only asks about files that may be read.
-  if least_repaired_first(readings) returns ranked { same_address(a, b, clearance, sent, ranked) }
-  if most_repaired_first(readings) returns ranked { same_resembling(a, b, clearance, sent, ranked) }
+  if readings.least_repaired_first() returns ranked {
+    same_address(a, b, clearance, readings.texts, ranked)
+  }
+
+  if readings.most_repaired_first() returns ranked {
+    same_resembling(a, b, clearance, readings.texts, ranked)
+  }
 }
 
-proof fn same_address(a: State, b: State, clearance: Audience, sent: [Text], readings: [Text]) {
-  require look_the_same(a, b, clearance, sent), every reading in readings { sent.has(reading) }
+proof fn same_address(a: State, b: State, clearance: Audience, whole: [Text], readings: [Text]) {
+  require look_the_same(a, b, clearance, whole), every reading in readings { whole.has(reading) }
   claim if first_address(a, clearance, readings) returns in_a
       and first_address(b, clearance, readings) returns in_b {
     in_a == in_b
   }
 }
 
-proof fn same_resembling(a: State, b: State, clearance: Audience, sent: [Text], readings: [Text]) {
-  require a.is_consistent(), b.is_consistent(), look_the_same(a, b, clearance, sent)
+proof fn same_resembling(a: State, b: State, clearance: Audience, whole: [Text], readings: [Text]) {
+  require a.is_consistent(), b.is_consistent(), look_the_same(a, b, clearance, whole)
   claim if first_resembling(a, clearance, readings) returns in_a
       and first_resembling(b, clearance, readings) returns in_b {
     in_a == in_b
