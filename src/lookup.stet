@@ -179,7 +179,7 @@ pub fn resolve(state: State, clearance: Audience, link: Str) -> Answer {
     if is_no_address
         and pin_choice.is_first_pin(state, clearance, link, spelling)
         and state.pinned_at(clearance, spelling) is some((id, file)) {
-      if not pin_choice.has_free_way(id, matches) {
+      if not verdict.has_free_way(id, matches) {
         result is :withdrawn(_, _) | :not_found(_)
       } else if file.withdrawal is some(why) {
         result is :withdrawn(address, told) and address == file.address and told == why

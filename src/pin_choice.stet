@@ -5,14 +5,7 @@ import ./pins { is_same_link }
 import ./readings { Readings, is_less_repaired }
 import ./search
 import ./state { Attachment, State }
-import ./verdict { Match }
-
-// No withdrawn file but this one shares more than its file name with the link.
-pub spec fn has_free_way(id: Str, matches: [Match]) -> Bool {
-  every found in matches {
-    if found.is_withdrawn and found.likeness is not :moved { found.attachment_id == id }
-  }
-}
+import ./verdict { Match, has_free_way, has_withdrawn_rival }
 
 // Of the link's pins to files that may be read, the one with this spelling comes first.
 pub spec fn is_first_pin(state: State, clearance: Audience, link: Str, spelling: Str) -> Bool {
@@ -109,7 +102,7 @@ fn first_spelling(state: State, clearance: Audience, link: Str) -> Text? {
 fn first_pinned(state: State, clearance: Audience, ranked: [Text], matches: [Match]) -> Text? {
   ranked[
     try ranked.find_where(reading => {
-      pin_on(state, clearance, reading) is some((id, _)) and not is_stopped(id, matches)
+      pin_on(state, clearance, reading) is some((id, _)) and not has_withdrawn_rival(id, matches)
     })
   ]
 }
@@ -118,11 +111,6 @@ fn loses_to_address(state: State, clearance: Audience, ranked: [Text], link: Str
   state.readable_at(clearance, plain_link(link)) is not none or ranked.any(reading => {
     state.readable_at(clearance, reading) is not none and not is_less_repaired(link, reading)
   })
-}
-
-// Returns whether a withdrawn file, other than the pinned one, is close enough to stop a guess.
-pub fn is_stopped(pinned_id: Str, matches: [Match]) -> Bool {
-  matches.any(it => it.is_withdrawn and it.likeness is not :moved and it.attachment_id != pinned_id)
 }
 
 // Each of these readings has the same pins to readable files in both states, however their slashes

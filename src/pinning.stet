@@ -6,11 +6,11 @@ import server/verbs { Verbs }
 import ./access { Editor }
 import ./address { Address, plain_link }
 import ./names { numbers_of }
-import ./pin_choice
 import ./pins { Pin, PinnedLink }
 import ./readings { Readings }
 import ./search
 import ./state { State, database }
+import ./verdict
 
 pub fn add_routes(edit router: http.Router<Text>) {
   router.read("GET /pins", list)
@@ -57,7 +57,7 @@ fn file_to_pin(state: State, new: NewPin) -> Text {
   }
 
   readings = Readings(link)
-  if pin_choice.is_stopped(id, search.find(state, :staff, readings).matches) {
+  if verdict.has_withdrawn_rival(id, search.find(state, :staff, readings).matches) {
     fail error.conflict("that link resembles a withdrawn file", code: "matches_withdrawn")
   }
 

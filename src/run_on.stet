@@ -4,7 +4,6 @@ import ./address { max_address_bytes }
 import ./extensions
 import ./likeness
 import ./names { Name, numbers_of }
-import ./pin_choice
 import ./readings { Readings }
 import ./revisions
 import ./search { Findings }
@@ -67,7 +66,7 @@ pub fn clear_match(
 
   // A redirect passes no withdrawn file that was found, or that fits another reading.
   claim if result is some(chosen) and not chosen.is_withdrawn {
-    pin_choice.has_free_way(chosen.attachment_id, findings.matches)
+    verdict.has_free_way(chosen.attachment_id, findings.matches)
       and every front in fronts(readings) {
         if state.seen_at(clearance, front)?.1.withdrawal is not none {
           chosen.address.starts_with(front)
@@ -87,7 +86,7 @@ pub fn clear_match(
   if matches.any(it => has_revision_after(address, it.address)) { return none }
   if chosen.is_withdrawn { return chosen }
 
-  may_mean_withdrawn = pin_choice.is_stopped(chosen.attachment_id, matches)
+  may_mean_withdrawn = verdict.has_withdrawn_rival(chosen.attachment_id, matches)
     or has_withdrawn_twin(state, clearance, address, candidates)
     or runs_into_withdrawn(state, clearance, address, text)
   if may_mean_withdrawn { none } else { chosen }

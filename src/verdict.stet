@@ -130,6 +130,19 @@ pub spec fn offers_all(link: Name, matches: [Match], offered: [Match]) -> Bool {
   }
 }
 
+// No withdrawn file but this one shares more than its file name with the link.
+pub spec fn has_free_way(id: Str, matches: [Match]) -> Bool {
+  every found in matches {
+    if found.is_withdrawn and found.likeness is not :moved { found.attachment_id == id }
+  }
+}
+
+// Returns whether another file that's withdrawn is close enough to stop a redirect to this one, by
+// a pin or by run-on text.
+pub fn has_withdrawn_rival(id: Str, matches: [Match]) -> Bool {
+  matches.any(it => it.is_withdrawn and it.likeness is not :moved and it.attachment_id != id)
+}
+
 // Returns whether any file but this one would be among the choices.
 pub fn offers_another(link: Name, matches: [Match], id: Str) -> Bool {
   matches.any(it => it.attachment_id != id and keeps_version(link, it))
