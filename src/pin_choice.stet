@@ -1,9 +1,10 @@
 // Decides which pin applies to a link, if any.
+part privacy/pin_choice
+
 import ./access { Audience }
 import ./address { plain_link }
 import ./pins { is_same_link }
 import ./readings { Readings, is_less_repaired }
-import ./search
 import ./state { Attachment, State }
 import ./verdict { Match, has_free_way, has_withdrawn_rival }
 
@@ -57,7 +58,7 @@ pub fn pinned_file(
     }
   }
 
-  // It reads nothing else that's stored, which src/privacy.stet relies on.
+  // It reads nothing else that's stored, which src/privacy/pin_choice.stet relies on.
   claim identical(
     result,
     if state.addresses.has(readings.sent) {
@@ -111,68 +112,4 @@ fn loses_to_address(state: State, clearance: Audience, ranked: [Text], link: Str
   state.readable_at(clearance, plain_link(link)) is not none or ranked.any(reading => {
     state.readable_at(clearance, reading) is not none and not is_less_repaired(link, reading)
   })
-}
-
-// Each of these readings has the same pins to readable files in both states, however their slashes
-// are spelled. Without its extra slashes, it's the address of the same readable file, or of none.
-pub spec fn have_same_pins(a: State, b: State, clearance: Audience, readings: [Text]) -> Bool {
-  every reading in readings {
-    identical(a.seen_at(clearance, plain_link(reading)), b.seen_at(clearance, plain_link(reading)))
-      and every spelling: Text {
-        if is_same_link(spelling, reading) {
-          identical(a.pinned_at(clearance, spelling), b.pinned_at(clearance, spelling))
-            and (a.pinned_at(clearance, spelling) is none
-              or a.pins.row(spelling) == b.pins.row(spelling))
-        }
-      }
-  }
-}
-
-// Compares two runs, for src/privacy.stet.
-pub proof fn same_pin(
-  a: State,
-  b: State,
-  clearance: Audience,
-  readings: Readings,
-  matches: [Match],
-) {
-  require search.look_the_same(a, b, clearance, readings.texts)
-  require have_same_pins(a, b, clearance, readings.texts)
-  require a.addresses.has(readings.sent) == b.addresses.has(readings.sent)
-  claim if pinned_file(a, clearance, readings, matches) returns in_a
-      and pinned_file(b, clearance, readings, matches) returns in_b {
-    identical(in_a, in_b)
-  }
-
-  if readings.in_pin_order() returns ranked { same_best(a, b, clearance, ranked, matches) }
-}
-
-proof fn same_best(a: State, b: State, clearance: Audience, ranked: [Text], matches: [Match]) {
-  require have_same_pins(a, b, clearance, ranked)
-  require every it in ranked {
-    identical(a.seen_at(clearance, it), b.seen_at(clearance, it))
-  }
-
-  claim if best_pin(a, clearance, ranked, matches) returns in_a
-      and best_pin(b, clearance, ranked, matches) returns in_b {
-    identical(in_a, in_b)
-  }
-
-  prove every reading in ranked {
-    if pin_on(a, clearance, reading) returns in_a and pin_on(b, clearance, reading) returns in_b {
-      identical(in_a, in_b)
-    }
-  }
-
-  prove if first_pinned(a, clearance, ranked, matches) returns in_a
-      and first_pinned(b, clearance, ranked, matches) returns in_b {
-    in_a == in_b
-  }
-
-  prove every link in ranked {
-    if loses_to_address(a, clearance, ranked, link) returns in_a
-        and loses_to_address(b, clearance, ranked, link) returns in_b {
-      in_a == in_b
-    }
-  }
 }

@@ -3,10 +3,11 @@
 // but main imports it so that it's proved.
 import ./access { Audience }
 import ./lookup
-import ./pin_choice { have_same_pins }
+import ./pin_choice
+import ./privacy/assumptions { have_same_pins, look_the_same }
 import ./readings { Readings }
 import ./run_on
-import ./search { look_the_same }
+import ./search
 import ./state { State }
 
 // The two states may differ in any hidden file or name that wasn't sent, or in which there are. So

@@ -1,5 +1,5 @@
 // Finds the files that resemble a link, among those that the caller may read.
-part search_twice
+part privacy/search
 
 import ./access { Audience, may_read }
 import ./address { max_address_bytes }
@@ -122,7 +122,7 @@ pub fn find(state: State, clearance: Audience, readings: Readings) -> Findings {
     }
   }
 
-  // It reads nothing else that's stored, which src/search_twice.stet relies on.
+  // It reads nothing else that's stored, which src/privacy/search.stet relies on.
   claim if repaired.size <= 1_024 {
     result.matches == matches_from(
       state,

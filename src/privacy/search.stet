@@ -1,35 +1,7 @@
-// Compares two runs of the search, for src/privacy.stet. The server never calls this.
+// A step of the proof in src/privacy.stet.
 part of search
 
-// The same files may be read at the same addresses, leaving out the names that the caller could
-// never see and didn't send, and the indexes give the same leads. That hidden files and names add
-// no leads and crowd out none is only tested, since a proof doesn't know a walk's order.
-pub spec fn look_the_same(a: State, b: State, clearance: Audience, whole: [Text]) -> Bool {
-  has_same_files = every address: Text {
-    identical(a.searched_at(clearance, address), b.searched_at(clearance, address))
-      and if whole.has(address) {
-        identical(a.seen_at(clearance, address), b.seen_at(clearance, address))
-      }
-  }
-
-  has_same_leads = every link: Name {
-    every others: List<Text> {
-      if leads.all(a.addresses, a.corrections, clearance, link, others) returns of_a
-          and leads.all(b.addresses, b.corrections, clearance, link, others) returns of_b {
-        of_a == of_b
-      }
-    }
-  }
-
-  has_same_namesakes = every link: Name {
-    if leads.withdrawn_namesakes(a.addresses, clearance, link) returns of_a
-        and leads.withdrawn_namesakes(b.addresses, clearance, link) returns of_b {
-      of_a == of_b
-    }
-  }
-
-  has_same_files and has_same_leads and has_same_namesakes
-}
+import ./assumptions { look_the_same }
 
 // This and the next two aren't lemmas, since a proof only knows that a loop's calls return if the
 // code has made them.

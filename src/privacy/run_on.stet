@@ -1,0 +1,82 @@
+// A step of the proof in src/privacy.stet.
+part of run_on
+
+import ./assumptions { look_the_same }
+
+pub proof fn same_match(
+  a: State,
+  b: State,
+  clearance: Audience,
+  readings: Readings,
+  findings: Findings,
+) {
+  require a.is_consistent(), b.is_consistent(), look_the_same(a, b, clearance, fronts(readings))
+  require every front in fronts(readings) {
+    look_the_same(a, b, clearance, longer_starts(readings, front))
+  }
+
+  claim if clear_match(a, clearance, readings, findings) returns in_a
+      and clear_match(b, clearance, readings, findings) returns in_b {
+    in_a == in_b
+  }
+
+  same_fits(a, b, clearance, fronts(readings))
+
+  prove every front in fronts(readings) {
+    if begins_with_longer(a, clearance, readings, front) returns in_a
+        and begins_with_longer(b, clearance, readings, front) returns in_b {
+      in_a == in_b
+    }
+  }
+
+  prove every address: Text {
+    every text: Text {
+      if runs_into_withdrawn(a, clearance, address, text) returns in_a
+          and runs_into_withdrawn(b, clearance, address, text) returns in_b {
+        in_a == in_b
+      }
+    }
+  } by {
+    same_withdrawn(a, b, clearance, fronts(readings), address, text)
+  }
+}
+
+proof fn same_fits(a: State, b: State, clearance: Audience, candidates: [Text]) {
+  require every it in candidates {
+    identical(a.seen_at(clearance, it), b.seen_at(clearance, it))
+  }
+
+  claim if longest_address(a, clearance, candidates) returns in_a
+      and longest_address(b, clearance, candidates) returns in_b {
+    in_a == in_b
+  }
+
+  claim every address: Text {
+    if has_withdrawn_twin(a, clearance, address, candidates) returns in_a
+        and has_withdrawn_twin(b, clearance, address, candidates) returns in_b {
+      in_a == in_b
+    }
+  }
+}
+
+proof fn same_withdrawn(
+  a: State,
+  b: State,
+  clearance: Audience,
+  whole: [Text],
+  address: Str,
+  text: Str,
+) {
+  require a.is_consistent(), b.is_consistent(), look_the_same(a, b, clearance, whole)
+  claim if runs_into_withdrawn(a, clearance, address, text) returns in_a
+      and runs_into_withdrawn(b, clearance, address, text) returns in_b {
+    in_a == in_b
+  }
+
+  prove every name: Name {
+    if search.resembles_withdrawn(a, clearance, name) returns in_a
+        and search.resembles_withdrawn(b, clearance, name) returns in_b {
+      in_a == in_b
+    }
+  }
+}
