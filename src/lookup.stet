@@ -4,6 +4,7 @@ import ./address { Address, plain_link }
 import ./names { Name, numbers_of }
 import ./pin_choice
 import ./pins { is_same_link }
+import ./reading_choice
 import ./readings { Readings }
 import ./run_on
 import ./search { Findings, is_readable_as, is_sound, is_stored }
@@ -103,7 +104,7 @@ pub fn resolve(state: State, clearance: Audience, link: Str) -> Answer {
   // whole. Only run-on text leads anywhere from a link that's too long to be searched for.
   claim if state.is_consistent()
       and result is :guessed(_)
-      and search.best_reading(state, clearance, readings).size <= 1_024 {
+      and reading_choice.best_reading(state, clearance, readings).size <= 1_024 {
     every reading in readings.texts {
       if reading.size <= 1_024 and Name(reading) returns name {
         not is_stored(state, clearance, name, is_withdrawn: true)
@@ -112,7 +113,7 @@ pub fn resolve(state: State, clearance: Audience, link: Str) -> Answer {
   }
 
   // Whatever is guessed or offered has the version that the link has, once its damage is undone.
-  spec repaired = Name(search.best_reading(state, clearance, readings))
+  spec repaired = Name(reading_choice.best_reading(state, clearance, readings))
   claim match result {
     :guessed(chosen) => numbers_of(chosen.target.text) == numbers_of(repaired.text)
       or has_version_in_front(readings, fronts, chosen.target.text)
@@ -202,7 +203,7 @@ pub fn resolve(state: State, clearance: Audience, link: Str) -> Answer {
   claim if result is :pinned(_) { not search.has_close(matches, true) }
   claim if state.is_consistent()
       and result is :pinned(_)
-      and search.best_reading(state, clearance, readings).size <= 1_024 {
+      and reading_choice.best_reading(state, clearance, readings).size <= 1_024 {
     every reading in readings.texts {
       if reading.size <= 1_024 and Name(reading) returns name {
         not is_stored(state, clearance, name, is_withdrawn: true)

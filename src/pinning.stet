@@ -7,6 +7,7 @@ import ./access { Editor }
 import ./address { Address, plain_link }
 import ./names { numbers_of }
 import ./pins { Pin, PinnedLink }
+import ./reading_choice
 import ./readings { Readings }
 import ./search
 import ./state { State, database }
@@ -61,7 +62,7 @@ fn file_to_pin(state: State, new: NewPin) -> Text {
     fail error.conflict("that link resembles a withdrawn file", code: "matches_withdrawn")
   }
 
-  repaired = search.best_reading(state, :staff, readings)
+  repaired = reading_choice.best_reading(state, :staff, readings)
   error.check(
     new.other_version or numbers_of(repaired) == numbers_of(file.address),
     "the link's numbers aren't the file's, so this needs other_version",
