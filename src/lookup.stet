@@ -1,13 +1,14 @@
 // Works out what a link leads to, for one caller.
 import ./access { Audience, may_read }
 import ./address { Address, plain_link }
+import ./matching { has_close, is_readable_as, is_sound }
 import ./names { Name, numbers_of }
 import ./pin_choice
 import ./pins { is_same_link }
 import ./reading_choice
 import ./readings { Readings }
 import ./run_on
-import ./search { Findings, is_readable_as, is_sound, is_stored }
+import ./search { Findings, is_stored }
 import ./state { Attachment, State, Withdrawal }
 import ./verdict { Match, is_clear, is_same_version, offers_all }
 
@@ -200,7 +201,7 @@ pub fn resolve(state: State, clearance: Audience, link: Str) -> Answer {
   }
 
   // A pin leads past no withdrawn file that the search found, or that's spelled like the link.
-  claim if result is :pinned(_) { not search.has_close(matches, true) }
+  claim if result is :pinned(_) { not has_close(matches, true) }
   claim if state.is_consistent()
       and result is :pinned(_)
       and reading_choice.best_reading(state, clearance, readings).size <= 1_024 {

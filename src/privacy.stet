@@ -3,6 +3,7 @@
 // but main imports it so that it's proved.
 import ./access { Audience }
 import ./lookup
+import ./matching
 import ./pin_choice
 import ./privacy/assumptions { have_same_pins, look_the_same }
 import ./readings { Readings }
@@ -39,7 +40,7 @@ pub fn hidden_files_change_no_answer(
   prove every each in found.matches {
     identical(a.attachments.row(each.attachment_id), b.attachments.row(each.attachment_id))
   } by {
-    prove search.is_sound(a, clearance, each)
+    prove matching.is_sound(a, clearance, each)
     prove a.id_at(each.target.text) == some(each.attachment_id)
     prove identical(a.seen_at(clearance, each.target.text), b.seen_at(clearance, each.target.text))
   }

@@ -5,6 +5,7 @@ import ./access { Audience }
 import ./address { max_address_bytes }
 import ./extensions
 import ./likeness
+import ./matching
 import ./names { Name, numbers_of }
 import ./readings { Readings }
 import ./revisions
@@ -46,8 +47,8 @@ pub fn clear_match(
 ) -> Match? {
   // It's the longest address in front of run-on text, of a file that the caller may read.
   claim if result is some(chosen) {
-    search.is_sound(state, clearance, chosen)
-      and search.is_just(state, chosen.address, chosen)
+    matching.is_sound(state, clearance, chosen)
+      and matching.is_just(state, chosen.address, chosen)
       and fronts(readings).has(chosen.address)
       and every front in fronts(readings) {
         if state.seen_at(clearance, front) is not none { front.size <= chosen.address.size }
@@ -79,7 +80,7 @@ pub fn clear_match(
   Findings { link, matches } = findings
   candidates = fronts(readings)
   address = try longest_address(state, clearance, candidates)
-  chosen = try search.exact_match(state, clearance, address)
+  chosen = try matching.exact_match(state, clearance, address)
   if verdict.offers_another(link, matches, chosen.attachment_id) { return none }
 
   text = text_after(address, readings)

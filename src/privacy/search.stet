@@ -38,27 +38,11 @@ fn match_twice(a: State, b: State, clearance: Audience, whole: [Text], link: Nam
   claim matches_from(a, clearance, link, all) == matches_from(b, clearance, link, all)
 
   _ = (matches_from(a, clearance, link, all), matches_from(b, clearance, link, all))
-  follow_twice(a, b, clearance, whole, link, all)
+  matching.follow_twice(a, b, clearance, whole, link, all)
   (of_a, of_b) = (
     leads.withdrawn_namesakes(a.addresses, clearance, link),
     leads.withdrawn_namesakes(b.addresses, clearance, link),
   )
   prove of_a == of_b
-  follow_twice(a, b, clearance, whole, link, of_a)
-}
-
-fn follow_twice(a: State, b: State, clearance: Audience, whole: [Text], link: Name, all: [Lead]) {
-  proved require look_the_same(a, b, clearance, whole)
-  proved require every lead in all {
-    if lead.likeness is :repaired { whole.has(lead.name.text) }
-  }
-
-  claim follow(a, clearance, link, all) == follow(b, clearance, link, all)
-
-  (in_a, in_b) = (follow(a, clearance, link, all), follow(b, clearance, link, all))
-  prove every lead in all {
-    match_for(a, clearance, link, lead) == match_for(b, clearance, link, lead)
-  }
-
-  prove in_a == in_b
+  matching.follow_twice(a, b, clearance, whole, link, of_a)
 }
