@@ -1,8 +1,11 @@
 // Turns recurring failures into proposed corrections. Each failure nominates the corrections that
 // would lead it to a file of the same name. The most popular are then tried on every failure.
+import ./access { Audience }
 import ./corrections { Correction, Folder, Rewrite }
 import ./dismissals
+import ./leads
 import ./lookup
+import ./matching { follow, is_sound }
 import ./misses { Miss }
 import ./names { Name }
 import ./pin_choice
@@ -117,12 +120,12 @@ fn try_out(state: State, candidates: [Correction], failures: [Failure]) -> List<
   var proposals = candidates.map(correction => Proposal { correction })
   for failure in failures {
     (miss, link) = (failure.miss, Name(failure.repaired))
-    gains = rewrites.map(it => search.corrected_matches(state, miss.clearance, link, it))
+    gains = rewrites.map(it => corrected_matches(state, miss.clearance, link, it))
     if gains.all(it => it.is_empty()) { continue }
 
     readings = Readings(miss.link)
     matches = search.find(state, miss.clearance, readings).matches
-    doubts = search.corrected_doubts(state, miss.clearance, readings, link, rewrites)
+    doubts = corrected_doubts(state, miss.clearance, readings, link, rewrites)
     for at, gained in gains {
       if gained.is_empty() { continue }
       chosen = verdict.clear_match(link, matches + gained + doubts[at]) else continue
@@ -131,6 +134,35 @@ fn try_out(state: State, candidates: [Correction], failures: [Failure]) -> List<
   }
 
   proposals
+}
+
+// Returns the files that one correction leads this link to.
+fn corrected_matches(
+  state: State,
+  clearance: Audience,
+  link: Name,
+  rewrite: Rewrite,
+) -> List<Match> {
+  claim every found in result { is_sound(state, clearance, found) }
+
+  follow(state, clearance, link, leads.corrected(state.addresses, clearance, link, rewrite))
+}
+
+// Returns the withdrawn files that each of these corrections leads the link's other readings to.
+fn corrected_doubts(
+  state: State,
+  clearance: Audience,
+  readings: Readings,
+  link: Name,
+  rewrites: [Rewrite],
+) -> List<List<Match>> {
+  others = search.other_readings(readings, link.text).map(reading => Name(reading))
+  rewrites.map(rewrite => {
+    all = others.flat_map(
+      other => leads.corrected_doubts(state.addresses, clearance, other, rewrite)
+    )
+    follow(state, clearance, link, all)
+  })
 }
 
 fn Proposal.add_rescue(edit self, miss: Miss, address: Str) {

@@ -4,9 +4,11 @@ part privacy/run_on
 import ./access { Audience }
 import ./address { max_address_bytes }
 import ./extensions
-import ./likeness
+import ./leads
+import ./likeness { is_spelled_like }
 import ./matching
 import ./names { Name, numbers_of }
+import ./nearby
 import ./readings { Readings }
 import ./revisions
 import ./search { Findings }
@@ -170,8 +172,21 @@ fn runs_into_withdrawn(state: State, clearance: Audience, address: Str, text: St
   key = Name(address).key
   fronts_of("{address}{text}").any(front => {
     name = Name(front)
-    name.key.size > key.size and search.resembles_withdrawn(state, clearance, name)
+    name.key.size > key.size and resembles_withdrawn(state, clearance, name)
   })
+}
+
+// Returns whether a withdrawn file that may be read has an address that's spelled like this name.
+fn resembles_withdrawn(state: State, clearance: Audience, name: Name) -> Bool {
+  claim if state.is_consistent() {
+    result == any address: Text {
+      state.searched_at(clearance, address)?.1.withdrawal is not none
+        and nearby.is_indexable(address)
+        and is_spelled_like(name, Name(address))
+    }
+  }
+
+  leads.withdrawn_shelves(clearance).any(shelf => nearby.finds_alike(state.addresses, shelf, name))
 }
 
 // Returns all that stands in front of run-on text, in any reading of the link.

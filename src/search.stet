@@ -2,7 +2,6 @@
 part privacy/search
 
 import ./access { Audience, may_read }
-import ./corrections { Rewrite }
 import ./leads { Lead }
 import ./likeness { is_spelled_like }
 import ./matching { follow, has_close, has_exact, is_sound }
@@ -150,48 +149,7 @@ fn matches_from(state: State, clearance: Audience, link: Name, all: [Lead]) -> L
   matches + follow(state, clearance, link, namesakes)
 }
 
-// Returns whether a withdrawn file that may be read has an address that's spelled like this name.
-pub fn resembles_withdrawn(state: State, clearance: Audience, name: Name) -> Bool {
-  claim if state.is_consistent() {
-    result == any address: Text {
-      state.searched_at(clearance, address)?.1.withdrawal is not none
-        and nearby.is_indexable(address)
-        and is_spelled_like(name, Name(address))
-    }
-  }
-
-  leads.withdrawn_shelves(clearance).any(shelf => nearby.finds_alike(state.addresses, shelf, name))
-}
-
-fn other_readings(readings: Readings, best: Str) -> List<Text> {
+// Returns the readings besides the repaired link. Only withdrawn files are looked for under these.
+pub fn other_readings(readings: Readings, best: Str) -> List<Text> {
   readings.texts.filter(other => other != best and other.size <= max_link_bytes)
-}
-
-// Returns the files that one correction leads this link to.
-pub fn corrected_matches(
-  state: State,
-  clearance: Audience,
-  link: Name,
-  rewrite: Rewrite,
-) -> List<Match> {
-  claim every found in result { is_sound(state, clearance, found) }
-
-  follow(state, clearance, link, leads.corrected(state.addresses, clearance, link, rewrite))
-}
-
-// Returns the withdrawn files that each of these corrections leads the link's other readings to.
-pub fn corrected_doubts(
-  state: State,
-  clearance: Audience,
-  readings: Readings,
-  link: Name,
-  rewrites: [Rewrite],
-) -> List<List<Match>> {
-  others = other_readings(readings, link.text).map(reading => Name(reading))
-  rewrites.map(rewrite => {
-    all = others.flat_map(
-      other => leads.corrected_doubts(state.addresses, clearance, other, rewrite)
-    )
-    follow(state, clearance, link, all)
-  })
 }

@@ -74,8 +74,8 @@ proof fn same_withdrawn(
   }
 
   prove every name: Name {
-    if search.resembles_withdrawn(a, clearance, name) returns in_a
-        and search.resembles_withdrawn(b, clearance, name) returns in_b {
+    if resembles_withdrawn(a, clearance, name) returns in_a
+        and resembles_withdrawn(b, clearance, name) returns in_b {
       in_a == in_b
     }
   }
