@@ -90,7 +90,7 @@ pub fn resolve(state: State, clearance: Audience, link: Str) -> Answer {
   }
 
   // No other file that was found fits as well as a guess, and none that's close is withdrawn.
-  spec matches = search.find(state, clearance, readings).matches
+  spec matches = investigate(state, clearance, readings).matches
   claim if result is :guessed(chosen) {
     every other in matches {
       if other.attachment_id != chosen.attachment_id {
@@ -213,7 +213,7 @@ pub fn resolve(state: State, clearance: Audience, link: Str) -> Answer {
   }
 
   // Run-on text changes no answer that a pin or the search gives.
-  spec searched = search.find(state, clearance, readings).link
+  spec searched = investigate(state, clearance, readings).link
   spec pin = pin_choice.pinned_file(state, clearance, readings, matches)
   spec clear = verdict.clear_match(searched, matches)
   claim if pin is some(file) {
@@ -260,7 +260,7 @@ pub fn resolve(state: State, clearance: Audience, link: Str) -> Answer {
 
 fn rescue(state: State, clearance: Audience, sent: Str) -> Answer {
   readings = Readings(sent)
-  findings = search.find(state, clearance, readings)
+  findings = investigate(state, clearance, readings)
   Findings { link, matches } = findings
   if pin_choice.pinned_file(state, clearance, readings, matches) is some(file) {
     if file.withdrawal is some(withdrawal) { return :withdrawn(file.address, withdrawal) }
@@ -290,4 +290,15 @@ pub fn meant_match(
 ) -> Match? {
   verdict.clear_match(findings.link, findings.matches)
     else run_on.clear_match(state, clearance, readings, findings)
+}
+
+// Returns all the files that count for or against a link. One search is enough, unless it would
+// have a typo acted on. That's the weakest clear case, which a withdrawn namesake in any folder
+// stops.
+pub fn investigate(state: State, clearance: Audience, readings: Readings) -> Findings {
+  findings = search.find(state, clearance, readings)
+  Findings { link, matches } = findings
+  is_clear_typo = verdict.clear_match(link, matches)?.likeness is some(:one_typo)
+  if not is_clear_typo { return findings }
+  Findings { matches: matches + search.withdrawn_namesakes(state, clearance, link), link }
 }

@@ -2,6 +2,7 @@
 // never see and all dismissals make no difference to what their link gets. Nothing calls this code,
 // but main imports it so that it's proved.
 import ./access { Audience }
+import ./leads
 import ./lookup
 import ./matching
 import ./pin_choice
@@ -31,12 +32,12 @@ pub fn hidden_files_change_no_answer(
   claim result
 
   readings = Readings(link)
-  search.find_twice(a, b, clearance, readings)
+  investigate_twice(a, b, clearance, readings)
   _ = run_on.fronts(readings)
-  proof run_on.same_match(a, b, clearance, readings, search.find(a, clearance, readings))
+  proof run_on.same_match(a, b, clearance, readings, lookup.investigate(a, clearance, readings))
   (in_a, in_b) = (lookup.resolve(a, clearance, link), lookup.resolve(b, clearance, link))
   prove identical(a.seen_at(clearance, link), b.seen_at(clearance, link))
-  spec found = search.find(a, clearance, readings)
+  spec found = lookup.investigate(a, clearance, readings)
   prove every each in found.matches {
     identical(a.attachments.row(each.attachment_id), b.attachments.row(each.attachment_id))
   } by {
@@ -54,4 +55,20 @@ pub fn hidden_files_change_no_answer(
   is_exception = a.addresses.has(link) != b.addresses.has(link)
     and (in_a is :not_found(_)) != (in_b is :not_found(_))
   proof_only(is_exception or identical(in_a, in_b))
+}
+
+fn investigate_twice(a: State, b: State, clearance: Audience, readings: Readings) {
+  proved require a.is_consistent(), b.is_consistent()
+  proved require look_the_same(a, b, clearance, readings.texts)
+  claim lookup.investigate(a, clearance, readings) == lookup.investigate(b, clearance, readings)
+
+  (in_a, in_b) =
+    (lookup.investigate(a, clearance, readings), lookup.investigate(b, clearance, readings))
+  search.find_twice(a, b, clearance, readings)
+  (of_a, of_b) = (
+    leads.withdrawn_namesakes(a.addresses, clearance, in_a.link),
+    leads.withdrawn_namesakes(b.addresses, clearance, in_b.link),
+  )
+  prove of_a == of_b
+  matching.follow_twice(a, b, clearance, readings.texts, in_a.link, of_a)
 }

@@ -68,7 +68,7 @@ pub fn propose(state: State, misses: [Miss]) -> List<Proposal> {
     if state.addresses.has(miss.link) { continue }
     if dismissals.has_link(state.dismissals, miss.link) { continue }
     readings = Readings(miss.link)
-    findings = search.find(state, miss.clearance, readings)
+    findings = lookup.investigate(state, miss.clearance, readings)
     if lookup.meant_match(state, miss.clearance, readings, findings) is not none { continue }
     pinned = pin_choice.pinned_file(state, miss.clearance, readings, findings.matches)
     if pinned is not none { continue }
@@ -124,7 +124,7 @@ fn try_out(state: State, candidates: [Correction], failures: [Failure]) -> List<
     if gains.all(it => it.is_empty()) { continue }
 
     readings = Readings(miss.link)
-    matches = search.find(state, miss.clearance, readings).matches
+    matches = lookup.investigate(state, miss.clearance, readings).matches
     doubts = corrected_doubts(state, miss.clearance, readings, link, rewrites)
     for at, gained in gains {
       if gained.is_empty() { continue }

@@ -194,7 +194,7 @@ test "a link that would get 404 gets what a look at every address says" (
   for whole in Tail.all.map(tail => "{title.text}{tail.text}") {
     for link in [whole[..], whole.percent_encode(), "{whole}!", whole.replace("n", "N")] {
       readings = Readings(link)
-      Findings { link: name, matches } = search.find(state, clearance, readings)
+      Findings { link: name, matches } = lookup.investigate(state, clearance, readings)
       if state.addresses.has(link) or verdict.clear_match(name, matches) is not none { continue }
 
       (answer, choices) = (lookup.resolve(state, clearance, link), verdict.choices(name, matches))

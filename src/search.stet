@@ -2,7 +2,7 @@
 part privacy/search
 
 import ./access { Audience, may_read }
-import ./leads { Lead }
+import ./leads
 import ./likeness { is_spelled_like }
 import ./matching { follow, has_close, has_exact, is_sound }
 import ./names { Name }
@@ -88,7 +88,7 @@ pub fn find(state: State, clearance: Audience, readings: Readings) -> Findings {
 
   // It reads nothing else that's stored, which src/privacy/search.stet relies on.
   claim if repaired.size <= 1_024 {
-    result.matches == matches_from(
+    result.matches == follow(
       state,
       clearance,
       result.link,
@@ -110,7 +110,7 @@ pub fn find(state: State, clearance: Audience, readings: Readings) -> Findings {
   link = Name(reading)
   others = other_readings(readings, reading)
   all = leads.all(state.addresses, state.corrections, clearance, link, others)
-  matches = matches_from(state, clearance, link, all)
+  matches = follow(state, clearance, link, all)
 
   // A whole address counts on any shelf, and one that's only spelled alike on those that are
   // walked.
@@ -136,20 +136,13 @@ pub fn find(state: State, clearance: Audience, readings: Readings) -> Findings {
   Findings { matches, link }
 }
 
-// The leads only have the namesakes that share the most folders with the link. That's enough for
-// its choices, but a typo may not be acted on while any namesake is withdrawn.
-fn matches_from(state: State, clearance: Audience, link: Name, all: [Lead]) -> List<Match> {
-  claim every is_withdrawn: Bool {
-    has_close(result, is_withdrawn) == has_close(follow(state, clearance, link, all), is_withdrawn)
-  }
-
-  matches = follow(state, clearance, link, all)
-  if verdict.clear_match(link, matches)?.likeness is not some(:one_typo) { return matches }
-  namesakes = leads.withdrawn_namesakes(state.addresses, clearance, link)
-  matches + follow(state, clearance, link, namesakes)
-}
-
 // Returns the readings besides the repaired link. Only withdrawn files are looked for under these.
 pub fn other_readings(readings: Readings, best: Str) -> List<Text> {
   readings.texts.filter(other => other != best and other.size <= max_link_bytes)
+}
+
+// Returns the withdrawn files that have the link's file name and numbers, in any folder. `find`
+// only has the namesakes that share the most folders with the link.
+pub fn withdrawn_namesakes(state: State, clearance: Audience, link: Name) -> List<Match> {
+  follow(state, clearance, link, leads.withdrawn_namesakes(state.addresses, clearance, link))
 }

@@ -26,23 +26,5 @@ pub fn find_twice(a: State, b: State, clearance: Audience, readings: Readings) {
     leads.all(b.addresses, b.corrections, clearance, link, others),
   )
   prove of_a == of_b
-  match_twice(a, b, clearance, readings.texts, link, of_a)
-}
-
-fn match_twice(a: State, b: State, clearance: Audience, whole: [Text], link: Name, all: [Lead]) {
-  proved require look_the_same(a, b, clearance, whole)
-  proved require every lead in all {
-    if lead.likeness is :repaired { whole.has(lead.name.text) }
-  }
-
-  claim matches_from(a, clearance, link, all) == matches_from(b, clearance, link, all)
-
-  _ = (matches_from(a, clearance, link, all), matches_from(b, clearance, link, all))
-  matching.follow_twice(a, b, clearance, whole, link, all)
-  (of_a, of_b) = (
-    leads.withdrawn_namesakes(a.addresses, clearance, link),
-    leads.withdrawn_namesakes(b.addresses, clearance, link),
-  )
-  prove of_a == of_b
-  matching.follow_twice(a, b, clearance, whole, link, of_a)
+  matching.follow_twice(a, b, clearance, readings.texts, link, of_a)
 }
