@@ -253,43 +253,37 @@ pub fn resolve(state: State, clearance: Audience, link: Str) -> Answer {
     }
   }
 
-  (_, attachment) = state.readable_at(clearance, link) else return rescue(state, clearance, link)
-  if attachment.withdrawal is some(withdrawal) { return :withdrawn(link, withdrawal) }
-  if attachment.address == link { :file(attachment) } else { :renamed(attachment.address) }
+  if state.readable_at(clearance, link) is some((_, file)) {
+    if file.withdrawal is some(why) { return :withdrawn(link, why) }
+    return if file.address == link { :file(file) } else { :renamed(file.address) }
+  }
+
+  match rescue(state, clearance, link) {
+    :answered(answer) => answer
+    :failed(findings) => :not_found(verdict.choices(findings.link, findings.matches))
+  }
 }
 
-fn rescue(state: State, clearance: Audience, sent: Str) -> Answer {
+pub type Rescue = answered(Answer) | failed(Findings)
+
+// Tries a pin, then a guess, and then dropping run-on text, for a link that's no readable address.
+pub fn rescue(state: State, clearance: Audience, sent: Str) -> Rescue {
   readings = Readings(sent)
   findings = investigate(state, clearance, readings)
-  Findings { link, matches } = findings
-  if pin_choice.pinned_file(state, clearance, readings, matches) is some(file) {
-    if file.withdrawal is some(withdrawal) { return :withdrawn(file.address, withdrawal) }
-    return :pinned(file.address)
+  if pin_choice.pinned_file(state, clearance, readings, findings.matches) is some(file) {
+    if file.withdrawal is some(why) { return :answered(:withdrawn(file.address, why)) }
+    return :answered(:pinned(file.address))
   }
 
   // The link isn't broken if it's the address of a hidden file, so it mustn't lead to another.
-  if not state.addresses.has(sent)
-      and meant_match(state, clearance, readings, findings) is some(chosen) {
-    attachment = state.attachments.get(chosen.attachment_id) else panic("it was just found")
-    if attachment.withdrawal is some(withdrawal) {
-      return :withdrawn(chosen.target.text, withdrawal)
-    }
+  if state.addresses.has(sent) { return :failed(findings) }
 
-    return :guessed(chosen)
-  }
-
-  :not_found(verdict.choices(link, matches))
-}
-
-// Returns the file that the link clearly meant, pins aside. It may be withdrawn.
-pub fn meant_match(
-  state: State,
-  clearance: Audience,
-  readings: Readings,
-  findings: Findings,
-) -> Match? {
-  verdict.clear_match(findings.link, findings.matches)
+  chosen = verdict.clear_match(findings.link, findings.matches)
     else run_on.clear_match(state, clearance, readings, findings)
+    else return :failed(findings)
+  file = state.attachments.get(chosen.attachment_id) else panic("it was just found")
+  if file.withdrawal is some(why) { return :answered(:withdrawn(chosen.target.text, why)) }
+  :answered(:guessed(chosen))
 }
 
 // Returns all the files that count for or against a link. One search is enough, unless it would

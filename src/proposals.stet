@@ -8,7 +8,6 @@ import ./lookup
 import ./matching { follow, is_sound }
 import ./misses { Miss }
 import ./names { Name }
-import ./pin_choice
 import ./readings { Readings }
 import ./search
 import ./state { State }
@@ -65,13 +64,10 @@ fn Ballot.most_popular(self) -> List<Correction> {
 pub fn propose(state: State, misses: [Miss]) -> List<Proposal> {
   var failures = List<Failure>(), ballot = Ballot {}
   for miss in misses.sorted_by(it => -it.requests) {
+    // No correction can rescue an exact address, even a hidden file's.
     if state.addresses.has(miss.link) { continue }
     if dismissals.has_link(state.dismissals, miss.link) { continue }
-    readings = Readings(miss.link)
-    findings = lookup.investigate(state, miss.clearance, readings)
-    if lookup.meant_match(state, miss.clearance, readings, findings) is not none { continue }
-    pinned = pin_choice.pinned_file(state, miss.clearance, readings, findings.matches)
-    if pinned is not none { continue }
+    :failed(findings) = lookup.rescue(state, miss.clearance, miss.link) else continue
     failures.push(Failure { miss, repaired: findings.link.text })
     for rewrite, correction in nominated_by(findings.link, findings.matches) {
       if corrections.has_rewrite(state.corrections, rewrite) { continue }
