@@ -290,6 +290,20 @@ pub fn rescue(state: State, clearance: Audience, sent: Str) -> Rescue {
 // have a typo acted on. That's the weakest clear case, which a withdrawn namesake in any folder
 // stops.
 pub fn investigate(state: State, clearance: Audience, readings: Readings) -> Findings {
+  // The second search spoils nothing that the first one promises.
+  spec repaired = reading_choice.best_reading(state, clearance, readings)
+  claim result.are_sound(state, clearance, readings)
+  claim if repaired.size <= 1_024 {
+    result.link == Name(repaired)
+      and matching.has_exact(state, clearance, result.link, result.matches)
+  } else {
+    result.matches.is_empty()
+  }
+
+  claim if state.is_consistent() and repaired.size <= 1_024 {
+    has_close(result.matches, true) or search.is_like_no_withdrawn(state, clearance, readings)
+  }
+
   findings = search.find(state, clearance, readings)
   Findings { link, matches } = findings
   is_clear_typo = verdict.clear_match(link, matches)?.likeness is some(:one_typo)

@@ -10,6 +10,7 @@ pub type Readings {
   pub readonly texts: List<Text>,  // Every reading, including those two.
 }
   claim @texts.has(@sent) and @texts.has(@fully_repaired)
+  claim @texts == damage.with_shortcuts(damage.repair_steps(@sent))
 
 pub fn Readings.new(sent: Str) -> Readings {
   claim result.sent == sent

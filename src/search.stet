@@ -42,28 +42,43 @@ pub spec fn is_stored(
   }
 }
 
-pub fn find(state: State, clearance: Audience, readings: Readings) -> Findings {
-  spec repaired = best_reading(state, clearance, readings)
-  claim every found in result.matches { is_sound(state, clearance, found) }
-
-  // A match names an address that the caller could see, or else one that they sent whole.
-  claim if state.is_consistent() {
-    every found in result.matches {
+// Nothing was found that shouldn't be.
+pub spec fn Findings.are_sound(
+  self,
+  state: State,
+  clearance: Audience,
+  readings: Readings,
+) -> Bool {
+  every found in @matches {
+    // It names an address that the caller could see, or else one that they sent whole.
+    is_known =
       state.could_see(clearance, found.target.text) or readings.texts.has(found.target.text)
+
+    // A live file only matches once the link is repaired if it has the link's numbers.
+    is_live_and_whole = found.likeness is :repaired and not found.is_withdrawn
+    is_sound(state, clearance, found)
+      and (if state.is_consistent() { is_known })
+      and if is_live_and_whole { found.target.numbers == @link.numbers }
+  }
+}
+
+// No reading is spelled like a withdrawn file that may be read. A name that the caller could never
+// see only counts if it's whole.
+pub spec fn is_like_no_withdrawn(state: State, clearance: Audience, readings: Readings) -> Bool {
+  every reading in readings.texts {
+    if reading.size <= 1_024 and Name(reading) returns name {
+      not is_stored(state, clearance, name, is_withdrawn: true)
     }
   }
+}
 
+pub fn find(state: State, clearance: Audience, readings: Readings) -> Findings {
+  spec repaired = best_reading(state, clearance, readings)
+  claim result.are_sound(state, clearance, readings)
   claim if repaired.size <= 1_024 {
     result.link == Name(repaired) and has_exact(state, clearance, result.link, result.matches)
   } else {
     result.matches.is_empty()
-  }
-
-  // A live file only matches once the link is repaired if it has the link's numbers.
-  claim every found in result.matches {
-    if found.likeness is :repaired and not found.is_withdrawn {
-      found.target.numbers == result.link.numbers
-    }
   }
 
   // If live files are spelled like the repaired link, one of them is found. So is a withdrawn one.
@@ -77,13 +92,7 @@ pub fn find(state: State, clearance: Audience, readings: Readings) -> Findings {
 
   // For withdrawn files, that holds of every reading.
   claim if state.is_consistent() and repaired.size <= 1_024 {
-    every reading in readings.texts {
-      if reading.size <= 1_024
-          and Name(reading) returns name
-          and is_stored(state, clearance, name, true) {
-        has_close(result.matches, true)
-      }
-    }
+    has_close(result.matches, true) or is_like_no_withdrawn(state, clearance, readings)
   }
 
   // It reads nothing else that's stored, which src/privacy/search.stet relies on.
@@ -144,5 +153,13 @@ pub fn other_readings(readings: Readings, best: Str) -> List<Text> {
 // Returns the withdrawn files that have the link's file name and numbers, in any folder. `find`
 // only has the namesakes that share the most folders with the link.
 pub fn withdrawn_namesakes(state: State, clearance: Audience, link: Name) -> List<Match> {
+  claim every found in result {
+    is_sound(state, clearance, found) and found.likeness is :moved
+  }
+
+  claim if state.is_consistent() {
+    every found in result { state.could_see(clearance, found.target.text) }
+  }
+
   follow(state, clearance, link, leads.withdrawn_namesakes(state.addresses, clearance, link))
 }

@@ -140,6 +140,8 @@ pub spec fn has_free_way(id: Str, matches: [Match]) -> Bool {
 // Returns whether another file that's withdrawn is close enough to stop a redirect to this one, by
 // a pin or by run-on text.
 pub fn has_withdrawn_rival(id: Str, matches: [Match]) -> Bool {
+  claim result == not has_free_way(id, matches)
+
   matches.any(it => it.is_withdrawn and it.likeness is not :moved and it.attachment_id != id)
 }
 
