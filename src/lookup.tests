@@ -1,6 +1,7 @@
 // What a link gets, from a state in memory. The tests for pins, run-on text, versions, revisions
 // and privacy are in files of their own.
 import ./answers { public_answer, summary }
+import ./names { numbers_of }
 import ./samples {
   Damage, SampleCorrection, SampleSave, add_correction, add_corrections, put_file,
   searched_addresses, state_after, state_of,

@@ -3,10 +3,18 @@ part privacy/pin_choice
 
 import ./access { Audience }
 import ./address { plain_link }
+import ./matching
 import ./pins { is_same_link }
 import ./readings { Readings, is_less_repaired }
 import ./state { Attachment, State }
 import ./verdict { Match, has_free_way, has_withdrawn_rival }
+
+// The link has a pin to a file that may be read, whatever extra slashes either has.
+pub spec fn has_pin(state: State, clearance: Audience, link: Str) -> Bool {
+  any spelling: Text {
+    is_same_link(spelling, link) and state.pinned_at(clearance, spelling) is not none
+  }
+}
 
 // Of the link's pins to files that may be read, the one with this spelling comes first.
 pub spec fn is_first_pin(state: State, clearance: Audience, link: Str, spelling: Str) -> Bool {
@@ -56,6 +64,13 @@ pub fn pinned_file(
         and not state.addresses.has(plain_link(readings.sent)) {
       result is some(file) and identical(pinned, file)
     }
+  }
+
+  // Only a withdrawn file keeps a pinned link from its pin.
+  claim if has_pin(state, clearance, readings.sent)
+      and not state.addresses.has(readings.sent)
+      and not state.addresses.has(plain_link(readings.sent)) {
+    result is not none or matching.has_close(matches, is_withdrawn: true)
   }
 
   // It reads nothing else that's stored, which src/privacy/pin_choice.stet relies on.

@@ -15,7 +15,7 @@ import ./verdict { Match }
 // A link that's four times as long as any address, even once it's repaired, resembles none.
 const max_link_bytes = 1_024
 
-// The link without its damage, and the files that resemble that.
+// The repaired link, and the files that resemble it. Both are empty if it's too long.
 pub data Findings { link: Name, matches: List<Match> }
 
 // The address is this reading of the link, or is one that the caller could see and is spelled like
