@@ -107,7 +107,7 @@ fn keeps_version(link: Name, candidate: Match) -> Bool {
     or candidate.target.shape == link.shape
 }
 
-// The rule for a choice as NOTES.md words it. Claims use this and not `keeps_version`, so that a
+// The rule for a choice as README.md words it. Claims use this and not `keeps_version`, so that a
 // slip there can't change them too.
 pub spec fn is_same_version(link: Name, choice: Match) -> Bool {
   (typed, offered) = (link.numbers, choice.target.numbers)

@@ -1,4 +1,4 @@
-// What it means for two states to differ only in what's hidden from a caller.
+// What src/privacy.stet assumes: that two states differ only in what's hidden from a caller.
 import ../access { Audience }
 import ../address { plain_link }
 import ../leads
@@ -7,8 +7,8 @@ import ../pins { is_same_link }
 import ../state { State }
 
 // The same files may be read at the same addresses, leaving out the names that the caller could
-// never see and didn't send, and the indexes give the same leads. That hidden files and names add
-// no leads and crowd out none is only tested, since a proof doesn't know a walk's order.
+// never see and didn't send `whole`, and the indexes give the same leads. That hidden files and
+// names add no leads and crowd out none is only tested, since a proof doesn't know a walk's order.
 pub spec fn look_the_same(a: State, b: State, clearance: Audience, whole: [Text]) -> Bool {
   has_same_files = every address: Text {
     identical(a.searched_at(clearance, address), b.searched_at(clearance, address))

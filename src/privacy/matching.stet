@@ -1,9 +1,9 @@
-// A step of the proof in src/privacy.stet.
+// Step 2 of the proof in src/privacy.stet: hidden files have no say in what a lead matches.
 part of matching
 
 import ./assumptions { look_the_same }
 
-pub fn follow_twice(
+pub fn leads_give_same_matches(
   a: State,
   b: State,
   clearance: Audience,

@@ -1,9 +1,9 @@
-// A step of the proof in src/privacy.stet.
+// Step 5 of the proof in src/privacy.stet: hidden files have no say in which pin is followed.
 part of pin_choice
 
 import ./assumptions { have_same_pins, look_the_same }
 
-pub proof fn same_pin(
+pub proof fn same_pin_is_followed(
   a: State,
   b: State,
   clearance: Audience,
@@ -18,10 +18,18 @@ pub proof fn same_pin(
     identical(in_a, in_b)
   }
 
-  if readings.in_pin_order() returns ranked { same_best(a, b, clearance, ranked, matches) }
+  if readings.in_pin_order() returns ranked {
+    same_pin_ranks_first(a, b, clearance, ranked, matches)
+  }
 }
 
-proof fn same_best(a: State, b: State, clearance: Audience, ranked: [Text], matches: [Match]) {
+proof fn same_pin_ranks_first(
+  a: State,
+  b: State,
+  clearance: Audience,
+  ranked: [Text],
+  matches: [Match],
+) {
   require have_same_pins(a, b, clearance, ranked)
   require every it in ranked {
     identical(a.seen_at(clearance, it), b.seen_at(clearance, it))

@@ -1,9 +1,9 @@
-// A step of the proof in src/privacy.stet.
+// Step 6 of the proof in src/privacy.stet: hidden files have no say in what run-on text leads to.
 part of run_on
 
 import ./assumptions { look_the_same }
 
-pub proof fn same_match(
+pub proof fn same_text_is_dropped(
   a: State,
   b: State,
   clearance: Audience,
@@ -20,7 +20,7 @@ pub proof fn same_match(
     in_a == in_b
   }
 
-  same_fits(a, b, clearance, fronts(readings))
+  same_fronts_are_addresses(a, b, clearance, fronts(readings))
 
   prove every front in fronts(readings) {
     if begins_with_longer(a, clearance, readings, front) returns in_a
@@ -37,11 +37,11 @@ pub proof fn same_match(
       }
     }
   } by {
-    same_withdrawn(a, b, clearance, fronts(readings), address, text)
+    same_longer_names_are_withdrawn(a, b, clearance, fronts(readings), address, text)
   }
 }
 
-proof fn same_fits(a: State, b: State, clearance: Audience, candidates: [Text]) {
+proof fn same_fronts_are_addresses(a: State, b: State, clearance: Audience, candidates: [Text]) {
   require every it in candidates {
     identical(a.seen_at(clearance, it), b.seen_at(clearance, it))
   }
@@ -59,7 +59,7 @@ proof fn same_fits(a: State, b: State, clearance: Audience, candidates: [Text]) 
   }
 }
 
-proof fn same_withdrawn(
+proof fn same_longer_names_are_withdrawn(
   a: State,
   b: State,
   clearance: Audience,
