@@ -34,6 +34,7 @@ pub fn plain_link(link: Str) -> Text {
   if not link.starts_with("/") and not link.contains("//") { return link }
   var plain = ""
   for c in link.chars {
+    // It never outgrows the link, so this returns for any link that a claim gives it.
     invariant plain.size + _rest.size <= link.size
 
     is_extra = c == '/' and (plain == "" or plain.ends_with("/"))
