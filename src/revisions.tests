@@ -116,7 +116,7 @@ test "a link that stops at a number is redirected unless a label follows that nu
   }
 }
 
-// README.md gives these as the limits of the rules for revision letters and labels.
+// README.md gives these as the limits of the rules for revision letters, labels and numerals.
 test "some revisions aren't recognized, and some other things are taken for one" {
   for (link, address) in [
     ("pumprevaguide.pdf", "pumprevbguide.pdf"),
@@ -125,6 +125,9 @@ test "some revisions aren't recognized, and some other things are taken for one"
     ("tool-4.0", "tool-4.0.beta.zip"),
     ("installer", "installer-beta.zip"),
     ("tool-4.0-b", "tool-4.0-beta.zip"),
+    ("pump-manual-Mark", "pump-manual-Mark-II.pdf"),
+    ("bowl-XL.pdf", "bowl-XI.pdf"),
+    ("chapters-I-V.pdf", "chapters-IV.pdf"),
   ] {
     expect public_answer(address, link) == "guessed {address}"
   }

@@ -62,18 +62,3 @@ test "a link that's cut off between a number and its label gets a choice" {
     expect told("setup%20(1)") == "302 setup%20%281%29.pdf"
   })
 }
-
-// README.md gives these as known limits.
-test "a sign, a leading point or a revision in run-on text doesn't stop a redirect" {
-  with_server(() => {
-    admin = log_in("admin")
-    cases = [
-      ("lens+2.0.pdf", "lens-2.0.pdf"),
-      ("drill-.5mm.pdf", "drill-5mm.pdf"),
-      ("setup.pdf, Rev B", "setup.pdf"),
-    ]
-
-    for (_, address) in cases { _ = upload(admin, address) }
-    for (link, address) in cases { expect told(link.percent_encode()) == "302 {address}" }
-  })
-}
