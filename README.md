@@ -1,33 +1,91 @@
 # Link rescue
 
-An HTTP attachment store for a help center, which works out which file a broken link meant. It
-redirects clear cases, offers choices for doubtful ones, and shows editors the prefix corrections
-that would rescue the most failed requests. They can settle any other link by pinning it to a file,
-or dismissing it. NOTES.md has the finer rules.
+This is an HTTP service that stores a help center's downloads, and works out which file a broken
+link meant. Links get cut off in messages, encoded twice and retyped from printouts. If such a link
+clearly meant one file, the visitor is redirected there. If that's in doubt, they're offered
+choices, and if the file has been withdrawn, they're told why.
 
-## Running it
+Writers upload and rename the files, and every former address keeps working. Editors see which links
+still fail. They can correct a folder that has moved, pin a link to a file, or dismiss it.
+
+## Trying it
+
+Build the server, and start it with a name and a password for its first admin.
 
     stet build
     ADMIN_NAME=admin ADMIN_PASSWORD='a long password' tmp/main
 
-It listens on `HOST` and `PORT` (127.0.0.1:8080), and keeps its data in `DATA` (data/). Sessions are
-cookies, so in public put it behind a TLS proxy, and set `STET_BEHIND_PROXY=https` and `HOSTS`.
+Once it says that it's ready, log in from a second terminal and upload a file.
 
     S=http://127.0.0.1:8080
     curl -c /tmp/cookies $S/login --json '{"name": "admin", "password": "a long password"}'
     curl -b /tmp/cookies "$S/attachments?address=guides/quick%20start-v2.txt&audience=public" \
       -H 'content-type: text/plain' --data-binary 'Plug it in.'
 
-    curl -L "$S/files/guides/quick%2520start-v2.txt"   # encoded twice: Plug it in.
-    curl -L "$S/files/Guides/Quick_Satrt-v2.txt)."     # retyped: Plug it in.
-    curl -L "$S/files/guides/quick%20start-v2.txtOk"   # run into the next word: Plug it in.
-    curl "$S/files/guides/quick%20st"                  # cut off before its version: one choice
-    curl "$S/files/guides/quick%20start-v3.txt"        # another version: no choices
+These links were encoded twice, retyped, and run into the next word. Each prints `Plug it in.`
+
+    curl -L "$S/files/guides/quick%2520start-v2.txt"
+    curl -L "$S/files/Guides/Quick_Satrt-v2.txt)."
+    curl -L "$S/files/guides/quick%20start-v2.txtOk"
+
+These two get 404. The first was cut off before its version, so the file is only offered as a
+choice. The second asks for another version, so it gets no choices.
+
+    curl "$S/files/guides/quick%20st"
+    curl "$S/files/guides/quick%20start-v3.txt"
+
+A mistake that recurs becomes a proposal. Here the service proposes to correct `manuals/` to
+`guides/`, which would rescue two requests. Once that's accepted, the link prints `Plug it in.`
 
     for i in 1 2; do curl "$S/files/manuals/quick%20start-v2.txt"; done; sleep 2
-    curl -b /tmp/cookies $S/proposals                  # manuals/ to guides/ would rescue 2
+    curl -b /tmp/cookies $S/proposals
     curl -b /tmp/cookies $S/corrections --json '{"from": "manuals/", "to": "guides/"}'
-    curl -L "$S/files/manuals/quick%20start-v2.txt"    # Plug it in.
+    curl -L "$S/files/manuals/quick%20start-v2.txt"
+
+## What's proved, and what's only tested
+
+The compiler proves these rules for every link and every set of files. Some have narrow exceptions,
+which [The proofs in detail](#the-proofs-in-detail) gives.
+
+- An exact address, current or former, is never guessed at. It leads to its own file or to none.
+- Nobody is sent, offered or told of a file that they may not read.
+- A withdrawn file is never sent. No guess or pin redirects past one that the caller may read, if the
+  link is spelled like it.
+- A guessed redirect has the same numbers as the repaired link.
+- A guess is only acted on if no other file that was found fits as well.
+- A pinned link leads to its file for those who may read that, unless the link is an address or is
+  close to a withdrawn file.
+- No file or address is ever removed, and no address is given to another file.
+
+Those rules rest on jobs that are only tested. These include undoing a link's damage, reading the
+numbers in a name, telling what's spelled alike, and finding typos and rivals. That hidden files
+make no difference to any answer is proved, except for its step through the indexes, which is
+tested.
+
+The proposals, the list of failed links, who may use each route, and what survives a crash are only
+tested too. `stet prove --thorough` checks the proofs, and `stet test --thorough --scripts` runs the
+tests.
+
+## Known limits
+
+- Twenty files such as `form-1040a-de.pdf` hide the choice `form-1040.pdf` from the link `form-1040`.
+- A link gets no choices if it has half an escape and then punctuation, as in `Quick%20Start%2...`,
+  or misread UTF-8 and then a curly quote.
+- An address that has an escape in it, such as `quick%20start.pdf`, isn't found if it's pasted
+  without being encoded.
+- A file that shares more final folders with a link pushes its live namesakes out of the choices and
+  the proposals. So `scanners/en/manual.pdf` hides `printers/manual.pdf` from the link
+  `printers/en/manual.pdf`.
+- A sign or a leading point is a separator, so `lens+2.0.pdf` is redirected to `lens-2.0.pdf`.
+- A revision in run-on text, as in `setup.pdf, Rev B`, doesn't stop the rescue.
+- A stranger can flush the failed links with junk, and only the proxy's rate limit slows that.
+
+The rest of this page has the fine rules, each with its own limits. NOTES.md has the finest.
+
+## Running it in public
+
+The server listens on `HOST` and `PORT` (127.0.0.1:8080), and keeps its data in `DATA` (data/).
+Sessions are cookies, so put it behind a TLS proxy, and set `STET_BEHIND_PROXY=https` and `HOSTS`.
 
 **Set a rate limit on /files/ at the proxy.** The service has none, since one office may share an
 address. Anyone can send a crafted link that costs about 30 ms of CPU, and 10,000 of them make the
@@ -39,7 +97,8 @@ start on it afterward.
 ## Working through the failed links
 
 `GET /misses` lists what would still fail today. Pin a link that means one file, post a correction
-for a folder that has moved, and dismiss the rest. This goes on from the commands above.
+for a folder that has moved, and dismiss the rest. This goes on from the commands in
+[Trying it](#trying-it).
 
     curl "$S/files/box/start-here"; curl "$S/files/wp-login.php"
     for i in 1 2; do curl "$S/files/backup/quick%20start-v2.txt"; done; sleep 2
@@ -58,6 +117,8 @@ for a folder that has moved, and dismiss the rest. This goes on from the command
       curl -b /tmp/cookies $S/dismissals --json "{\"link\": \"$link\"}"
     done
     curl -b /tmp/cookies $S/misses      # {"misses":[]}
+
+## Pins and dismissals
 
 Write a link as `/misses` gives it. **A pin** overrules any guess or correction, and follows its
 file through renames. It also catches a link that's repaired into the pinned one, but not another
@@ -128,9 +189,9 @@ Nothing can always tell a name from a sentence, so that last rule errs both ways
 ### Glued-on parameters
 
 A parameter or markup that has become part of the path is dropped, as in `setup.pdf&from=mail`. But
-it may be the part of a name that has its version. So **it's kept if it has a number and then what may
-be an extension,** as in `fw-1.0b#rev=2.zip` or `kit#rev=2.7z`. That's a dot and a letter, or a dot
-and an ending that begins with a digit and has a letter.
+it may be the part of a name that has its version. So **it's kept if it has a number and then what
+may be an extension,** as in `fw-1.0b#rev=2.zip` or `kit#rev=2.7z`. That's a dot and a letter, or a
+dot and an ending that begins with a digit and has a letter.
 
 - It's always dropped after an extension that begins with a letter from a to z, in either case. So
   `kit.zip&v=3` is redirected to `kit.zip`, and `tool-4.x#rev=2.zip` is read as `tool-4.x`.
@@ -141,7 +202,8 @@ and an ending that begins with a digit and has a letter.
 ### Whole extensions
 
 A link that ends with a whole extension is only offered a longer name, as `firmware-2.7z` is offered
-`firmware-2.7z.sig`. A dot and then only letters and digits, with at least one letter, is an extension.
+`firmware-2.7z.sig`. A dot and then only letters and digits, with at least one letter, is an
+extension.
 
 - It takes a version's last part for one if that has a letter, so `fw-1.0b` is only offered
   `fw-1.0b.zip`. `setup-2.1` and `tool-4.0-beta` are still redirected to their `.zip`.
@@ -153,8 +215,8 @@ A link that ends with a whole extension is only offered a longer name, as `firmw
 A guess never changes a number. Two more rules make a file a choice, where it would have been a
 redirect. Neither can know every revision, so a number is the safest way to name one.
 
-**A revision letter** that a typo, a look-alike or a cut has changed or lost. That's a capital A to Z
-that makes a word by itself in the file's address, as in `RevBGuide`, `revB` or `rev-B`.
+**A revision letter** that a typo, a look-alike or a cut has changed or lost. That's a capital A to
+Z that makes a word by itself in the file's address, as in `RevBGuide`, `revB` or `rev-B`.
 
 - It misses letters in lower case, in a run of capitals or in another alphabet. So
   `pumprevaguide.pdf` is redirected to `pumprevbguide.pdf`, and to `PUMPREVBGUIDE.pdf`.
@@ -169,6 +231,10 @@ that makes a word by itself in the file's address, as in `RevBGuide`, `revB` or 
   redirected to `tool-4.0.beta.zip`, `installer` to `installer-beta.zip`, and `tool-4.0-b` to
   `tool-4.0-beta.zip`.
 - It takes any such letters for a label, even those of `report-2027-en.pdf`.
+
+Some Roman numerals are missed too. So `pump-manual-Mark` is redirected to
+`pump-manual-Mark-II.pdf`, `bowl-XL.pdf` to `bowl-XI.pdf`, and `chapters-I-V.pdf` to
+`chapters-IV.pdf`.
 
 ## Other routes
 
@@ -192,12 +258,12 @@ A file's `audience` is `public`, `customers` or `staff`, which is writers and ab
 | `PUT /members/:name/role` | admins | `{"role"}` |
 | `GET /healthz` | anyone | |
 
-## What's proved, and what isn't
+## The proofs in detail
 
 The proofs cover the calls that return, and take the store and the server library at their word.
 
-Proved of the code that decides what a link gets (src/lookup.stet). A *reading* is the link as it
-was sent, or at any step of undoing its damage.
+These rules are proved of the code that decides what a link gets (src/lookup.stet and
+src/promises.stet). A *reading* is the link as it was sent, or at any step of undoing its damage.
 
 - **An exact address,** current or former, is never guessed at, or led away by a pin. A caller who
   may read its file gets that file, its new address or its withdrawal. Anyone else gets "not found".
@@ -244,18 +310,19 @@ was sent, or at any step of undoing its damage.
   it exists. The proof assumes that the indexes find the same addresses with and without the hidden
   ones, which is only tested. Nothing checks how long a reply takes.
 
-Those rules rest on jobs that are only tested, and REVIEWS.md has cases where some go wrong:
+Those rules rest on jobs that are only tested, and the [known limits](#known-limits) show where some
+go wrong:
 
 - Undoing the damage, and choosing which reading is the repaired link.
 - Reading the numbers out of a name, telling what's spelled or looks the same, and telling which
   matches are convincing. That includes Roman numerals, revision letters, labels and extensions.
-- That the search finds typos, corrections, every live rival and a typo's withdrawn namesakes, that
-  those make the typo doubtful, and that a crowd of other versions hides no choice.
+- That the search finds typos, corrections, every live rival and a typo's withdrawn namesakes, and
+  that those make the typo doubtful.
 - That a damaged link does reach its pin, that the least repair wins, and which slashes are extra.
 - What counts as run-on text, that such a link is in fact rescued, and the other ways in which a
   revision, a withdrawn file or the look of a file name stops that.
 
-Proved of the download route (src/downloads.stet and src/unreadable.stet):
+These are proved of the download route (src/downloads.stet and src/unreadable.stet):
 
 - It asks about the link that was sent, with the audience that the visitor's role belongs to.
 - It sends content only if the answer is a file, and then that file's. No other module may call the
@@ -263,23 +330,24 @@ Proved of the download route (src/downloads.stet and src/unreadable.stet):
   to the answer's address.
 - The redirect for a link that the router can't read is a 302, for GET and HEAD alone, to a link
   under /files/. It reads nothing that's stored.
-- Only tested: that the route's read returns the deciding function's answer, writing an address as a
-  URL, the bodies of the notices, and that the router can read the link that it's redirected to,
-  which still reaches its pin.
 
-Proved of every route (src/state.stet): no address is ever removed or given to another file, and no
-file is removed. Every pin names a file that exists. Each address records the widest audience that
-its file had while it was current. It's indexed for those who are in both that audience and the
-file's present one, and as withdrawn just when the file is. What the upgrade records for older
-addresses is only tested.
+It's only tested that the route's read returns the deciding function's answer, that an address is
+written correctly as a URL, and that the notices have the right bodies. So is it that the router can
+read the link that it's redirected to, which still reaches its pin.
 
-Checked at every change: only writers change files or their addresses, only editors change
-corrections, pins and dismissals, and the quotas.
+It's proved of every route (src/state.stet) that no address is ever removed or given to another
+file, and that no file is removed. Every pin names a file that exists. Each address records the
+widest audience that its file had while it was current. It's indexed for those who are in both that
+audience and the file's present one, and as withdrawn just when the file is. What the upgrade
+records for older addresses is only tested.
 
-Also only tested: which damage is rescued; that proposals' counts are right, and fit in memory;
-which failed links are remembered and listed; what a dismissal hides; which pins are refused; who
-may use each route; and what survives a crash, a full disk or a race. One test runs the whole server
-against a plain list of files.
+It's checked at every change that only writers change files or their addresses, that only editors
+change corrections, pins and dismissals, and that the quotas are kept.
+
+These are only tested too: which damage is rescued; that proposals' counts are right, and fit in
+memory; which failed links are remembered and listed; what a dismissal hides; which pins are
+refused; who may use each route; and what survives a crash, a full disk or a race. One test runs the
+whole server against a plain list of files.
 
 test/run.py runs the built server with the largest file, full lists of long and short failed links,
 the most pins and dismissals, and downloads that overlap replacements. With `FILES=90000` on four
