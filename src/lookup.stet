@@ -136,6 +136,14 @@ pub fn investigate(state: State, clearance: Audience, readings: Readings) -> Fin
   }
 
   claim if state.is_consistent() and repaired.size <= 1_024 {
+    every is_withdrawn: Bool {
+      if search.is_stored(state, clearance, result.link, is_withdrawn) {
+        has_close(result.matches, is_withdrawn)
+      }
+    }
+  }
+
+  claim if state.is_consistent() and repaired.size <= 1_024 {
     has_close(result.matches, true) or search.is_like_no_withdrawn(state, clearance, readings)
   }
 
